@@ -1,0 +1,30 @@
+// Nodes and links, and the shards that let threads write to nodes without locks.
+
+pub type Node = u32
+
+// A search counts its levels from 1 in a u32, and each node may be a level of its own.
+pub const max_node_count = 0xffff_ffff
+
+pub type NodeCount = Int where 0 <= it <= max_node_count
+
+pub data Link { from: Node, to: Node }
+
+pub fn Link.reversed(self) -> Link { Link { from: @to, to: @from } }
+
+// Divides the nodes into runs of 2^bits, each of which is written by one thread at a time. A run
+// has at least 64 nodes, so that no two share a word of a bitmap.
+pub type Shards { bits: Int where 6 <= it <= 32, pub readonly count: NodeCount }
+
+// Returns the smallest shards of which `max_count` are enough.
+pub fn Shards.new(node_count: NodeCount, max_count: NodeCount) -> Shards {
+  require max_count > 0
+
+  var bits = 6
+  while node_count.ceil_div(1 << bits) > max_count { bits += 1 }
+  Shards { bits, count: node_count.ceil_div(1 << bits) }
+}
+
+// The number of nodes in each shard. The last may have fewer.
+pub fn Shards.width(self) -> Size { 1 << @bits }
+
+pub fn Shards.of(self, node: Node) -> Size { Int(node) >> @bits }
