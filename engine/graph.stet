@@ -1,0 +1,86 @@
+// A network that can be followed both ways: outward along its links, and backward against them.
+import parallel
+import ./adjacency { Adjacency }
+import ./node { Link, Node, NodeCount, max_node_count }
+
+// Its nodes are numbered from 0. It never changes, so any number of searches can share it.
+pub type Graph {
+  pub readonly node_count: NodeCount,
+  // The links that were given, repeats included. In an undirected graph, each counts once each way.
+  pub readonly link_count: Size,
+  incoming: Adjacency,
+  // An undirected graph leaves these out, since they'd be the same as the incoming rows.
+  outgoing: Adjacency?,
+}
+
+pub type GraphError = bad_node_count(Int) | bad_link(index: Int, link: Link)
+
+pub GraphError is Shown {
+  fn text(self) -> LogLine {
+    match self {
+      :bad_node_count(count) => "a graph has 0 to {max_node_count} nodes, not {count}"
+      :bad_link(index, link) =>
+        "link {index}, from {link.from} to {link.to}, names a node that isn't in the graph"
+    }
+  }
+}
+
+// Builds a graph whose links each lead from `from` to `to`. They may come in any order.
+pub fn Graph.directed(node_count: Int, links: [Link]) -> Graph fails GraphError {
+  claim succeeds == is_network(node_count, links)
+
+  count = checked_node_count(node_count, links)
+  Graph {
+    node_count: count,
+    link_count: links.size,
+    incoming: Adjacency.new(count, links.size, at => links[at].reversed(), :ascending),
+    outgoing: Adjacency.new(count, links.size, at => links[at], :as_given),
+  }
+}
+
+// Builds a graph whose links each lead both ways. They may come in any order.
+pub fn Graph.undirected(node_count: Int, links: [Link]) -> Graph fails GraphError {
+  claim succeeds == is_network(node_count, links)
+
+  count = checked_node_count(node_count, links)
+  link_count = 2 * links.size
+  incoming = Adjacency.new(count, link_count, at => each_way(links, at), :ascending)
+  Graph { node_count: count, link_count, incoming, outgoing: none }
+}
+
+// The nodes that link to this one, in ascending order, once for each link.
+pub inline fn Graph.predecessors(self, node: Node) -> [Node] {
+  require node < @node_count
+
+  @incoming.row(node)
+}
+
+// The nodes that this one links to, in no particular order, once for each link.
+pub inline fn Graph.successors(self, node: Node) -> [Node] {
+  require node < @node_count
+
+  @outgoing_rows().row(node)
+}
+
+internal inline fn Graph.outgoing_rows(self) -> read Adjacency {
+  if @outgoing is some(rows) { rows } else { @incoming }
+}
+
+inline fn each_way(links: [Link], at: Int) -> Link {
+  link = links[at >> 1]
+  if at & 1 == 0 { link } else { link.reversed() }
+}
+
+fn checked_node_count(node_count: Int, links: [Link]) -> NodeCount fails GraphError {
+  count = NodeCount.of(node_count) else fail :bad_node_count(node_count)
+  if parallel.find_where(links, link => max(link.from, link.to) >= count) is some(index) {
+    fail :bad_link(index, links[index])
+  }
+
+  count
+}
+
+spec fn is_network(node_count: Int, links: [Link]) -> Bool {
+  0 <= node_count < 1 << 32
+    and every link in links { link.from < node_count and link.to < node_count }
+}
