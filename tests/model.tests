@@ -1,0 +1,41 @@
+import frontier { Graph, Link, Node, search }
+import random
+import ./plain
+
+// Searches the links as a directed graph and as an undirected one.
+fn expect_plain_answers(node_count: Size, pairs: [(u32, u32)], starts: [Node]) {
+  links = pairs.map(((from, to)) => Link { from, to })
+  both_ways = pairs.list() + pairs.map(((from, to)) => (to, from))
+  expect_answer(Graph.directed(node_count, links), starts, plain.search(node_count, pairs, starts))
+  expect_answer(
+    Graph.undirected(node_count, links),
+    starts,
+    plain.search(node_count, both_ways, starts),
+  )
+}
+
+fn expect_answer(graph: Graph, starts: [Node], expected: plain.Expected) {
+  answer = search(graph, starts)
+  expect answer.distances() == expected.distances
+  expect answer.parents() == expected.parents
+  expect answer.level_sizes == expected.level_sizes
+}
+
+type SmallNode = u32 where it < 12
+
+test "small graphs get the plain answer" (pairs: List<(SmallNode, SmallNode)>, start: SmallNode) {
+  expect_plain_answers(12, pairs.map(((from, to)) => (u32(from), u32(to))), [start])
+}
+
+// These sizes fall on each side of a bitmap's word, and the larger ones have several shards.
+test "larger graphs get the plain answer" (seed: u32) {
+  var rng = random.new(seed)
+  for node_count in [1, 63, 64, 65, 128, 300] {
+    pairs = List.filled_by(rng.below(6 * node_count), _ => {
+      (u32(rng.below(node_count)), u32(rng.below(node_count)))
+    })
+
+    starts = List.filled_by(rng.below(4), _ => Node(rng.below(node_count)))
+    expect_plain_answers(node_count, pairs, starts)
+  }
+}

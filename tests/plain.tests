@@ -1,0 +1,27 @@
+// The plain version of the search, written from the spec's words. It uses none of the package's
+// code, and looks at every link for every level.
+
+pub data Expected { distances: List<u32?>, parents: List<u32?>, level_sizes: List<Size> }
+
+pub fn search(node_count: Size, links: [(u32, u32)], starts: [u32]) -> Expected {
+  var distances = List<u32?>.filled(node_count, none), level_sizes = List<Size>()
+  for start in starts { distances[start] = 0 }
+  loop {
+    hops = u32(level_sizes.size)
+    size = distances.count(distance => distance == hops)
+    if size == 0 { break }
+    level_sizes.push(size)
+    for (from, to) in links {
+      if distances[from] == hops and distances[to] is none { distances[to] = hops + 1 }
+    }
+  }
+
+  var parents = List<u32?>.filled(node_count, none)
+  for (from, to) in links {
+    if distances[from] is some(hops) and distances[to] == hops + 1 {
+      parents[to] = min(from, parents[to] else from)
+    }
+  }
+
+  Expected { distances, parents, level_sizes }
+}

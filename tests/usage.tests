@@ -1,0 +1,43 @@
+// These see only what a program that imports the package does.
+import frontier { BadStart, Graph, Link, Node, search }
+
+fn directed(node_count: Int, pairs: [(Node, Node)]) -> Graph {
+  Graph.directed(node_count, pairs.map(((from, to)) => Link { from, to }))
+}
+
+test "it returns distances, paths and level sizes" {
+  answer = search(directed(5, [(0, 2), (0, 1), (2, 3), (1, 3), (4, 0)]), [0])
+  expect answer.distance(3) == 2 and answer.parent(3) == 1
+  expect answer.path_to(3) == [0, 1, 3]
+  expect answer.level_sizes == [1, 2, 1]
+  expect answer.distance(0) == 0 and answer.parent(0) is none and answer.path_to(0) == [0]
+  expect answer.distance(4) is none and answer.parent(4) is none and answer.path_to(4) is none
+}
+
+// A queue would reach 5 from 4, since 4's parent comes before 3's.
+test "the parent is the lowest predecessor, and not the first to be found" {
+  answer = search(directed(6, [(0, 1), (0, 2), (1, 4), (2, 3), (4, 5), (3, 5)]), [0])
+  expect answer.path_to(5) == [0, 2, 3, 5]
+}
+
+test "a lower predecessor on the same level or a later one isn't the parent" {
+  answer = search(directed(4, [(3, 1), (3, 2), (1, 2), (2, 0), (0, 2)]), [3])
+  expect answer.parent(2) == 3
+}
+
+test "a node is measured from its nearest start, and a repeated start counts once" {
+  answer = search(directed(5, [(0, 1), (1, 2), (2, 3), (4, 3), (4, 0)]), [4, 0, 4])
+  expect answer.path_to(3) == [4, 3] and answer.parent(0) is none
+  expect answer.level_sizes == [2, 2, 1]
+}
+
+test "with no starts, nothing is reached" {
+  answer = search(directed(2, [(0, 1)]), [])
+  expect answer.level_sizes.is_empty() and answer.distances() == [none, none]
+  expect search(directed(0, []), []).node_count() == 0
+}
+
+test "a start outside the graph is refused" {
+  expect search(directed(2, [(0, 1)]), [1, 2]) fails BadStart { node: 2 }
+  expect "{BadStart { node: 2 }}" == "the start 2 isn't in the graph"
+}
