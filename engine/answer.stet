@@ -1,5 +1,6 @@
 // What a search found, and the ways to read it.
 import parallel
+import ./direction { Direction }
 import ./node { Node }
 
 // The level is one more than the distance, so that zeroed memory means "not reached", and a search
@@ -19,10 +20,16 @@ pub type Answer {
   visits: List<Visit>,
   // How many nodes are at each distance, from 0 up to the greatest.
   pub readonly level_sizes: List<Size>,
+  // The way that each step went. Item d is the step that left the nodes at distance d.
+  pub readonly directions: List<Direction>,
 }
 
-pub fn new(take visits: List<Visit>, take level_sizes: List<Size>) -> Answer {
-  Answer { visits, level_sizes }
+pub fn new(
+  take visits: List<Visit>,
+  take level_sizes: List<Size>,
+  take directions: List<Direction>,
+) -> Answer {
+  Answer { visits, level_sizes, directions }
 }
 
 pub fn Answer.node_count(self) -> Size { @visits.size }

@@ -7,3 +7,15 @@ pub inline fn has(words: [u64], index: Size) -> Bool {
 }
 
 pub inline fn add(edit words: [u64], index: Size) { words[index >> 6] |= u64(1) << (index & 63) }
+
+// Visits each number below `size` that isn't in the set, in ascending order.
+pub inline fn each_missing(words: [u64], size: Size, visit: fn(Size)) {
+  for first in 0..size by 64 {
+    var missing = ~words[first >> 6]
+    if size - first < 64 { missing &= (u64(1) << (size - first)) - 1 }
+    while missing != 0 {
+      visit(first + missing.trailing_zeros())
+      missing &= missing - 1
+    }
+  }
+}

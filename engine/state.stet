@@ -12,6 +12,16 @@ pub fn Frontier.clear(edit self) {
   @link_count = 0
 }
 
+// No node may be in two of the parts.
+pub fn Frontier.set_to_union(edit self, parts: [Frontier]) {
+  @clear()
+  @nodes.reserve(parts.sum(part => part.nodes.size))
+  for part in parts {
+    @nodes.extend(part.nodes)
+    @link_count += part.link_count
+  }
+}
+
 pub data State {
   visits: List<Visit>,
   // A bitmap of the frontier and all earlier levels. It's a 64th of the size of the visits, so it

@@ -1,4 +1,4 @@
-import frontier { Graph, Link, Node, search }
+import frontier { Direction, Graph, Link, Node, search }
 import random
 import ./plain
 
@@ -15,10 +15,14 @@ fn expect_plain_answers(node_count: Size, pairs: [(u32, u32)], starts: [Node]) {
 }
 
 fn expect_answer(graph: Graph, starts: [Node], expected: plain.Expected) {
-  answer = search(graph, starts)
-  expect answer.distances() == expected.distances
-  expect answer.parents() == expected.parents
-  expect answer.level_sizes == expected.level_sizes
+  ways: [Direction?; 3] = [none, :push, :pull]
+  for only in ways {
+    answer = search(graph, starts, only)
+    expect answer.distances() == expected.distances
+    expect answer.parents() == expected.parents
+    expect answer.level_sizes == expected.level_sizes
+    if only is some(way) { expect answer.directions.all(taken => taken == way) }
+  }
 }
 
 type SmallNode = u32 where it < 12

@@ -41,3 +41,13 @@ test "a start outside the graph is refused" {
   expect search(directed(2, [(0, 1)]), [1, 2]) fails BadStart { node: 2 }
   expect "{BadStart { node: 2 }}" == "the start 2 isn't in the graph"
 }
+
+test "it pulls while the frontier is large, and pushes before and after" {
+  // A chain opens out into a hundred nodes, which all lead to another chain.
+  var pairs: List<(Node, Node)> = [(0, 1), (102, 103), (103, 104)]
+  for middle in 2..102 { pairs.extend([(1, Node(middle)), (Node(middle), 102)]) }
+
+  answer = search(directed(105, pairs), [0])
+  expect answer.level_sizes == [1, 1, 100, 1, 1, 1]
+  expect answer.directions == [:push, :pull, :pull, :push, :push]
+}
