@@ -14,7 +14,7 @@ const max_shards = 512
 const default_batch_size = 1 << 16
 
 // Node n's row is neighbors[offsets[n]..offsets[n + 1]].
-pub type Adjacency { offsets: List<Int>, neighbors: List<Node> }
+pub type Adjacency { pub readonly offsets: List<Int>, pub readonly neighbors: List<Node> }
 
 pub type RowOrder = as_given | ascending
 
@@ -58,6 +58,8 @@ inline fn sort_by_shard(
   for at in 0..batch.size { cursors[shards.of(link_at(at).from)] += 1 }
   sizes_to_starts(edit cursors, 0)
 
+  prefetch_all(batch, 8)
+
   // Each cursor moves from its shard's start to its end, which is the next one's start.
   for at in 0..batch.size {
     link = link_at(at)
@@ -96,6 +98,7 @@ fn Batches.to_rows(self, node_count: NodeCount, order: RowOrder) -> Adjacency {
 // Fills one shard's part of the neighbors, given its part of the offsets.
 fn Batches.fill_rows(self, shard: Size, offsets: [Int], order: RowOrder, edit neighbors: [Node]) {
   first = shard * @shards.width()
+  prefetch_all(neighbors, 16)
   var cursors = offsets.map(offset => offset - offsets[0])
   @each_link(shard, link => {
     edit cursor = cursors[Int(link.from) - first]
@@ -121,6 +124,13 @@ inline fn Batches.each_link(self, shard: Size, visit: fn(Link)) {
 inline fn Batches.piece(self, batch: Size, shard: Size) -> [Link] {
   first = batch * @batch_size
   @links[first + @bounds[batch][shard]..first + @bounds[batch][shard + 1]]
+}
+
+// Memory that's about to be written in a scattered order is much quicker to fetch in order first.
+inline fn prefetch_all<T: Any>(items: [T], per_cache_line: Int) {
+  require per_cache_line > 0
+
+  for at in 0..items.size by per_cache_line { items.prefetch(at) }
 }
 
 // Replaces each size with where its part starts, if the parts are laid end to end from `start`.

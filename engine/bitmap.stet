@@ -8,6 +8,8 @@ pub inline fn has(words: [u64], index: Size) -> Bool {
 
 pub inline fn add(edit words: [u64], index: Size) { words[index >> 6] |= u64(1) << (index & 63) }
 
+pub inline fn prefetch(words: [u64], index: Size) { words.prefetch(index >> 6) }
+
 // Visits each number below `size` that isn't in the set, in ascending order.
 pub inline fn each_missing(words: [u64], size: Size, visit: fn(Size)) {
   for first in 0..size by 64 {

@@ -8,7 +8,7 @@ pub type Graph {
   pub readonly node_count: NodeCount,
   // The links that were given, repeats included. In an undirected graph, each counts once each way.
   pub readonly link_count: Size,
-  incoming: Adjacency,
+  internal incoming: Adjacency,
   // An undirected graph leaves these out, since they'd be the same as the incoming rows.
   outgoing: Adjacency?,
 }

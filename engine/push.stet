@@ -17,6 +17,9 @@ const max_shards = 64
 // Fewer links than this aren't worth handing to another thread.
 const default_min_batch_size = 2048
 
+// How many items ahead a loop starts to fetch what it will need.
+const prefetch_distance = 16
+
 type Outbox { by_shard: List<List<Link>> }
 
 // A place among the frontier's links: `offset` links into the row of its node number `index`.
@@ -48,7 +51,11 @@ pub fn Pusher.step(edit self, graph: Graph, edit state: State) {
 
 fn Pusher.step_alone(edit self, outgoing: Adjacency, edit state: State) {
   @next.clear()
-  for from in state.frontier.nodes {
+  for index, from in state.frontier.nodes {
+    if state.frontier.nodes.get(index + prefetch_distance) is some(later) {
+      outgoing.row(later).prefetch(0)
+    }
+
     for to in outgoing.row(from) {
       if bitmap.has(state.reached, to) { continue }
       if offer_parent(edit state.visits[to], from, state.level) { @next.nodes.push(to) }
@@ -98,6 +105,7 @@ fn cut_evenly(rows: [[Node]], batch_size: Int) -> List<Cut> {
 fn Outbox.fill(edit self, state: State, rows: [[Node]], start: Cut, end: Cut, shards: Shards) {
   for edit links in @by_shard { links.clear() }
   for index in start.index..=end.index {
+    if rows.get(index + prefetch_distance) is some(later) { later.prefetch(0) }
     from = state.frontier.nodes[index]
     low = if index == start.index { start.offset } else { 0 }
     high = if index == end.index { end.offset } else { rows[index].size }
@@ -127,7 +135,12 @@ fn deliver(
     var found = replace(edit found_by_shard[shard], Frontier {})
     found.clear()
     for outbox in outboxes {
-      for link in outbox.by_shard[shard] {
+      links = outbox.by_shard[shard]
+      for index, link in links {
+        if links.get(index + prefetch_distance) is some(later) {
+          own_visits.prefetch(Int(later.to) - first)
+        }
+
         edit visit = own_visits[Int(link.to) - first]
         if offer_parent(edit visit, link.from, level) { found.nodes.push(link.to) }
       }

@@ -15,7 +15,7 @@ fn in_order(take state: State) -> State {
 // Each level starts from a different kind of step's result, so this also tries mixed directions.
 test "a push, a push in batches and a pull all reach the same state" (seed: u32) {
   var rng = random.new(seed)
-  node_count = 1 + rng.below(400)
+  node_count = 1 + rng.below(700)
 
   // Low nodes get most of the links, so that batches are cut inside their rows.
   links = List.filled_by(rng.below(8 * node_count), _ => {
@@ -30,7 +30,7 @@ test "a push, a push in batches and a pull all reach the same state" (seed: u32)
     var results = List.filled(3, state)
     lone_pusher.step(graph, edit results[0])
     batch_pusher.step(graph, edit results[1])
-    pull.step(graph, edit results[2])
+    pull.step(graph, edit results[2], 1 + rng.below(4))
     expect in_order(results[0]) == in_order(results[1])
     expect in_order(results[0]) == in_order(results[2])
 

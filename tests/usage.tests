@@ -1,5 +1,5 @@
 // These see only what a program that imports the package does.
-import frontier { BadStart, Graph, Link, Node, search }
+import frontier { BadStart, Direction, Graph, Link, Node, search }
 
 fn directed(node_count: Int, pairs: [(Node, Node)]) -> Graph {
   Graph.directed(node_count, pairs.map(((from, to)) => Link { from, to }))
@@ -50,4 +50,10 @@ test "it pulls while the frontier is large, and pushes before and after" {
   answer = search(directed(105, pairs), [0])
   expect answer.level_sizes == [1, 1, 100, 1, 1, 1]
   expect answer.directions == [:push, :pull, :pull, :push, :push]
+}
+
+test "the parent is found however many lower predecessors are unreached" {
+  start = Node(each(0..19))
+  graph = directed(21, List.filled_by(20, from => (Node(from), Node(20))))
+  expect search(graph, [19, start], only: each(Direction.all)).parent(20) == start
 }
