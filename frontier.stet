@@ -9,6 +9,7 @@ import ./engine/graph as graphs
 import ./engine/node as nodes
 import ./engine/pull
 import ./engine/push { Pusher }
+import ./engine/rules
 import ./engine/state { Frontier, State }
 
 pub type Node = nodes.Node
@@ -31,6 +32,10 @@ pub BadStart is Shown {
 // distance or a parent, but `:pull` may then read the whole graph for every level.
 pub fn search(graph: Graph, starts: [Node], only: Direction? = none) -> Answer fails BadStart {
   claim succeeds == every start in starts { start < graph.node_count }
+  tested claim if succeeds {
+    into = List.filled_by(graph.node_count, node => graph.predecessors(Node(node)).list())
+    rules.is_right(into, starts, result.distances(), result.parents())
+  }
 
   if starts.first_where(start => start >= graph.node_count) is some(node) { fail BadStart { node } }
 

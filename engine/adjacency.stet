@@ -44,6 +44,15 @@ pub inline fn Adjacency.row(self, node: Size) -> [Node] {
   @neighbors[@offsets[node]..@offsets[node + 1]]
 }
 
+pub spec fn Adjacency.has_shape(self, node_count: Int, link_count: Int) -> Bool {
+  @offsets.size == node_count + 1
+    and @offsets.is_sorted()
+    and @offsets[0] == 0
+    and @offsets[node_count] == link_count
+    and @neighbors.size == link_count
+    and every neighbor in @neighbors { neighbor < node_count }
+}
+
 // In batch b, shard s has the links from bounds[b][s] up to bounds[b][s + 1].
 type Batches { shards: Shards, batch_size: Size, links: List<Link>, bounds: List<List<Int>> }
 

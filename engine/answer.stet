@@ -57,9 +57,18 @@ pub fn Answer.parents(self) -> List<Node?> { parallel.map(@visits, visit => visi
 // A shortest path from a start to this node, with both ends, or none if there's no path.
 pub fn Answer.path_to(self, node: Node) -> List<Node>? {
   require node < @node_count()
+  claim (result is none) == (@distance(node) is none)
+  claim if result is some(path) and @distance(node) is some(hops) {
+    path.size == hops + 1 and path[hops] == node and every at in 1..path.size {
+      path[at] < @node_count() and @parent(path[at]) == path[at - 1]
+    }
+  }
 
   hops = Int(try @distance(node))
   var path = List.filled(hops + 1, node)
-  for at in reverse 0..hops { path[at] = @visits[path[at + 1]].parent }
+  for at in reverse 0..hops {
+    path[at] = @parent(path[at + 1]) else panic("each parent is one level nearer")
+  }
+
   path
 }

@@ -8,10 +8,11 @@ pub type Graph {
   pub readonly node_count: NodeCount,
   // The links that were given, repeats included. In an undirected graph, each counts once each way.
   pub readonly link_count: Size,
-  internal incoming: Adjacency,
+  incoming: Adjacency,
   // An undirected graph leaves these out, since they'd be the same as the incoming rows.
   outgoing: Adjacency?,
 }
+  tested claim is_sound(@node_count, @link_count, @incoming, @outgoing else @incoming)
 
 pub type GraphError = bad_node_count(Int) | bad_link(index: Int, link: Link)
 
@@ -62,6 +63,8 @@ pub inline fn Graph.successors(self, node: Node) -> [Node] {
   @outgoing_rows().row(node)
 }
 
+internal inline fn Graph.incoming_rows(self) -> read Adjacency { @incoming }
+
 internal inline fn Graph.outgoing_rows(self) -> read Adjacency {
   if @outgoing is some(rows) { rows } else { @incoming }
 }
@@ -83,4 +86,20 @@ fn checked_node_count(node_count: Int, links: [Link]) -> NodeCount fails GraphEr
 spec fn is_network(node_count: Int, links: [Link]) -> Bool {
   0 <= node_count < 1 << 32
     and every link in links { link.from < node_count and link.to < node_count }
+}
+
+// Both sets of rows have the same links, and the incoming ones are in order.
+spec fn is_sound(
+  node_count: Int,
+  link_count: Int,
+  incoming: Adjacency,
+  outgoing: Adjacency,
+) -> Bool {
+  incoming.has_shape(node_count, link_count)
+    and outgoing.has_shape(node_count, link_count)
+    and every node in 0..node_count {
+      incoming.row(node).is_sorted()
+        and (every from in incoming.row(node) { outgoing.row(from).has(Node(node)) })
+        and every to in outgoing.row(node) { incoming.row(to).has(Node(node)) }
+    }
 }

@@ -53,16 +53,12 @@ fn pull_shard(
   edit visits: [Visit],
   edit reached: [u64],
 ) -> Frontier {
+  incoming = graph.incoming_rows()
   var found = Frontier {}, block = Block {}
   for start in 0..visits.size by block_size {
-    block.gather(
-      graph.incoming,
-      reached_before,
-      first + start,
-      min(block_size, visits.size - start),
-    )
-    for _ in 0..shared_rounds { block.probe_once(graph.incoming.neighbors, reached_before) }
-    block.probe_to_end(graph.incoming.neighbors, reached_before)
+    block.gather(incoming, reached_before, first + start, min(block_size, visits.size - start))
+    for _ in 0..shared_rounds { block.probe_once(incoming.neighbors, reached_before) }
+    block.probe_to_end(incoming.neighbors, reached_before)
 
     for link in block.hits[..block.hit_count] {
       at = Int(link.to) - first

@@ -21,6 +21,10 @@ fn expect_answer(graph: Graph, starts: [Node], expected: plain.Expected) {
     expect answer.distances() == expected.distances
     expect answer.parents() == expected.parents
     expect answer.level_sizes == expected.level_sizes
+    for node in 0..graph.node_count {
+      expect answer.path_to(Node(node)) == expected.path_to(u32(node))
+    }
+
     if only is some(way) { expect answer.directions.all(taken => taken == way) }
   }
 }

@@ -3,6 +3,13 @@
 
 pub data Expected { distances: List<u32?>, parents: List<u32?>, level_sizes: List<Size> }
 
+pub fn Expected.path_to(self, node: u32) -> List<u32>? {
+  if @distances[node] is none { return none }
+  var path: List<u32> = [node]
+  while @parents[path[0]] is some(parent) { path.insert(0, parent) }
+  path
+}
+
 pub fn search(node_count: Size, links: [(u32, u32)], starts: [u32]) -> Expected {
   var distances = List<u32?>.filled(node_count, none), level_sizes = List<Size>()
   for start in starts { distances[start] = 0 }
