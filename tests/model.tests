@@ -1,4 +1,5 @@
 import frontier { Direction, Graph, Link, Node, search }
+import parallel
 import random
 import ./plain
 
@@ -45,5 +46,38 @@ test "larger graphs get the plain answer" (seed: u32) {
 
     starts = List.filled_by(rng.below(4), _ => Node(rng.below(node_count)))
     expect_plain_answers(node_count, pairs, starts)
+  }
+}
+
+fn random_links(seed: u32) -> List<Link> {
+  var rng = random.new(seed)
+  List.filled_by(400, _ => Link { from: Node(rng.below(200)), to: Node(rng.below(200)) })
+}
+
+test "the order of the links and starts changes nothing, not even a direction" (seed: u32) {
+  links = random_links(seed)
+  answer = search(Graph.directed(200, links), [1, 2, 3])
+  reordered = search(Graph.directed(200, links.reversed()), [3, 1, 2, 1])
+  expect reordered.distances() == answer.distances() and reordered.parents() == answer.parents()
+  expect reordered.directions == answer.directions
+}
+
+test "a frontier gets the same direction, however the search came to it" (seed: u32) {
+  graph = Graph.undirected(200, random_links(seed))
+  answer = search(graph, [0])
+  all_nodes = List.filled_by(200, node => Node(node))
+  for hops, way in answer.directions {
+    level = all_nodes.filter(node => answer.distance(node) == u32(hops))
+    expect search(graph, level).directions[0] == way
+  }
+}
+
+test "searches can share a graph in a parallel loop" (seed: u32) {
+  links = random_links(seed)
+  graph = Graph.directed(200, links)
+  answers = parallel.filled_by(4, start => search(graph, [Node(start)]))
+  pairs = links.map(link => (link.from, link.to))
+  for start, answer in answers {
+    expect answer.parents() == plain.search(200, pairs, [u32(start)]).parents
   }
 }
