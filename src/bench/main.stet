@@ -1,6 +1,7 @@
 import cli
 import frontier { Answer, Direction, Graph, Node }
 import ./audit
+import ./load
 import ./networks { Shape }
 
 // Times a search of a made-up network, and checks every distance and parent. The times go to
@@ -10,12 +11,13 @@ data Bench {
   links: LinkCount = 100_000_000,  // about how many links to make
   undirected: Bool,                // follow each link both ways
   only: Direction?,                // take every step in this direction
+  load: load.Reading?,             // search 16 times, and read the distances in this way
 }
 
 // A chain has one more node than it has links, and their count has to fit in 32 bits.
 type LinkCount = Int where 0 <= it < 0xffff_ffff
 
-Bench is cli.Cli { shape as "--shape", only as "--only" }
+Bench is cli.Cli { shape as "--shape", only as "--only", load as "--load" }
 
 const start: Node = 0
 const levels_shown = 12
@@ -33,6 +35,12 @@ fn main() -> u8 {
   }
 
   built = Clock.monotonic()
+  if bench.load is some(reading) {
+    Log.line("build {(built - began).ms()} ms")
+    load.run(graph, reading)
+    return 0
+  }
+
   answer = frontier.search(graph, [start], bench.only)
   Log.line("build {(built - began).ms()} ms, search {(Clock.monotonic() - built).ms()} ms")
   print_levels(answer)

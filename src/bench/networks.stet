@@ -3,16 +3,20 @@ import frontier { Link, Node }
 import random
 
 pub type Shape =
-  | social  // a few nodes have most of the links
-  | random  // 16 links for each node, between any two
-  | sparse  // 2 links for each node, between any two
-  | grid    // thousands of narrow levels, as on a road map
-  | star    // one node has all the links
-  | chain   // every node is a level
+  | social      // a few nodes have most of the links
+  | references  // 4 links for each node, and some nodes are linked to far more than others
+  | road        // a grid that lacks a quarter of its links, with thousands of narrow levels
+  | jumbled     // that road map, with its numbers shuffled within each run of 256
+  | random      // 16 links for each node, between any two
+  | sparse      // 2 links for each node, between any two
+  | grid        // a whole grid, whose links come in order
+  | star        // one node has all the links
+  | chain       // every node is a level
 
 pub data Network { node_count: Size, links: List<Link> }
 
 const batch_size = 1 << 16
+const run_size = 256
 
 // Makes a network of about `size` links, which is the same on every run.
 pub fn make(shape: Shape, size: Size) -> Network {
@@ -21,6 +25,9 @@ pub fn make(shape: Shape, size: Size) -> Network {
       bits = (size / 32).bit_width()
       generate(1 << bits, size, (_, edit rng) => skewed_link(bits, edit rng))
     }
+    :references => references(size)
+    :road => road(size, node => node)
+    :jumbled => road(size, node => shuffle_in_run(node))
     :random => uniform(size / 16 + 1, size)
     :sparse => uniform(size / 2 + 1, size)
     :grid => {
@@ -48,6 +55,42 @@ fn generate(
 
 fn uniform(node_count: Size, size: Size) -> Network {
   generate(node_count, size, (_, edit rng) => link(rng.below(node_count), rng.below(node_count)))
+}
+
+fn references(size: Size) -> Network {
+  node_count = size / 4 + 1
+  generate(node_count, size, (_, edit rng) => {
+    rank = (rng.float().powi(3) * F64(node_count)).to_int_clamped(0, node_count - 1)
+    link(rng.below(node_count), shuffle(rank, node_count))
+  })
+}
+
+// Takes the first three quarters of a grid's links, once they're shuffled.
+fn road(size: Size, number_of: pure fn(Int) -> Int) -> Network {
+  side = (2 * size / 3).isqrt() + 1
+  grid_size = 2 * side * (side - 1)
+  generate((side * side).round_up(run_size), 3 * grid_size / 4, (at, edit rng) => {
+    Link { from, to } = grid_link(side, shuffle(at, grid_size))
+    street = link(number_of(from), number_of(to))
+    if rng.below(2) == 0 { street } else { street.reversed() }
+  })
+}
+
+// Each run is shuffled in its own way.
+fn shuffle_in_run(node: Int) -> Int {
+  run = node / run_size
+  run * run_size
+    + shuffle((shuffle(node % run_size, run_size) + scramble(run, 24)) % run_size, run_size)
+}
+
+// Where `at` goes in a fixed shuffle of 0..count. A number that lands outside is moved again.
+fn shuffle(at: Int, count: Int) -> Int {
+  bits = (count - 1).bit_width()
+  var place = at
+  loop {
+    place = scramble(scramble(scramble(place + 1, bits), bits), bits)
+    if place < count { return place }
+  }
 }
 
 // Picks a link by R-MAT, with Graph500's odds for each quarter of the matrix: 57, 19, 19 and 5.
