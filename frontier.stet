@@ -7,10 +7,8 @@ import ./engine/answer as answers
 import ./engine/direction
 import ./engine/graph as graphs
 import ./engine/node as nodes
-import ./engine/pull
-import ./engine/push { Pusher }
 import ./engine/rules
-import ./engine/state { Frontier, State }
+import ./engine/walk
 
 pub type Node = nodes.Node
 pub type NodeCount = nodes.NodeCount
@@ -31,7 +29,7 @@ pub BadStart is Shown {
 // Each step chooses its own direction, unless `only` names one for them all. That never changes a
 // distance or a parent, but `:pull` may then read the whole graph for every level.
 pub fn search(graph: Graph, starts: [Node], only: Direction? = none) -> Answer fails BadStart {
-  claim succeeds == every start in starts { start < graph.node_count }
+  tested claim succeeds == every start in starts { start < graph.node_count }
   tested claim if succeeds {
     into = List.filled_by(graph.node_count, node => graph.predecessors(Node(node)).list())
     rules.is_right(into, starts, result.distances(), result.parents())
@@ -39,25 +37,5 @@ pub fn search(graph: Graph, starts: [Node], only: Direction? = none) -> Answer f
 
   if starts.first_where(start => start >= graph.node_count) is some(node) { fail BadStart { node } }
 
-  var state = State.new(graph, starts), pusher = Pusher.new()
-  var level_sizes = List<Size>(), directions = List<Direction>()
-  var unreached_count = Int(graph.node_count)
-  while not state.frontier.nodes.is_empty() {
-    level_sizes.push(state.frontier.nodes.size)
-    unreached_count -= state.frontier.nodes.size
-    if unreached_count == 0 { break }
-
-    way = only else choose_direction(graph, state.frontier)
-    directions.push(way)
-    match way {
-      :push => pusher.step(graph, edit state)
-      :pull => pull.step(graph, edit state)
-    }
-  }
-
-  answers.new(take state.visits, level_sizes, directions)
-}
-
-fn choose_direction(graph: Graph, frontier: Frontier) -> Direction uses nothing {
-  direction.choose(graph.node_count, graph.link_count, frontier.nodes.size, frontier.link_count)
+  walk.search(graph, starts, only)
 }

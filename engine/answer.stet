@@ -2,22 +2,13 @@
 import parallel
 import ./direction { Direction }
 import ./node { Node }
+import ./visits { Layout }
 
-// The level is one more than the distance, so that zeroed memory means "not reached", and a search
-// that stays in a corner of the graph never touches the rest. The two fields are kept together so
-// that reaching a node costs one cache miss. The parent means nothing below level 2.
-pub data Visit { level: u32 = 0, parent: Node = 0 }
-
-fn Visit.distance(self) -> u32? {
-  if @level == 0 { none } else { @level - 1 }
-}
-
-fn Visit.known_parent(self) -> Node? {
-  if @level <= 1 { none } else { @parent }
-}
+pub type Cells = narrow(List<u32>) | wide(List<u64>)
 
 pub type Answer {
-  visits: List<Visit>,
+  layout: Layout,
+  cells: Cells,
   // How many nodes are at each distance, from 0 up to the greatest.
   pub readonly level_sizes: List<Size>,
   // The way that each step went. Item d is the step that left the nodes at distance d.
@@ -25,40 +16,54 @@ pub type Answer {
 }
 
 pub fn new(
-  take visits: List<Visit>,
+  layout: Layout,
+  take cells: Cells,
   take level_sizes: List<Size>,
   take directions: List<Direction>,
 ) -> Answer {
-  Answer { visits, level_sizes, directions }
+  Answer { layout, cells, level_sizes, directions }
 }
 
-pub fn Answer.node_count(self) -> Size { @visits.size }
+pub fn Answer.node_count(self) -> Size {
+  match @cells {
+    :narrow(cells) => cells.size
+    :wide(cells) => cells.size
+  }
+}
 
 // The fewest hops from any start, or none if no start leads to this node.
 pub fn Answer.distance(self, node: Node) -> u32? {
   require node < @node_count()
 
-  @visits[node].distance()
+  @layout.distance(@cell(node))
 }
 
 // The node's lowest-numbered predecessor one level nearer, or none if it's a start or unreached.
 pub fn Answer.parent(self, node: Node) -> Node? {
   require node < @node_count()
 
-  @visits[node].known_parent()
+  if @distance(node) is some(hops) and hops > 0 { @layout.parent(node, @cell(node)) } else { none }
 }
 
 // Every node's distance, in order of their numbers.
-pub fn Answer.distances(self) -> List<u32?> { parallel.map(@visits, visit => visit.distance()) }
+pub fn Answer.distances(self) -> List<u32?> {
+  layout = @layout
+  match @cells {
+    :narrow(cells) => parallel.map(cells, cell => layout.distance(cell))
+    :wide(cells) => parallel.map(cells, cell => layout.distance(cell))
+  }
+}
 
 // Every node's parent, in order of their numbers.
-pub fn Answer.parents(self) -> List<Node?> { parallel.map(@visits, visit => visit.known_parent()) }
+pub fn Answer.parents(self) -> List<Node?> {
+  parallel.filled_by(@node_count(), node => @parent(Node(node)))
+}
 
 // A shortest path from a start to this node, with both ends, or none if there's no path.
 pub fn Answer.path_to(self, node: Node) -> List<Node>? {
   require node < @node_count()
-  claim (result is none) == (@distance(node) is none)
-  claim if result is some(path) and @distance(node) is some(hops) {
+  tested claim (result is none) == (@distance(node) is none)
+  tested claim if result is some(path) and @distance(node) is some(hops) {
     path.size == hops + 1 and path[hops] == node and every at in 1..path.size {
       path[at] < @node_count() and @parent(path[at]) == path[at - 1]
     }
@@ -71,4 +76,11 @@ pub fn Answer.path_to(self, node: Node) -> List<Node>? {
   }
 
   path
+}
+
+inline fn Answer.cell(self, node: Node) -> u64 {
+  match @cells {
+    :narrow(cells) => cells[node]
+    :wide(cells) => cells[node]
+  }
 }

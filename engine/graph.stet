@@ -3,11 +3,15 @@ import parallel
 import ./adjacency { Adjacency }
 import ./node { Link, Node, NodeCount, max_node_count }
 
+const survey_batch_size = 1 << 16
+
 // Its nodes are numbered from 0. It never changes, so any number of searches can share it.
 pub type Graph {
   pub readonly node_count: NodeCount,
   // The links that were given, repeats included. In an undirected graph, each counts once each way.
   pub readonly link_count: Size,
+  // The most that the numbers at the two ends of a link differ by.
+  internal readonly max_span: Node,
   incoming: Adjacency,
   // An undirected graph leaves these out, since they'd be the same as the incoming rows.
   outgoing: Adjacency?,
@@ -28,12 +32,13 @@ pub GraphError is Shown {
 
 // Builds a graph whose links each lead from `from` to `to`. They may come in any order.
 pub fn Graph.directed(node_count: Int, links: [Link]) -> Graph fails GraphError {
-  claim succeeds == is_network(node_count, links)
+  tested claim succeeds == is_network(node_count, links)
 
-  count = checked_node_count(node_count, links)
+  (count, max_span) = survey(node_count, links)
   Graph {
     node_count: count,
     link_count: links.size,
+    max_span,
     incoming: Adjacency.new(count, links.size, at => links[at].reversed(), :ascending),
     outgoing: Adjacency.new(count, links.size, at => links[at], :as_given),
   }
@@ -41,12 +46,12 @@ pub fn Graph.directed(node_count: Int, links: [Link]) -> Graph fails GraphError 
 
 // Builds a graph whose links each lead both ways. They may come in any order.
 pub fn Graph.undirected(node_count: Int, links: [Link]) -> Graph fails GraphError {
-  claim succeeds == is_network(node_count, links)
+  tested claim succeeds == is_network(node_count, links)
 
-  count = checked_node_count(node_count, links)
+  (count, max_span) = survey(node_count, links)
   link_count = 2 * links.size
   incoming = Adjacency.new(count, link_count, at => each_way(links, at), :ascending)
-  Graph { node_count: count, link_count, incoming, outgoing: none }
+  Graph { node_count: count, link_count, max_span, incoming, outgoing: none }
 }
 
 // The nodes that link to this one, in ascending order, once for each link.
@@ -74,13 +79,33 @@ inline fn each_way(links: [Link], at: Int) -> Link {
   if at & 1 == 0 { link } else { link.reversed() }
 }
 
-fn checked_node_count(node_count: Int, links: [Link]) -> NodeCount fails GraphError {
+// Checks the input, and returns the node count and the longest span of a link.
+fn survey(node_count: Int, links: [Link]) -> (NodeCount, Node) fails GraphError {
   count = NodeCount.of(node_count) else fail :bad_node_count(node_count)
-  if parallel.find_where(links, link => max(link.from, link.to) >= count) is some(index) {
-    fail :bad_link(index, links[index])
+  var max_span: Node = 0
+  for batch, (highest, span) in parallel.map(links.chunks(survey_batch_size).list(), extremes) {
+    if highest >= count {
+      for index in batch * survey_batch_size..links.size {
+        if max(links[index].from, links[index].to) >= count { fail :bad_link(index, links[index]) }
+      }
+    }
+
+    max_span = max(max_span, span)
   }
 
-  count
+  (count, max_span)
+}
+
+// The highest node and the longest span.
+simd fn extremes(links: [Link]) -> (Node, Node) {
+  var highest: Node = 0, max_span: Node = 0
+  for link in links {
+    high = max(link.from, link.to)
+    highest = max(highest, high)
+    max_span = max(max_span, high - min(link.from, link.to))
+  }
+
+  (highest, max_span)
 }
 
 spec fn is_network(node_count: Int, links: [Link]) -> Bool {

@@ -2,7 +2,7 @@
 
 pub type Node = u32
 
-// A search counts its levels from 1 in a u32, and each node may be a level of its own.
+// A search ranks its levels from 1 in a u32, and each node may be a level of its own.
 pub const max_node_count = 0xffff_ffff
 
 pub type NodeCount = Int where 0 <= it <= max_node_count

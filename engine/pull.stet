@@ -5,11 +5,11 @@
 // are in ascending order, so the first that's found is the parent, and the rest are skipped.
 import parallel
 import ./adjacency { Adjacency }
-import ./answer { Visit }
 import ./bitmap
 import ./graph { Graph }
 import ./node { Link, Node, NodeCount, Shards }
 import ./state { Frontier, State }
+import ./visits { Cell, Layout, Visits }
 
 // Many more than there are cores, so that threads stay busy when some shards are slower.
 const default_max_shards = 1024
@@ -20,49 +20,63 @@ const block_size = 256
 // How many predecessors the nodes of a block try side by side, before each goes on alone.
 const shared_rounds = 8
 
-pub fn step(graph: Graph, edit state: State, max_shards: NodeCount = default_max_shards) {
+pub fn step<C: Cell + Plain>(
+  graph: Graph,
+  edit visits: Visits<C>,
+  edit state: State,
+  max_shards: NodeCount = default_max_shards,
+) {
   require max_shards > 0
 
-  state.level += 1
-  level = state.level
+  state.distance += 1
+  layout = visits.layout
+  stamp = layout.stamp(state.distance)
   shards = Shards.new(graph.node_count, max_shards)
   width = shards.width()
   words = width / 64
 
   // Threads read the bitmap as it was, so that none mistakes a new node for one of the frontier's.
   reached_before = copy state.reached
-  edit visits = state.visits[..]
+  edit cells = visits.cells[..]
   edit reached = state.reached[..]
   var found = List.filled(shards.count, Frontier {})
   parallel.each_index(shards.count, shard => {
-    edit own_visits = visits.chunk_up_to(shard, width)
+    edit own_cells = cells.chunk_up_to(shard, width)
     edit own_reached = reached.chunk_up_to(shard, words)
-    found[shard] =
-      pull_shard(graph, reached_before, level, shard * width, edit own_visits, edit own_reached)
+    found[shard] = pull_shard(
+      graph,
+      reached_before,
+      layout,
+      stamp,
+      shard * width,
+      edit own_cells,
+      edit own_reached,
+    )
   })
 
   state.frontier.set_to_union(found)
 }
 
-// `visits` and `reached` are the shard's own parts, which begin at the node `first`.
-fn pull_shard(
+// `cells` and `reached` are the shard's own parts, which begin at the node `first`.
+fn pull_shard<C: Cell + Plain>(
   graph: Graph,
   reached_before: [u64],
-  level: u32,
+  layout: Layout,
+  stamp: u64,
   first: Size,
-  edit visits: [Visit],
+  edit cells: [C],
   edit reached: [u64],
 ) -> Frontier {
   incoming = graph.incoming_rows()
   var found = Frontier {}, block = Block {}
-  for start in 0..visits.size by block_size {
-    block.gather(incoming, reached_before, first + start, min(block_size, visits.size - start))
+  for start in 0..cells.size by block_size {
+    block.gather(incoming, reached_before, first + start, min(block_size, cells.size - start))
     for _ in 0..shared_rounds { block.probe_once(incoming.neighbors, reached_before) }
     block.probe_to_end(incoming.neighbors, reached_before)
 
     for link in block.hits[..block.hit_count] {
       at = Int(link.to) - first
-      visits[at] = Visit { level, parent: link.from }
+      cells[at] = C.from_bits(layout.cell(stamp, link))
       bitmap.add(edit reached, at)
       found.nodes.push(link.to)
       found.link_count += graph.successors(link.to).size

@@ -5,11 +5,11 @@
 // Then each shard collects its links from every outbox.
 import parallel
 import ./adjacency { Adjacency }
-import ./answer { Visit }
 import ./bitmap
 import ./graph { Graph }
 import ./node { Link, Node, Shards }
 import ./state { Frontier, State }
+import ./visits { Cell, Visits, offer }
 
 const max_batches = 64
 const max_shards = 64
@@ -39,17 +39,28 @@ pub fn Pusher.new(min_batch_size: Size = default_min_batch_size) -> Pusher {
   Pusher { min_batch_size }
 }
 
-pub fn Pusher.step(edit self, graph: Graph, edit state: State) {
-  state.level += 1
+pub fn Pusher.step<C: Cell + Plain>(
+  edit self,
+  graph: Graph,
+  edit visits: Visits<C>,
+  edit state: State,
+) {
+  state.distance += 1
   batch_count = min(state.frontier.link_count / @min_batch_size, max_batches)
   if batch_count < 2 {
-    @step_alone(graph.outgoing_rows(), edit state)
+    @step_alone(graph.outgoing_rows(), edit visits, edit state)
   } else {
-    @step_in_batches(graph, batch_count, edit state)
+    @step_in_batches(graph, batch_count, edit visits, edit state)
   }
 }
 
-fn Pusher.step_alone(edit self, outgoing: Adjacency, edit state: State) {
+fn Pusher.step_alone<C: Cell + Plain>(
+  edit self,
+  outgoing: Adjacency,
+  edit visits: Visits<C>,
+  edit state: State,
+) {
+  stamp = visits.layout.stamp(state.distance)
   @next.clear()
   for index, from in state.frontier.nodes {
     if state.frontier.nodes.get(index + prefetch_distance) is some(later) {
@@ -58,7 +69,9 @@ fn Pusher.step_alone(edit self, outgoing: Adjacency, edit state: State) {
 
     for to in outgoing.row(from) {
       if bitmap.has(state.reached, to) { continue }
-      if offer_parent(edit state.visits[to], from, state.level) { @next.nodes.push(to) }
+      if offer(edit visits.cells[to], visits.layout.cell(stamp, Link { from, to })) {
+        @next.nodes.push(to)
+      }
     }
   }
 
@@ -66,7 +79,13 @@ fn Pusher.step_alone(edit self, outgoing: Adjacency, edit state: State) {
   swap(edit state.frontier, edit @next)
 }
 
-fn Pusher.step_in_batches(edit self, graph: Graph, batch_count: Size, edit state: State) {
+fn Pusher.step_in_batches<C: Cell + Plain>(
+  edit self,
+  graph: Graph,
+  batch_count: Size,
+  edit visits: Visits<C>,
+  edit state: State,
+) {
   outgoing = graph.outgoing_rows()
   shards = Shards.new(graph.node_count, max_shards)
   rows = parallel.map(state.frontier.nodes, node => outgoing.row(node))
@@ -79,7 +98,7 @@ fn Pusher.step_in_batches(edit self, graph: Graph, batch_count: Size, edit state
   })
 
   @found_by_shard.grow_to(shards.count, Frontier {})
-  deliver(outboxes, outgoing, shards, edit @found_by_shard, edit state)
+  deliver(outboxes, outgoing, shards, edit @found_by_shard, edit visits, edit state)
   state.frontier.set_to_union(@found_by_shard)
 }
 
@@ -115,21 +134,23 @@ fn Outbox.fill(edit self, state: State, rows: [[Node]], start: Cut, end: Cut, sh
   }
 }
 
-fn deliver(
+fn deliver<C: Cell + Plain>(
   outboxes: [Outbox],
   outgoing: Adjacency,
   shards: Shards,
   edit found_by_shard: [Frontier],
+  edit visits: Visits<C>,
   edit state: State,
 ) {
-  level = state.level
+  layout = visits.layout
+  stamp = layout.stamp(state.distance)
   width = shards.width()
   words = width / 64
-  edit visits = state.visits[..]
+  edit cells = visits.cells[..]
   edit reached = state.reached[..]
   parallel.each_index(shards.count, shard => {
     first = shard * width
-    edit own_visits = visits.chunk_up_to(shard, width)
+    edit own_cells = cells.chunk_up_to(shard, width)
 
     // It's moved out while it grows, since its neighbors in the list share its cache line.
     var found = replace(edit found_by_shard[shard], Frontier {})
@@ -138,25 +159,17 @@ fn deliver(
       links = outbox.by_shard[shard]
       for index, link in links {
         if links.get(index + prefetch_distance) is some(later) {
-          own_visits.prefetch(Int(later.to) - first)
+          own_cells.prefetch(Int(later.to) - first)
         }
 
-        edit visit = own_visits[Int(link.to) - first]
-        if offer_parent(edit visit, link.from, level) { found.nodes.push(link.to) }
+        edit cell = own_cells[Int(link.to) - first]
+        if offer(edit cell, layout.cell(stamp, link)) { found.nodes.push(link.to) }
       }
     }
 
     settle(edit found, outgoing, first, edit reached.chunk_up_to(shard, words))
     found_by_shard[shard] = found
   })
-}
-
-// Keeps the lowest parent that a new node is offered, so the order of the offers doesn't matter.
-// Returns whether this offer was its first.
-inline fn offer_parent(edit visit: Visit, parent: Node, level: u32) -> Bool {
-  is_first = visit.level == 0
-  visit = Visit { level, parent: if is_first { parent } else { min(visit.parent, parent) } }
-  is_first
 }
 
 // Marks new nodes as reached, and counts their links. That has to wait until all the offers are in,

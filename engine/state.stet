@@ -1,5 +1,4 @@
 // Where a search has got to. Each step moves it on by one level.
-import ./answer { Visit }
 import ./bitmap
 import ./graph { Graph }
 import ./node { Node }
@@ -23,25 +22,22 @@ pub fn Frontier.set_to_union(edit self, parts: [Frontier]) {
 }
 
 pub data State {
-  visits: List<Visit>,
-  // A bitmap of the frontier and all earlier levels. It's a 64th of the size of the visits, so it
-  // stays in the cache.
+  // A bitmap of the frontier and all earlier levels. It's far smaller than the cells, so it stays
+  // in the cache.
   reached: List<u64>,
   frontier: Frontier,
-  // The frontier's level.
-  level: u32,
+  // The frontier's distance.
+  distance: u32,
 }
 
 pub fn State.new(graph: Graph, starts: [Node]) -> State {
-  var visits = List.filled(graph.node_count, Visit {})
   var reached = bitmap.new(graph.node_count), frontier = Frontier {}
   for start in starts {
     if bitmap.has(reached, start) { continue }
     bitmap.add(edit reached, start)
-    visits[start].level = 1
     frontier.nodes.push(start)
     frontier.link_count += graph.successors(start).size
   }
 
-  State { visits, reached, frontier, level: 1 }
+  State { reached, frontier, distance: 0 }
 }

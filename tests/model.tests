@@ -1,6 +1,7 @@
-import frontier { Direction, Graph, Link, Node, search }
+import frontier { Answer, Direction, Graph, Link, Node, search }
 import parallel
 import random
+import ../engine/walk
 import ./plain
 
 // Searches the links as a directed graph and as an undirected one.
@@ -19,14 +20,22 @@ fn expect_answer(graph: Graph, starts: [Node], expected: plain.Expected) {
   ways: [Direction?; 3] = [none, :push, :pull]
   for only in ways {
     answer = search(graph, starts, only)
-    expect answer.distances() == expected.distances
-    expect answer.parents() == expected.parents
-    expect answer.level_sizes == expected.level_sizes
-    for node in 0..graph.node_count {
-      expect answer.path_to(Node(node)) == expected.path_to(u32(node))
-    }
-
+    expect_same(answer, expected)
     if only is some(way) { expect answer.directions.all(taken => taken == way) }
+
+    // With these limits, a small graph meets what otherwise takes a very large one.
+    cramped = walk.search(graph, starts, only, walk.Limits { cell_bits: 8 })
+    expect_same(cramped, expected)
+    expect cramped.directions == answer.directions
+  }
+}
+
+fn expect_same(answer: Answer, expected: plain.Expected) {
+  expect answer.distances() == expected.distances
+  expect answer.parents() == expected.parents
+  expect answer.level_sizes == expected.level_sizes
+  for node in 0..answer.node_count() {
+    expect answer.path_to(Node(node)) == expected.path_to(u32(node))
   }
 }
 
@@ -47,6 +56,20 @@ test "larger graphs get the plain answer" (seed: u32) {
     starts = List.filled_by(rng.below(4), _ => Node(rng.below(node_count)))
     expect_plain_answers(node_count, pairs, starts)
   }
+}
+
+test "graphs whose links are all short get the plain answer" (seed: u32) {
+  var rng = random.new(seed)
+  node_count = 30 + rng.below(200)
+  max_span = 1 + rng.below(12)
+  pairs = List.filled_by(rng.below(4 * node_count), _ => {
+    low = u32(rng.below(node_count - max_span))
+    high = low + u32(rng.below(max_span + 1))
+    if rng.below(3) == 0 { (high, low) } else { (low, high) }
+  })
+
+  starts = List.filled_by(1 + rng.below(20), _ => Node(rng.below(node_count)))
+  expect_plain_answers(node_count, pairs, starts)
 }
 
 fn random_links(seed: u32) -> List<Link> {

@@ -12,6 +12,7 @@ pub type Shape =
   | grid        // a whole grid, whose links come in order
   | star        // one node has all the links
   | chain       // every node is a level
+  | tangle      // that chain, with its numbers shuffled
 
 pub data Network { node_count: Size, links: List<Link> }
 
@@ -35,6 +36,8 @@ pub fn make(shape: Shape, size: Size) -> Network {
       generate(side * side, 2 * side * (side - 1), (at, edit _rng) => grid_link(side, at))
     }
     :star => generate(size + 1, size, (at, edit _rng) => link(0, size - at))
+    :tangle =>
+      generate(size + 1, size, (at, edit _) => link(tangled(at, size), tangled(at + 1, size)))
     :chain => generate(size + 1, size, (at, edit _rng) => link(at, at + 1))
   }
 }
@@ -74,6 +77,11 @@ fn road(size: Size, number_of: pure fn(Int) -> Int) -> Network {
     street = link(number_of(from), number_of(to))
     if rng.below(2) == 0 { street } else { street.reversed() }
   })
+}
+
+// Node 0 stays at the head.
+fn tangled(node: Int, last: Int) -> Int {
+  if node == 0 { 0 } else { 1 + shuffle(node - 1, last) }
 }
 
 // Each run is shuffled in its own way.
