@@ -44,6 +44,17 @@ pub inline fn Adjacency.row(self, node: Size) -> [Node] {
   @neighbors[@offsets[node]..@offsets[node + 1]]
 }
 
+// How many neighbors come after the first `length` of their row.
+pub fn Adjacency.count_beyond(self, length: Size) -> Int {
+  parallel.fold(
+    @offsets.size - 1,
+    64,
+    0,
+    (edit count, node) => { count += max(@row(node).size - length, 0) },
+    (edit count, take part) => { count += part },
+  )
+}
+
 pub spec fn Adjacency.has_shape(self, node_count: Int, link_count: Int) -> Bool {
   @offsets.size == node_count + 1
     and @offsets.is_sorted()

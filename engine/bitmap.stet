@@ -15,9 +15,14 @@ pub inline fn each_missing(words: [u64], size: Size, visit: fn(Size)) {
   for first in 0..size by 64 {
     var missing = ~words[first >> 6]
     if size - first < 64 { missing &= (u64(1) << (size - first)) - 1 }
-    while missing != 0 {
-      visit(first + missing.trailing_zeros())
-      missing &= missing - 1
-    }
+    each_in_word(missing, bit => visit(first + bit))
+  }
+}
+
+pub inline fn each_in_word(word: u64, visit: fn(Int)) {
+  var rest = word
+  while rest != 0 {
+    visit(rest.trailing_zeros())
+    rest &= rest - 1
   }
 }

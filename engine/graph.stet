@@ -5,6 +5,8 @@ import ./node { Link, Node, NodeCount, max_node_count }
 
 const survey_batch_size = 1 << 16
 
+const short_row = 8
+
 // Its nodes are numbered from 0. It never changes, so any number of searches can share it.
 pub type Graph {
   pub readonly node_count: NodeCount,
@@ -15,6 +17,9 @@ pub type Graph {
   incoming: Adjacency,
   // An undirected graph leaves these out, since they'd be the same as the incoming rows.
   outgoing: Adjacency?,
+  // How many links leave a node after its first `short_row`, added up over all nodes.
+  excess_link_count: Int,
+  mean_row: Int,
 }
   tested claim is_sound(@node_count, @link_count, @incoming, @outgoing else @incoming)
 
@@ -34,24 +39,34 @@ pub GraphError is Shown {
 pub fn Graph.directed(node_count: Int, links: [Link]) -> Graph fails GraphError {
   tested claim succeeds == is_network(node_count, links)
 
-  (count, max_span) = survey(node_count, links)
-  Graph {
-    node_count: count,
-    link_count: links.size,
-    max_span,
-    incoming: Adjacency.new(count, links.size, at => links[at].reversed(), :ascending),
-    outgoing: Adjacency.new(count, links.size, at => links[at], :as_given),
-  }
+  build(node_count, links, is_directed: true)
 }
 
 // Builds a graph whose links each lead both ways. They may come in any order.
 pub fn Graph.undirected(node_count: Int, links: [Link]) -> Graph fails GraphError {
   tested claim succeeds == is_network(node_count, links)
 
+  build(node_count, links, is_directed: false)
+}
+
+fn build(node_count: Int, links: [Link], is_directed: Bool) -> Graph fails GraphError {
   (count, max_span) = survey(node_count, links)
-  link_count = 2 * links.size
-  incoming = Adjacency.new(count, link_count, at => each_way(links, at), :ascending)
-  Graph { node_count: count, link_count, max_span, incoming, outgoing: none }
+  incoming = if is_directed {
+    Adjacency.new(count, links.size, at => links[at].reversed(), :ascending)
+  } else {
+    Adjacency.new(count, 2 * links.size, at => each_way(links, at), :ascending)
+  }
+
+  outgoing: Adjacency? = if is_directed {
+    Adjacency.new(count, links.size, at => links[at], :as_given)
+  } else {
+    none
+  }
+
+  link_count = incoming.neighbors.size
+  excess_link_count = (outgoing else incoming).count_beyond(short_row)
+  mean_row = link_count.ceil_div(max(count, 1))
+  Graph { node_count: count, link_count, max_span, incoming, outgoing, excess_link_count, mean_row }
 }
 
 // The nodes that link to this one, in ascending order, once for each link.
@@ -67,6 +82,14 @@ pub inline fn Graph.successors(self, node: Node) -> [Node] {
 
   @outgoing_rows().row(node)
 }
+
+// No set of `size` nodes has more links leaving it than this.
+internal inline fn Graph.max_link_count(self, size: Int) -> Int {
+  short_row * size + @excess_link_count
+}
+
+// A guess at how many links leave a set of `size` nodes.
+internal inline fn Graph.usual_link_count(self, size: Int) -> Int { @mean_row * size }
 
 internal inline fn Graph.incoming_rows(self) -> read Adjacency { @incoming }
 

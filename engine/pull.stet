@@ -3,16 +3,16 @@
 // The frontier needs no bitmap of its own. If an unreached node has a predecessor that's been
 // reached, that one is in the frontier, or the node would have been reached already. Predecessors
 // are in ascending order, so the first that's found is the parent, and the rest are skipped.
+import masks
 import parallel
 import ./adjacency { Adjacency }
 import ./bitmap
 import ./graph { Graph }
-import ./node { Link, Node, NodeCount, Shards }
-import ./state { Frontier, State }
+import ./node { Link, Node, Shards }
 import ./visits { Cell, Layout, Visits }
 
 // Many more than there are cores, so that threads stay busy when some shards are slower.
-const default_max_shards = 1024
+const max_shards = 1024
 
 // A multiple of 64, which is small enough that a block's rows stay in the L1 cache.
 const block_size = 256
@@ -20,30 +20,97 @@ const block_size = 256
 // How many predecessors the nodes of a block try side by side, before each goes on alone.
 const shared_rounds = 8
 
-pub fn step<C: Cell + Plain>(
-  graph: Graph,
-  edit visits: Visits<C>,
-  edit state: State,
-  max_shards: NodeCount = default_max_shards,
-) {
-  require max_shards > 0
+// Holds the frontier, which is the nodes that are in the one bitmap and not in the other.
+pub type Puller {
+  // This is empty until the first pull. It's far smaller than the cells, so it stays in the cache.
+  pub readonly reached: List<u64> = [],
+  reached_before: List<u64> = [],
+  pub readonly size: Int = 0,
+}
 
-  state.distance += 1
+pub fn Puller.new() -> Puller { Puller {} }
+
+// Catches up with the nodes that pushes have reached. A step has to come next.
+pub fn Puller.resume<C: Cell + Plain>(edit self, cells: [C]) {
+  if @reached.is_empty() {
+    @reached = bitmap.new(cells.size)
+    @reached_before = bitmap.new(cells.size)
+  }
+
+  @reached.parallel_chunks(
+    1024,
+    (first, edit words) => mark_reached(cells[64 * first..], edit words),
+  )
+}
+
+simd fn mark_reached<C: Cell + Plain>(cells: [C], edit words: [u64]) {
+  for at in 0..words.size {
+    if cells.slice(64 * at, 64 * at + 64) is some(run) {
+      words[at] = masks.bitmask_x64(lane => run[lane].bits() != 0)
+    } else {
+      for lane, cell in cells[64 * at..] {
+        if cell.bits() != 0 { bitmap.add(edit words, 64 * at + lane) }
+      }
+    }
+  }
+}
+
+// How many links leave the frontier.
+pub fn Puller.link_count(self, graph: Graph) -> Int {
+  outgoing = graph.outgoing_rows()
+  shards = Shards.new(graph.node_count, max_shards)
+  counts = parallel.filled_by(shards.count, shard => {
+    first = shard * shards.width()
+    var count = 0
+    @each_node(first, min(first + shards.width(), graph.node_count), node => {
+      count += outgoing.row(node).size
+    })
+
+    count
+  })
+
+  counts.sum()
+}
+
+// The frontier's nodes from `low` up to `high`.
+pub fn Puller.nodes_in(self, low: Int, high: Int) -> List<Node> {
+  var nodes = List<Node>()
+  @each_node(low, high, node => nodes.push(node))
+  nodes
+}
+
+// Each bound has to be a multiple of 64, or the node count.
+inline fn Puller.each_node(self, low: Int, high: Int, visit: fn(Node)) {
+  for first in low..high by 64 {
+    word = @reached[first / 64] & ~@reached_before[first / 64]
+    bitmap.each_in_word(word, bit => visit(Node(first + bit)))
+  }
+}
+
+// Moves on from the frontier at `distance`.
+pub fn Puller.step<C: Cell + Plain>(
+  edit self,
+  graph: Graph,
+  distance: u32,
+  edit visits: Visits<C>,
+) {
   layout = visits.layout
-  stamp = layout.stamp(state.distance)
+  stamp = layout.stamp(distance + 1)
   shards = Shards.new(graph.node_count, max_shards)
   width = shards.width()
   words = width / 64
 
   // Threads read the bitmap as it was, so that none mistakes a new node for one of the frontier's.
-  reached_before = copy state.reached
+  swap(edit @reached, edit @reached_before)
+  reached_before = @reached_before[..]
   edit cells = visits.cells[..]
-  edit reached = state.reached[..]
-  var found = List.filled(shards.count, Frontier {})
+  edit reached = @reached[..]
+  var sizes = List.filled(shards.count, 0)
   parallel.each_index(shards.count, shard => {
     edit own_cells = cells.chunk_up_to(shard, width)
     edit own_reached = reached.chunk_up_to(shard, words)
-    found[shard] = pull_shard(
+    own_reached.copy_from(reached_before.chunk_up_to(shard, words))
+    sizes[shard] = pull_shard(
       graph,
       reached_before,
       layout,
@@ -54,10 +121,11 @@ pub fn step<C: Cell + Plain>(
     )
   })
 
-  state.frontier.set_to_union(found)
+  @size = sizes.sum()
 }
 
-// `cells` and `reached` are the shard's own parts, which begin at the node `first`.
+// `cells` and `reached` are the shard's own parts, which begin at the node `first`. Returns how
+// many nodes it reached.
 fn pull_shard<C: Cell + Plain>(
   graph: Graph,
   reached_before: [u64],
@@ -66,24 +134,23 @@ fn pull_shard<C: Cell + Plain>(
   first: Size,
   edit cells: [C],
   edit reached: [u64],
-) -> Frontier {
+) -> Int {
   incoming = graph.incoming_rows()
-  var found = Frontier {}, block = Block {}
+  var size = 0, block = Block {}
   for start in 0..cells.size by block_size {
     block.gather(incoming, reached_before, first + start, min(block_size, cells.size - start))
     for _ in 0..shared_rounds { block.probe_once(incoming.neighbors, reached_before) }
     block.probe_to_end(incoming.neighbors, reached_before)
 
+    size += block.hit_count
     for link in block.hits[..block.hit_count] {
       at = Int(link.to) - first
       cells[at] = C.from_bits(layout.cell(stamp, link))
       bitmap.add(edit reached, at)
-      found.nodes.push(link.to)
-      found.link_count += graph.successors(link.to).size
     }
   }
 
-  found
+  size
 }
 
 // A node that has no parent yet, and the part of the incoming links that it has still to try.

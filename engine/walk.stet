@@ -2,18 +2,24 @@
 import ./answer { Answer }
 import ./direction { Direction }
 import ./graph { Graph }
-import ./node { Link, Node }
-import ./pull
+import ./node { Node }
+import ./pull { Puller }
 import ./push { Pusher }
-import ./state { State }
 import ./visits { Cell, CellBits, Layout, Visits }
 
 // These change no answer. Tests lower them.
-pub data Limits { cell_bits: CellBits = 32 }
+pub data Limits {
+  cell_bits: CellBits = 32,
+  min_shared_work: Size where it > 0 = push.default_min_shared_work,
+}
 
 type Walk {
-  state: State,
+  only: Direction?,
   pusher: Pusher,
+  puller: Puller = Puller.new(),
+  // Which of those two has the frontier.
+  last_way: Direction = :push,
+  // This includes the frontier.
   unreached_count: Int,
   level_sizes: List<Size> = [],
   directions: List<Direction> = [],
@@ -26,15 +32,11 @@ pub fn search(
   only: Direction?,
   limits: Limits = Limits {},
 ) -> Answer {
-  var walk = Walk {
-    state: State.new(graph, starts),
-    pusher: Pusher.new(),
-    unreached_count: graph.node_count,
-  }
-
+  pusher = Pusher.new(graph, starts, limits.min_shared_work)
+  var walk = Walk { only, pusher, unreached_count: graph.node_count }
   layout = Layout.narrow(graph.node_count, graph.max_span, limits.cell_bits)
   var narrow = visits.unreached(graph.node_count, layout)
-  if walk.run(graph, only, edit narrow) {
+  if walk.run(graph, edit narrow) {
     return answer.new(
       layout,
       :narrow(take narrow.cells),
@@ -44,40 +46,85 @@ pub fn search(
   }
 
   var wide = visits.widen(narrow)
-  if not walk.run(graph, only, edit wide) { panic("wide cells hold any distance") }
+  if not walk.run(graph, edit wide) { panic("wide cells hold any distance") }
   answer.new(wide.layout, :wide(take wide.cells), take walk.level_sizes, take walk.directions)
 }
 
 // Returns false if it had to pause, because the cells can't hold the next distance.
-fn Walk.run<C: Cell + Plain>(
-  edit self,
-  graph: Graph,
-  only: Direction?,
-  edit found: Visits<C>,
-) -> Bool {
-  while not @state.frontier.nodes.is_empty() {
-    if not found.layout.holds(min(@state.distance + 1, graph.node_count - 1)) { return false }
-    if @state.distance == 0 {
-      stamp = found.layout.stamp(0)
-      for start in @state.frontier.nodes {
-        found.cells[start] = C.from_bits(found.layout.cell(stamp, Link { from: start, to: start }))
-      }
-    }
+fn Walk.run<C: Cell + Plain>(edit self, graph: Graph, edit found: Visits<C>) -> Bool {
+  while @unreached_count > 0 {
+    distance = u32(@level_sizes.size)
+    if not found.layout.holds(min(Int(distance) + 1, graph.node_count - 1)) { return false }
 
-    frontier = @state.frontier
-    @level_sizes.push(frontier.nodes.size)
-    @unreached_count -= frontier.nodes.size
-    if @unreached_count == 0 { break }
-
-    way = only else direction.choose(
-      graph.node_count, graph.link_count, frontier.nodes.size, frontier.link_count,
-    )
-    @directions.push(way)
-    match way {
-      :push => @pusher.step(graph, edit found, edit @state)
-      :pull => pull.step(graph, edit found, edit @state)
+    if @is_sure_to_push(graph) {
+      link_count = graph.usual_link_count(@pusher.max_size)
+      @directions.push(:push)
+      @add_level(@pusher.step(graph, distance, link_count, @puller.reached, edit found))
+    } else if not @measure_and_step(graph, distance, edit found) {
+      break
     }
   }
 
   true
+}
+
+// Whether the next step is a push, whatever the frontier's exact size. Most are, and they needn't
+// wait for the mail or count their links.
+inline fn Walk.is_sure_to_push(self, graph: Graph) -> Bool {
+  most = @pusher.max_size
+  @last_way is :push
+    and @pusher.min_size > 0
+    and most < @unreached_count
+    and @way_for(graph, most, graph.max_link_count(most)) is :push
+}
+
+// Returns false if there was no step to take.
+fn Walk.measure_and_step<C: Cell + Plain>(
+  edit self,
+  graph: Graph,
+  distance: u32,
+  edit found: Visits<C>,
+) -> Bool {
+  if @last_way is :push { @pusher.deliver(distance, edit found) }
+  size = if @last_way is :push { @pusher.min_size } else { @puller.size }
+  if size == 0 { return false }
+  @add_level(size)
+  if @unreached_count == 0 { return false }
+
+  // Links can only turn a push into a pull.
+  link_count = if @way_for(graph, size, 0) is :pull {
+    0
+  } else if @last_way is :push {
+    @pusher.link_count(graph)
+  } else {
+    @puller.link_count(graph)
+  }
+
+  way = @way_for(graph, size, link_count)
+  match way {
+    :push => {
+      if @last_way is :pull {
+        @pusher.resume(graph, (low, high) => @puller.nodes_in(low, high))
+      }
+
+      _ = @pusher.step(graph, distance, link_count, @puller.reached, edit found)
+    }
+    :pull => {
+      if @last_way is :push { @puller.resume(found.cells) }
+      @puller.step(graph, distance, edit found)
+    }
+  }
+
+  @directions.push(way)
+  @last_way = way
+  true
+}
+
+inline fn Walk.way_for(self, graph: Graph, size: Int, link_count: Int) -> Direction uses nothing {
+  @only else direction.choose(graph.node_count, graph.link_count, size, link_count)
+}
+
+inline fn Walk.add_level(edit self, size: Int) {
+  @level_sizes.push(size)
+  @unreached_count -= size
 }

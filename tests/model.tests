@@ -21,10 +21,10 @@ fn expect_answer(graph: Graph, starts: [Node], expected: plain.Expected) {
   for only in ways {
     answer = search(graph, starts, only)
     expect_same(answer, expected)
-    if only is some(way) { expect answer.directions.all(taken => taken == way) }
+    expect answer.directions == expected.directions.map(way => only else way)
 
     // With these limits, a small graph meets what otherwise takes a very large one.
-    cramped = walk.search(graph, starts, only, walk.Limits { cell_bits: 8 })
+    cramped = walk.search(graph, starts, only, walk.Limits { cell_bits: 8, min_shared_work: 1 })
     expect_same(cramped, expected)
     expect cramped.directions == answer.directions
   }

@@ -1,7 +1,13 @@
 // The plain version of the search, written from the spec's words. It uses none of the package's
 // code, and looks at every link for every level.
+import frontier { Direction }
 
-pub data Expected { distances: List<u32?>, parents: List<u32?>, level_sizes: List<Size> }
+pub data Expected {
+  distances: List<u32?>,
+  parents: List<u32?>,
+  level_sizes: List<Size>,
+  directions: List<Direction>,
+}
 
 pub fn Expected.path_to(self, node: u32) -> List<u32>? {
   if @distances[node] is none { return none }
@@ -12,12 +18,16 @@ pub fn Expected.path_to(self, node: u32) -> List<u32>? {
 
 pub fn search(node_count: Size, links: [(u32, u32)], starts: [u32]) -> Expected {
   var distances = List<u32?>.filled(node_count, none), level_sizes = List<Size>()
+  var directions = List<Direction>()
   for start in starts { distances[start] = 0 }
   loop {
     hops = u32(level_sizes.size)
     size = distances.count(distance => distance == hops)
     if size == 0 { break }
     level_sizes.push(size)
+    if not distances.has(none) { break }
+    work = size + links.count(((from, _)) => distances[from] == hops)
+    directions.push(if 20 * work >= node_count + links.size { :pull } else { :push })
     for (from, to) in links {
       if distances[from] == hops and distances[to] is none { distances[to] = hops + 1 }
     }
@@ -30,5 +40,5 @@ pub fn search(node_count: Size, links: [(u32, u32)], starts: [u32]) -> Expected 
     }
   }
 
-  Expected { distances, parents, level_sizes }
+  Expected { distances, parents, level_sizes, directions }
 }
