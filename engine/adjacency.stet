@@ -40,6 +40,8 @@ pub inline fn Adjacency.new(
   Batches { shards, batch_size, links, bounds }.to_rows(node_count, order)
 }
 
+pub fn Adjacency.node_count(self) -> Size { @offsets.size - 1 }
+
 pub inline fn Adjacency.row(self, node: Size) -> [Node] {
   @neighbors[@offsets[node]..@offsets[node + 1]]
 }
@@ -47,7 +49,7 @@ pub inline fn Adjacency.row(self, node: Size) -> [Node] {
 // How many neighbors come after the first `length` of their row.
 pub fn Adjacency.count_beyond(self, length: Size) -> Int {
   parallel.fold(
-    @offsets.size - 1,
+    @node_count(),
     64,
     0,
     (edit count, node) => { count += max(@row(node).size - length, 0) },

@@ -1,12 +1,13 @@
 // What a search found, and the ways to read it.
 import parallel
 import ./direction { Direction }
-import ./node { Node }
+import ./node { Node, NodeCount }
 import ./visits { Layout }
 
 pub type Cells = narrow(List<u32>) | wide(List<u64>)
 
 pub type Answer {
+  size: NodeCount,
   layout: Layout,
   cells: Cells,
   // How many nodes are at each distance, from 0 up to the greatest.
@@ -16,20 +17,16 @@ pub type Answer {
 }
 
 pub fn new(
+  node_count: NodeCount,
   layout: Layout,
   take cells: Cells,
   take level_sizes: List<Size>,
   take directions: List<Direction>,
 ) -> Answer {
-  Answer { layout, cells, level_sizes, directions }
+  Answer { size: node_count, layout, cells, level_sizes, directions }
 }
 
-pub fn Answer.node_count(self) -> Size {
-  match @cells {
-    :narrow(cells) => cells.size
-    :wide(cells) => cells.size
-  }
-}
+pub fn Answer.node_count(self) -> Size { @size }
 
 // The fewest hops from any start, or none if no start leads to this node.
 pub fn Answer.distance(self, node: Node) -> u32? {
@@ -49,8 +46,8 @@ pub fn Answer.parent(self, node: Node) -> Node? {
 pub fn Answer.distances(self) -> List<u32?> {
   layout = @layout
   match @cells {
-    :narrow(cells) => parallel.map(cells, cell => layout.distance(cell))
-    :wide(cells) => parallel.map(cells, cell => layout.distance(cell))
+    :narrow(cells) => parallel.map(cells[..@size], cell => layout.distance(cell))
+    :wide(cells) => parallel.map(cells[..@size], cell => layout.distance(cell))
   }
 }
 

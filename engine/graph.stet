@@ -1,6 +1,7 @@
 // A network that can be followed both ways: outward along its links, and backward against them.
 import parallel
 import ./adjacency { Adjacency }
+import ./nearby { Steps }
 import ./node { Link, Node, NodeCount, max_node_count }
 
 const survey_batch_size = 1 << 16
@@ -20,6 +21,8 @@ pub type Graph {
   // How many links leave a node after its first `short_row`, added up over all nodes.
   excess_link_count: Int,
   mean_row: Int,
+  // The outgoing rows again, in a form that suits some graphs. For the others it's empty.
+  internal readonly steps: List<Steps>,
 }
   tested claim is_sound(@node_count, @link_count, @incoming, @outgoing else @incoming)
 
@@ -65,8 +68,18 @@ fn build(node_count: Int, links: [Link], is_directed: Bool) -> Graph fails Graph
 
   link_count = incoming.neighbors.size
   excess_link_count = (outgoing else incoming).count_beyond(short_row)
+  steps = nearby.steps_of(outgoing else incoming)
   mean_row = link_count.ceil_div(max(count, 1))
-  Graph { node_count: count, link_count, max_span, incoming, outgoing, excess_link_count, mean_row }
+  Graph {
+    node_count: count,
+    link_count,
+    max_span,
+    incoming,
+    outgoing,
+    excess_link_count,
+    mean_row,
+    steps,
+  }
 }
 
 // The nodes that link to this one, in ascending order, once for each link.

@@ -79,10 +79,11 @@ pub fn Puller.nodes_in(self, low: Int, high: Int) -> List<Node> {
   nodes
 }
 
-// Each bound has to be a multiple of 64, or the node count.
 inline fn Puller.each_node(self, low: Int, high: Int, visit: fn(Node)) {
-  for first in low..high by 64 {
-    word = @reached[first / 64] & ~@reached_before[first / 64]
+  for first in low - low % 64..high by 64 {
+    var word = @reached[first / 64] & ~@reached_before[first / 64]
+    if high - first < 64 { word &= (u64(1) << (high - first)) - 1 }
+    if first < low { word &= ~((u64(1) << (low - first)) - 1) }
     bitmap.each_in_word(word, bit => visit(Node(first + bit)))
   }
 }
@@ -95,7 +96,7 @@ pub fn Puller.step<C: Cell + Plain>(
   edit visits: Visits<C>,
 ) {
   layout = visits.layout
-  stamp = layout.stamp(distance + 1)
+  stamp = layout.stamp<C>(distance + 1)
   shards = Shards.new(graph.node_count, max_shards)
   width = shards.width()
   words = width / 64
@@ -103,7 +104,7 @@ pub fn Puller.step<C: Cell + Plain>(
   // Threads read the bitmap as it was, so that none mistakes a new node for one of the frontier's.
   swap(edit @reached, edit @reached_before)
   reached_before = @reached_before[..]
-  edit cells = visits.cells[..]
+  edit cells = visits.cells[..graph.node_count]
   edit reached = @reached[..]
   var sizes = List.filled(shards.count, 0)
   parallel.each_index(shards.count, shard => {
@@ -130,7 +131,7 @@ fn pull_shard<C: Cell + Plain>(
   graph: Graph,
   reached_before: [u64],
   layout: Layout,
-  stamp: u64,
+  stamp: C,
   first: Size,
   edit cells: [C],
   edit reached: [u64],
@@ -145,7 +146,7 @@ fn pull_shard<C: Cell + Plain>(
     size += block.hit_count
     for link in block.hits[..block.hit_count] {
       at = Int(link.to) - first
-      cells[at] = C.from_bits(layout.cell(stamp, link))
+      cells[at] = layout.cell(stamp, link)
       bitmap.add(edit reached, at)
     }
   }

@@ -1,86 +1,112 @@
 // The outward step, which follows every link that leaves the frontier.
 //
-// The nodes are split into parts, and a thread writes only to its own part's cells. A link into
-// another part is sent there as *mail*, which that part opens at the start of the next step. So a
-// level takes one parallel loop, and where links are short, a core keeps the same piece of the
-// frontier in its cache from one level to the next.
+// A thread writes only to its own stripes of the cells. A link into another stripe is sent there as
+// *mail*, which is opened at the start of the next step. So a level takes one parallel loop, and
+// where links are short, a core keeps its piece of the frontier in its cache from level to level.
 import parallel
-import ./bitmap
 import ./graph { Graph }
+import ./hop { Hop, Outbox, min_block_size }
 import ./node { Link, Node }
-import ./split { PartCount, Split }
+import ./stripes { LaneCount, Stripes, max_lanes, rounds }
 import ./visits { Cell, Layout, Visits, offer }
 
-pub const max_parts = 64
-
 // How many nodes and links a step needs before it's worth sharing among threads.
-pub const default_min_shared_work = 4096
+pub const default_min_shared_work = 2048
 
-// A new split takes about as long as this many steps.
-const steps_per_split = 4
+// More lanes mean more mail, so there are only a few until there's this many times that work.
+const few_lanes = 4
+const wide_work_factor = 64
 
-// How many items ahead a loop starts to fetch what it will need.
-const prefetch_distance = 16
-
-// What one part found. `mail` is empty, or has a list for each part.
-type Found { nodes: List<Node> = [], mail: List<List<Link>> = [], mail_count: Int = 0 }
+type Lane {
+  // Its piece of the frontier, by round.
+  nodes: List<List<Node>>,
+  outbox: Outbox,
+  // How many nodes it left in the last step, and how many it has now.
+  left_count: Int = 0,
+  node_count: Int = 0,
+  spare: List<Node> = [],
+  // Keeps two lanes from writing to one cache line.
+  padding: [Int; 16] = [0; 16],
+}
 
 // Holds the frontier, which is the nodes that were found and any new ones that the mail leads to.
 pub type Pusher {
   min_shared_work: Size where it > 0,
-  split: Split,
-  parts: List<Found>,
+  stripes: Stripes,
+  // The frontier is in either the lanes or `nodes`. A small one has no lanes, and no mail.
+  lanes: List<Lane> = [],
+  mail: List<Outbox> = [],
+  nodes: List<Node> = [],
   // The frontier has at least `min_size` nodes, and at most `max_size`.
-  pub readonly min_size: Int,
-  pub readonly max_size: Int,
-  // How much work the lighter parts could have done while they waited, since the last split.
-  idle: Int = 0,
+  pub readonly min_size: Int = 0,
+  pub readonly max_size: Int = 0,
   // Kept so that a search of millions of tiny levels doesn't allocate for each.
-  spare: Found = Found {},
+  spare: List<Node> = [],
+  no_mail: Outbox,
 }
 
-// The starts are mail from themselves, so that one that's given twice counts once.
-pub fn Pusher.new(graph: Graph, starts: [Node], min_shared_work: Size) -> Pusher {
+pub fn Pusher.new(graph: Graph, min_shared_work: Size) -> Pusher {
   require min_shared_work > 0
 
-  mail = starts.map(start => Link { from: start, to: start })
-  Pusher {
-    min_shared_work,
-    split: Split.whole(graph.node_count),
-    parts: [Found { mail: [mail], mail_count: starts.size }],
-    min_size: 0,
-    max_size: starts.size,
+  one_lane = Stripes.new(graph.node_count, 1)
+  Pusher { min_shared_work, stripes: one_lane, no_mail: Outbox.new(one_lane) }
+}
+
+pub fn Pusher.begin<C: Cell + Plain>(edit self, starts: [Node], edit visits: Visits<C>) {
+  stamp = visits.layout.stamp<C>(0)
+  for start in starts {
+    cell = visits.layout.cell(stamp, Link { from: start, to: start })
+    if offer(edit visits.cells[start], cell) { @nodes.push(start) }
   }
+
+  @min_size = @nodes.size
+  @max_size = @min_size
 }
 
 // Takes over a frontier, given a way to list its nodes between two bounds.
 pub inline fn Pusher.resume(edit self, graph: Graph, nodes_in: pure fn(Int, Int) -> List<Node>) {
-  split = Split.even(graph.node_count, max_parts)
-  @set_parts(parallel.filled_by(max_parts, part => Found {
-    nodes: nodes_in(split.bounds[part], split.bounds[part + 1]),
-  }))
+  @nodes.clear()
+  @open_lanes(graph, max_lanes)
+  split = @stripes
+  @lanes.parallel_each((number, edit lane) => {
+    for round, edit nodes in lane.nodes {
+      stripe = split.number(number, round)
+      nodes = nodes_in(
+        min(split.first(stripe), graph.node_count),
+        min(split.first(stripe + 1), graph.node_count),
+      )
+      lane.node_count += nodes.size
+    }
+  })
 
-  @split = split
-  @idle = 0
+  @collect_mail()
 }
 
 // Opens the mail now, after which the frontier's size is known.
-pub fn Pusher.deliver<C: Cell + Plain>(edit self, distance: u32, edit visits: Visits<C>) {
+pub fn Pusher.deliver<C: Cell + Plain>(
+  edit self,
+  graph: Graph,
+  distance: u32,
+  edit visits: Visits<C>,
+) {
   if @min_size == @max_size { return }
-  layout = visits.layout
-  parts = parallel.map_parts(edit visits.cells, @split.bounds, (part, edit cells) => {
-    var nodes = copy @parts[part].nodes
-    @open_mail(part, layout, distance, edit cells, edit nodes)
-    Found { nodes }
+  pass = Pass { graph, stripes: @stripes, mail: @mail, layout: visits.layout, distance }
+  pass.stripes.deal(edit visits.cells, edit @lanes, (number, round, edit cells, edit lane) => {
+    lane.deliver(pass, number, round, edit cells)
   })
 
-  @set_parts(parts)
+  @collect_mail()
 }
 
 // How many links leave the frontier. The mail has to have been delivered.
 pub fn Pusher.link_count(self, graph: Graph) -> Int {
+  if @lanes.is_empty() { return count_links(graph, @nodes) }
+  parallel.map(@lanes, lane => lane.nodes.sum(nodes => count_links(graph, nodes))).sum()
+}
+
+fn count_links(graph: Graph, nodes: [Node]) -> Int {
   outgoing = graph.outgoing_rows()
-  parallel.map(@parts, found => found.nodes.sum(node => Int(outgoing.row(node).size))).sum()
+  nodes.sum(node => Int(outgoing.row(node).size))
 }
 
 // Moves on from the frontier at `distance`, and returns what its size was. About `link_count` links
@@ -94,140 +120,155 @@ pub inline fn Pusher.step<C: Cell + Plain>(
   edit visits: Visits<C>,
 ) -> Int {
   work = @max_size + link_count
-  if @parts.size > 1 or work >= @min_shared_work {
-    return @step_in_parts(graph, distance, work, reached, edit visits)
+  if work >= @min_shared_work or not @lanes.is_empty() {
+    @fit_lanes(graph, distance, work, edit visits)
+    if not @lanes.is_empty() { return @step_in_lanes(graph, distance, reached, edit visits) }
   }
 
-  size = @min_size
-  @spare.nodes.clear()
-  hop = Hop { layout: visits.layout, stamp: visits.layout.stamp(distance + 1), first: 0 }
-  hop.follow_rows(graph, @split, reached, @parts[0].nodes, edit visits.cells, edit @spare)
-  swap(edit @parts[0].nodes, edit @spare.nodes)
-  @min_size = @parts[0].nodes.size
+  size = @nodes.size
+  @spare.clear()
+  whole = Hop { layout: visits.layout, stamp: visits.layout.stamp<C>(distance + 1), first: 0 }
+  edit cells = visits.cells[..graph.node_count]
+  if size < min_block_size {
+    whole.follow_rows(graph, reached, @nodes, edit cells, edit @spare, edit @no_mail)
+  } else {
+    whole.follow(graph, reached, @nodes, edit cells, edit @spare, edit @no_mail)
+  }
+
+  swap(edit @nodes, edit @spare)
+  @min_size = @nodes.size
   @max_size = @min_size
   size
 }
 
-fn Pusher.step_in_parts<C: Cell + Plain>(
+fn Pusher.step_in_lanes<C: Cell + Plain>(
+  edit self,
+  graph: Graph,
+  distance: u32,
+  reached: [u64],
+  edit visits: Visits<C>,
+) -> Int {
+  pass = Pass { graph, stripes: @stripes, mail: @mail, layout: visits.layout, distance }
+  pass.stripes.deal(edit visits.cells, edit @lanes, (number, round, edit cells, edit lane) => {
+    lane.step(pass, reached, number, round, edit cells)
+  })
+
+  @collect_mail()
+  @lanes.sum(lane => lane.left_count)
+}
+
+// Lanes are kept until the work has halved, so that their number doesn't change back and forth.
+fn Pusher.fit_lanes<C: Cell + Plain>(
   edit self,
   graph: Graph,
   distance: u32,
   work: Int,
-  reached: [u64],
   edit visits: Visits<C>,
-) -> Int {
-  // A split is kept until the work has halved, so that it doesn't change back and forth.
-  wanted = @part_count_for(work)
-  if wanted > @parts.size
-      or @part_count_for(2 * work) < @parts.size
-      or @idle > steps_per_split * @min_size {
-    @deliver(distance, edit visits)
-    @split_again(graph, wanted)
-  }
-
-  layout = visits.layout
-  results = parallel.map_parts(edit visits.cells, @split.bounds, (part, edit cells) => {
-    nodes = @parts[part].nodes
-    var late_nodes = List<Node>(), found = Found {}
-    @open_mail(part, layout, distance, edit cells, edit late_nodes)
-
-    hop = Hop { layout, stamp: layout.stamp(distance + 1), first: @split.bounds[part] }
-    found.nodes.reserve(nodes.size + nodes.size / 4)
-    hop.follow_rows(graph, @split, reached, nodes, edit cells, edit found)
-    hop.follow_rows(graph, @split, reached, late_nodes, edit cells, edit found)
-    (nodes.size + late_nodes.size, found)
-  })
-
-  var parts = List<Found>(), size = 0, largest = 0
-  for (part_size, found) in take results {
-    parts.push(found)
-    size += part_size
-    largest = max(largest, part_size)
-  }
-
-  @idle += largest * parts.size - size
-  @set_parts(parts)
-  size
-}
-
-fn Pusher.part_count_for(self, work: Int) -> PartCount {
-  shares = work / @min_shared_work
-  if shares < 1 { 1 } else if shares < 32 { 4 } else if shares < 512 { 16 } else { max_parts }
-}
-
-// The mail has to have been delivered.
-fn Pusher.split_again(edit self, graph: Graph, part_count: PartCount) {
-  nodes = @parts.flat_map(found => found.nodes)
-  @split = Split.around(graph.node_count, part_count, nodes)
-  @parts = List.filled(part_count, Found {})
-  for node in nodes { @parts[@split.owner(node)].nodes.push(node) }
-  @idle = 0
-}
-
-fn Pusher.set_parts(edit self, take parts: List<Found>) {
-  @min_size = parts.sum(found => Int(found.nodes.size))
-  @max_size = @min_size + parts.sum(found => found.mail_count)
-  @parts = parts
-}
-
-// Offers one part's mail to its cells, and adds the nodes that are new.
-fn Pusher.open_mail<C: Cell + Plain>(
-  self,
-  part: Int,
-  layout: Layout,
-  distance: u32,
-  edit cells: [C],
-  edit nodes: List<Node>,
 ) {
-  first = @split.bounds[part]
-  stamp = layout.stamp(distance)
-  for sender in @parts {
-    links = sender.mail.get(part) else continue
-    for link in links.first_items(prefetch_distance) { cells.prefetch(Int(link.to) - first) }
-    for index, link in links {
-      if links.get(index + prefetch_distance) is some(later) {
-        cells.prefetch(Int(later.to) - first)
-      }
+  wanted = @lanes_for(work)
+  if wanted <= @lanes.size <= @lanes_for(2 * work) { return }
 
-      if offer(edit cells[Int(link.to) - first], layout.cell(stamp, link)) { nodes.push(link.to) }
+  @deliver(graph, distance, edit visits)
+  for lane in @lanes {
+    for nodes in lane.nodes { @nodes.extend(nodes) }
+  }
+
+  @lanes.clear()
+  if LaneCount.of(wanted) is some(lane_count) {
+    @open_lanes(graph, lane_count)
+    for node in @nodes {
+      stripe = @stripes.of(node)
+      @lanes[stripe % lane_count].nodes[stripe / lane_count].push(node)
     }
+
+    @nodes.clear()
   }
 }
 
-// What one part needs to make its offers. Its cells begin at the node `first`.
-type Hop { layout: Layout, stamp: u64, first: Int }
+fn Pusher.lanes_for(self, work: Int) -> Int {
+  if work < @min_shared_work {
+    0
+  } else if work < wide_work_factor * @min_shared_work {
+    few_lanes
+  } else {
+    max_lanes
+  }
+}
 
-inline fn Hop.follow_rows<C: Cell + Plain>(
-  self,
-  graph: Graph,
-  split: Split,
+fn Pusher.open_lanes(edit self, graph: Graph, lane_count: LaneCount) {
+  @stripes = Stripes.new(graph.node_count, lane_count)
+  outbox = Outbox.new(@stripes)
+  @lanes = List.filled(lane_count, Lane { nodes: List.filled(rounds, List<Node>()), outbox })
+  @mail = List.filled(lane_count, outbox)
+}
+
+// Each lane gets back the mail that it sent before, whose lists it can use again.
+fn Pusher.collect_mail(edit self) {
+  for number, edit lane in @lanes { swap(edit lane.outbox, edit @mail[number]) }
+  @min_size = @lanes.sum(lane => lane.node_count)
+  @max_size = @min_size + @mail.sum(outbox => outbox.count)
+}
+
+// What all the lanes of one parallel loop read. `distance` is the frontier's.
+type Pass { graph: read Graph, stripes: Stripes, mail: [Outbox], layout: Layout, distance: u32 }
+
+fn Lane.deliver<C: Cell + Plain>(edit self, pass: Pass, number: Int, round: Int, edit cells: [C]) {
+  @open_mail(pass, number, round, edit cells)
+  @node_count += @nodes[round].size
+}
+
+fn Lane.step<C: Cell + Plain>(
+  edit self,
+  pass: Pass,
   reached: [u64],
-  nodes: [Node],
+  number: Int,
+  round: Int,
   edit cells: [C],
-  edit found: Found,
 ) {
-  outgoing = graph.outgoing_rows()
-  for index, from in nodes {
-    if nodes.get(index + 2 * prefetch_distance) is some(later) { outgoing.offsets.prefetch(later) }
-    if nodes.get(index + prefetch_distance) is some(later) {
-      outgoing.row(later).prefetch(0)
-      cells.prefetch(Int(later) - @first)
-    }
+  @open_mail(pass, number, round, edit cells)
+  if @nodes[round].is_empty() { return }
 
-    for to in outgoing.row(from) {
-      if not reached.is_empty() and bitmap.has(reached, to) { continue }
-      link = Link { from, to }
-      if edit cells.get(Int(to) - @first) is some(cell) {
-        if offer(edit cell, @layout.cell(@stamp, link)) { found.nodes.push(to) }
-      } else {
-        found.post(split, link)
-      }
-    }
-  }
+  first = pass.stripes.first(pass.stripes.number(number, round))
+  onward = Hop { layout: pass.layout, stamp: pass.layout.stamp<C>(pass.distance + 1), first }
+  edit own = cells.first_items(pass.graph.node_count - first)
+  @spare.clear()
+  onward.follow(pass.graph, reached, @nodes[round], edit own, edit @spare, edit @outbox)
+  @left_count += @nodes[round].size
+  @node_count += @spare.size
+  swap(edit @nodes[round], edit @spare)
 }
 
-inline fn Found.post(edit self, split: Split, link: Link) {
-  if @mail.is_empty() { @mail.grow_to(split.part_count(), []) }
-  @mail[split.owner(link.to)].push(link)
-  @mail_count += 1
+// Begins each round of a pass.
+fn Lane.open_mail<C: Cell + Plain>(
+  edit self,
+  pass: Pass,
+  number: Int,
+  round: Int,
+  edit cells: [C],
+) {
+  if round == 0 {
+    // Other cores wrote the mail, and it's quicker to wait for all of it at once.
+    for later in 0..rounds {
+      for outbox in pass.mail {
+        outbox.mail_for(pass.stripes.number(number, later)).prefetch(0)
+      }
+    }
+
+    @outbox.clear()
+    @left_count = 0
+    @node_count = 0
+  }
+
+  stripe = pass.stripes.number(number, round)
+  for outbox in pass.mail {
+    mail = outbox.mail_for(stripe)
+    if mail.is_empty() { continue }
+    inward = Hop {
+      layout: pass.layout,
+      stamp: pass.layout.stamp<C>(pass.distance),
+      first: pass.stripes.first(stripe),
+    }
+
+    inward.open(mail, edit cells, edit @nodes[round])
+  }
 }

@@ -2,13 +2,15 @@ import random
 import ./pull { Puller }
 import ./visits { unreached }
 
-fn Pusher.sorted_nodes(self) -> List<Node> { @parts.flat_map(found => found.nodes).sorted() }
+fn Pusher.sorted_nodes(self) -> List<Node> {
+  (@nodes + @lanes.flat_map(lane => lane.nodes.flatten())).sorted()
+}
 
-test "a push, a push in parts and a pull all reach the same state" (seed: u32) {
+test "a push, a push in lanes and a pull all reach the same state" (seed: u32) {
   var rng = random.new(seed)
   node_count = 1 + rng.below(700)
 
-  // Low nodes get most of the links, so that the parts are uneven.
+  // Low nodes get most of the links, so that the lanes are uneven.
   links = List.filled_by(rng.below(8 * node_count), _ => {
     limit = 1 + rng.below(node_count)
     Link { from: Node(rng.below(limit)), to: Node(rng.below(node_count)) }
@@ -16,24 +18,24 @@ test "a push, a push in parts and a pull all reach the same state" (seed: u32) {
 
   graph = Graph.directed(node_count, links)
   var state = unreached(node_count, Layout.narrow(node_count, graph.max_span, 32))
-  var starter = Pusher.new(graph, [Node(node_count - 1), 0], 1)
-  starter.deliver(0, edit state)
+  var starter = Pusher.new(graph, 1)
+  starter.begin([Node(node_count - 1), 0], edit state)
   var nodes = starter.sorted_nodes(), reached = List<u64>(), distance: u32 = 0
   while not nodes.is_empty() {
     var puller = Puller.new(), pulled = copy state
-    puller.resume(pulled.cells)
+    puller.resume(pulled.cells[..node_count])
     puller.step(graph, distance, edit pulled)
     next = puller.nodes_in(0, node_count)
     expect puller.size == next.size
     expect puller.link_count(graph) == links.count(link => next.has(link.from))
 
-    for min_shared_work in [1 << 30, 1 + rng.below(4)] {
-      var pusher = Pusher.new(graph, [], min_shared_work), pushed = copy state
+    for min_shared_work in [1 << 30, 1 + rng.below(8)] {
+      var pusher = Pusher.new(graph, min_shared_work), pushed = copy state
       pusher.resume(graph, (low, high) => nodes.filter(node => low <= node < high))
       expect pusher.step(graph, distance, pusher.link_count(graph), reached, edit pushed)
         == nodes.size
       expect pusher.min_size <= next.size <= pusher.max_size
-      pusher.deliver(distance + 1, edit pushed)
+      pusher.deliver(graph, distance + 1, edit pushed)
       expect pushed == pulled and pusher.sorted_nodes() == next
       expect pusher.link_count(graph) == puller.link_count(graph)
     }

@@ -8,26 +8,34 @@
 // A search begins with cells of 32 bits, and widens them to 64 if it runs out of ranks.
 import parallel
 import ./node { Link, Node, NodeCount }
+import ./stripes
 
 pub trait Cell {
   bits(self) -> u64
   from_bits(bits: u64) -> Self
+  with_code(self, code: u32) -> Self
+  greater(self, other: Self) -> Self
 }
 
 pub u32 is Cell {
   inline fn bits(self) -> u64 { u64(self) }
   inline fn from_bits(bits: u64) -> u32 { u32(bits) }
+  inline fn with_code(self, code: u32) -> u32 { self | code }
+  inline fn greater(self, other: u32) -> u32 { max(self, other) }
 }
 
 pub u64 is Cell {
   inline fn bits(self) -> u64 { self }
   inline fn from_bits(bits: u64) -> u64 { bits }
+  inline fn with_code(self, code: u32) -> u64 { self | u64(code) }
+  inline fn greater(self, other: u64) -> u64 { max(self, other) }
 }
 
 pub type CellBits = Int where 0 <= it <= 32
 
 // A code is how far the parent is below the node's *anchor*. That's the last node, or if all links
-// are short, the last that could link to this one.
+// are short, the last that could link to this one. That may be past 2^32, so codes are worked
+// out modulo 2^32.
 pub type Layout {
   // All ones if the anchor moves with the node, and otherwise 0.
   anchor_mask: Node,
@@ -53,11 +61,13 @@ pub fn Layout.narrow(node_count: NodeCount, max_span: Node, cell_bits: CellBits)
 pub fn Layout.holds(self, distance: Int) -> Bool { distance < @top_rank }
 
 // The high bits of every cell at this distance.
-pub inline fn Layout.stamp(self, distance: u32) -> u64 { u64(@top_rank - distance) << @code_bits }
+pub inline fn Layout.stamp<C: Cell + Plain>(self, distance: u32) -> C {
+  C.from_bits(u64(@top_rank - distance) << @code_bits)
+}
 
 // The cell that `link.to` has if `link.from` is its parent. A start is its own parent.
-pub inline fn Layout.cell(self, stamp: u64, link: Link) -> u64 {
-  stamp | u64(@anchor(link.to) - Int(link.from))
+pub inline fn Layout.cell<C: Cell + Plain>(self, stamp: C, link: Link) -> C {
+  stamp.with_code((link.to & @anchor_mask) +% (@anchor_bias -% link.from))
 }
 
 pub inline fn Layout.distance(self, cell: u64) -> u32? {
@@ -66,28 +76,28 @@ pub inline fn Layout.distance(self, cell: u64) -> u32? {
 
 // The cell has to be a reached one.
 pub inline fn Layout.parent(self, node: Node, cell: u64) -> Node {
-  Node(@anchor(node) - Int(cell & ((u64(1) << @code_bits) - 1)))
+  code = u32(cell & ((u64(1) << @code_bits) - 1))
+  ((node & @anchor_mask) +% @anchor_bias) -% code
 }
-
-inline fn Layout.anchor(self, node: Node) -> Int { Int(node & @anchor_mask) + Int(@anchor_bias) }
 
 // Keeps the better of what a cell has and what it's offered. Returns whether it was unreached.
-pub inline fn offer<C: Cell + Plain>(edit cell: C, offered: u64) -> Bool {
-  before = cell.bits()
-  cell = C.from_bits(max(before, offered))
-  before == 0
+pub inline fn offer<C: Cell + Plain>(edit cell: C, offered: C) -> Bool {
+  before = cell
+  cell = before.greater(offered)
+  before.bits() == 0
 }
 
+// There are a few more cells than nodes, so that they can be cut into equal stripes.
 pub data Visits<C> { layout: Layout, cells: List<C> }
 
 pub fn unreached(node_count: NodeCount, layout: Layout) -> Visits<u32> {
-  Visits { layout, cells: List.filled(node_count, u32(0)) }
+  Visits { layout, cells: List.filled(stripes.padded_size(node_count), u32(0)) }
 }
 
 // The same visits, with room for any distance.
 pub fn widen(take narrow: Visits<u32>) -> Visits<u64> {
   layout = Layout { ..narrow.layout, top_rank: 0xffff_ffff }
-  rise = layout.stamp(0) - narrow.layout.stamp(0)
+  rise = layout.stamp<u64>(0) - narrow.layout.stamp<u64>(0)
   cells = parallel.map(narrow.cells, cell => if cell == 0 { u64(0) } else { u64(cell) + rise })
   Visits { layout, cells }
 }

@@ -5,7 +5,7 @@ test "a cell gives back its distance and parent" (link: Link, spare: u32, distan
   wide = widen(unreached(0, narrow)).layout
   for layout in [narrow, wide] {
     if max(link.from, link.to) < node_count and layout.holds(distance) {
-      cell = layout.cell(layout.stamp(distance), link)
+      cell = layout.cell(layout.stamp<u64>(distance), link)
       expect layout.distance(cell) == distance and layout.parent(link.to, cell) == link.from
       expect layout.top_rank == wide.top_rank or cell <= 0xffff_ffff
     }
@@ -18,7 +18,7 @@ test "a cell keeps the nearest offer, and then the lowest parent" (offers: List<
   layout = Layout.narrow(each(256, 1000), 255, 32)
   var cell: u32 = 0
   for at, (distance, from) in offers {
-    is_first = offer(edit cell, layout.cell(layout.stamp(distance), Link { from, to: 100 }))
+    is_first = offer(edit cell, layout.cell(layout.stamp<u32>(distance), Link { from, to: 100 }))
     expect is_first == (at == 0)
   }
 
@@ -35,7 +35,7 @@ test "short links leave more bits for the distance" {
 
 test "widening keeps what was found" {
   var narrow = unreached(3, Layout.narrow(3, 2, 4))
-  _ = offer(edit narrow.cells[1], narrow.layout.cell(narrow.layout.stamp(2), Link {
+  _ = offer(edit narrow.cells[1], narrow.layout.cell(narrow.layout.stamp<u32>(2), Link {
     from: 2,
     to: 1,
   }))
@@ -43,6 +43,6 @@ test "widening keeps what was found" {
   expect not narrow.layout.holds(3)
 
   Visits { layout, cells } = widen(narrow)
-  expect cells.map(cell => layout.distance(cell)) == [none, 2, none]
+  expect cells[..3].map(cell => layout.distance(cell)) == [none, 2, none]
   expect layout.parent(1, cells[1]) == 2
 }

@@ -1,5 +1,5 @@
 // The search itself, which takes one step for each level.
-import ./answer { Answer }
+import ./answer { Answer, Cells }
 import ./direction { Direction }
 import ./graph { Graph }
 import ./node { Node }
@@ -32,29 +32,34 @@ pub fn search(
   only: Direction?,
   limits: Limits = Limits {},
 ) -> Answer {
-  pusher = Pusher.new(graph, starts, limits.min_shared_work)
+  pusher = Pusher.new(graph, limits.min_shared_work)
   var walk = Walk { only, pusher, unreached_count: graph.node_count }
   layout = Layout.narrow(graph.node_count, graph.max_span, limits.cell_bits)
   var narrow = visits.unreached(graph.node_count, layout)
-  if walk.run(graph, edit narrow) {
-    return answer.new(
-      layout,
-      :narrow(take narrow.cells),
-      take walk.level_sizes,
-      take walk.directions,
-    )
+  if walk.run(graph, starts, edit narrow) {
+    return walk.finish(graph, layout, :narrow(take narrow.cells))
   }
 
   var wide = visits.widen(narrow)
-  if not walk.run(graph, edit wide) { panic("wide cells hold any distance") }
-  answer.new(wide.layout, :wide(take wide.cells), take walk.level_sizes, take walk.directions)
+  if not walk.run(graph, starts, edit wide) { panic("wide cells hold any distance") }
+  walk.finish(graph, wide.layout, :wide(take wide.cells))
+}
+
+fn Walk.finish(take self, graph: Graph, layout: Layout, take cells: Cells) -> Answer {
+  answer.new(graph.node_count, layout, cells, take @level_sizes, take @directions)
 }
 
 // Returns false if it had to pause, because the cells can't hold the next distance.
-fn Walk.run<C: Cell + Plain>(edit self, graph: Graph, edit found: Visits<C>) -> Bool {
+fn Walk.run<C: Cell + Plain>(
+  edit self,
+  graph: Graph,
+  starts: [Node],
+  edit found: Visits<C>,
+) -> Bool {
   while @unreached_count > 0 {
     distance = u32(@level_sizes.size)
     if not found.layout.holds(min(Int(distance) + 1, graph.node_count - 1)) { return false }
+    if distance == 0 { @pusher.begin(starts, edit found) }
 
     if @is_sure_to_push(graph) {
       link_count = graph.usual_link_count(@pusher.max_size)
@@ -85,7 +90,7 @@ fn Walk.measure_and_step<C: Cell + Plain>(
   distance: u32,
   edit found: Visits<C>,
 ) -> Bool {
-  if @last_way is :push { @pusher.deliver(distance, edit found) }
+  if @last_way is :push { @pusher.deliver(graph, distance, edit found) }
   size = if @last_way is :push { @pusher.min_size } else { @puller.size }
   if size == 0 { return false }
   @add_level(size)
@@ -110,7 +115,7 @@ fn Walk.measure_and_step<C: Cell + Plain>(
       _ = @pusher.step(graph, distance, link_count, @puller.reached, edit found)
     }
     :pull => {
-      if @last_way is :push { @puller.resume(found.cells) }
+      if @last_way is :push { @puller.resume(found.cells[..graph.node_count]) }
       @puller.step(graph, distance, edit found)
     }
   }

@@ -1,0 +1,192 @@
+// The inner loops of a push, which follow links into one stripe's cells.
+import hint
+import ./bitmap
+import ./graph { Graph }
+import ./nearby { Steps }
+import ./node { Link, Node, NodeCount, max_node_count }
+import ./stripes { Stripes }
+import ./visits { Cell, Layout, offer }
+
+// How many items ahead a loop starts to fetch what it will need.
+const prefetch_distance = 16
+const steps_distance = 12
+
+// A loop without branches writes to arrays, which have room for what this many nodes can find.
+const block_size = 128
+
+// Fewer nodes than this don't repay clearing those arrays.
+pub const min_block_size = 4
+
+// The links that one lane has to leave to other stripes, with a list for each.
+pub type Outbox { stripes: Stripes, lists: List<List<Link>> = [], pub readonly count: Int = 0 }
+
+pub fn Outbox.new(stripes: Stripes) -> Outbox { Outbox { stripes } }
+
+pub fn Outbox.clear(edit self) {
+  if @count == 0 { return }
+  for edit links in @lists {
+    if not links.is_empty() { links.clear() }
+  }
+
+  @count = 0
+}
+
+pub inline fn Outbox.mail_for(self, stripe: Int) -> [Link] {
+  if @count == 0 { [] } else { @lists[stripe] }
+}
+
+inline fn Outbox.post(edit self, link: Link) {
+  if @lists.is_empty() { @lists.grow_to(@stripes.count(), []) }
+  @lists[@stripes.of(link.to)].push(link)
+  @count += 1
+}
+
+// What one stripe needs to make its offers. Its cells begin at the node `first`.
+pub data Hop<C> { layout: Layout, stamp: C, first: NodeCount }
+
+// Offers the nodes as parents along their links, and adds to `found` the nodes that are new.
+// `reached` is empty, or is a bitmap of some of the nodes that have been reached.
+pub fn Hop.follow<C: Cell + Plain>(
+  self,
+  graph: Graph,
+  reached: [u64],
+  nodes: [Node],
+  edit cells: [C],
+  edit found: List<Node>,
+  edit outbox: Outbox,
+) {
+  if graph.steps.is_empty() or nodes.size < min_block_size {
+    @follow_rows(graph, reached, nodes, edit cells, edit found, edit outbox)
+    return
+  }
+
+  steps = graph.steps[@first..@first + cells.size]
+  var block = Block {}, misfits = List<Node>()
+  for node in nodes.first_items(2 * steps_distance) { steps.prefetch(Int(node) - @first) }
+  for start in 0..nodes.size by block_size {
+    block.follow(self, steps, nodes[start..], edit cells)
+    found.extend(block.nodes[..block.node_count])
+    for link in block.mail[..block.mail_count] { outbox.post(link) }
+    misfits.extend(block.misfits[..block.misfit_count])
+  }
+
+  @follow_rows(graph, reached, misfits, edit cells, edit found, edit outbox)
+}
+
+type Block {
+  nodes: [Node; nearby.width * block_size] = [0; nearby.width * block_size],
+  node_count: Int = 0,
+  mail: [Link; nearby.width * block_size] = [Link { from: 0, to: 0 }; nearby.width * block_size],
+  mail_count: Int = 0,
+  misfits: [Node; block_size] = [0; block_size],
+  misfit_count: Int = 0,
+}
+
+// Starts over with the first `block_size` of the nodes. `steps` and `cells` are the stripe's own.
+fn Block.follow<C: Cell + Plain>(
+  edit self,
+  hop: Hop<C>,
+  steps: [Steps],
+  nodes: [Node],
+  edit cells: [C],
+) {
+  require steps.size == cells.size, hop.first + cells.size <= max_node_count
+
+  hint.no_inline()
+
+  own = Hop { layout: hop.layout, stamp: hop.stamp, first: hop.first }
+  @mail_count = 0
+  @misfit_count = 0
+  var count = 0
+  with_followers = (nodes.size - 2 * steps_distance).clamp(0, block_size)
+  for index in 0..with_followers {
+    steps.prefetch(Int(nodes[index + 2 * steps_distance]) - own.first)
+    soon = Int(nodes[index + steps_distance]) - own.first
+    for k in 0..nearby.width { cells.prefetch(soon + steps[soon][k]) }
+    count = @follow_one(own, steps, nodes[index], count, edit cells)
+  }
+
+  for index in with_followers..min(nodes.size, block_size) {
+    count = @follow_one(own, steps, nodes[index], count, edit cells)
+  }
+
+  @node_count = count
+}
+
+// Each link's end is stored after the `kept` nodes, and the count that's returned decides whether
+// it stays.
+inline fn Block.follow_one<C: Cell + Plain>(
+  edit self,
+  hop: Hop<C>,
+  steps: [Steps],
+  from: Node,
+  kept: Int,
+  edit cells: [C],
+) -> Int {
+  require steps.size == cells.size, hop.first + cells.size <= max_node_count
+
+  at = Int(from) - hop.first
+  own_steps = steps[at]
+  if not nearby.fits(own_steps) {
+    hint.cold_path()
+    @misfits[@misfit_count] = from
+    @misfit_count += 1
+    return kept
+  }
+
+  var count = kept
+  for k in 0..nearby.width {
+    step = own_steps[k]
+    if edit cells.get(at + step) is some(cell) {
+      to = Node(Int(from) + step)
+      is_new = offer(edit cell, hop.layout.cell(hop.stamp, Link { from, to }))
+      @nodes[count] = to
+      count += Int(is_new)
+    } else {
+      hint.cold_path()
+      @mail[@mail_count] = Link { from, to: Node(Int(from) + step) }
+      @mail_count += 1
+    }
+  }
+
+  count
+}
+
+// The same, for any graph, and with nothing to set up.
+pub inline fn Hop.follow_rows<C: Cell + Plain>(
+  self,
+  graph: Graph,
+  reached: [u64],
+  nodes: [Node],
+  edit cells: [C],
+  edit found: List<Node>,
+  edit outbox: Outbox,
+) {
+  outgoing = graph.outgoing_rows()
+  for index, from in nodes {
+    if nodes.get(index + 2 * prefetch_distance) is some(later) { outgoing.offsets.prefetch(later) }
+    if nodes.get(index + prefetch_distance) is some(later) {
+      outgoing.row(later).prefetch(0)
+      cells.prefetch(Int(later) - @first)
+    }
+
+    for to in outgoing.row(from) {
+      if not reached.is_empty() and bitmap.has(reached, to) { continue }
+      link = Link { from, to }
+      if edit cells.get(Int(to) - @first) is some(cell) {
+        if offer(edit cell, @layout.cell(@stamp, link)) { found.push(to) }
+      } else {
+        outbox.post(link)
+      }
+    }
+  }
+}
+
+// Offers links that other stripes sent, and adds to `found` the nodes that are new.
+pub fn Hop.open<C: Cell + Plain>(self, mail: [Link], edit cells: [C], edit found: List<Node>) {
+  for link in mail.first_items(prefetch_distance) { cells.prefetch(Int(link.to) - @first) }
+  for index, link in mail {
+    if mail.get(index + prefetch_distance) is some(later) { cells.prefetch(Int(later.to) - @first) }
+    if offer(edit cells[Int(link.to) - @first], @layout.cell(@stamp, link)) { found.push(link.to) }
+  }
+}

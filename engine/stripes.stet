@@ -1,0 +1,87 @@
+// Cuts the nodes into equal stripes, and deals them out to a few *lanes* in turn, like cards.
+//
+// A lane is one pass of a parallel loop, which gets the same core each time as long as the passes
+// take about as long. A narrow frontier crosses a run of stripes, so each lane has its share of it.
+// `parallel.parts` could follow the frontier more exactly, but it moves the parts between cores.
+import parallel
+import ./node { Node, NodeCount }
+
+// How many stripes a lane has.
+pub const rounds = 8
+
+pub const max_lanes = 16
+
+pub type LaneCount = Int where 1 <= it <= max_lanes
+
+pub type Stripes { pub readonly lane_count: LaneCount, width: u32 where it > 0 }
+
+// How long a list of the nodes has to be, for any power of two of lanes to share it equally.
+pub fn padded_size(node_count: NodeCount) -> Size {
+  max(node_count, 1).round_up(rounds * max_lanes)
+}
+
+pub fn Stripes.new(node_count: NodeCount, lane_count: LaneCount) -> Stripes {
+  Stripes { lane_count, width: u32(padded_size(node_count) / (rounds * lane_count)) }
+}
+
+pub fn Stripes.count(self) -> Size { rounds * @lane_count }
+
+pub inline fn Stripes.of(self, node: Node) -> Size { Int(node / @width) }
+
+pub inline fn Stripes.number(self, lane: Int, round: Int) -> Int { round * @lane_count + lane }
+
+// Where a stripe begins, which may be past the last node.
+pub inline fn Stripes.first(self, stripe: Int) -> Int { stripe * Int(@width) }
+
+// Calls `visit(lane, round, edit stripe, edit state)` for each stripe of `items`, which has the
+// padded size. Each lane has one of `states`, and takes its rounds in order.
+pub inline fn Stripes.deal<T: Plain, S: Owned>(
+  self,
+  edit items: [T],
+  edit states: [S],
+  visit: pure fn(Int, Int, edit [T], edit S),
+) {
+  require states.size == @lane_count, items.size == @first(@count())
+
+  n = @first(@lane_count)
+  deal_rounds(
+    edit items[..n],
+    edit items[n..2 * n],
+    edit items[2 * n..3 * n],
+    edit items[3 * n..4 * n],
+    edit items[4 * n..5 * n],
+    edit items[5 * n..6 * n],
+    edit items[6 * n..7 * n],
+    edit items[7 * n..],
+    @width,
+    edit states,
+    visit,
+  )
+}
+
+// A pass may edit only one chunk of each list that it names, so each round has a name.
+inline fn deal_rounds<T: Plain, S: Owned>(
+  edit round0: [T],
+  edit round1: [T],
+  edit round2: [T],
+  edit round3: [T],
+  edit round4: [T],
+  edit round5: [T],
+  edit round6: [T],
+  edit round7: [T],
+  width: Int,
+  edit states: [S],
+  visit: pure fn(Int, Int, edit [T], edit S),
+) {
+  parallel.each_index(states.size, lane => {
+    edit state = states[lane]
+    visit(lane, 0, edit round0.chunk(lane, width), edit state)
+    visit(lane, 1, edit round1.chunk(lane, width), edit state)
+    visit(lane, 2, edit round2.chunk(lane, width), edit state)
+    visit(lane, 3, edit round3.chunk(lane, width), edit state)
+    visit(lane, 4, edit round4.chunk(lane, width), edit state)
+    visit(lane, 5, edit round5.chunk(lane, width), edit state)
+    visit(lane, 6, edit round6.chunk(lane, width), edit state)
+    visit(lane, 7, edit round7.chunk(lane, width), edit state)
+  })
+}
