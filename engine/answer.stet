@@ -1,13 +1,13 @@
 // What a search found, and the ways to read it.
 import parallel
 import ./direction { Direction }
-import ./node { Node, NodeCount }
-import ./visits { Layout }
+import ./lookahead { Lookahead }
+import ./node { Node }
+import ./visits { Cell, Layout }
 
 pub type Cells = narrow(List<u32>) | wide(List<u64>)
 
 pub type Answer {
-  size: NodeCount,
   layout: Layout,
   cells: Cells,
   // How many nodes are at each distance, from 0 up to the greatest.
@@ -17,16 +17,20 @@ pub type Answer {
 }
 
 pub fn new(
-  node_count: NodeCount,
   layout: Layout,
   take cells: Cells,
   take level_sizes: List<Size>,
   take directions: List<Direction>,
 ) -> Answer {
-  Answer { size: node_count, layout, cells, level_sizes, directions }
+  Answer { layout, cells, level_sizes, directions }
 }
 
-pub fn Answer.node_count(self) -> Size { @size }
+pub fn Answer.node_count(self) -> Size {
+  match @cells {
+    :narrow(cells) => cells.size
+    :wide(cells) => cells.size
+  }
+}
 
 // The fewest hops from any start, or none if no start leads to this node.
 pub fn Answer.distance(self, node: Node) -> u32? {
@@ -39,16 +43,26 @@ pub fn Answer.distance(self, node: Node) -> u32? {
 pub fn Answer.parent(self, node: Node) -> Node? {
   require node < @node_count()
 
-  if @distance(node) is some(hops) and hops > 0 { @layout.parent(node, @cell(node)) } else { none }
+  @layout.parent(node, @cell(node))
 }
 
 // Every node's distance, in order of their numbers.
 pub fn Answer.distances(self) -> List<u32?> {
-  layout = @layout
-  match @cells {
-    :narrow(cells) => parallel.map(cells[..@size], cell => layout.distance(cell))
-    :wide(cells) => parallel.map(cells[..@size], cell => layout.distance(cell))
-  }
+  var distances = List<u32?>.filled(@node_count(), none)
+  distances.parallel_chunks(1 << 16, (first, edit own) => {
+    match @cells {
+      :narrow(cells) => read_distances(@layout, cells[first..first + own.size], edit own)
+      :wide(cells) => read_distances(@layout, cells[first..first + own.size], edit own)
+    }
+  })
+
+  distances
+}
+
+fn read_distances<C: Cell + Plain>(layout: Layout, cells: [C], edit distances: [u32?]) {
+  require cells.size == distances.size
+
+  for at, cell in cells { distances[at] = layout.distance(cell.bits()) }
 }
 
 // Every node's parent, in order of their numbers.
@@ -68,11 +82,25 @@ pub fn Answer.path_to(self, node: Node) -> List<Node>? {
 
   hops = Int(try @distance(node))
   var path = List.filled(hops + 1, node)
-  for at in reverse 0..hops {
-    path[at] = @parent(path[at + 1]) else panic("each parent is one level nearer")
+  match @cells {
+    :narrow(cells) => follow_parents(@layout, cells, edit path)
+    :wide(cells) => follow_parents(@layout, cells, edit path)
   }
 
   path
+}
+
+// Fills in a path from its last node.
+fn follow_parents<C: Cell + Plain>(layout: Layout, cells: [C], edit path: [Node]) {
+  require path.size > 0
+
+  var node = path[path.size - 1], lookahead = Lookahead {}
+  for at in reverse 0..path.size - 1 {
+    parent = layout.parent(node, cells[node].bits()) else panic("each parent is one level nearer")
+    lookahead.note_hop(node, parent, cells)
+    path[at] = parent
+    node = parent
+  }
 }
 
 inline fn Answer.cell(self, node: Node) -> u64 {

@@ -41,7 +41,7 @@ pub type Layout {
   anchor_mask: Node,
   anchor_bias: Node,
   code_bits: CellBits,
-  // The rank of a start. The lowest rank is 1.
+  // The rank of a start, which is all ones. The lowest rank is 1.
   top_rank: u32,
 }
 
@@ -71,11 +71,14 @@ pub inline fn Layout.cell<C: Cell + Plain>(self, stamp: C, link: Link) -> C {
 }
 
 pub inline fn Layout.distance(self, cell: u64) -> u32? {
-  if cell == 0 { none } else { @top_rank - u32(cell >> @code_bits) }
+  // It's worked out even for an unreached cell, so that there needn't be a branch.
+  distance = @top_rank ^ u32(cell >> @code_bits)
+  if cell == 0 { none } else { distance }
 }
 
-// The cell has to be a reached one.
-pub inline fn Layout.parent(self, node: Node, cell: u64) -> Node {
+// This is none for a start, and for a node that's unreached.
+pub inline fn Layout.parent(self, node: Node, cell: u64) -> Node? {
+  if @distance(cell) is none or @distance(cell) == 0 { return none }
   code = u32(cell & ((u64(1) << @code_bits) - 1))
   ((node & @anchor_mask) +% @anchor_bias) -% code
 }

@@ -6,7 +6,8 @@ test "a cell gives back its distance and parent" (link: Link, spare: u32, distan
   for layout in [narrow, wide] {
     if max(link.from, link.to) < node_count and layout.holds(distance) {
       cell = layout.cell(layout.stamp<u64>(distance), link)
-      expect layout.distance(cell) == distance and layout.parent(link.to, cell) == link.from
+      expect layout.distance(cell) == distance
+      expect layout.parent(link.to, cell) == if distance == 0 { none } else { link.from }
       expect layout.top_rank == wide.top_rank or cell <= 0xffff_ffff
     }
   }
@@ -24,7 +25,7 @@ test "a cell keeps the nearest offer, and then the lowest parent" (offers: List<
 
   best = offers.min()
   expect layout.distance(cell) == best.map(((distance, _)) => u32(distance))
-  if best is some((_, from)) { expect layout.parent(100, cell) == from }
+  if best is some((distance, from)) and distance > 0 { expect layout.parent(100, cell) == from }
 }
 
 test "short links leave more bits for the distance" {

@@ -37,16 +37,18 @@ pub fn search(
   layout = Layout.narrow(graph.node_count, graph.max_span, limits.cell_bits)
   var narrow = visits.unreached(graph.node_count, layout)
   if walk.run(graph, starts, edit narrow) {
-    return walk.finish(graph, layout, :narrow(take narrow.cells))
+    narrow.cells.truncate(graph.node_count)
+    return walk.finish(layout, :narrow(take narrow.cells))
   }
 
   var wide = visits.widen(narrow)
   if not walk.run(graph, starts, edit wide) { panic("wide cells hold any distance") }
-  walk.finish(graph, wide.layout, :wide(take wide.cells))
+  wide.cells.truncate(graph.node_count)
+  walk.finish(wide.layout, :wide(take wide.cells))
 }
 
-fn Walk.finish(take self, graph: Graph, layout: Layout, take cells: Cells) -> Answer {
-  answer.new(graph.node_count, layout, cells, take @level_sizes, take @directions)
+fn Walk.finish(take self, layout: Layout, take cells: Cells) -> Answer {
+  answer.new(layout, cells, take @level_sizes, take @directions)
 }
 
 // Returns false if it had to pause, because the cells can't hold the next distance.
