@@ -2,49 +2,81 @@
 //
 // Writing each link straight to its row would miss the cache every time, and threads couldn't share
 // the work. So the rows are built by two counting sorts. First each batch of links is sorted by
-// shard, and then each shard collects its links from the batches, and sorts them by node.
+// bucket, which is a run of nodes, and then each bucket is sorted by node. In between, a link's far
+// end waits in its bucket's part of the finished list, and only its *key*, the node's place in the
+// bucket, takes other memory.
 import parallel
 import sorted/numbers
 import ./node { Link, Node, NodeCount, Shards }
+import ./word { Word, Words }
 
-// A batch writes to this many places at once, and a cache line for each fits in the L1 cache.
-const max_shards = 512
+// A batch writes to this many places at once, unless a key would then need more than 16 bits.
+const usual_buckets = 1024
 
-// A batch is read twice, so it should fit in the L2 cache beside its sorted copy.
-const default_batch_size = 1 << 16
+// How many batches ahead a bucket starts to fetch its pieces.
+const prefetch_distance = 4
 
 // Node n's row is neighbors[offsets[n]..offsets[n + 1]].
-pub type Adjacency { pub readonly offsets: List<Int>, pub readonly neighbors: List<Node> }
+pub type Adjacency { pub readonly offsets: Words, pub readonly neighbors: List<Node> }
 
-pub type RowOrder = as_given | ascending
+// Whose row a link goes in. Rows that hold predecessors are in ascending order.
+pub type Rows = successors | predecessors | both
 
-// Puts the `to` of each link in the row of its `from`, which has to be below `node_count`.
+// These change no row. Tests lower them.
+pub data Limits {
+  // How many links a batch has for each bucket. It should fit in the L2 cache, twice over.
+  links_per_bucket: Int where 0 < it <= 1024 = 48,
+  // How many batches are sorted before their links are moved on.
+  batches_at_once: Int where 0 < it <= 1024 = 32,
+  max_narrow_offset: u32 = 0xffff_ffff,
+}
+
+// Every link has to be among the nodes.
 pub inline fn Adjacency.new(
   node_count: NodeCount,
-  link_count: Size,
-  link_at: pure fn(Int) -> Link,
-  order: RowOrder,
-  batch_size: Size = default_batch_size,
+  links: [Link],
+  rows: Rows,
+  limits: Limits = Limits {},
 ) -> Adjacency {
-  require batch_size > 0
+  buckets = Shards.new(node_count, max(usual_buckets, node_count.ceil_div(1 << 16)))
+  batches = links.chunks(limits.links_per_bucket * max(buckets.count, 16)).list()
+  bounds = parallel.map(batches, batch => bucket_bounds(batch, rows, buckets))
+  var piles = Piles.new(buckets, bounds)
+  var neighbors = List.filled(piles.keys.size, Node(0))
+  var sorted = List.filled(min(limits.batches_at_once * piles.batch_size, neighbors.size), Node(0))
+  var filled = List.filled(buckets.count, 0)
+  for first in 0..batches.size by limits.batches_at_once {
+    count = min(limits.batches_at_once, batches.size - first)
+    size = piles.batch_size
+    edit keys = piles.keys[first * size..]
+    all_bounds = piles.bounds[first..]
+    parallel.each_index(count, k => {
+      edit own_keys = keys.chunk_up_to(k, size)
+      edit own_ends = sorted.chunk_up_to(k, size)
+      sort_batch(batches[first + k], rows, buckets, all_bounds[k], edit own_keys, edit own_ends)
+    })
 
-  shards = Shards.new(node_count, max_shards)
-  var links = List.filled(link_count, Link { from: 0, to: 0 })
-  var bounds = List.filled(link_count.ceil_div(batch_size), List<Int>())
-  parallel.each_index(bounds.size, batch => {
-    first = batch * batch_size
-    edit own = links.chunk_up_to(batch, batch_size)
-    bounds[batch] = sort_by_shard(edit own, shards, at => link_at(first + at))
-  })
+    piles.move_ends(first, count, sorted, edit filled, edit neighbors)
+  }
 
-  Batches { shards, batch_size, links, bounds }.to_rows(node_count, order)
+  offsets: Words = if neighbors.size <= limits.max_narrow_offset {
+    :narrow(piles.sort_rows<u32>(node_count, rows, edit neighbors))
+  } else {
+    :wide(piles.sort_rows<u64>(node_count, rows, edit neighbors))
+  }
+
+  Adjacency { offsets, neighbors }
 }
 
-pub fn Adjacency.node_count(self) -> Size { @offsets.size - 1 }
+pub fn Adjacency.node_count(self) -> Size { @offsets.count() - 1 }
+
+pub inline fn Adjacency.offset(self, node: Size) -> Int { Int(@offsets.at(node)) }
 
 pub inline fn Adjacency.row(self, node: Size) -> [Node] {
-  @neighbors[@offsets[node]..@offsets[node + 1]]
+  @neighbors[@offset(node)..@offset(node + 1)]
 }
+
+pub inline fn Adjacency.row_size(self, node: Size) -> Int { @offset(node + 1) - @offset(node) }
 
 // How many neighbors come after the first `length` of their row.
 pub fn Adjacency.count_beyond(self, length: Size) -> Int {
@@ -52,111 +84,220 @@ pub fn Adjacency.count_beyond(self, length: Size) -> Int {
     @node_count(),
     64,
     0,
-    (edit count, node) => { count += max(@row(node).size - length, 0) },
+    (edit count, node) => { count += max(@row_size(node) - length, 0) },
     (edit count, take part) => { count += part },
   )
 }
 
 pub spec fn Adjacency.has_shape(self, node_count: Int, link_count: Int) -> Bool {
-  @offsets.size == node_count + 1
-    and @offsets.is_sorted()
-    and @offsets[0] == 0
-    and @offsets[node_count] == link_count
+  @offsets.count() == node_count + 1
+    and (every node in 0..node_count { @offsets.at(node) <= @offsets.at(node + 1) })
+    and @offsets.at(0) == 0
+    and @offsets.at(node_count) == link_count
     and @neighbors.size == link_count
     and every neighbor in @neighbors { neighbor < node_count }
 }
 
-// In batch b, shard s has the links from bounds[b][s] up to bounds[b][s + 1].
-type Batches { shards: Shards, batch_size: Size, links: List<Link>, bounds: List<List<Int>> }
-
-// Fills a batch with its links in order of shard, and returns the shards' bounds.
-inline fn sort_by_shard(
-  edit batch: [Link],
-  shards: Shards,
-  link_at: pure fn(Int) -> Link,
-) -> List<Int> {
-  var bounds = List.filled(shards.count + 1, 0)
-  edit cursors = bounds[1..]
-  for at in 0..batch.size { cursors[shards.of(link_at(at).from)] += 1 }
-  sizes_to_starts(edit cursors, 0)
-
-  prefetch_all(batch, 8)
-
-  // Each cursor moves from its shard's start to its end, which is the next one's start.
-  for at in 0..batch.size {
-    link = link_at(at)
-    edit cursor = cursors[shards.of(link.from)]
-    batch[cursor] = link
-    cursor += 1
+// Visits each link as `visit(node, far_end)`, where it goes in the row of `node`.
+inline fn each_entry(links: [Link], rows: Rows, visit: fn(Node, Node)) {
+  for at, link in links {
+    links.prefetch(at + 256)
+    if rows is not :predecessors { visit(link.from, link.to) }
+    if rows is not :successors { visit(link.to, link.from) }
   }
+}
 
+// Once the batch is sorted, bucket b will have its entries from bounds[b] up to bounds[b + 1].
+inline fn bucket_bounds(batch: [Link], rows: Rows, buckets: Shards) -> List<u32> {
+  var bounds = List.filled(buckets.count + 1, u32(0))
+  edit counts = bounds[1..]
+  each_entry(batch, rows, (node, _) => { counts[buckets.of(node)] += 1 })
+  for bucket in 0..buckets.count { bounds[bucket + 1] += bounds[bucket] }
   bounds
 }
 
-fn Batches.to_rows(self, node_count: NodeCount, order: RowOrder) -> Adjacency {
-  width = @shards.width()
-  var shard_bounds = List.filled(@shards.count + 1, 0)
-  for batch_bounds in @bounds {
-    for shard, bound in batch_bounds { shard_bounds[shard] += bound }
-  }
-
-  var offsets = List.filled(node_count + 1, 0)
-  offsets[node_count] = @links.size
-  offsets[..node_count].parallel_chunks(width, (first, edit own) => {
-    shard = first / width
-    @each_link(shard, link => { own[Int(link.from) - first] += 1 })
-    sizes_to_starts(edit own, shard_bounds[shard])
-  })
-
-  var neighbors = List.filled(@links.size, Node(0))
-  parallel.parts(edit neighbors, shard_bounds, (shard, edit own) => {
-    first = shard * width
-    @fill_rows(shard, offsets[first..min(first + width, node_count)], order, edit own)
-  })
-
-  Adjacency { offsets, neighbors }
-}
-
-// Fills one shard's part of the neighbors, given its part of the offsets.
-fn Batches.fill_rows(self, shard: Size, offsets: [Int], order: RowOrder, edit neighbors: [Node]) {
-  first = shard * @shards.width()
-  prefetch_all(neighbors, 16)
-  var cursors = offsets.map(offset => offset - offsets[0])
-  @each_link(shard, link => {
-    edit cursor = cursors[Int(link.from) - first]
-    neighbors[cursor] = link.to
+inline fn sort_batch(
+  batch: [Link],
+  rows: Rows,
+  buckets: Shards,
+  bounds: [u32],
+  edit keys: [u16],
+  edit ends: [Node],
+) {
+  // Scattering to one list, and then splitting it, writes to half as many cache lines at once.
+  var cursors = copy bounds, entries = List.filled(keys.size, Link { from: 0, to: 0 })
+  each_entry(batch, rows, (node, far_end) => {
+    edit cursor = cursors[buckets.of(node)]
+    entries[cursor] = Link { from: node, to: far_end }
     cursor += 1
   })
 
-  if order is :ascending {
-    var start = 0
-    for end in cursors {
-      if end - start > 1 { numbers.sort_u32s(edit neighbors[start..end]) }
-      start = end
+  split_entries(entries, u16(min(buckets.width(), 1 << 16) - 1), edit keys, edit ends[..keys.size])
+}
+
+simd fn split_entries(entries: [Link], key_mask: u16, edit keys: [u16], edit ends: [Node]) {
+  require keys.size == entries.size, ends.size == entries.size
+
+  for at, entry in entries {
+    keys[at] = u16(entry.from & key_mask)
+    ends[at] = entry.to
+  }
+}
+
+// The keys of every batch, each in order of bucket.
+type Piles {
+  buckets: Shards,
+  // Each batch's bounds, and then where each bucket's part of the neighbors begins.
+  bounds: List<List<u32>>,
+  starts: List<Int>,
+  // How many entries each batch has, apart from the last.
+  batch_size: Size,
+  keys: List<u16>,
+}
+
+fn Piles.new(buckets: Shards, take bounds: List<List<u32>>) -> Piles {
+  var starts = List.filled(buckets.count + 1, 0)
+  for batch in bounds {
+    for bucket, bound in batch { starts[bucket] += bound }
+  }
+
+  batch_size = if bounds.first() is some(batch) { Int(batch[buckets.count]) } else { 0 }
+  keys = List.filled(starts[buckets.count], u16(0))
+  Piles { buckets, bounds, starts, batch_size, keys }
+}
+
+// Visits a bucket's piece of each of `count` batches from `first`, which `items` begins with.
+inline fn Piles.each_piece<T: Plain>(
+  self,
+  bucket: Size,
+  first: Int,
+  count: Int,
+  items: [T],
+  visit: fn([T]),
+) {
+  bounds = @bounds[first..first + count]
+  for batch, own in bounds {
+    if bounds.get(batch + 2 * prefetch_distance) is some(later) { later.prefetch(bucket) }
+    if bounds.get(batch + prefetch_distance) is some(later) {
+      start = (batch + prefetch_distance) * @batch_size + later[bucket]
+      for ahead in 0..128 by 16 { items.prefetch(start + ahead) }
     }
+
+    visit(items[batch * @batch_size + own[bucket]..batch * @batch_size + own[bucket + 1]])
   }
 }
 
-inline fn Batches.each_link(self, shard: Size, visit: fn(Link)) {
-  for batch in 0..@bounds.size {
-    for link in @piece(batch, shard) { visit(link) }
+// Adds the far ends of some sorted batches to each bucket's part, of which `filled` is used so far.
+fn Piles.move_ends(
+  self,
+  first: Int,
+  count: Int,
+  ends: [Node],
+  edit filled: [Int],
+  edit neighbors: [Node],
+) {
+  sizes = parallel.map_parts(edit neighbors, @starts, (bucket, edit own) => {
+    var size = filled[bucket]
+    @each_piece(bucket, first, count, ends, piece => {
+      own[size..size + piece.size].copy_from(piece)
+      size += piece.size
+    })
+
+    size
+  })
+
+  filled.copy_from(sizes)
+}
+
+// Sorts each bucket's part of the neighbors into rows, and returns their offsets.
+fn Piles.sort_rows<W: Word + Plain>(
+  self,
+  node_count: NodeCount,
+  rows: Rows,
+  edit neighbors: [Node],
+) -> List<W> {
+  width = @buckets.width()
+  var offsets = List.filled(node_count + 1, W.from_bits(0))
+  offsets[1..].parallel_chunks(
+    width,
+    (first, edit row_ends) => @find_row_ends(first / width, edit row_ends),
+  )
+  parallel.parts(edit neighbors, @starts, (bucket, edit own) => {
+    own_offsets = offsets[bucket * width..].first_items(width + 1)
+    by_node = @scatter(bucket, own_offsets, own)
+    if rows is :successors {
+      own.copy_from(by_node)
+    } else {
+      sort_each_row(own_offsets, by_node, edit own)
+    }
+  })
+
+  offsets
+}
+
+fn Piles.find_row_ends<W: Word + Plain>(self, bucket: Size, edit row_ends: [W]) {
+  @each_piece(bucket, 0, @bounds.size, @keys, keys => {
+    for key in keys { row_ends[key] = W.from_bits(row_ends[key].bits() + 1) }
+  })
+
+  var end = u64(@starts[bucket])
+  for edit size in row_ends {
+    end += size.bits()
+    size = W.from_bits(end)
   }
 }
 
-inline fn Batches.piece(self, batch: Size, shard: Size) -> [Link] {
-  first = batch * @batch_size
-  @links[first + @bounds[batch][shard]..first + @bounds[batch][shard + 1]]
+// Returns a bucket's far ends in order of their keys.
+fn Piles.scatter<W: Word + Plain>(self, bucket: Size, offsets: [W], ends: [Node]) -> List<Node> {
+  var cursors = offsets.map(offset => W.from_bits(offset.bits() - offsets[0].bits()))
+  var by_node = List.filled(ends.size, Node(0)), places = [W.from_bits(0); 256], done = 0
+  @each_piece(bucket, 0, @bounds.size, @keys, piece => {
+    for keys in piece.chunks(places.size) {
+      // In one loop, each cursor would wait to learn where the last end was stored.
+      for at, key in keys {
+        places[at] = cursors[key]
+        cursors[key] = W.from_bits(places[at].bits() + 1)
+      }
+
+      ends.prefetch(done + 512)
+      for at, end in ends[done..done + keys.size] { by_node[Int(places[at].bits())] = end }
+      done += keys.size
+    }
+  })
+
+  by_node
 }
 
-// Memory that's about to be written in a scattered order is much quicker to fetch in order first.
-inline fn prefetch_all<T: Any>(items: [T], per_cache_line: Int) {
-  require per_cache_line > 0
+simd fn sort_each_row<W: Word + Plain>(offsets: [W], unsorted: [Node], edit neighbors: [Node]) {
+  require unsorted.size == neighbors.size
 
-  for at in 0..items.size by per_cache_line { items.prefetch(at) }
+  var start = 0
+  for offset in offsets[1..] {
+    end = Int(offset.bits() - offsets[0].bits())
+    if end - start <= 4 and start + 4 <= neighbors.size {
+      // What this writes past the row's end is replaced by the rows that follow.
+      sort_first(end - start, unsorted[start..start + 4], edit neighbors[start..start + 4])
+    } else {
+      neighbors[start..end].copy_from(unsorted[start..end])
+      numbers.sort_u32s(edit neighbors[start..end])
+    }
+
+    start = end
+  }
 }
 
-// Replaces each size with where its part starts, if the parts are laid end to end from `start`.
-fn sizes_to_starts(edit sizes: [Int], start: Int) {
-  var next = start
-  for edit size in sizes { next += replace(edit size, next) }
+// Sorts the first `size` of four nodes by a fixed network, which has no branch to guess wrong.
+inline fn sort_first(size: Int, four: [Node], edit sorted: [Node]) {
+  require four.size == 4, sorted.size == 4
+
+  var own = [Node(0); 4]
+  for k in 0..4 { own[k] = four[k] | (0xffff_ffff * u32(k >= size)) }
+  (a, b) = in_order(own[0], own[1])
+  (c, d) = in_order(own[2], own[3])
+  (lowest, e) = in_order(a, c)
+  (f, highest) = in_order(b, d)
+  (low, high) = in_order(e, f)
+  (sorted[0], sorted[1], sorted[2], sorted[3]) = (lowest, low, high, highest)
 }
+
+inline fn in_order(a: Node, b: Node) -> (Node, Node) { (min(a, b), max(a, b)) }

@@ -3,13 +3,12 @@ import parallel
 import ./direction { Direction }
 import ./lookahead { Lookahead }
 import ./node { Node }
-import ./visits { Cell, Layout }
-
-pub type Cells = narrow(List<u32>) | wide(List<u64>)
+import ./visits { Layout }
+import ./word { Word, Words }
 
 pub type Answer {
   layout: Layout,
-  cells: Cells,
+  cells: Words,
   // How many nodes are at each distance, from 0 up to the greatest.
   pub readonly level_sizes: List<Size>,
   // The way that each step went. Item d is the step that left the nodes at distance d.
@@ -18,32 +17,27 @@ pub type Answer {
 
 pub fn new(
   layout: Layout,
-  take cells: Cells,
+  take cells: Words,
   take level_sizes: List<Size>,
   take directions: List<Direction>,
 ) -> Answer {
   Answer { layout, cells, level_sizes, directions }
 }
 
-pub fn Answer.node_count(self) -> Size {
-  match @cells {
-    :narrow(cells) => cells.size
-    :wide(cells) => cells.size
-  }
-}
+pub fn Answer.node_count(self) -> Size { @cells.count() }
 
 // The fewest hops from any start, or none if no start leads to this node.
 pub fn Answer.distance(self, node: Node) -> u32? {
   require node < @node_count()
 
-  @layout.distance(@cell(node))
+  @layout.distance(@cells.at(node))
 }
 
 // The node's lowest-numbered predecessor one level nearer, or none if it's a start or unreached.
 pub fn Answer.parent(self, node: Node) -> Node? {
   require node < @node_count()
 
-  @layout.parent(node, @cell(node))
+  @layout.parent(node, @cells.at(node))
 }
 
 // Every node's distance, in order of their numbers.
@@ -59,7 +53,7 @@ pub fn Answer.distances(self) -> List<u32?> {
   distances
 }
 
-fn read_distances<C: Cell + Plain>(layout: Layout, cells: [C], edit distances: [u32?]) {
+fn read_distances<C: Word + Plain>(layout: Layout, cells: [C], edit distances: [u32?]) {
   require cells.size == distances.size
 
   for at, cell in cells { distances[at] = layout.distance(cell.bits()) }
@@ -91,7 +85,7 @@ pub fn Answer.path_to(self, node: Node) -> List<Node>? {
 }
 
 // Fills in a path from its last node.
-fn follow_parents<C: Cell + Plain>(layout: Layout, cells: [C], edit path: [Node]) {
+fn follow_parents<C: Word + Plain>(layout: Layout, cells: [C], edit path: [Node]) {
   require path.size > 0
 
   var node = path[path.size - 1], lookahead = Lookahead {}
@@ -100,12 +94,5 @@ fn follow_parents<C: Cell + Plain>(layout: Layout, cells: [C], edit path: [Node]
     lookahead.note_hop(node, parent, cells)
     path[at] = parent
     node = parent
-  }
-}
-
-inline fn Answer.cell(self, node: Node) -> u64 {
-  match @cells {
-    :narrow(cells) => cells[node]
-    :wide(cells) => cells[node]
   }
 }

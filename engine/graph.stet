@@ -55,17 +55,12 @@ pub fn Graph.undirected(node_count: Int, links: [Link]) -> Graph fails GraphErro
 fn build(node_count: Int, links: [Link], is_directed: Bool) -> Graph fails GraphError {
   (count, max_span) = survey(node_count, links)
   incoming = if is_directed {
-    Adjacency.new(count, links.size, at => links[at].reversed(), :ascending)
+    Adjacency.new(count, links, :predecessors)
   } else {
-    Adjacency.new(count, 2 * links.size, at => each_way(links, at), :ascending)
+    Adjacency.new(count, links, :both)
   }
 
-  outgoing: Adjacency? = if is_directed {
-    Adjacency.new(count, links.size, at => links[at], :as_given)
-  } else {
-    none
-  }
-
+  outgoing: Adjacency? = if is_directed { Adjacency.new(count, links, :successors) } else { none }
   link_count = incoming.neighbors.size
   excess_link_count = (outgoing else incoming).count_beyond(short_row)
   steps = nearby.steps_of(outgoing else incoming)
@@ -108,11 +103,6 @@ internal inline fn Graph.incoming_rows(self) -> read Adjacency { @incoming }
 
 internal inline fn Graph.outgoing_rows(self) -> read Adjacency {
   if @outgoing is some(rows) { rows } else { @incoming }
-}
-
-inline fn each_way(links: [Link], at: Int) -> Link {
-  link = links[at >> 1]
-  if at & 1 == 0 { link } else { link.reversed() }
 }
 
 // Checks the input, and returns the node count and the longest span of a link.

@@ -5,7 +5,8 @@ import ./graph { Graph }
 import ./nearby { Steps }
 import ./node { Link, Node, NodeCount, max_node_count }
 import ./stripes { Stripes }
-import ./visits { Cell, Layout, offer }
+import ./visits { Layout, offer }
+import ./word { Word }
 
 // How many items ahead a loop starts to fetch what it will need.
 const prefetch_distance = 16
@@ -46,7 +47,7 @@ pub data Hop<C> { layout: Layout, stamp: C, first: NodeCount }
 
 // Offers the nodes as parents along their links, and adds to `found` the nodes that are new.
 // `reached` is empty, or is a bitmap of some of the nodes that have been reached.
-pub fn Hop.follow<C: Cell + Plain>(
+pub fn Hop.follow<C: Word + Plain>(
   self,
   graph: Graph,
   reached: [u64],
@@ -83,7 +84,7 @@ type Block {
 }
 
 // Starts over with the first `block_size` of the nodes. `steps` and `cells` are the stripe's own.
-fn Block.follow<C: Cell + Plain>(
+fn Block.follow<C: Word + Plain>(
   edit self,
   hop: Hop<C>,
   steps: [Steps],
@@ -115,7 +116,7 @@ fn Block.follow<C: Cell + Plain>(
 
 // Each link's end is stored after the `kept` nodes, and the count that's returned decides whether
 // it stays.
-inline fn Block.follow_one<C: Cell + Plain>(
+inline fn Block.follow_one<C: Word + Plain>(
   edit self,
   hop: Hop<C>,
   steps: [Steps],
@@ -153,7 +154,7 @@ inline fn Block.follow_one<C: Cell + Plain>(
 }
 
 // The same, for any graph, and with nothing to set up.
-pub inline fn Hop.follow_rows<C: Cell + Plain>(
+pub inline fn Hop.follow_rows<C: Word + Plain>(
   self,
   graph: Graph,
   reached: [u64],
@@ -183,7 +184,7 @@ pub inline fn Hop.follow_rows<C: Cell + Plain>(
 }
 
 // Offers links that other stripes sent, and adds to `found` the nodes that are new.
-pub fn Hop.open<C: Cell + Plain>(self, mail: [Link], edit cells: [C], edit found: List<Node>) {
+pub fn Hop.open<C: Word + Plain>(self, mail: [Link], edit cells: [C], edit found: List<Node>) {
   for link in mail.first_items(prefetch_distance) { cells.prefetch(Int(link.to) - @first) }
   for index, link in mail {
     if mail.get(index + prefetch_distance) is some(later) { cells.prefetch(Int(later.to) - @first) }

@@ -1,7 +1,7 @@
-import ./node { Link, Node }
+import ./node { Link }
 
 fn rows_of(node_count: Int, links: [Link]) -> Adjacency {
-  Adjacency.new(node_count, links.size, at => links[at], :ascending)
+  Adjacency.new(node_count, links, :successors)
 }
 
 fn link(from: Int, to: Int) -> Link { Link { from: Node(from), to: Node(to) } }
@@ -25,7 +25,7 @@ test "a row fits if it has up to four links, and none leads too far" {
 
   rows = rows_of(32770, links)
   expect steps_at(rows, 0) == [32767, 0, 0, 0] and steps_at(rows, 32767) == [-32767, 0, 0, 0]
-  expect steps_at(rows, 5) == [-1, 0, 4, 4] and steps_at(rows, 7) == [0, 0, 0, 0]
+  expect steps_at(rows, 5) == [4, -1, 0, 4] and steps_at(rows, 7) == [0, 0, 0, 0]
   for node in [0, 5, 7, 32767] { expect fits(steps_at(rows, node)) }
   for node in [1, 6, 32768] { expect not fits(steps_at(rows, node)) }
 }

@@ -9,7 +9,8 @@ import ./adjacency { Adjacency }
 import ./bitmap
 import ./graph { Graph }
 import ./node { Link, Node, Shards }
-import ./visits { Cell, Layout, Visits }
+import ./visits { Layout, Visits }
+import ./word { Word }
 
 // Many more than there are cores, so that threads stay busy when some shards are slower.
 const max_shards = 1024
@@ -31,7 +32,7 @@ pub type Puller {
 pub fn Puller.new() -> Puller { Puller {} }
 
 // Catches up with the nodes that pushes have reached. A step has to come next.
-pub fn Puller.resume<C: Cell + Plain>(edit self, cells: [C]) {
+pub fn Puller.resume<C: Word + Plain>(edit self, cells: [C]) {
   if @reached.is_empty() {
     @reached = bitmap.new(cells.size)
     @reached_before = bitmap.new(cells.size)
@@ -43,7 +44,7 @@ pub fn Puller.resume<C: Cell + Plain>(edit self, cells: [C]) {
   )
 }
 
-simd fn mark_reached<C: Cell + Plain>(cells: [C], edit words: [u64]) {
+simd fn mark_reached<C: Word + Plain>(cells: [C], edit words: [u64]) {
   for at in 0..words.size {
     if cells.slice(64 * at, 64 * at + 64) is some(run) {
       words[at] = masks.bitmask_x64(lane => run[lane].bits() != 0)
@@ -63,7 +64,7 @@ pub fn Puller.link_count(self, graph: Graph) -> Int {
     first = shard * shards.width()
     var count = 0
     @each_node(first, min(first + shards.width(), graph.node_count), node => {
-      count += outgoing.row(node).size
+      count += outgoing.row_size(node)
     })
 
     count
@@ -89,7 +90,7 @@ inline fn Puller.each_node(self, low: Int, high: Int, visit: fn(Node)) {
 }
 
 // Moves on from the frontier at `distance`.
-pub fn Puller.step<C: Cell + Plain>(
+pub fn Puller.step<C: Word + Plain>(
   edit self,
   graph: Graph,
   distance: u32,
@@ -127,7 +128,7 @@ pub fn Puller.step<C: Cell + Plain>(
 
 // `cells` and `reached` are the shard's own parts, which begin at the node `first`. Returns how
 // many nodes it reached.
-fn pull_shard<C: Cell + Plain>(
+fn pull_shard<C: Word + Plain>(
   graph: Graph,
   reached_before: [u64],
   layout: Layout,
@@ -170,10 +171,14 @@ type Block {
 // Starts over with those of the `size` nodes from `first` that are unreached and have a
 // predecessor.
 fn Block.gather(edit self, incoming: Adjacency, reached: [u64], first: Size, size: Size) {
-  offsets = incoming.offsets[first..]
   var count = 0
   bitmap.each_missing(reached[first / 64..], size, at => {
-    seeker = Seeker { node: Node(first + at), next: offsets[at], end: offsets[at + 1] }
+    seeker = Seeker {
+      node: Node(first + at),
+      next: incoming.offset(first + at),
+      end: incoming.offset(first + at + 1),
+    }
+
     incoming.neighbors.prefetch(seeker.next)
     @seekers[count] = seeker
     count += Int(seeker.next < seeker.end)

@@ -8,7 +8,8 @@ import ./graph { Graph }
 import ./hop { Hop, Outbox, min_block_size }
 import ./node { Link, Node }
 import ./stripes { LaneCount, Stripes, max_lanes, rounds }
-import ./visits { Cell, Layout, Visits, offer }
+import ./visits { Layout, Visits, offer }
+import ./word { Word }
 
 // How many nodes and links a step needs before it's worth sharing among threads.
 pub const default_min_shared_work = 2048
@@ -52,7 +53,7 @@ pub fn Pusher.new(graph: Graph, min_shared_work: Size) -> Pusher {
   Pusher { min_shared_work, stripes: one_lane, no_mail: Outbox.new(one_lane) }
 }
 
-pub fn Pusher.begin<C: Cell + Plain>(edit self, starts: [Node], edit visits: Visits<C>) {
+pub fn Pusher.begin<C: Word + Plain>(edit self, starts: [Node], edit visits: Visits<C>) {
   stamp = visits.layout.stamp<C>(0)
   for start in starts {
     cell = visits.layout.cell(stamp, Link { from: start, to: start })
@@ -83,7 +84,7 @@ pub inline fn Pusher.resume(edit self, graph: Graph, nodes_in: pure fn(Int, Int)
 }
 
 // Opens the mail now, after which the frontier's size is known.
-pub fn Pusher.deliver<C: Cell + Plain>(
+pub fn Pusher.deliver<C: Word + Plain>(
   edit self,
   graph: Graph,
   distance: u32,
@@ -106,12 +107,12 @@ pub fn Pusher.link_count(self, graph: Graph) -> Int {
 
 fn count_links(graph: Graph, nodes: [Node]) -> Int {
   outgoing = graph.outgoing_rows()
-  nodes.sum(node => Int(outgoing.row(node).size))
+  nodes.sum(node => outgoing.row_size(node))
 }
 
 // Moves on from the frontier at `distance`, and returns what its size was. About `link_count` links
 // leave it. `reached` is empty, or is a bitmap of some of the nodes that have been reached.
-pub inline fn Pusher.step<C: Cell + Plain>(
+pub inline fn Pusher.step<C: Word + Plain>(
   edit self,
   graph: Graph,
   distance: u32,
@@ -141,7 +142,7 @@ pub inline fn Pusher.step<C: Cell + Plain>(
   size
 }
 
-fn Pusher.step_in_lanes<C: Cell + Plain>(
+fn Pusher.step_in_lanes<C: Word + Plain>(
   edit self,
   graph: Graph,
   distance: u32,
@@ -158,7 +159,7 @@ fn Pusher.step_in_lanes<C: Cell + Plain>(
 }
 
 // Lanes are kept until the work has halved, so that their number doesn't change back and forth.
-fn Pusher.fit_lanes<C: Cell + Plain>(
+fn Pusher.fit_lanes<C: Word + Plain>(
   edit self,
   graph: Graph,
   distance: u32,
@@ -212,12 +213,12 @@ fn Pusher.collect_mail(edit self) {
 // What all the lanes of one parallel loop read. `distance` is the frontier's.
 type Pass { graph: read Graph, stripes: Stripes, mail: [Outbox], layout: Layout, distance: u32 }
 
-fn Lane.deliver<C: Cell + Plain>(edit self, pass: Pass, number: Int, round: Int, edit cells: [C]) {
+fn Lane.deliver<C: Word + Plain>(edit self, pass: Pass, number: Int, round: Int, edit cells: [C]) {
   @open_mail(pass, number, round, edit cells)
   @node_count += @nodes[round].size
 }
 
-fn Lane.step<C: Cell + Plain>(
+fn Lane.step<C: Word + Plain>(
   edit self,
   pass: Pass,
   reached: [u64],
@@ -239,7 +240,7 @@ fn Lane.step<C: Cell + Plain>(
 }
 
 // Begins each round of a pass.
-fn Lane.open_mail<C: Cell + Plain>(
+fn Lane.open_mail<C: Word + Plain>(
   edit self,
   pass: Pass,
   number: Int,

@@ -9,27 +9,7 @@
 import parallel
 import ./node { Link, Node, NodeCount }
 import ./stripes
-
-pub trait Cell {
-  bits(self) -> u64
-  from_bits(bits: u64) -> Self
-  with_code(self, code: u32) -> Self
-  greater(self, other: Self) -> Self
-}
-
-pub u32 is Cell {
-  inline fn bits(self) -> u64 { u64(self) }
-  inline fn from_bits(bits: u64) -> u32 { u32(bits) }
-  inline fn with_code(self, code: u32) -> u32 { self | code }
-  inline fn greater(self, other: u32) -> u32 { max(self, other) }
-}
-
-pub u64 is Cell {
-  inline fn bits(self) -> u64 { self }
-  inline fn from_bits(bits: u64) -> u64 { bits }
-  inline fn with_code(self, code: u32) -> u64 { self | u64(code) }
-  inline fn greater(self, other: u64) -> u64 { max(self, other) }
-}
+import ./word { Word }
 
 pub type CellBits = Int where 0 <= it <= 32
 
@@ -61,13 +41,13 @@ pub fn Layout.narrow(node_count: NodeCount, max_span: Node, cell_bits: CellBits)
 pub fn Layout.holds(self, distance: Int) -> Bool { distance < @top_rank }
 
 // The high bits of every cell at this distance.
-pub inline fn Layout.stamp<C: Cell + Plain>(self, distance: u32) -> C {
+pub inline fn Layout.stamp<C: Word + Plain>(self, distance: u32) -> C {
   C.from_bits(u64(@top_rank - distance) << @code_bits)
 }
 
 // The cell that `link.to` has if `link.from` is its parent. A start is its own parent.
-pub inline fn Layout.cell<C: Cell + Plain>(self, stamp: C, link: Link) -> C {
-  stamp.with_code((link.to & @anchor_mask) +% (@anchor_bias -% link.from))
+pub inline fn Layout.cell<C: Word + Plain>(self, stamp: C, link: Link) -> C {
+  stamp.with_bits((link.to & @anchor_mask) +% (@anchor_bias -% link.from))
 }
 
 pub inline fn Layout.distance(self, cell: u64) -> u32? {
@@ -84,7 +64,7 @@ pub inline fn Layout.parent(self, node: Node, cell: u64) -> Node? {
 }
 
 // Keeps the better of what a cell has and what it's offered. Returns whether it was unreached.
-pub inline fn offer<C: Cell + Plain>(edit cell: C, offered: C) -> Bool {
+pub inline fn offer<C: Word + Plain>(edit cell: C, offered: C) -> Bool {
   before = cell
   cell = before.greater(offered)
   before.bits() == 0

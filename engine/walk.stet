@@ -1,11 +1,12 @@
 // The search itself, which takes one step for each level.
-import ./answer { Answer, Cells }
+import ./answer { Answer }
 import ./direction { Direction }
 import ./graph { Graph }
 import ./node { Node }
 import ./pull { Puller }
 import ./push { Pusher }
-import ./visits { Cell, CellBits, Layout, Visits }
+import ./visits { CellBits, Layout, Visits }
+import ./word { Word, Words }
 
 // These change no answer. Tests lower them.
 pub data Limits {
@@ -47,12 +48,12 @@ pub fn search(
   walk.finish(wide.layout, :wide(take wide.cells))
 }
 
-fn Walk.finish(take self, layout: Layout, take cells: Cells) -> Answer {
+fn Walk.finish(take self, layout: Layout, take cells: Words) -> Answer {
   answer.new(layout, cells, take @level_sizes, take @directions)
 }
 
 // Returns false if it had to pause, because the cells can't hold the next distance.
-fn Walk.run<C: Cell + Plain>(
+fn Walk.run<C: Word + Plain>(
   edit self,
   graph: Graph,
   starts: [Node],
@@ -86,7 +87,7 @@ inline fn Walk.is_sure_to_push(self, graph: Graph) -> Bool {
 }
 
 // Returns false if there was no step to take.
-fn Walk.measure_and_step<C: Cell + Plain>(
+fn Walk.measure_and_step<C: Word + Plain>(
   edit self,
   graph: Graph,
   distance: u32,

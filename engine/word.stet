@@ -1,0 +1,45 @@
+// Numbers that are kept in 32 bits where they fit, and otherwise in 64.
+
+pub trait Word {
+  bits(self) -> u64
+  from_bits(bits: u64) -> Self
+  with_bits(self, bits: u32) -> Self
+  greater(self, other: Self) -> Self
+}
+
+pub u32 is Word {
+  inline fn bits(self) -> u64 { u64(self) }
+  inline fn from_bits(bits: u64) -> u32 { u32(bits) }
+  inline fn with_bits(self, bits: u32) -> u32 { self | bits }
+  inline fn greater(self, other: u32) -> u32 { max(self, other) }
+}
+
+pub u64 is Word {
+  inline fn bits(self) -> u64 { self }
+  inline fn from_bits(bits: u64) -> u64 { bits }
+  inline fn with_bits(self, bits: u32) -> u64 { self | u64(bits) }
+  inline fn greater(self, other: u64) -> u64 { max(self, other) }
+}
+
+pub type Words = narrow(List<u32>) | wide(List<u64>)
+
+pub inline fn Words.count(self) -> Size {
+  match self {
+    :narrow(words) => words.size
+    :wide(words) => words.size
+  }
+}
+
+pub inline fn Words.at(self, index: Int) -> u64 {
+  match self {
+    :narrow(words) => words[index]
+    :wide(words) => words[index]
+  }
+}
+
+pub inline fn Words.prefetch(self, index: Int) {
+  match self {
+    :narrow(words) => words.prefetch(index)
+    :wide(words) => words.prefetch(index)
+  }
+}
