@@ -165,10 +165,13 @@ pub inline fn Hop.follow_rows<C: Word + Plain>(
 ) {
   outgoing = graph.outgoing_rows()
   for index, from in nodes {
-    if nodes.get(index + 2 * prefetch_distance) is some(later) { outgoing.offsets.prefetch(later) }
+    if nodes.get(index + 3 * prefetch_distance / 2) is some(later) {
+      outgoing.offsets.prefetch(later)
+    }
+
     if nodes.get(index + prefetch_distance) is some(later) {
-      outgoing.row(later).prefetch(0)
-      cells.prefetch(Int(later) - @first)
+      outgoing.neighbors.prefetch(outgoing.offset(later))
+      if @layout.is_relative() { cells.prefetch(Int(later) - @first) }
     }
 
     for to in outgoing.row(from) {

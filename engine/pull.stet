@@ -15,6 +15,9 @@ import ./word { Word }
 // Many more than there are cores, so that threads stay busy when some shards are slower.
 const max_shards = 1024
 
+// Counting the frontier's links can stop after each run of this many shards.
+const shards_per_count = 64
+
 // A multiple of 64, which is small enough that a block's rows stay in the L1 cache.
 const block_size = 256
 
@@ -56,21 +59,29 @@ simd fn mark_reached<C: Word + Plain>(cells: [C], edit words: [u64]) {
   }
 }
 
-// How many links leave the frontier.
-pub fn Puller.link_count(self, graph: Graph) -> Int {
-  outgoing = graph.outgoing_rows()
+// Counts the links that leave the frontier, but may stop at any count that `is_enough` accepts.
+pub inline fn Puller.link_count(self, graph: Graph, is_enough: fn(Int) -> Bool) -> Int {
   shards = Shards.new(graph.node_count, max_shards)
-  counts = parallel.filled_by(shards.count, shard => {
-    first = shard * shards.width()
-    var count = 0
-    @each_node(first, min(first + shards.width(), graph.node_count), node => {
-      count += outgoing.row_size(node)
-    })
+  var count = 0
+  for first in 0..shards.count by shards_per_count {
+    if is_enough(count) { break }
+    size = min(shards_per_count, shards.count - first)
+    count += parallel.filled_by(size, at => @links_of_shard(graph, shards, first + at)).sum()
+  }
 
-    count
+  count
+}
+
+fn Puller.links_of_shard(self, graph: Graph, shards: Shards, shard: Int) -> Int {
+  outgoing = graph.outgoing_rows()
+  first = shard * shards.width()
+  var count = 0
+  @each_node(first, min(first + shards.width(), graph.node_count), node => {
+    outgoing.offsets.prefetch(Int(node) + 1024)
+    count += outgoing.row_size(node)
   })
 
-  counts.sum()
+  count
 }
 
 // The frontier's nodes from `low` up to `high`.
@@ -140,6 +151,11 @@ fn pull_shard<C: Word + Plain>(
   incoming = graph.incoming_rows()
   var size = 0, block = Block {}
   for start in 0..cells.size by block_size {
+    for ahead in start..start + block_size by 16 {
+      incoming.offsets.prefetch(first + block_size + ahead)
+      cells.prefetch(ahead)
+    }
+
     block.gather(incoming, reached_before, first + start, min(block_size, cells.size - start))
     for _ in 0..shared_rounds { block.probe_once(incoming.neighbors, reached_before) }
     block.probe_to_end(incoming.neighbors, reached_before)

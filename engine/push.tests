@@ -27,7 +27,7 @@ test "a push, a push in lanes and a pull all reach the same state" (seed: u32) {
     puller.step(graph, distance, edit pulled)
     next = puller.nodes_in(0, node_count)
     expect puller.size == next.size
-    expect puller.link_count(graph) == links.count(link => next.has(link.from))
+    expect puller.link_count(graph, _ => false) == links.count(link => next.has(link.from))
 
     for min_shared_work in [1 << 30, 1 + rng.below(8)] {
       var pusher = Pusher.new(graph, min_shared_work), pushed = copy state
@@ -37,7 +37,7 @@ test "a push, a push in lanes and a pull all reach the same state" (seed: u32) {
       expect pusher.min_size <= next.size <= pusher.max_size
       pusher.deliver(graph, distance + 1, edit pushed)
       expect pushed == pulled and pusher.sorted_nodes() == next
-      expect pusher.link_count(graph) == puller.link_count(graph)
+      expect pusher.link_count(graph) == puller.link_count(graph, _ => false)
     }
 
     // The pushes get a bitmap from this level or an earlier one, or none.

@@ -38,6 +38,9 @@ pub fn Layout.narrow(node_count: NodeCount, max_span: Node, cell_bits: CellBits)
   }
 }
 
+// Whether the anchor moves with the node, because all links are short.
+pub inline fn Layout.is_relative(self) -> Bool { @anchor_mask != 0 }
+
 pub fn Layout.holds(self, distance: Int) -> Bool { distance < @top_rank }
 
 // The high bits of every cell at this distance.

@@ -99,13 +99,10 @@ fn Walk.measure_and_step<C: Word + Plain>(
   @add_level(size)
   if @unreached_count == 0 { return false }
 
-  // Links can only turn a push into a pull.
-  link_count = if @way_for(graph, size, 0) is :pull {
-    0
-  } else if @last_way is :push {
-    @pusher.link_count(graph)
-  } else {
-    @puller.link_count(graph)
+  // More links can only turn a push into a pull, so counting can stop once they have.
+  link_count = match @last_way {
+    :push => @pusher.link_count(graph)
+    :pull => @puller.link_count(graph, count => @way_for(graph, size, count) is :pull)
   }
 
   way = @way_for(graph, size, link_count)
