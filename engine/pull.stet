@@ -26,7 +26,8 @@ const shared_rounds = 8
 
 // Holds the frontier, which is the nodes that are in the one bitmap and not in the other.
 pub type Puller {
-  // This is empty until the first pull. It's far smaller than the cells, so it stays in the cache.
+  // This is empty until it's first needed. It's far smaller than the cells, so it stays in the
+  // cache.
   pub readonly reached: List<u64> = [],
   reached_before: List<u64> = [],
   pub readonly size: Int = 0,
@@ -34,7 +35,7 @@ pub type Puller {
 
 pub fn Puller.new() -> Puller { Puller {} }
 
-// Catches up with the nodes that pushes have reached. A step has to come next.
+// Catches up with the nodes that pushes have reached. It has no frontier until its next step.
 pub fn Puller.resume<C: Word + Plain>(edit self, cells: [C]) {
   if @reached.is_empty() {
     @reached = bitmap.new(cells.size)

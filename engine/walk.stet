@@ -66,6 +66,10 @@ fn Walk.run<C: Word + Plain>(
 
     if @is_sure_to_push(graph) {
       link_count = graph.usual_link_count(@pusher.max_size)
+
+      // A search that's forced to push may follow most of the links at once. A fresh bitmap then
+      // saves far more mail than it costs.
+      if link_count > graph.node_count { @puller.resume(found.cells[..graph.node_count]) }
       @directions.push(:push)
       @add_level(@pusher.step(graph, distance, link_count, @puller.reached, edit found))
     } else if not @measure_and_step(graph, distance, edit found) {
