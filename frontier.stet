@@ -29,8 +29,8 @@ pub BadStart is Shown {
 // Each step chooses its own direction, unless `only` names one for them all. That never changes a
 // distance or a parent, but `:pull` may then read the whole graph for every level.
 pub fn search(graph: Graph, starts: [Node], only: Direction? = none) -> Answer fails BadStart {
-  tested claim succeeds == every start in starts { start < graph.node_count }
-  tested claim if succeeds {
+  claim succeeds == every start in starts { start < graph.node_count }
+  tested claim if succeeds and graph.is_sound() {
     into = List.filled_by(graph.node_count, node => graph.predecessors(Node(node)).list())
     rules.is_right(into, starts, result.distances(), result.parents())
   }

@@ -34,7 +34,7 @@ pub fn Answer.distance(self, node: Node) -> u32? {
 }
 
 // The node's lowest-numbered predecessor one level nearer, or none if it's a start or unreached.
-pub fn Answer.parent(self, node: Node) -> Node? {
+pub inline fn Answer.parent(self, node: Node) -> Node? {
   require node < @node_count()
 
   @layout.parent(node, @cells.at(node))
@@ -67,32 +67,23 @@ pub fn Answer.parents(self) -> List<Node?> {
 // A shortest path from a start to this node, with both ends, or none if there's no path.
 pub fn Answer.path_to(self, node: Node) -> List<Node>? {
   require node < @node_count()
-  tested claim (result is none) == (@distance(node) is none)
-  tested claim if result is some(path) and @distance(node) is some(hops) {
+  claim (result is none) == (@distance(node) is none)
+  claim if result is some(path) and @distance(node) is some(hops) {
     path.size == hops + 1 and path[hops] == node and every at in 1..path.size {
       path[at] < @node_count() and @parent(path[at]) == path[at - 1]
     }
   }
 
   hops = Int(try @distance(node))
-  var path = List.filled(hops + 1, node)
-  match @cells {
-    :narrow(cells) => follow_parents(@layout, cells, edit path)
-    :wide(cells) => follow_parents(@layout, cells, edit path)
+  var path = List.filled(hops + 1, node), child = node, lookahead = Lookahead {}
+  for at in reverse 0..hops {
+    invariant path[at] == child
+
+    parent = @parent(child) else panic("each parent is one level nearer")
+    lookahead.note_hop(child, parent, @cells)
+    path[at] = parent
+    child = parent
   }
 
   path
-}
-
-// Fills in a path from its last node.
-fn follow_parents<C: Word + Plain>(layout: Layout, cells: [C], edit path: [Node]) {
-  require path.size > 0
-
-  var node = path[path.size - 1], lookahead = Lookahead {}
-  for at in reverse 0..path.size - 1 {
-    parent = layout.parent(node, cells[node].bits()) else panic("each parent is one level nearer")
-    lookahead.note_hop(node, parent, cells)
-    path[at] = parent
-    node = parent
-  }
 }

@@ -6,6 +6,7 @@ import ./node { Link, Node, NodeCount, max_node_count }
 
 const survey_batch_size = 1 << 16
 
+// A frontier's links needn't be counted while it would be small with this many for each node.
 const short_row = 8
 
 // Its nodes are numbered from 0. It never changes, so any number of searches can share it.
@@ -24,7 +25,6 @@ pub type Graph {
   // The outgoing rows again, in a form that suits some graphs. For the others it's empty.
   internal readonly steps: List<Steps>,
 }
-  tested claim is_sound(@node_count, @link_count, @incoming, @outgoing else @incoming)
 
 pub type GraphError = bad_node_count(Int) | bad_link(index: Int, link: Link)
 
@@ -40,19 +40,22 @@ pub GraphError is Shown {
 
 // Builds a graph whose links each lead from `from` to `to`. They may come in any order.
 pub fn Graph.directed(node_count: Int, links: [Link]) -> Graph fails GraphError {
-  tested claim succeeds == is_network(node_count, links)
+  claim succeeds == is_network(node_count, links)
 
   build(node_count, links, is_directed: true)
 }
 
 // Builds a graph whose links each lead both ways. They may come in any order.
 pub fn Graph.undirected(node_count: Int, links: [Link]) -> Graph fails GraphError {
-  tested claim succeeds == is_network(node_count, links)
+  claim succeeds == is_network(node_count, links)
 
   build(node_count, links, is_directed: false)
 }
 
 fn build(node_count: Int, links: [Link], is_directed: Bool) -> Graph fails GraphError {
+  claim succeeds == is_network(node_count, links)
+  tested claim if succeeds { result.is_sound() }
+
   (count, max_span) = survey(node_count, links)
   incoming = if is_directed {
     Adjacency.new(count, links, :predecessors)
@@ -107,13 +110,21 @@ internal inline fn Graph.outgoing_rows(self) -> read Adjacency {
 
 // Checks the input, and returns the node count and the longest span of a link.
 fn survey(node_count: Int, links: [Link]) -> (NodeCount, Node) fails GraphError {
+  claim succeeds == is_network(node_count, links)
+
   count = NodeCount.of(node_count) else fail :bad_node_count(node_count)
+  batches = parallel.filled_by(links.size.ceil_div(survey_batch_size), batch => {
+    extremes(links, batch * survey_batch_size, min((batch + 1) * survey_batch_size, links.size))
+  })
+
   var max_span: Node = 0
-  for batch, (highest, span) in parallel.map(links.chunks(survey_batch_size).list(), extremes) {
-    if highest >= count {
-      for index in batch * survey_batch_size..links.size {
-        if max(links[index].from, links[index].to) >= count { fail :bad_link(index, links[index]) }
-      }
+  for batch, (highest, span) in batches {
+    invariant every at in 0..min(batch * survey_batch_size, links.size) {
+      is_inside(links[at], count)
+    }
+
+    if highest >= count and links.find_where(link => not is_inside(link, count)) is some(index) {
+      fail :bad_link(index, links[index])
     }
 
     max_span = max(max_span, span)
@@ -122,13 +133,20 @@ fn survey(node_count: Int, links: [Link]) -> (NodeCount, Node) fails GraphError 
   (count, max_span)
 }
 
-// The highest node and the longest span.
-simd fn extremes(links: [Link]) -> (Node, Node) {
+fn is_inside(link: Link, node_count: Int) -> Bool { max(link.from, link.to) < node_count }
+
+// The highest node and the longest span, of the links from `low` up to `high`.
+simd fn extremes(links: [Link], low: Size, high: Size) -> (Node, Node) {
+  require high <= links.size
+  claim every at in low..high { links[at].from <= result.0 and links[at].to <= result.0 }
+
   var highest: Node = 0, max_span: Node = 0
-  for link in links {
-    high = max(link.from, link.to)
-    highest = max(highest, high)
-    max_span = max(max_span, high - min(link.from, link.to))
+  for at in low..high {
+    invariant every seen in low..at { links[seen].from <= highest and links[seen].to <= highest }
+
+    Link { from, to } = links[at]
+    highest = max(highest, max(from, to))
+    max_span = max(max_span, max(from, to) - min(from, to))
   }
 
   (highest, max_span)
@@ -139,18 +157,21 @@ spec fn is_network(node_count: Int, links: [Link]) -> Bool {
     and every link in links { link.from < node_count and link.to < node_count }
 }
 
-// Both sets of rows have the same links, and the incoming ones are in order.
-spec fn is_sound(
-  node_count: Int,
-  link_count: Int,
-  incoming: Adjacency,
-  outgoing: Adjacency,
-) -> Bool {
-  incoming.has_shape(node_count, link_count)
-    and outgoing.has_shape(node_count, link_count)
-    and every node in 0..node_count {
-      incoming.row(node).is_sorted()
-        and (every from in incoming.row(node) { outgoing.row(from).has(Node(node)) })
-        and every to in outgoing.row(node) { incoming.row(to).has(Node(node)) }
+// What holds of every graph that's built. Both sets of rows have the same links, the incoming ones
+// are in order, and the other fields agree with them.
+pub spec fn Graph.is_sound(self) -> Bool {
+  outgoing = @outgoing else @incoming
+  @incoming.has_shape(@node_count, @link_count)
+    and outgoing.has_shape(@node_count, @link_count)
+    and (@steps.is_empty()
+      or @steps == List.filled_by(@node_count, node => nearby.steps_at(outgoing, node)))
+    and @excess_link_count
+      == List.filled_by(@node_count, node => max(outgoing.row_size(node) - short_row, 0)).sum()
+    and every node in 0..@node_count {
+      @incoming.row(node).is_sorted()
+        and (every from in @incoming.row(node) { outgoing.row(from).has(Node(node)) })
+        and every to in outgoing.row(node) {
+          @incoming.row(to).has(Node(node)) and (Int(to) - node).abs() <= @max_span
+        }
     }
 }

@@ -4,6 +4,7 @@
 // for memory. But a long path across a map tends to keep its heading, so its next few such *leaps*
 // will cover about the same ground as its last few.
 import ./node { Node }
+import ./word { Words }
 
 const cells_per_line = 16
 
@@ -14,7 +15,7 @@ const near_leaps = 4
 // Where the latest leaps ended, in a ring.
 pub data Lookahead { ring: [Node; 16] = [0; 16], leap_count: Int = 0 }
 
-pub inline fn Lookahead.note_hop<T: Any>(edit self, from: Node, to: Node, cells: [T]) {
+pub inline fn Lookahead.note_hop(edit self, from: Node, to: Node, cells: Words) {
   @ring[@leap_count & 15] = to
   cells.prefetch(@guess(to, far_leaps) - cells_per_line / 2)
   cells.prefetch(@guess(to, far_leaps) + cells_per_line / 2)

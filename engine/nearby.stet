@@ -42,7 +42,7 @@ fn is_worthwhile(rows: Adjacency) -> Bool {
   held > node_count and 2 * held > rows.neighbors.size
 }
 
-inline fn steps_at(rows: Adjacency, number: Size) -> Steps {
+pub inline fn steps_at(rows: Adjacency, number: Size) -> Steps {
   node = Node(number)
   size = rows.row_size(number)
   if size > width { return no_fit }
