@@ -1,7 +1,7 @@
 // A network that can be followed both ways: outward along its links, and backward against them.
 import parallel
 import ./adjacency { Adjacency }
-import ./nearby { Steps }
+import ./nearby { Nearby }
 import ./node { Link, Node, NodeCount, max_node_count }
 
 const survey_batch_size = 1 << 16
@@ -22,8 +22,8 @@ pub type Graph {
   // How many links leave a node after its first `short_row`, added up over all nodes.
   excess_link_count: Int,
   mean_row: Int,
-  // The outgoing rows again, in a form that suits some graphs. For the others it's empty.
-  internal readonly steps: List<Steps>,
+  // The outgoing rows again, if the graph suits this form.
+  internal readonly nearby: Nearby,
 }
 
 pub type GraphError = bad_node_count(Int) | bad_link(index: Int, link: Link)
@@ -66,7 +66,7 @@ fn build(node_count: Int, links: [Link], is_directed: Bool) -> Graph fails Graph
   outgoing: Adjacency? = if is_directed { Adjacency.new(count, links, :successors) } else { none }
   link_count = incoming.neighbors.size
   excess_link_count = (outgoing else incoming).count_beyond(short_row)
-  steps = nearby.steps_of(outgoing else incoming)
+  short_rows = Nearby.new(outgoing else incoming)
   mean_row = link_count.ceil_div(max(count, 1))
   Graph {
     node_count: count,
@@ -76,7 +76,7 @@ fn build(node_count: Int, links: [Link], is_directed: Bool) -> Graph fails Graph
     outgoing,
     excess_link_count,
     mean_row,
-    steps,
+    nearby: short_rows,
   }
 }
 
@@ -163,8 +163,7 @@ pub spec fn Graph.is_sound(self) -> Bool {
   outgoing = @outgoing else @incoming
   @incoming.has_shape(@node_count, @link_count)
     and outgoing.has_shape(@node_count, @link_count)
-    and (@steps.is_empty()
-      or @steps == List.filled_by(@node_count, node => nearby.steps_at(outgoing, node)))
+    and @nearby.agrees_with(outgoing)
     and @excess_link_count
       == List.filled_by(@node_count, node => max(outgoing.row_size(node) - short_row, 0)).sum()
     and every node in 0..@node_count {

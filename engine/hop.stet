@@ -2,7 +2,7 @@
 import hint
 import ./bitmap
 import ./graph { Graph }
-import ./nearby { Steps }
+import ./nearby { Entry, Patterns, Steps }
 import ./node { Link, Node, NodeCount, max_node_count }
 import ./stripes { Stripes }
 import ./visits { Layout, offer }
@@ -56,22 +56,55 @@ pub fn Hop.follow<C: Word + Plain>(
   edit found: List<Node>,
   edit outbox: Outbox,
 ) {
-  if graph.steps.is_empty() or nodes.size < min_block_size {
-    @follow_rows(graph, reached, nodes, edit cells, edit found, edit outbox)
-    return
+  patterns = graph.nearby.patterns
+  misfits = match graph.nearby.entries {
+    :own(entries) if nodes.size >= min_block_size => @follow_steps(
+      Rows { entries: entries[@first..@first + cells.size], patterns },
+      nodes,
+      edit cells,
+      edit found,
+      edit outbox,
+    )
+    :shared(entries) if nodes.size >= min_block_size => @follow_steps(
+      Rows { entries: entries[@first..@first + cells.size], patterns },
+      nodes,
+      edit cells,
+      edit found,
+      edit outbox,
+    )
+    else => {
+      @follow_rows(graph, reached, nodes, edit cells, edit found, edit outbox)
+      return
+    }
   }
 
-  steps = graph.steps[@first..@first + cells.size]
+  @follow_rows(graph, reached, misfits, edit cells, edit found, edit outbox)
+}
+
+// One stripe's short rows.
+type Rows<E> { entries: [E], patterns: read Patterns }
+
+inline fn Rows.steps<E: Entry + Plain>(self, at: Int) -> Steps { @entries[at].steps_in(@patterns) }
+
+// Returns the nodes that it passed over, because their rows don't fit.
+fn Hop.follow_steps<C: Word + Plain, E: Entry + Plain>(
+  self,
+  rows: Rows<E>,
+  nodes: [Node],
+  edit cells: [C],
+  edit found: List<Node>,
+  edit outbox: Outbox,
+) -> List<Node> {
   var block = Block {}, misfits = List<Node>()
-  for node in nodes.first_items(2 * steps_distance) { steps.prefetch(Int(node) - @first) }
+  for node in nodes.first_items(2 * steps_distance) { rows.entries.prefetch(Int(node) - @first) }
   for start in 0..nodes.size by block_size {
-    block.follow(self, steps, nodes[start..], edit cells)
+    block.follow(self, rows, nodes[start..], edit cells)
     found.extend(block.nodes[..block.node_count])
     for link in block.mail[..block.mail_count] { outbox.post(link) }
     misfits.extend(block.misfits[..block.misfit_count])
   }
 
-  @follow_rows(graph, reached, misfits, edit cells, edit found, edit outbox)
+  misfits
 }
 
 type Block {
@@ -83,32 +116,35 @@ type Block {
   misfit_count: Int = 0,
 }
 
-// Starts over with the first `block_size` of the nodes. `steps` and `cells` are the stripe's own.
-fn Block.follow<C: Word + Plain>(
+// Starts over with the first `block_size` of the nodes.
+fn Block.follow<C: Word + Plain, E: Entry + Plain>(
   edit self,
   hop: Hop<C>,
-  steps: [Steps],
+  rows: Rows<E>,
   nodes: [Node],
   edit cells: [C],
 ) {
-  require steps.size == cells.size, hop.first + cells.size <= max_node_count
+  require rows.entries.size == cells.size, hop.first + cells.size <= max_node_count
 
   hint.no_inline()
 
+  // Copies stay in registers.
   own = Hop { layout: hop.layout, stamp: hop.stamp, first: hop.first }
+  own_rows = Rows { entries: rows.entries, patterns: rows.patterns }
   @mail_count = 0
   @misfit_count = 0
   var count = 0
   with_followers = (nodes.size - 2 * steps_distance).clamp(0, block_size)
   for index in 0..with_followers {
-    steps.prefetch(Int(nodes[index + 2 * steps_distance]) - own.first)
+    own_rows.entries.prefetch(Int(nodes[index + 2 * steps_distance]) - own.first)
     soon = Int(nodes[index + steps_distance]) - own.first
-    for k in 0..nearby.width { cells.prefetch(soon + steps[soon][k]) }
-    count = @follow_one(own, steps, nodes[index], count, edit cells)
+    soon_steps = own_rows.steps(soon)
+    for k in 0..nearby.width { cells.prefetch(soon + soon_steps[k]) }
+    count = @follow_one(own, own_rows, nodes[index], count, edit cells)
   }
 
   for index in with_followers..min(nodes.size, block_size) {
-    count = @follow_one(own, steps, nodes[index], count, edit cells)
+    count = @follow_one(own, own_rows, nodes[index], count, edit cells)
   }
 
   @node_count = count
@@ -116,18 +152,18 @@ fn Block.follow<C: Word + Plain>(
 
 // Each link's end is stored after the `kept` nodes, and the count that's returned decides whether
 // it stays.
-inline fn Block.follow_one<C: Word + Plain>(
+inline fn Block.follow_one<C: Word + Plain, E: Entry + Plain>(
   edit self,
   hop: Hop<C>,
-  steps: [Steps],
+  rows: Rows<E>,
   from: Node,
   kept: Int,
   edit cells: [C],
 ) -> Int {
-  require steps.size == cells.size, hop.first + cells.size <= max_node_count
+  require rows.entries.size == cells.size, hop.first + cells.size <= max_node_count
 
   at = Int(from) - hop.first
-  own_steps = steps[at]
+  own_steps = rows.steps(at)
   if not nearby.fits(own_steps) {
     hint.cold_path()
     @misfits[@misfit_count] = from

@@ -14,35 +14,114 @@ pub type Steps = [i16; width]
 // Takes the place of a row that's too long, or that leads too far.
 const no_fit: Steps = [-0x8000, 0, 0, 0]
 
-const sample_size = 1024
+const sample_size = 1 << 14
+const chunk_size = 1 << 16
+
+// A hash table of the steps that nodes have in common. Its empty slots hold `no_fit`.
+pub type Patterns = [Steps; 256]
+
+// If the sample has no more patterns than this, few nodes are likely to have one that it missed.
+const max_patterns = 128
+
+// What's kept for each node. Where the numbering is regular, nodes share a few patterns.
+pub type Entries = absent | own(List<Own>) | shared(List<Shared>)
+
+pub data Own { steps: Steps }
+
+pub data Shared { slot: u8 }
+
+pub trait Entry { steps_in(self, patterns: Patterns) -> Steps }
+
+pub Own is Entry {
+  inline fn steps_in(self, _patterns: Patterns) -> Steps { @steps }
+}
+
+pub Shared is Entry {
+  inline fn steps_in(self, patterns: Patterns) -> Steps { patterns[@slot] }
+}
+
+pub type Nearby { pub readonly entries: Entries, pub readonly patterns: Patterns }
 
 pub inline fn fits(steps: Steps) -> Bool { steps[0] != no_fit[0] }
 
-// Returns each node's steps, or an empty list if they wouldn't be worth their memory.
-pub fn steps_of(rows: Adjacency) -> List<Steps> {
-  if not is_worthwhile(rows) { return [] }
-  var all = List<Steps>.filled(rows.node_count(), [0; width])
-  all.parallel_chunks(1 << 16, (first, edit own) => fill(rows, first, edit own))
-  all
-}
-
-simd fn fill(rows: Adjacency, first: Size, edit own: [Steps]) {
-  for at, edit steps in own { steps = steps_at(rows, first + at) }
-}
-
-// Judges by a sample whether they'd hold half of the links, and more than one for each node.
-fn is_worthwhile(rows: Adjacency) -> Bool {
+// The entries are absent unless a sample shows that they'd hold half of the links, and more than
+// one for each node.
+pub fn Nearby.new(rows: Adjacency) -> Nearby {
   node_count = rows.node_count()
   stride = (node_count / sample_size) | 1
-  var held = 0
+  var patterns = [no_fit; 256], pattern_count = 0, held = 0
   for node in 0..node_count by stride {
-    if fits(steps_at(rows, node)) { held += stride * rows.row(node).size }
+    steps = steps_at(rows, node)
+    if not fits(steps) { continue }
+    held += stride * rows.row_size(node)
+    slot = slot_of(patterns, steps)
+    if not fits(patterns[slot]) and pattern_count <= max_patterns {
+      patterns[slot] = steps
+      pattern_count += 1
+    }
   }
 
-  held > node_count and 2 * held > rows.neighbors.size
+  entries: Entries = if held <= node_count or 2 * held <= rows.neighbors.size {
+    :absent
+  } else if pattern_count > max_patterns {
+    :own(own_entries(rows))
+  } else {
+    :shared(shared_entries(rows, patterns))
+  }
+
+  Nearby { entries, patterns }
 }
 
-pub inline fn steps_at(rows: Adjacency, number: Size) -> Steps {
+// Any row that's kept is the node's own.
+pub spec fn Nearby.agrees_with(self, rows: Adjacency) -> Bool {
+  match @entries {
+    :absent => true
+    :own(entries) => entries.size == rows.node_count()
+      and every node in 0..entries.size { entries[node].steps == steps_at(rows, node) }
+    :shared(entries) => entries.size == rows.node_count() and every node in 0..entries.size {
+      if fits(@patterns[entries[node].slot]) {
+        @patterns[entries[node].slot] == steps_at(rows, node)
+      }
+    }
+  }
+}
+
+fn own_entries(rows: Adjacency) -> List<Own> {
+  var entries = List.filled(rows.node_count(), Own { steps: [0; width] })
+  entries.parallel_chunks(
+    chunk_size,
+    (first, edit chunk) => fill(rows, first, edit chunk, steps => Own { steps }),
+  )
+  entries
+}
+
+fn shared_entries(rows: Adjacency, patterns: Patterns) -> List<Shared> {
+  var entries = List.filled(rows.node_count(), Shared { slot: 0 })
+  entries.parallel_chunks(chunk_size, (first, edit chunk) => {
+    fill(rows, first, edit chunk, steps => Shared { slot: slot_of(patterns, steps) })
+  })
+
+  entries
+}
+
+simd fn fill<E: Plain>(rows: Adjacency, first: Size, edit entries: [E], entry_for: fn(Steps) -> E) {
+  for at, edit entry in entries { entry = entry_for(steps_at(rows, first + at)) }
+}
+
+// The slot that has these steps, or else an empty one.
+inline fn slot_of(patterns: Patterns, steps: Steps) -> u8 {
+  var slot = u8((packed(steps) *% 0x9e37_79b9_7f4a_7c15) >> 56)
+  while packed(patterns[slot]) != packed(steps) and fits(patterns[slot]) { slot = slot +% 1 }
+  slot
+}
+
+inline fn packed(steps: Steps) -> u64 {
+  var bits: u64 = 0
+  for k in 0..width { bits |= u64(u16.wrap(steps[k])) << (16 * k) }
+  bits
+}
+
+inline fn steps_at(rows: Adjacency, number: Size) -> Steps {
   node = Node(number)
   size = rows.row_size(number)
   if size > width { return no_fit }

@@ -30,10 +30,36 @@ test "a row fits if it has up to four links, and none leads too far" {
   for node in [1, 6, 32768] { expect not fits(steps_at(rows, node)) }
 }
 
+// Each node links to the next, and to one that's `jump(node)` further on.
+fn ring(node_count: Int, jump: fn(Int) -> Int) -> List<Link> {
+  List.filled_by(2 * node_count, at => {
+    node = at / 2
+    link(node, (node + if at % 2 == 0 { 1 } else { jump(node) }) % node_count)
+  })
+}
+
 test "only a graph of short rows gets steps" {
-  ring = List.filled_by(200, at => link(at / 2, (at / 2 + 1 + at % 2) % 100))
-  expect steps_of(rows_of(100, ring)).size == 100
-  expect steps_of(rows_of(100, List.filled_by(200, at => link(0, at / 2)))).is_empty()
-  expect steps_of(rows_of(1000, ring)).is_empty()
-  expect steps_of(rows_of(0, [])).is_empty()
+  expect Nearby.new(rows_of(100, ring(100, _ => 2))).entries is not :absent
+  expect Nearby.new(rows_of(100, List.filled_by(200, at => link(0, at / 2)))).entries is :absent
+  expect Nearby.new(rows_of(1000, ring(100, _ => 2))).entries is :absent
+  expect Nearby.new(rows_of(0, [])).entries is :absent
+}
+
+test "nodes share their steps unless there are too many patterns" {
+  jump_count = each(1, 50, 300)
+  rows = rows_of(1000, ring(1000, node => if node < 600 { node % jump_count } else { 0 }))
+  nearby = Nearby.new(rows)
+  tested claim nearby.agrees_with(rows)
+  expect (nearby.entries is :shared(_)) == (jump_count < 300)
+  if nearby.entries is :shared(entries) {
+    expect entries.all(entry => fits(entry.steps_in(nearby.patterns)))
+  }
+}
+
+test "a pattern that the sample missed doesn't fit" {
+  rows = rows_of(40_000, ring(40_000, node => if node == 1 { 7 } else { 2 }))
+  nearby = Nearby.new(rows)
+  :shared(entries) = nearby.entries else panic("nearly every node has the same steps")
+  expect not fits(entries[1].steps_in(nearby.patterns))
+  expect entries[2].steps_in(nearby.patterns) == [1, 2, 0, 0]
 }
