@@ -66,10 +66,6 @@ fn Walk.run<C: Word + Plain>(
 
     if @is_sure_to_push(graph) {
       link_count = graph.usual_link_count(@pusher.max_size)
-
-      // A search that's forced to push may follow most of the links at once. A fresh bitmap then
-      // saves far more mail than it costs.
-      if link_count > graph.node_count { @puller.resume(found.cells[..graph.node_count]) }
       @directions.push(:push)
       @add_level(@pusher.step(graph, distance, link_count, @puller.reached, edit found))
     } else if not @measure_and_step(graph, distance, edit found) {
@@ -80,13 +76,14 @@ fn Walk.run<C: Word + Plain>(
   true
 }
 
-// Whether the next step is a push, whatever the frontier's exact size. Most are, and they needn't
-// wait for the mail or count their links.
+// Whether the next step is a modest push, whatever the frontier's exact size. Most are, and they
+// needn't wait for the mail or count their links.
 inline fn Walk.is_sure_to_push(self, graph: Graph) -> Bool {
   most = @pusher.max_size
   @last_way is :push
     and @pusher.min_size > 0
     and most < @unreached_count
+    and graph.usual_link_count(most) <= graph.node_count
     and @way_for(graph, most, graph.max_link_count(most)) is :push
 }
 
@@ -114,6 +111,9 @@ fn Walk.measure_and_step<C: Word + Plain>(
     :push => {
       if @last_way is :pull {
         @pusher.resume(graph, (low, high) => @puller.nodes_in(low, high))
+      } else if link_count > graph.node_count {
+        // A fresh bitmap saves more mail than it costs.
+        @puller.resume(found.cells[..graph.node_count])
       }
 
       _ = @pusher.step(graph, distance, link_count, @puller.reached, edit found)
