@@ -10,10 +10,12 @@ import ./word { Word }
 
 // How many items ahead a loop starts to fetch what it will need.
 const prefetch_distance = 16
-const steps_distance = 12
+
+// The same for short rows, which are fetched twice this far ahead, and their cells after them.
+const steps_distance = 20
 
 // A loop without branches writes to arrays, which have room for what this many nodes can find.
-const block_size = 128
+const block_size = 64
 
 // Fewer nodes than this don't repay clearing those arrays.
 pub const min_block_size = 4
@@ -86,6 +88,11 @@ type Rows<E> { entries: [E], patterns: read Patterns }
 
 inline fn Rows.steps<E: Entry + Plain>(self, at: Int) -> Steps { @entries[at].steps_in(@patterns) }
 
+inline fn Rows.prefetch_cells<E: Entry + Plain, C: Any>(self, at: Int, cells: [C]) {
+  steps = @steps(at)
+  for k in 0..nearby.width { cells.prefetch(at + steps[k]) }
+}
+
 // Returns the nodes that it passed over, because their rows don't fit.
 fn Hop.follow_steps<C: Word + Plain, E: Entry + Plain>(
   self,
@@ -97,6 +104,7 @@ fn Hop.follow_steps<C: Word + Plain, E: Entry + Plain>(
 ) -> List<Node> {
   var block = Block {}, misfits = List<Node>()
   for node in nodes.first_items(2 * steps_distance) { rows.entries.prefetch(Int(node) - @first) }
+  for node in nodes.first_items(steps_distance) { rows.prefetch_cells(Int(node) - @first, cells) }
   for start in 0..nodes.size by block_size {
     block.follow(self, rows, nodes[start..], edit cells)
     found.extend(block.nodes[..block.node_count])
@@ -129,22 +137,47 @@ fn Block.follow<C: Word + Plain, E: Entry + Plain>(
   hint.no_inline()
 
   // Copies stay in registers.
-  own = Hop { layout: hop.layout, stamp: hop.stamp, first: hop.first }
-  own_rows = Rows { entries: rows.entries, patterns: rows.patterns }
+  Hop { layout, stamp, first } = hop
+  own = Rows { entries: rows.entries, patterns: rows.patterns }
+  if layout.is_relative() {
+    // A code then depends only on the link's step, and rises with it.
+    no_step = layout.cell(stamp, Link { from: 0, to: 0 })
+    @follow_each(first, own, nodes, edit cells, (_, step) => no_step.plus(step))
+  } else {
+    // A code then depends only on the parent.
+    @follow_each(first, own, nodes, edit cells, (from, _) => layout.cell(stamp, Link {
+      from,
+      to: from,
+    }))
+  }
+}
+
+inline fn Block.follow_each<C: Word + Plain, E: Entry + Plain>(
+  edit self,
+  first: NodeCount,
+  rows: Rows<E>,
+  nodes: [Node],
+  edit cells: [C],
+  cell_for: fn(Node, i16) -> C,
+) {
+  require rows.entries.size == cells.size, first + cells.size <= max_node_count
+
   @mail_count = 0
   @misfit_count = 0
   var count = 0
   with_followers = (nodes.size - 2 * steps_distance).clamp(0, block_size)
   for index in 0..with_followers {
-    own_rows.entries.prefetch(Int(nodes[index + 2 * steps_distance]) - own.first)
-    soon = Int(nodes[index + steps_distance]) - own.first
-    soon_steps = own_rows.steps(soon)
-    for k in 0..nearby.width { cells.prefetch(soon + soon_steps[k]) }
-    count = @follow_one(own, own_rows, nodes[index], count, edit cells)
+    rows.entries.prefetch(Int(nodes[index + 2 * steps_distance]) - first)
+    rows.prefetch_cells(Int(nodes[index + steps_distance]) - first, cells)
+    count = @follow_one(first, rows, nodes[index], count, edit cells, cell_for)
   }
 
   for index in with_followers..min(nodes.size, block_size) {
-    count = @follow_one(own, own_rows, nodes[index], count, edit cells)
+    if nodes.get(index + steps_distance) is some(soon) {
+      rows.prefetch_cells(Int(soon) - first, cells)
+    }
+
+    count = @follow_one(first, rows, nodes[index], count, edit cells, cell_for)
   }
 
   @node_count = count
@@ -154,15 +187,16 @@ fn Block.follow<C: Word + Plain, E: Entry + Plain>(
 // it stays.
 inline fn Block.follow_one<C: Word + Plain, E: Entry + Plain>(
   edit self,
-  hop: Hop<C>,
+  first: NodeCount,
   rows: Rows<E>,
   from: Node,
   kept: Int,
   edit cells: [C],
+  cell_for: fn(Node, i16) -> C,
 ) -> Int {
-  require rows.entries.size == cells.size, hop.first + cells.size <= max_node_count
+  require rows.entries.size == cells.size, first + cells.size <= max_node_count
 
-  at = Int(from) - hop.first
+  at = Int(from) - first
   own_steps = rows.steps(at)
   if not nearby.fits(own_steps) {
     hint.cold_path()
@@ -175,9 +209,8 @@ inline fn Block.follow_one<C: Word + Plain, E: Entry + Plain>(
   for k in 0..nearby.width {
     step = own_steps[k]
     if edit cells.get(at + step) is some(cell) {
-      to = Node(Int(from) + step)
-      is_new = offer(edit cell, hop.layout.cell(hop.stamp, Link { from, to }))
-      @nodes[count] = to
+      is_new = offer(edit cell, cell_for(from, step))
+      @nodes[count] = Node(Int(from) + step)
       count += Int(is_new)
     } else {
       hint.cold_path()

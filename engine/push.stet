@@ -15,7 +15,7 @@ import ./word { Word }
 pub const default_min_shared_work = 2048
 
 // More lanes mean more mail, so there are only a few until there's this many times that work.
-const few_lanes = 4
+const few_lanes = 8
 const wide_work_factor = 64
 
 type Lane {

@@ -7,7 +7,7 @@ import parallel
 import ./node { Node, NodeCount }
 
 // How many stripes a lane has.
-pub const rounds = 8
+pub const rounds = 4
 
 pub const max_lanes = 16
 
@@ -48,11 +48,7 @@ pub inline fn Stripes.deal<T: Plain, S: Owned>(
     edit items[..n],
     edit items[n..2 * n],
     edit items[2 * n..3 * n],
-    edit items[3 * n..4 * n],
-    edit items[4 * n..5 * n],
-    edit items[5 * n..6 * n],
-    edit items[6 * n..7 * n],
-    edit items[7 * n..],
+    edit items[3 * n..],
     @width,
     edit states,
     visit,
@@ -65,10 +61,6 @@ inline fn deal_rounds<T: Plain, S: Owned>(
   edit round1: [T],
   edit round2: [T],
   edit round3: [T],
-  edit round4: [T],
-  edit round5: [T],
-  edit round6: [T],
-  edit round7: [T],
   width: Int,
   edit states: [S],
   visit: pure fn(Int, Int, edit [T], edit S),
@@ -79,9 +71,5 @@ inline fn deal_rounds<T: Plain, S: Owned>(
     visit(lane, 1, edit round1.chunk(lane, width), edit state)
     visit(lane, 2, edit round2.chunk(lane, width), edit state)
     visit(lane, 3, edit round3.chunk(lane, width), edit state)
-    visit(lane, 4, edit round4.chunk(lane, width), edit state)
-    visit(lane, 5, edit round5.chunk(lane, width), edit state)
-    visit(lane, 6, edit round6.chunk(lane, width), edit state)
-    visit(lane, 7, edit round7.chunk(lane, width), edit state)
   })
 }

@@ -1,3 +1,5 @@
+import ./word { Word }
+
 test "a cell gives back its distance and parent" (link: Link, spare: u32, distance: u32) {
   node_count = min(Int(max(link.from, link.to)) + 1 + spare, 0xffff_ffff)
   span = max(link.from, link.to) - min(link.from, link.to)
@@ -26,6 +28,14 @@ test "a cell keeps the nearest offer, and then the lowest parent" (offers: List<
   best = offers.min()
   expect layout.distance(cell) == best.map(((distance, _)) => u32(distance))
   if best is some((distance, from)) and distance > 0 { expect layout.parent(100, cell) == from }
+}
+
+test "where the anchor moves, a cell rises with its link's step" (step: i8) {
+  layout = Layout.narrow(1000, 128, 32)
+  stamp = layout.stamp<u32>(5)
+  no_step = layout.cell(stamp, Link { from: 0, to: 0 })
+  expect layout.is_relative()
+  expect no_step.plus(step) == layout.cell(stamp, Link { from: 500, to: Node(500 + Int(step)) })
 }
 
 test "short links leave more bits for the distance" {

@@ -5,12 +5,16 @@ pub trait Word {
   from_bits(bits: u64) -> Self
   with_bits(self, bits: u32) -> Self
   greater(self, other: Self) -> Self
+
+  // The sum has to fit. A negative step is added as its two's complement.
+  plus(self, step: i16) -> Self
 }
 
 pub u32 is Word {
   inline fn bits(self) -> u64 { u64(self) }
   inline fn from_bits(bits: u64) -> u32 { u32(bits) }
   inline fn with_bits(self, bits: u32) -> u32 { self | bits }
+  inline fn plus(self, step: i16) -> u32 { self +% u32.wrap(step) }
   inline fn greater(self, other: u32) -> u32 { max(self, other) }
 }
 
@@ -18,6 +22,7 @@ pub u64 is Word {
   inline fn bits(self) -> u64 { self }
   inline fn from_bits(bits: u64) -> u64 { bits }
   inline fn with_bits(self, bits: u32) -> u64 { self | u64(bits) }
+  inline fn plus(self, step: i16) -> u64 { self +% u64.wrap(step) }
   inline fn greater(self, other: u64) -> u64 { max(self, other) }
 }
 
