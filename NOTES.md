@@ -3,7 +3,7 @@
 ## Open questions about the spec
 - **Do links have a direction?** The spec says both "predecessor" and "neighbor". The caller chooses, by `Graph.directed` or `Graph.undirected`.
 - **May the choice of direction look at what's still unvisited?** The best-known rule does, but the spec says "only on the graph and the frontier". We take that literally, so the rule knows nothing of earlier levels.
-- **Does "in seconds" cover every network?** Those in the benchmark take about 3 s or less to build and search. A single chain of a hundred million nodes, numbered at random, takes half a minute, since each hop has to wait for the last. We accept that.
+- **Does "in seconds" cover every network?** Most in the benchmark take under 3 s to build and search, and a single chain of a hundred million nodes takes about 6 s. Numbered at random, that chain takes 40 s, since each hop has to wait for the last. We accept that.
 
 ## Rules that must always hold
 1. Every distance is the true fewest hops from the nearest start, and a node has no distance only if no start leads to it.

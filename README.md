@@ -35,39 +35,51 @@ fn main() {
 It uses every core, or as many as `STET_CORES` says. Inside a server's request, Stet keeps it to one. demo/main.stet is a longer example.
 
 ## How it works
-While the frontier is small, a step *pushes* along its links (engine/push.stet). Once its nodes and links come to a 20th of the graph's, a step *pulls*: each unreached node tries its predecessors in ascending order against a bitmap, and stops at the first hit (engine/pull.stet). Either way a thread writes only to its own range of nodes, so there are no locks or atomics.
+While the frontier is small, a step *pushes* along its links (engine/push.stet). Once its nodes and links come to a 20th of the graph's, a step *pulls*: each unreached node tries its predecessors in ascending order against a bitmap, and stops at the first hit (engine/pull.stet). Either way a thread writes only to its own ranges of nodes, so there are no locks or atomics.
+
+- A node's distance and parent are packed into one number, of which the greater is the better, so the order of the writes doesn't matter (engine/visits.stet).
+- In a push, each thread keeps the same stripes of nodes from level to level, and mails the links that leave them (engine/stripes.stet). It uses up to 16 threads.
+- If most nodes have up to four links, to numbers within 32,767 of their own, the graph keeps those rows in a shorter form too (engine/nearby.stet). So number a map's nodes by where they are.
 
 ## Speed
-The benchmark makes a network of a hundred million links, searches it, and checks every distance and parent. It needs up to 5 GB, and `--links` makes it smaller.
+The benchmark makes a network of a hundred million links, searches it, and checks every distance and parent. It needs up to 4 GB, and `--links` makes it smaller. With `--load list` it searches 16 times instead, and after each it reads every distance and a thousand paths.
 
     stet build src/bench/main.stet -o tmp/bench
     tmp/bench --shape social --undirected
 
-These are undirected, on a shared 4-core Xeon, where times vary by a third between runs.
+These are from a shared 4-core Xeon on a busy day, where a time can halve from one run to the next. All but `references` are undirected. The peak includes the caller's 800 MB of links.
 
-| Shape | Nodes | Build the graph | Search | Only pushing | Search on one core |
+| Shape, with `--load list` | Nodes | Build the graph | 16 searches | Their distances | Their paths | Peak |
+|-|-:|-:|-:|-:|-:|-:|
+| social | 4M | 1.2 s | 0.7 s | 0.2 s | 0.002 s | 1.9 GB |
+| references | 25M | 1.1 s | 7.0 s | 1.0 s | 0.02 s | 2.0 GB |
+| road | 67M | 2.0 s | 11 s | 3.0 s | 1.2 s | 2.4 GB |
+| jumbled (road, less neatly numbered) | 67M | 1.8 s | 14 s | 3.0 s | 6.2 s | 2.9 GB |
+
+| Shape | Nodes | Build the graph | One search | Only pushing | Search on one core |
 |-|-:|-:|-:|-:|-:|
-| social | 4M | 1.3 s | 0.05 s | 0.44 s | 0.09 s |
-| random | 6M | 1.0 s | 0.11 s | 0.42 s | 0.29 s |
-| sparse | 50M | 1.6 s | 1.0 s | 1.9 s | 2.9 s |
-| grid | 50M | 1.2 s | 1.9 s | 1.9 s | 2.6 s |
-| star | 100M | 1.1 s | 0.5 s | 0.5 s | 1.2 s |
-| chain | 100M | 0.9 s | 1.9 s | 1.9 s | 1.8 s |
+| social | 4M | 1.2 s | 0.04 s | 0.6 s | 0.1 s |
+| random | 6M | 1.2 s | 0.12 s | 0.6 s | 0.4 s |
+| sparse | 50M | 1.3 s | 1.0 s | 2.0 s | 4.0 s |
+| grid | 50M | 1.2 s | 0.5 s | 0.4 s | 0.9 s |
+| star | 100M | 1.7 s | 0.4 s | 0.5 s | 1.5 s |
+| chain | 100M | 1.7 s | 4.3 s | 3.9 s | 3.8 s |
 
-The slowest case that we found is that chain with its nodes numbered at random, at 29 s. It has nothing to share among threads, and every hop waits for memory.
+The slowest case that we found is `tangle`, which is that chain with its nodes numbered at random, at 38 s. It has nothing to share among threads, and every hop waits for memory.
 
-A graph keeps 8 bytes for each link, and 8 for each node (16 if it's directed). Building it briefly takes 8 more for each link (16 if it's undirected). An answer keeps 8 bytes for each node, and 9 for each level.
+A graph keeps 8 bytes for each link, and 4 for each node (8 if it's directed, and twice that once `link_count` reaches 2^32). The shorter rows add 1 or 8 for each node. Building it briefly takes 2 more for each link (4 if it's undirected), and up to twice as much again if a few nodes with nearby numbers have most of the links. An answer keeps 9 bytes for each level and 4 for each node, or 8 if a distance and a parent don't fit in 32 bits together.
 
 ## What's proved
 - Building a graph fails exactly when the node count is out of range or a link names a node outside it. A search fails exactly when a start is outside the graph.
-- The direction rule pulls exactly when the frontier's counts come to at least a 20th of the graph's. The counting is only tested.
-- A path from `path_to` ends at its node, follows the parents, and has as many hops as the distance.
+- The direction rule pulls exactly when the frontier's counts come to at least a 20th of the graph's. The counting is only tested, and so is skipping the count when a bound decides.
+- A path from `path_to` ends at its node, follows the parents, and has as many hops as the distance. Packing and unpacking those is only tested.
 - Any answer that meets the condition in engine/rules.stet has no path shorter than its distances, has parents that make real paths, and is the only answer that meets it (proved.stet).
 
 None of these rules out a panic. Indexes and arithmetic that aren't proved safe are checked at run time.
 
 ## What's only tested
 That the search's own distances, parents and level sizes are right is tested, not proved.
-- On generated graphs, it's checked against that condition and compared with a plain version (tests/), when it pushes, pulls or chooses.
+- On generated graphs, it's checked against that condition and compared with a plain version (tests/), when it pushes, pulls or chooses. That covers its directions too, and is repeated with limits so low that a small graph is shared among threads' stripes and outgrows its 32 bits.
+- A built graph's rows, in each of their forms, have to hold just its links.
 - Each kind of step has to reach the same state from the same frontier.
-- Every shape is checked on 1, 2, 3 and 8 threads, and the social one at a hundred million links (test/).
+- Every shape is checked on 1, 2, 3 and 8 threads, and the social and road ones at a hundred million links (test/).
