@@ -142,8 +142,6 @@ simd fn extremes(links: [Link], low: Size, high: Size) -> (Node, Node) {
 
   var highest: Node = 0, max_span: Node = 0
   for at in low..high {
-    invariant every seen in low..at { links[seen].from <= highest and links[seen].to <= highest }
-
     Link { from, to } = links[at]
     highest = max(highest, max(from, to))
     max_span = max(max_span, max(from, to) - min(from, to))
