@@ -1,5 +1,4 @@
 // The inner loops of a push, which follow links into one stripe's cells.
-import hint
 import ./bitmap
 import ./graph { Graph }
 import ./nearby { Entry, Patterns, Steps }
@@ -134,8 +133,6 @@ fn Block.follow<C: Word + Plain, E: Entry + Plain>(
 ) {
   require rows.entries.size == cells.size, hop.first + cells.size <= max_node_count
 
-  hint.no_inline()
-
   // Copies stay in registers.
   Hop { layout, stamp, first } = hop
   own = Rows { entries: rows.entries, patterns: rows.patterns }
@@ -199,7 +196,6 @@ inline fn Block.follow_one<C: Word + Plain, E: Entry + Plain>(
   at = Int(from) - first
   own_steps = rows.steps(at)
   if not nearby.fits(own_steps) {
-    hint.cold_path()
     @misfits[@misfit_count] = from
     @misfit_count += 1
     return kept
@@ -213,7 +209,6 @@ inline fn Block.follow_one<C: Word + Plain, E: Entry + Plain>(
       @nodes[count] = Node(Int(from) + step)
       count += Int(is_new)
     } else {
-      hint.cold_path()
       @mail[@mail_count] = Link { from, to: Node(Int(from) + step) }
       @mail_count += 1
     }
