@@ -111,6 +111,9 @@ internal inline fn Graph.outgoing_rows(self) -> read Adjacency {
 // Checks the input, and returns the node count and the longest span of a link.
 fn survey(node_count: Int, links: [Link]) -> (NodeCount, Node) fails GraphError {
   claim succeeds == is_network(node_count, links)
+  claim if succeeds {
+    result.0 == node_count and every link in links { link.span() <= result.1 }
+  }
 
   count = NodeCount.of(node_count) else fail :bad_node_count(node_count)
   batches = parallel.filled_by(links.size.ceil_div(survey_batch_size), batch => {
@@ -120,10 +123,10 @@ fn survey(node_count: Int, links: [Link]) -> (NodeCount, Node) fails GraphError 
   var max_span: Node = 0
   for batch, (highest, span) in batches {
     invariant every at in 0..min(batch * survey_batch_size, links.size) {
-      is_inside(links[at], count)
+      links[at].is_inside(count) and links[at].span() <= max_span
     }
 
-    if highest >= count and links.find_where(link => not is_inside(link, count)) is some(index) {
+    if highest >= count and links.find_where(link => not link.is_inside(count)) is some(index) {
       fail :bad_link(index, links[index])
     }
 
@@ -133,18 +136,17 @@ fn survey(node_count: Int, links: [Link]) -> (NodeCount, Node) fails GraphError 
   (count, max_span)
 }
 
-fn is_inside(link: Link, node_count: Int) -> Bool { max(link.from, link.to) < node_count }
-
 // The highest node and the longest span, of the links from `low` up to `high`.
 simd fn extremes(links: [Link], low: Size, high: Size) -> (Node, Node) {
   require high <= links.size
   claim every at in low..high { links[at].from <= result.0 and links[at].to <= result.0 }
+  claim every at in low..high { links[at].span() <= result.1 }
 
   var highest: Node = 0, max_span: Node = 0
   for at in low..high {
-    Link { from, to } = links[at]
-    highest = max(highest, max(from, to))
-    max_span = max(max_span, max(from, to) - min(from, to))
+    link = links[at]
+    highest = max(highest, max(link.from, link.to))
+    max_span = max(max_span, link.span())
   }
 
   (highest, max_span)

@@ -11,6 +11,11 @@ pub data Link { from: Node, to: Node }
 
 pub fn Link.reversed(self) -> Link { Link { from: @to, to: @from } }
 
+pub fn Link.is_inside(self, node_count: Int) -> Bool { max(@from, @to) < node_count }
+
+// How much the numbers at its two ends differ by.
+pub inline fn Link.span(self) -> Node { max(@from, @to) - min(@from, @to) }
+
 // Divides the nodes into runs of 2^bits, each of which is written by one thread at a time. A run
 // has at least 64 nodes, so that no two share a word of a bitmap.
 pub type Shards { bits: Int where 6 <= it <= 32, pub readonly count: NodeCount }

@@ -24,9 +24,34 @@ pub type Layout {
   // The rank of a start, which is all ones. The lowest rank is 1.
   top_rank: u32,
 }
+  claim @anchor_mask == 0 or @anchor_mask == 0xffff_ffff
+  claim @top_rank & (@top_rank +% 1) == 0
+
+// The cell that `link.to` has if it's at this distance and `link.from` is its parent.
+pub spec fn Layout.packed(self, distance: Int, link: Link) -> Int {
+  opaque
+  @rank_part(distance) + @code(link)
+}
+
+pub spec fn Layout.rank_part(self, distance: Int) -> Int { (@top_rank - distance) << @code_bits }
+
+spec fn Layout.code(self, link: Link) -> Int {
+  (if @anchor_mask == 0 { 0 } else { Int(link.to) }) + @anchor_bias - link.from
+}
+
+pub spec fn Layout.has_code(self, link: Link) -> Bool { 0 <= @code(link) < 1 << @code_bits }
+
+// Whether a cell has room for this distance and parent.
+pub spec fn Layout.fits(self, distance: Int, link: Link) -> Bool {
+  0 <= distance < @top_rank and @has_code(link)
+}
 
 // No link may join two nodes whose numbers differ by more than `max_span`.
 pub fn Layout.narrow(node_count: NodeCount, max_span: Node, cell_bits: CellBits) -> Layout {
+  claim every link: Link {
+    if link.is_inside(node_count) and link.span() <= max_span { result.has_code(link) }
+  }
+
   last = Node(max(node_count - 1, 0))
   is_relative = 2 * Int(max_span) < last
   code_bits = (if is_relative { 2 * max_span } else { last }).bit_width()
@@ -45,12 +70,30 @@ pub fn Layout.holds(self, distance: Int) -> Bool { distance < @top_rank }
 
 // The high bits of every cell at this distance.
 pub inline fn Layout.stamp<C: Word + Plain>(self, distance: u32) -> C {
+  claim result.bits() == @rank_part(distance)
+
   C.from_bits(u64(@top_rank - distance) << @code_bits)
 }
 
 // The cell that `link.to` has if `link.from` is its parent. A start is its own parent.
 pub inline fn Layout.cell<C: Word + Plain>(self, stamp: C, link: Link) -> C {
-  stamp.with_bits((link.to & @anchor_mask) +% (@anchor_bias -% link.from))
+  claim every distance: u32 {
+    if stamp.bits() == @rank_part(distance) and @has_code(link) {
+      result.bits() == @packed(distance, link)
+    }
+  }
+
+  code = (link.to & @anchor_mask) +% (@anchor_bias -% link.from)
+  prove if @has_code(link) { code == @code(link) }
+  prove every distance: u32 {
+    if stamp.bits() == @rank_part(distance) and @has_code(link) {
+      stamp.bits() | u64(code) == @packed(distance, link)
+    }
+  } by {
+    parts_add_up(stamp.bits(), @top_rank - distance, @code_bits, code)
+  }
+
+  stamp.with_bits(code)
 }
 
 pub inline fn Layout.distance(self, cell: u64) -> u32? {
@@ -68,6 +111,9 @@ pub inline fn Layout.parent(self, node: Node, cell: u64) -> Node? {
 
 // Keeps the better of what a cell has and what it's offered. Returns whether it was unreached.
 pub inline fn offer<C: Word + Plain>(edit cell: C, offered: C) -> Bool {
+  claim cell.bits() == max((old cell).bits(), offered.bits())
+  claim result == ((old cell).bits() == 0)
+
   before = cell
   cell = before.greater(offered)
   before.bits() == 0
@@ -82,8 +128,42 @@ pub fn unreached(node_count: NodeCount, layout: Layout) -> Visits<u32> {
 
 // The same visits, with room for any distance.
 pub fn widen(take narrow: Visits<u32>) -> Visits<u64> {
+  // Each cell is unreached if it was, and otherwise holds the distance and parent that it did.
+  claim result.cells.size == narrow.cells.size
+  claim every at, cell in narrow.cells { (result.cells[at] == 0) == (cell == 0) }
+  claim every at, cell in narrow.cells {
+    every distance: u32 {
+      every link: Link {
+        if narrow.layout.fits(distance, link) and cell == narrow.layout.packed(distance, link) {
+          result.layout.fits(distance, link)
+            and result.cells[at] == result.layout.packed(distance, link)
+        }
+      }
+    }
+  }
+
   layout = Layout { ..narrow.layout, top_rank: 0xffff_ffff }
   rise = layout.stamp<u64>(0) - narrow.layout.stamp<u64>(0)
   cells = parallel.map(narrow.cells, cell => if cell == 0 { u64(0) } else { u64(cell) + rise })
   Visits { layout, cells }
+}
+
+pub proof fn a_cell_reads_back(layout: Layout, distance: u32, link: Link, cell: u64) {
+  require layout.fits(distance, link), cell == layout.packed(distance, link)
+  claim layout.distance(cell) == distance
+  claim layout.parent(link.to, cell) == if distance == 0 { none } else { link.from }
+}
+
+// Any offer beats an unreached cell. Of two offers to a node, the nearer one is the greater, and
+// then the one from the lower parent.
+pub proof fn the_better_cell_is_greater(layout: Layout, near: Int, a: Link, far: Int, b: Link) {
+  require layout.fits(near, a), layout.fits(far, b), a.to == b.to
+  claim layout.packed(far, b) > 0
+  claim (layout.packed(near, a) > layout.packed(far, b))
+    == (near < far or (near == far and a.from < b.from))
+}
+
+proof fn parts_add_up(high: u64, rank: Int, bits: CellBits, code: u32) {
+  require 0 <= rank < 1 << 32, high == rank << bits, code < 1 << bits
+  claim high | u64(code) == high + code by bits
 }

@@ -2,12 +2,20 @@
 
 pub trait Word {
   bits(self) -> u64
-  from_bits(bits: u64) -> Self
-  with_bits(self, bits: u32) -> Self
-  greater(self, other: Self) -> Self
 
-  // The sum has to fit. A negative step is added as its two's complement.
+  // This panics if they don't fit.
+  from_bits(bits: u64) -> Self
+    claim result.bits() == bits
+
+  with_bits(self, bits: u32) -> Self
+    claim result.bits() == @bits() | u64(bits)
+
+  greater(self, other: Self) -> Self
+    claim result.bits() == max(@bits(), other.bits())
+
+  // A negative step is added as its two's complement.
   plus(self, step: i16) -> Self
+    claim if 0 <= @bits() % (1 << 32) + step < 1 << 32 { result.bits() == @bits() + step }
 }
 
 pub u32 is Word {
