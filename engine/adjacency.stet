@@ -7,6 +7,7 @@
 // bucket, takes other memory.
 import parallel
 import sorted/numbers
+import ./grouping { Bits, joined, key_of, members, place, row_of, start_of, tally }
 import ./node { Link, Node, NodeCount, Shards }
 import ./word { Word, Words }
 
@@ -16,8 +17,20 @@ const usual_buckets = 1024
 // How many batches ahead a bucket starts to fetch its pieces.
 const prefetch_distance = 4
 
+const link_prefetch_distance = 256
+
 // Node n's row is neighbors[offsets[n]..offsets[n + 1]].
 pub type Adjacency { pub readonly offsets: Words, pub readonly neighbors: List<Node> }
+  claim are_rows(@offsets, @neighbors.size)
+
+spec fn are_rows(offsets: Words, size: Int) -> Bool {
+  0 < offsets.count() <= 1 << 32
+    and offsets.at(0) == 0
+    and offsets.at(offsets.count() - 1) == size
+    and every high in 0..offsets.count() {
+      every low in 0..=high { offsets.at(low) <= offsets.at(high) }
+    }
+}
 
 // Whose row a link goes in. Rows that hold predecessors are in ascending order.
 pub type Rows = successors | predecessors | both
@@ -31,41 +44,93 @@ pub data Limits {
   max_narrow_offset: u32 = 0xffff_ffff,
 }
 
-// Every link has to be among the nodes.
+// How many times `entry.to` belongs in the row of `entry.from`.
+pub spec fn times_in_row(links: [Link], rows: Rows, entry: Link) -> Int {
+  match rows {
+    :successors => links.count_of(entry)
+    :predecessors => links.count_of(entry.reversed())
+    :both => links.count_of(entry) + links.count_of(entry.reversed())
+  }
+}
+
+// How many neighbors the rows have in all.
+pub spec fn entry_count(link_count: Int, rows: Rows) -> Int {
+  if rows is :both { 2 * link_count } else { link_count }
+}
+
 pub inline fn Adjacency.new(
   node_count: NodeCount,
   links: [Link],
   rows: Rows,
   limits: Limits = Limits {},
 ) -> Adjacency {
+  proved require every link in links { link.is_inside(node_count) }
+  claim result.node_count() == node_count
+  claim result.neighbors.size == entry_count(links.size, rows)
+  claim every node in 0..node_count {
+    every end: Node {
+      result.row(node).count_of(end)
+        == times_in_row(links, rows, Link { from: Node(node), to: end })
+    }
+  }
+
+  claim rows is :successors or every node in 0..node_count { result.row(node).is_sorted() }
+
   buckets = Shards.new(node_count, max(usual_buckets, node_count.ceil_div(1 << 16)))
   batches = links.chunks(limits.links_per_bucket * max(buckets.count, 16)).list()
   bounds = parallel.map(batches, batch => bucket_bounds(batch, rows, buckets))
-  var piles = Piles.new(buckets, bounds)
+  spec all = entries_of(links, rows)
+  spec batched = batches.map(batch => entries_of(batch, rows))
+  var piles = Piles.new(buckets, bounds, proof_only(batched))
+  proof batches_join(batches, rows, batches.size)
+  prove batches[..batches.size].flat_map(batch => batch) == links
+  prove piles.entries() == all
+  proof entries_are_inside(links, rows, node_count)
   var neighbors = List.filled(piles.keys.size, Node(0))
   var sorted = List.filled(min(limits.batches_at_once * piles.batch_size, neighbors.size), Node(0))
   var filled = List.filled(buckets.count, 0)
   for first in 0..batches.size by limits.batches_at_once {
-    count = min(limits.batches_at_once, batches.size - first)
-    size = piles.batch_size
-    edit keys = piles.keys[first * size..]
-    all_bounds = piles.bounds[first..]
-    parallel.each_index(count, k => {
-      edit own_keys = keys.chunk_up_to(k, size)
-      edit own_ends = sorted.chunk_up_to(k, size)
-      sort_batch(batches[first + k], rows, buckets, all_bounds[k], edit own_keys, edit own_ends)
-    })
+    invariant piles.buckets == buckets, piles.batches == batched
+    invariant piles.has_keys(min(first, batches.size))
+    invariant piles.has_filled(neighbors, filled, min(first, batches.size))
 
+    count = min(limits.batches_at_once, batches.size - first)
+    piles.sort_batches(batches, rows, first, count, edit sorted)
     piles.move_ends(first, count, sorted, edit filled, edit neighbors)
   }
 
+  proof grouping.all_are_sorted(all, buckets.bits, buckets.count, node_count)
   offsets: Words = if neighbors.size <= limits.max_narrow_offset {
     :narrow(piles.sort_rows<u32>(node_count, rows, edit neighbors))
   } else {
     :wide(piles.sort_rows<u64>(node_count, rows, edit neighbors))
   }
 
-  Adjacency { offsets, neighbors }
+  prove offsets.count() == node_count + 1
+  prove every node in 0..=node_count { offsets.at(node) == start_of(all, 0, node) }
+  prove every high in 0..=node_count {
+    every low in 0..=high { start_of(all, 0, low) <= start_of(all, 0, high) }
+  } by {
+    grouping.starts_rise(all, 0, low, high)
+  }
+
+  prove neighbors.size == all.size
+  proof entries_by_index(links, rows)
+  adjacency = Adjacency { offsets, neighbors }
+  prove every node in 0..node_count { is_row(adjacency.row(node), row_of(all, node), rows) } by {
+    grouping.groups_are_adjacent(all, 0, node)
+  }
+
+  prove every node in 0..node_count {
+    every end: Node {
+      adjacency.row(node).count_of(end)
+        == times_in_row(links, rows, Link { from: Node(node), to: end })
+    }
+  } by {
+    row_has_its_links(adjacency.row(node), links, rows, Link { from: Node(node), to: end })
+  }
+
+  adjacency
 }
 
 pub fn Adjacency.node_count(self) -> Size { @offsets.count() - 1 }
@@ -98,22 +163,127 @@ pub spec fn Adjacency.has_shape(self, node_count: Int, link_count: Int) -> Bool 
     and every neighbor in @neighbors { neighbor < node_count }
 }
 
-// Visits each link as `visit(node, far_end)`, where it goes in the row of `node`.
-inline fn each_entry(links: [Link], rows: Rows, visit: fn(Node, Node)) {
-  for at, link in links {
-    links.prefetch(at + 256)
-    if rows is not :predecessors { visit(link.from, link.to) }
-    if rows is not :successors { visit(link.to, link.from) }
+// The links as they go in rows, so that `from` is the row's node.
+pub spec fn entries_of(links: [Link], rows: Rows) -> [Link] {
+  link = links.last() else return []
+  entries_of(links[..links.size - 1], rows) + match rows {
+    :successors => [link]
+    :predecessors => [link.reversed()]
+    :both => [link, link.reversed()]
   }
+}
+
+proof fn entries_are_inside(links: [Link], rows: Rows, node_count: Int) {
+  require every link in links { link.from < node_count and link.to < node_count }
+  claim every entry in entries_of(links, rows) { entry.from < node_count }
+
+  if links.size > 0 {
+    entries_are_inside(links[..links.size - 1], rows, node_count)
+  }
+}
+
+proof fn entries_count_links(links: [Link], rows: Rows, entry: Link) {
+  claim entries_of(links, rows).count_of(entry) == times_in_row(links, rows, entry)
+
+  if links.size > 0 { entries_count_links(links[..links.size - 1], rows, entry) }
+}
+
+proof fn row_has_its_links(row: [Node], links: [Link], rows: Rows, entry: Link) {
+  require is_row(row, row_of(entries_of(links, rows), entry.from), rows)
+  claim row.count_of(entry.to) == times_in_row(links, rows, entry)
+
+  permutation_count_of(row, row_of(entries_of(links, rows), entry.from), entry.to)
+  grouping.row_counts_its_entries(entries_of(links, rows), entry)
+  entries_count_links(links, rows, entry)
+}
+
+proof fn entries_join(a: [Link], b: [Link], rows: Rows) {
+  claim entries_of(a + b, rows) == entries_of(a, rows) + entries_of(b, rows)
+
+  if b.size > 0 {
+    entries_join(a, b[..b.size - 1], rows)
+    prove (a + b)[..(a + b).size - 1] == a + b[..b.size - 1]
+  }
+}
+
+proof fn batches_join(batches: [List<Link>], rows: Rows, count: Int) {
+  require 0 <= count <= batches.size
+  claim joined(batches.map(batch => entries_of(batch, rows)), count)
+    == entries_of(batches[..count].flat_map(batch => batch), rows)
+
+  if count > 0 {
+    batches_join(batches, rows, count - 1)
+    entries_join(batches[..count - 1].flat_map(batch => batch), batches[count - 1], rows)
+  }
+}
+
+proof fn entries_by_index(links: [Link], rows: Rows) {
+  spec entries = entries_of(links, rows)
+  claim entries.size == entry_count(links.size, rows)
+  claim every at, link in links {
+    (rows is :predecessors or entries[entry_count(at, rows)] == link)
+      and (rows is :successors or entries[entry_count(at + 1, rows) - 1] == link.reversed())
+  }
+
+  if links.size > 0 { entries_by_index(links[..links.size - 1], rows) }
+}
+
+spec fn are_bounds(bounds: [u32], entries: [Link], buckets: Shards) -> Bool {
+  bounds.size == buckets.count + 1
+    and every bucket in 0..bounds.size { bounds[bucket] == start_of(entries, buckets.bits, bucket) }
 }
 
 // Once the batch is sorted, bucket b will have its entries from bounds[b] up to bounds[b + 1].
 inline fn bucket_bounds(batch: [Link], rows: Rows, buckets: Shards) -> List<u32> {
+  spec entries = entries_of(batch, rows)
+  claim are_bounds(result, entries, buckets)
+
+  proof entries_by_index(batch, rows)
   var bounds = List.filled(buckets.count + 1, u32(0))
   edit counts = bounds[1..]
-  each_entry(batch, rows, (node, _) => { counts[buckets.of(node)] += 1 })
-  for bucket in 0..buckets.count { bounds[bucket + 1] += bounds[bucket] }
+  for at, link in batch {
+    invariant every bucket in 0..counts.size {
+      counts[bucket] == tally(entries, buckets.bits, bucket, entry_count(at, rows))
+    }
+
+    batch.prefetch(at + link_prefetch_distance)
+    if rows is not :predecessors { counts[buckets.of(link.from)] += 1 }
+    prove if rows is :both {
+      every bucket in 0..counts.size {
+        counts[bucket] == tally(entries, buckets.bits, bucket, 2 * at + 1)
+      }
+    }
+
+    if rows is not :successors { counts[buckets.of(link.to)] += 1 }
+  }
+
+  for bucket in 0..buckets.count {
+    invariant every done in 0..=bucket { bounds[done] == start_of(entries, buckets.bits, done) }
+    invariant every later in bucket + 1..bounds.size {
+      bounds[later] == tally(entries, buckets.bits, later - 1, entries.size)
+    }
+
+    proof grouping.tally_ends(entries, buckets.bits, bucket)
+    bounds[bucket + 1] += bounds[bucket]
+  }
+
   bounds
+}
+
+// Whether the `room` items from `start` hold the keys of these entries, sorted by bucket.
+spec fn has_sorted_keys(keys: [u16], start: Int, room: Int, entries: [Link], bits: Bits) -> Bool {
+  every at, entry in entries {
+    place(entries, bits, at) < room
+      and keys.get(start + place(entries, bits, at)) is some(key)
+      and key == key_of(entry, bits)
+  }
+}
+
+// The same, for their far ends.
+spec fn has_sorted_ends(ends: [Node], start: Int, room: Int, entries: [Link], bits: Bits) -> Bool {
+  every at, entry in entries {
+    place(entries, bits, at) < room and ends.get(start + place(entries, bits, at)) == entry.to
+  }
 }
 
 inline fn sort_batch(
@@ -124,19 +294,88 @@ inline fn sort_batch(
   edit keys: [u16],
   edit ends: [Node],
 ) {
-  // Scattering to one list, and then splitting it, writes to half as many cache lines at once.
-  var cursors = copy bounds, entries = List.filled(keys.size, Link { from: 0, to: 0 })
-  each_entry(batch, rows, (node, far_end) => {
-    edit cursor = cursors[buckets.of(node)]
-    entries[cursor] = Link { from: node, to: far_end }
-    cursor += 1
-  })
+  spec all = entries_of(batch, rows)
+  require buckets.width() <= 1 << 16
+  proved require are_bounds(bounds, all, buckets)
+  claim has_sorted_keys(keys, 0, keys.size, all, buckets.bits)
+  claim has_sorted_ends(ends, 0, keys.size, all, buckets.bits)
 
-  split_entries(entries, u16(min(buckets.width(), 1 << 16) - 1), edit keys, edit ends[..keys.size])
+  // Scattering to one list, and then splitting it, writes to half as many cache lines at once.
+  proof entries_by_index(batch, rows)
+  var cursors = copy bounds, entries = List.filled(keys.size, Link { from: 0, to: 0 })
+  for at, link in batch {
+    invariant is_scattered(cursors, entries, all, buckets, entry_count(at, rows))
+
+    batch.prefetch(at + link_prefetch_distance)
+    if rows is not :predecessors {
+      put(
+        link,
+        buckets,
+        edit cursors,
+        edit entries,
+        proof_only(all),
+        proof_only(entry_count(at, rows)),
+      )
+    }
+
+    if rows is not :successors {
+      put(
+        link.reversed(),
+        buckets,
+        edit cursors,
+        edit entries,
+        proof_only(all),
+        proof_only(entry_count(at + 1, rows) - 1),
+      )
+    }
+  }
+
+  prove every entry in all {
+    entry.from & u32(buckets.width() - 1) == key_of(entry, buckets.bits)
+  }
+
+  split_entries(entries, u16(buckets.width() - 1), edit keys, edit ends[..keys.size])
+}
+
+// Whether the first `done` of `all` are in their places, and the cursors have moved past them.
+spec fn is_scattered(
+  cursors: [u32],
+  entries: [Link],
+  all: [Link],
+  buckets: Shards,
+  done: Int,
+) -> Bool {
+  0 <= done <= all.size
+    and (every at in 0..done { entries.get(place(all, buckets.bits, at)) == all[at] })
+    and every bucket, cursor in cursors {
+      cursor == start_of(all, buckets.bits, bucket) + tally(all, buckets.bits, bucket, done)
+    }
+}
+
+inline fn put(
+  entry: Link,
+  buckets: Shards,
+  edit cursors: [u32],
+  edit entries: [Link],
+  all: ProofOnly<List<Link>>,
+  done: ProofOnly<Int>,
+) {
+  proved require is_scattered(cursors, entries, all, buckets, done), all.get(done) == entry
+  claim is_scattered(cursors, entries, all, buckets, done + 1)
+
+  edit cursor = cursors[buckets.of(entry.from)]
+  prove cursor == place(all, buckets.bits, done)
+  prove every at in 0..done { place(all, buckets.bits, at) != cursor } by {
+    grouping.places_differ(all, buckets.bits, at, done)
+  }
+
+  entries[cursor] = entry
+  cursor += 1
 }
 
 simd fn split_entries(entries: [Link], key_mask: u16, edit keys: [u16], edit ends: [Node]) {
   require keys.size == entries.size, ends.size == entries.size
+  claim every at, entry in entries { keys[at] == entry.from & key_mask and ends[at] == entry.to }
 
   for at, entry in entries {
     keys[at] = u16(entry.from & key_mask)
@@ -153,37 +392,200 @@ type Piles {
   // How many entries each batch has, apart from the last.
   batch_size: Size,
   keys: List<u16>,
+  // Each batch's entries.
+  batches: ProofOnly<List<List<Link>>>,
+}
+  claim @bounds.size == @batches.size
+  claim every batch, own in @bounds { are_bounds(own, @batches[batch], @buckets) }
+  claim @starts.size == @buckets.count + 1
+  claim every bucket, start in @starts {
+    start == start_of(joined(@batches, @batches.size), @buckets.bits, bucket)
+  }
+
+spec fn Piles.entries(self) -> [Link] { joined(@batches, @batches.size) }
+
+spec fn Piles.members(self, bucket: Int) -> [Link] { members(@entries(), @buckets.bits, bucket) }
+
+// How many of a bucket's members come before this batch.
+spec fn Piles.count_before(self, bucket: Int, batch: Int) -> Int {
+  members(joined(@batches, batch), @buckets.bits, bucket).size
 }
 
-fn Piles.new(buckets: Shards, take bounds: List<List<u32>>) -> Piles {
+spec fn Piles.has_keys(self, batch_count: Int) -> Bool {
+  batch_count <= @batches.size and every batch in 0..batch_count {
+    has_sorted_keys(@keys, batch * @batch_size, @batch_size, @batches[batch], @buckets.bits)
+  }
+}
+
+// Whether `ends` begins with the far ends of `count` sorted batches from `first`.
+spec fn Piles.has_ends(self, ends: [Node], first: Int, count: Int) -> Bool {
+  0 <= first and first + count <= @batches.size and every k in 0..count {
+    has_sorted_ends(ends, k * @batch_size, @batch_size, @batches[first + k], @buckets.bits)
+  }
+}
+
+// Whether the items from `start` are the far ends of a bucket's first `count` members.
+spec fn Piles.has_moved(self, neighbors: [Node], start: Int, bucket: Int, count: Int) -> Bool {
+  count <= @members(bucket).size
+    and every at in 0..count { neighbors.get(start + at) == @members(bucket)[at].to }
+}
+
+fn Piles.new(
+  buckets: Shards,
+  take bounds: List<List<u32>>,
+  batches: ProofOnly<List<List<Link>>>,
+) -> Piles {
+  proved require bounds.size == batches.size
+  proved require every batch, own in bounds { are_bounds(own, batches[batch], buckets) }
+  claim result.buckets == buckets and result.batches == batches
+  claim result.keys.size == result.starts[buckets.count]
+
   var starts = List.filled(buckets.count + 1, 0)
-  for batch in bounds {
-    for bucket, bound in batch { starts[bucket] += bound }
+  for batch, own in bounds {
+    invariant every bucket, start in starts {
+      start == start_of(joined(batches, batch), buckets.bits, bucket)
+    }
+
+    for bucket, bound in own {
+      invariant every each, start in starts {
+        start == start_of(joined(batches, batch + Int(each < bucket)), buckets.bits, each)
+      }
+
+      proof grouping.groups_join(joined(batches, batch), batches[batch], buckets.bits, bucket)
+      starts[bucket] += bound
+    }
   }
 
   batch_size = if bounds.first() is some(batch) { Int(batch[buckets.count]) } else { 0 }
   keys = List.filled(starts[buckets.count], u16(0))
-  Piles { buckets, bounds, starts, batch_size, keys }
+  Piles { buckets, bounds, starts, batch_size, keys, batches }
 }
 
-// Visits a bucket's piece of each of `count` batches from `first`, which `items` begins with.
-inline fn Piles.each_piece<T: Plain>(
+// Sorts `count` batches from `first` by bucket. It keeps their keys, and `ends` gets their far
+// ends.
+inline fn Piles.sort_batches(
+  edit self,
+  batches: [[Link]],
+  rows: Rows,
+  first: Size,
+  count: Size,
+  edit ends: [Node],
+) {
+  proved require @batches == batches.map(batch => entries_of(batch, rows))
+  proved require @has_keys(first), first + count <= batches.size
+  claim @has_keys(first + count), @has_ends(ends, first, count)
+  claim self == Piles { ..old self, keys: @keys }
+
+  size = @batch_size
+  buckets = @buckets
+  spec batched = @batches
+  edit keys = @keys[first * size..]
+  all_bounds = @bounds[first..]
+  parallel.each_index(count, k => {
+    invariant every done in 0..k {
+      has_sorted_keys(keys, done * size, size, batched[first + done], buckets.bits)
+    }
+
+    invariant every done in 0..k {
+      has_sorted_ends(ends, done * size, size, batched[first + done], buckets.bits)
+    }
+
+    prove every done in 0..k { done * size + size <= k * size }
+    edit own_keys = keys.chunk_up_to(k, size)
+    edit own_ends = ends.chunk_up_to(k, size)
+    sort_batch(batches[first + k], rows, buckets, all_bounds[k], edit own_keys, edit own_ends)
+  })
+
+  prove every batch in 0..first { batch * size + size <= first * size }
+  prove every batch in 0..first {
+    has_sorted_keys(@keys, batch * size, size, batched[batch], buckets.bits)
+  }
+
+  prove every batch in first..first + count {
+    has_sorted_keys(@keys, batch * size, size, batched[batch], buckets.bits)
+  } by {
+    prove batch * size == first * size + (batch - first) * size
+    prove has_sorted_keys(
+      @keys[first * size..],
+      (batch - first) * size,
+      size,
+      batched[batch],
+      buckets.bits,
+    )
+  }
+}
+
+// A bucket's piece of the kth of `count` batches from `first`, which `items` begins with.
+inline fn Piles.piece<T: Plain>(
   self,
   bucket: Size,
   first: Int,
   count: Int,
+  k: Int,
   items: [T],
-  visit: fn([T]),
-) {
+) -> [T] {
   bounds = @bounds[first..first + count]
-  for batch, own in bounds {
-    if bounds.get(batch + 2 * prefetch_distance) is some(later) { later.prefetch(bucket) }
-    if bounds.get(batch + prefetch_distance) is some(later) {
-      start = (batch + prefetch_distance) * @batch_size + later[bucket]
-      for ahead in 0..128 by 16 { items.prefetch(start + ahead) }
-    }
+  if bounds.get(k + 2 * prefetch_distance) is some(later) { later.prefetch(bucket) }
+  if bounds.get(k + prefetch_distance) is some(later) {
+    start = (k + prefetch_distance) * @batch_size + later[bucket]
+    for ahead in 0..128 by 16 { items.prefetch(start + ahead) }
+  }
 
-    visit(items[batch * @batch_size + own[bucket]..batch * @batch_size + own[bucket + 1]])
+  own = bounds[k]
+  items[k * @batch_size + own[bucket]..k * @batch_size + own[bucket + 1]]
+}
+
+inline fn Piles.piece_of_ends(
+  self,
+  bucket: Size,
+  first: Int,
+  count: Int,
+  k: Int,
+  ends: [Node],
+) -> [Node] {
+  spec done = @count_before(bucket, first + k)
+  proved require @has_ends(ends, first, count), 0 <= k < count
+  claim done + result.size == @count_before(bucket, first + k + 1) <= @members(bucket).size
+  claim every at, end in result { end == @members(bucket)[done + at].to }
+
+  piece = @piece(bucket, first, count, k, ends)
+  spec batch = @batches[first + k]
+  proof grouping.piece_comes_next(@batches, @buckets.bits, bucket, first + k, @batches.size)
+  proof grouping.groups_are_adjacent(batch, @buckets.bits, bucket)
+  prove piece.size == members(batch, @buckets.bits, bucket).size
+  prove every at, end in piece { end == members(batch, @buckets.bits, bucket)[at].to } by {
+    grouping.member_is_placed(batch, @buckets.bits, bucket, at)
+  }
+
+  piece
+}
+
+inline fn Piles.piece_of_keys(self, bucket: Size, batch: Int) -> [u16] {
+  spec done = @count_before(bucket, batch)
+  proved require @has_keys(@batches.size), 0 <= batch < @batches.size
+  claim done + result.size == @count_before(bucket, batch + 1) <= @members(bucket).size
+  claim every at, key in result {
+    @members(bucket)[done + at].from == bucket * @buckets.width() + key
+  }
+
+  piece = @piece(bucket, 0, @bounds.size, batch, @keys)
+  spec own = members(@batches[batch], @buckets.bits, bucket)
+  proof grouping.piece_comes_next(@batches, @buckets.bits, bucket, batch, @batches.size)
+  proof grouping.groups_are_adjacent(@batches[batch], @buckets.bits, bucket)
+  prove piece.size == own.size
+  prove every at, key in piece { own[at].from == bucket * @buckets.width() + key } by {
+    grouping.member_is_placed(@batches[batch], @buckets.bits, bucket, at)
+    grouping.key_is_the_rest(own[at], @buckets.bits)
+  }
+
+  piece
+}
+
+// Whether each bucket's part has the far ends from the first `batch_count` batches.
+spec fn Piles.has_filled(self, neighbors: [Node], filled: [Int], batch_count: Int) -> Bool {
+  filled.size == @buckets.count and every bucket, count in filled {
+    count == @count_before(bucket, batch_count)
+      and @has_moved(neighbors, @starts[bucket], bucket, count)
   }
 }
 
@@ -191,22 +593,77 @@ inline fn Piles.each_piece<T: Plain>(
 fn Piles.move_ends(
   self,
   first: Int,
-  count: Int,
+  count: Size,
   ends: [Node],
   edit filled: [Int],
   edit neighbors: [Node],
 ) {
-  sizes = parallel.map_parts(edit neighbors, @starts, (bucket, edit own) => {
-    var size = filled[bucket]
-    @each_piece(bucket, first, count, ends, piece => {
-      own[size..size + piece.size].copy_from(piece)
-      size += piece.size
-    })
+  proved require @has_ends(ends, first, count), @has_filled(neighbors, filled, first)
+  claim @has_filled(neighbors, filled, first + count)
 
-    size
+  prove every bucket in 0..@buckets.count {
+    @starts[bucket + 1] == @starts[bucket] + @members(bucket).size
+  } by {
+    grouping.groups_are_adjacent(@entries(), @buckets.bits, bucket)
+  }
+
+  prove every high in 0..@starts.size {
+    every low in 0..=high { @starts[low] <= @starts[high] }
+  }
+
+  sizes = parallel.map_parts(edit neighbors, @starts, (bucket, edit own) => {
+    invariant every each in 0..@buckets.count {
+      @has_moved(
+        neighbors,
+        @starts[each],
+        each,
+        @count_before(each, if each < bucket { first + count } else { first }),
+      )
+    }
+
+    @move_bucket(bucket, first, count, ends, filled[bucket], edit own)
   })
 
   filled.copy_from(sizes)
+}
+
+// Returns how much of the bucket's part is then used.
+inline fn Piles.move_bucket(
+  self,
+  bucket: Size,
+  first: Int,
+  count: Size,
+  ends: [Node],
+  filled: Int,
+  edit own: [Node],
+) -> Int {
+  proved require @has_ends(ends, first, count)
+  proved require filled == @count_before(bucket, first), @has_moved(own, 0, bucket, filled)
+  claim result == @count_before(bucket, first + count), @has_moved(own, 0, bucket, result)
+
+  var size = filled
+  for k in 0..count {
+    invariant size == @count_before(bucket, first + k), @has_moved(own, 0, bucket, size)
+
+    piece = @piece_of_ends(bucket, first, count, k, ends)
+    own[size..size + piece.size].copy_from(piece)
+    size += piece.size
+  }
+
+  size
+}
+
+// Whether the items from `start` are a node's row, in order unless they're successors.
+spec fn has_row(neighbors: [Node], start: Int, row: [Node], rows: Rows) -> Bool {
+  0 <= start
+    and start + row.size <= neighbors.size
+    and is_row(neighbors[start..start + row.size], row, rows)
+}
+
+spec fn is_row(items: [Node], row: [Node], rows: Rows) -> Bool {
+  opaque
+
+  is_permutation(items, row) and (rows is :successors or items.is_sorted())
 }
 
 // Sorts each bucket's part of the neighbors into rows, and returns their offsets.
@@ -216,64 +673,276 @@ fn Piles.sort_rows<W: Word + Plain>(
   rows: Rows,
   edit neighbors: [Node],
 ) -> List<W> {
+  spec all = @entries()
+  proved require @has_keys(@batches.size), @buckets.cover(node_count)
+  proved require every bucket in 0..@buckets.count {
+    @has_moved(neighbors, @starts[bucket], bucket, @members(bucket).size)
+  }
+
+  claim result.size == node_count + 1
+  claim every node, offset in result { offset.bits() == start_of(all, 0, node) }
+  claim every node in 0..node_count {
+    has_row(neighbors, start_of(all, 0, node), row_of(all, node), rows)
+  }
+
+  width = @buckets.width()
+  offsets = @find_offsets<W>(node_count)
+  prove every bucket in 0..@buckets.count {
+    @starts[bucket + 1] == @starts[bucket] + @members(bucket).size
+  } by {
+    grouping.groups_are_adjacent(all, @buckets.bits, bucket)
+  }
+
+  prove every high in 0..@starts.size {
+    every low in 0..=high { @starts[low] <= @starts[high] }
+  }
+
+  parallel.parts(edit neighbors, @starts, (bucket, edit own) => {
+    invariant every later in bucket..@buckets.count {
+      @has_moved(neighbors, @starts[later], later, @members(later).size)
+    }
+
+    invariant every node in 0..min(bucket * width, node_count) {
+      has_row(neighbors, start_of(all, 0, node), row_of(all, node), rows)
+    }
+
+    proof grouping.bucket_begins(all, @buckets.bits, bucket)
+    prove every node in 0..bucket * width {
+      start_of(all, 0, node) + row_of(all, node).size <= @starts[bucket]
+    } by {
+      grouping.groups_are_adjacent(all, 0, node)
+      grouping.starts_rise(all, 0, node + 1, bucket * width)
+    }
+
+    @sort_bucket(bucket, offsets, rows, edit own)
+  })
+
+  offsets
+}
+
+fn Piles.sort_bucket<W: Word + Plain>(
+  self,
+  bucket: Size,
+  offsets: [W],
+  rows: Rows,
+  edit own: [Node],
+) {
+  spec all = @entries()
+  spec first = bucket * @buckets.width()
+  proved require @has_keys(@batches.size), @has_moved(own, 0, bucket, @members(bucket).size)
+  proved require every node, offset in offsets { offset.bits() == start_of(all, 0, node) }
+  claim every node in first..min(first + @buckets.width(), offsets.size - 1) {
+    has_row(
+      own,
+      start_of(all, 0, node) - start_of(all, @buckets.bits, bucket),
+      row_of(all, node),
+      rows,
+    )
+  }
+
+  own_offsets = offsets[bucket * @buckets.width()..].first_items(@buckets.width() + 1)
+  spec entries = @members(bucket)
+  proof grouping.bucket_begins(all, @buckets.bits, bucket)
+  prove every key, offset in own_offsets {
+    offset.bits() - own_offsets[0].bits() == start_of(entries, 0, first + key)
+  } by {
+    grouping.rows_of_bucket(all, @buckets.bits, bucket, first + key)
+  }
+
+  by_node = @scatter(bucket, own_offsets, own)
+  if rows is :successors {
+    own.copy_from(by_node)
+  } else {
+    sort_each_row(own_offsets, by_node, edit own, proof_only(entries), proof_only(first))
+  }
+
+  prove every node in first..first + own_offsets.size - 1 {
+    has_row(
+      own,
+      start_of(all, 0, node) - start_of(all, @buckets.bits, bucket),
+      row_of(all, node),
+      rows,
+    )
+  } by {
+    grouping.rows_of_bucket(all, @buckets.bits, bucket, node)
+    row_is_placed(by_node, entries, node)
+    prove has_row(own, start_of(entries, 0, node), row_of(entries, node), rows)
+  }
+}
+
+proof fn row_is_placed(ends: [Node], entries: [Link], node: Int) {
+  require has_sorted_ends(ends, 0, ends.size, entries, 0), entries.size <= ends.size
+
+  spec start = start_of(entries, 0, node)
+  claim start + row_of(entries, node).size == start_of(entries, 0, node + 1)
+  claim ends[start..start_of(entries, 0, node + 1)] == row_of(entries, node)
+
+  grouping.groups_are_adjacent(entries, 0, node)
+  prove every rank, end in row_of(entries, node) { ends[start + rank] == end } by {
+    grouping.member_is_placed(entries, 0, node, rank)
+  }
+}
+
+fn Piles.find_offsets<W: Word + Plain>(self, node_count: NodeCount) -> List<W> {
+  proved require @has_keys(@batches.size)
+  claim result.size == node_count + 1
+  claim every node, offset in result { offset.bits() == start_of(@entries(), 0, node) }
+
   width = @buckets.width()
   var offsets = List.filled(node_count + 1, W.from_bits(0))
-  offsets[1..].parallel_chunks(
-    width,
-    (first, edit row_ends) => @find_row_ends(first / width, edit row_ends),
-  )
-  parallel.parts(edit neighbors, @starts, (bucket, edit own) => {
-    own_offsets = offsets[bucket * width..].first_items(width + 1)
-    by_node = @scatter(bucket, own_offsets, own)
-    if rows is :successors {
-      own.copy_from(by_node)
-    } else {
-      sort_each_row(own_offsets, by_node, edit own)
+  offsets[1..].parallel_chunks(width, (first, edit row_ends) => {
+    invariant offsets.size == node_count + 1
+    invariant every node, offset in offsets {
+      offset.bits() == if node <= first { start_of(@entries(), 0, node) } else { 0 }
     }
+
+    prove first / width * width == first
+    @find_row_ends(first / width, edit row_ends)
   })
 
   offsets
 }
 
 fn Piles.find_row_ends<W: Word + Plain>(self, bucket: Size, edit row_ends: [W]) {
-  @each_piece(bucket, 0, @bounds.size, @keys, keys => {
-    for key in keys { row_ends[key] = W.from_bits(row_ends[key].bits() + 1) }
-  })
+  spec first = bucket * @buckets.width()
+  proved require @has_keys(@batches.size), row_ends.size <= @buckets.width()
+  spec was_clear = every end in old row_ends { end.bits() == 0 }
+  claim if was_clear {
+    every key, end in row_ends { end.bits() == start_of(@entries(), 0, first + key + 1) }
+  }
+
+  spec own = @members(bucket)
+  for batch in 0..@bounds.size {
+    invariant if was_clear {
+      are_tallies(row_ends, own, first, @count_before(bucket, batch))
+    }
+
+    for at, key in @piece_of_keys(bucket, batch) {
+      invariant if was_clear {
+        are_tallies(row_ends, own, first, @count_before(bucket, batch) + at)
+      }
+
+      row_ends[key] = W.from_bits(row_ends[key].bits() + 1)
+    }
+  }
 
   var end = u64(@starts[bucket])
-  for edit size in row_ends {
+  proof grouping.bucket_begins(@entries(), @buckets.bits, bucket)
+  for key, edit size in row_ends {
+    invariant if was_clear {
+      end == start_of(@entries(), 0, first + key)
+        and (every done in 0..key {
+          row_ends[done].bits() == start_of(@entries(), 0, first + done + 1)
+        })
+        and every later in key..row_ends.size {
+          row_ends[later].bits() == tally(own, 0, first + later, own.size)
+        }
+    }
+
+    proof grouping.rows_of_bucket(@entries(), @buckets.bits, bucket, first + key)
+    proof grouping.tally_ends(own, 0, first + key)
+    proof grouping.groups_are_adjacent(@entries(), 0, first + key)
     end += size.bits()
     size = W.from_bits(end)
   }
 }
 
+spec fn are_tallies<W: Word + Plain>(sizes: [W], entries: [Link], first: Int, done: Int) -> Bool {
+  every key, size in sizes { size.bits() == tally(entries, 0, first + key, done) }
+}
+
+// Whether these are where the rows of these entries begin, from the node `first`, less the first's.
+spec fn are_offsets<W: Word + Plain>(offsets: [W], entries: [Link], first: Int) -> Bool {
+  every key, offset in offsets {
+    offset.bits() - offsets[0].bits() == start_of(entries, 0, first + key)
+  }
+}
+
 // Returns a bucket's far ends in order of their keys.
 fn Piles.scatter<W: Word + Plain>(self, bucket: Size, offsets: [W], ends: [Node]) -> List<Node> {
+  spec first = bucket * @buckets.width()
+  spec own = @members(bucket)
+  proved require @has_keys(@batches.size), @has_moved(ends, 0, bucket, own.size)
+  proved require are_offsets(offsets, own, first)
+  claim result.size == ends.size, has_sorted_ends(result, 0, ends.size, own, 0)
+
   var cursors = offsets.map(offset => W.from_bits(offset.bits() - offsets[0].bits()))
   var by_node = List.filled(ends.size, Node(0)), places = [W.from_bits(0); 256], done = 0
-  @each_piece(bucket, 0, @bounds.size, @keys, piece => {
-    for keys in piece.chunks(places.size) {
+  for batch in 0..@bounds.size {
+    invariant done == @count_before(bucket, batch) <= own.size
+    invariant are_cursors(cursors, own, first, done), has_placed(by_node, own, done)
+
+    piece = @piece_of_keys(bucket, batch)
+    for start in 0..piece.size by places.size {
+      invariant done == @count_before(bucket, batch) + min(start, piece.size)
+      invariant are_cursors(cursors, own, first, done), has_placed(by_node, own, done)
+
       // In one loop, each cursor would wait to learn where the last end was stored.
+      keys = piece[start..].first_items(places.size)
       for at, key in keys {
+        invariant are_cursors(cursors, own, first, done + at)
+        invariant every each in 0..at { places[each].bits() == place(own, 0, done + each) }
+
+        prove own[done + at].from == first + key
         places[at] = cursors[key]
         cursors[key] = W.from_bits(places[at].bits() + 1)
       }
 
       ends.prefetch(done + 512)
-      for at, end in ends[done..done + keys.size] { by_node[Int(places[at].bits())] = end }
+      for at, end in ends[done..done + keys.size] {
+        invariant has_placed(by_node, own, done + at)
+
+        prove every each in 0..done + at { place(own, 0, each) != place(own, 0, done + at) } by {
+          grouping.places_differ(own, 0, each, done + at)
+        }
+
+        by_node[Int(places[at].bits())] = end
+      }
+
       done += keys.size
     }
-  })
+  }
 
   by_node
 }
 
-simd fn sort_each_row<W: Word + Plain>(offsets: [W], unsorted: [Node], edit neighbors: [Node]) {
+spec fn are_cursors<W: Word + Plain>(cursors: [W], entries: [Link], first: Int, done: Int) -> Bool {
+  every key, cursor in cursors {
+    cursor.bits() == start_of(entries, 0, first + key) + tally(entries, 0, first + key, done)
+  }
+}
+
+spec fn has_placed(ends: [Node], entries: [Link], done: Int) -> Bool {
+  done <= entries.size and every at in 0..done { ends.get(place(entries, 0, at)) == entries[at].to }
+}
+
+simd fn sort_each_row<W: Word + Plain>(
+  offsets: [W],
+  unsorted: [Node],
+  edit neighbors: [Node],
+  entries: ProofOnly<List<Link>>,
+  first: ProofOnly<Int>,
+) {
   require unsorted.size == neighbors.size
+  proved require are_offsets(offsets, entries, first)
+  proved require has_sorted_ends(unsorted, 0, unsorted.size, entries, 0),
+    entries.size <= unsorted.size
+  claim every node in first..first + offsets.size - 1 {
+    has_row(neighbors, start_of(entries, 0, node), row_of(entries, node), :both)
+  }
 
   var start = 0
-  for offset in offsets[1..] {
+  for key, offset in offsets[1..] {
+    invariant start == start_of(entries, 0, first + key)
+    invariant every node in first..first + key {
+      start_of(entries, 0, node) + row_of(entries, node).size <= start
+        and has_row(neighbors, start_of(entries, 0, node), row_of(entries, node), :both)
+    }
+
     end = Int(offset.bits() - offsets[0].bits())
+    proof row_is_placed(unsorted, entries, first + key)
+    prove end == start_of(entries, 0, first + key + 1)
+    spec before = neighbors
     if end - start <= 4 and start + 4 <= neighbors.size {
       // What this writes past the row's end is replaced by the rows that follow.
       sort_first(end - start, unsorted[start..start + 4], edit neighbors[start..start + 4])
@@ -282,6 +951,10 @@ simd fn sort_each_row<W: Word + Plain>(offsets: [W], unsorted: [Node], edit neig
       numbers.sort_u32s(edit neighbors[start..end])
     }
 
+    prove is_permutation(neighbors[start..end], unsorted[start..end]),
+      neighbors[start..end].is_sorted()
+    prove is_row(neighbors[start..end], row_of(entries, first + key), :both)
+    prove neighbors[..start] == before[..start]
     start = end
   }
 }
@@ -289,6 +962,9 @@ simd fn sort_each_row<W: Word + Plain>(offsets: [W], unsorted: [Node], edit neig
 // Sorts the first `size` of four nodes by a fixed network, which has no branch to guess wrong.
 inline fn sort_first(size: Int, four: [Node], edit sorted: [Node]) {
   require four.size == 4, sorted.size == 4
+  claim if 0 <= size <= 4 {
+    is_permutation(sorted[..size], four[..size]) and sorted[..size].is_sorted()
+  }
 
   var own = [Node(0); 4]
   for k in 0..4 { own[k] = four[k] | (0xffff_ffff * u32(k >= size)) }

@@ -18,15 +18,21 @@ pub inline fn Link.span(self) -> Node { max(@from, @to) - min(@from, @to) }
 
 // Divides the nodes into runs of 2^bits, each of which is written by one thread at a time. A run
 // has at least 64 nodes, so that no two share a word of a bitmap.
-pub type Shards { bits: Int where 6 <= it <= 32, pub readonly count: NodeCount }
+pub type Shards { pub readonly bits: Int where 6 <= it <= 32, pub readonly count: NodeCount }
 
 // Returns the smallest shards of which `max_count` are enough.
 pub fn Shards.new(node_count: NodeCount, max_count: NodeCount) -> Shards {
   require max_count > 0
+  claim result.cover(node_count)
 
   var bits = 6
   while node_count.ceil_div(1 << bits) > max_count { bits += 1 }
   Shards { bits, count: node_count.ceil_div(1 << bits) }
+}
+
+// Whether there are enough for the nodes, and none is empty.
+pub spec fn Shards.cover(self, node_count: Int) -> Bool {
+  (@count - 1) * @width() < node_count <= @count * @width()
 }
 
 // The number of nodes in each shard. The last may have fewer.
