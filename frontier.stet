@@ -30,7 +30,7 @@ pub BadStart is Shown {
 // distance or a parent, but `:pull` may then read the whole graph for every level.
 pub fn search(graph: Graph, starts: [Node], only: Direction? = none) -> Answer fails BadStart {
   claim succeeds == every start in starts { start < graph.node_count }
-  tested claim if succeeds and graph.is_sound() {
+  tested claim if succeeds {
     into = List.filled_by(graph.node_count, node => graph.predecessors(Node(node)).list())
     rules.is_right(into, starts, result.distances(), result.parents())
   }

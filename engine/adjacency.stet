@@ -19,6 +19,8 @@ const prefetch_distance = 4
 
 const link_prefetch_distance = 256
 
+const count_batch_size = 1 << 16
+
 // Node n's row is neighbors[offsets[n]..offsets[n + 1]].
 pub type Adjacency { pub readonly offsets: Words, pub readonly neighbors: List<Node> }
   claim are_rows(@offsets, @neighbors.size)
@@ -145,22 +147,46 @@ pub inline fn Adjacency.row_size(self, node: Size) -> Int { @offset(node + 1) - 
 
 // How many neighbors come after the first `length` of their row.
 pub fn Adjacency.count_beyond(self, length: Size) -> Int {
-  parallel.fold(
-    @node_count(),
-    64,
-    0,
-    (edit count, node) => { count += max(@row_size(node) - length, 0) },
-    (edit count, take part) => { count += part },
-  )
+  claim result == @excess(length, @node_count())
+
+  counts = parallel.filled_by(@node_count().ceil_div(count_batch_size), batch => {
+    @count_some_beyond(
+      length,
+      batch * count_batch_size,
+      min((batch + 1) * count_batch_size, @node_count()),
+    )
+  })
+
+  var total = 0
+  for batch, count in counts {
+    invariant total == @excess(length, min(batch * count_batch_size, @node_count()))
+
+    total += count
+  }
+
+  total
 }
 
-pub spec fn Adjacency.has_shape(self, node_count: Int, link_count: Int) -> Bool {
-  @offsets.count() == node_count + 1
-    and (every node in 0..node_count { @offsets.at(node) <= @offsets.at(node + 1) })
-    and @offsets.at(0) == 0
-    and @offsets.at(node_count) == link_count
-    and @neighbors.size == link_count
-    and every neighbor in @neighbors { neighbor < node_count }
+fn Adjacency.count_some_beyond(self, length: Size, low: Size, high: Size) -> Int {
+  require low <= high <= @node_count()
+  claim result == @excess(length, high) - @excess(length, low)
+
+  var count = 0
+  for node in low..high {
+    invariant count == @excess(length, node) - @excess(length, low)
+
+    count += max(@row_size(node) - length, 0)
+  }
+
+  count
+}
+
+// The same, for the rows of the nodes below `end`.
+pub spec fn Adjacency.excess(self, length: Int, end: Int) -> Int {
+  decreases end
+
+  if end <= 0 or end > @node_count() { return 0 }
+  @excess(length, end - 1) + max(@row(end - 1).size - length, 0)
 }
 
 // The links as they go in rows, so that `from` is the row's node.

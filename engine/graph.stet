@@ -1,6 +1,6 @@
 // A network that can be followed both ways: outward along its links, and backward against them.
 import parallel
-import ./adjacency { Adjacency }
+import ./adjacency { Adjacency, Rows, times_in_row }
 import ./nearby { Nearby }
 import ./node { Link, Node, NodeCount, max_node_count }
 
@@ -25,6 +25,27 @@ pub type Graph {
   // The outgoing rows again, if the graph suits this form.
   internal readonly nearby: Nearby,
 }
+  claim @incoming.node_count() == @node_count,
+    (@outgoing else @incoming).node_count() == @node_count
+  claim @link_count == (@outgoing else @incoming).neighbors.size
+  claim are_mirrored(@incoming, @outgoing else @incoming, @max_span)
+  claim every node in 0..@node_count { @incoming.row(node).is_sorted() }
+  claim @excess_link_count == (@outgoing else @incoming).excess(short_row, @node_count)
+  claim @nearby.agrees_with(@outgoing else @incoming)
+
+// Whether both sets of rows have the same links, none of which spans more than `max_span`.
+spec fn are_mirrored(incoming: Adjacency, outgoing: Adjacency, max_span: Int) -> Bool {
+  opaque
+
+  every link: Link {
+    has_entry(outgoing, link) == has_entry(incoming, link.reversed())
+      and if has_entry(outgoing, link) { link.span() <= max_span }
+  }
+}
+
+spec fn has_entry(rows: Adjacency, entry: Link) -> Bool {
+  entry.from < rows.node_count() and rows.row(entry.from).has(entry.to)
+}
 
 pub type GraphError = bad_node_count(Int) | bad_link(index: Int, link: Link)
 
@@ -41,6 +62,13 @@ pub GraphError is Shown {
 // Builds a graph whose links each lead from `from` to `to`. They may come in any order.
 pub fn Graph.directed(node_count: Int, links: [Link]) -> Graph fails GraphError {
   claim succeeds == is_network(node_count, links)
+  claim if succeeds {
+    result.node_count == node_count and result.link_count == links.size
+  }
+
+  claim if succeeds {
+    every link: Link { result.has_times(link, links.count_of(link)) }
+  }
 
   build(node_count, links, is_directed: true)
 }
@@ -48,13 +76,36 @@ pub fn Graph.directed(node_count: Int, links: [Link]) -> Graph fails GraphError 
 // Builds a graph whose links each lead both ways. They may come in any order.
 pub fn Graph.undirected(node_count: Int, links: [Link]) -> Graph fails GraphError {
   claim succeeds == is_network(node_count, links)
+  claim if succeeds {
+    result.node_count == node_count and result.link_count == 2 * links.size
+  }
+
+  claim if succeeds {
+    every link: Link {
+      result.has_times(link, links.count_of(link) + links.count_of(link.reversed()))
+    }
+  }
 
   build(node_count, links, is_directed: false)
 }
 
+// Whether each end of a link lists the other just this many times.
+pub spec fn Graph.has_times(self, link: Link, times: Int) -> Bool {
+  (if link.from < @node_count { @successors(link.from).count_of(link.to) } else { 0 }) == times
+    and (if link.to < @node_count { @predecessors(link.to).count_of(link.from) } else { 0 })
+      == times
+}
+
 fn build(node_count: Int, links: [Link], is_directed: Bool) -> Graph fails GraphError {
   claim succeeds == is_network(node_count, links)
-  tested claim if succeeds { result.is_sound() }
+  spec way = if is_directed { Rows.successors } else { Rows.both }
+  claim if succeeds {
+    result.node_count == node_count and result.link_count == adjacency.entry_count(links.size, way)
+  }
+
+  claim if succeeds {
+    every link: Link { result.has_times(link, times_in_row(links, way, link)) }
+  }
 
   (count, max_span) = survey(node_count, links)
   incoming = if is_directed {
@@ -64,6 +115,21 @@ fn build(node_count: Int, links: [Link], is_directed: Bool) -> Graph fails Graph
   }
 
   outgoing: Adjacency? = if is_directed { Adjacency.new(count, links, :successors) } else { none }
+  prove every link: Link {
+    if times_in_row(links, way, link) > 0 { link.is_inside(count) and link.span() <= max_span }
+  }
+
+  prove every link: Link {
+    (if link.from < count { (outgoing else incoming).row(link.from).count_of(link.to) } else { 0 })
+      == times_in_row(links, way, link)
+  }
+
+  prove every link: Link {
+    (if link.to < count { incoming.row(link.to).count_of(link.from) } else { 0 })
+      == times_in_row(links, way, link)
+  }
+
+  prove are_mirrored(incoming, outgoing else incoming, max_span)
   link_count = incoming.neighbors.size
   excess_link_count = (outgoing else incoming).count_beyond(short_row)
   short_rows = Nearby.new(outgoing else incoming)
@@ -155,22 +221,4 @@ simd fn extremes(links: [Link], low: Size, high: Size) -> (Node, Node) {
 spec fn is_network(node_count: Int, links: [Link]) -> Bool {
   0 <= node_count < 1 << 32
     and every link in links { link.from < node_count and link.to < node_count }
-}
-
-// What holds of every graph that's built. Both sets of rows have the same links, the incoming ones
-// are in order, and the other fields agree with them.
-pub spec fn Graph.is_sound(self) -> Bool {
-  outgoing = @outgoing else @incoming
-  @incoming.has_shape(@node_count, @link_count)
-    and outgoing.has_shape(@node_count, @link_count)
-    and @nearby.agrees_with(outgoing)
-    and @excess_link_count
-      == List.filled_by(@node_count, node => max(outgoing.row_size(node) - short_row, 0)).sum()
-    and every node in 0..@node_count {
-      @incoming.row(node).is_sorted()
-        and (every from in @incoming.row(node) { outgoing.row(from).has(Node(node)) })
-        and every to in outgoing.row(node) {
-          @incoming.row(to).has(Node(node)) and (Int(to) - node).abs() <= @max_span
-        }
-    }
 }

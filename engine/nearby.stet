@@ -47,6 +47,8 @@ pub inline fn fits(steps: Steps) -> Bool { steps[0] != no_fit[0] }
 // The entries are absent unless a sample shows that they'd hold half of the links, and more than
 // one for each node.
 pub fn Nearby.new(rows: Adjacency) -> Nearby {
+  claim result.agrees_with(rows)
+
   node_count = rows.node_count()
   stride = (node_count / sample_size) | 1
   var patterns = [no_fit; 256], pattern_count = 0, held = 0
@@ -77,16 +79,25 @@ pub spec fn Nearby.agrees_with(self, rows: Adjacency) -> Bool {
   match @entries {
     :absent => true
     :own(entries) => entries.size == rows.node_count()
-      and every node in 0..entries.size { entries[node].steps == steps_at(rows, node) }
-    :shared(entries) => entries.size == rows.node_count() and every node in 0..entries.size {
-      if fits(@patterns[entries[node].slot]) {
-        @patterns[entries[node].slot] == steps_at(rows, node)
-      }
+      and every node, entry in entries { stands_for(entry.steps, rows.row(node), node) }
+    :shared(entries) => entries.size == rows.node_count()
+      and every node, entry in entries { stands_for(@patterns[entry.slot], rows.row(node), node) }
+  }
+}
+
+// If the steps fit, they lead along the node's links in turn, and then back to the node.
+pub spec fn stands_for(steps: Steps, row: [Node], node: Int) -> Bool {
+  if fits(steps) {
+    row.size <= width and every k in 0..width {
+      node + steps[k] == if k < row.size { Int(row[k]) } else { node }
     }
   }
 }
 
 fn own_entries(rows: Adjacency) -> List<Own> {
+  claim result.size == rows.node_count()
+  claim every node, entry in result { stands_for(entry.steps, rows.row(node), node) }
+
   var entries = List.filled(rows.node_count(), Own { steps: [0; width] })
   entries.parallel_chunks(
     chunk_size,
@@ -96,6 +107,9 @@ fn own_entries(rows: Adjacency) -> List<Own> {
 }
 
 fn shared_entries(rows: Adjacency, patterns: Patterns) -> List<Shared> {
+  claim result.size == rows.node_count()
+  claim every node, entry in result { stands_for(patterns[entry.slot], rows.row(node), node) }
+
   var entries = List.filled(rows.node_count(), Shared { slot: 0 })
   entries.parallel_chunks(chunk_size, (first, edit chunk) => {
     fill(rows, first, edit chunk, steps => Shared { slot: slot_of(patterns, steps) })
@@ -110,6 +124,8 @@ simd fn fill<E: Plain>(rows: Adjacency, first: Size, edit entries: [E], entry_fo
 
 // The slot that has these steps, or else an empty one.
 inline fn slot_of(patterns: Patterns, steps: Steps) -> u8 {
+  claim patterns[result] == steps or not fits(patterns[result])
+
   var slot = u8((packed(steps) *% 0x9e37_79b9_7f4a_7c15) >> 56)
   while packed(patterns[slot]) != packed(steps) and fits(patterns[slot]) { slot = slot +% 1 }
   slot
@@ -122,6 +138,8 @@ inline fn packed(steps: Steps) -> u64 {
 }
 
 inline fn steps_at(rows: Adjacency, number: Size) -> Steps {
+  claim number < rows.node_count() and stands_for(result, rows.row(number), number)
+
   node = Node(number)
   size = rows.row_size(number)
   if size > width { return no_fit }
@@ -134,9 +152,27 @@ inline fn steps_at(rows: Adjacency, number: Size) -> Steps {
     ends[..size].copy_from(rows.row(number))
   }
 
+  prove every k in 0..size { ends[k] == rows.row(number)[k] }
+  steps_to(node, ends, size)
+}
+
+inline fn steps_to(node: Node, ends: [Node; width], size: Int) -> Steps {
+  claim if fits(result) {
+    every k in 0..width {
+      node + result[k] == if k < size { ends[k] } else { node }
+    }
+  }
+
   var steps: Steps = [0; width], spans: u32 = 0
   for k in 0..width {
+    invariant if spans <= 0x7fff {
+      every done in 0..k {
+        node + steps[done] == if done < size { ends[done] } else { node }
+      }
+    }
+
     end = node ^ ((ends[k] ^ node) * u32(k < size))
+    prove end == if k < size { ends[k] } else { node }
     spans |= max(end, node) - min(end, node)
     steps[k] = i16.wrap(end -% node)
   }
