@@ -162,7 +162,14 @@ pub inline fn Graph.successors(self, node: Node) -> [Node] {
 
 // No set of `size` nodes has more links leaving it than this.
 internal inline fn Graph.max_link_count(self, size: Int) -> Int {
+  claim result == @link_bound(size, @node_count)
+
   short_row * size + @excess_link_count
+}
+
+// The same, for a set of the nodes below `end`.
+internal spec fn Graph.link_bound(self, size: Int, end: Int) -> Int {
+  short_row * size + @outgoing_rows().excess(short_row, end)
 }
 
 // A guess at how many links leave a set of `size` nodes.
@@ -172,6 +179,12 @@ internal inline fn Graph.incoming_rows(self) -> read Adjacency { @incoming }
 
 internal inline fn Graph.outgoing_rows(self) -> read Adjacency {
   if @outgoing is some(rows) { rows } else { @incoming }
+}
+
+internal proof fn Graph.link_is_listed(self, link: Link) {
+  spec is_outgoing = link.from < @node_count and @successors(link.from).has(link.to)
+  claim is_outgoing == (link.to < @node_count and @predecessors(link.to).has(link.from))
+  claim if is_outgoing { link.span() <= @max_span }
 }
 
 // Checks the input, and returns the node count and the longest span of a link.

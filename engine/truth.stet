@@ -1,0 +1,275 @@
+// The right answer to a search, for proofs to compare the search with. Nothing here is built.
+import ./graph { Graph }
+import ./node { Link, Node }
+
+// A node's *depth* is its distance, or the number of nodes if no start leads to it. A start is its
+// own parent.
+pub spec data Truth { rows: List<List<Node>>, depths: List<Int>, parents: List<Node> }
+
+pub spec fn Truth.size(self) -> Int { @rows.size }
+
+pub spec fn Truth.depth(self, node: Int) -> Int { @depths.get(node) else @size() }
+
+pub spec fn Truth.parent(self, node: Int) -> Node { @parents.get(node) else 0 }
+
+pub spec fn Truth.row(self, node: Int) -> [Node] { @rows.get(node) else [] }
+
+// The link from a node's parent.
+pub spec fn Truth.last_hop(self, node: Node) -> Link { Link { from: @parent(node), to: node } }
+
+pub spec fn Truth.is_sound(self) -> Bool {
+  opaque
+
+  @depths.size == @size() and @size() < 1 << 32 and every node in 0..@size() {
+    @is_sound_at(Node(node)) and every to in @row(node) { @has_no_shortcut(Node(node), to) }
+  }
+}
+
+pub spec fn Truth.is_sound_at(self, node: Node) -> Bool {
+  depth = @depth(node)
+  parent = @parent(node)
+  0 <= depth <= @size()
+    and (if depth == 0 { parent == node })
+    and if 0 < depth < @size() { @row(parent).has(node) and @depth(parent) == depth - 1 }
+}
+
+pub spec fn Truth.has_no_shortcut(self, from: Node, to: Node) -> Bool {
+  to < @size()
+    and @depth(to) <= @depth(from) + 1
+    and if @depth(from) + 1 == @depth(to) < @size() { @parent(to) <= from }
+}
+
+pub spec fn Truth.is_of(self, graph: Graph) -> Bool {
+  @is_sound()
+    and @size() == graph.node_count
+    and every node in 0..graph.node_count { @row(node) == graph.successors(Node(node)) }
+}
+
+pub spec fn Truth.starts_at(self, starts: [Node]) -> Bool {
+  every node in 0..@size() { (@depth(node) == 0) == starts.has(Node(node)) }
+}
+
+pub spec fn truth_of(graph: Graph, starts: [Node]) -> Truth {
+  opaque
+
+  nodes = range_list(0, graph.node_count)
+  rows = nodes.map(node => graph.successors(Node(node)))
+  depths = depths_up_to(rows, starts, graph.node_count)
+  Truth { rows, depths, parents: nodes.map(node => lowest_parent(rows, depths, Node(node))) }
+}
+
+// Each node's distance, or `limit` if that's less.
+spec fn depths_up_to(rows: [List<Node>], starts: [Node], limit: Int) -> [Int] {
+  require rows.size < 1 << 32
+  decreases limit
+  claim result.size == rows.size
+
+  if limit <= 0 { return rows.map(_ => 0) }
+  known = depths_up_to(rows, starts, limit - 1)
+  range_list(0, rows.size).map(node => {
+    is_found = if limit == 1 {
+      starts.has(Node(node))
+    } else {
+      is_led_to(rows, known, limit - 2, Node(node))
+    }
+
+    if known[node] < limit - 1 or is_found { known[node] } else { limit }
+  })
+}
+
+spec fn is_led_to(rows: [List<Node>], depths: [Int], depth: Int, node: Node) -> Bool {
+  any from, row in rows { depths.get(from) == depth and row.has(node) }
+}
+
+spec fn lowest_parent(rows: [List<Node>], depths: [Int], node: Node) -> Node {
+  require node < rows.size, rows.size == depths.size, rows.size < 1 << 32
+
+  found = range_list(0, rows.size)
+    .find_where(from => depths[from] == depths[node] - 1 and rows[from].has(node))
+  Node(found else Int(node))
+}
+
+proof fn depths_are_sound(rows: [List<Node>], starts: [Node], limit: Int) {
+  require rows.size < 1 << 32, limit >= 0
+
+  spec depths = depths_up_to(rows, starts, limit)
+  claim every node, depth in depths {
+    0 <= depth <= limit
+      and (if limit > 0 { (depth == 0) == starts.has(Node(node)) })
+      and if 0 < depth < limit { is_led_to(rows, depths, depth - 1, Node(node)) }
+  }
+
+  claim every from, row in rows {
+    every to in row {
+      if to < rows.size { depths[to] <= depths[from] + 1 }
+    }
+  }
+
+  if limit > 0 { depths_are_sound(rows, starts, limit - 1) }
+}
+
+// Every search has a right answer.
+pub proof fn truth_exists(graph: Graph, starts: [Node]) {
+  claim truth_of(graph, starts).is_of(graph), truth_of(graph, starts).starts_at(starts)
+
+  truth = truth_of(graph, starts)
+  unfold truth_of(graph, starts)
+  depths_are_sound(truth.rows, starts, graph.node_count)
+  prove every node in 0..truth.size() { truth.row(node) == graph.successors(Node(node)) }
+  prove every node in 0..truth.size() {
+    truth.parent(node) == lowest_parent(truth.rows, truth.depths, Node(node))
+  }
+
+  prove every node in 0..truth.size() { truth.is_sound_at(Node(node)) }
+  prove every node in 0..truth.size() {
+    every to in truth.row(node) { truth.has_no_shortcut(Node(node), to) }
+  } by {
+    graph.link_is_listed(Link { from: Node(node), to })
+  }
+}
+
+pub proof fn Truth.node_is_sound(self, node: Node) {
+  require @is_sound()
+  claim @size() < 1 << 32
+  claim if node < @size() { @is_sound_at(node) } else { @depth(node) == @size() }
+}
+
+pub proof fn Truth.link_is_sound(self, link: Link) {
+  require @is_sound(), @row(link.from).has(link.to)
+  claim link.from < @size() and @has_no_shortcut(link.from, link.to)
+}
+
+// A level is measured by its nodes, or by the links that leave them.
+pub type Measure = nodes | links
+
+pub spec fn Truth.weight(self, measure: Measure, node: Int) -> Int {
+  claim result >= 0
+
+  if measure is :nodes { 1 } else { @row(node).size }
+}
+
+// The measure of a level's nodes below `end`.
+pub spec fn Truth.total_below(self, measure: Measure, level: Int, end: Int) -> Int {
+  decreases end
+  claim result >= 0
+
+  if end <= 0 { return 0 }
+  is_in = end <= @size() and @depth(end - 1) == level
+  @total_below(measure, level, end - 1) + if is_in { @weight(measure, end - 1) } else { 0 }
+}
+
+pub spec fn Truth.total(self, measure: Measure, level: Int) -> Int {
+  @total_below(measure, level, @size())
+}
+
+pub spec fn Truth.is_at(self, level: Int, node: Int) -> Bool {
+  0 <= node < @size() and @depth(node) == level
+}
+
+pub proof fn Truth.total_rises(self, measure: Measure, level: Int, low: Int, high: Int) {
+  require low <= high
+  claim @total_below(measure, level, low) <= @total_below(measure, level, high)
+  decreases high - low
+
+  if low < high { @total_rises(measure, level, low, high - 1) }
+}
+
+pub proof fn Truth.total_skips(self, measure: Measure, level: Int, low: Int, high: Int) {
+  require low <= high, every node in low..high { not @is_at(level, node) }
+  claim @total_below(measure, level, low) == @total_below(measure, level, high)
+  decreases high - low
+
+  if low < high { @total_skips(measure, level, low, high - 1) }
+}
+
+// Whether `nodes` has each of a level's nodes from `low` up to `high` once, and no others.
+pub spec fn Truth.is_listed(self, nodes: [Node], level: Int, low: Int, high: Int) -> Bool {
+  every node: Node {
+    nodes.count_of(node) == Int(low <= node < high and @is_at(level, node))
+  }
+}
+
+pub spec fn Truth.weight_of(self, measure: Measure, nodes: [Node]) -> Int {
+  claim if measure is :nodes { result == nodes.size }
+
+  last = nodes.last() else return 0
+  @weight_of(measure, nodes[..nodes.size - 1]) + @weight(measure, last)
+}
+
+spec fn Truth.weight_below(self, measure: Measure, nodes: [Node], end: Int) -> Int {
+  claim result <= @weight_of(measure, nodes)
+  claim if end <= 0 { result == 0 }
+  claim if end >= 1 << 32 { result == @weight_of(measure, nodes) }
+
+  last = nodes.last() else return 0
+  @weight_below(measure, nodes[..nodes.size - 1], end)
+    + if last < end { @weight(measure, last) } else { 0 }
+}
+
+proof fn Truth.weight_adds_a_node(self, measure: Measure, nodes: [Node], node: Node) {
+  claim @weight_below(measure, nodes, node + 1)
+    == @weight_below(measure, nodes, node) + nodes.count_of(node) * @weight(measure, node)
+
+  if nodes.size > 0 { @weight_adds_a_node(measure, nodes[..nodes.size - 1], node) }
+}
+
+proof fn Truth.listed_below(
+  self,
+  measure: Measure,
+  nodes: [Node],
+  level: Int,
+  low: Int,
+  high: Int,
+  end: Int,
+) {
+  require @is_listed(nodes, level, low, high), 0 <= low <= high, 0 <= end <= 1 << 32
+  claim @weight_below(measure, nodes, end)
+    == @total_below(measure, level, max(low, min(high, end))) - @total_below(measure, level, low)
+  decreases end
+
+  if end > 0 {
+    @listed_below(measure, nodes, level, low, high, end - 1)
+    @weight_adds_a_node(measure, nodes, Node(end - 1))
+  }
+}
+
+pub proof fn Truth.list_has_the_total(
+  self,
+  measure: Measure,
+  nodes: [Node],
+  level: Int,
+  low: Int,
+  high: Int,
+) {
+  require @is_listed(nodes, level, low, high), 0 <= low <= high, @size() < 1 << 32
+  claim @weight_of(measure, nodes)
+    == @total_below(measure, level, high) - @total_below(measure, level, low)
+
+  @listed_below(measure, nodes, level, low, high, 1 << 32)
+  if high > 1 << 32 { @total_skips(measure, level, max(low, 1 << 32), high) }
+}
+
+// A list that has all of a level's nodes is no shorter than the level.
+pub proof fn Truth.list_bounds_the_total(self, nodes: [Node], level: Int, end: Int) {
+  require 0 <= end <= @size() < 1 << 32
+  require every node: Node {
+    if @is_at(level, node) { nodes.has(node) }
+  }
+
+  claim @total_below(:nodes, level, end) <= @weight_below(:nodes, nodes, end) <= nodes.size
+  decreases end
+
+  if end > 0 {
+    @list_bounds_the_total(nodes, level, end - 1)
+    @weight_adds_a_node(:nodes, nodes, Node(end - 1))
+  }
+}
+
+// The bound that lets a step skip counting its links.
+pub proof fn Truth.links_are_bounded(self, graph: Graph, level: Int, end: Int) {
+  require @is_of(graph), 0 <= end <= graph.node_count
+  claim @total_below(:links, level, end) <= graph.link_bound(@total_below(:nodes, level, end), end)
+  decreases end
+
+  if end > 0 { @links_are_bounded(graph, level, end - 1) }
+}
