@@ -6,8 +6,10 @@
 import parallel
 import ./graph { Graph }
 import ./hop { Hop, Outbox, min_block_size }
+import ./level { Level }
 import ./node { Link, Node }
 import ./stripes { LaneCount, Stripes, max_lanes, rounds }
+import ./truth { Truth }
 import ./visits { Layout, Visits, offer }
 import ./word { Word }
 
@@ -44,13 +46,14 @@ pub type Pusher {
   // Kept so that a search of millions of tiny levels doesn't allocate for each.
   spare: List<Node> = [],
   no_mail: Outbox,
+  pub readonly truth: ProofOnly<Truth>,
 }
 
-pub fn Pusher.new(graph: Graph, min_shared_work: Size) -> Pusher {
+pub fn Pusher.new(graph: Graph, min_shared_work: Size, truth: ProofOnly<Truth>) -> Pusher {
   require min_shared_work > 0
 
   one_lane = Stripes.new(graph.node_count, 1)
-  Pusher { min_shared_work, stripes: one_lane, no_mail: Outbox.new(one_lane) }
+  Pusher { min_shared_work, stripes: one_lane, no_mail: Outbox.new(one_lane), truth }
 }
 
 pub fn Pusher.begin<C: Word + Plain>(edit self, starts: [Node], edit visits: Visits<C>) {
@@ -91,7 +94,15 @@ pub fn Pusher.deliver<C: Word + Plain>(
   edit visits: Visits<C>,
 ) {
   if @min_size == @max_size { return }
-  pass = Pass { graph, stripes: @stripes, mail: @mail, layout: visits.layout, distance }
+  pass = Pass {
+    graph,
+    stripes: @stripes,
+    mail: @mail,
+    layout: visits.layout,
+    distance,
+    truth: @truth,
+  }
+
   pass.stripes.deal(edit visits.cells, edit @lanes, (number, round, edit cells, edit lane) => {
     lane.deliver(pass, number, round, edit cells)
   })
@@ -128,7 +139,13 @@ pub inline fn Pusher.step<C: Word + Plain>(
 
   size = @nodes.size
   @spare.clear()
-  whole = Hop { layout: visits.layout, stamp: visits.layout.stamp<C>(distance + 1), first: 0 }
+  whole = Hop {
+    layout: visits.layout,
+    stamp: visits.layout.stamp<C>(distance + 1),
+    first: 0,
+    level: proof_only(Level { truth: @truth, layout: visits.layout, depth: distance + 1 }),
+  }
+
   edit cells = visits.cells[..graph.node_count]
   if size < min_block_size {
     whole.follow_rows(graph, reached, @nodes, edit cells, edit @spare, edit @no_mail)
@@ -149,7 +166,15 @@ fn Pusher.step_in_lanes<C: Word + Plain>(
   reached: [u64],
   edit visits: Visits<C>,
 ) -> Int {
-  pass = Pass { graph, stripes: @stripes, mail: @mail, layout: visits.layout, distance }
+  pass = Pass {
+    graph,
+    stripes: @stripes,
+    mail: @mail,
+    layout: visits.layout,
+    distance,
+    truth: @truth,
+  }
+
   pass.stripes.deal(edit visits.cells, edit @lanes, (number, round, edit cells, edit lane) => {
     lane.step(pass, reached, number, round, edit cells)
   })
@@ -211,7 +236,16 @@ fn Pusher.collect_mail(edit self) {
 }
 
 // What all the lanes of one parallel loop read. `distance` is the frontier's.
-type Pass { graph: read Graph, stripes: Stripes, mail: [Outbox], layout: Layout, distance: u32 }
+type Pass {
+  graph: read Graph,
+  stripes: Stripes,
+  mail: [Outbox],
+  layout: Layout,
+  distance: u32,
+  truth: ProofOnly<Truth>,
+}
+
+spec fn Pass.level(self) -> Level { Level { truth: @truth, layout: @layout, depth: @distance } }
 
 fn Lane.deliver<C: Word + Plain>(edit self, pass: Pass, number: Int, round: Int, edit cells: [C]) {
   @open_mail(pass, number, round, edit cells)
@@ -230,7 +264,13 @@ fn Lane.step<C: Word + Plain>(
   if @nodes[round].is_empty() { return }
 
   first = pass.stripes.first(pass.stripes.number(number, round))
-  onward = Hop { layout: pass.layout, stamp: pass.layout.stamp<C>(pass.distance + 1), first }
+  onward = Hop {
+    layout: pass.layout,
+    stamp: pass.layout.stamp<C>(pass.distance + 1),
+    first,
+    level: proof_only(pass.level().next()),
+  }
+
   edit own = cells.first_items(pass.graph.node_count - first)
   @spare.clear()
   onward.follow(pass.graph, reached, @nodes[round], edit own, edit @spare, edit @outbox)
@@ -268,6 +308,7 @@ fn Lane.open_mail<C: Word + Plain>(
       layout: pass.layout,
       stamp: pass.layout.stamp<C>(pass.distance),
       first: pass.stripes.first(stripe),
+      level: proof_only(pass.level()),
     }
 
     inward.open(mail, edit cells, edit @nodes[round])

@@ -1,5 +1,6 @@
 import random
 import ./pull { Puller }
+import ./truth { truth_of }
 import ./visits { unreached }
 
 fn Pusher.sorted_nodes(self) -> List<Node> {
@@ -18,8 +19,9 @@ test "a push, a push in lanes and a pull all reach the same state" (seed: u32) {
 
   graph = Graph.directed(node_count, links)
   var state = unreached(node_count, Layout.narrow(node_count, graph.max_span, 32))
-  var starter = Pusher.new(graph, 1)
-  starter.begin([Node(node_count - 1), 0], edit state)
+  starts = [Node(node_count - 1), 0]
+  var starter = Pusher.new(graph, 1, proof_only(truth_of(graph, starts)))
+  starter.begin(starts, edit state)
   var nodes = starter.sorted_nodes(), reached = List<u64>(), distance: u32 = 0
   while not nodes.is_empty() {
     var puller = Puller.new(), pulled = copy state
@@ -30,7 +32,7 @@ test "a push, a push in lanes and a pull all reach the same state" (seed: u32) {
     expect puller.link_count(graph, _ => false) == links.count(link => next.has(link.from))
 
     for min_shared_work in [1 << 30, 1 + rng.below(8)] {
-      var pusher = Pusher.new(graph, min_shared_work), pushed = copy state
+      var pusher = Pusher.new(graph, min_shared_work, starter.truth), pushed = copy state
       pusher.resume(graph, (low, high) => nodes.filter(node => low <= node < high))
       expect pusher.step(graph, distance, pusher.link_count(graph), reached, edit pushed)
         == nodes.size

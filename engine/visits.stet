@@ -163,6 +163,34 @@ pub proof fn the_better_cell_is_greater(layout: Layout, near: Int, a: Link, far:
     == (near < far or (near == far and a.from < b.from))
 }
 
+// A short row's offers are worked out in one of these two ways.
+pub proof fn a_cell_follows_its_link(layout: Layout, distance: Int, link: Link) {
+  require layout.fits(distance, link), layout.has_code(Link { from: 0, to: 0 })
+
+  spec no_step = layout.packed(distance, Link { from: 0, to: 0 })
+  claim if layout.is_relative() {
+    layout.packed(distance, link) == no_step + link.to - link.from
+      and 0 <= no_step % (1 << 32) + link.to - link.from < 1 << 32
+  } else {
+    layout.packed(distance, link)
+      == layout.packed(distance, Link { from: link.from, to: link.from })
+  }
+
+  if layout.is_relative() {
+    codes_do_not_carry(
+      u32(layout.top_rank - distance),
+      layout.code_bits,
+      layout.anchor_bias,
+      u32(layout.code(link)),
+    )
+  }
+}
+
+proof fn codes_do_not_carry(rank: u32, bits: CellBits, a: u32, b: u32) {
+  require a < 1 << bits, b < 1 << bits
+  claim 0 <= ((Int(rank) << bits) + a) % (1 << 32) + b - a < 1 << 32 by { cases bits }
+}
+
 proof fn parts_add_up(high: u64, rank: Int, bits: CellBits, code: u32) {
   require 0 <= rank < 1 << 32, high == rank << bits, code < 1 << bits
   claim high | u64(code) == high + code by bits

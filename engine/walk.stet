@@ -5,6 +5,7 @@ import ./graph { Graph }
 import ./node { Node }
 import ./pull { Puller }
 import ./push { Pusher }
+import ./truth { Truth, truth_of }
 import ./visits { CellBits, Layout, Visits }
 import ./word { Word, Words }
 
@@ -33,7 +34,7 @@ pub fn search(
   only: Direction?,
   limits: Limits = Limits {},
 ) -> Answer {
-  pusher = Pusher.new(graph, limits.min_shared_work)
+  pusher = Pusher.new(graph, limits.min_shared_work, proof_only(truth_of(graph, starts)))
   var walk = Walk { only, pusher, unreached_count: graph.node_count }
   layout = Layout.narrow(graph.node_count, graph.max_span, limits.cell_bits)
   var narrow = visits.unreached(graph.node_count, layout)

@@ -1,0 +1,135 @@
+// What the cells hold while a step fills in one level. Nothing here is built.
+import ./bitmap
+import ./node { Link, Node }
+import ./truth { Truth }
+import ./visits { Layout }
+import ./word { Word }
+
+pub spec data Level { truth: Truth, layout: Layout, depth: Int }
+
+pub spec fn Level.next(self) -> Level { Level { ..self, depth: @depth + 1 } }
+
+pub spec fn Level.has(self, node: Int) -> Bool { @truth.is_at(@depth, node) }
+
+// Whether the cells have room for this level, and for any parent.
+pub spec fn Level.is_ready(self) -> Bool {
+  @truth.is_sound()
+    and has_codes(@truth, @layout)
+    and 0 <= @depth < @truth.size() < 1 << 32
+    and @layout.holds(@depth)
+}
+
+pub spec fn has_codes(truth: Truth, layout: Layout) -> Bool {
+  opaque
+
+  every link: Link {
+    if link.from < truth.size() and (link.from == link.to or truth.row(link.from).has(link.to)) {
+      layout.has_code(link)
+    }
+  }
+}
+
+// The cell that a node should end with, if a start leads to it.
+pub spec fn best_cell(truth: Truth, layout: Layout, node: Int) -> Int {
+  opaque
+
+  if Node.of(node) is some(own) { layout.packed(truth.depth(node), truth.last_hop(own)) } else { 0 }
+}
+
+pub spec fn Level.best(self, node: Int) -> Int { best_cell(@truth, @layout, node) }
+
+// Nearer nodes are finished, further ones are unreached, and this level's are on their way.
+pub spec fn Level.admits(self, node: Int, cell: u64) -> Bool {
+  if @truth.depth(node) < @depth {
+    cell != 0 and cell == @best(node)
+  } else if @truth.depth(node) == @depth {
+    cell <= @best(node)
+  } else {
+    cell == 0
+  }
+}
+
+// The cells begin at the node `first`, here and below.
+pub spec fn Level.is_filling<C: Word + Plain>(self, cells: [C], first: Int) -> Bool {
+  every node in first..first + cells.size { @admits(node, cells[node - first].bits()) }
+}
+
+pub spec fn Level.is_final(self, node: Int, cell: u64) -> Bool {
+  if @truth.depth(node) <= @depth { cell != 0 and cell == @best(node) } else { cell == 0 }
+}
+
+pub spec fn Level.is_full<C: Word + Plain>(self, cells: [C], first: Int) -> Bool {
+  every node in first..first + cells.size { @is_final(node, cells[node - first].bits()) }
+}
+
+pub spec fn is_reached<C: Word + Plain>(cells: [C], first: Int, node: Int) -> Bool {
+  first <= node < first + cells.size and cells[node - first].bits() != 0
+}
+
+// Whether `nodes` has each of this level's nodes that's been reached once, and no others.
+pub spec fn Level.is_listed<C: Word + Plain>(self, cells: [C], first: Int, nodes: [Node]) -> Bool {
+  every node: Node {
+    nodes.count_of(node) == Int(@has(node) and is_reached(cells, first, node))
+  }
+}
+
+// Whether a step to this level may offer this link. A short row is padded with links to its node.
+pub spec fn Level.is_offer(self, link: Link) -> Bool {
+  @truth.is_at(@depth - 1, link.from)
+    and (link.to == link.from or @truth.row(link.from).has(link.to))
+}
+
+// Whether a bitmap is empty, or has only nodes that are nearer than this level.
+pub spec fn Level.may_skip(self, reached: [u64]) -> Bool {
+  every node in 0..@truth.size() {
+    if bitmap.holds(reached, node) { @truth.depth(node) < @depth }
+  }
+}
+
+pub proof fn Level.best_fits(self, node: Node) {
+  require @is_ready(), @truth.depth(node) <= @depth
+  claim node < @truth.size(), @layout.fits(@truth.depth(node), @truth.last_hop(node))
+  claim @best(node) == @layout.packed(@truth.depth(node), @truth.last_hop(node)) > 0
+
+  @truth.node_is_sound(node)
+  visits.the_better_cell_is_greater(
+    @layout,
+    @truth.depth(node),
+    @truth.last_hop(node),
+    @truth.depth(node),
+    @truth.last_hop(node),
+  )
+}
+
+// No offer is better than the node's best cell, so the order of the offers doesn't matter.
+pub proof fn Level.offer_is_sound(self, link: Link) {
+  require @is_ready(), @is_offer(link)
+
+  spec offered = @layout.packed(@depth, link)
+  claim link.to < @truth.size(), @truth.depth(link.to) <= @depth, @layout.has_code(link)
+  claim 0 < offered <= @best(link.to)
+  claim if @has(link.to) and link.from == @truth.parent(link.to) { offered == @best(link.to) }
+
+  if link.to != link.from { @truth.link_is_sound(link) }
+  @best_fits(link.to)
+  visits.the_better_cell_is_greater(
+    @layout,
+    @depth,
+    link,
+    @truth.depth(link.to),
+    @truth.last_hop(link.to),
+  )
+  visits.the_better_cell_is_greater(@layout, @depth, link, @depth, link)
+}
+
+// Each of a level's nodes is offered its best cell by its parent.
+pub proof fn Level.parents_offer(self) {
+  require @is_ready(), @depth > 0
+  claim every node: Node {
+    if @has(node) {
+      @truth.is_at(@depth - 1, @truth.parent(node)) and @truth.row(@truth.parent(node)).has(node)
+    }
+  } by {
+    @truth.node_is_sound(node)
+  }
+}
