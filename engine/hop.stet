@@ -77,7 +77,15 @@ inline fn Outbox.post_all(edit self, links: [Link]) {
 }
 
 // What one stripe needs to make its offers to `level`. Its cells begin at the node `first`.
-pub data Hop<C> { layout: Layout, stamp: C, first: NodeCount, level: ProofOnly<Level> }
+pub data Hop<C> {
+  layout: Layout,
+  stamp: C,
+  first: NodeCount,
+  level: ProofOnly<Level>,
+  // Whether the stripe was as it should be. A pass of a parallel loop can't require that of its
+  // chunk, so the terms below are simply true if it wasn't.
+  is_due: ProofOnly<Bool>,
+}
 
 pub spec fn Hop.is_ready<C: Word + Plain>(self) -> Bool {
   @level.is_ready()
@@ -86,17 +94,26 @@ pub spec fn Hop.is_ready<C: Word + Plain>(self) -> Bool {
     and @stamp.bits() == @layout.rank_part(@level.depth)
 }
 
+pub spec fn Hop.may_fill<C: Word + Plain>(self, cells: [C]) -> Bool {
+  if @is_due { @level.is_filling(cells, @first) }
+}
+
 // Whether these nodes are in the frontier, which is the level before.
 pub spec fn Hop.may_leave<C: Word + Plain>(self, nodes: [Node]) -> Bool {
-  every node in nodes { @level.truth.is_at(@level.depth - 1, node) }
+  if @is_due {
+    every node in nodes { @level.truth.is_at(@level.depth - 1, node) }
+  }
 }
 
 // Whether the cells have only come closer to their best.
 pub spec fn Hop.has_grown<C: Word + Plain>(self, before: [C], cells: [C]) -> Bool {
-  cells.size == before.size and every node in @first..@first + cells.size {
-    @level.admits(node, cells[node - @first].bits())
-      and before[node - @first].bits() <= cells[node - @first].bits()
-  }
+  cells.size == before.size
+    and if @is_due {
+      every node in @first..@first + cells.size {
+        @level.admits(node, cells[node - @first].bits())
+          and before[node - @first].bits() <= cells[node - @first].bits()
+      }
+    }
 }
 
 // Whether a list has gained each newly reached node once, and no others.
@@ -107,24 +124,30 @@ pub spec fn Hop.has_found<C: Word + Plain>(
   known: [Node],
   found: [Node],
 ) -> Bool {
-  every node: Node {
-    found.count_of(node) - known.count_of(node)
-      == Int(is_reached(cells, @first, node)) - Int(is_reached(before, @first, node))
+  if @is_due {
+    every node: Node {
+      found.count_of(node) - known.count_of(node)
+        == Int(is_reached(cells, @first, node)) - Int(is_reached(before, @first, node))
+    }
   }
 }
 
 // Whether the mail has only gained offers.
 pub spec fn Hop.has_mailed<C: Word + Plain>(self, before: [Link], mail: [Link]) -> Bool {
-  (every link in before { mail.has(link) })
-    and every link in mail { before.has(link) or @level.is_offer(link) }
+  if @is_due {
+    (every link in before { mail.has(link) })
+      and every link in mail { before.has(link) or @level.is_offer(link) }
+  }
 }
 
 // Whether a node has its best cell, or if it's in another stripe, that's in the mail.
 pub spec fn Hop.is_served<C: Word + Plain>(self, cells: [C], mail: [Link], node: Node) -> Bool {
-  if @first <= node < @first + cells.size {
-    cells[node - @first].bits() == @level.best(node)
-  } else {
-    mail.has(@level.truth.last_hop(node))
+  if @is_due {
+    if @first <= node < @first + cells.size {
+      cells[node - @first].bits() == @level.best(node)
+    } else {
+      mail.has(@level.truth.last_hop(node))
+    }
   }
 }
 
@@ -164,7 +187,7 @@ pub fn Hop.follow<C: Word + Plain>(
   edit found: List<Node>,
   edit outbox: Outbox,
 ) {
-  proved require @is_ready(), @level.is_filling(cells, @first), @may_leave(nodes)
+  proved require @is_ready(), @may_fill(cells), @may_leave(nodes)
   proved require @level.truth.is_of(graph), @level.may_skip(reached)
   claim @has_grown(old cells, cells), @has_found(old cells, cells, old found, found)
   claim outbox.stripes == old outbox.stripes, @has_mailed(old outbox.posted, outbox.posted)
@@ -220,7 +243,7 @@ fn Hop.follow_steps<C: Word + Plain, E: Entry + Plain>(
   edit found: List<Node>,
   edit outbox: Outbox,
 ) -> List<Node> {
-  proved require @is_ready(), @level.is_filling(cells, @first), @may_leave(nodes)
+  proved require @is_ready(), @may_fill(cells), @may_leave(nodes)
   proved require rows.are_true(self)
   claim @has_grown(old cells, cells), @has_found(old cells, cells, old found, found)
   claim outbox.stripes == old outbox.stripes, @has_mailed(old outbox.posted, outbox.posted)
@@ -281,12 +304,19 @@ fn Block.follow<C: Word + Plain, E: Entry + Plain>(
   edit cells: [C],
 ) {
   require rows.entries.size == cells.size, hop.first + cells.size <= max_node_count
-  proved require hop.is_ready(), hop.level.is_filling(cells, hop.first), hop.may_leave(nodes)
+  proved require hop.is_ready(), hop.may_fill(cells), hop.may_leave(nodes)
   proved require rows.are_true(hop)
   claim @has_followed(hop, old cells, cells, nodes[..min(nodes.size, block_size)], @node_count)
 
   // Copies stay in registers.
-  own_hop = Hop { layout: hop.layout, stamp: hop.stamp, first: hop.first, level: hop.level }
+  own_hop = Hop {
+    layout: hop.layout,
+    stamp: hop.stamp,
+    first: hop.first,
+    level: hop.level,
+    is_due: hop.is_due,
+  }
+
   own = Rows { entries: rows.entries, patterns: rows.patterns }
   no_step = own_hop.cell_for(Link { from: 0, to: 0 })
   if own_hop.layout.is_relative() {
@@ -306,7 +336,7 @@ inline fn Block.follow_each<C: Word + Plain, E: Entry + Plain>(
   edit cells: [C],
 ) {
   require rows.entries.size == cells.size, hop.first + cells.size <= max_node_count
-  proved require hop.is_ready(), hop.level.is_filling(cells, hop.first), hop.may_leave(nodes)
+  proved require hop.is_ready(), hop.may_fill(cells), hop.may_leave(nodes)
   proved require rows.are_true(hop), hop.has_base(no_step, is_relative)
   claim @has_followed(hop, old cells, cells, nodes[..min(nodes.size, block_size)], @node_count)
 
@@ -369,14 +399,17 @@ inline fn Hop.cell_for_step<C: Word + Plain>(
   step: i16,
 ) -> C {
   proved require @is_ready(), @has_base(no_step, is_relative)
-  proved require Node.of(Int(from) + step) is some(to) and @level.is_offer(Link { from, to })
-  claim result.bits() == @layout.packed(@level.depth, Link { from, to: Node(Int(from) + step) })
+  spec link = Link { from, to: Node.wrap(Int(from) + step) }
+  spec is_offer = link.to == from + step and @level.is_offer(link)
+  claim if is_offer { result.bits() == @layout.packed(@level.depth, link) }
 
-  spec link = Link { from, to: Node(Int(from) + step) }
-  proof @level.offer_is_sound(link)
-  proof @level.offer_is_sound(Link { from, to: from })
   prove @layout.has_code(Link { from: 0, to: 0 })
-  proof visits.a_cell_follows_its_link(@layout, @level.depth, link)
+  proof if is_offer {
+    @level.offer_is_sound(link)
+    @level.offer_is_sound(Link { from, to: from })
+    visits.a_cell_follows_its_link(@layout, @level.depth, link)
+  }
+
   if is_relative {
     // A code then depends only on the link's step, and rises with it.
     no_step.plus(step)
@@ -429,8 +462,8 @@ inline fn Block.follow_one<C: Word + Plain, E: Entry + Plain>(
 
     step = own_steps[k]
     spec link = Link { from, to: if k < row.size { row[k] } else { from } }
-    prove link.to == from + step, hop.level.is_offer(link)
-    proof hop.level.offer_is_sound(link)
+    prove link.to == from + step
+    proof if hop.is_due { hop.level.offer_is_sound(link) }
     if edit cells.get(at + step) is some(cell) {
       is_new = offer(edit cell, hop.cell_for_step(no_step, is_relative, from, step))
       @nodes[count] = Node(Int(from) + step)
@@ -455,7 +488,7 @@ pub inline fn Hop.follow_rows<C: Word + Plain>(
   edit found: List<Node>,
   edit outbox: Outbox,
 ) {
-  proved require @is_ready(), @level.is_filling(cells, @first), @may_leave(nodes)
+  proved require @is_ready(), @may_fill(cells), @may_leave(nodes)
   proved require @level.truth.is_of(graph), @level.may_skip(reached)
   claim @has_grown(old cells, cells), @has_found(old cells, cells, old found, found)
   claim outbox.stripes == old outbox.stripes, @has_mailed(old outbox.posted, outbox.posted)
@@ -489,7 +522,7 @@ pub inline fn Hop.follow_rows<C: Word + Plain>(
         }
       }
 
-      proof @level.offer_is_sound(Link { from, to })
+      proof if @is_due { @level.offer_is_sound(Link { from, to }) }
       if not reached.is_empty() and bitmap.has(reached, to) { continue }
       link = Link { from, to }
       if edit cells.get(Int(to) - @first) is some(cell) {
@@ -503,9 +536,7 @@ pub inline fn Hop.follow_rows<C: Word + Plain>(
 
 // Offers links that other stripes sent, and adds to `found` the nodes that are new.
 pub fn Hop.open<C: Word + Plain>(self, mail: [Link], edit cells: [C], edit found: List<Node>) {
-  proved require @is_ready(),
-    @level.is_filling(cells, @first),
-    every link in mail { @level.is_offer(link) }
+  proved require @is_ready(), @may_fill(cells), every link in mail { @level.is_offer(link) }
   claim @has_grown(old cells, cells), @has_found(old cells, cells, old found, found)
   claim every node: Node {
     if @level.has(node) and mail.has(@level.truth.last_hop(node)) { @is_served(cells, [], node) }

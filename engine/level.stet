@@ -16,7 +16,7 @@ pub spec fn Level.is_ready(self) -> Bool {
   @truth.is_sound()
     and has_codes(@truth, @layout)
     and 0 <= @depth < @truth.size() < 1 << 32
-    and @layout.holds(@depth)
+    and @depth < @layout.top_rank
 }
 
 pub spec fn has_codes(truth: Truth, layout: Layout) -> Bool {
@@ -99,6 +99,15 @@ pub proof fn Level.best_fits(self, node: Node) {
     @truth.depth(node),
     @truth.last_hop(node),
   )
+}
+
+pub proof fn Level.all_are_reached(self) {
+  require @is_ready()
+  claim every node in 0..@truth.size() {
+    if @truth.depth(node) <= @depth { @best(node) > 0 }
+  } by {
+    @best_fits(Node(node))
+  }
 }
 
 // No offer is better than the node's best cell, so the order of the offers doesn't matter.

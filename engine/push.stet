@@ -6,9 +6,9 @@
 import parallel
 import ./graph { Graph }
 import ./hop { Hop, Outbox, min_block_size }
-import ./level { Level }
+import ./level { Level, is_reached }
 import ./node { Link, Node }
-import ./stripes { LaneCount, Stripes, max_lanes, rounds }
+import ./stripes { LaneCount, Stripes, max_lanes, rounds, turn }
 import ./truth { Truth }
 import ./visits { Layout, Visits, offer }
 import ./word { Word }
@@ -49,32 +49,278 @@ pub type Pusher {
   pub readonly truth: ProofOnly<Truth>,
 }
 
+pub spec fn Pusher.level(self, layout: Layout, depth: Int) -> Level {
+  Level { truth: @truth, layout, depth }
+}
+
+// Whether its frontier is the level at this depth, and the cells have been filled as far as that.
+pub spec fn Pusher.holds<C: Word + Plain>(self, visits: Visits<C>, depth: Int) -> Bool {
+  level = @level(visits.layout, depth)
+  @is_in_order()
+    and level.is_ready()
+    and visits.cells.size >= @truth.size()
+    and is_on_its_way(level, @mail, visits.cells, 0)
+    and if @lanes.is_empty() {
+      level.is_listed(visits.cells, 0, @nodes)
+    } else {
+      are_offers(@mail, @stripes, level)
+        and are_listed(level, @stripes, visits.cells, @lanes, turn(@lanes.size, 0))
+    }
+}
+
+spec fn Pusher.is_in_order(self) -> Bool {
+  @min_size == @listed().size
+    and @max_size == @min_size + posted_in(@mail, @mail.size).size
+    and if @lanes.is_empty() { @max_size == @min_size } else { @nodes.is_empty() and @has_lanes() }
+}
+
+spec fn Pusher.has_lanes(self) -> Bool {
+  are_lanes(@lanes, @stripes)
+    and @mail.size == @lanes.size
+    and @stripes.start(0, rounds) >= @truth.size()
+    and every outbox in @mail { outbox.stripes == @stripes }
+}
+
+// Whether it has lanes that list the whole of a level, and no mail.
+pub spec fn Pusher.has_dealt(self, depth: Int) -> Bool {
+  @is_in_order()
+    and not @lanes.is_empty()
+    and @min_size == @max_size
+    and every number, lane in @lanes {
+      every round, nodes in lane.nodes {
+        every node: Node {
+          nodes.count_of(node)
+            == Int(@stripes.turn_of(node) == turn(number, round) and @truth.is_at(depth, node))
+        }
+      }
+    }
+}
+
+pub spec fn Pusher.is_new(self) -> Bool {
+  @nodes.is_empty() and @lanes.is_empty() and @mail.is_empty()
+}
+
+// The nodes of the frontier that aren't only in the mail.
+pub spec fn Pusher.listed(self) -> [Node] { @nodes + nodes_of(@lanes, @lanes.size) }
+
+// The nodes of the first `count` lanes.
+spec fn nodes_of(lanes: [Lane], count: Int) -> [Node] {
+  decreases count
+
+  if count <= 0 or count > lanes.size {
+    []
+  } else {
+    nodes_of(lanes, count - 1) + lanes[count - 1].listed()
+  }
+}
+
+spec fn Lane.listed(self) -> [Node] {
+  claim result.size == size_of(@nodes, rounds)
+
+  if @nodes.size == rounds { @nodes[0] + @nodes[1] + @nodes[2] + @nodes[3] } else { [] }
+}
+
+// The links in the first `count` outboxes.
+spec fn posted_in(mail: [Outbox], count: Int) -> [Link] {
+  decreases count
+
+  if count <= 0 or count > mail.size {
+    []
+  } else {
+    posted_in(mail, count - 1) + mail[count - 1].posted
+  }
+}
+
+proof fn mail_adds_up(mail: [Outbox], count: Int) {
+  require 0 <= count <= mail.size
+  claim posted_in(mail, count).size == mail[..count].sum(outbox => outbox.count)
+  claim every at in 0..count {
+    every link in mail[at].posted { posted_in(mail, count).has(link) }
+  }
+
+  claim (posted_in(mail, count).size == 0) == every at in 0..count { mail[at].count == 0 }
+
+  if count > 0 { mail_adds_up(mail, count - 1) }
+}
+
+proof fn lanes_add_up(lanes: [Lane], count: Int) {
+  require 0 <= count <= lanes.size,
+    every lane in lanes { lane.node_count == size_of(lane.nodes, rounds) }
+  claim nodes_of(lanes, count).size == lanes[..count].sum(lane => lane.node_count)
+
+  if count > 0 { lanes_add_up(lanes, count - 1) }
+}
+
+// `wanted` is how many times the node is in the list for its turn. It's in no other.
+proof fn only_its_turn_lists(lanes: [Lane], count: Int, node: Node, own_turn: Int, wanted: Bool) {
+  require 0 <= count <= lanes.size, every lane in lanes { lane.nodes.size == rounds }
+  require every number, lane in lanes {
+    every round, nodes in lane.nodes {
+      nodes.count_of(node) == Int(own_turn == turn(number, round) and wanted)
+    }
+  }
+
+  claim nodes_of(lanes, count).count_of(node) == Int(0 <= own_turn < turn(count, 0) and wanted)
+
+  if count > 0 {
+    only_its_turn_lists(lanes, count - 1, node, own_turn, wanted)
+  }
+}
+
+proof fn Pusher.lists_what_was_reached<C: Word + Plain>(self, visits: Visits<C>, depth: Int) {
+  spec level = @level(visits.layout, depth)
+
+  require @holds(visits, depth)
+
+  claim level.is_listed(visits.cells, 0, @listed())
+
+  @stripes.all_have_turns()
+  if not @lanes.is_empty() {
+    prove every node: Node {
+      @listed().count_of(node) == Int(level.has(node) and is_reached(visits.cells, 0, node))
+    } by {
+      only_its_turn_lists(
+        @lanes,
+        @lanes.size,
+        node,
+        @stripes.turn_of(node),
+        level.has(node) and is_reached(visits.cells, 0, node),
+      )
+    }
+  }
+}
+
+pub proof fn Pusher.sizes_bound_the_level<C: Word + Plain>(self, visits: Visits<C>, depth: Int) {
+  require @holds(visits, depth)
+  claim @truth.total(:nodes, depth) <= @max_size
+  claim if @min_size > 0 { @truth.total(:nodes, depth) > 0 }
+
+  @lists_what_was_reached(visits, depth)
+  @level(visits.layout, depth).all_are_reached()
+  mail_adds_up(@mail, @mail.size)
+  ends = posted_in(@mail, @mail.size).map(link => link.to)
+  prove every node: Node {
+    if @truth.is_at(depth, node) { @listed().has(node) or ends.has(node) }
+  }
+
+  @truth.list_bounds_the_total(@listed() + ends, depth, @truth.size())
+  if @min_size > 0 {
+    prove @listed().count_of(@listed()[0]) > 0
+    @truth.node_is_counted(depth, @listed()[0])
+  }
+}
+
+// With no mail, the level is whole.
+pub proof fn Pusher.has_it_all<C: Word + Plain>(self, visits: Visits<C>, depth: Int) {
+  require @holds(visits, depth), @min_size == @max_size
+  claim @level(visits.layout, depth).is_full(visits.cells, 0)
+  claim @truth.is_listed(@listed(), depth, 0, @truth.size())
+  claim @min_size == @truth.total(:nodes, depth)
+  claim @truth.weight_of(:links, @listed()) == @truth.total(:links, depth)
+
+  @lists_what_was_reached(visits, depth)
+  @level(visits.layout, depth).all_are_reached()
+  mail_adds_up(@mail, @mail.size)
+  prove @level(visits.layout, depth).is_full(visits.cells, 0)
+  prove @truth.is_listed(@listed(), depth, 0, @truth.size())
+  @truth.list_has_the_total(:nodes, @listed(), depth, 0, @truth.size())
+  @truth.list_has_the_total(:links, @listed(), depth, 0, @truth.size())
+}
+
+pub proof fn Pusher.holds_what_it_dealt<C: Word + Plain>(self, visits: Visits<C>, depth: Int) {
+  spec level = @level(visits.layout, depth)
+
+  require @has_dealt(depth),
+    level.is_ready(),
+    level.is_full(visits.cells, 0),
+    visits.cells.size >= @truth.size()
+
+  claim @holds(visits, depth)
+
+  mail_adds_up(@mail, @mail.size)
+  prove every node: Node {
+    if level.has(node) { is_reached(visits.cells, 0, node) }
+  }
+}
+
 pub fn Pusher.new(graph: Graph, min_shared_work: Size, truth: ProofOnly<Truth>) -> Pusher {
   require min_shared_work > 0
+  claim result.is_new(), result.truth == truth
 
   one_lane = Stripes.new(graph.node_count, 1)
   Pusher { min_shared_work, stripes: one_lane, no_mail: Outbox.new(one_lane), truth }
 }
 
 pub fn Pusher.begin<C: Word + Plain>(edit self, starts: [Node], edit visits: Visits<C>) {
+  spec level = (old self).level(old visits.layout, 0)
+  proved require @is_new(),
+    level.is_ready(),
+    @truth.starts_at(starts),
+    every start in starts { start < @truth.size() }
+  proved require visits.cells.size >= @truth.size(), every cell in visits.cells { cell.bits() == 0 }
+  claim @truth == old @truth, visits.layout == old visits.layout, @holds(visits, 0)
+
   stamp = visits.layout.stamp<C>(0)
-  for start in starts {
+  for at, start in starts {
+    invariant level.is_listed(visits.cells, 0, @nodes)
+    invariant every node, cell in visits.cells {
+      cell.bits()
+        == if node < @truth.size() and starts[..at].has(Node(node)) { level.best(node) } else { 0 }
+    }
+
+    proof @truth.node_is_sound(start)
+    proof level.best_fits(start)
     cell = visits.layout.cell(stamp, Link { from: start, to: start })
+    prove cell.bits() == level.best(start)
     if offer(edit visits.cells[start], cell) { @nodes.push(start) }
   }
 
   @min_size = @nodes.size
   @max_size = @min_size
+  prove every node in 0..@truth.size() { @truth.depth(node) >= 0 } by {
+    @truth.node_is_sound(Node(node))
+  }
 }
 
 // Takes over a frontier, given a way to list its nodes between two bounds.
-pub inline fn Pusher.resume(edit self, graph: Graph, nodes_in: pure fn(Int, Int) -> List<Node>) {
+pub fn Pusher.resume(
+  edit self,
+  graph: Graph,
+  depth: ProofOnly<Int>,
+  nodes_in: pure fn(Size, Size) -> List<Node>,
+) {
+  proved require @truth.size() == graph.node_count
+  proved require every low in 0..=graph.node_count {
+    every high in low..=graph.node_count {
+      if nodes_in(low, high) returns nodes { @truth.is_listed(nodes, depth, low, high) }
+    }
+  }
+
+  claim @truth == old @truth, @has_dealt(depth)
+
   @nodes.clear()
   @open_lanes(graph, max_lanes)
   split = @stripes
+  spec truth = @truth
   @lanes.parallel_each((number, edit lane) => {
+    invariant are_lanes(@lanes, split)
+    invariant every other, each in @lanes {
+      each.outbox.count == 0
+        and each.node_count == size_of(each.nodes, if other < number { rounds } else { 0 })
+    }
+
+    invariant every other in 0..number {
+      has_dealt(@lanes[other].nodes, other, rounds, split, truth, depth)
+    }
+
     for round, edit nodes in lane.nodes {
+      invariant lane.nodes.size == rounds, lane.node_count == size_of(lane.nodes, round)
+      invariant has_dealt(lane.nodes, number, round, split, truth, depth)
+
+      proof split.turn_has_its_stripe(number, round)
       stripe = split.number(number, round)
+      prove split.first(stripe) == split.start(number, round),
+        split.first(stripe + 1) == split.start(number, round) + split.width
       nodes = nodes_in(
         min(split.first(stripe), graph.node_count),
         min(split.first(stripe + 1), graph.node_count),
@@ -84,6 +330,25 @@ pub inline fn Pusher.resume(edit self, graph: Graph, nodes_in: pure fn(Int, Int)
   })
 
   @collect_mail()
+  proof mail_adds_up(@mail, @mail.size)
+}
+
+spec fn has_dealt(
+  lists: [List<Node>],
+  number: Int,
+  done: Int,
+  stripes: Stripes,
+  truth: Truth,
+  depth: Int,
+) -> Bool {
+  every round, nodes in lists {
+    if round < done {
+      every node: Node {
+        nodes.count_of(node)
+          == Int(stripes.turn_of(node) == turn(number, round) and truth.is_at(depth, node))
+      }
+    }
+  }
 }
 
 // Opens the mail now, after which the frontier's size is known.
@@ -93,6 +358,10 @@ pub fn Pusher.deliver<C: Word + Plain>(
   distance: u32,
   edit visits: Visits<C>,
 ) {
+  proved require @holds(visits, distance)
+  claim @truth == old @truth, visits.layout == old visits.layout
+  claim @holds(visits, distance), @min_size == @max_size
+
   if @min_size == @max_size { return }
   pass = Pass {
     graph,
@@ -103,22 +372,57 @@ pub fn Pusher.deliver<C: Word + Plain>(
     truth: @truth,
   }
 
-  pass.stripes.deal(edit visits.cells, edit @lanes, (number, round, edit cells, edit lane) => {
-    lane.deliver(pass, number, round, edit cells)
-  })
-
+  pass.deliver(edit visits.cells, edit @lanes)
   @collect_mail()
+  proof mail_adds_up(@mail, @mail.size)
 }
 
 // How many links leave the frontier. The mail has to have been delivered.
 pub fn Pusher.link_count(self, graph: Graph) -> Int {
-  if @lanes.is_empty() { return count_links(graph, @nodes) }
-  parallel.map(@lanes, lane => lane.nodes.sum(nodes => count_links(graph, nodes))).sum()
+  proved require @truth.is_of(graph), @is_in_order()
+  claim result == @truth.weight_of(:links, @listed())
+
+  if @lanes.is_empty() { return count_links(graph, @nodes, @truth) }
+  counts = parallel.map(@lanes, lane => lane.link_count(graph, @truth))
+  prove every done in 0..=@lanes.size {
+    counts[..done].sum() == @truth.weight_of(:links, nodes_of(@lanes, done))
+  }
+
+  counts.sum()
 }
 
-fn count_links(graph: Graph, nodes: [Node]) -> Int {
+fn Lane.link_count(self, graph: Graph, truth: ProofOnly<Truth>) -> Int {
+  proved require truth.is_of(graph), @nodes.size == rounds
+  claim result == truth.weight_of(:links, @listed())
+
+  counts = @nodes.map(nodes => count_links(graph, nodes, truth))
+  counts[0] + counts[1] + counts[2] + counts[3]
+}
+
+fn count_links(graph: Graph, nodes: [Node], truth: ProofOnly<Truth>) -> Int {
+  proved require truth.is_of(graph)
+  claim result == truth.weight_of(:links, nodes)
+
   outgoing = graph.outgoing_rows()
-  nodes.sum(node => outgoing.row_size(node))
+  var count = 0
+  for at, node in nodes {
+    invariant count == truth.weight_of(:links, nodes[..at])
+
+    count += outgoing.row_size(node)
+  }
+
+  count
+}
+
+pub spec fn Pusher.may_step<C: Word + Plain>(
+  self,
+  graph: Graph,
+  distance: Int,
+  reached: [u64],
+  visits: Visits<C>,
+) -> Bool {
+  next = @level(visits.layout, distance + 1)
+  @holds(visits, distance) and @truth.is_of(graph) and next.is_ready() and next.may_skip(reached)
 }
 
 // Moves on from the frontier at `distance`, and returns what its size was. About `link_count` links
@@ -131,10 +435,36 @@ pub inline fn Pusher.step<C: Word + Plain>(
   reached: [u64],
   edit visits: Visits<C>,
 ) -> Int {
+  proved require @may_step(graph, distance, reached, visits)
+  claim @truth == old @truth, visits.layout == old visits.layout
+  claim @holds(visits, distance + 1), result == @truth.total(:nodes, distance)
+
   work = @max_size + link_count
   if work >= @min_shared_work or not @lanes.is_empty() {
     @fit_lanes(graph, distance, work, edit visits)
     if not @lanes.is_empty() { return @step_in_lanes(graph, distance, reached, edit visits) }
+  }
+
+  @step_alone(graph, distance, reached, edit visits)
+}
+
+inline fn Pusher.step_alone<C: Word + Plain>(
+  edit self,
+  graph: Graph,
+  distance: u32,
+  reached: [u64],
+  edit visits: Visits<C>,
+) -> Int {
+  proved require @may_step(graph, distance, reached, visits), @lanes.is_empty()
+  claim @truth == old @truth, visits.layout == old visits.layout
+  claim @holds(visits, distance + 1), result == @truth.total(:nodes, distance)
+
+  spec next = @level(visits.layout, distance + 1)
+  proof @has_it_all(visits, distance)
+  proof next.parents_offer()
+  prove @listed() == @nodes, next.is_filling(visits.cells, 0), next.is_listed(visits.cells, 0, [])
+  prove every node: Node {
+    if next.has(node) { @nodes.has(@truth.parent(node)) }
   }
 
   size = @nodes.size
@@ -143,9 +473,11 @@ pub inline fn Pusher.step<C: Word + Plain>(
     layout: visits.layout,
     stamp: visits.layout.stamp<C>(distance + 1),
     first: 0,
-    level: proof_only(Level { truth: @truth, layout: visits.layout, depth: distance + 1 }),
+    level: proof_only(next),
+    is_due: proof_only(true),
   }
 
+  spec before = visits.cells
   edit cells = visits.cells[..graph.node_count]
   if size < min_block_size {
     whole.follow_rows(graph, reached, @nodes, edit cells, edit @spare, edit @no_mail)
@@ -153,6 +485,12 @@ pub inline fn Pusher.step<C: Word + Plain>(
     whole.follow(graph, reached, @nodes, edit cells, edit @spare, edit @no_mail)
   }
 
+  prove every node in 0..graph.node_count { next.admits(node, visits.cells[node].bits()) }
+  prove every node: Node {
+    if next.has(node) { visits.cells[node].bits() == next.best(node) }
+  }
+
+  prove next.is_listed(visits.cells, 0, @spare)
   swap(edit @nodes, edit @spare)
   @min_size = @nodes.size
   @max_size = @min_size
@@ -166,6 +504,11 @@ fn Pusher.step_in_lanes<C: Word + Plain>(
   reached: [u64],
   edit visits: Visits<C>,
 ) -> Int {
+  proved require @may_step(graph, distance, reached, visits), not @lanes.is_empty()
+  claim @truth == old @truth, visits.layout == old visits.layout
+  claim @holds(visits, distance + 1), result == @truth.total(:nodes, distance)
+
+  spec next = @level(visits.layout, distance + 1)
   pass = Pass {
     graph,
     stripes: @stripes,
@@ -175,12 +518,40 @@ fn Pusher.step_in_lanes<C: Word + Plain>(
     truth: @truth,
   }
 
-  pass.stripes.deal(edit visits.cells, edit @lanes, (number, round, edit cells, edit lane) => {
-    lane.step(pass, reached, number, round, edit cells)
-  })
-
+  pass.step(reached, edit visits.cells, edit @lanes)
+  proof pass.shares_add_up(@lanes, @lanes.size)
+  proof @truth.total_skips(:nodes, distance, @truth.size(), @stripes.start(0, rounds))
+  size = @lanes.sum(lane => lane.left_count)
+  prove size == @truth.total(:nodes, distance)
+  proof next.parents_offer()
+  proof @stripes.all_have_turns()
   @collect_mail()
-  @lanes.sum(lane => lane.left_count)
+  prove every node: Node {
+    if next.has(node) {
+      visits.cells[node].bits() == next.best(node)
+        or @mail[@stripes.turn_of(@truth.parent(node)) / rounds].posted.has(@truth.last_hop(node))
+    }
+  }
+
+  size
+}
+
+proof fn Pass.shares_add_up(self, lanes: [Lane], count: Int) {
+  require 0 <= count <= lanes.size,
+    every number, lane in lanes { lane.left_count == @share(number, rounds) }
+  claim lanes[..count].sum(lane => lane.left_count)
+    == @run(0, count) + @run(1, count) + @run(2, count) + @run(3, count)
+
+  if count > 0 {
+    @shares_add_up(lanes, count - 1)
+    unfold @share(count - 1, rounds) 5
+  }
+}
+
+// How many of the frontier's nodes the first `count` lanes have in one round.
+spec fn Pass.run(self, round: Int, count: Int) -> Int {
+  @truth.total_below(:nodes, @distance, @stripes.start(count, round))
+    - @truth.total_below(:nodes, @distance, @stripes.start(0, round))
 }
 
 // Lanes are kept until the work has halved, so that their number doesn't change back and forth.
@@ -191,24 +562,87 @@ fn Pusher.fit_lanes<C: Word + Plain>(
   work: Int,
   edit visits: Visits<C>,
 ) {
+  proved require @holds(visits, distance), @truth.size() == graph.node_count
+  claim @truth == old @truth, visits.layout == old visits.layout, @holds(visits, distance)
+
   wanted = @lanes_for(work)
   if wanted <= @lanes.size <= @lanes_for(2 * work) { return }
 
   @deliver(graph, distance, edit visits)
-  for lane in @lanes {
-    for nodes in lane.nodes { @nodes.extend(nodes) }
+  proof @has_it_all(visits, distance)
+  proof @lists_what_was_reached(visits, distance)
+  @close_lanes()
+  if LaneCount.of(wanted) is some(lane_count) {
+    @deal_nodes(graph, lane_count, proof_only(distance))
+    proof @holds_what_it_dealt(visits, distance)
+  }
+}
+
+inline fn Pusher.close_lanes(edit self) {
+  proved require @is_in_order()
+  claim self == Pusher { ..old self, lanes: [], nodes: @nodes }, @nodes == (old self).listed()
+
+  for number, lane in @lanes {
+    invariant @nodes == old @nodes + nodes_of(@lanes, number)
+
+    spec before = @nodes
+    for round, nodes in lane.nodes {
+      invariant @nodes == before + lane.nodes[..round].flat_map(each => each)
+
+      @nodes.extend(nodes)
+    }
+
+    prove lane.nodes == [lane.nodes[0], lane.nodes[1], lane.nodes[2], lane.nodes[3]]
   }
 
   @lanes.clear()
-  if LaneCount.of(wanted) is some(lane_count) {
-    @open_lanes(graph, lane_count)
-    for node in @nodes {
-      stripe = @stripes.of(node)
-      @lanes[stripe % lane_count].nodes[stripe / lane_count].push(node)
+}
+
+inline fn Pusher.deal_nodes(edit self, graph: Graph, lane_count: LaneCount, depth: ProofOnly<Int>) {
+  proved require lane_count is 8 | 16, @truth.size() == graph.node_count
+  proved require @truth.is_listed(@nodes, depth, 0, graph.node_count)
+  proved require @min_size == @nodes.size, @max_size == @min_size
+  claim @truth == old @truth, @has_dealt(depth)
+
+  @open_lanes(graph, lane_count)
+  for at, node in @nodes {
+    invariant @has_lanes()
+    invariant every number, lane in @lanes {
+      every round, nodes in lane.nodes {
+        every each: Node {
+          nodes.count_of(each)
+            == if @stripes.turn_of(each) == turn(number, round) {
+              @nodes[..at].count_of(each)
+            } else {
+              0
+            }
+        }
+      }
     }
 
-    @nodes.clear()
+    stripe = @stripes.of(node)
+    @lanes[stripe % lane_count].nodes[stripe / lane_count].push(node)
+    proof @stripes.turn_of_its_stripe(node)
+    prove @stripes.turn_of(node) == turn(stripe % lane_count, stripe / lane_count)
   }
+
+  proof @stripes.all_have_turns()
+  prove every node: Node {
+    nodes_of(@lanes, @lanes.size).count_of(node) == Int(@truth.is_at(depth, node))
+  } by {
+    only_its_turn_lists(
+      @lanes,
+      @lanes.size,
+      node,
+      @stripes.turn_of(node),
+      @truth.is_at(depth, node),
+    )
+  }
+
+  proof @truth.list_has_the_total(:nodes, @nodes, depth, 0, graph.node_count)
+  proof @truth.list_has_the_total(:nodes, nodes_of(@lanes, @lanes.size), depth, 0, graph.node_count)
+  proof mail_adds_up(@mail, @mail.size)
+  @nodes.clear()
 }
 
 fn Pusher.lanes_for(self, work: Int) -> Int {
@@ -222,6 +656,15 @@ fn Pusher.lanes_for(self, work: Int) -> Int {
 }
 
 fn Pusher.open_lanes(edit self, graph: Graph, lane_count: LaneCount) {
+  proved require lane_count is 8 | 16, @truth.size() == graph.node_count
+  claim self == Pusher { ..old self, stripes: @stripes, lanes: @lanes, mail: @mail }
+  claim @has_lanes(), @stripes.lane_count == lane_count, every outbox in @mail { outbox.count == 0 }
+  claim every lane in @lanes {
+    lane.node_count == 0
+      and lane.outbox.count == 0
+      and every nodes in lane.nodes { nodes.is_empty() }
+  }
+
   @stripes = Stripes.new(graph.node_count, lane_count)
   outbox = Outbox.new(@stripes)
   @lanes = List.filled(lane_count, Lane { nodes: List.filled(rounds, List<Node>()), outbox })
@@ -230,7 +673,20 @@ fn Pusher.open_lanes(edit self, graph: Graph, lane_count: LaneCount) {
 
 // Each lane gets back the mail that it sent before, whose lists it can use again.
 fn Pusher.collect_mail(edit self) {
+  proved require @nodes.is_empty(),
+    @has_lanes(),
+    every lane in @lanes { lane.node_count == size_of(lane.nodes, rounds) }
+  claim @truth == old @truth,
+    @stripes == old @stripes,
+    @is_in_order(),
+    @lanes.size == old @lanes.size
+  claim every number, lane in @lanes {
+    lane.nodes == (old @lanes)[number].nodes and @mail[number] == (old @lanes)[number].outbox
+  }
+
   for number, edit lane in @lanes { swap(edit lane.outbox, edit @mail[number]) }
+  proof lanes_add_up(@lanes, @lanes.size)
+  proof mail_adds_up(@mail, @mail.size)
   @min_size = @lanes.sum(lane => lane.node_count)
   @max_size = @min_size + @mail.sum(outbox => outbox.count)
 }
@@ -247,7 +703,279 @@ type Pass {
 
 spec fn Pass.level(self) -> Level { Level { truth: @truth, layout: @layout, depth: @distance } }
 
+spec fn is_mailed(mail: [Outbox], link: Link) -> Bool {
+  any outbox in mail { outbox.posted.has(link) }
+}
+
+spec fn are_offers(mail: [Outbox], stripes: Stripes, level: Level) -> Bool {
+  every outbox in mail {
+    outbox.stripes == stripes and every link in outbox.posted { level.is_offer(link) }
+  }
+}
+
+// Whether each node of the level has its best cell, or will once the mail is opened.
+spec fn is_on_its_way<C: Word + Plain>(
+  level: Level,
+  mail: [Outbox],
+  cells: [C],
+  first: Int,
+) -> Bool {
+  level.is_filling(cells, first) and every node: Node {
+    if level.has(node) and first <= node < first + cells.size {
+      cells[node - first].bits() == level.best(node) or is_mailed(mail, level.truth.last_hop(node))
+    }
+  }
+}
+
+spec fn are_lanes(lanes: [Lane], stripes: Stripes) -> Bool {
+  lanes.size == stripes.lane_count
+    and every lane in lanes { lane.nodes.size == rounds and lane.outbox.stripes == stripes }
+}
+
+// Whether the lists before this turn have their stripes' nodes of the level that have been reached.
+spec fn are_listed<C: Word + Plain>(
+  level: Level,
+  stripes: Stripes,
+  cells: [C],
+  lanes: [Lane],
+  now: Int,
+) -> Bool {
+  every number, lane in lanes {
+    every round, nodes in lane.nodes {
+      if turn(number, round) < now {
+        every node: Node {
+          nodes.count_of(node) == Int(
+            stripes.turn_of(node) == turn(number, round)
+              and level.has(node)
+              and is_reached(cells, 0, node)
+          )
+        }
+      }
+    }
+  }
+}
+
+spec fn Pass.is_ready(self) -> Bool {
+  @level().is_ready() and are_offers(@mail, @stripes, @level())
+}
+
+spec fn Pass.may_step(self, reached: [u64]) -> Bool {
+  @truth.is_of(@graph) and @level().next().is_ready() and @level().next().may_skip(reached)
+}
+
+// Whether a lane's stripe for this round is as a pass expects to find it.
+spec fn Pass.is_waiting<C: Word + Plain>(
+  self,
+  lane: Lane,
+  number: Int,
+  round: Int,
+  cells: [C],
+) -> Bool {
+  first = @stripes.start(number, round)
+  0 <= number < @stripes.lane_count
+    and 0 <= round < lane.nodes.size
+    and cells.size == @stripes.width
+    and is_on_its_way(@level(), @mail, cells, first)
+    and @level().is_listed(cells, first, lane.nodes[round])
+}
+
+// Whether the cells and lists are as they were, from this turn on.
+spec fn Pass.are_untouched<C: Word + Plain>(
+  self,
+  cells_before: [C],
+  cells: [C],
+  lanes_before: [Lane],
+  lanes: [Lane],
+  now: Int,
+) -> Bool {
+  cells.size == cells_before.size
+    and are_lanes(lanes, @stripes)
+    and (every node in 0..cells.size {
+      if @stripes.turn_of(node) >= now { cells[node].bits() == cells_before[node].bits() }
+    })
+    and are_lanes(lanes_before, @stripes)
+    and every number, lane in lanes {
+      every round, nodes in lane.nodes {
+        if turn(number, round) >= now { nodes == lanes_before[number].nodes[round] }
+      }
+    }
+}
+
+spec fn Pass.may_begin<C: Word + Plain>(self, cells: [C], lanes: [Lane]) -> Bool {
+  @is_ready()
+    and are_lanes(lanes, @stripes)
+    and is_on_its_way(@level(), @mail, cells, 0)
+    and are_listed(@level(), @stripes, cells, lanes, turn(lanes.size, 0))
+}
+
+// How many of the frontier's nodes are in a lane's first `done` stripes.
+spec fn Pass.share(self, number: Int, done: Int) -> Int {
+  decreases done
+
+  if done <= 0 { return 0 }
+  first = @stripes.start(number, done - 1)
+  @share(number, done - 1)
+    + @truth.total_below(:nodes, @distance, first + @stripes.width)
+    - @truth.total_below(:nodes, @distance, first)
+}
+
+// How many nodes the lists of the first `done` rounds have.
+spec fn size_of(lists: [List<Node>], done: Int) -> Int {
+  if lists.size != rounds { return 0 }
+  (if done > 0 { lists[0].size } else { 0 })
+    + (if done > 1 { lists[1].size } else { 0 })
+    + (if done > 2 { lists[2].size } else { 0 })
+    + (if done > 3 { lists[3].size } else { 0 })
+}
+
+// How many rounds a lane has had before this turn.
+spec fn rounds_done(number: Int, now: Int) -> Int { max(0, min(now - turn(number, 0), rounds)) }
+
+fn Pass.deliver<C: Word + Plain>(self, edit cells: [C], edit lanes: [Lane]) {
+  spec level = @level()
+  proved require @may_begin(cells, lanes)
+  claim are_lanes(lanes, @stripes), level.is_full(cells, 0)
+  claim are_listed(level, @stripes, cells, lanes, turn(lanes.size, 0))
+  claim every lane in lanes {
+    lane.outbox.count == 0 and lane.node_count == size_of(lane.nodes, rounds)
+  }
+
+  @stripes.deal(edit cells, edit lanes, (number, round, edit own, edit lane) => {
+    spec now = turn(number, round)
+
+    invariant @are_untouched(old cells, cells, old lanes, lanes, now)
+    invariant are_listed(level, @stripes, cells, lanes, now)
+    invariant every node in 0..cells.size {
+      if @stripes.turn_of(node) < now { level.is_final(node, cells[node].bits()) }
+    }
+
+    invariant every other, each in lanes {
+      done = rounds_done(other, now)
+      if done > 0 {
+        each.outbox.count == 0 and each.node_count == size_of(each.nodes, done)
+      }
+    }
+
+    proof @stripes.turn_has_its_stripe(number, round)
+    prove lane.nodes[round] == (old lanes)[number].nodes[round]
+    proof @stripe_is_waiting(old cells, old lanes, lane, number, round, own)
+    lane.deliver(self, number, round, edit own)
+  })
+
+  proof @stripes.all_have_turns()
+}
+
+fn Pass.step<C: Word + Plain>(self, reached: [u64], edit cells: [C], edit lanes: [Lane]) {
+  spec next = @level().next()
+  proved require @may_begin(cells, lanes), @may_step(reached)
+  claim are_lanes(lanes, @stripes), cells.size == @stripes.start(0, rounds)
+  claim next.is_filling(cells, 0), are_listed(next, @stripes, cells, lanes, turn(lanes.size, 0))
+  claim @has_offered(cells, lanes, turn(lanes.size, 0)), @has_counted(lanes, turn(lanes.size, 0))
+
+  @stripes.deal(edit cells, edit lanes, (number, round, edit own, edit lane) => {
+    spec now = turn(number, round)
+
+    invariant @are_untouched(old cells, cells, old lanes, lanes, now)
+    invariant are_listed(next, @stripes, cells, lanes, now)
+    invariant every node in 0..cells.size {
+      if @stripes.turn_of(node) < now { next.admits(node, cells[node].bits()) }
+    }
+
+    invariant @has_offered(cells, lanes, now)
+    invariant @has_counted(lanes, now)
+
+    proof @stripes.turn_has_its_stripe(number, round)
+    prove lane.nodes[round] == (old lanes)[number].nodes[round]
+    proof @stripe_is_waiting(old cells, old lanes, lane, number, round, own)
+    lane.step(self, reached, number, round, edit own)
+  })
+
+  proof @stripes.all_have_turns()
+}
+
+// Whether the stripes before this turn have made their offers to the next level.
+spec fn Pass.has_offered<C: Word + Plain>(self, cells: [C], lanes: [Lane], now: Int) -> Bool {
+  next = @level().next()
+  every node: Node {
+    sender = @stripes.turn_of(@truth.parent(node))
+    if next.has(node) and 0 <= sender < now {
+      if @stripes.turn_of(node) == sender {
+        node < cells.size and cells[node].bits() == next.best(node)
+      } else {
+        sender / rounds < lanes.size
+          and lanes[sender / rounds].outbox.posted.has(@truth.last_hop(node))
+      }
+    }
+  }
+}
+
+// Whether the lanes' counts are right up to this turn, and their mail has only offers.
+spec fn Pass.has_counted(self, lanes: [Lane], now: Int) -> Bool {
+  every number, lane in lanes {
+    done = rounds_done(number, now)
+    if done > 0 {
+      lane.node_count == size_of(lane.nodes, done)
+        and lane.left_count == @share(number, done)
+        and every link in lane.outbox.posted { @level().next().is_offer(link) }
+    }
+  }
+}
+
+proof fn Pass.stripe_is_waiting<C: Word + Plain>(
+  self,
+  cells: [C],
+  lanes: [Lane],
+  lane: Lane,
+  number: Int,
+  round: Int,
+  own: [C],
+) {
+  spec first = @stripes.start(number, round)
+
+  require @may_begin(cells, lanes), 0 <= number < lanes.size, 0 <= round < rounds
+  require lane.nodes.size == rounds, lane.nodes[round] == lanes[number].nodes[round]
+  require own.size == @stripes.width, 0 <= first, first + own.size <= cells.size
+  require every node in first..first + own.size { own[node - first].bits() == cells[node].bits() }
+
+  claim @is_waiting(lane, number, round, own)
+
+  @stripes.turn_has_its_stripe(number, round)
+}
+
+// Whether only this round's list has changed, and the counts and the mail, which round 0 clears.
+spec fn Lane.is_later(self, before: Lane, round: Int, left: Int, found: Int) -> Bool {
+  @nodes.size == before.nodes.size
+    and (every other, nodes in @nodes { other == round or nodes == before.nodes[other] })
+    and @outbox.stripes == before.outbox.stripes
+    and @left_count == (if round == 0 { 0 } else { before.left_count }) + left
+    and @node_count == (if round == 0 { 0 } else { before.node_count }) + found
+}
+
+spec fn Lane.mail_kept(self, round: Int) -> [Link] {
+  if round == 0 { [] } else { @outbox.posted }
+}
+
+spec fn Lane.is_delivered<C: Word + Plain>(
+  self,
+  before: Lane,
+  pass: Pass,
+  number: Int,
+  round: Int,
+  cells: [C],
+) -> Bool {
+  first = pass.stripes.start(number, round)
+  @outbox.posted == before.mail_kept(round)
+    and pass.level().is_full(cells, first)
+    and pass.level().is_listed(cells, first, @nodes.get(round) else [])
+}
+
 fn Lane.deliver<C: Word + Plain>(edit self, pass: Pass, number: Int, round: Int, edit cells: [C]) {
+  proved require pass.is_ready()
+  claim if pass.is_waiting(old self, number, round, old cells) {
+    @is_later(old self, round, 0, @nodes[round].size)
+      and @is_delivered(old self, pass, number, round, cells)
+  }
+
   @open_mail(pass, number, round, edit cells)
   @node_count += @nodes[round].size
 }
@@ -260,7 +988,60 @@ fn Lane.step<C: Word + Plain>(
   round: Int,
   edit cells: [C],
 ) {
+  spec start = pass.stripes.start(number, round)
+  spec next = pass.level().next()
+  spec kept = (old self).mail_kept(round)
+  spec is_due = pass.is_waiting(old self, number, round, old cells)
+  proved require pass.is_ready(), pass.may_step(reached)
+  claim @nodes.size == old @nodes.size
+  claim if is_due {
+    @is_later(
+      old self,
+      round,
+      pass.share(number, round + 1) - pass.share(number, round),
+      @nodes[round].size,
+    )
+  }
+
+  claim if is_due {
+    next.is_filling(cells, start) and next.is_listed(cells, start, @nodes[round])
+  }
+
+  claim if is_due {
+    every link in kept { @outbox.posted.has(link) }
+  }
+
+  claim if is_due {
+    every link in @outbox.posted { kept.has(link) or next.is_offer(link) }
+  }
+
+  claim if is_due {
+    every node: Node {
+      if next.has(node) and start <= pass.truth.parent(node) < start + cells.size {
+        if start <= node < start + cells.size {
+          cells[node - start].bits() == next.best(node)
+        } else {
+          @outbox.posted.has(pass.truth.last_hop(node))
+        }
+      }
+    }
+  }
+
   @open_mail(pass, number, round, edit cells)
+  proof next.parents_offer()
+  proof if is_due {
+    prove next.is_filling(cells, start)
+    prove pass.truth.is_listed(@nodes[round], pass.distance, start, start + cells.size)
+    pass.truth.list_has_the_total(:nodes, @nodes[round], pass.distance, start, start + cells.size)
+    prove every node: Node {
+      if next.has(node) and start <= pass.truth.parent(node) < start + cells.size {
+        @nodes[round].has(pass.truth.parent(node))
+      }
+    }
+
+    prove next.is_listed(cells, start, [])
+  }
+
   if @nodes[round].is_empty() { return }
 
   first = pass.stripes.first(pass.stripes.number(number, round))
@@ -268,12 +1049,37 @@ fn Lane.step<C: Word + Plain>(
     layout: pass.layout,
     stamp: pass.layout.stamp<C>(pass.distance + 1),
     first,
-    level: proof_only(pass.level().next()),
+    level: proof_only(next),
+    is_due: proof_only(is_due),
   }
 
-  edit own = cells.first_items(pass.graph.node_count - first)
+  prove first == start
+  spec before = cells
+  size = min(cells.size, pass.graph.node_count - first)
   @spare.clear()
-  onward.follow(pass.graph, reached, @nodes[round], edit own, edit @spare, edit @outbox)
+  prove if is_due {
+    every node in first..first + size { cells[..size][node - first] == cells[node - first] }
+  }
+
+  onward.follow(pass.graph, reached, @nodes[round], edit cells[..size], edit @spare, edit @outbox)
+  prove if is_due {
+    every node in first..first + size { next.admits(node, cells[node - first].bits()) }
+  }
+
+  prove if is_due {
+    every node in first + size..first + cells.size {
+      cells[node - first].bits() == 0 and next.admits(node, 0)
+    }
+  }
+
+  prove if is_due {
+    every node: Node {
+      is_reached(cells[..size], first, node) == is_reached(cells, first, node)
+        and is_reached(before[..size], first, node) == is_reached(before, first, node)
+    }
+  }
+
+  prove if is_due { next.is_listed(cells, start, @spare) }
   @left_count += @nodes[round].size
   @node_count += @spare.size
   swap(edit @nodes[round], edit @spare)
@@ -287,6 +1093,13 @@ fn Lane.open_mail<C: Word + Plain>(
   round: Int,
   edit cells: [C],
 ) {
+  spec first = pass.stripes.start(number, round)
+  spec level = pass.level()
+  spec is_due = pass.is_waiting(old self, number, round, old cells)
+  proved require pass.is_ready()
+  claim @is_later(old self, round, 0, 0)
+  claim if is_due { @is_delivered(old self, pass, number, round, cells) }
+
   if round == 0 {
     // Other cores wrote the mail, and it's quicker to wait for all of it at once.
     for later in 0..rounds {
@@ -301,16 +1114,38 @@ fn Lane.open_mail<C: Word + Plain>(
   }
 
   stripe = pass.stripes.number(number, round)
-  for outbox in pass.mail {
+  prove every node: Node {
+    if is_due and first <= node < first + cells.size { pass.stripes.of(node) == stripe }
+  }
+
+  for sender, outbox in pass.mail {
+    invariant @is_later(old self, round, 0, 0), @outbox.posted == (old self).mail_kept(round)
+    invariant if is_due {
+      level.is_filling(cells, first) and level.is_listed(cells, first, @nodes[round])
+    }
+
+    invariant every node: Node {
+      if is_due and level.has(node) and first <= node < first + cells.size {
+        cells[node - first].bits() == level.best(node) or any later in sender..pass.mail.size {
+          pass.mail[later].posted.has(level.truth.last_hop(node))
+        }
+      }
+    }
+
     mail = outbox.mail_for(stripe)
     if mail.is_empty() { continue }
+    prove level.is_offer(mail[0])
+    proof pass.truth.node_is_sound(mail[0].from)
     inward = Hop {
       layout: pass.layout,
       stamp: pass.layout.stamp<C>(pass.distance),
       first: pass.stripes.first(stripe),
-      level: proof_only(pass.level()),
+      level: proof_only(level),
+      is_due: proof_only(is_due),
     }
 
     inward.open(mail, edit cells, edit @nodes[round])
   }
+
+  proof level.all_are_reached()
 }

@@ -33,7 +33,11 @@ test "a push, a push in lanes and a pull all reach the same state" (seed: u32) {
 
     for min_shared_work in [1 << 30, 1 + rng.below(8)] {
       var pusher = Pusher.new(graph, min_shared_work, starter.truth), pushed = copy state
-      pusher.resume(graph, (low, high) => nodes.filter(node => low <= node < high))
+      pusher.resume(
+        graph,
+        proof_only(distance),
+        (low, high) => nodes.filter(node => low <= node < high),
+      )
       expect pusher.step(graph, distance, pusher.link_count(graph), reached, edit pushed)
         == nodes.size
       expect pusher.min_size <= next.size <= pusher.max_size

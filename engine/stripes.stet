@@ -13,7 +13,7 @@ pub const max_lanes = 16
 
 pub type LaneCount = Int where 1 <= it <= max_lanes
 
-pub type Stripes { pub readonly lane_count: LaneCount, width: u32 where it > 0 }
+pub type Stripes { pub readonly lane_count: LaneCount, pub readonly width: u32 where it > 0 }
 
 // How long a list of the nodes has to be, for any power of two of lanes to share it equally.
 pub fn padded_size(node_count: NodeCount) -> Size {
@@ -21,6 +21,9 @@ pub fn padded_size(node_count: NodeCount) -> Size {
 }
 
 pub fn Stripes.new(node_count: NodeCount, lane_count: LaneCount) -> Stripes {
+  claim result.lane_count == lane_count
+  claim if lane_count is 8 | 16 { result.start(0, rounds) >= node_count }
+
   Stripes { lane_count, width: u32(padded_size(node_count) / (rounds * lane_count)) }
 }
 
@@ -32,6 +35,44 @@ pub inline fn Stripes.number(self, lane: Int, round: Int) -> Int { round * @lane
 
 // Where a stripe begins, which may be past the last node.
 pub inline fn Stripes.first(self, stripe: Int) -> Int { stripe * Int(@width) }
+
+// Each lane takes its rounds in order, so a loop that took the lanes in order would come to a node
+// on this turn.
+pub spec fn Stripes.turn_of(self, node: Int) -> Int {
+  opaque
+
+  stripe = node / @width
+  if node < 0 or stripe >= @count() { -1 } else { turn(stripe % @lane_count, stripe / @lane_count) }
+}
+
+pub spec fn turn(lane: Int, round: Int) -> Int { rounds * lane + round }
+
+// Where the stripe begins that a lane takes in this round.
+pub spec fn Stripes.start(self, lane: Int, round: Int) -> Int {
+  (round * @lane_count + lane) * @width
+}
+
+pub proof fn Stripes.turn_has_its_stripe(self, lane: Int, round: Int) {
+  require 0 <= lane < @lane_count, 0 <= round < rounds
+  claim 0 <= @start(lane, round) and @start(lane, round) + @width <= @start(0, rounds)
+  claim every node: Int {
+    (@turn_of(node) == turn(lane, round))
+      == (@start(lane, round) <= node < @start(lane, round) + @width)
+  } by {
+    prove (node >= 0 and node / @width == round * @lane_count + lane)
+      == (@start(lane, round) <= node < @start(lane, round) + @width)
+  }
+}
+
+pub proof fn Stripes.turn_of_its_stripe(self, node: Node) {
+  claim if @of(node) < @count() {
+    @turn_of(node) == turn(@of(node) % @lane_count, @of(node) / @lane_count)
+  }
+}
+
+pub proof fn Stripes.all_have_turns(self) {
+  claim every node in 0..@start(0, rounds) { 0 <= @turn_of(node) < turn(@lane_count, 0) }
+}
 
 // Calls `visit(lane, round, edit stripe, edit state)` for each stripe of `items`, which has the
 // padded size. Each lane has one of `states`, and takes its rounds in order.

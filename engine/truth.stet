@@ -8,7 +8,9 @@ pub spec data Truth { rows: List<List<Node>>, depths: List<Int>, parents: List<N
 
 pub spec fn Truth.size(self) -> Int { @rows.size }
 
-pub spec fn Truth.depth(self, node: Int) -> Int { @depths.get(node) else @size() }
+pub spec fn Truth.depth(self, node: Int) -> Int {
+  if node < @size() { @depths.get(node) else @size() } else { @size() }
+}
 
 pub spec fn Truth.parent(self, node: Int) -> Node { @parents.get(node) else 0 }
 
@@ -174,6 +176,13 @@ pub proof fn Truth.total_rises(self, measure: Measure, level: Int, low: Int, hig
   if low < high { @total_rises(measure, level, low, high - 1) }
 }
 
+pub proof fn Truth.node_is_counted(self, level: Int, node: Int) {
+  require @is_at(level, node)
+  claim @total(:nodes, level) > 0
+
+  @total_rises(:nodes, level, node + 1, @size())
+}
+
 pub proof fn Truth.total_skips(self, measure: Measure, level: Int, low: Int, high: Int) {
   require low <= high, every node in low..high { not @is_at(level, node) }
   claim @total_below(measure, level, low) == @total_below(measure, level, high)
@@ -191,6 +200,7 @@ pub spec fn Truth.is_listed(self, nodes: [Node], level: Int, low: Int, high: Int
 
 pub spec fn Truth.weight_of(self, measure: Measure, nodes: [Node]) -> Int {
   claim if measure is :nodes { result == nodes.size }
+  claim result == nodes.sum(node => @weight(measure, node))
 
   last = nodes.last() else return 0
   @weight_of(measure, nodes[..nodes.size - 1]) + @weight(measure, last)

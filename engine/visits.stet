@@ -22,7 +22,7 @@ pub type Layout {
   anchor_bias: Node,
   code_bits: CellBits,
   // The rank of a start, which is all ones. The lowest rank is 1.
-  top_rank: u32,
+  pub readonly top_rank: u32,
 }
   claim @anchor_mask == 0 or @anchor_mask == 0xffff_ffff
   claim @top_rank & (@top_rank +% 1) == 0

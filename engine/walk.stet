@@ -111,7 +111,7 @@ fn Walk.measure_and_step<C: Word + Plain>(
   match way {
     :push => {
       if @last_way is :pull {
-        @pusher.resume(graph, (low, high) => @puller.nodes_in(low, high))
+        @pusher.resume(graph, proof_only(distance), (low, high) => @puller.nodes_in(low, high))
       } else if link_count > graph.node_count {
         // A fresh bitmap saves more mail than it costs.
         @puller.resume(found.cells[..graph.node_count])
