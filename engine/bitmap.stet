@@ -24,19 +24,37 @@ pub inline fn add(edit words: [u64], index: Size) {
 
 pub inline fn prefetch(words: [u64], index: Size) { words.prefetch(index >> 6) }
 
-// Visits each number below `size` that isn't in the set, in ascending order.
-pub inline fn each_missing(words: [u64], size: Size, visit: fn(Size)) {
-  for first in 0..size by 64 {
-    var missing = ~words[first >> 6]
-    if size - first < 64 { missing &= (u64(1) << (size - first)) - 1 }
-    each_in_word(missing, bit => visit(first + bit))
+// The word that begins at `first`, with a bit for each number below `size` that isn't in the set.
+pub inline fn missing_word(words: [u64], first: Size, size: Size) -> u64 {
+  proved require first % 64 == 0, first < size
+  claim every bit in 0..64 {
+    has_bit(result, bit) == (first + bit < size and not holds(words, first + bit))
   }
+
+  within(~words[first >> 6], 0, size - first)
 }
 
-pub inline fn each_in_word(word: u64, visit: fn(Int)) {
-  var rest = word
-  while rest != 0 {
-    visit(rest.trailing_zeros())
-    rest &= rest - 1
+// Keeps just the bits from `low` up to `high`.
+pub inline fn within(word: u64, low: Int, high: Int) -> u64 {
+  claim every bit in 0..64 {
+    has_bit(result, bit) == (has_bit(word, bit) and low <= bit < high)
   }
+
+  var kept = word
+  if high < 64 { kept &= (u64(1) << high) - 1 }
+  if low > 0 { kept &= ~((u64(1) << low) - 1) }
+  kept
+}
+
+// Clears the lowest bit that's set, and returns its position.
+pub inline fn pop_lowest(edit word: u64) -> Int {
+  proved require word != 0
+  claim has_bit(old word, result), every bit in 0..result { not has_bit(old word, bit) }
+  claim every bit in 0..64 {
+    has_bit(word, bit) == (has_bit(old word, bit) and bit != result)
+  }
+
+  lowest = word.trailing_zeros()
+  word &= word - 1
+  lowest
 }

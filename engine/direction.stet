@@ -21,8 +21,16 @@ pub fn choose(
     :push => 20 * (frontier_nodes + frontier_links) < graph_nodes + graph_links
   }
 
-  large_size = (graph_nodes + graph_links).ceil_div(large_divisor)
-  if frontier_nodes + frontier_links >= large_size { :pull } else { :push }
+  if frontier_nodes + frontier_links >= large_size(graph_nodes, graph_links) {
+    :pull
+  } else {
+    :push
+  }
+}
+
+// The fewest nodes and links that make a frontier large.
+pub inline fn large_size(graph_nodes: Size, graph_links: Size) -> Int {
+  (graph_nodes + graph_links).ceil_div(large_divisor)
 }
 
 test choose {

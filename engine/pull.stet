@@ -6,9 +6,11 @@
 import masks
 import parallel
 import ./adjacency { Adjacency }
-import ./bitmap
+import ./bitmap { has_bit }
 import ./graph { Graph }
+import ./level { Level }
 import ./node { Link, Node, Shards }
+import ./truth { Truth }
 import ./visits { Layout, Visits }
 import ./word { Word }
 
@@ -31,74 +33,198 @@ pub type Puller {
   pub readonly reached: List<u64> = [],
   reached_before: List<u64> = [],
   pub readonly size: Int = 0,
+  pub readonly truth: ProofOnly<Truth>,
 }
 
-pub fn Puller.new() -> Puller { Puller {} }
+// Whether its frontier is the level at this depth.
+pub spec fn Puller.holds(self, depth: Int) -> Bool {
+  marks(@reached, @truth, depth + 1)
+    and marks(@reached_before, @truth, depth)
+    and @size == @truth.total(:nodes, depth)
+}
+
+// Whether a bitmap has just the nodes that are nearer than this.
+pub spec fn marks(words: [u64], truth: Truth, depth: Int) -> Bool {
+  every node in 0..truth.size() { bitmap.holds(words, node) == (truth.depth(node) < depth) }
+}
+
+pub spec fn Puller.is_sized(self) -> Bool {
+  @reached.size == @reached_before.size
+    and (@reached.is_empty() or 64 * @reached.size >= @truth.size())
+}
+
+pub fn Puller.new(truth: ProofOnly<Truth>) -> Puller {
+  claim result.truth == truth, result.is_sized(), result.reached.is_empty()
+
+  Puller { truth }
+}
 
 // Catches up with the nodes that pushes have reached. It has no frontier until its next step.
 pub fn Puller.resume<C: Word + Plain>(edit self, cells: [C]) {
+  proved require @is_sized(), cells.size == @truth.size()
+  claim @truth == old @truth, @is_sized()
+  claim every node, cell in cells { bitmap.holds(@reached, node) == (cell.bits() != 0) }
+
   if @reached.is_empty() {
     @reached = bitmap.new(cells.size)
     @reached_before = bitmap.new(cells.size)
   }
 
-  @reached.parallel_chunks(
-    1024,
-    (first, edit words) => mark_reached(cells[64 * first..], edit words),
-  )
+  @reached.parallel_chunks(1024, (first, edit words) => {
+    invariant every at in 0..min(first, @reached.size) { is_marked(@reached[at], cells, 64 * at) }
+
+    mark_reached(cells, first, edit words)
+  })
 }
 
-simd fn mark_reached<C: Word + Plain>(cells: [C], edit words: [u64]) {
+spec fn is_marked<C: Word + Plain>(word: u64, cells: [C], first: Int) -> Bool {
+  every node in max(first, 0)..min(first + 64, cells.size) {
+    has_bit(word, node - first) == (cells[node].bits() != 0)
+  }
+}
+
+// Fills in the words from number `first`.
+simd fn mark_reached<C: Word + Plain>(cells: [C], first: Size, edit words: [u64]) {
+  claim every at, word in words { is_marked(word, cells, 64 * (first + at)) }
+
   for at in 0..words.size {
-    if cells.slice(64 * at, 64 * at + 64) is some(run) {
-      words[at] = masks.bitmask_x64(lane => run[lane].bits() != 0)
+    invariant every done in 0..at { is_marked(words[done], cells, 64 * (first + done)) }
+
+    rest = cells[64 * (first + at)..]
+    words[at] = if rest.slice(0, 64) is some(run) {
+      masks.bitmask_x64(lane => run[lane].bits() != 0)
     } else {
-      for lane, cell in cells[64 * at..] {
-        if cell.bits() != 0 { bitmap.add(edit words, 64 * at + lane) }
-      }
+      masks.bitmask_x64(lane => lane < rest.size and rest[lane].bits() != 0)
+    }
+
+    prove every lane in 0..min(rest.size, 64) {
+      has_bit(words[at], lane) == (rest[lane].bits() != 0)
     }
   }
 }
 
-// Counts the links that leave the frontier, but may stop at any count that `is_enough` accepts.
-pub inline fn Puller.link_count(self, graph: Graph, is_enough: fn(Int) -> Bool) -> Int {
+// Counts the links that leave the frontier, but may stop once there are `enough`.
+pub fn Puller.link_count(self, graph: Graph, enough: Int, depth: ProofOnly<Int>) -> Int {
+  proved require @holds(depth), @truth.is_of(graph)
+  claim result == @truth.total(:links, depth) or enough <= result <= @truth.total(:links, depth)
+
   shards = Shards.new(graph.node_count, max_shards)
+  spec width = shards.width()
   var count = 0
   for first in 0..shards.count by shards_per_count {
-    if is_enough(count) { break }
+    invariant count
+      == @truth.total_below(:links, depth, min(min(first, shards.count) * width, graph.node_count))
+
+    proof @truth.total_rises(:links, depth, min(first * width, graph.node_count), graph.node_count)
+    if count >= enough { return count }
     size = min(shards_per_count, shards.count - first)
-    count += parallel.filled_by(size, at => @links_of_shard(graph, shards, first + at)).sum()
+    counts = parallel.filled_by(size, at => @links_of_shard(graph, shards, first + at, depth))
+    for at, own in counts {
+      invariant count
+        == @truth.total_below(:links, depth, min((first + at) * width, graph.node_count))
+
+      count += own
+    }
   }
 
   count
 }
 
-fn Puller.links_of_shard(self, graph: Graph, shards: Shards, shard: Int) -> Int {
+fn Puller.links_of_shard(
+  self,
+  graph: Graph,
+  shards: Shards,
+  shard: Size,
+  depth: ProofOnly<Int>,
+) -> Int {
+  spec total =
+    @truth.total_below(:links, depth, min((shard + 1) * shards.width(), graph.node_count))
+  spec before = @truth.total_below(:links, depth, min(shard * shards.width(), graph.node_count))
+  proved require @holds(depth), @truth.is_of(graph)
+  claim result == total - before
+
   outgoing = graph.outgoing_rows()
-  first = shard * shards.width()
+  low = min(shard * shards.width(), graph.node_count)
+  high = min(low + shards.width(), graph.node_count)
   var count = 0
-  @each_node(first, min(first + shards.width(), graph.node_count), node => {
-    outgoing.offsets.prefetch(Int(node) + 1024)
-    count += outgoing.row_size(node)
-  })
+  spec var next = low
+  for first in low - low % 64..high by 64 {
+    invariant first % 64 == 0, next == max(low, min(first, high))
+    invariant count == @truth.total_below(:links, depth, next) - before
+
+    var word = @frontier_word(first, low, high, depth)
+    while word != 0 {
+      invariant max(low, first) <= next <= min(first + 64, high),
+        has_level(word, @truth, depth, first, next, high)
+      invariant count == @truth.total_below(:links, depth, next) - before
+
+      node = first + bitmap.pop_lowest(edit word)
+      proof @truth.total_skips(:links, depth, next, node)
+      outgoing.offsets.prefetch(node + 1024)
+      count += outgoing.row_size(node)
+      spec next = node + 1
+    }
+
+    proof @truth.total_skips(:links, depth, next, min(first + 64, high))
+    spec next = min(first + 64, high)
+  }
 
   count
 }
 
 // The frontier's nodes from `low` up to `high`.
-pub fn Puller.nodes_in(self, low: Int, high: Int) -> List<Node> {
+pub fn Puller.nodes_in(self, low: Size, high: Size, depth: ProofOnly<Int>) -> List<Node> {
+  claim if @holds(depth) and high <= @truth.size() { @truth.is_listed(result, depth, low, high) }
+
+  spec is_due = @holds(depth) and high <= @truth.size()
   var nodes = List<Node>()
-  @each_node(low, high, node => nodes.push(node))
+  for first in low - low % 64..high by 64 {
+    invariant first % 64 == 0, if is_due { @truth.is_listed(nodes, depth, low, min(first, high)) }
+
+    var word = @frontier_word(first, low, high, depth)
+    spec var next = max(low, first)
+    while word != 0 {
+      invariant if is_due {
+        max(low, first) <= next <= first + 64 and has_level(word, @truth, depth, first, next, high)
+      }
+
+      invariant if is_due { @truth.is_listed(nodes, depth, low, min(next, high)) }
+
+      node = first + bitmap.pop_lowest(edit word)
+      nodes.push(Node(node))
+      spec next = node + 1
+    }
+  }
+
   nodes
 }
 
-inline fn Puller.each_node(self, low: Int, high: Int, visit: fn(Node)) {
-  for first in low - low % 64..high by 64 {
-    var word = @reached[first / 64] & ~@reached_before[first / 64]
-    if high - first < 64 { word &= (u64(1) << (high - first)) - 1 }
-    if first < low { word &= ~((u64(1) << (low - first)) - 1) }
-    bitmap.each_in_word(word, bit => visit(Node(first + bit)))
+// Whether a word that begins at `first` has just a level's nodes from `low` up to `high`.
+spec fn has_level(word: u64, truth: Truth, depth: Int, first: Int, low: Int, high: Int) -> Bool {
+  every node in first..first + 64 {
+    has_bit(word, node - first) == (low <= node < high and truth.is_at(depth, node))
   }
+}
+
+inline fn Puller.frontier_word(
+  self,
+  first: Size,
+  low: Int,
+  high: Int,
+  depth: ProofOnly<Int>,
+) -> u64 {
+  proved require first % 64 == 0
+  claim if @holds(depth) and high <= @truth.size() {
+    has_level(result, @truth, depth, first, low, high)
+  }
+
+  word = @reached[first / 64] & ~@reached_before[first / 64]
+  prove every bit in 0..64 {
+    has_bit(word, bit)
+      == (has_bit(@reached[first / 64], bit) and not has_bit(@reached_before[first / 64], bit))
+  }
+
+  bitmap.within(word, low - first, high - first)
 }
 
 // Moves on from the frontier at `distance`.
@@ -108,11 +234,22 @@ pub fn Puller.step<C: Word + Plain>(
   distance: u32,
   edit visits: Visits<C>,
 ) {
+  spec truth = old @truth
+  spec level = Level { truth, layout: old visits.layout, depth: distance }
+  spec next = level.next()
+  proved require truth.is_of(graph), next.is_ready(), level.is_full(visits.cells, 0)
+  proved require @is_sized(), marks(@reached, truth, distance + 1)
+  claim @truth == truth,
+    visits.layout == old visits.layout,
+    visits.cells.size == old visits.cells.size
+  claim @is_sized(), @holds(distance + 1), next.is_full(visits.cells, 0)
+
   layout = visits.layout
   stamp = layout.stamp<C>(distance + 1)
   shards = Shards.new(graph.node_count, max_shards)
   width = shards.width()
   words = width / 64
+  prove width == 64 * words
 
   // Threads read the bitmap as it was, so that none mistakes a new node for one of the frontier's.
   swap(edit @reached, edit @reached_before)
@@ -120,10 +257,32 @@ pub fn Puller.step<C: Word + Plain>(
   edit cells = visits.cells[..graph.node_count]
   edit reached = @reached[..]
   var sizes = List.filled(shards.count, 0)
+  goal: ProofOnly<Level> = proof_only(next)
   parallel.each_index(shards.count, shard => {
+    invariant every node, cell in cells {
+      cell.bits()
+        == if node < shard * width and next.has(node) {
+          next.best(node)
+        } else {
+          Int((old visits.cells)[node].bits())
+        }
+    }
+
+    invariant every node in 0..min(shard * width, graph.node_count) {
+      bitmap.holds(reached, node) == (truth.depth(node) <= distance + 1)
+    }
+
+    invariant sizes[..shard].sum()
+      == truth.total_below(:nodes, distance + 1, min(shard * width, graph.node_count))
+
+    prove shard * width == 64 * (shard * words)
     edit own_cells = cells.chunk_up_to(shard, width)
     edit own_reached = reached.chunk_up_to(shard, words)
     own_reached.copy_from(reached_before.chunk_up_to(shard, words))
+    prove every node in shard * width..shard * width + own_cells.size {
+      bitmap.holds(own_reached, node - shard * width) == bitmap.holds(reached_before, node)
+    }
+
     sizes[shard] = pull_shard(
       graph,
       reached_before,
@@ -132,10 +291,12 @@ pub fn Puller.step<C: Word + Plain>(
       shard * width,
       edit own_cells,
       edit own_reached,
+      goal,
     )
   })
 
   @size = sizes.sum()
+  proof next.all_are_reached()
 }
 
 // `cells` and `reached` are the shard's own parts, which begin at the node `first`. Returns how
@@ -148,32 +309,159 @@ fn pull_shard<C: Word + Plain>(
   first: Size,
   edit cells: [C],
   edit reached: [u64],
+  level: ProofOnly<Level>,
 ) -> Int {
+  spec truth = level.truth
+  require first % 64 == 0, first + cells.size <= graph.node_count
+  proved require may_seek(level, reached_before), truth.is_of(graph)
+  proved require level.layout == layout, stamp.bits() == layout.rank_part(level.depth)
+  claim has_pulled(level, first, first + cells.size, old cells, cells, old reached, reached)
+  claim result
+    == truth.total_below(:nodes, level.depth, first + cells.size)
+      - truth.total_below(:nodes, level.depth, first)
+
   incoming = graph.incoming_rows()
   var size = 0, block = Block {}
   for start in 0..cells.size by block_size {
+    spec low = first + min(start, cells.size)
+
+    invariant start % 64 == 0, has_pulled(level, first, low, old cells, cells, old reached, reached)
+    invariant size
+      == truth.total_below(:nodes, level.depth, low) - truth.total_below(:nodes, level.depth, first)
+
     for ahead in start..start + block_size by 16 {
       incoming.offsets.prefetch(first + block_size + ahead)
       cells.prefetch(ahead)
     }
 
-    block.gather(incoming, reached_before, first + start, min(block_size, cells.size - start))
-    for _ in 0..shared_rounds { block.probe_once(incoming.neighbors, reached_before) }
-    block.probe_to_end(incoming.neighbors, reached_before)
-
+    block.find_parents(
+      graph,
+      reached_before,
+      first + start,
+      min(block_size, cells.size - start),
+      level,
+    )
     size += block.hit_count
-    for link in block.hits[..block.hit_count] {
+    spec hits = block.hits[..block.hit_count]
+    proof truth.list_has_the_total(
+      :nodes,
+      ends_of(hits),
+      level.depth,
+      low,
+      first + min(start + block_size, cells.size),
+    )
+    for done, link in block.hits[..block.hit_count] {
+      invariant cells.size == (old cells).size,
+        every node in first..first + cells.size {
+          is_new = level.has(node) and (node < low or ends_of(hits[..done]).has(Node(node)))
+          cells[node - first].bits()
+              == (if is_new { level.best(node) } else { Int((old cells)[node - first].bits()) })
+            and bitmap.holds(reached, node - first)
+              == (is_new or bitmap.holds(old reached, node - first))
+        }
+
+      proof level.best_fits(link.to)
+      prove stamp.bits() == layout.rank_part(u32(level.depth))
       at = Int(link.to) - first
       cells[at] = layout.cell(stamp, link)
+      prove cells[at].bits() == level.best(link.to)
       bitmap.add(edit reached, at)
+    }
+
+    prove every node: Node {
+      ends_of(hits).has(node)
+        == (low <= node < first + min(start + block_size, cells.size) and level.has(node))
     }
   }
 
   size
 }
 
+// Whether the level's nodes below `end` have gained their cells and bits, and nothing else has.
+spec fn has_pulled<C: Word + Plain>(
+  level: Level,
+  first: Int,
+  end: Int,
+  cells_before: [C],
+  cells: [C],
+  reached_before: [u64],
+  reached: [u64],
+) -> Bool {
+  cells.size == cells_before.size and every node in first..first + cells.size {
+    is_new = level.has(node) and node < end
+    cells[node - first].bits()
+        == (if is_new { level.best(node) } else { Int(cells_before[node - first].bits()) })
+      and bitmap.holds(reached, node - first)
+        == (is_new or bitmap.holds(reached_before, node - first))
+  }
+}
+
+spec fn may_seek(level: Level, reached: [u64]) -> Bool {
+  level.is_ready() and level.depth > 0 and marks(reached, level.truth, level.depth)
+}
+
 // A node that has no parent yet, and the part of the incoming links that it has still to try.
 type Seeker { node: Node = 0, next: Int = 0, end: Int = 0 }
+
+// Whether the node is unreached, and its parent is among those that it has to try, if it's due one.
+spec fn Seeker.is_sound(self, predecessors: [Node], level: Level) -> Bool {
+  opaque
+
+  0 <= @next < @end <= predecessors.size
+    and level.truth.depth(@node) >= level.depth
+    and predecessors[@next..@end].is_sorted()
+    and (every from in predecessors[@next..@end] { level.truth.row(from).has(@node) })
+    and if level.has(@node) { predecessors[@next..@end].has(level.truth.parent(@node)) }
+}
+
+proof fn Seeker.begins(self, graph: Graph, level: Level) {
+  spec incoming = graph.incoming_rows()
+
+  require level.is_ready(), level.depth > 0, level.truth.is_of(graph)
+  require @node < graph.node_count, level.truth.depth(@node) >= level.depth
+  require @next == incoming.offset(@node), @end == incoming.offset(@node + 1)
+
+  claim if @next < @end { @is_sound(incoming.neighbors, level) } else { not level.has(@node) }
+
+  level.parents_offer()
+  graph.link_is_listed(level.truth.last_hop(@node))
+  prove every from in graph.predecessors(@node) { level.truth.row(from).has(@node) } by {
+    graph.link_is_listed(Link { from, to: @node })
+  }
+
+  prove incoming.neighbors[@next..@end] == graph.predecessors(@node)
+}
+
+// The first predecessor that's been reached is the parent, and without one the node isn't due.
+proof fn Seeker.finds_the_first(self, predecessors: [Node], reached: [u64], level: Level, at: Int) {
+  require may_seek(level, reached), @is_sound(predecessors, level), @next <= at <= @end
+  require every each in @next..at { not bitmap.holds(reached, predecessors.get(each) else 0) }
+  claim 0 <= @next < @end <= predecessors.size
+  claim if at == @end {
+    not level.has(@node)
+  } else {
+    Seeker { ..self, next: at }.is_sound(predecessors, level)
+      and if bitmap.holds(reached, predecessors[at]) {
+        is_hit(level, Link { from: predecessors[at], to: @node })
+      }
+  }
+
+  unfold @is_sound(predecessors, level)
+  level.parents_offer()
+  level.truth.node_is_sound(@node)
+  if at < @end {
+    prove predecessors[@next..@end][at - @next] == predecessors[at]
+    level.truth.link_is_sound(Link { from: predecessors[at], to: @node })
+    prove every from in predecessors[at..@end] { predecessors[at] <= from }
+    prove if level.has(@node) { predecessors[at..@end].has(level.truth.parent(@node)) }
+  }
+}
+
+spec fn is_hit(level: Level, link: Link) -> Bool {
+  level.has(link.to) and link == level.truth.last_hop(link.to)
+}
+
+spec fn ends_of(hits: [Link]) -> [Node] { hits.map(link => link.to) }
 
 // A run of nodes that look for their parents side by side. Most rows end or succeed within a few
 // links, so a loop for each node would spend its time on wrong branch guesses, each of which waits
@@ -185,39 +473,162 @@ type Block {
   hit_count: Int = 0,
 }
 
-// Starts over with those of the `size` nodes from `first` that are unreached and have a
-// predecessor.
-fn Block.gather(edit self, incoming: Adjacency, reached: [u64], first: Size, size: Size) {
-  var count = 0
-  bitmap.each_missing(reached[first / 64..], size, at => {
-    seeker = Seeker {
-      node: Node(first + at),
-      next: incoming.offset(first + at),
-      end: incoming.offset(first + at + 1),
+spec fn Block.is_sound(self, predecessors: [Node], level: Level) -> Bool {
+  0 <= @seeker_count <= block_size
+    and 0 <= @hit_count <= block_size
+    and (every at in 0..@seeker_count { @seekers[at].is_sound(predecessors, level) })
+    and every at in 0..@hit_count { is_hit(level, @hits[at]) }
+}
+
+// How many times a node is among the first `seeker_count` seekers and the first `hit_count` hits.
+spec fn Block.times(self, node: Node, seeker_count: Int, hit_count: Int) -> Int {
+  require 0 <= seeker_count <= block_size, 0 <= hit_count <= block_size
+
+  @seekers[..seeker_count].count(seeker => seeker.node == node)
+    + @hits[..hit_count].count(link => link.to == node)
+}
+
+// Leaves a hit for each of the `size` nodes from `first` that's on the next level.
+inline fn Block.find_parents(
+  edit self,
+  graph: Graph,
+  reached: [u64],
+  first: Size,
+  size: Size,
+  level: ProofOnly<Level>,
+) {
+  proved require may_seek(level, reached),
+    level.truth.is_of(graph),
+    first % 64 == 0,
+    first + size <= graph.node_count
+  claim 0 <= @hit_count <= block_size, every link in @hits[..@hit_count] { is_hit(level, link) }
+  claim level.truth.is_listed(ends_of(@hits[..@hit_count]), level.depth, first, first + size)
+
+  predecessors = graph.incoming_rows().neighbors[..]
+  @gather(graph, reached, first, size, level)
+  for _ in 0..shared_rounds {
+    invariant @is_sound(predecessors, level)
+    invariant every node: Node {
+      if level.has(node) {
+        @times(node, @seeker_count, @hit_count) == Int(first <= node < first + size)
+      }
     }
 
-    incoming.neighbors.prefetch(seeker.next)
-    @seekers[count] = seeker
-    count += Int(seeker.next < seeker.end)
-  })
+    @probe_once(predecessors, reached, level)
+  }
+
+  @probe_to_end(predecessors, reached, level)
+  prove every node: Node {
+    ends_of(@hits[..@hit_count]).count_of(node)
+      == @hits[..@hit_count].count(link => link.to == node)
+  }
+}
+
+// Starts over with those of the `size` nodes from `first` that are unreached and have a
+// predecessor.
+fn Block.gather(
+  edit self,
+  graph: Graph,
+  reached: [u64],
+  first: Size,
+  size: Size,
+  level: ProofOnly<Level>,
+) {
+  proved require may_seek(level, reached),
+    level.truth.is_of(graph),
+    first % 64 == 0,
+    first + size <= graph.node_count
+  claim @is_sound(graph.incoming_rows().neighbors, level)
+  claim every node: Node {
+    if level.has(node) {
+      @times(node, @seeker_count, @hit_count) == Int(first <= node < first + size)
+    }
+  }
+
+  incoming = graph.incoming_rows()
+  var count = 0
+  for start in first..first + size by 64 {
+    invariant start % 64 == 0, 0 <= count <= block_size
+    invariant every at in 0..count { @seekers[at].is_sound(incoming.neighbors, level) }
+    invariant every node: Node {
+      if level.has(node) {
+        @times(node, count, 0) == Int(first <= node < min(start, first + size))
+      }
+    }
+
+    var missing = bitmap.missing_word(reached, start, first + size)
+    while missing != 0 {
+      invariant 0 <= count <= block_size
+      invariant every bit in 0..64 {
+        if has_bit(missing, bit) {
+          start + bit < first + size and level.truth.depth(start + bit) >= level.depth
+        }
+      }
+
+      invariant every at in 0..count { @seekers[at].is_sound(incoming.neighbors, level) }
+      invariant every node: Node {
+        if level.has(node) {
+          @times(node, count, 0) == Int(
+            first <= node < min(start + 64, first + size) and not has_bit(missing, node - start)
+          )
+        }
+      }
+
+      node = start + bitmap.pop_lowest(edit missing)
+      seeker = Seeker {
+        node: Node(node),
+        next: incoming.offset(node),
+        end: incoming.offset(node + 1),
+      }
+
+      proof seeker.begins(graph, level)
+      incoming.neighbors.prefetch(seeker.next)
+      @seekers[count] = seeker
+      count += Int(seeker.next < seeker.end)
+    }
+  }
 
   @seeker_count = count
   @hit_count = 0
 }
 
 // Has each seeker try one more predecessor.
-fn Block.probe_once(edit self, predecessors: [Node], reached: [u64]) {
+fn Block.probe_once(edit self, predecessors: [Node], reached: [u64], level: ProofOnly<Level>) {
+  proved require may_seek(level, reached), @is_sound(predecessors, level)
+  claim @is_sound(predecessors, level)
+  claim every node: Node {
+    if level.has(node) {
+      @times(node, @seeker_count, @hit_count)
+        == (old self).times(node, old @seeker_count, old @hit_count)
+    }
+  }
+
   for seeker in @seekers[..@seeker_count] { bitmap.prefetch(reached, predecessors[seeker.next]) }
 
   var kept = 0, hit_count = @hit_count
   for at in 0..@seeker_count {
+    invariant 0 <= kept <= at, 0 <= hit_count <= block_size
+    invariant every later in at..@seeker_count { @seekers[later] == (old @seekers)[later] }
+    invariant every each in 0..kept { @seekers[each].is_sound(predecessors, level) }
+    invariant every each in 0..hit_count { is_hit(level, @hits[each]) }
+    invariant every node: Node {
+      if level.has(node) {
+        @times(node, kept, hit_count) == (old self).times(node, at, old @hit_count)
+      }
+    }
+
     Seeker { node, next, end } = @seekers[at]
     from = predecessors[next]
-    is_hit = bitmap.has(reached, from)
+    is_found = bitmap.has(reached, from)
+    proof @seekers[at].finds_the_first(predecessors, reached, level, next)
+    proof if not is_found {
+      @seekers[at].finds_the_first(predecessors, reached, level, next + 1)
+    }
+
     @hits[hit_count] = Link { from, to: node }
-    hit_count += Int(is_hit)
+    hit_count += Int(is_found)
     @seekers[kept] = Seeker { node, next: next + 1, end }
-    kept += Int((not is_hit) & (next + 1 < end))
+    kept += Int((not is_found) & (next + 1 < end))
   }
 
   @seeker_count = kept
@@ -225,11 +636,28 @@ fn Block.probe_once(edit self, predecessors: [Node], reached: [u64]) {
 }
 
 // Finishes the long rows, for which a plain loop is faster.
-fn Block.probe_to_end(edit self, predecessors: [Node], reached: [u64]) {
+fn Block.probe_to_end(edit self, predecessors: [Node], reached: [u64], level: ProofOnly<Level>) {
+  proved require may_seek(level, reached), @is_sound(predecessors, level)
+  claim @is_sound(predecessors, level)
+  claim every node: Node {
+    if level.has(node) {
+      @times(node, 0, @hit_count) == (old self).times(node, old @seeker_count, old @hit_count)
+    }
+  }
+
   for at in 0..@seeker_count {
+    invariant @is_sound(predecessors, level)
+    invariant every node: Node {
+      if level.has(node) {
+        @times(node, 0, @hit_count) == (old self).times(node, at, old @hit_count)
+      }
+    }
+
     Seeker { node, next, end } = @seekers[at]
-    if predecessors[next..end].first_where(each => bitmap.has(reached, each)) is some(from) {
-      @hits[@hit_count] = Link { from, to: node }
+    found = predecessors[next..end].find_where(each => bitmap.has(reached, each))
+    proof @seekers[at].finds_the_first(predecessors, reached, level, next + (found else end - next))
+    if found is some(tried) {
+      @hits[@hit_count] = Link { from: predecessors[next + tried], to: node }
       @hit_count += 1
     }
   }

@@ -24,12 +24,13 @@ test "a push, a push in lanes and a pull all reach the same state" (seed: u32) {
   starter.begin(starts, edit state)
   var nodes = starter.sorted_nodes(), reached = List<u64>(), distance: u32 = 0
   while not nodes.is_empty() {
-    var puller = Puller.new(), pulled = copy state
+    var puller = Puller.new(starter.truth), pulled = copy state
     puller.resume(pulled.cells[..node_count])
     puller.step(graph, distance, edit pulled)
-    next = puller.nodes_in(0, node_count)
+    next = puller.nodes_in(0, node_count, proof_only(distance + 1))
     expect puller.size == next.size
-    expect puller.link_count(graph, _ => false) == links.count(link => next.has(link.from))
+    link_count = puller.link_count(graph, Int.max_value(), proof_only(distance + 1))
+    expect link_count == links.count(link => next.has(link.from))
 
     for min_shared_work in [1 << 30, 1 + rng.below(8)] {
       var pusher = Pusher.new(graph, min_shared_work, starter.truth), pushed = copy state
@@ -43,7 +44,7 @@ test "a push, a push in lanes and a pull all reach the same state" (seed: u32) {
       expect pusher.min_size <= next.size <= pusher.max_size
       pusher.deliver(graph, distance + 1, edit pushed)
       expect pushed == pulled and pusher.sorted_nodes() == next
-      expect pusher.link_count(graph) == puller.link_count(graph, _ => false)
+      expect pusher.link_count(graph) == link_count
     }
 
     // The pushes get a bitmap from this level or an earlier one, or none.

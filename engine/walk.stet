@@ -18,7 +18,7 @@ pub data Limits {
 type Walk {
   only: Direction?,
   pusher: Pusher,
-  puller: Puller = Puller.new(),
+  puller: Puller,
   // Which of those two has the frontier.
   last_way: Direction = :push,
   // This includes the frontier.
@@ -35,7 +35,13 @@ pub fn search(
   limits: Limits = Limits {},
 ) -> Answer {
   pusher = Pusher.new(graph, limits.min_shared_work, proof_only(truth_of(graph, starts)))
-  var walk = Walk { only, pusher, unreached_count: graph.node_count }
+  var walk = Walk {
+    only,
+    pusher,
+    puller: Puller.new(pusher.truth),
+    unreached_count: graph.node_count,
+  }
+
   layout = Layout.narrow(graph.node_count, graph.max_span, limits.cell_bits)
   var narrow = visits.unreached(graph.node_count, layout)
   if walk.run(graph, starts, edit narrow) {
@@ -95,6 +101,7 @@ fn Walk.measure_and_step<C: Word + Plain>(
   distance: u32,
   edit found: Visits<C>,
 ) -> Bool {
+  depth: ProofOnly<Int> = proof_only(distance)
   if @last_way is :push { @pusher.deliver(graph, distance, edit found) }
   size = if @last_way is :push { @pusher.min_size } else { @puller.size }
   if size == 0 { return false }
@@ -104,14 +111,14 @@ fn Walk.measure_and_step<C: Word + Plain>(
   // More links can only turn a push into a pull, so counting can stop once they have.
   link_count = match @last_way {
     :push => @pusher.link_count(graph)
-    :pull => @puller.link_count(graph, count => @way_for(graph, size, count) is :pull)
+    :pull => @puller.link_count(graph, @links_to_pull(graph, size), depth)
   }
 
   way = @way_for(graph, size, link_count)
   match way {
     :push => {
       if @last_way is :pull {
-        @pusher.resume(graph, proof_only(distance), (low, high) => @puller.nodes_in(low, high))
+        @pusher.resume(graph, depth, (low, high) => @puller.nodes_in(low, high, depth))
       } else if link_count > graph.node_count {
         // A fresh bitmap saves more mail than it costs.
         @puller.resume(found.cells[..graph.node_count])
@@ -132,6 +139,15 @@ fn Walk.measure_and_step<C: Word + Plain>(
 
 inline fn Walk.way_for(self, graph: Graph, size: Int, link_count: Int) -> Direction uses nothing {
   @only else direction.choose(graph.node_count, graph.link_count, size, link_count)
+}
+
+// How many links have to leave a frontier of this size for its step to be a pull.
+fn Walk.links_to_pull(self, graph: Graph, size: Int) -> Int {
+  match @only {
+    none => direction.large_size(graph.node_count, graph.link_count) - size
+    some(:pull) => 0
+    some(:push) => Int.max_value()
+  }
 }
 
 inline fn Walk.add_level(edit self, size: Int) {
