@@ -30,9 +30,23 @@ pub BadStart is Shown {
 // distance or a parent, but `:pull` may then read the whole graph for every level.
 pub fn search(graph: Graph, starts: [Node], only: Direction? = none) -> Answer fails BadStart {
   claim succeeds == every start in starts { start < graph.node_count }
-  tested claim if succeeds {
-    into = List.filled_by(graph.node_count, node => graph.predecessors(Node(node)).list())
-    rules.is_right(into, starts, result.distances(), result.parents())
+  claim if succeeds { result.node_count() == graph.node_count }
+  claim if succeeds {
+    rules.is_right(rules.predecessors_in(graph), starts, result.distances(), result.parents())
+  }
+
+  claim if succeeds {
+    rules.are_level_sizes(result.level_sizes, result.distances())
+  }
+
+  claim if succeeds {
+    rules.are_directions(
+      result.directions,
+      result.level_sizes.size,
+      graph,
+      only,
+      result.distances(),
+    )
   }
 
   if starts.first_where(start => start >= graph.node_count) is some(node) { fail BadStart { node } }

@@ -1,5 +1,4 @@
-// What follows for any answer that meets the condition in engine/rules.stet. That the search's
-// answers do meet it is only tested.
+// What follows for any answer that meets the condition in engine/rules.stet, as the search's do.
 import ./engine/node { Node }
 import ./engine/rules { is_at, is_path, is_right }
 

@@ -14,6 +14,11 @@ pub type Answer {
   // The way that each step went. Item d is the step that left the nodes at distance d.
   pub readonly directions: List<Direction>,
 }
+  claim are_readable(@layout, @cells)
+
+pub spec fn are_readable(layout: Layout, cells: Words) -> Bool {
+  cells.count() < 1 << 32 and every node in 0..cells.count() { layout.can_read(cells.at(node)) }
+}
 
 pub fn new(
   layout: Layout,
@@ -21,6 +26,8 @@ pub fn new(
   take level_sizes: List<Size>,
   take directions: List<Direction>,
 ) -> Answer {
+  proved require are_readable(layout, cells)
+
   Answer { layout, cells, level_sizes, directions }
 }
 
@@ -29,6 +36,7 @@ pub fn Answer.node_count(self) -> Size { @cells.count() }
 // The fewest hops from any start, or none if no start leads to this node.
 pub fn Answer.distance(self, node: Node) -> u32? {
   require node < @node_count()
+  claim never panics
 
   @layout.distance(@cells.at(node))
 }
@@ -36,12 +44,17 @@ pub fn Answer.distance(self, node: Node) -> u32? {
 // The node's lowest-numbered predecessor one level nearer, or none if it's a start or unreached.
 pub inline fn Answer.parent(self, node: Node) -> Node? {
   require node < @node_count()
+  claim never panics
 
   @layout.parent(node, @cells.at(node))
 }
 
 // Every node's distance, in order of their numbers.
 pub fn Answer.distances(self) -> List<u32?> {
+  claim never panics
+  claim result.size == @node_count()
+  claim every node, distance in result { distance == @distance(Node(node)) }
+
   var distances = List<u32?>.filled(@node_count(), none)
   distances.parallel_chunks(1 << 16, (first, edit own) => {
     match @cells {
@@ -55,12 +68,17 @@ pub fn Answer.distances(self) -> List<u32?> {
 
 fn read_distances<C: Word + Plain>(layout: Layout, cells: [C], edit distances: [u32?]) {
   require cells.size == distances.size
+  claim every at, cell in cells { distances[at] == layout.distance(cell.bits()) }
 
   for at, cell in cells { distances[at] = layout.distance(cell.bits()) }
 }
 
 // Every node's parent, in order of their numbers.
 pub fn Answer.parents(self) -> List<Node?> {
+  claim never panics
+  claim result.size == @node_count()
+  claim every node, parent in result { parent == @parent(Node(node)) }
+
   parallel.filled_by(@node_count(), node => @parent(Node(node)))
 }
 

@@ -142,3 +142,68 @@ pub proof fn Level.parents_offer(self) {
     @truth.node_is_sound(node)
   }
 }
+
+pub proof fn widening_keeps_the_best(truth: Truth, narrow: Layout, wide: Layout) {
+  require wide.is_widened(narrow), has_codes(truth, narrow)
+  claim has_codes(truth, wide)
+  claim every node: Node {
+    best_cell(truth, wide, node) == best_cell(truth, narrow, node) + wide.rise_over(narrow)
+  } by {
+    visits.all_cells_rise_alike(narrow, wide, truth.depth(node), truth.last_hop(node))
+  }
+}
+
+// Whether the cells hold the whole answer.
+pub spec fn is_finished<C: Word + Plain>(truth: Truth, layout: Layout, cells: [C]) -> Bool {
+  cells.size >= truth.size() and every node in 0..truth.size() {
+    if truth.depth(node) < truth.size() {
+      Node.of(node) is some(own)
+        and layout.fits(truth.depth(node), truth.last_hop(own))
+        and cells[node].bits() == layout.packed(truth.depth(node), truth.last_hop(own))
+    } else {
+      cells[node].bits() == 0
+    }
+  }
+}
+
+pub proof fn Level.is_the_last<C: Word + Plain>(self, cells: [C]) {
+  require @is_ready(), @is_full(cells, 0), cells.size >= @truth.size()
+  require every node in 0..@truth.size() {
+    @truth.depth(node) <= @depth or @truth.depth(node) == @truth.size()
+  }
+
+  claim is_finished(@truth, @layout, cells)
+
+  prove every node in 0..@truth.size() {
+    if @truth.depth(node) <= @depth {
+      @layout.fits(@truth.depth(node), @truth.last_hop(Node(node)))
+        and @best(node) == @layout.packed(@truth.depth(node), @truth.last_hop(Node(node)))
+    }
+  } by {
+    @best_fits(Node(node))
+  }
+}
+
+pub proof fn cell_tells_the_truth<C: Word + Plain>(
+  truth: Truth,
+  layout: Layout,
+  cells: [C],
+  node: Node,
+) {
+  require is_finished(truth, layout, cells), node < truth.size() < 1 << 32
+  claim layout.can_read(cells[node].bits())
+  claim truth.is_told_at(
+    node,
+    layout.distance(cells[node].bits()),
+    layout.parent(node, cells[node].bits()),
+  )
+
+  if truth.depth(node) < truth.size() {
+    visits.a_cell_reads_back(
+      layout,
+      u32(truth.depth(node)),
+      truth.last_hop(node),
+      cells[node].bits(),
+    )
+  }
+}

@@ -8,6 +8,7 @@ import ./graph { Graph }
 import ./hop { Hop, Outbox, min_block_size }
 import ./level { Level, is_reached }
 import ./node { Link, Node }
+import ./pull { Puller }
 import ./stripes { LaneCount, Stripes, max_lanes, rounds, turn }
 import ./truth { Truth }
 import ./visits { Layout, Visits, offer }
@@ -243,6 +244,19 @@ pub proof fn Pusher.holds_what_it_dealt<C: Word + Plain>(self, visits: Visits<C>
   }
 }
 
+pub proof fn Pusher.holds_once_widened(self, narrow: Visits<u32>, wide: Visits<u64>, depth: Int) {
+  require @holds(narrow, depth), visits.is_widened(wide, narrow)
+  claim @holds(wide, depth)
+
+  level.widening_keeps_the_best(@truth, narrow.layout, wide.layout)
+  @level(narrow.layout, depth).all_are_reached()
+  prove every node: Node {
+    is_reached(wide.cells, 0, node) == is_reached(narrow.cells, 0, node)
+  }
+
+  prove @level(wide.layout, depth).is_filling(wide.cells, 0)
+}
+
 pub fn Pusher.new(graph: Graph, min_shared_work: Size, truth: ProofOnly<Truth>) -> Pusher {
   require min_shared_work > 0
   claim result.is_new(), result.truth == truth
@@ -282,20 +296,9 @@ pub fn Pusher.begin<C: Word + Plain>(edit self, starts: [Node], edit visits: Vis
   }
 }
 
-// Takes over a frontier, given a way to list its nodes between two bounds.
-pub fn Pusher.resume(
-  edit self,
-  graph: Graph,
-  depth: ProofOnly<Int>,
-  nodes_in: pure fn(Size, Size) -> List<Node>,
-) {
-  proved require @truth.size() == graph.node_count
-  proved require every low in 0..=graph.node_count {
-    every high in low..=graph.node_count {
-      if nodes_in(low, high) returns nodes { @truth.is_listed(nodes, depth, low, high) }
-    }
-  }
-
+// Takes over the frontier that a pull left.
+pub fn Pusher.resume(edit self, graph: Graph, puller: Puller, depth: ProofOnly<Int>) {
+  proved require @truth.size() == graph.node_count, puller.truth == @truth, puller.holds(depth)
   claim @truth == old @truth, @has_dealt(depth)
 
   @nodes.clear()
@@ -321,9 +324,10 @@ pub fn Pusher.resume(
       stripe = split.number(number, round)
       prove split.first(stripe) == split.start(number, round),
         split.first(stripe + 1) == split.start(number, round) + split.width
-      nodes = nodes_in(
+      nodes = puller.nodes_in(
         min(split.first(stripe), graph.node_count),
         min(split.first(stripe + 1), graph.node_count),
+        depth,
       )
       lane.node_count += nodes.size
     }

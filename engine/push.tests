@@ -1,5 +1,4 @@
 import random
-import ./pull { Puller }
 import ./truth { truth_of }
 import ./visits { unreached }
 
@@ -18,11 +17,13 @@ test "a push, a push in lanes and a pull all reach the same state" (seed: u32) {
   })
 
   graph = Graph.directed(node_count, links)
-  var state = unreached(node_count, Layout.narrow(node_count, graph.max_span, 32))
+  blank = unreached(node_count, Layout.narrow(node_count, graph.max_span, 32))
+  var state = copy blank
   starts = [Node(node_count - 1), 0]
   var starter = Pusher.new(graph, 1, proof_only(truth_of(graph, starts)))
   starter.begin(starts, edit state)
   var nodes = starter.sorted_nodes(), reached = List<u64>(), distance: u32 = 0
+  var last_puller = Puller.new(starter.truth)
   while not nodes.is_empty() {
     var puller = Puller.new(starter.truth), pulled = copy state
     puller.resume(pulled.cells[..node_count])
@@ -34,11 +35,13 @@ test "a push, a push in lanes and a pull all reach the same state" (seed: u32) {
 
     for min_shared_work in [1 << 30, 1 + rng.below(8)] {
       var pusher = Pusher.new(graph, min_shared_work, starter.truth), pushed = copy state
-      pusher.resume(
-        graph,
-        proof_only(distance),
-        (low, high) => nodes.filter(node => low <= node < high),
-      )
+      if distance == 0 {
+        pushed = copy blank
+        pusher.begin(starts, edit pushed)
+      } else {
+        pusher.resume(graph, last_puller, proof_only(distance))
+      }
+
       expect pusher.step(graph, distance, pusher.link_count(graph), reached, edit pushed)
         == nodes.size
       expect pusher.min_size <= next.size <= pusher.max_size
@@ -49,7 +52,7 @@ test "a push, a push in lanes and a pull all reach the same state" (seed: u32) {
 
     // The pushes get a bitmap from this level or an earlier one, or none.
     if rng.below(2) == 0 { reached = puller.reached }
-    (state, nodes) = (pulled, next)
+    (state, nodes, last_puller) = (pulled, next, puller)
     distance += 1
   }
 }

@@ -1,6 +1,13 @@
 // What makes an answer right, as a condition on each node and its predecessors. The search is
-// tested against it, and proved.stet shows that it means what the spec says.
+// proved to meet it, and proved.stet shows that it means what the spec says.
+import ./direction { Direction }
+import ./graph { Graph }
 import ./node { Node }
+
+// Every node's predecessors, which the terms below call `into`.
+pub spec fn predecessors_in(graph: Graph) -> [List<Node>] {
+  range_list(0, graph.node_count).map(node => graph.predecessors(Node(node)))
+}
 
 // Item n of `into` lists the nodes that link to node n, in any order.
 pub spec fn is_right(
@@ -49,4 +56,44 @@ pub spec fn is_path(into: [List<Node>], starts: [Node], path: [Node]) -> Bool {
     and starts.has(path[0])
     and (every at in 0..path.size { path[at] < into.size })
     and every at in 1..path.size { into[path[at]].has(path[at - 1]) }
+}
+
+// Whether there's a size for each distance that some node has, which is how many nodes have it.
+pub spec fn are_level_sizes(sizes: [Size], distances: [u32?]) -> Bool {
+  (every hops, size in sizes {
+    size > 0 and size == distances.count(each => is_at(each, hops))
+  })
+    and every distance in distances {
+      if distance is some(hops) { hops < sizes.size }
+    }
+}
+
+// Whether each level had a step, unless it reached the last node, and that went the right way.
+pub spec fn are_directions(
+  directions: [Direction],
+  level_count: Int,
+  graph: Graph,
+  only: Direction?,
+  distances: [u32?],
+) -> Bool {
+  is_all_reached = level_count > 0 and every distance in distances { distance is not none }
+  directions.size == level_count - Int(is_all_reached) and every hops, way in directions {
+    way == (only else way_for(graph, work_below(graph, distances, hops, graph.node_count)))
+  }
+}
+
+// A step pulls if its frontier has a 20th of the graph's nodes and links.
+pub spec fn way_for(graph: Graph, work: Int) -> Direction {
+  if 20 * work >= graph.node_count + graph.link_count { :pull } else { :push }
+}
+
+// Counts the nodes below `end` that are at one distance, and the links that leave them.
+pub spec fn work_below(graph: Graph, distances: [u32?], hops: Int, end: Int) -> Int {
+  range_list(0, min(end, graph.node_count)).sum(node => {
+    if node < distances.size and is_at(distances[node], hops) {
+      1 + graph.successors(Node(node)).size
+    } else {
+      0
+    }
+  })
 }

@@ -1,6 +1,7 @@
 // The right answer to a search, for proofs to compare the search with. Nothing here is built.
 import ./graph { Graph }
 import ./node { Link, Node }
+import ./rules
 
 // A node's *depth* is its distance, or the number of nodes if no start leads to it. A start is its
 // own parent.
@@ -282,4 +283,104 @@ pub proof fn Truth.links_are_bounded(self, graph: Graph, level: Int, end: Int) {
   decreases end
 
   if end > 0 { @links_are_bounded(graph, level, end - 1) }
+}
+
+// How many nodes below `end` are at this depth or beyond.
+pub spec fn Truth.count_from(self, depth: Int, end: Int) -> Int {
+  decreases end
+  claim result >= 0
+  claim (result == 0) == every node in 0..end { @depth(node) < depth }
+
+  if end <= 0 { 0 } else { @count_from(depth, end - 1) + Int(@depth(end - 1) >= depth) }
+}
+
+pub proof fn Truth.levels_use_up_the_nodes(self, depth: Int, end: Int) {
+  require @is_sound(), 0 <= end <= @size()
+  claim @count_from(0, end) == end
+  claim @count_from(depth, end) == @count_from(depth + 1, end) + @total_below(:nodes, depth, end)
+  decreases end
+
+  if end > 0 {
+    @levels_use_up_the_nodes(depth, end - 1)
+    @node_is_sound(Node(end - 1))
+  }
+}
+
+// No start leads past an empty level.
+pub proof fn Truth.nothing_lies_beyond(self, depth: Int, node: Node) {
+  require @is_sound(), depth >= 0, @total(:nodes, depth) == 0
+  claim @depth(node) < depth or @depth(node) == @size()
+  decreases @depth(node)
+
+  @node_is_sound(node)
+  if @is_at(depth, node) { @node_is_counted(depth, node) }
+  if depth < @depth(node) < @size() { @nothing_lies_beyond(depth, @parent(node)) }
+}
+
+// Whether these are its distances and parents, as a caller sees them.
+pub spec fn Truth.is_told(self, distances: [u32?], parents: [Node?]) -> Bool {
+  distances.size == @size()
+    and parents.size == @size()
+    and every node in 0..@size() { @is_told_at(node, distances[node], parents[node]) }
+}
+
+pub spec fn Truth.is_told_at(self, node: Int, distance: u32?, parent: Node?) -> Bool {
+  depth = @depth(node)
+  (if depth < @size() { rules.is_at(distance, depth) } else { distance is none })
+    and if 0 < depth < @size() { parent == @parent(node) } else { parent is none }
+}
+
+// Whether it has just this many levels.
+pub spec fn Truth.ends_at(self, level_count: Int) -> Bool {
+  0 <= level_count <= @size() and every node in 0..@size() {
+    @depth(node) < level_count or (@depth(node) == @size() and level_count < @size())
+  }
+}
+
+pub proof fn Truth.is_right(
+  self,
+  graph: Graph,
+  starts: [Node],
+  level_count: Int,
+  distances: [u32?],
+  parents: [Node?],
+) {
+  spec into = rules.predecessors_in(graph)
+
+  require @is_of(graph), @starts_at(starts), @ends_at(level_count), @is_told(distances, parents)
+
+  claim rules.is_right(into, starts, distances, parents)
+
+  prove every node in 0..@size() { @is_sound_at(Node(node)) } by { @node_is_sound(Node(node)) }
+  prove every node in 0..@size() {
+    every from in into[node] { from < @size() and @has_no_shortcut(from, Node(node)) }
+  } by {
+    graph.link_is_listed(Link { from, to: Node(node) })
+    @link_is_sound(Link { from, to: Node(node) })
+  }
+
+  prove every node in 0..@size() {
+    if 0 < @depth(node) < @size() { into[node].has(@parent(node)) }
+  } by {
+    graph.link_is_listed(@last_hop(Node(node)))
+  }
+}
+
+pub proof fn Truth.totals_are_counts(
+  self,
+  graph: Graph,
+  distances: [u32?],
+  parents: [Node?],
+  depth: Int,
+  end: Int,
+) {
+  require @is_of(graph), @is_told(distances, parents), 0 <= depth < @size(), 0 <= end <= @size()
+  claim @total_below(:nodes, depth, end) == distances[..end].count(each => rules.is_at(each, depth))
+  claim @total_below(:nodes, depth, end) + @total_below(:links, depth, end)
+    == rules.work_below(graph, distances, depth, end)
+  decreases end
+
+  if end > 0 {
+    @totals_are_counts(graph, distances, parents, depth, end - 1)
+  }
 }

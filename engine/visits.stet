@@ -96,6 +96,9 @@ pub inline fn Layout.cell<C: Word + Plain>(self, stamp: C, link: Link) -> C {
   stamp.with_bits(code)
 }
 
+// Whether the cell's rank fits in 32 bits.
+pub spec fn Layout.can_read(self, cell: u64) -> Bool { cell >> @code_bits < 1 << 32 }
+
 pub inline fn Layout.distance(self, cell: u64) -> u32? {
   // It's worked out even for an unreached cell, so that there needn't be a branch.
   distance = @top_rank ^ u32(cell >> @code_bits)
@@ -126,11 +129,33 @@ pub fn unreached(node_count: NodeCount, layout: Layout) -> Visits<u32> {
   Visits { layout, cells: List.filled(stripes.padded_size(node_count), u32(0)) }
 }
 
+pub spec fn Layout.is_widened(self, narrow: Layout) -> Bool {
+  self == Layout { ..narrow, top_rank: 0xffff_ffff }
+}
+
+// How much greater each cell is than in a narrower layout.
+pub spec fn Layout.rise_over(self, narrow: Layout) -> Int { @rank_part(0) - narrow.rank_part(0) }
+
+pub proof fn all_cells_rise_alike(narrow: Layout, wide: Layout, distance: Int, link: Link) {
+  require wide.is_widened(narrow)
+  claim wide.has_code(link) == narrow.has_code(link)
+  claim wide.packed(distance, link) == narrow.packed(distance, link) + wide.rise_over(narrow)
+}
+
+pub spec fn is_widened(wide: Visits<u64>, narrow: Visits<u32>) -> Bool {
+  rise = wide.layout.rise_over(narrow.layout)
+  wide.layout.is_widened(narrow.layout)
+    and rise >= 0
+    and wide.cells.size == narrow.cells.size
+    and every at, cell in narrow.cells {
+      wide.cells[at] == if cell == 0 { 0 } else { cell + rise }
+    }
+}
+
 // The same visits, with room for any distance.
 pub fn widen(take narrow: Visits<u32>) -> Visits<u64> {
   // Each cell is unreached if it was, and otherwise holds the distance and parent that it did.
-  claim result.cells.size == narrow.cells.size
-  claim every at, cell in narrow.cells { (result.cells[at] == 0) == (cell == 0) }
+  claim is_widened(result, narrow)
   claim every at, cell in narrow.cells {
     every distance: u32 {
       every link: Link {
@@ -150,7 +175,7 @@ pub fn widen(take narrow: Visits<u32>) -> Visits<u64> {
 
 pub proof fn a_cell_reads_back(layout: Layout, distance: u32, link: Link, cell: u64) {
   require layout.fits(distance, link), cell == layout.packed(distance, link)
-  claim layout.distance(cell) == distance
+  claim layout.can_read(cell), layout.distance(cell) == distance
   claim layout.parent(link.to, cell) == if distance == 0 { none } else { link.from }
 }
 

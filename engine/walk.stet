@@ -2,9 +2,11 @@
 import ./answer { Answer }
 import ./direction { Direction }
 import ./graph { Graph }
-import ./node { Node }
+import ./level { Level, has_codes, is_finished }
+import ./node { Link, Node }
 import ./pull { Puller }
 import ./push { Pusher }
+import ./rules
 import ./truth { Truth, truth_of }
 import ./visits { CellBits, Layout, Visits }
 import ./word { Word, Words }
@@ -27,13 +29,88 @@ type Walk {
   directions: List<Direction> = [],
 }
 
-// Every start has to be in the graph.
+spec fn Walk.truth(self) -> Truth { @pusher.truth }
+
+// Whether its level sizes and directions are right so far.
+spec fn Walk.has_measured(self, graph: Graph) -> Bool {
+  truth = @truth()
+  truth.is_of(graph)
+    and @puller.truth == truth
+    and @puller.is_sized()
+    and @unreached_count == truth.count_from(@level_sizes.size, truth.size())
+    and @level_sizes.size + @unreached_count <= truth.size()
+    and (every depth, size in @level_sizes { size > 0 and size == truth.total(:nodes, depth) })
+    and every depth, way in @directions { way == @way_at(graph, depth) }
+}
+
+spec fn Walk.way_at(self, graph: Graph, depth: Int) -> Direction {
+  @only else rules.way_for(graph, @truth().total(:nodes, depth) + @truth().total(:links, depth))
+}
+
+// Whether the pusher or the puller has this level as its frontier.
+spec fn Walk.has_frontier<C: Word + Plain>(self, found: Visits<C>, depth: Int) -> Bool {
+  level = @pusher.level(found.layout, depth)
+  level.is_ready()
+    and level.next().may_skip(@puller.reached)
+    and found.cells.size >= @truth().size()
+    and match @last_way {
+      :push => @pusher.holds(found, depth)
+      :pull => @puller.holds(depth) and level.is_full(found.cells, 0)
+    }
+}
+
+spec fn Walk.has_not_begun<C: Word + Plain>(self, found: Visits<C>) -> Bool {
+  @pusher.is_new()
+    and @puller.reached.is_empty()
+    and @last_way is :push
+    and found.cells.size >= @truth().size()
+    and every cell in found.cells { cell.bits() == 0 }
+}
+
+// What holds between two steps.
+spec fn Walk.is_under_way<C: Word + Plain>(self, graph: Graph, found: Visits<C>) -> Bool {
+  @has_measured(graph)
+    and has_codes(@truth(), found.layout)
+    and @directions.size == @level_sizes.size
+    and if @level_sizes.is_empty() {
+      @has_not_begun(found)
+    } else {
+      @unreached_count > 0 and @has_frontier(found, @level_sizes.size)
+    }
+}
+
+spec fn Walk.is_over<C: Word + Plain>(self, graph: Graph, found: Visits<C>) -> Bool {
+  @has_measured(graph)
+    and @truth().ends_at(@level_sizes.size)
+    and is_finished(@truth(), found.layout, found.cells)
+    and @directions.size == @level_sizes.size - Int(@unreached_count == 0 and @level_sizes.size > 0)
+}
+
+// Whether these are the right distances, parents, level sizes and directions.
+spec fn is_right(
+  answer: Answer,
+  distances: [u32?],
+  parents: [Node?],
+  graph: Graph,
+  starts: [Node],
+  only: Direction?,
+) -> Bool {
+  rules.is_right(rules.predecessors_in(graph), starts, distances, parents)
+    and rules.are_level_sizes(answer.level_sizes, distances)
+    and rules.are_directions(answer.directions, answer.level_sizes.size, graph, only, distances)
+}
+
 pub fn search(
   graph: Graph,
   starts: [Node],
   only: Direction?,
   limits: Limits = Limits {},
 ) -> Answer {
+  proved require every start in starts { start < graph.node_count }
+  claim result.node_count() == graph.node_count
+  claim is_right(result, result.distances(), result.parents(), graph, starts, only)
+
+  proof truth.truth_exists(graph, starts)
   pusher = Pusher.new(graph, limits.min_shared_work, proof_only(truth_of(graph, starts)))
   var walk = Walk {
     only,
@@ -43,20 +120,96 @@ pub fn search(
   }
 
   layout = Layout.narrow(graph.node_count, graph.max_span, limits.cell_bits)
-  var narrow = visits.unreached(graph.node_count, layout)
-  if walk.run(graph, starts, edit narrow) {
-    narrow.cells.truncate(graph.node_count)
-    return walk.finish(layout, :narrow(take narrow.cells))
+  prove every link: Link {
+    if walk.truth().row(link.from).has(link.to) { layout.has_code(link) }
+  } by {
+    graph.link_is_listed(link)
   }
 
+  prove has_codes(walk.truth(), layout)
+  proof walk.truth().levels_use_up_the_nodes(0, graph.node_count)
+  var narrow = visits.unreached(graph.node_count, layout)
+  if walk.run(graph, starts, edit narrow) {
+    spec found = narrow
+    narrow.cells.truncate(graph.node_count)
+    return walk.finish<u32>(graph, starts, layout, :narrow(take narrow.cells), proof_only(found))
+  }
+
+  spec before = narrow
   var wide = visits.widen(narrow)
+  proof walk.goes_on_once_widened(graph, before, wide)
   if not walk.run(graph, starts, edit wide) { panic("wide cells hold any distance") }
+  spec found = wide
   wide.cells.truncate(graph.node_count)
-  walk.finish(wide.layout, :wide(take wide.cells))
+  walk.finish<u64>(graph, starts, wide.layout, :wide(take wide.cells), proof_only(found))
 }
 
-fn Walk.finish(take self, layout: Layout, take cells: Words) -> Answer {
-  answer.new(layout, cells, take @level_sizes, take @directions)
+fn Walk.finish<C: Word + Plain>(
+  take self,
+  graph: Graph,
+  starts: [Node],
+  layout: Layout,
+  take cells: Words,
+  found: ProofOnly<Visits<C>>,
+) -> Answer {
+  proved require @is_over(graph, found), @truth().starts_at(starts), layout == found.layout
+  proved require cells.count() == graph.node_count,
+    every node in 0..graph.node_count { cells.at(node) == found.cells[node].bits() }
+  claim result.node_count() == graph.node_count
+  claim is_right(result, result.distances(), result.parents(), graph, starts, @only)
+
+  spec walk = self
+  prove every node in 0..graph.node_count { layout.can_read(cells.at(node)) } by {
+    level.cell_tells_the_truth(walk.truth(), layout, found.cells, Node(node))
+  }
+
+  done = answer.new(layout, cells, take @level_sizes, take @directions)
+  prove every node in 0..graph.node_count {
+    walk.truth().is_told_at(node, done.distance(Node(node)), done.parent(Node(node)))
+  } by {
+    level.cell_tells_the_truth(walk.truth(), layout, found.cells, Node(node))
+  }
+
+  proof walk.is_right_once_over(graph, starts, found, done, done.distances(), done.parents())
+  done
+}
+
+proof fn Walk.goes_on_once_widened(self, graph: Graph, narrow: Visits<u32>, wide: Visits<u64>) {
+  require @is_under_way(graph, narrow), visits.is_widened(wide, narrow)
+  claim @is_under_way(graph, wide)
+
+  level.widening_keeps_the_best(@truth(), narrow.layout, wide.layout)
+  if @level_sizes.size > 0 and @last_way is :push {
+    @pusher.holds_once_widened(narrow, wide, @level_sizes.size)
+  }
+}
+
+proof fn Walk.is_right_once_over<C: Word + Plain>(
+  self,
+  graph: Graph,
+  starts: [Node],
+  found: Visits<C>,
+  answer: Answer,
+  distances: [u32?],
+  parents: [Node?],
+) {
+  spec truth = @truth()
+
+  require @is_over(graph, found), truth.starts_at(starts), truth.is_told(distances, parents)
+  require answer.level_sizes == @level_sizes, answer.directions == @directions
+
+  claim is_right(answer, distances, parents, graph, starts, @only)
+
+  truth.is_right(graph, starts, @level_sizes.size, distances, parents)
+  prove every depth in 0..@level_sizes.size {
+    truth.total(:nodes, depth) == distances.count(each => rules.is_at(each, depth))
+      and truth.total(:nodes, depth) + truth.total(:links, depth)
+        == rules.work_below(graph, distances, depth, graph.node_count)
+  } by {
+    truth.totals_are_counts(graph, distances, parents, depth, graph.node_count)
+  }
+
+  prove (@unreached_count == 0) == every distance in distances { distance is not none }
 }
 
 // Returns false if it had to pause, because the cells can't hold the next distance.
@@ -66,32 +219,82 @@ fn Walk.run<C: Word + Plain>(
   starts: [Node],
   edit found: Visits<C>,
 ) -> Bool {
+  proved require @is_under_way(graph, found), @truth().starts_at(starts)
+  proved require every start in starts { start < graph.node_count }
+  claim @truth() == (old self).truth(), @only == old @only, found.layout == old found.layout
+  claim if result { @is_over(graph, found) } else { @is_under_way(graph, found) }
+
   while @unreached_count > 0 {
+    invariant @truth() == (old self).truth(), @only == old @only, found.layout == old found.layout
+    invariant @is_under_way(graph, found)
+
     distance = u32(@level_sizes.size)
     if not found.layout.holds(min(Int(distance) + 1, graph.node_count - 1)) { return false }
     if distance == 0 { @pusher.begin(starts, edit found) }
 
+    prove @may_step(graph, distance, found)
     if @is_sure_to_push(graph) {
-      link_count = graph.usual_link_count(@pusher.max_size)
-      @directions.push(:push)
-      @add_level(@pusher.step(graph, distance, link_count, @puller.reached, edit found))
+      @push_uncounted(graph, distance, edit found)
     } else if not @measure_and_step(graph, distance, edit found) {
-      break
+      return true
     }
   }
 
   true
 }
 
+spec fn Walk.may_step<C: Word + Plain>(
+  self,
+  graph: Graph,
+  distance: Int,
+  found: Visits<C>,
+) -> Bool {
+  @has_measured(graph)
+    and distance == @level_sizes.size
+    and distance == @directions.size
+    and @unreached_count > 0
+    and @has_frontier(found, distance)
+    and min(distance + 1, graph.node_count - 1) < found.layout.top_rank
+}
+
 // Whether the next step is a modest push, whatever the frontier's exact size. Most are, and they
 // needn't wait for the mail or count their links.
 inline fn Walk.is_sure_to_push(self, graph: Graph) -> Bool {
+  claim if result { @is_sure(graph) }
+
   most = @pusher.max_size
   @last_way is :push
     and @pusher.min_size > 0
     and most < @unreached_count
     and graph.usual_link_count(most) <= graph.node_count
     and @way_for(graph, most, graph.max_link_count(most)) is :push
+}
+
+spec fn Walk.is_sure(self, graph: Graph) -> Bool {
+  most = @pusher.max_size
+  @last_way is :push
+    and @pusher.min_size > 0
+    and most < @unreached_count
+    and (@only else rules.way_for(graph, most + graph.link_bound(most, graph.node_count))) is :push
+}
+
+inline fn Walk.push_uncounted<C: Word + Plain>(
+  edit self,
+  graph: Graph,
+  distance: u32,
+  edit found: Visits<C>,
+) {
+  proved require @may_step(graph, distance, found), @is_sure(graph)
+  claim @truth() == (old self).truth(), @only == old @only, found.layout == old found.layout
+  claim @is_under_way(graph, found)
+
+  proof @pusher.sizes_bound_the_level(found, distance)
+  proof @truth().links_are_bounded(graph, distance, graph.node_count)
+  proof @truth().levels_use_up_the_nodes(distance, graph.node_count)
+  prove @way_at(graph, distance) is :push
+  link_count = graph.usual_link_count(@pusher.max_size)
+  @directions.push(:push)
+  @add_level(@pusher.step(graph, distance, link_count, @puller.reached, edit found))
 }
 
 // Returns false if there was no step to take.
@@ -101,12 +304,36 @@ fn Walk.measure_and_step<C: Word + Plain>(
   distance: u32,
   edit found: Visits<C>,
 ) -> Bool {
+  proved require @may_step(graph, distance, found)
+  claim @truth() == (old self).truth(), @only == old @only, found.layout == old found.layout
+  claim if result { @is_under_way(graph, found) } else { @is_over(graph, found) }
+
+  spec truth = @truth()
+  spec level = @pusher.level(found.layout, distance)
   depth: ProofOnly<Int> = proof_only(distance)
   if @last_way is :push { @pusher.deliver(graph, distance, edit found) }
+  proof if @last_way is :push { @pusher.has_it_all(found, distance) }
   size = if @last_way is :push { @pusher.min_size } else { @puller.size }
-  if size == 0 { return false }
+  prove size == truth.total(:nodes, distance),
+    level.is_full(found.cells, 0),
+    found.cells.size >= graph.node_count
+  proof truth.levels_use_up_the_nodes(distance, graph.node_count)
+  if size == 0 {
+    prove every node in 0..graph.node_count {
+      truth.depth(node) < distance or truth.depth(node) == truth.size()
+    } by {
+      truth.nothing_lies_beyond(distance, Node(node))
+    }
+
+    proof level.is_the_last(found.cells)
+    return false
+  }
+
   @add_level(size)
-  if @unreached_count == 0 { return false }
+  if @unreached_count == 0 {
+    proof level.is_the_last(found.cells)
+    return false
+  }
 
   // More links can only turn a push into a pull, so counting can stop once they have.
   link_count = match @last_way {
@@ -115,29 +342,84 @@ fn Walk.measure_and_step<C: Word + Plain>(
   }
 
   way = @way_for(graph, size, link_count)
+  prove way == @way_at(graph, distance), level.next().is_ready()
   match way {
-    :push => {
-      if @last_way is :pull {
-        @pusher.resume(graph, depth, (low, high) => @puller.nodes_in(low, high, depth))
-      } else if link_count > graph.node_count {
-        // A fresh bitmap saves more mail than it costs.
-        @puller.resume(found.cells[..graph.node_count])
-      }
-
-      _ = @pusher.step(graph, distance, link_count, @puller.reached, edit found)
-    }
-    :pull => {
-      if @last_way is :push { @puller.resume(found.cells[..graph.node_count]) }
-      @puller.step(graph, distance, edit found)
-    }
+    :push => @push(graph, distance, link_count, edit found)
+    :pull => @pull(graph, distance, edit found)
   }
 
   @directions.push(way)
-  @last_way = way
   true
 }
 
+// Whether the frontier is whole, and there's room for the next.
+spec fn Walk.may_move<C: Word + Plain>(
+  self,
+  graph: Graph,
+  distance: Int,
+  found: Visits<C>,
+) -> Bool {
+  level = @pusher.level(found.layout, distance)
+  @truth().is_of(graph)
+    and @puller.truth == @truth()
+    and @puller.is_sized()
+    and @has_frontier(found, distance)
+    and level.is_full(found.cells, 0)
+    and level.next().is_ready()
+}
+
+spec fn Walk.has_moved<C: Word + Plain>(
+  self,
+  before: Walk,
+  distance: Int,
+  found: Visits<C>,
+) -> Bool {
+  self == Walk { ..before, pusher: @pusher, puller: @puller, last_way: @last_way }
+    and @truth() == before.truth()
+    and @puller.truth == @truth()
+    and @puller.is_sized()
+    and @has_frontier(found, distance + 1)
+}
+
+inline fn Walk.push<C: Word + Plain>(
+  edit self,
+  graph: Graph,
+  distance: u32,
+  link_count: Int,
+  edit found: Visits<C>,
+) {
+  proved require @may_move(graph, distance, found)
+  claim found.layout == old found.layout, @has_moved(old self, distance, found)
+
+  if @last_way is :pull {
+    @pusher.resume(graph, @puller, proof_only(distance))
+    proof @pusher.holds_what_it_dealt(found, distance)
+  } else if link_count > graph.node_count {
+    // A fresh bitmap saves more mail than it costs.
+    @puller.resume(found.cells[..graph.node_count])
+  }
+
+  _ = @pusher.step(graph, distance, link_count, @puller.reached, edit found)
+  @last_way = :push
+}
+
+inline fn Walk.pull<C: Word + Plain>(
+  edit self,
+  graph: Graph,
+  distance: u32,
+  edit found: Visits<C>,
+) {
+  proved require @may_move(graph, distance, found)
+  claim found.layout == old found.layout, @has_moved(old self, distance, found)
+
+  if @last_way is :push { @puller.resume(found.cells[..graph.node_count]) }
+  @puller.step(graph, distance, edit found)
+  @last_way = :pull
+}
+
 inline fn Walk.way_for(self, graph: Graph, size: Int, link_count: Int) -> Direction uses nothing {
+  claim result == (@only else rules.way_for(graph, size + link_count))
+
   @only else direction.choose(graph.node_count, graph.link_count, size, link_count)
 }
 
