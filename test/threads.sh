@@ -9,7 +9,8 @@ cd "$work"
 
 # The grid has to be large before its levels are wide enough to be shared.
 for network in "social 1000000" "random 1000000" "sparse 1000000" "references 1000000" \
-  "road 5000000" "jumbled 5000000" "grid 5000000" "star 300000" "chain 100000" "tangle 100000"; do
+  "road 5000000" "jumbled 5000000" "grid 5000000" "star 300000" "chain 100000" "tangle 100000" \
+  "layers 2000000" "pulses 300000" "island 300000"; do
   set -- $network
   for kind in "" --undirected; do
     STET_CORES=1 "$PROGRAM" --shape "$1" --links "$2" $kind > one.txt

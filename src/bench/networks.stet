@@ -13,11 +13,17 @@ pub type Shape =
   | star        // one node has all the links
   | chain       // every node is a level
   | tangle      // that chain, with its numbers shuffled
+  | layers      // many narrow levels, whose nodes each link to all of the next level's
+  | pulses      // levels of one node and of thousands, in turn
+  | island      // a chain, beside a larger crowd of nodes that it never leads to
 
 pub data Network { node_count: Size, links: List<Link> }
 
 const batch_size = 1 << 16
 const run_size = 256
+
+// Wide enough that a level is shared among threads.
+const pulse_width = 3000
 
 // Makes a network of about `size` links, which is the same on every run.
 pub fn make(shape: Shape, size: Size) -> Network {
@@ -39,6 +45,9 @@ pub fn make(shape: Shape, size: Size) -> Network {
     :tangle =>
       generate(size + 1, size, (at, edit _) => link(tangled(at, size), tangled(at + 1, size)))
     :chain => generate(size + 1, size, (at, edit _rng) => link(at, at + 1))
+    :layers => layers(size)
+    :pulses => pulses(size)
+    :island => island(size)
   }
 }
 
@@ -76,6 +85,40 @@ fn road(size: Size, number_of: pure fn(Int) -> Int) -> Network {
     Link { from, to } = grid_link(side, shuffle(at, grid_size))
     street = link(number_of(from), number_of(to))
     if rng.below(2) == 0 { street } else { street.reversed() }
+  })
+}
+
+// The depth grows faster than the width, and the numbers are shuffled so that most links are
+// mailed.
+fn layers(size: Size) -> Network {
+  width = (4 * size).isqrt().isqrt() + 1
+  depth = size / (width * width)
+  last = (depth + 1) * width - 1
+  generate(last + 1, depth * width * width, (at, edit _rng) => {
+    from = at / width
+    link(tangled(from, last), tangled((from / width + 1) * width + at % width, last))
+  })
+}
+
+// Each hub links to the nodes that follow it, and they all link to the next hub.
+fn pulses(size: Size) -> Network {
+  count = size / (2 * pulse_width)
+  generate(count * (pulse_width + 1) + 1, count * 2 * pulse_width, (at, edit _rng) => {
+    hub = at / (2 * pulse_width) * (pulse_width + 1)
+    middle = hub + 1 + at / 2 % pulse_width
+    if at % 2 == 0 { link(hub, middle) } else { link(middle, hub + pulse_width + 1) }
+  })
+}
+
+fn island(size: Size) -> Network {
+  length = size / 8
+  crowd = size / 4 + 1
+  generate(length + 1 + crowd, size, (at, edit rng) => {
+    if at < length {
+      link(at, at + 1)
+    } else {
+      link(length + 1 + rng.below(crowd), length + 1 + rng.below(crowd))
+    }
   })
 }
 

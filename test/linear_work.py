@@ -1,0 +1,56 @@
+#!/usr/bin/env python3
+# Checks that every shape of network is built, searched and read within a fixed amount of work for
+# each node and link. `stet eval --cost` counts the work, so a busy machine gets the same result.
+#
+# Comparing two sizes wouldn't do, since a search's work can double where it begins to share its
+# levels among threads, and then stay there.
+import json
+import subprocess
+import sys
+
+# At this size, reading the whole graph for each level is over the budget even for `layers`.
+LINKS = 4_000_000
+
+# A line continues from the one that it's indented under, and its work includes that one's.
+LINES = """\
+made = networks.make(each(Shape.all), {links}); made.node_count + made.links.size
+  graph = Graph.{kind}(made.node_count, made.links); graph.node_count
+    frontier.search(graph, [0], only: :push).node_count()
+    answer = frontier.search(graph, [0]); answer.node_count()
+      _ = answer.distances(); _ = answer.parents(); _ = answer.path_to(Node(graph.node_count - 1))
+"""
+
+# Each stage's name, its line, the line that it continues from, and its budget. That's about half
+# as much again as the costliest shape takes.
+STAGES = [
+    ("building", 1, 0, 480),
+    ("only pushing", 2, 1, 115),
+    ("searching", 3, 1, 115),
+    ("reading", 4, 3, 30),
+]
+
+
+def evaluate(lines):
+    """Returns each line's cases, by shape."""
+    command = ["stet", "eval", "src/bench/main.stet", "--cost", "--json", "--for", "10m"]
+    output = subprocess.run(command, input=lines, stdout=subprocess.PIPE, text=True).stdout
+    report = json.loads(output)["lines"]
+    for line in report:
+        assert line["outcome"] == "ran" and line["is_complete"] and line["cases"], line
+        for case in line["cases"]:
+            assert case["ending"] == "finished", case
+    return [{case["choices"][0]: case for case in line["cases"]} for line in report]
+
+
+is_within_budget = True
+for kind in ["directed", "undirected"]:
+    cases = evaluate(LINES.format(kind=kind, links=LINKS))
+    for shape, made in cases[0].items():
+        size = int(made["results"][-1])
+        for name, own, earlier, budget in STAGES:
+            work = (cases[own][shape]["work"] - cases[earlier][shape]["work"]) / size
+            verdict = "ok" if work <= budget else "TOO MUCH"
+            print(f"{verdict}: {name}, {kind} {shape}: {work:.0f} of {budget} for each node and link")
+            is_within_budget &= work <= budget
+
+sys.exit(0 if is_within_budget else 1)
