@@ -1,6 +1,61 @@
-// What follows for any answer that meets the condition in engine/rules.stet, as the search's do.
-import ./engine/node { Node }
+// What a caller can rely on, from its own links to the path that comes back. This follows from the
+// condition in engine/rules.stet, and shows that the condition means what the spec says.
+import ./engine/node { Link, Node }
 import ./engine/rules { is_at, is_path, is_right }
+import ./frontier { Direction, Graph }
+
+// What a caller has before it builds a graph.
+pub data Network { node_count: Int, links: [Link], is_directed: Bool }
+
+spec fn Network.has(self, link: Link) -> Bool {
+  @links.has(link) or (not @is_directed and @links.has(link.reversed()))
+}
+
+// Whether `path` leads from a start to `end`, along links that the caller gave.
+spec fn Network.has_route(self, starts: [Node], path: [Node], end: Node) -> Bool {
+  path.size > 0
+    and starts.has(path[0])
+    and path[path.size - 1] == end
+    and every at in 1..path.size { @has(Link { from: path[at - 1], to: path[at] }) }
+}
+
+// A path that comes back is real. If there's any other, one does come back, and it's no longer.
+pub fn a_path_is_real_and_shortest(
+  network: Network,
+  starts: [Node],
+  only: Direction?,
+  end: Node,
+  other: ProofOnly<List<Node>>,
+) -> List<Node>? {
+  require end < network.node_count
+  claim if succeeds and result is some(path) { network.has_route(starts, path, end) }
+  claim if succeeds and network.has_route(starts, other, end) {
+    result is some(path) and path.size <= other.size
+  }
+
+  graph = if network.is_directed {
+    Graph.directed(network.node_count, network.links)
+  } else {
+    Graph.undirected(network.node_count, network.links)
+  }
+
+  answer = frontier.search(graph, starts, only)
+  found = answer.path_to(end)
+  spec into = rules.predecessors_in(graph)
+  prove every link: Link {
+    network.has(link) == (link.to < graph.node_count and into[link.to].has(link.from))
+  }
+
+  proof if found is some(path) {
+    parents_make_a_path(into, starts, answer.distances(), answer.parents(), path)
+  }
+
+  proof if network.has_route(starts, other, end) {
+    no_path_is_shorter(into, starts, answer.distances(), answer.parents(), other)
+  }
+
+  found
+}
 
 // A node that any path leads to has a distance, and it's no more than that path's hops.
 pub proof fn no_path_is_shorter(
