@@ -1,8 +1,9 @@
 // What a caller can rely on, from its own links to the path that comes back. This follows from the
 // condition in engine/rules.stet, and shows that the condition means what the spec says.
+import ./engine/graph { links_from, rows_add_up }
 import ./engine/node { Link, Node }
 import ./engine/rules { is_at, is_path, is_right }
-import ./frontier { Direction, Graph }
+import ./frontier { Answer, Direction, Graph }
 
 // What a caller has before it builds a graph.
 pub data Network { node_count: Int, links: [Link], is_directed: Bool }
@@ -131,3 +132,57 @@ proof fn levels_agree(
 }
 
 spec fn is_within(distance: u32?, limit: Int) -> Bool { distance is some(hops) and hops <= limit }
+
+// A pull may read the whole graph, so a search that pulled at every level wouldn't be linear.
+pub fn few_steps_pull(graph: Graph, starts: [Node]) -> Answer {
+  claim if succeeds { result.directions.count_of(:pull) <= 20 }
+
+  answer = frontier.search(graph, starts)
+  spec ways = answer.directions
+  spec distances = answer.distances()
+  prove if ways.size > 0 { graph.node_count > 0 }
+  proof pulls_are_paid_for(graph, distances, ways)
+  proof levels_share_the_work(graph, distances, ways.size, graph.node_count)
+  proof rows_add_up(graph)
+  answer
+}
+
+// Counts the nodes below `end` that are nearer than `hops`, and the links that leave them.
+spec fn work_within(graph: Graph, distances: [u32?], hops: Int, end: Int) -> Int {
+  require end <= graph.node_count, distances.size == graph.node_count
+  decreases end
+  claim result >= 0
+
+  if end <= 0 { return 0 }
+  work_within(graph, distances, hops, end - 1)
+    + if is_within(distances[end - 1], hops - 1) {
+      1 + graph.successors(Node(end - 1)).size
+    } else {
+      0
+    }
+}
+
+proof fn levels_share_the_work(graph: Graph, distances: [u32?], hops: Int, end: Int) {
+  require 0 <= end <= graph.node_count, distances.size == graph.node_count
+  claim work_within(graph, distances, hops, end) <= end + links_from(graph, end)
+  claim work_within(graph, distances, hops + 1, end)
+    == work_within(graph, distances, hops, end) + rules.work_below(graph, distances, hops, end)
+  decreases end
+
+  if end > 0 { levels_share_the_work(graph, distances, hops, end - 1) }
+}
+
+proof fn pulls_are_paid_for(graph: Graph, distances: [u32?], ways: [Direction]) {
+  require distances.size == graph.node_count
+  require every hops, way in ways {
+    way == rules.way_for(graph, rules.work_below(graph, distances, hops, graph.node_count))
+  }
+
+  claim ways.count_of(:pull) * (graph.node_count + graph.link_count)
+    <= 20 * work_within(graph, distances, ways.size, graph.node_count)
+
+  if ways.size > 0 {
+    pulls_are_paid_for(graph, distances, ways[..ways.size - 1])
+    levels_share_the_work(graph, distances, ways.size - 1, graph.node_count)
+  }
+}

@@ -187,6 +187,33 @@ internal proof fn Graph.link_is_listed(self, link: Link) {
   claim if is_outgoing { link.span() <= @max_span }
 }
 
+// Each link is in one row.
+pub proof fn rows_add_up(graph: Graph) {
+  claim links_from(graph, graph.node_count) == graph.link_count
+
+  links_end_at_an_offset(graph, graph.node_count)
+}
+
+// How many links leave the nodes below `end`.
+pub spec fn links_from(graph: Graph, end: Int) -> Int {
+  require end <= graph.node_count
+  decreases end
+
+  if end <= 0 {
+    0
+  } else {
+    links_from(graph, end - 1) + graph.successors(Node(end - 1)).size
+  }
+}
+
+proof fn links_end_at_an_offset(graph: Graph, end: Int) {
+  require 0 <= end <= graph.node_count
+  claim links_from(graph, end) == graph.outgoing_rows().offset(end)
+  decreases end
+
+  if end > 0 { links_end_at_an_offset(graph, end - 1) }
+}
+
 // Checks the input, and returns the node count and the longest span of a link.
 fn survey(node_count: Int, links: [Link]) -> (NodeCount, Node) fails GraphError {
   claim succeeds == is_network(node_count, links)
