@@ -149,6 +149,7 @@ fn build(node_count: Int, links: [Link], is_directed: Bool) -> Graph fails Graph
 // The nodes that link to this one, in ascending order, once for each link.
 pub inline fn Graph.predecessors(self, node: Node) -> [Node] {
   require node < @node_count
+  claim never panics
 
   @incoming.row(node)
 }
@@ -156,6 +157,7 @@ pub inline fn Graph.predecessors(self, node: Node) -> [Node] {
 // The nodes that this one links to, in no particular order, once for each link.
 pub inline fn Graph.successors(self, node: Node) -> [Node] {
   require node < @node_count
+  claim never panics
 
   @outgoing_rows().row(node)
 }
