@@ -14,10 +14,23 @@ pub type Answer {
   // The way that each step went. Item d is the step that left the nodes at distance d.
   pub readonly directions: List<Direction>,
 }
-  claim are_readable(@layout, @cells)
+  claim are_readable(@layout, @cells), lead_back(@layout, @cells)
 
 pub spec fn are_readable(layout: Layout, cells: Words) -> Bool {
   cells.count() < 1 << 32 and every node in 0..cells.count() { layout.can_read(cells.at(node)) }
+}
+
+// Whether each parent is a node, and is one level nearer.
+pub spec fn lead_back(layout: Layout, cells: Words) -> Bool {
+  require are_readable(layout, cells)
+
+  every node in 0..cells.count() {
+    if layout.distance(cells.at(node)) is some(hops) and hops > 0 {
+      layout.parent(Node(node), cells.at(node)) is some(parent)
+        and parent < cells.count()
+        and layout.distance(cells.at(parent)) == hops - 1
+    }
+  }
 }
 
 pub fn new(
@@ -26,7 +39,7 @@ pub fn new(
   take level_sizes: List<Size>,
   take directions: List<Direction>,
 ) -> Answer {
-  proved require are_readable(layout, cells)
+  proved require are_readable(layout, cells), lead_back(layout, cells)
 
   Answer { layout, cells, level_sizes, directions }
 }
@@ -85,6 +98,7 @@ pub fn Answer.parents(self) -> List<Node?> {
 // A shortest path from a start to this node, with both ends, or none if there's no path.
 pub fn Answer.path_to(self, node: Node) -> List<Node>? {
   require node < @node_count()
+  claim never panics
   claim (result is none) == (@distance(node) is none)
   claim if result is some(path) and @distance(node) is some(hops) {
     path.size == hops + 1 and path[hops] == node and every at in 1..path.size {
@@ -95,7 +109,8 @@ pub fn Answer.path_to(self, node: Node) -> List<Node>? {
   hops = Int(try @distance(node))
   var path = List.filled(hops + 1, node), child = node, lookahead = Lookahead {}
   for at in reverse 0..hops {
-    invariant path[at] == child
+    invariant path[at] == child, child < @node_count(), @distance(child) == u32(at)
+    invariant 0 <= lookahead.leap_count <= hops - at
 
     parent = @parent(child) else panic("each parent is one level nearer")
     lookahead.note_hop(child, parent, @cells)

@@ -159,17 +159,17 @@ fn Walk.finish<C: Word + Plain>(
   claim is_right(result, result.distances(), result.parents(), graph, starts, @only)
 
   spec walk = self
-  prove every node in 0..graph.node_count { layout.can_read(cells.at(node)) } by {
+  prove every node in 0..graph.node_count {
+    cell = cells.at(node)
+    layout.can_read(cell)
+      and walk.truth().is_told_at(node, layout.distance(cell), layout.parent(Node(node), cell))
+      and walk.truth().is_sound_at(Node(node))
+  } by {
     level.cell_tells_the_truth(walk.truth(), layout, found.cells, Node(node))
+    walk.truth().node_is_sound(Node(node))
   }
 
   done = answer.new(layout, cells, take @level_sizes, take @directions)
-  prove every node in 0..graph.node_count {
-    walk.truth().is_told_at(node, done.distance(Node(node)), done.parent(Node(node)))
-  } by {
-    level.cell_tells_the_truth(walk.truth(), layout, found.cells, Node(node))
-  }
-
   proof walk.is_right_once_over(graph, starts, found, done, done.distances(), done.parents())
   done
 }
