@@ -70,16 +70,25 @@ The slowest case that we found is `tangle`, which is that chain with its nodes n
 A graph keeps 8 bytes for each link, and 4 for each node (8 if it's directed, and twice that once `link_count` reaches 2^32). The shorter rows add 1 or 8 for each node. Building it briefly takes 2 more for each link (4 if it's undirected), and up to twice as much again if a few nodes with nearby numbers have most of the links. An answer keeps 9 bytes for each level and 4 for each node, or 8 if a distance and a parent don't fit in 32 bits together.
 
 ## What's proved
-- Building a graph fails exactly when the node count is out of range or a link names a node outside it. A search fails exactly when a start is outside the graph.
-- The direction rule pulls exactly when the frontier's counts come to at least a 20th of the graph's. The counting is only tested, and so is skipping the count when a bound decides.
-- A path from `path_to` ends at its node, follows the parents, and has as many hops as the distance. Packing and unpacking those is only tested.
-- Any answer that meets the condition in engine/rules.stet has no path shorter than its distances, has parents that make real paths, and is the only answer that meets it (proved.stet).
+These hold for every graph that a caller can build and any starts, whether the search chooses its directions or is forced.
+- **Refusals.** Building a graph fails exactly when the node count is out of range or a link names a node outside it. A search fails exactly when a start is outside the graph.
+- **Links.** A graph's successors and predecessors are just the links that it was given, each as many times, and the predecessors are in ascending order.
+- **Distances and parents.** Every distance is the true fewest hops, a node has none only if no start leads to it, and each parent is the lowest-numbered predecessor one level nearer. Only one answer fits that, so no choice of direction changes it.
+- **Paths.** A path from `path_to` leads from a start to its node along the caller's own links, and no other is shorter. It's none only if there's no path.
+- **Level sizes** count the nodes at each distance.
+- **Directions.** Unless it's forced, a step pulls exactly when its frontier's nodes and links come to at least a 20th of the graph's, even where it skips counting them. So a search pulls at most 20 times.
+- **Reading** a graph's links or an answer's distances, parents and paths never panics, for a node in the graph.
 
-None of these rules out a panic. Indexes and arithmetic that aren't proved safe are checked at run time.
+To check what's claimed, read `search` in frontier.stet, its terms in engine/rules.stet, the constructors in engine/graph.stet, and proved.stet. The other claims are steps toward those. They cover the packed cells and their widening, the shorter rows, the mail and the bitmaps, and compare each level with the right answer in engine/truth.stet.
+
+### Where the proofs stop
+- They're about calls that return. That building and searching always end, and never panic, is only tested. Indexes and arithmetic that aren't proved safe are checked at run time, so a slip there would panic, and wouldn't give a wrong answer.
+- They follow each parallel loop as if its passes ran in order, and rely on Stet to give that same result on any number of threads. They also take the claims of Stet's own libraries as given, such as its sort's.
+- They say nothing of time or memory, apart from the number of pulls.
+- They don't say which bad link or start a failure names.
 
 ## What's only tested
-That the search's own distances, parents and level sizes are right is tested, not proved.
-- On generated graphs, it's checked against that condition and compared with a plain version (tests/), when it pushes, pulls or chooses. That covers its directions too, and is repeated with limits so low that a small graph is shared among threads' stripes and outgrows its 32 bits.
-- A built graph's rows, in each of their forms, have to hold just its links.
-- Each kind of step has to reach the same state from the same frontier.
-- Every shape is checked on 1, 2, 3 and 8 threads, and the social and road ones at a hundred million links (test/).
+- **That the work is linear.** test/linear_work.py counts the work of building, searching and reading 13 shapes of four million links, and holds each to a budget for each node and link. It can't speak for other shapes, and would miss a growth as slow as a logarithm's. The times under Speed are measured by hand.
+- **Real threads and real sizes.** Every shape gets the same answer on 1, 2, 3 and 8 threads, and the social and road ones are checked at a hundred million links (test/). No test comes near 2^32 nodes or links.
+- **That nothing panics or hangs.** On generated graphs, the search is compared with a plain version (tests/), when it pushes, pulls or chooses. That's repeated with limits so low that a small graph is shared among threads' stripes and outgrows its 32 bits. Each form of the rows and each kind of step has tests of its own.
+- **That a failure names the first bad link,** or a start that's outside the graph.
