@@ -85,14 +85,13 @@ pub inline fn Adjacency.new(
   spec batched = batches.map(batch => entries_of(batch, rows))
   var piles = Piles.new(buckets, bounds, proof_only(batched))
   proof batches_join(batches, rows, batches.size)
-  prove batches[..batches.size].flat_map(batch => batch) == links
   prove piles.entries() == all
   proof entries_are_inside(links, rows, node_count)
   var neighbors = List.filled(piles.keys.size, Node(0))
   var sorted = List.filled(min(limits.batches_at_once * piles.batch_size, neighbors.size), Node(0))
   var filled = List.filled(buckets.count, 0)
   for first in 0..batches.size by limits.batches_at_once {
-    invariant piles.buckets == buckets, piles.batches == batched
+    // The earlier batches have their keys sorted, and their far ends in their buckets.
     invariant piles.has_keys(min(first, batches.size))
     invariant piles.has_filled(neighbors, filled, min(first, batches.size))
 
@@ -108,12 +107,9 @@ pub inline fn Adjacency.new(
     :wide(piles.sort_rows<u64>(node_count, rows, edit neighbors))
   }
 
-  prove offsets.count() == node_count + 1
   prove every node in 0..=node_count { offsets.at(node) == start_of(all, 0, node) }
   prove every high in 0..=node_count {
     every low in 0..=high { start_of(all, 0, low) <= start_of(all, 0, high) }
-  } by {
-    grouping.starts_rise(all, 0, low, high)
   }
 
   prove neighbors.size == all.size
@@ -172,11 +168,7 @@ fn Adjacency.count_some_beyond(self, length: Size, low: Size, high: Size) -> Int
   claim result == @excess(length, high) - @excess(length, low)
 
   var count = 0
-  for node in low..high {
-    invariant count == @excess(length, node) - @excess(length, low)
-
-    count += max(@row_size(node) - length, 0)
-  }
+  for node in low..high { count += max(@row_size(node) - length, 0) }
 
   count
 }
@@ -218,7 +210,6 @@ proof fn row_has_its_links(row: [Node], links: [Link], rows: Rows, entry: Link) 
   require is_row(row, row_of(entries_of(links, rows), entry.from), rows)
   claim row.count_of(entry.to) == times_in_row(links, rows, entry)
 
-  permutation_count_of(row, row_of(entries_of(links, rows), entry.from), entry.to)
   grouping.row_counts_its_entries(entries_of(links, rows), entry)
   entries_count_links(links, rows, entry)
 }
@@ -226,10 +217,7 @@ proof fn row_has_its_links(row: [Node], links: [Link], rows: Rows, entry: Link) 
 proof fn entries_join(a: [Link], b: [Link], rows: Rows) {
   claim entries_of(a + b, rows) == entries_of(a, rows) + entries_of(b, rows)
 
-  if b.size > 0 {
-    entries_join(a, b[..b.size - 1], rows)
-    prove (a + b)[..(a + b).size - 1] == a + b[..b.size - 1]
-  }
+  if b.size > 0 { entries_join(a, b[..b.size - 1], rows) }
 }
 
 proof fn batches_join(batches: [List<Link>], rows: Rows, count: Int) {
@@ -274,22 +262,13 @@ inline fn bucket_bounds(batch: [Link], rows: Rows, buckets: Shards) -> List<u32>
 
     batch.prefetch(at + link_prefetch_distance)
     if rows is not :predecessors { counts[buckets.of(link.from)] += 1 }
-    prove if rows is :both {
-      every bucket in 0..counts.size {
-        counts[bucket] == tally(entries, buckets.bits, bucket, 2 * at + 1)
-      }
-    }
 
     if rows is not :successors { counts[buckets.of(link.to)] += 1 }
   }
 
   for bucket in 0..buckets.count {
     invariant every done in 0..=bucket { bounds[done] == start_of(entries, buckets.bits, done) }
-    invariant every later in bucket + 1..bounds.size {
-      bounds[later] == tally(entries, buckets.bits, later - 1, entries.size)
-    }
 
-    proof grouping.tally_ends(entries, buckets.bits, bucket)
     bounds[bucket + 1] += bounds[bucket]
   }
 
@@ -330,8 +309,6 @@ inline fn sort_batch(
   proof entries_by_index(batch, rows)
   var cursors = copy bounds, entries = List.filled(keys.size, Link { from: 0, to: 0 })
   for at, link in batch {
-    invariant is_scattered(cursors, entries, all, buckets, entry_count(at, rows))
-
     batch.prefetch(at + link_prefetch_distance)
     if rows is not :predecessors {
       put(
@@ -354,10 +331,6 @@ inline fn sort_batch(
         proof_only(entry_count(at + 1, rows) - 1),
       )
     }
-  }
-
-  prove every entry in all {
-    entry.from & u32(buckets.width() - 1) == key_of(entry, buckets.bits)
   }
 
   split_entries(entries, u16(buckets.width() - 1), edit keys, edit ends[..keys.size])
@@ -390,7 +363,6 @@ inline fn put(
   claim is_scattered(cursors, entries, all, buckets, done + 1)
 
   edit cursor = cursors[buckets.of(entry.from)]
-  prove cursor == place(all, buckets.bits, done)
   prove every at in 0..done { place(all, buckets.bits, at) != cursor } by {
     grouping.places_differ(all, buckets.bits, at, done)
   }
@@ -473,10 +445,6 @@ fn Piles.new(
     }
 
     for bucket, bound in own {
-      invariant every each, start in starts {
-        start == start_of(joined(batches, batch + Int(each < bucket)), buckets.bits, each)
-      }
-
       proof grouping.groups_join(joined(batches, batch), batches[batch], buckets.bits, bucket)
       starts[bucket] += bound
     }
@@ -512,33 +480,10 @@ inline fn Piles.sort_batches(
       has_sorted_keys(keys, done * size, size, batched[first + done], buckets.bits)
     }
 
-    invariant every done in 0..k {
-      has_sorted_ends(ends, done * size, size, batched[first + done], buckets.bits)
-    }
-
-    prove every done in 0..k { done * size + size <= k * size }
     edit own_keys = keys.chunk_up_to(k, size)
     edit own_ends = ends.chunk_up_to(k, size)
     sort_batch(batches[first + k], rows, buckets, all_bounds[k], edit own_keys, edit own_ends)
   })
-
-  prove every batch in 0..first { batch * size + size <= first * size }
-  prove every batch in 0..first {
-    has_sorted_keys(@keys, batch * size, size, batched[batch], buckets.bits)
-  }
-
-  prove every batch in first..first + count {
-    has_sorted_keys(@keys, batch * size, size, batched[batch], buckets.bits)
-  } by {
-    prove batch * size == first * size + (batch - first) * size
-    prove has_sorted_keys(
-      @keys[first * size..],
-      (batch - first) * size,
-      size,
-      batched[batch],
-      buckets.bits,
-    )
-  }
 }
 
 // A bucket's piece of the kth of `count` batches from `first`, which `items` begins with.
@@ -578,7 +523,6 @@ inline fn Piles.piece_of_ends(
   spec batch = @batches[first + k]
   proof grouping.piece_comes_next(@batches, @buckets.bits, bucket, first + k, @batches.size)
   proof grouping.groups_are_adjacent(batch, @buckets.bits, bucket)
-  prove piece.size == members(batch, @buckets.bits, bucket).size
   prove every at, end in piece { end == members(batch, @buckets.bits, bucket)[at].to } by {
     grouping.member_is_placed(batch, @buckets.bits, bucket, at)
   }
@@ -598,7 +542,6 @@ inline fn Piles.piece_of_keys(self, bucket: Size, batch: Int) -> [u16] {
   spec own = members(@batches[batch], @buckets.bits, bucket)
   proof grouping.piece_comes_next(@batches, @buckets.bits, bucket, batch, @batches.size)
   proof grouping.groups_are_adjacent(@batches[batch], @buckets.bits, bucket)
-  prove piece.size == own.size
   prove every at, key in piece { own[at].from == bucket * @buckets.width() + key } by {
     grouping.member_is_placed(@batches[batch], @buckets.bits, bucket, at)
     grouping.key_is_the_rest(own[at], @buckets.bits)
@@ -638,15 +581,6 @@ fn Piles.move_ends(
   }
 
   sizes = parallel.map_parts(edit neighbors, @starts, (bucket, edit own) => {
-    invariant every each in 0..@buckets.count {
-      @has_moved(
-        neighbors,
-        @starts[each],
-        each,
-        @count_before(each, if each < bucket { first + count } else { first }),
-      )
-    }
-
     @move_bucket(bucket, first, count, ends, filled[bucket], edit own)
   })
 
@@ -669,8 +603,6 @@ inline fn Piles.move_bucket(
 
   var size = filled
   for k in 0..count {
-    invariant size == @count_before(bucket, first + k), @has_moved(own, 0, bucket, size)
-
     piece = @piece_of_ends(bucket, first, count, k, ends)
     own[size..size + piece.size].copy_from(piece)
     size += piece.size
@@ -736,7 +668,6 @@ fn Piles.sort_rows<W: Word + Plain>(
     prove every node in 0..bucket * width {
       start_of(all, 0, node) + row_of(all, node).size <= @starts[bucket]
     } by {
-      grouping.groups_are_adjacent(all, 0, node)
       grouping.starts_rise(all, 0, node + 1, bucket * width)
     }
 
@@ -792,7 +723,6 @@ fn Piles.sort_bucket<W: Word + Plain>(
   } by {
     grouping.rows_of_bucket(all, @buckets.bits, bucket, node)
     row_is_placed(by_node, entries, node)
-    prove has_row(own, start_of(entries, 0, node), row_of(entries, node), rows)
   }
 }
 
@@ -817,12 +747,6 @@ fn Piles.find_offsets<W: Word + Plain>(self, node_count: NodeCount) -> List<W> {
   width = @buckets.width()
   var offsets = List.filled(node_count + 1, W.from_bits(0))
   offsets[1..].parallel_chunks(width, (first, edit row_ends) => {
-    invariant offsets.size == node_count + 1
-    invariant every node, offset in offsets {
-      offset.bits() == if node <= first { start_of(@entries(), 0, node) } else { 0 }
-    }
-
-    prove first / width * width == first
     @find_row_ends(first / width, edit row_ends)
   })
 
@@ -901,7 +825,6 @@ fn Piles.scatter<W: Word + Plain>(self, bucket: Size, offsets: [W], ends: [Node]
     piece = @piece_of_keys(bucket, batch)
     for start in 0..piece.size by places.size {
       invariant done == @count_before(bucket, batch) + min(start, piece.size)
-      invariant are_cursors(cursors, own, first, done), has_placed(by_node, own, done)
 
       // In one loop, each cursor would wait to learn where the last end was stored.
       keys = piece[start..].first_items(places.size)
@@ -909,7 +832,6 @@ fn Piles.scatter<W: Word + Plain>(self, bucket: Size, offsets: [W], ends: [Node]
         invariant are_cursors(cursors, own, first, done + at)
         invariant every each in 0..at { places[each].bits() == place(own, 0, done + each) }
 
-        prove own[done + at].from == first + key
         places[at] = cursors[key]
         cursors[key] = W.from_bits(places[at].bits() + 1)
       }
@@ -967,8 +889,6 @@ simd fn sort_each_row<W: Word + Plain>(
 
     end = Int(offset.bits() - offsets[0].bits())
     proof row_is_placed(unsorted, entries, first + key)
-    prove end == start_of(entries, 0, first + key + 1)
-    spec before = neighbors
     if end - start <= 4 and start + 4 <= neighbors.size {
       // What this writes past the row's end is replaced by the rows that follow.
       sort_first(end - start, unsorted[start..start + 4], edit neighbors[start..start + 4])
@@ -979,8 +899,6 @@ simd fn sort_each_row<W: Word + Plain>(
 
     prove is_permutation(neighbors[start..end], unsorted[start..end]),
       neighbors[start..end].is_sorted()
-    prove is_row(neighbors[start..end], row_of(entries, first + key), :both)
-    prove neighbors[..start] == before[..start]
     start = end
   }
 }

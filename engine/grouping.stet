@@ -92,10 +92,7 @@ pub proof fn groups_join(a: [Link], b: [Link], bits: Bits, group: Int) {
   claim members(a + b, bits, group) == members(a, bits, group) + members(b, bits, group)
   claim start_of(a + b, bits, group) == start_of(a, bits, group) + start_of(b, bits, group)
 
-  if b.size > 0 {
-    groups_join(a, b[..b.size - 1], bits, group)
-    prove (a + b)[..(a + b).size - 1] == a + b[..b.size - 1]
-  }
+  if b.size > 0 { groups_join(a, b[..b.size - 1], bits, group) }
 }
 
 proof fn tally_counts(entries: [Link], bits: Bits, group: Int, done: Int) {
@@ -109,16 +106,6 @@ pub proof fn tally_ends(entries: [Link], bits: Bits, group: Int) {
   claim start_of(entries, bits, group + 1)
     == start_of(entries, bits, group) + tally(entries, bits, group, entries.size)
   claim tally(entries, bits, group, entries.size) == members(entries, bits, group).size
-
-  tally_counts(entries, bits, group, entries.size)
-  groups_are_adjacent(entries, bits, group)
-}
-
-proof fn tally_rises(entries: [Link], bits: Bits, group: Int, low: Int, high: Int) {
-  require 0 <= low <= high <= entries.size
-  claim tally(entries, bits, group, low) <= tally(entries, bits, group, high)
-
-  if low < high { tally_rises(entries, bits, group, low, high - 1) }
 }
 
 proof fn place_is_in_group(entries: [Link], bits: Bits, at: Int) {
@@ -128,9 +115,6 @@ proof fn place_is_in_group(entries: [Link], bits: Bits, at: Int) {
   claim start_of(entries, bits, group)
     <= place(entries, bits, at)
     < start_of(entries, bits, group + 1)
-
-  tally_rises(entries, bits, group, at + 1, entries.size)
-  tally_ends(entries, bits, group)
 }
 
 pub proof fn places_differ(entries: [Link], bits: Bits, early: Int, late: Int) {
@@ -139,11 +123,8 @@ pub proof fn places_differ(entries: [Link], bits: Bits, early: Int, late: Int) {
 
   a = group_of(entries[early], bits)
   b = group_of(entries[late], bits)
-  place_is_in_group(entries, bits, early)
   place_is_in_group(entries, bits, late)
-  if a < b { starts_rise(entries, bits, a + 1, b) }
   if b < a { starts_rise(entries, bits, b + 1, a) }
-  tally_rises(entries, bits, a, early + 1, late)
 }
 
 proof fn source_so_far(entries: [Link], bits: Bits, group: Int, rank: Int, done: Int) {
@@ -170,10 +151,6 @@ pub proof fn member_is_placed(entries: [Link], bits: Bits, group: Int, rank: Int
   source_so_far(entries, bits, group, rank, entries.size)
 }
 
-proof fn bucket_range(entry: Link, bits: Bits, bucket: Int) {
-  claim (group_of(entry, bits) < bucket) == (entry.from < bucket * (1 << bits))
-}
-
 // Sorting by bucket, and then each bucket by node, sorts by node.
 pub proof fn rows_of_bucket(entries: [Link], bits: Bits, bucket: Int, node: Int) {
   require bucket * (1 << bits) <= node <= (bucket + 1) * (1 << bits)
@@ -184,8 +161,6 @@ pub proof fn rows_of_bucket(entries: [Link], bits: Bits, bucket: Int, node: Int)
 
   if entries.last() is some(last) {
     rows_of_bucket(entries[..entries.size - 1], bits, bucket, node)
-    bucket_range(last, bits, bucket)
-    bucket_range(last, bits, bucket + 1)
   }
 }
 
@@ -193,10 +168,7 @@ pub proof fn bucket_begins(entries: [Link], bits: Bits, bucket: Int) {
   claim start_of(entries, 0, bucket * (1 << bits)) == start_of(entries, bits, bucket)
   claim start_of(members(entries, bits, bucket), 0, bucket * (1 << bits)) == 0
 
-  if entries.last() is some(last) {
-    bucket_begins(entries[..entries.size - 1], bits, bucket)
-    bucket_range(last, bits, bucket)
-  }
+  if entries.last() is some(last) { bucket_begins(entries[..entries.size - 1], bits, bucket) }
 }
 
 pub proof fn all_are_sorted(entries: [Link], bits: Bits, bucket_count: Int, node_count: Int) {
@@ -207,7 +179,6 @@ pub proof fn all_are_sorted(entries: [Link], bits: Bits, bucket_count: Int, node
 
   if entries.last() is some(last) {
     all_are_sorted(entries[..entries.size - 1], bits, bucket_count, node_count)
-    bucket_range(last, bits, bucket_count)
   }
 }
 

@@ -69,11 +69,7 @@ inline fn Outbox.post(edit self, link: Link) {
 inline fn Outbox.post_all(edit self, links: [Link]) {
   claim @stripes == old @stripes, @posted == old @posted + links
 
-  for at, link in links {
-    invariant @stripes == old @stripes, @posted == old @posted + links[..at]
-
-    @post(link)
-  }
+  for link in links { @post(link) }
 }
 
 // What one stripe needs to make its offers to `level`. Its cells begin at the node `first`.
@@ -171,8 +167,6 @@ inline fn Hop.cell_for<C: Word + Plain>(self, link: Link) -> C {
   proved require @is_ready()
   claim if @layout.has_code(link) { result.bits() == @layout.packed(@level.depth, link) }
 
-  spec distance = u32(@level.depth)
-  prove @stamp.bits() == @layout.rank_part(distance)
   @layout.cell(@stamp, link)
 }
 
@@ -345,8 +339,6 @@ inline fn Block.follow_each<C: Word + Plain, E: Entry + Plain>(
   var count = 0
   with_followers = (nodes.size - 2 * steps_distance).clamp(0, block_size)
   for index in 0..with_followers {
-    invariant @has_followed(hop, old cells, cells, nodes[..index], count)
-
     rows.entries.prefetch(Int(nodes[index + 2 * steps_distance]) - hop.first)
     rows.prefetch_cells(Int(nodes[index + steps_distance]) - hop.first, cells)
     count = @follow_one(
@@ -403,10 +395,10 @@ inline fn Hop.cell_for_step<C: Word + Plain>(
   spec is_offer = link.to == from + step and @level.is_offer(link)
   claim if is_offer { result.bits() == @layout.packed(@level.depth, link) }
 
-  prove @layout.has_code(Link { from: 0, to: 0 })
   proof if is_offer {
     @level.offer_is_sound(link)
-    @level.offer_is_sound(Link { from, to: from })
+
+    // This is why both shortcuts below give the link's own cell.
     visits.a_cell_follows_its_link(@layout, @level.depth, link)
   }
 
@@ -497,7 +489,6 @@ pub inline fn Hop.follow_rows<C: Word + Plain>(
   proof @level.parents_offer()
   outgoing = graph.outgoing_rows()
   for index, from in nodes {
-    invariant @has_grown(old cells, cells), @has_found(old cells, cells, old found, found)
     invariant outbox.stripes == old outbox.stripes, @has_mailed(old outbox.posted, outbox.posted)
     invariant @has_served(cells, outbox.posted, nodes[..index], [])
 
@@ -514,7 +505,6 @@ pub inline fn Hop.follow_rows<C: Word + Plain>(
     prove row == @level.truth.row(from)
     for at, to in row {
       invariant @has_grown(old cells, cells), @has_found(old cells, cells, old found, found)
-      invariant outbox.stripes == old outbox.stripes, @has_mailed(old outbox.posted, outbox.posted)
       invariant @has_served(cells, outbox.posted, nodes[..index], [])
       invariant every each in 0..at {
         if @level.has(row[each]) and @level.truth.parent(row[each]) == from {

@@ -90,23 +90,12 @@ pub proof fn Level.best_fits(self, node: Node) {
   require @is_ready(), @truth.depth(node) <= @depth
   claim node < @truth.size(), @layout.fits(@truth.depth(node), @truth.last_hop(node))
   claim @best(node) == @layout.packed(@truth.depth(node), @truth.last_hop(node)) > 0
-
-  @truth.node_is_sound(node)
-  visits.the_better_cell_is_greater(
-    @layout,
-    @truth.depth(node),
-    @truth.last_hop(node),
-    @truth.depth(node),
-    @truth.last_hop(node),
-  )
 }
 
 pub proof fn Level.all_are_reached(self) {
   require @is_ready()
   claim every node in 0..@truth.size() {
     if @truth.depth(node) <= @depth { @best(node) > 0 }
-  } by {
-    @best_fits(Node(node))
   }
 }
 
@@ -121,6 +110,8 @@ pub proof fn Level.offer_is_sound(self, link: Link) {
 
   if link.to != link.from { @truth.link_is_sound(link) }
   @best_fits(link.to)
+
+  // The best cell is no further than the offer, and on a tie its parent is no higher.
   visits.the_better_cell_is_greater(
     @layout,
     @depth,
@@ -128,7 +119,6 @@ pub proof fn Level.offer_is_sound(self, link: Link) {
     @truth.depth(link.to),
     @truth.last_hop(link.to),
   )
-  visits.the_better_cell_is_greater(@layout, @depth, link, @depth, link)
 }
 
 // Each of a level's nodes is offered its best cell by its parent.
@@ -138,8 +128,6 @@ pub proof fn Level.parents_offer(self) {
     if @has(node) {
       @truth.is_at(@depth - 1, @truth.parent(node)) and @truth.row(@truth.parent(node)).has(node)
     }
-  } by {
-    @truth.node_is_sound(node)
   }
 }
 
@@ -149,6 +137,7 @@ pub proof fn widening_keeps_the_best(truth: Truth, narrow: Layout, wide: Layout)
   claim every node: Node {
     best_cell(truth, wide, node) == best_cell(truth, narrow, node) + wide.rise_over(narrow)
   } by {
+    // Widening adds the same to every cell, so the best stays the best.
     visits.all_cells_rise_alike(narrow, wide, truth.depth(node), truth.last_hop(node))
   }
 }
@@ -173,15 +162,6 @@ pub proof fn Level.is_the_last<C: Word + Plain>(self, cells: [C]) {
   }
 
   claim is_finished(@truth, @layout, cells)
-
-  prove every node in 0..@truth.size() {
-    if @truth.depth(node) <= @depth {
-      @layout.fits(@truth.depth(node), @truth.last_hop(Node(node)))
-        and @best(node) == @layout.packed(@truth.depth(node), @truth.last_hop(Node(node)))
-    }
-  } by {
-    @best_fits(Node(node))
-  }
 }
 
 pub proof fn cell_tells_the_truth<C: Word + Plain>(

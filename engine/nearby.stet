@@ -152,7 +152,6 @@ inline fn steps_at(rows: Adjacency, number: Size) -> Steps {
     ends[..size].copy_from(rows.row(number))
   }
 
-  prove every k in 0..size { ends[k] == rows.row(number)[k] }
   steps_to(node, ends, size)
 }
 

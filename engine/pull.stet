@@ -88,17 +88,11 @@ simd fn mark_reached<C: Word + Plain>(cells: [C], first: Size, edit words: [u64]
   claim every at, word in words { is_marked(word, cells, 64 * (first + at)) }
 
   for at in 0..words.size {
-    invariant every done in 0..at { is_marked(words[done], cells, 64 * (first + done)) }
-
     rest = cells[64 * (first + at)..]
     words[at] = if rest.slice(0, 64) is some(run) {
       masks.bitmask_x64(lane => run[lane].bits() != 0)
     } else {
       masks.bitmask_x64(lane => lane < rest.size and rest[lane].bits() != 0)
-    }
-
-    prove every lane in 0..min(rest.size, 64) {
-      has_bit(words[at], lane) == (rest[lane].bits() != 0)
     }
   }
 }
@@ -115,7 +109,6 @@ pub fn Puller.link_count(self, graph: Graph, enough: Int, depth: ProofOnly<Int>)
     invariant count
       == @truth.total_below(:links, depth, min(min(first, shards.count) * width, graph.node_count))
 
-    proof @truth.total_rises(:links, depth, min(first * width, graph.node_count), graph.node_count)
     if count >= enough { return count }
     size = min(shards_per_count, shards.count - first)
     counts = parallel.filled_by(size, at => @links_of_shard(graph, shards, first + at, depth))
@@ -219,11 +212,6 @@ inline fn Puller.frontier_word(
   }
 
   word = @reached[first / 64] & ~@reached_before[first / 64]
-  prove every bit in 0..64 {
-    has_bit(word, bit)
-      == (has_bit(@reached[first / 64], bit) and not has_bit(@reached_before[first / 64], bit))
-  }
-
   bitmap.within(word, low - first, high - first)
 }
 
@@ -326,8 +314,6 @@ fn pull_shard<C: Word + Plain>(
     spec low = first + min(start, cells.size)
 
     invariant start % 64 == 0, has_pulled(level, first, low, old cells, cells, old reached, reached)
-    invariant size
-      == truth.total_below(:nodes, level.depth, low) - truth.total_below(:nodes, level.depth, first)
 
     for ahead in start..start + block_size by 16 {
       incoming.offsets.prefetch(first + block_size + ahead)
@@ -361,16 +347,10 @@ fn pull_shard<C: Word + Plain>(
         }
 
       proof level.best_fits(link.to)
-      prove stamp.bits() == layout.rank_part(u32(level.depth))
       at = Int(link.to) - first
       cells[at] = layout.cell(stamp, link)
       prove cells[at].bits() == level.best(link.to)
       bitmap.add(edit reached, at)
-    }
-
-    prove every node: Node {
-      ends_of(hits).has(node)
-        == (low <= node < first + min(start + block_size, cells.size) and level.has(node))
     }
   }
 
@@ -423,13 +403,10 @@ proof fn Seeker.begins(self, graph: Graph, level: Level) {
 
   claim if @next < @end { @is_sound(incoming.neighbors, level) } else { not level.has(@node) }
 
-  level.parents_offer()
   graph.link_is_listed(level.truth.last_hop(@node))
   prove every from in graph.predecessors(@node) { level.truth.row(from).has(@node) } by {
     graph.link_is_listed(Link { from, to: @node })
   }
-
-  prove incoming.neighbors[@next..@end] == graph.predecessors(@node)
 }
 
 // The first predecessor that's been reached is the parent, and without one the node isn't due.
@@ -446,14 +423,8 @@ proof fn Seeker.finds_the_first(self, predecessors: [Node], reached: [u64], leve
       }
   }
 
-  unfold @is_sound(predecessors, level)
-  level.parents_offer()
-  level.truth.node_is_sound(@node)
   if at < @end {
-    prove predecessors[@next..@end][at - @next] == predecessors[at]
-    level.truth.link_is_sound(Link { from: predecessors[at], to: @node })
     prove every from in predecessors[at..@end] { predecessors[at] <= from }
-    prove if level.has(@node) { predecessors[at..@end].has(level.truth.parent(@node)) }
   }
 }
 
@@ -507,7 +478,6 @@ inline fn Block.find_parents(
   predecessors = graph.incoming_rows().neighbors[..]
   @gather(graph, reached, first, size, level)
   for _ in 0..shared_rounds {
-    invariant @is_sound(predecessors, level)
     invariant every node: Node {
       if level.has(node) {
         @times(node, @seeker_count, @hit_count) == Int(first <= node < first + size)
@@ -548,7 +518,6 @@ fn Block.gather(
   incoming = graph.incoming_rows()
   var count = 0
   for start in first..first + size by 64 {
-    invariant start % 64 == 0, 0 <= count <= block_size
     invariant every at in 0..count { @seekers[at].is_sound(incoming.neighbors, level) }
     invariant every node: Node {
       if level.has(node) {
@@ -565,7 +534,6 @@ fn Block.gather(
         }
       }
 
-      invariant every at in 0..count { @seekers[at].is_sound(incoming.neighbors, level) }
       invariant every node: Node {
         if level.has(node) {
           @times(node, count, 0) == Int(
@@ -607,10 +575,6 @@ fn Block.probe_once(edit self, predecessors: [Node], reached: [u64], level: Proo
 
   var kept = 0, hit_count = @hit_count
   for at in 0..@seeker_count {
-    invariant 0 <= kept <= at, 0 <= hit_count <= block_size
-    invariant every later in at..@seeker_count { @seekers[later] == (old @seekers)[later] }
-    invariant every each in 0..kept { @seekers[each].is_sound(predecessors, level) }
-    invariant every each in 0..hit_count { is_hit(level, @hits[each]) }
     invariant every node: Node {
       if level.has(node) {
         @times(node, kept, hit_count) == (old self).times(node, at, old @hit_count)

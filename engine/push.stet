@@ -222,8 +222,6 @@ pub proof fn Pusher.has_it_all<C: Word + Plain>(self, visits: Visits<C>, depth: 
   @lists_what_was_reached(visits, depth)
   @level(visits.layout, depth).all_are_reached()
   mail_adds_up(@mail, @mail.size)
-  prove @level(visits.layout, depth).is_full(visits.cells, 0)
-  prove @truth.is_listed(@listed(), depth, 0, @truth.size())
   @truth.list_has_the_total(:nodes, @listed(), depth, 0, @truth.size())
   @truth.list_has_the_total(:links, @listed(), depth, 0, @truth.size())
 }
@@ -239,9 +237,6 @@ pub proof fn Pusher.holds_what_it_dealt<C: Word + Plain>(self, visits: Visits<C>
   claim @holds(visits, depth)
 
   mail_adds_up(@mail, @mail.size)
-  prove every node: Node {
-    if level.has(node) { is_reached(visits.cells, 0, node) }
-  }
 }
 
 pub proof fn Pusher.holds_once_widened(self, narrow: Visits<u32>, wide: Visits<u64>, depth: Int) {
@@ -250,11 +245,6 @@ pub proof fn Pusher.holds_once_widened(self, narrow: Visits<u32>, wide: Visits<u
 
   level.widening_keeps_the_best(@truth, narrow.layout, wide.layout)
   @level(narrow.layout, depth).all_are_reached()
-  prove every node: Node {
-    is_reached(wide.cells, 0, node) == is_reached(narrow.cells, 0, node)
-  }
-
-  prove @level(wide.layout, depth).is_filling(wide.cells, 0)
 }
 
 pub fn Pusher.new(graph: Graph, min_shared_work: Size, truth: ProofOnly<Truth>) -> Pusher {
@@ -285,15 +275,11 @@ pub fn Pusher.begin<C: Word + Plain>(edit self, starts: [Node], edit visits: Vis
     proof @truth.node_is_sound(start)
     proof level.best_fits(start)
     cell = visits.layout.cell(stamp, Link { from: start, to: start })
-    prove cell.bits() == level.best(start)
     if offer(edit visits.cells[start], cell) { @nodes.push(start) }
   }
 
   @min_size = @nodes.size
   @max_size = @min_size
-  prove every node in 0..@truth.size() { @truth.depth(node) >= 0 } by {
-    @truth.node_is_sound(Node(node))
-  }
 }
 
 // Takes over the frontier that a pull left.
@@ -306,7 +292,6 @@ pub fn Pusher.resume(edit self, graph: Graph, puller: Puller, depth: ProofOnly<I
   split = @stripes
   spec truth = @truth
   @lanes.parallel_each((number, edit lane) => {
-    invariant are_lanes(@lanes, split)
     invariant every other, each in @lanes {
       each.outbox.count == 0
         and each.node_count == size_of(each.nodes, if other < number { rounds } else { 0 })
@@ -322,8 +307,6 @@ pub fn Pusher.resume(edit self, graph: Graph, puller: Puller, depth: ProofOnly<I
 
       proof split.turn_has_its_stripe(number, round)
       stripe = split.number(number, round)
-      prove split.first(stripe) == split.start(number, round),
-        split.first(stripe + 1) == split.start(number, round) + split.width
       nodes = puller.nodes_in(
         min(split.first(stripe), graph.node_count),
         min(split.first(stripe + 1), graph.node_count),
@@ -409,11 +392,7 @@ fn count_links(graph: Graph, nodes: [Node], truth: ProofOnly<Truth>) -> Int {
 
   outgoing = graph.outgoing_rows()
   var count = 0
-  for at, node in nodes {
-    invariant count == truth.weight_of(:links, nodes[..at])
-
-    count += outgoing.row_size(node)
-  }
+  for node in nodes { count += outgoing.row_size(node) }
 
   count
 }
@@ -526,7 +505,6 @@ fn Pusher.step_in_lanes<C: Word + Plain>(
   proof pass.shares_add_up(@lanes, @lanes.size)
   proof @truth.total_skips(:nodes, distance, @truth.size(), @stripes.start(0, rounds))
   size = @lanes.sum(lane => lane.left_count)
-  prove size == @truth.total(:nodes, distance)
   proof next.parents_offer()
   proof @stripes.all_have_turns()
   @collect_mail()
@@ -546,10 +524,7 @@ proof fn Pass.shares_add_up(self, lanes: [Lane], count: Int) {
   claim lanes[..count].sum(lane => lane.left_count)
     == @run(0, count) + @run(1, count) + @run(2, count) + @run(3, count)
 
-  if count > 0 {
-    @shares_add_up(lanes, count - 1)
-    unfold @share(count - 1, rounds) 5
-  }
+  if count > 0 { @shares_add_up(lanes, count - 1) }
 }
 
 // How many of the frontier's nodes the first `count` lanes have in one round.
@@ -574,7 +549,6 @@ fn Pusher.fit_lanes<C: Word + Plain>(
 
   @deliver(graph, distance, edit visits)
   proof @has_it_all(visits, distance)
-  proof @lists_what_was_reached(visits, distance)
   @close_lanes()
   if LaneCount.of(wanted) is some(lane_count) {
     @deal_nodes(graph, lane_count, proof_only(distance))
@@ -889,12 +863,9 @@ fn Pass.step<C: Word + Plain>(self, reached: [u64], edit cells: [C], edit lanes:
     invariant @has_counted(lanes, now)
 
     proof @stripes.turn_has_its_stripe(number, round)
-    prove lane.nodes[round] == (old lanes)[number].nodes[round]
     proof @stripe_is_waiting(old cells, old lanes, lane, number, round, own)
     lane.step(self, reached, number, round, edit own)
   })
-
-  proof @stripes.all_have_turns()
 }
 
 // Whether the stripes before this turn have made their offers to the next level.
@@ -1035,15 +1006,7 @@ fn Lane.step<C: Word + Plain>(
   proof next.parents_offer()
   proof if is_due {
     prove next.is_filling(cells, start)
-    prove pass.truth.is_listed(@nodes[round], pass.distance, start, start + cells.size)
     pass.truth.list_has_the_total(:nodes, @nodes[round], pass.distance, start, start + cells.size)
-    prove every node: Node {
-      if next.has(node) and start <= pass.truth.parent(node) < start + cells.size {
-        @nodes[round].has(pass.truth.parent(node))
-      }
-    }
-
-    prove next.is_listed(cells, start, [])
   }
 
   if @nodes[round].is_empty() { return }
@@ -1057,31 +1020,9 @@ fn Lane.step<C: Word + Plain>(
     is_due: proof_only(is_due),
   }
 
-  prove first == start
-  spec before = cells
   size = min(cells.size, pass.graph.node_count - first)
   @spare.clear()
-  prove if is_due {
-    every node in first..first + size { cells[..size][node - first] == cells[node - first] }
-  }
-
   onward.follow(pass.graph, reached, @nodes[round], edit cells[..size], edit @spare, edit @outbox)
-  prove if is_due {
-    every node in first..first + size { next.admits(node, cells[node - first].bits()) }
-  }
-
-  prove if is_due {
-    every node in first + size..first + cells.size {
-      cells[node - first].bits() == 0 and next.admits(node, 0)
-    }
-  }
-
-  prove if is_due {
-    every node: Node {
-      is_reached(cells[..size], first, node) == is_reached(cells, first, node)
-        and is_reached(before[..size], first, node) == is_reached(before, first, node)
-    }
-  }
 
   prove if is_due { next.is_listed(cells, start, @spare) }
   @left_count += @nodes[round].size

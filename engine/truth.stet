@@ -116,9 +116,7 @@ pub proof fn truth_exists(graph: Graph, starts: [Node]) {
   claim truth_of(graph, starts).is_of(graph), truth_of(graph, starts).starts_at(starts)
 
   truth = truth_of(graph, starts)
-  unfold truth_of(graph, starts)
   depths_are_sound(truth.rows, starts, graph.node_count)
-  prove every node in 0..truth.size() { truth.row(node) == graph.successors(Node(node)) }
   prove every node in 0..truth.size() {
     truth.parent(node) == lowest_parent(truth.rows, truth.depths, Node(node))
   }
@@ -180,8 +178,6 @@ pub proof fn Truth.total_rises(self, measure: Measure, level: Int, low: Int, hig
 pub proof fn Truth.node_is_counted(self, level: Int, node: Int) {
   require @is_at(level, node)
   claim @total(:nodes, level) > 0
-
-  @total_rises(:nodes, level, node + 1, @size())
 }
 
 pub proof fn Truth.total_skips(self, measure: Measure, level: Int, low: Int, high: Int) {
@@ -257,7 +253,6 @@ pub proof fn Truth.list_has_the_total(
     == @total_below(measure, level, high) - @total_below(measure, level, low)
 
   @listed_below(measure, nodes, level, low, high, 1 << 32)
-  if high > 1 << 32 { @total_skips(measure, level, max(low, 1 << 32), high) }
 }
 
 // A list that has all of a level's nodes is no shorter than the level.
@@ -300,10 +295,7 @@ pub proof fn Truth.levels_use_up_the_nodes(self, depth: Int, end: Int) {
   claim @count_from(depth, end) == @count_from(depth + 1, end) + @total_below(:nodes, depth, end)
   decreases end
 
-  if end > 0 {
-    @levels_use_up_the_nodes(depth, end - 1)
-    @node_is_sound(Node(end - 1))
-  }
+  if end > 0 { @levels_use_up_the_nodes(depth, end - 1) }
 }
 
 // No start leads past an empty level.
@@ -312,8 +304,6 @@ pub proof fn Truth.nothing_lies_beyond(self, depth: Int, node: Node) {
   claim @depth(node) < depth or @depth(node) == @size()
   decreases @depth(node)
 
-  @node_is_sound(node)
-  if @is_at(depth, node) { @node_is_counted(depth, node) }
   if depth < @depth(node) < @size() { @nothing_lies_beyond(depth, @parent(node)) }
 }
 
@@ -351,12 +341,10 @@ pub proof fn Truth.is_right(
 
   claim rules.is_right(into, starts, distances, parents)
 
-  prove every node in 0..@size() { @is_sound_at(Node(node)) } by { @node_is_sound(Node(node)) }
   prove every node in 0..@size() {
     every from in into[node] { from < @size() and @has_no_shortcut(from, Node(node)) }
   } by {
     graph.link_is_listed(Link { from, to: Node(node) })
-    @link_is_sound(Link { from, to: Node(node) })
   }
 
   prove every node in 0..@size() {

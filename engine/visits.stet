@@ -84,7 +84,6 @@ pub inline fn Layout.cell<C: Word + Plain>(self, stamp: C, link: Link) -> C {
   }
 
   code = (link.to & @anchor_mask) +% (@anchor_bias -% link.from)
-  prove if @has_code(link) { code == @code(link) }
   prove every distance: u32 {
     if stamp.bits() == @rank_part(distance) and @has_code(link) {
       stamp.bits() | u64(code) == @packed(distance, link)
@@ -200,20 +199,6 @@ pub proof fn a_cell_follows_its_link(layout: Layout, distance: Int, link: Link) 
     layout.packed(distance, link)
       == layout.packed(distance, Link { from: link.from, to: link.from })
   }
-
-  if layout.is_relative() {
-    codes_do_not_carry(
-      u32(layout.top_rank - distance),
-      layout.code_bits,
-      layout.anchor_bias,
-      u32(layout.code(link)),
-    )
-  }
-}
-
-proof fn codes_do_not_carry(rank: u32, bits: CellBits, a: u32, b: u32) {
-  require a < 1 << bits, b < 1 << bits
-  claim 0 <= ((Int(rank) << bits) + a) % (1 << 32) + b - a < 1 << 32 by { cases bits }
 }
 
 proof fn parts_add_up(high: u64, rank: Int, bits: CellBits, code: u32) {

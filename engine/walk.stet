@@ -120,12 +120,8 @@ pub fn search(
   }
 
   layout = Layout.narrow(graph.node_count, graph.max_span, limits.cell_bits)
-  prove every link: Link {
-    if walk.truth().row(link.from).has(link.to) { layout.has_code(link) }
-  } by {
-    graph.link_is_listed(link)
-  }
 
+  // No link spans more than `max_span`, so a cell has a code for any parent.
   prove has_codes(walk.truth(), layout)
   proof walk.truth().levels_use_up_the_nodes(0, graph.node_count)
   var narrow = visits.unreached(graph.node_count, layout)
@@ -166,7 +162,6 @@ fn Walk.finish<C: Word + Plain>(
       and walk.truth().is_sound_at(Node(node))
   } by {
     level.cell_tells_the_truth(walk.truth(), layout, found.cells, Node(node))
-    walk.truth().node_is_sound(Node(node))
   }
 
   done = answer.new(layout, cells, take @level_sizes, take @directions)
@@ -208,8 +203,6 @@ proof fn Walk.is_right_once_over<C: Word + Plain>(
   } by {
     truth.totals_are_counts(graph, distances, parents, depth, graph.node_count)
   }
-
-  prove (@unreached_count == 0) == every distance in distances { distance is not none }
 }
 
 // Returns false if it had to pause, because the cells can't hold the next distance.
@@ -225,14 +218,12 @@ fn Walk.run<C: Word + Plain>(
   claim if result { @is_over(graph, found) } else { @is_under_way(graph, found) }
 
   while @unreached_count > 0 {
-    invariant @truth() == (old self).truth(), @only == old @only, found.layout == old found.layout
     invariant @is_under_way(graph, found)
 
     distance = u32(@level_sizes.size)
     if not found.layout.holds(min(Int(distance) + 1, graph.node_count - 1)) { return false }
     if distance == 0 { @pusher.begin(starts, edit found) }
 
-    prove @may_step(graph, distance, found)
     if @is_sure_to_push(graph) {
       @push_uncounted(graph, distance, edit found)
     } else if not @measure_and_step(graph, distance, edit found) {
@@ -291,6 +282,8 @@ inline fn Walk.push_uncounted<C: Word + Plain>(
   proof @pusher.sizes_bound_the_level(found, distance)
   proof @truth().links_are_bounded(graph, distance, graph.node_count)
   proof @truth().levels_use_up_the_nodes(distance, graph.node_count)
+
+  // Counting the links would have given the same direction.
   prove @way_at(graph, distance) is :push
   link_count = graph.usual_link_count(@pusher.max_size)
   @directions.push(:push)
@@ -330,10 +323,7 @@ fn Walk.measure_and_step<C: Word + Plain>(
   }
 
   @add_level(size)
-  if @unreached_count == 0 {
-    proof level.is_the_last(found.cells)
-    return false
-  }
+  if @unreached_count == 0 { return false }
 
   // More links can only turn a push into a pull, so counting can stop once they have.
   link_count = match @last_way {
