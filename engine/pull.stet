@@ -106,21 +106,28 @@ pub fn Puller.link_count(self, graph: Graph, enough: Int, depth: ProofOnly<Int>)
   spec width = shards.width()
   var count = 0
   for first in 0..shards.count by shards_per_count {
-    invariant count
-      == @truth.total_below(:links, depth, min(min(first, shards.count) * width, graph.node_count))
+    invariant count == @links_before(shards, min(first, shards.count), depth)
 
+    // What's been counted is part of the whole.
+    proof @truth.total_rises(:links, depth, min(first * width, graph.node_count), graph.node_count)
     if count >= enough { return count }
     size = min(shards_per_count, shards.count - first)
     counts = parallel.filled_by(size, at => @links_of_shard(graph, shards, first + at, depth))
     for at, own in counts {
-      invariant count
-        == @truth.total_below(:links, depth, min((first + at) * width, graph.node_count))
+      invariant count == @links_before(shards, first + at, depth)
 
       count += own
     }
   }
 
   count
+}
+
+// How many links leave the frontier's nodes in the shards before this one.
+spec fn Puller.links_before(self, shards: Shards, shard: Int, depth: Int) -> Int {
+  opaque
+
+  @truth.total_below(:links, depth, min(shard * shards.width(), @truth.size()))
 }
 
 fn Puller.links_of_shard(
@@ -130,11 +137,9 @@ fn Puller.links_of_shard(
   shard: Size,
   depth: ProofOnly<Int>,
 ) -> Int {
-  spec total =
-    @truth.total_below(:links, depth, min((shard + 1) * shards.width(), graph.node_count))
-  spec before = @truth.total_below(:links, depth, min(shard * shards.width(), graph.node_count))
+  spec before = @links_before(shards, shard, depth)
   proved require @holds(depth), @truth.is_of(graph)
-  claim result == total - before
+  claim result == @links_before(shards, shard + 1, depth) - before
 
   outgoing = graph.outgoing_rows()
   low = min(shard * shards.width(), graph.node_count)
