@@ -1,0 +1,57 @@
+#!/bin/sh
+set -e
+# Releases a program whose own claims rest on each thing that README.md calls proved. Its release
+# has to prove the package's claims again, and may assume less than the package's own proof does.
+# Run this from the project's top after changing a proof. With no cache it takes about 5 minutes.
+
+package=$PWD
+work=$(mktemp -d)
+trap 'rm -r "$work"' EXIT
+cd "$work"
+stet new . tool empty > /dev/null
+stet add "$package" graphs/frontier > /dev/null
+
+cat > src/main.stet <<'STET'
+import graphs/frontier { Answer, Direction, Graph, Link, Node }
+
+pub fn build(node_count: Int, links: [Link], is_directed: Bool) -> Graph {
+  require 0 <= node_count < 1 << 32
+  claim succeeds == every link in links { link.from < node_count and link.to < node_count }
+  claim if succeeds {
+    every link in links { result.predecessors(link.to).has(link.from) }
+  }
+
+  if is_directed { Graph.directed(node_count, links) } else { Graph.undirected(node_count, links) }
+}
+
+pub fn search(graph: Graph, start: Node, only: Direction?) -> Answer {
+  claim succeeds == (start < graph.node_count)
+  claim if succeeds {
+    result.distances()[start] == 0
+      and result.parents()[start] is none
+      and result.level_sizes.size > 0
+      and result.directions.size <= result.level_sizes.size
+  }
+
+  frontier.search(graph, [start], only)
+}
+
+pub fn hops_to(answer: Answer, node: Node) -> Int? {
+  require node < answer.node_count()
+  claim never panics
+  claim result == answer.distance(node).map(hops => Int(hops))
+
+  (try answer.path_to(node)).size - 1
+}
+
+fn main() {
+  for is_directed in [true, false] {
+    graph = build(3, [Link { from: 0, to: 1 }, Link { from: 2, to: 1 }], is_directed)
+    Console.print("{hops_to(search(graph, 0, none), 2) else -1}")
+  }
+}
+STET
+
+stet release
+[ "$(out/main)" = "-1
+2" ]
