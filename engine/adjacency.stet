@@ -8,7 +8,7 @@
 import parallel
 import sorted/numbers
 import ./grouping { Bits, joined, key_of, members, place, row_of, start_of, tally }
-import ./node { Link, Node, NodeCount, Shards }
+import ./node { Link, Node, NodeCount, Shards, is_ascending }
 import ./word { Word, Words }
 
 // A batch writes to this many places at once, unless a key would then need more than 16 bits.
@@ -621,7 +621,7 @@ spec fn has_row(neighbors: [Node], start: Int, row: [Node], rows: Rows) -> Bool 
 spec fn is_row(items: [Node], row: [Node], rows: Rows) -> Bool {
   opaque
 
-  is_permutation(items, row) and (rows is :successors or items.is_sorted())
+  is_permutation(items, row) and (rows is :successors or is_ascending(items))
 }
 
 // Sorts each bucket's part of the neighbors into rows, and returns their offsets.

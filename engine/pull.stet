@@ -9,7 +9,7 @@ import ./adjacency { Adjacency }
 import ./bitmap { has_bit }
 import ./graph { Graph }
 import ./level { Level }
-import ./node { Link, Node, Shards }
+import ./node { Link, Node, Shards, is_ascending }
 import ./truth { Truth }
 import ./visits { Layout, Visits }
 import ./word { Word }
@@ -394,7 +394,7 @@ spec fn Seeker.is_sound(self, predecessors: [Node], level: Level) -> Bool {
 
   0 <= @next < @end <= predecessors.size
     and level.truth.depth(@node) >= level.depth
-    and predecessors[@next..@end].is_sorted()
+    and is_ascending(predecessors[@next..@end])
     and (every from in predecessors[@next..@end] { level.truth.row(from).has(@node) })
     and if level.has(@node) { predecessors[@next..@end].has(level.truth.parent(@node)) }
 }

@@ -370,7 +370,9 @@ pub fn Pusher.link_count(self, graph: Graph) -> Int {
   claim result == @truth.weight_of(:links, @listed())
 
   if @lanes.is_empty() { return count_links(graph, @nodes, @truth) }
-  counts = parallel.map(@lanes, lane => lane.link_count(graph, @truth))
+
+  // An importer's proof fails on the claims of `parallel.map` for this closure.
+  counts = parallel.filled_by(@lanes.size, number => @lanes[number].link_count(graph, @truth))
   prove every done in 0..=@lanes.size {
     counts[..done].sum() == @truth.weight_of(:links, nodes_of(@lanes, done))
   }

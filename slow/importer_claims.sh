@@ -2,7 +2,7 @@
 set -e
 # Releases a program whose own claims rest on each thing that README.md calls proved. Its release
 # has to prove the package's claims again, and may assume less than the package's own proof does.
-# Run this from the project's top after changing a proof. With no cache it takes about 5 minutes.
+# Run this from the project's top after changing a proof. It takes about 5 minutes.
 
 package=$PWD
 work=$(mktemp -d)
@@ -52,6 +52,7 @@ fn main() {
 }
 STET
 
-stet release
+# A user has none of this machine's cached proofs.
+stet release --fresh
 [ "$(out/main)" = "-1
 2" ]
