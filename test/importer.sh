@@ -22,3 +22,37 @@ awk '/^```stet/ { is_code = 1; next } /^```/ { is_code = 0 } is_code' "$package/
 release
 [ "$(out/main)" = "[0, 1, 3]
 [1, 2, 1]" ]
+
+# The same goes for a program that reaches all that the package offers.
+cat > src/main.stet <<'STET'
+import graphs/frontier { Direction, Graph, Link }
+
+fn main() {
+  links = [Link { from: 0, to: 1 }, Link { from: 2, to: 1 }]
+  for graph in [Graph.directed(3, links), Graph.undirected(3, links)] {
+    Console.print("{graph.link_count} {graph.successors(1)} {graph.predecessors(1)}")
+    for only in Direction.all {
+      answer = frontier.search(graph, [0], only)
+      distances = answer.distances().map(hops => hops else 9)
+      parents = answer.parents().map(parent => parent else 9)
+      Console.print("{distances} {parents} {answer.level_sizes} {answer.directions}")
+      Console.print("{answer.distance(2) else 9} {answer.parent(2) else 9} {answer.path_to(2) else []}")
+    }
+  }
+}
+STET
+
+release
+out/main > output.txt
+diff - output.txt <<'EOF'
+2 [] [0, 2]
+[0, 1, 9] [9, 0, 9] [1, 1] [push, push]
+9 9 []
+[0, 1, 9] [9, 0, 9] [1, 1] [pull, pull]
+9 9 []
+4 [0, 2] [0, 2]
+[0, 1, 2] [9, 0, 1] [1, 1, 1] [push, push]
+2 1 [0, 1, 2]
+[0, 1, 2] [9, 0, 1] [1, 1, 1] [pull, pull]
+2 1 [0, 1, 2]
+EOF
