@@ -60,7 +60,7 @@ pub spec fn entry_count(link_count: Int, rows: Rows) -> Int {
   if rows is :both { 2 * link_count } else { link_count }
 }
 
-pub inline fn Adjacency.new(
+internal inline fn Adjacency.new(
   node_count: NodeCount,
   links: [Link],
   rows: Rows,

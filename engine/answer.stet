@@ -33,7 +33,7 @@ pub spec fn lead_back(layout: Layout, cells: Words) -> Bool {
   }
 }
 
-pub fn new(
+internal fn new(
   layout: Layout,
   take cells: Words,
   take level_sizes: List<Size>,

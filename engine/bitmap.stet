@@ -25,7 +25,7 @@ pub inline fn add(edit words: [u64], index: Size) {
 pub inline fn prefetch(words: [u64], index: Size) { words.prefetch(index >> 6) }
 
 // The word that begins at `first`, with a bit for each number below `size` that isn't in the set.
-pub inline fn missing_word(words: [u64], first: Size, size: Size) -> u64 {
+internal inline fn missing_word(words: [u64], first: Size, size: Size) -> u64 {
   proved require first % 64 == 0, first < size
   claim every bit in 0..64 {
     has_bit(result, bit) == (first + bit < size and not holds(words, first + bit))
@@ -47,7 +47,7 @@ pub inline fn within(word: u64, low: Int, high: Int) -> u64 {
 }
 
 // Clears the lowest bit that's set, and returns its position.
-pub inline fn pop_lowest(edit word: u64) -> Int {
+internal inline fn pop_lowest(edit word: u64) -> Int {
   proved require word != 0
   claim has_bit(old word, result), every bit in 0..result { not has_bit(old word, bit) }
   claim every bit in 0..64 {

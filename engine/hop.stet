@@ -172,7 +172,7 @@ inline fn Hop.cell_for<C: Word + Plain>(self, link: Link) -> C {
 
 // Offers the nodes as parents along their links, and adds to `found` the nodes that are new.
 // `reached` is empty, or is a bitmap of some of the nodes that have been reached.
-pub fn Hop.follow<C: Word + Plain>(
+internal fn Hop.follow<C: Word + Plain>(
   self,
   graph: Graph,
   reached: [u64],
@@ -471,7 +471,7 @@ inline fn Block.follow_one<C: Word + Plain, E: Entry + Plain>(
 }
 
 // The same, for any graph, and with nothing to set up.
-pub inline fn Hop.follow_rows<C: Word + Plain>(
+internal inline fn Hop.follow_rows<C: Word + Plain>(
   self,
   graph: Graph,
   reached: [u64],
@@ -525,7 +525,7 @@ pub inline fn Hop.follow_rows<C: Word + Plain>(
 }
 
 // Offers links that other stripes sent, and adds to `found` the nodes that are new.
-pub fn Hop.open<C: Word + Plain>(self, mail: [Link], edit cells: [C], edit found: List<Node>) {
+internal fn Hop.open<C: Word + Plain>(self, mail: [Link], edit cells: [C], edit found: List<Node>) {
   proved require @is_ready(), @may_fill(cells), every link in mail { @level.is_offer(link) }
   claim @has_grown(old cells, cells), @has_found(old cells, cells, old found, found)
   claim every node: Node {

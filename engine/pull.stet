@@ -60,7 +60,7 @@ pub fn Puller.new(truth: ProofOnly<Truth>) -> Puller {
 }
 
 // Catches up with the nodes that pushes have reached. It has no frontier until its next step.
-pub fn Puller.resume<C: Word + Plain>(edit self, cells: [C]) {
+internal fn Puller.resume<C: Word + Plain>(edit self, cells: [C]) {
   proved require @is_sized(), cells.size == @truth.size()
   claim @truth == old @truth, @is_sized()
   claim every node, cell in cells { bitmap.holds(@reached, node) == (cell.bits() != 0) }
@@ -98,7 +98,7 @@ simd fn mark_reached<C: Word + Plain>(cells: [C], first: Size, edit words: [u64]
 }
 
 // Counts the links that leave the frontier, but may stop once there are `enough`.
-pub fn Puller.link_count(self, graph: Graph, enough: Int, depth: ProofOnly<Int>) -> Int {
+internal fn Puller.link_count(self, graph: Graph, enough: Int, depth: ProofOnly<Int>) -> Int {
   proved require @holds(depth), @truth.is_of(graph)
   claim result == @truth.total(:links, depth) or enough <= result <= @truth.total(:links, depth)
 
@@ -221,7 +221,7 @@ inline fn Puller.frontier_word(
 }
 
 // Moves on from the frontier at `distance`.
-pub fn Puller.step<C: Word + Plain>(
+internal fn Puller.step<C: Word + Plain>(
   edit self,
   graph: Graph,
   distance: u32,

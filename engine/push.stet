@@ -255,7 +255,7 @@ pub fn Pusher.new(graph: Graph, min_shared_work: Size, truth: ProofOnly<Truth>) 
   Pusher { min_shared_work, stripes: one_lane, no_mail: Outbox.new(one_lane), truth }
 }
 
-pub fn Pusher.begin<C: Word + Plain>(edit self, starts: [Node], edit visits: Visits<C>) {
+internal fn Pusher.begin<C: Word + Plain>(edit self, starts: [Node], edit visits: Visits<C>) {
   spec level = (old self).level(old visits.layout, 0)
   proved require @is_new(),
     level.is_ready(),
@@ -283,7 +283,7 @@ pub fn Pusher.begin<C: Word + Plain>(edit self, starts: [Node], edit visits: Vis
 }
 
 // Takes over the frontier that a pull left.
-pub fn Pusher.resume(edit self, graph: Graph, puller: Puller, depth: ProofOnly<Int>) {
+internal fn Pusher.resume(edit self, graph: Graph, puller: Puller, depth: ProofOnly<Int>) {
   proved require @truth.size() == graph.node_count, puller.truth == @truth, puller.holds(depth)
   claim @truth == old @truth, @has_dealt(depth)
 
@@ -339,7 +339,7 @@ spec fn has_dealt(
 }
 
 // Opens the mail now, after which the frontier's size is known.
-pub fn Pusher.deliver<C: Word + Plain>(
+internal fn Pusher.deliver<C: Word + Plain>(
   edit self,
   graph: Graph,
   distance: u32,
@@ -365,7 +365,7 @@ pub fn Pusher.deliver<C: Word + Plain>(
 }
 
 // How many links leave the frontier. The mail has to have been delivered.
-pub fn Pusher.link_count(self, graph: Graph) -> Int {
+internal fn Pusher.link_count(self, graph: Graph) -> Int {
   proved require @truth.is_of(graph), @is_in_order()
   claim result == @truth.weight_of(:links, @listed())
 
@@ -412,7 +412,7 @@ pub spec fn Pusher.may_step<C: Word + Plain>(
 
 // Moves on from the frontier at `distance`, and returns what its size was. About `link_count` links
 // leave it. `reached` is empty, or is a bitmap of some of the nodes that have been reached.
-pub inline fn Pusher.step<C: Word + Plain>(
+internal inline fn Pusher.step<C: Word + Plain>(
   edit self,
   graph: Graph,
   distance: u32,

@@ -106,7 +106,8 @@ pub fn search(
   only: Direction?,
   limits: Limits = Limits {},
 ) -> Answer {
-  proved require every start in starts { start < graph.node_count }
+  // On a `pub` function, a `proved require` has every importer's release prove the whole engine.
+  require every start in starts { start < graph.node_count }
   claim result.node_count() == graph.node_count
   claim is_right(result, result.distances(), result.parents(), graph, starts, only)
 
