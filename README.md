@@ -71,7 +71,7 @@ A graph keeps 8 bytes for each link, and 4 for each node (8 if it's directed, an
 
 ## What's proved
 These hold for every graph that a caller can build and any starts, whether the search chooses its directions or is forced.
-- **Refusals.** Building a graph fails exactly when the node count is out of range or a link names a node outside it. A search fails exactly when a start is outside the graph.
+- **Refusals.** Building a graph fails exactly when the node count is out of range or a link names a node outside it. A search fails exactly when a start is outside the graph. The failure names that count, the first such link, or one such start.
 - **Links.** A graph's successors and predecessors are just the links that it was given, each as many times, and the predecessors are in ascending order.
 - **Distances and parents.** Every distance is the true fewest hops, a node has none only if no start leads to it, and each parent is the lowest-numbered predecessor one level nearer. Only one answer fits that, so no choice of direction changes it.
 - **Paths.** A path from `path_to` leads from a start to its node along the caller's own links, and no other is shorter. It's none only if there's no path.
@@ -85,10 +85,8 @@ To check what's claimed, read `search` in frontier.stet, its terms in engine/rul
 - They're about calls that return. That building and searching always end, and never panic, is only tested. Indexes and arithmetic that aren't proved safe are checked at run time, so a slip there would panic, and wouldn't give a wrong answer.
 - They follow each parallel loop as if its passes ran in order, and rely on Stet to give that same result on any number of threads. They also take the claims of Stet's own libraries as given, such as its sort's.
 - They say nothing of time or memory, apart from the number of pulls.
-- They don't say which bad link or start a failure names.
 
 ## What's only tested
 - **That the work is linear.** test/linear_work.py counts the work of building, searching and reading 13 shapes of four million links, and holds each to a budget for each node and link. It can't speak for other shapes, and would miss a growth as slow as a logarithm's. The times under Speed are measured by hand.
 - **Real threads and real sizes.** Every shape gets the same answer on 1, 2, 3 and 8 threads, and the social and road ones are checked at a hundred million links (test/). No test comes near 2^32 nodes or links.
 - **That nothing panics or hangs.** On generated graphs, the search is compared with a plain version (tests/), when it pushes, pulls or chooses. That's repeated with limits so low that a small graph is shared among threads' stripes and outgrows its 32 bits. Each form of the rows and each kind of step has tests of its own.
-- **That a failure names the first bad link,** or a start that's outside the graph.

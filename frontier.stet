@@ -30,6 +30,7 @@ pub BadStart is Shown {
 // distance or a parent, but `:pull` may then read the whole graph for every level.
 pub fn search(graph: Graph, starts: [Node], only: Direction? = none) -> Answer fails BadStart {
   claim succeeds == every start in starts { start < graph.node_count }
+  claim if fails error { starts.has(error.node) and error.node >= graph.node_count }
   claim if succeeds { result.node_count() == graph.node_count }
   claim if succeeds {
     rules.is_right(rules.predecessors_in(graph), starts, result.distances(), result.parents())

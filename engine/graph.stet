@@ -62,6 +62,7 @@ pub GraphError is Shown {
 // Builds a graph whose links each lead from `from` to `to`. They may come in any order.
 pub fn Graph.directed(node_count: Int, links: [Link]) -> Graph fails GraphError {
   claim succeeds == is_network(node_count, links)
+  claim if fails error { is_first_fault(error, node_count, links) }
   claim if succeeds {
     result.node_count == node_count and result.link_count == links.size
   }
@@ -76,6 +77,7 @@ pub fn Graph.directed(node_count: Int, links: [Link]) -> Graph fails GraphError 
 // Builds a graph whose links each lead both ways. They may come in any order.
 pub fn Graph.undirected(node_count: Int, links: [Link]) -> Graph fails GraphError {
   claim succeeds == is_network(node_count, links)
+  claim if fails error { is_first_fault(error, node_count, links) }
   claim if succeeds {
     result.node_count == node_count and result.link_count == 2 * links.size
   }
@@ -98,6 +100,7 @@ pub spec fn Graph.has_times(self, link: Link, times: Int) -> Bool {
 
 fn build(node_count: Int, links: [Link], is_directed: Bool) -> Graph fails GraphError {
   claim succeeds == is_network(node_count, links)
+  claim if fails error { is_first_fault(error, node_count, links) }
   spec way = if is_directed { Rows.successors } else { Rows.both }
   claim if succeeds {
     result.node_count == node_count and result.link_count == adjacency.entry_count(links.size, way)
@@ -219,6 +222,7 @@ proof fn links_end_at_an_offset(graph: Graph, end: Int) {
 // Checks the input, and returns the node count and the longest span of a link.
 fn survey(node_count: Int, links: [Link]) -> (NodeCount, Node) fails GraphError {
   claim succeeds == is_network(node_count, links)
+  claim if fails error { is_first_fault(error, node_count, links) }
   claim if succeeds {
     result.0 == node_count and every link in links { link.span() <= result.1 }
   }
@@ -263,4 +267,14 @@ simd fn extremes(links: [Link], low: Size, high: Size) -> (Node, Node) {
 spec fn is_network(node_count: Int, links: [Link]) -> Bool {
   0 <= node_count < 1 << 32
     and every link in links { link.from < node_count and link.to < node_count }
+}
+
+spec fn is_first_fault(error: GraphError, node_count: Int, links: [Link]) -> Bool {
+  match error {
+    :bad_node_count(count) => count == node_count and not is_network(node_count, [])
+    :bad_link(index, link) => 0 <= index < links.size
+      and link == links[index]
+      and is_network(node_count, links[..index])
+      and not is_network(node_count, [link])
+  }
 }
