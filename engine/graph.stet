@@ -153,6 +153,7 @@ fn build(node_count: Int, links: [Link], is_directed: Bool) -> Graph fails Graph
 pub inline fn Graph.predecessors(self, node: Node) -> [Node] {
   require node < @node_count
   claim never panics
+  claim result.is_sorted()
 
   @incoming.row(node)
 }
