@@ -34,6 +34,8 @@ fn main() {
 
 It uses every core, or as many as `STET_CORES` says. Inside a server's request, Stet keeps it to one. demo/main.stet is a longer example.
 
+Your release proves the package's claims only if your own proofs rely on them, which takes about 3 minutes the first time. Under `must only panic explicitly`, test a node against the graph's or the answer's node count before you ask about it.
+
 ## How it works
 While the frontier is small, a step *pushes* along its links (engine/push.stet). Once its nodes and links come to a 20th of the graph's, a step *pulls*: each unreached node tries its predecessors in ascending order against a bitmap, and stops at the first hit (engine/pull.stet). Either way a thread writes only to its own ranges of nodes, so there are no locks or atomics.
 
@@ -67,7 +69,7 @@ These are from a shared 4-core Xeon on a busy day, where a time can halve from o
 
 The slowest case that we found is `tangle`, which is that chain with its nodes numbered at random, at 38 s. It has nothing to share among threads, and every hop waits for memory.
 
-A graph keeps 8 bytes for each link, and 4 for each node (8 if it's directed, and twice that once `link_count` reaches 2^32). The shorter rows add 1 or 8 for each node. Building it briefly takes 2 more for each link (4 if it's undirected), and up to twice as much again if a few nodes with nearby numbers have most of the links. An answer keeps 9 bytes for each level and 4 for each node, or 8 if a distance and a parent don't fit in 32 bits together.
+A graph keeps 8 bytes for each link, and 4 for each node (8 if it's directed, and twice that once `link_count` reaches 2^32). The shorter rows add 1 or 8 for each node. Building it briefly takes 2 more for each link (4 if it's undirected), and up to twice as much again if a few nodes with nearby numbers have most of the links. An answer keeps 9 bytes for each level and 4 for each node, or 8 if a distance and a parent don't fit in 32 bits together. That counts nodes that have no links, so number yours without large gaps.
 
 ## What's proved
 These hold for every graph that a caller can build and any starts, whether the search chooses its directions or is forced.
@@ -90,3 +92,4 @@ To check what's claimed, read `search` in frontier.stet, its terms in engine/rul
 - **That the work is linear.** test/linear_work.py counts the work of building, searching and reading 13 shapes of four million links, and holds each to a budget for each node and link. It can't speak for other shapes, and would miss a growth as slow as a logarithm's. The times under Speed are measured by hand.
 - **Real threads and real sizes.** Every shape gets the same answer on 1, 2, 3 and 8 threads, and the social and road ones are checked at a hundred million links (test/). No test comes near 2^32 nodes or links.
 - **That nothing panics or hangs.** On generated graphs, the search is compared with a plain version (tests/), when it pushes, pulls or chooses. That's repeated with limits so low that a small graph is shared among threads' stripes and outgrows its 32 bits. Each form of the rows and each kind of step has tests of its own.
+- **That a program that imports the package can be released** (test/importer.sh). If it has claims of its own, its release proves ours again and may assume less, so a proof can pass here and fail there. slow/importer_claims.sh tries one such program. The gate doesn't run that, so run it after changing a proof.

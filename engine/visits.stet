@@ -3,9 +3,9 @@
 // The high bits are a rank, which counts down as the distance grows, and the low bits are a code,
 // which counts down as the parent's number grows. So of two offers to a node the better is the
 // greater, whatever order they come in. A cell of 0 is unreached, so that a search that stays in a
-// corner of the graph never touches the rest of its memory.
+// corner of the graph needn't touch the rest of its memory.
 //
-// A search begins with cells of 32 bits, and widens them to 64 if it runs out of ranks.
+// A search begins with cells of 32 bits. If it runs out of ranks, it widens every one to 64.
 import parallel
 import ./node { Link, Node, NodeCount }
 import ./stripes
