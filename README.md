@@ -34,7 +34,7 @@ fn main() {
 
 It uses every core, or as many as `STET_CORES` says. Inside a server's request, Stet keeps it to one. demo/main.stet is a longer example.
 
-Your release proves the package's claims only if your own proofs rely on them, which takes about 3 minutes the first time. Under `must only panic explicitly`, test a node against the graph's or the answer's node count before you ask about it.
+Your release proves the package's claims only if your own proofs rely on them, which takes about 4 minutes the first time. Under `must only panic explicitly`, test a node against the graph's or the answer's node count before you ask about it.
 
 ## How it works
 While the frontier is small, a step *pushes* along its links (engine/push.stet). Once its nodes and links come to a 20th of the graph's, a step *pulls*: each unreached node tries its predecessors in ascending order against a bitmap, and stops at the first hit (engine/pull.stet). Either way a thread writes only to its own ranges of nodes, so there are no locks or atomics.
