@@ -95,6 +95,19 @@ pub fn Answer.parents(self) -> List<Node?> {
   parallel.filled_by(@node_count(), node => @parent(Node(node)))
 }
 
+// The nodes that were reached, in order of distance and then of number. So `level_sizes` cuts the
+// list into levels.
+pub fn Answer.reached(self) -> List<Node> {
+  var nodes = List<Node>()
+  for node in 0..@node_count() {
+    if @cells.at(node) != 0 { nodes.push(Node(node)) }
+  }
+
+  // This is a radix sort, so it's linear however many levels there are, and it's stable.
+  parallel.sort_by_int(edit nodes, node => Int(@distance(node) else panic("it was reached")))
+  nodes
+}
+
 // A shortest path from a start to this node, with both ends, or none if there's no path.
 pub fn Answer.path_to(self, node: Node) -> List<Node>? {
   require node < @node_count()

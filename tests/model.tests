@@ -34,6 +34,7 @@ fn expect_same(answer: Answer, expected: plain.Expected) {
   expect answer.distances() == expected.distances
   expect answer.parents() == expected.parents
   expect answer.level_sizes == expected.level_sizes
+  expect answer.reached() == expected.reached()
   for node in 0..answer.node_count() {
     expect answer.path_to(Node(node)) == expected.path_to(u32(node))
   }

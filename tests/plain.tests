@@ -16,6 +16,17 @@ pub fn Expected.path_to(self, node: u32) -> List<u32>? {
   path
 }
 
+pub fn Expected.reached(self) -> List<u32> {
+  var nodes = List<u32>()
+  for hops in 0..@level_sizes.size {
+    for node, distance in @distances {
+      if distance == u32(hops) { nodes.push(u32(node)) }
+    }
+  }
+
+  nodes
+}
+
 pub fn search(node_count: Size, links: [(u32, u32)], starts: [u32]) -> Expected {
   var distances = List<u32?>.filled(node_count, none), level_sizes = List<Size>()
   var directions = List<Direction>()

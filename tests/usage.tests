@@ -31,6 +31,11 @@ test "a node is measured from its nearest start, and a repeated start counts onc
   expect answer.level_sizes == [2, 2, 1]
 }
 
+test "it lists what it reached by distance, and then by number" {
+  answer = search(directed(6, [(5, 4), (5, 1), (1, 3), (4, 0), (2, 5)]), [5])
+  expect answer.reached() == [5, 1, 4, 0, 3]
+}
+
 test "with no starts, nothing is reached" {
   answer = search(directed(2, [(0, 1)]), [])
   expect answer.level_sizes.is_empty() and answer.distances() == [none, none]
