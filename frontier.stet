@@ -4,6 +4,7 @@
 pub module
 
 import ./engine/answer as answers
+import ./engine/bounds as bounding
 import ./engine/direction
 import ./engine/graph as graphs
 import ./engine/node as nodes
@@ -17,11 +18,25 @@ pub type Graph = graphs.Graph
 pub type GraphError = graphs.GraphError
 pub type Direction = direction.Direction
 pub type Answer = answers.Answer
+pub type Bounds = bounding.Bounds
+pub type HopLimit = bounding.HopLimit
+pub type Ending = bounding.Ending
 
 pub data BadStart { node: Node }
 
 pub BadStart is Shown {
   fn text(self) -> LogLine { "the start {@node} isn't in the graph" }
+}
+
+// A node that isn't in the graph, and the list that it was in.
+pub type SearchError = bad_start(Node)
+
+pub SearchError is Shown {
+  fn text(self) -> LogLine {
+    match self {
+      :bad_start(node) => "the start {node} isn't in the graph"
+    }
+  }
 }
 
 // Finds how many hops each node is from the nearest start, and by what path.
@@ -50,7 +65,23 @@ pub fn search(graph: Graph, starts: [Node], only: Direction? = none) -> Answer f
     )
   }
 
-  if starts.first_where(start => start >= graph.node_count) is some(node) { fail BadStart { node } }
+  if first_outside(graph, starts) is some(node) { fail BadStart { node } }
 
-  walk.search(graph, starts, only)
+  walk.search(graph, starts, Bounds {}, only)
+}
+
+// The same search, but only as far as the bounds allow.
+pub fn search_within(
+  graph: Graph,
+  starts: [Node],
+  bounds: Bounds,
+  only: Direction? = none,
+) -> Answer fails SearchError {
+  if first_outside(graph, starts) is some(node) { fail :bad_start(node) }
+
+  walk.search(graph, starts, bounds, only)
+}
+
+fn first_outside(graph: Graph, list: [Node]) -> Node? {
+  list.first_where(node => node >= graph.node_count)
 }

@@ -1,8 +1,10 @@
 // What a search found, and the ways to read it.
 import parallel
+import ./bounds { Ending }
 import ./direction { Direction }
 import ./lookahead { Lookahead }
 import ./node { Node }
+import ./progress { Progress }
 import ./visits { Layout }
 import ./word { Word, Words }
 
@@ -13,6 +15,8 @@ pub type Answer {
   pub readonly level_sizes: List<Size>,
   // The way that each step went. Item d is the step that left the nodes at distance d.
   pub readonly directions: List<Direction>,
+  // Why the search ended.
+  pub readonly ending: Ending,
 }
   claim are_readable(@layout, @cells), lead_back(@layout, @cells)
 
@@ -33,20 +37,16 @@ pub spec fn lead_back(layout: Layout, cells: Words) -> Bool {
   }
 }
 
-internal fn new(
-  layout: Layout,
-  take cells: Words,
-  take level_sizes: List<Size>,
-  take directions: List<Direction>,
-) -> Answer {
+internal fn new(layout: Layout, take cells: Words, take progress: Progress) -> Answer {
   proved require are_readable(layout, cells), lead_back(layout, cells)
 
-  Answer { layout, cells, level_sizes, directions }
+  Progress { level_sizes, directions, ending, .. } = take progress
+  Answer { layout, cells, level_sizes, directions, ending }
 }
 
 pub fn Answer.node_count(self) -> Size { @cells.count() }
 
-// The fewest hops from any start, or none if no start leads to this node.
+// The fewest hops from any start, or none if this node wasn't reached.
 pub fn Answer.distance(self, node: Node) -> u32? {
   require node < @node_count()
   claim never panics
@@ -108,7 +108,7 @@ pub fn Answer.reached(self) -> List<Node> {
   nodes
 }
 
-// A shortest path from a start to this node, with both ends, or none if there's no path.
+// A shortest path from a start to this node, with both ends, or none if it wasn't reached.
 pub fn Answer.path_to(self, node: Node) -> List<Node>? {
   require node < @node_count()
   claim never panics

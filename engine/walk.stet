@@ -1,9 +1,11 @@
 // The search itself, which takes one step for each level.
 import ./answer { Answer }
+import ./bounds { Bounds }
 import ./direction { Direction }
 import ./graph { Graph }
 import ./level { Level, has_codes, is_finished }
 import ./node { Link, Node }
+import ./progress { Progress }
 import ./pull { Puller }
 import ./push { Pusher }
 import ./rules
@@ -23,10 +25,8 @@ type Walk {
   puller: Puller,
   // Which of those two has the frontier.
   last_way: Direction = :push,
-  // This includes the frontier.
-  unreached_count: Int,
-  level_sizes: List<Size> = [],
-  directions: List<Direction> = [],
+  // This doesn't count the frontier yet.
+  progress: Progress,
 }
 
 spec fn Walk.truth(self) -> Truth { @pusher.truth }
@@ -37,10 +37,12 @@ spec fn Walk.has_measured(self, graph: Graph) -> Bool {
   truth.is_of(graph)
     and @puller.truth == truth
     and @puller.is_sized()
-    and @unreached_count == truth.count_from(@level_sizes.size, truth.size())
-    and @level_sizes.size + @unreached_count <= truth.size()
-    and (every depth, size in @level_sizes { size > 0 and size == truth.total(:nodes, depth) })
-    and every depth, way in @directions { way == @way_at(graph, depth) }
+    and @progress.unreached_count == truth.count_from(@progress.level_sizes.size, truth.size())
+    and @progress.level_sizes.size + @progress.unreached_count <= truth.size()
+    and (every depth, size in @progress.level_sizes {
+      size > 0 and size == truth.total(:nodes, depth)
+    })
+    and every depth, way in @progress.directions { way == @way_at(graph, depth) }
 }
 
 spec fn Walk.way_at(self, graph: Graph, depth: Int) -> Direction {
@@ -71,19 +73,21 @@ spec fn Walk.has_not_begun<C: Word + Plain>(self, found: Visits<C>) -> Bool {
 spec fn Walk.is_under_way<C: Word + Plain>(self, graph: Graph, found: Visits<C>) -> Bool {
   @has_measured(graph)
     and has_codes(@truth(), found.layout)
-    and @directions.size == @level_sizes.size
-    and if @level_sizes.is_empty() {
+    and @progress.directions.size == @progress.level_sizes.size
+    and if @progress.level_sizes.is_empty() {
       @has_not_begun(found)
     } else {
-      @unreached_count > 0 and @has_frontier(found, @level_sizes.size)
+      @progress.unreached_count > 0 and @has_frontier(found, @progress.level_sizes.size)
     }
 }
 
 spec fn Walk.is_over<C: Word + Plain>(self, graph: Graph, found: Visits<C>) -> Bool {
   @has_measured(graph)
-    and @truth().ends_at(@level_sizes.size)
+    and @truth().ends_at(@progress.level_sizes.size)
     and is_finished(@truth(), found.layout, found.cells)
-    and @directions.size == @level_sizes.size - Int(@unreached_count == 0 and @level_sizes.size > 0)
+    and @progress.directions.size
+      == @progress.level_sizes.size
+        - Int(@progress.unreached_count == 0 and @progress.level_sizes.size > 0)
 }
 
 // Whether these are the right distances, parents, level sizes and directions.
@@ -103,6 +107,7 @@ spec fn is_right(
 pub fn search(
   graph: Graph,
   starts: [Node],
+  bounds: Bounds,
   only: Direction?,
   limits: Limits = Limits {},
 ) -> Answer {
@@ -117,7 +122,7 @@ pub fn search(
     only,
     pusher,
     puller: Puller.new(pusher.truth),
-    unreached_count: graph.node_count,
+    progress: Progress { unreached_count: graph.node_count },
   }
 
   layout = Layout.narrow(graph.node_count, graph.max_span, limits.cell_bits)
@@ -126,7 +131,7 @@ pub fn search(
   prove has_codes(walk.truth(), layout)
   proof walk.truth().levels_use_up_the_nodes(0, graph.node_count)
   var narrow = visits.unreached(graph.node_count, layout)
-  if walk.run(graph, starts, edit narrow) {
+  if walk.run(graph, starts, bounds, edit narrow) {
     spec found = narrow
     narrow.cells.truncate(graph.node_count)
     return walk.finish<u32>(graph, starts, layout, :narrow(take narrow.cells), proof_only(found))
@@ -135,7 +140,7 @@ pub fn search(
   spec before = narrow
   var wide = visits.widen(narrow)
   proof walk.goes_on_once_widened(graph, before, wide)
-  if not walk.run(graph, starts, edit wide) { panic("wide cells hold any distance") }
+  if not walk.run(graph, starts, bounds, edit wide) { panic("wide cells hold any distance") }
   spec found = wide
   wide.cells.truncate(graph.node_count)
   walk.finish<u64>(graph, starts, wide.layout, :wide(take wide.cells), proof_only(found))
@@ -165,7 +170,7 @@ fn Walk.finish<C: Word + Plain>(
     level.cell_tells_the_truth(walk.truth(), layout, found.cells, Node(node))
   }
 
-  done = answer.new(layout, cells, take @level_sizes, take @directions)
+  done = answer.new(layout, cells, take @progress)
   proof walk.is_right_once_over(graph, starts, found, done, done.distances(), done.parents())
   done
 }
@@ -175,8 +180,8 @@ proof fn Walk.goes_on_once_widened(self, graph: Graph, narrow: Visits<u32>, wide
   claim @is_under_way(graph, wide)
 
   level.widening_keeps_the_best(@truth(), narrow.layout, wide.layout)
-  if @level_sizes.size > 0 and @last_way is :push {
-    @pusher.holds_once_widened(narrow, wide, @level_sizes.size)
+  if @progress.level_sizes.size > 0 and @last_way is :push {
+    @pusher.holds_once_widened(narrow, wide, @progress.level_sizes.size)
   }
 }
 
@@ -192,12 +197,12 @@ proof fn Walk.is_right_once_over<C: Word + Plain>(
   spec truth = @truth()
 
   require @is_over(graph, found), truth.starts_at(starts), truth.is_told(distances, parents)
-  require answer.level_sizes == @level_sizes, answer.directions == @directions
+  require answer.level_sizes == @progress.level_sizes, answer.directions == @progress.directions
 
   claim is_right(answer, distances, parents, graph, starts, @only)
 
-  truth.is_right(graph, starts, @level_sizes.size, distances, parents)
-  prove every depth in 0..@level_sizes.size {
+  truth.is_right(graph, starts, @progress.level_sizes.size, distances, parents)
+  prove every depth in 0..@progress.level_sizes.size {
     truth.total(:nodes, depth) == distances.count(each => rules.is_at(each, depth))
       and truth.total(:nodes, depth) + truth.total(:links, depth)
         == rules.work_below(graph, distances, depth, graph.node_count)
@@ -211,6 +216,7 @@ fn Walk.run<C: Word + Plain>(
   edit self,
   graph: Graph,
   starts: [Node],
+  bounds: Bounds,
   edit found: Visits<C>,
 ) -> Bool {
   proved require @is_under_way(graph, found), @truth().starts_at(starts)
@@ -218,16 +224,16 @@ fn Walk.run<C: Word + Plain>(
   claim @truth() == (old self).truth(), @only == old @only, found.layout == old found.layout
   claim if result { @is_over(graph, found) } else { @is_under_way(graph, found) }
 
-  while @unreached_count > 0 {
+  while @progress.unreached_count > 0 {
     invariant @is_under_way(graph, found)
 
-    distance = u32(@level_sizes.size)
+    distance = u32(@progress.level_sizes.size)
     if not found.layout.holds(min(Int(distance) + 1, graph.node_count - 1)) { return false }
     if distance == 0 { @pusher.begin(starts, edit found) }
 
-    if @is_sure_to_push(graph) {
+    if bounds.max_hops != Int(distance) and @is_sure_to_push(graph) {
       @push_uncounted(graph, distance, edit found)
-    } else if not @measure_and_step(graph, distance, edit found) {
+    } else if not @measure_and_step(graph, bounds, distance, edit found) {
       return true
     }
   }
@@ -242,9 +248,9 @@ spec fn Walk.may_step<C: Word + Plain>(
   found: Visits<C>,
 ) -> Bool {
   @has_measured(graph)
-    and distance == @level_sizes.size
-    and distance == @directions.size
-    and @unreached_count > 0
+    and distance == @progress.level_sizes.size
+    and distance == @progress.directions.size
+    and @progress.unreached_count > 0
     and @has_frontier(found, distance)
     and min(distance + 1, graph.node_count - 1) < found.layout.top_rank
 }
@@ -257,7 +263,7 @@ inline fn Walk.is_sure_to_push(self, graph: Graph) -> Bool {
   most = @pusher.max_size
   @last_way is :push
     and @pusher.min_size > 0
-    and most < @unreached_count
+    and most < @progress.unreached_count
     and graph.usual_link_count(most) <= graph.node_count
     and @way_for(graph, most, graph.max_link_count(most)) is :push
 }
@@ -266,7 +272,7 @@ spec fn Walk.is_sure(self, graph: Graph) -> Bool {
   most = @pusher.max_size
   @last_way is :push
     and @pusher.min_size > 0
-    and most < @unreached_count
+    and most < @progress.unreached_count
     and (@only else rules.way_for(graph, most + graph.link_bound(most, graph.node_count))) is :push
 }
 
@@ -287,14 +293,15 @@ inline fn Walk.push_uncounted<C: Word + Plain>(
   // Counting the links would have given the same direction.
   prove @way_at(graph, distance) is :push
   link_count = graph.usual_link_count(@pusher.max_size)
-  @directions.push(:push)
-  @add_level(@pusher.step(graph, distance, link_count, @puller.reached, edit found))
+  @progress.directions.push(:push)
+  @progress.add_level(@pusher.step(graph, distance, link_count, @puller.reached, edit found))
 }
 
 // Returns false if there was no step to take.
 fn Walk.measure_and_step<C: Word + Plain>(
   edit self,
   graph: Graph,
+  bounds: Bounds,
   distance: u32,
   edit found: Visits<C>,
 ) -> Bool {
@@ -323,8 +330,8 @@ fn Walk.measure_and_step<C: Word + Plain>(
     return false
   }
 
-  @add_level(size)
-  if @unreached_count == 0 { return false }
+  @progress.add_level(size)
+  if @progress.ends_here(bounds) { return false }
 
   // More links can only turn a push into a pull, so counting can stop once they have.
   link_count = match @last_way {
@@ -339,7 +346,7 @@ fn Walk.measure_and_step<C: Word + Plain>(
     :pull => @pull(graph, distance, edit found)
   }
 
-  @directions.push(way)
+  @progress.directions.push(way)
   true
 }
 
@@ -421,9 +428,4 @@ fn Walk.links_to_pull(self, graph: Graph, size: Int) -> Int {
     some(:pull) => 0
     some(:push) => Int.max_value()
   }
-}
-
-inline fn Walk.add_level(edit self, size: Int) {
-  @level_sizes.push(size)
-  @unreached_count -= size
 }

@@ -1,39 +1,49 @@
-import frontier { Answer, Direction, Graph, Link, Node, search }
+import frontier { Answer, Bounds, Direction, Graph, Link, Node, search, search_within }
 import parallel
 import random
 import ../engine/walk
 import ./plain
 
 // Searches the links as a directed graph and as an undirected one.
-fn expect_plain_answers(node_count: Size, pairs: [(u32, u32)], starts: [Node]) {
+fn expect_plain_answers(
+  node_count: Size,
+  pairs: [(u32, u32)],
+  starts: [Node],
+  bounds: Bounds = Bounds {},
+) {
   links = pairs.map(((from, to)) => Link { from, to })
   both_ways = pairs.list() + pairs.map(((from, to)) => (to, from))
-  expect_answer(Graph.directed(node_count, links), starts, plain.search(node_count, pairs, starts))
+  expect_answer(
+    Graph.directed(node_count, links),
+    starts,
+    bounds,
+    plain.search(node_count, pairs, starts, bounds),
+  )
   expect_answer(
     Graph.undirected(node_count, links),
     starts,
-    plain.search(node_count, both_ways, starts),
+    bounds,
+    plain.search(node_count, both_ways, starts, bounds),
   )
 }
 
-fn expect_answer(graph: Graph, starts: [Node], expected: plain.Expected) {
+fn expect_answer(graph: Graph, starts: [Node], bounds: Bounds, expected: plain.Expected) {
+  // With these limits, a small graph meets what otherwise takes a very large one.
+  cramped = walk.Limits { cell_bits: 8, min_shared_work: 1 }
   ways: [Direction?; 3] = [none, :push, :pull]
   for only in ways {
-    answer = search(graph, starts, only)
-    expect_same(answer, expected)
-    expect answer.directions == expected.directions.map(way => only else way)
-
-    // With these limits, a small graph meets what otherwise takes a very large one.
-    cramped = walk.search(graph, starts, only, walk.Limits { cell_bits: 8, min_shared_work: 1 })
-    expect_same(cramped, expected)
-    expect cramped.directions == answer.directions
+    if bounds == Bounds {} { expect_same(search(graph, starts, only), only, expected) }
+    expect_same(search_within(graph, starts, bounds, only), only, expected)
+    expect_same(walk.search(graph, starts, bounds, only, cramped), only, expected)
   }
 }
 
-fn expect_same(answer: Answer, expected: plain.Expected) {
+fn expect_same(answer: Answer, only: Direction?, expected: plain.Expected) {
   expect answer.distances() == expected.distances
   expect answer.parents() == expected.parents
   expect answer.level_sizes == expected.level_sizes
+  expect answer.directions == expected.directions.map(way => only else way)
+  expect answer.ending == expected.ending
   expect answer.reached() == expected.reached()
   for node in 0..answer.node_count() {
     expect answer.path_to(Node(node)) == expected.path_to(u32(node))
@@ -46,6 +56,21 @@ test "small graphs get the plain answer" (pairs: List<(SmallNode, SmallNode)>, s
   expect_plain_answers(12, pairs.map(((from, to)) => (u32(from), u32(to))), [start])
 }
 
+test "small graphs get the plain answer within bounds" (
+  pairs: List<(SmallNode, SmallNode)>,
+  starts: List<SmallNode>,
+  max_hops: SmallNode?,
+) {
+  bounds = Bounds { max_hops: max_hops.map(hops => Int(hops)) }
+  expect_plain_answers(12, pairs.map(((from, to)) => (u32(from), u32(to))), widened(starts), bounds)
+}
+
+fn widened(nodes: [SmallNode]) -> List<Node> { nodes.map(node => Node(node)) }
+
+fn random_bounds(edit rng: random.Rng) -> Bounds {
+  Bounds { max_hops: if rng.below(2) == 0 { rng.below(12) } else { none } }
+}
+
 // These sizes fall on each side of a bitmap's word, and the larger ones have several shards.
 test "larger graphs get the plain answer" (seed: u32) {
   var rng = random.new(seed)
@@ -56,6 +81,7 @@ test "larger graphs get the plain answer" (seed: u32) {
 
     starts = List.filled_by(rng.below(4), _ => Node(rng.below(node_count)))
     expect_plain_answers(node_count, pairs, starts)
+    expect_plain_answers(node_count, pairs, starts, random_bounds(edit rng))
   }
 }
 
@@ -71,6 +97,7 @@ test "graphs whose links are all short get the plain answer" (seed: u32) {
 
   starts = List.filled_by(1 + rng.below(20), _ => Node(rng.below(node_count)))
   expect_plain_answers(node_count, pairs, starts)
+  expect_plain_answers(node_count, pairs, starts, random_bounds(edit rng))
 }
 
 fn random_links(seed: u32) -> List<Link> {

@@ -1,12 +1,13 @@
 // The plain version of the search, written from the spec's words. It uses none of the package's
 // code, and looks at every link for every level.
-import frontier { Direction }
+import frontier { Bounds, Direction, Ending }
 
 pub data Expected {
   distances: List<u32?>,
   parents: List<u32?>,
   level_sizes: List<Size>,
   directions: List<Direction>,
+  ending: Ending,
 }
 
 pub fn Expected.path_to(self, node: u32) -> List<u32>? {
@@ -27,9 +28,14 @@ pub fn Expected.reached(self) -> List<u32> {
   nodes
 }
 
-pub fn search(node_count: Size, links: [(u32, u32)], starts: [u32]) -> Expected {
+pub fn search(
+  node_count: Size,
+  links: [(u32, u32)],
+  starts: [u32],
+  bounds: Bounds = Bounds {},
+) -> Expected {
   var distances = List<u32?>.filled(node_count, none), level_sizes = List<Size>()
-  var directions = List<Direction>()
+  var directions = List<Direction>(), ending = Ending.nothing_left
   for start in starts { distances[start] = 0 }
   loop {
     hops = u32(level_sizes.size)
@@ -37,6 +43,11 @@ pub fn search(node_count: Size, links: [(u32, u32)], starts: [u32]) -> Expected 
     if size == 0 { break }
     level_sizes.push(size)
     if not distances.has(none) { break }
+    if bounds.max_hops == Int(hops) {
+      ending = :at_limit
+      break
+    }
+
     work = size + links.count(((from, _)) => distances[from] == hops)
     directions.push(if 20 * work >= node_count + links.size { :pull } else { :push })
     for (from, to) in links {
@@ -51,5 +62,5 @@ pub fn search(node_count: Size, links: [(u32, u32)], starts: [u32]) -> Expected 
     }
   }
 
-  Expected { distances, parents, level_sizes, directions }
+  Expected { distances, parents, level_sizes, directions, ending }
 }
