@@ -29,12 +29,13 @@ pub BadStart is Shown {
 }
 
 // A node that isn't in the graph, and the list that it was in.
-pub type SearchError = bad_start(Node)
+pub type SearchError = bad_start(Node) | bad_target(Node)
 
 pub SearchError is Shown {
   fn text(self) -> LogLine {
     match self {
       :bad_start(node) => "the start {node} isn't in the graph"
+      :bad_target(node) => "the target {node} isn't in the graph"
     }
   }
 }
@@ -78,6 +79,7 @@ pub fn search_within(
   only: Direction? = none,
 ) -> Answer fails SearchError {
   if first_outside(graph, starts) is some(node) { fail :bad_start(node) }
+  if first_outside(graph, bounds.targets) is some(node) { fail :bad_target(node) }
 
   walk.search(graph, starts, bounds, only)
 }

@@ -17,6 +17,8 @@ pub type Answer {
   pub readonly directions: List<Direction>,
   // Why the search ended.
   pub readonly ending: Ending,
+  // The lowest-numbered target in the last level, or none if no target was reached.
+  pub readonly nearest_target: Node?,
 }
   claim are_readable(@layout, @cells), lead_back(@layout, @cells)
 
@@ -37,11 +39,19 @@ pub spec fn lead_back(layout: Layout, cells: Words) -> Bool {
   }
 }
 
-internal fn new(layout: Layout, take cells: Words, take progress: Progress) -> Answer {
+internal fn new(
+  layout: Layout,
+  take cells: Words,
+  take progress: Progress,
+  targets: [Node],
+) -> Answer {
   proved require are_readable(layout, cells), lead_back(layout, cells)
 
   Progress { level_sizes, directions, ending, .. } = take progress
-  Answer { layout, cells, level_sizes, directions, ending }
+
+  // Only the last level can hold a target.
+  nearest_target = targets.filter(target => cells.at(target) != 0).min()
+  Answer { layout, cells, level_sizes, directions, ending, nearest_target }
 }
 
 pub fn Answer.node_count(self) -> Size { @cells.count() }

@@ -1,6 +1,16 @@
 // A set of nodes, as a bit for each. It works on slices, so that threads can edit separate parts.
+import ./node { Node }
 
 pub fn new(size: Size) -> List<u64> { List.filled(size.ceil_div(64), 0) }
+
+// With no nodes it has no words, and so costs nothing.
+pub fn of(nodes: [Node], size: Size) -> List<u64> {
+  if nodes.is_empty() { return [] }
+  var words = new(size)
+  for node in nodes { add(edit words, node) }
+
+  words
+}
 
 pub spec fn holds(words: [u64], index: Int) -> Bool {
   0 <= index < 64 * words.size and has_bit(words[index / 64], index % 64)

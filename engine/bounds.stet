@@ -1,10 +1,14 @@
 // How far a caller lets one search go, and why it ended.
+import ./node { Node }
 
 pub type HopLimit = Int where it >= 0
 
+// The lists may come in any order, and with repeats. An empty one bounds nothing.
 pub data Bounds {
   // No node farther than this is reached.
   max_hops: HopLimit? = none,
+  // The search ends at the first level that holds one of these, and that level is whole.
+  targets: List<Node> = [],
 }
 
-pub type Ending = nothing_left | at_limit
+pub type Ending = found_target | nothing_left | at_limit

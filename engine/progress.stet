@@ -17,8 +17,10 @@ pub inline fn Progress.add_level(edit self, size: Int) {
 }
 
 // Decides whether the search ends at the level that was just added, and if so notes why.
-pub inline fn Progress.ends_here(edit self, bounds: Bounds) -> Bool {
-  @ending = if @unreached_count == 0 {
+pub inline fn Progress.ends_here(edit self, bounds: Bounds, has_target: Bool) -> Bool {
+  @ending = if has_target {
+    :found_target
+  } else if @unreached_count == 0 {
     :nothing_left
   } else if bounds.max_hops == @level_sizes.size - 1 {
     :at_limit

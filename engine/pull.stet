@@ -170,6 +170,15 @@ fn Puller.links_of_shard(
   count
 }
 
+// Whether any of the frontier's nodes is in this bitmap.
+internal fn Puller.has_any(self, graph: Graph, wanted: [u64], depth: ProofOnly<Int>) -> Bool {
+  for first in 0..graph.node_count by 64 {
+    if @frontier_word(first, 0, graph.node_count, depth) & wanted[first / 64] != 0 { return true }
+  }
+
+  false
+}
+
 // The frontier's nodes from `low` up to `high`.
 pub fn Puller.nodes_in(self, low: Size, high: Size, depth: ProofOnly<Int>) -> List<Node> {
   claim if @holds(depth) and high <= @truth.size() { @truth.is_listed(result, depth, low, high) }

@@ -4,6 +4,7 @@
 // *mail*, which is opened at the start of the next step. So a level takes one parallel loop, and
 // where links are short, a core keeps its piece of the frontier in its cache from level to level.
 import parallel
+import ./bitmap
 import ./graph { Graph }
 import ./hop { Hop, Outbox, min_block_size }
 import ./level { Level, is_reached }
@@ -398,6 +399,13 @@ fn count_links(graph: Graph, nodes: [Node], truth: ProofOnly<Truth>) -> Int {
 
   count
 }
+
+// Whether any of the frontier's nodes is in this bitmap. The mail has to have been delivered.
+internal fn Pusher.has_any(self, wanted: [u64]) -> Bool {
+  has_any(@nodes, wanted) or @lanes.any(lane => lane.nodes.any(nodes => has_any(nodes, wanted)))
+}
+
+fn has_any(nodes: [Node], wanted: [u64]) -> Bool { nodes.any(node => bitmap.has(wanted, node)) }
 
 pub spec fn Pusher.may_step<C: Word + Plain>(
   self,

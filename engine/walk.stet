@@ -1,5 +1,6 @@
 // The search itself, which takes one step for each level.
 import ./answer { Answer }
+import ./bitmap
 import ./bounds { Bounds }
 import ./direction { Direction }
 import ./graph { Graph }
@@ -134,7 +135,14 @@ pub fn search(
   if walk.run(graph, starts, bounds, edit narrow) {
     spec found = narrow
     narrow.cells.truncate(graph.node_count)
-    return walk.finish<u32>(graph, starts, layout, :narrow(take narrow.cells), proof_only(found))
+    return walk.finish<u32>(
+      graph,
+      starts,
+      bounds,
+      layout,
+      :narrow(take narrow.cells),
+      proof_only(found),
+    )
   }
 
   spec before = narrow
@@ -143,13 +151,14 @@ pub fn search(
   if not walk.run(graph, starts, bounds, edit wide) { panic("wide cells hold any distance") }
   spec found = wide
   wide.cells.truncate(graph.node_count)
-  walk.finish<u64>(graph, starts, wide.layout, :wide(take wide.cells), proof_only(found))
+  walk.finish<u64>(graph, starts, bounds, wide.layout, :wide(take wide.cells), proof_only(found))
 }
 
 fn Walk.finish<C: Word + Plain>(
   take self,
   graph: Graph,
   starts: [Node],
+  bounds: Bounds,
   layout: Layout,
   take cells: Words,
   found: ProofOnly<Visits<C>>,
@@ -170,7 +179,7 @@ fn Walk.finish<C: Word + Plain>(
     level.cell_tells_the_truth(walk.truth(), layout, found.cells, Node(node))
   }
 
-  done = answer.new(layout, cells, take @progress)
+  done = answer.new(layout, cells, take @progress, bounds.targets)
   proof walk.is_right_once_over(graph, starts, found, done, done.distances(), done.parents())
   done
 }
@@ -224,6 +233,7 @@ fn Walk.run<C: Word + Plain>(
   claim @truth() == (old self).truth(), @only == old @only, found.layout == old found.layout
   claim if result { @is_over(graph, found) } else { @is_under_way(graph, found) }
 
+  targets = bitmap.of(bounds.targets, graph.node_count)
   while @progress.unreached_count > 0 {
     invariant @is_under_way(graph, found)
 
@@ -231,9 +241,10 @@ fn Walk.run<C: Word + Plain>(
     if not found.layout.holds(min(Int(distance) + 1, graph.node_count - 1)) { return false }
     if distance == 0 { @pusher.begin(starts, edit found) }
 
-    if bounds.max_hops != Int(distance) and @is_sure_to_push(graph) {
+    has_target = not targets.is_empty() and @has_any(graph, targets, distance, edit found)
+    if not has_target and bounds.max_hops != Int(distance) and @is_sure_to_push(graph) {
       @push_uncounted(graph, distance, edit found)
-    } else if not @measure_and_step(graph, bounds, distance, edit found) {
+    } else if not @measure_and_step(graph, bounds, has_target, distance, edit found) {
       return true
     }
   }
@@ -253,6 +264,19 @@ spec fn Walk.may_step<C: Word + Plain>(
     and @progress.unreached_count > 0
     and @has_frontier(found, distance)
     and min(distance + 1, graph.node_count - 1) < found.layout.top_rank
+}
+
+// Whether any of the frontier's nodes is in this bitmap, including those that were in the mail.
+fn Walk.has_any<C: Word + Plain>(
+  edit self,
+  graph: Graph,
+  wanted: [u64],
+  distance: u32,
+  edit found: Visits<C>,
+) -> Bool {
+  if @last_way is :pull { return @puller.has_any(graph, wanted, proof_only(distance)) }
+  @pusher.deliver(graph, distance, edit found)
+  @pusher.has_any(wanted)
 }
 
 // Whether the next step is a modest push, whatever the frontier's exact size. Most are, and they
@@ -302,6 +326,7 @@ fn Walk.measure_and_step<C: Word + Plain>(
   edit self,
   graph: Graph,
   bounds: Bounds,
+  has_target: Bool,
   distance: u32,
   edit found: Visits<C>,
 ) -> Bool {
@@ -331,7 +356,7 @@ fn Walk.measure_and_step<C: Word + Plain>(
   }
 
   @progress.add_level(size)
-  if @progress.ends_here(bounds) { return false }
+  if @progress.ends_here(bounds, has_target) { return false }
 
   // More links can only turn a push into a pull, so counting can stop once they have.
   link_count = match @last_way {

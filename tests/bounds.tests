@@ -27,7 +27,7 @@ test "with no bounds, or a limit that it never meets, a search ends with nothing
 
   expect answer.reached() == [0, 1, 2, 3, 4, 5, 6, 7] and answer.level_sizes == [1, 2, 2, 2, 1]
   expect answer.directions == [:push, :pull, :pull, :push, :push]
-  expect answer.ending == :nothing_left
+  expect answer.ending == :nothing_left and answer.nearest_target is none
 }
 
 test "a search ends at its limit, even if nothing lies beyond" {
@@ -53,4 +53,26 @@ test "with no starts there's nothing left, whatever the limit" {
   answer = search_within(town(), [], Bounds { max_hops: 0 })
   expect answer.reached().is_empty() and answer.level_sizes.is_empty()
   expect answer.directions.is_empty() and answer.ending == :nothing_left
+}
+
+test "the nearest target is the lowest in the first level that holds one, which is whole" {
+  limits: [HopLimit?; 2] = [none, 3]
+  answer =
+    search_within(town(), [0], Bounds { max_hops: limits[each(0..2)], targets: [7, 6, 5, 6] })
+  expect answer.ending == :found_target and answer.nearest_target == 5
+  expect answer.path_to(5) == [0, 1, 3, 5] and answer.level_sizes == [1, 2, 2, 2]
+  expect answer.directions == [:push, :pull, :pull]
+  expect answer.distance(6) == 3 and answer.distance(7) is none
+}
+
+test "a target past the limit isn't found" {
+  answer = search_within(town(), [0], Bounds { max_hops: 2, targets: [7, 6, 5, 6] })
+  expect answer.ending == :at_limit and answer.nearest_target is none
+  expect answer.level_sizes == [1, 2, 2]
+}
+
+test "a start can be the target" {
+  answer = search_within(town(), [4, 0], Bounds { targets: [1, 4] })
+  expect answer.ending == :found_target and answer.nearest_target == 4 and answer.distance(4) == 0
+  expect answer.reached() == [0, 4] and answer.directions.is_empty()
 }

@@ -43,7 +43,7 @@ fn expect_same(answer: Answer, only: Direction?, expected: plain.Expected) {
   expect answer.parents() == expected.parents
   expect answer.level_sizes == expected.level_sizes
   expect answer.directions == expected.directions.map(way => only else way)
-  expect answer.ending == expected.ending
+  expect answer.ending == expected.ending and answer.nearest_target == expected.nearest_target
   expect answer.reached() == expected.reached()
   for node in 0..answer.node_count() {
     expect answer.path_to(Node(node)) == expected.path_to(u32(node))
@@ -60,15 +60,19 @@ test "small graphs get the plain answer within bounds" (
   pairs: List<(SmallNode, SmallNode)>,
   starts: List<SmallNode>,
   max_hops: SmallNode?,
+  targets: List<SmallNode>,
 ) {
-  bounds = Bounds { max_hops: max_hops.map(hops => Int(hops)) }
+  bounds = Bounds { max_hops: max_hops.map(hops => Int(hops)), targets: widened(targets) }
   expect_plain_answers(12, pairs.map(((from, to)) => (u32(from), u32(to))), widened(starts), bounds)
 }
 
 fn widened(nodes: [SmallNode]) -> List<Node> { nodes.map(node => Node(node)) }
 
-fn random_bounds(edit rng: random.Rng) -> Bounds {
-  Bounds { max_hops: if rng.below(2) == 0 { rng.below(12) } else { none } }
+fn random_bounds(node_count: Size, edit rng: random.Rng) -> Bounds {
+  Bounds {
+    max_hops: if rng.below(2) == 0 { rng.below(12) } else { none },
+    targets: List.filled_by(rng.below(4), _ => Node(rng.below(node_count))),
+  }
 }
 
 // These sizes fall on each side of a bitmap's word, and the larger ones have several shards.
@@ -81,7 +85,7 @@ test "larger graphs get the plain answer" (seed: u32) {
 
     starts = List.filled_by(rng.below(4), _ => Node(rng.below(node_count)))
     expect_plain_answers(node_count, pairs, starts)
-    expect_plain_answers(node_count, pairs, starts, random_bounds(edit rng))
+    expect_plain_answers(node_count, pairs, starts, random_bounds(node_count, edit rng))
   }
 }
 
@@ -97,7 +101,7 @@ test "graphs whose links are all short get the plain answer" (seed: u32) {
 
   starts = List.filled_by(1 + rng.below(20), _ => Node(rng.below(node_count)))
   expect_plain_answers(node_count, pairs, starts)
-  expect_plain_answers(node_count, pairs, starts, random_bounds(edit rng))
+  expect_plain_answers(node_count, pairs, starts, random_bounds(node_count, edit rng))
 }
 
 fn random_links(seed: u32) -> List<Link> {

@@ -8,6 +8,7 @@ pub data Expected {
   level_sizes: List<Size>,
   directions: List<Direction>,
   ending: Ending,
+  nearest_target: u32?,
 }
 
 pub fn Expected.path_to(self, node: u32) -> List<u32>? {
@@ -35,13 +36,19 @@ pub fn search(
   bounds: Bounds = Bounds {},
 ) -> Expected {
   var distances = List<u32?>.filled(node_count, none), level_sizes = List<Size>()
-  var directions = List<Direction>(), ending = Ending.nothing_left
+  var directions = List<Direction>(), ending = Ending.nothing_left, nearest_target: u32? = none
   for start in starts { distances[start] = 0 }
   loop {
     hops = u32(level_sizes.size)
     size = distances.count(distance => distance == hops)
     if size == 0 { break }
     level_sizes.push(size)
+    nearest_target = bounds.targets.filter(target => distances[target] == hops).min()
+    if nearest_target is not none {
+      ending = :found_target
+      break
+    }
+
     if not distances.has(none) { break }
     if bounds.max_hops == Int(hops) {
       ending = :at_limit
@@ -62,5 +69,5 @@ pub fn search(
     }
   }
 
-  Expected { distances, parents, level_sizes, directions, ending }
+  Expected { distances, parents, level_sizes, directions, ending, nearest_target }
 }
