@@ -29,13 +29,14 @@ pub BadStart is Shown {
 }
 
 // A node that isn't in the graph, and the list that it was in.
-pub type SearchError = bad_start(Node) | bad_target(Node)
+pub type SearchError = bad_start(Node) | bad_target(Node) | bad_avoided(Node)
 
 pub SearchError is Shown {
   fn text(self) -> LogLine {
     match self {
       :bad_start(node) => "the start {node} isn't in the graph"
       :bad_target(node) => "the target {node} isn't in the graph"
+      :bad_avoided(node) => "the avoided node {node} isn't in the graph"
     }
   }
 }
@@ -80,6 +81,7 @@ pub fn search_within(
 ) -> Answer fails SearchError {
   if first_outside(graph, starts) is some(node) { fail :bad_start(node) }
   if first_outside(graph, bounds.targets) is some(node) { fail :bad_target(node) }
+  if first_outside(graph, bounds.avoided) is some(node) { fail :bad_avoided(node) }
 
   walk.search(graph, starts, bounds, only)
 }

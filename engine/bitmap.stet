@@ -32,6 +32,15 @@ pub inline fn add(edit words: [u64], index: Size) {
   words[index >> 6] |= u64(1) << (index & 63)
 }
 
+pub fn without(words: [u64], nodes: [Node]) -> List<u64> {
+  var kept = copy words
+  for node in nodes { remove(edit kept, node) }
+
+  kept
+}
+
+inline fn remove(edit words: [u64], index: Size) { words[index >> 6] &= ~(u64(1) << (index & 63)) }
+
 pub inline fn prefetch(words: [u64], index: Size) { words.prefetch(index >> 6) }
 
 // The word that begins at `first`, with a bit for each number below `size` that isn't in the set.

@@ -9,6 +9,14 @@ pub data Bounds {
   max_hops: HopLimit? = none,
   // The search ends at the first level that holds one of these, and that level is whole.
   targets: List<Node> = [],
+  // These are never reached, even as starts or targets, and no path goes through them.
+  avoided: List<Node> = [],
+}
+
+internal fn Bounds.distinct_avoided(self) -> List<Node> {
+  var nodes = @avoided.sorted()
+  nodes.dedup()
+  nodes
 }
 
 pub type Ending = found_target | nothing_left | at_limit

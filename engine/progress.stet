@@ -3,7 +3,7 @@ import ./bounds { Bounds, Ending }
 import ./direction { Direction }
 
 pub data Progress {
-  // How many nodes are in none of the levels so far.
+  // How many nodes are in none of the levels so far, and aren't avoided.
   unreached_count: Int,
   level_sizes: List<Size> = [],
   directions: List<Direction> = [],

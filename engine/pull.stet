@@ -3,6 +3,9 @@
 // The frontier needs no bitmap of its own. If an unreached node has a predecessor that's been
 // reached, that one is in the frontier, or the node would have been reached already. Predecessors
 // are in ascending order, so the first that's found is the parent, and the rest are skipped.
+//
+// An avoided node counts as reached, so that it never looks for a parent. It mustn't be one either,
+// so the predecessors are tried against a copy of the bitmap that lacks those nodes.
 import masks
 import parallel
 import ./adjacency { Adjacency }
@@ -233,6 +236,7 @@ inline fn Puller.frontier_word(
 internal fn Puller.step<C: Word + Plain>(
   edit self,
   graph: Graph,
+  avoided: [Node],
   distance: u32,
   edit visits: Visits<C>,
 ) {
@@ -256,6 +260,8 @@ internal fn Puller.step<C: Word + Plain>(
   // Threads read the bitmap as it was, so that none mistakes a new node for one of the frontier's.
   swap(edit @reached, edit @reached_before)
   reached_before = @reached_before[..]
+  unavoided = if avoided.is_empty() { List<u64>() } else { bitmap.without(reached_before, avoided) }
+  sources = if avoided.is_empty() { reached_before } else { unavoided[..] }
   edit cells = visits.cells[..graph.node_count]
   edit reached = @reached[..]
   var sizes = List.filled(shards.count, 0)
@@ -288,6 +294,7 @@ internal fn Puller.step<C: Word + Plain>(
     sizes[shard] = pull_shard(
       graph,
       reached_before,
+      sources,
       layout,
       stamp,
       shard * width,
@@ -301,11 +308,12 @@ internal fn Puller.step<C: Word + Plain>(
   proof next.all_are_reached()
 }
 
-// `cells` and `reached` are the shard's own parts, which begin at the node `first`. Returns how
-// many nodes it reached.
+// `cells` and `reached` are the shard's own parts, which begin at the node `first`, and `sources`
+// has the nodes that may be parents. Returns how many nodes it reached.
 fn pull_shard<C: Word + Plain>(
   graph: Graph,
   reached_before: [u64],
+  sources: [u64],
   layout: Layout,
   stamp: C,
   first: Size,
@@ -337,6 +345,7 @@ fn pull_shard<C: Word + Plain>(
     block.find_parents(
       graph,
       reached_before,
+      sources,
       first + start,
       min(block_size, cells.size - start),
       level,
@@ -478,6 +487,7 @@ inline fn Block.find_parents(
   edit self,
   graph: Graph,
   reached: [u64],
+  sources: [u64],
   first: Size,
   size: Size,
   level: ProofOnly<Level>,
@@ -498,10 +508,10 @@ inline fn Block.find_parents(
       }
     }
 
-    @probe_once(predecessors, reached, level)
+    @probe_once(predecessors, sources, level)
   }
 
-  @probe_to_end(predecessors, reached, level)
+  @probe_to_end(predecessors, sources, level)
   prove every node: Node {
     ends_of(@hits[..@hit_count]).count_of(node)
       == @hits[..@hit_count].count(link => link.to == node)
@@ -575,8 +585,8 @@ fn Block.gather(
 }
 
 // Has each seeker try one more predecessor.
-fn Block.probe_once(edit self, predecessors: [Node], reached: [u64], level: ProofOnly<Level>) {
-  proved require may_seek(level, reached), @is_sound(predecessors, level)
+fn Block.probe_once(edit self, predecessors: [Node], sources: [u64], level: ProofOnly<Level>) {
+  proved require may_seek(level, sources), @is_sound(predecessors, level)
   claim @is_sound(predecessors, level)
   claim every node: Node {
     if level.has(node) {
@@ -585,7 +595,7 @@ fn Block.probe_once(edit self, predecessors: [Node], reached: [u64], level: Proo
     }
   }
 
-  for seeker in @seekers[..@seeker_count] { bitmap.prefetch(reached, predecessors[seeker.next]) }
+  for seeker in @seekers[..@seeker_count] { bitmap.prefetch(sources, predecessors[seeker.next]) }
 
   var kept = 0, hit_count = @hit_count
   for at in 0..@seeker_count {
@@ -597,10 +607,10 @@ fn Block.probe_once(edit self, predecessors: [Node], reached: [u64], level: Proo
 
     Seeker { node, next, end } = @seekers[at]
     from = predecessors[next]
-    is_found = bitmap.has(reached, from)
-    proof @seekers[at].finds_the_first(predecessors, reached, level, next)
+    is_found = bitmap.has(sources, from)
+    proof @seekers[at].finds_the_first(predecessors, sources, level, next)
     proof if not is_found {
-      @seekers[at].finds_the_first(predecessors, reached, level, next + 1)
+      @seekers[at].finds_the_first(predecessors, sources, level, next + 1)
     }
 
     @hits[hit_count] = Link { from, to: node }
@@ -614,8 +624,8 @@ fn Block.probe_once(edit self, predecessors: [Node], reached: [u64], level: Proo
 }
 
 // Finishes the long rows, for which a plain loop is faster.
-fn Block.probe_to_end(edit self, predecessors: [Node], reached: [u64], level: ProofOnly<Level>) {
-  proved require may_seek(level, reached), @is_sound(predecessors, level)
+fn Block.probe_to_end(edit self, predecessors: [Node], sources: [u64], level: ProofOnly<Level>) {
+  proved require may_seek(level, sources), @is_sound(predecessors, level)
   claim @is_sound(predecessors, level)
   claim every node: Node {
     if level.has(node) {
@@ -632,8 +642,8 @@ fn Block.probe_to_end(edit self, predecessors: [Node], reached: [u64], level: Pr
     }
 
     Seeker { node, next, end } = @seekers[at]
-    found = predecessors[next..end].find_where(each => bitmap.has(reached, each))
-    proof @seekers[at].finds_the_first(predecessors, reached, level, next + (found else end - next))
+    found = predecessors[next..end].find_where(each => bitmap.has(sources, each))
+    proof @seekers[at].finds_the_first(predecessors, sources, level, next + (found else end - next))
     if found is some(tried) {
       @hits[@hit_count] = Link { from: predecessors[next + tried], to: node }
       @hit_count += 1

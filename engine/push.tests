@@ -27,7 +27,7 @@ test "a push, a push in lanes and a pull all reach the same state" (seed: u32) {
   while not nodes.is_empty() {
     var puller = Puller.new(starter.truth), pulled = copy state
     puller.resume(pulled.cells[..node_count])
-    puller.step(graph, distance, edit pulled)
+    puller.step(graph, [], distance, edit pulled)
     next = puller.nodes_in(0, node_count, proof_only(distance + 1))
     expect puller.size == next.size
     link_count = puller.link_count(graph, Int.max_value(), proof_only(distance + 1))

@@ -128,6 +128,20 @@ pub fn unreached(node_count: NodeCount, layout: Layout) -> Visits<u32> {
   Visits { layout, cells: List.filled(stripes.padded_size(node_count), u32(0)) }
 }
 
+// Gives each of these nodes a start's cell, which no offer beats. So a push never finds them, and
+// needs no test for them.
+pub fn block<C: Word + Plain>(edit visits: Visits<C>, nodes: [Node]) {
+  stamp = visits.layout.stamp<C>(0)
+  for node in nodes {
+    visits.cells[node] = visits.layout.cell(stamp, Link { from: node, to: node })
+  }
+}
+
+// Leaves these nodes unreached.
+pub fn clear<C: Word + Plain>(edit visits: Visits<C>, nodes: [Node]) {
+  for node in nodes { visits.cells[node] = C.from_bits(0) }
+}
+
 pub spec fn Layout.is_widened(self, narrow: Layout) -> Bool {
   self == Layout { ..narrow, top_rank: 0xffff_ffff }
 }

@@ -22,6 +22,8 @@ pub data Limits {
 
 type Walk {
   only: Direction?,
+  // This has no repeats.
+  avoided: List<Node>,
   pusher: Pusher,
   puller: Puller,
   // Which of those two has the frontier.
@@ -119,11 +121,14 @@ pub fn search(
 
   proof truth.truth_exists(graph, starts)
   pusher = Pusher.new(graph, limits.min_shared_work, proof_only(truth_of(graph, starts)))
+  avoided = bounds.distinct_avoided()
+  unreached_count = graph.node_count - avoided.size
   var walk = Walk {
     only,
+    avoided,
     pusher,
     puller: Puller.new(pusher.truth),
-    progress: Progress { unreached_count: graph.node_count },
+    progress: Progress { unreached_count },
   }
 
   layout = Layout.narrow(graph.node_count, graph.max_span, limits.cell_bits)
@@ -133,6 +138,7 @@ pub fn search(
   proof walk.truth().levels_use_up_the_nodes(0, graph.node_count)
   var narrow = visits.unreached(graph.node_count, layout)
   if walk.run(graph, starts, bounds, edit narrow) {
+    visits.clear(edit narrow, walk.avoided)
     spec found = narrow
     narrow.cells.truncate(graph.node_count)
     return walk.finish<u32>(
@@ -149,6 +155,7 @@ pub fn search(
   var wide = visits.widen(narrow)
   proof walk.goes_on_once_widened(graph, before, wide)
   if not walk.run(graph, starts, bounds, edit wide) { panic("wide cells hold any distance") }
+  visits.clear(edit wide, walk.avoided)
   spec found = wide
   wide.cells.truncate(graph.node_count)
   walk.finish<u64>(graph, starts, bounds, wide.layout, :wide(take wide.cells), proof_only(found))
@@ -239,7 +246,10 @@ fn Walk.run<C: Word + Plain>(
 
     distance = u32(@progress.level_sizes.size)
     if not found.layout.holds(min(Int(distance) + 1, graph.node_count - 1)) { return false }
-    if distance == 0 { @pusher.begin(starts, edit found) }
+    if distance == 0 {
+      visits.block(edit found, @avoided)
+      @pusher.begin(starts, edit found)
+    }
 
     has_target = not targets.is_empty() and @has_any(graph, targets, distance, edit found)
     if not has_target and bounds.max_hops != Int(distance) and @is_sure_to_push(graph) {
@@ -436,7 +446,7 @@ inline fn Walk.pull<C: Word + Plain>(
   claim found.layout == old found.layout, @has_moved(old self, distance, found)
 
   if @last_way is :push { @puller.resume(found.cells[..graph.node_count]) }
-  @puller.step(graph, distance, edit found)
+  @puller.step(graph, @avoided, distance, edit found)
   @last_way = :pull
 }
 

@@ -1,5 +1,7 @@
 // Bounded searches, as a program that imports the package sees them.
-import frontier { Bounds, Direction, Graph, HopLimit, Link, Node, search, search_within }
+import frontier {
+  Bounds, Direction, Graph, HopLimit, Link, Node, SearchError, search, search_within,
+}
 
 // A step pulls when its frontier's nodes and links come to 5 or more.
 fn town() -> Graph {
@@ -75,4 +77,60 @@ test "a start can be the target" {
   answer = search_within(town(), [4, 0], Bounds { targets: [1, 4] })
   expect answer.ending == :found_target and answer.nearest_target == 4 and answer.distance(4) == 0
   expect answer.reached() == [0, 4] and answer.directions.is_empty()
+}
+
+test "a path goes round an avoided node, and the graph is left as it was" {
+  graph = town()
+  ways: [Direction?; 3] = [none, :push, :pull]
+  chosen: List<Direction> = [:push, :pull, :push, :push, :push]
+  for only in ways {
+    answer = search_within(graph, [0], Bounds { avoided: [3, 3] }, only)
+    expect answer.reached() == [0, 1, 2, 4, 5, 6, 7] and answer.level_sizes == [1, 2, 1, 2, 1]
+    expect answer.directions == chosen.map(way => only else way)
+    expect answer.path_to(7) == [0, 2, 4, 5, 7] and answer.ending == :nothing_left
+    expect answer.distance(3) is none and answer.parent(3) is none and answer.path_to(3) is none
+  }
+
+  after = search(graph, [0])
+  expect after.reached() == [0, 1, 2, 3, 4, 5, 6, 7] and after.level_sizes == [1, 2, 2, 2, 1]
+  expect after.directions == [:push, :pull, :pull, :push, :push]
+}
+
+test "a target that's avoided or cut off is never found" {
+  answer = search_within(town(), [0], Bounds { targets: [5, 6], avoided: [2, 5] })
+  expect answer.reached() == [0, 1, 3] and answer.directions == [:push, :push, :push]
+  expect answer.ending == :nothing_left and answer.nearest_target is none
+}
+
+test "an avoided start isn't a start" {
+  answer = search_within(town(), [0, 4], Bounds { targets: [7], avoided: [0] })
+  expect answer.reached() == [4, 5, 6, 7] and answer.path_to(7) == [4, 5, 7]
+
+  alone = search_within(town(), [0], Bounds { avoided: [0] })
+  expect alone.level_sizes.is_empty() and alone.ending == :nothing_left
+}
+
+test "the first bad node is refused, of the starts, then the targets, then the avoided nodes" {
+  graph = town()
+  expect search_within(graph, [0], Bounds {
+    targets: [3, 81, 80],
+    avoided: [90],
+  }) fails :bad_target(81)
+
+  expect search_within(graph, [0], Bounds { max_hops: 0, avoided: [80] }) fails :bad_avoided(80)
+  expect search_within(graph, [80], Bounds { targets: [81], avoided: [80] }) fails :bad_start(80)
+  expect "{SearchError.bad_start(80)}" == "the start 80 isn't in the graph"
+  expect "{SearchError.bad_target(81)}" == "the target 81 isn't in the graph"
+  expect "{SearchError.bad_avoided(80)}" == "the avoided node 80 isn't in the graph"
+}
+
+test "there's nothing left once all but the avoided nodes are reached, or a step finds nothing" {
+  chain = Graph.undirected(4, List.filled_by(3, at => Link { from: Node(at), to: Node(at + 1) }))
+  whole = search_within(chain, [0], Bounds { max_hops: 2, avoided: [3, 3] })
+  expect whole.level_sizes == [1, 1, 1] and whole.directions == [:pull, :pull]
+  expect whole.ending == :nothing_left
+
+  cut = search_within(chain, [0], Bounds { avoided: [2] })
+  expect cut.level_sizes == [1, 1] and cut.directions == [:pull, :pull]
+  expect cut.ending == :nothing_left
 }

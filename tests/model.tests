@@ -61,8 +61,14 @@ test "small graphs get the plain answer within bounds" (
   starts: List<SmallNode>,
   max_hops: SmallNode?,
   targets: List<SmallNode>,
+  avoided: List<SmallNode>,
 ) {
-  bounds = Bounds { max_hops: max_hops.map(hops => Int(hops)), targets: widened(targets) }
+  bounds = Bounds {
+    max_hops: max_hops.map(hops => Int(hops)),
+    targets: widened(targets),
+    avoided: widened(avoided),
+  }
+
   expect_plain_answers(12, pairs.map(((from, to)) => (u32(from), u32(to))), widened(starts), bounds)
 }
 
@@ -72,6 +78,10 @@ fn random_bounds(node_count: Size, edit rng: random.Rng) -> Bounds {
   Bounds {
     max_hops: if rng.below(2) == 0 { rng.below(12) } else { none },
     targets: List.filled_by(rng.below(4), _ => Node(rng.below(node_count))),
+    avoided: List.filled_by(
+      rng.below(1 + rng.below(node_count + 1)),
+      _ => Node(rng.below(node_count)),
+    ),
   }
 }
 
@@ -134,5 +144,17 @@ test "searches can share a graph in a parallel loop" (seed: u32) {
   pairs = links.map(link => (link.from, link.to))
   for start, answer in answers {
     expect answer.parents() == plain.search(200, pairs, [u32(start)]).parents
+  }
+}
+
+test "searches that share a graph in a parallel loop each keep their own bounds" (seed: u32) {
+  var rng = random.new(seed)
+  links = random_links(seed)
+  graph = Graph.directed(200, links)
+  all_bounds = List.filled_by(4, _ => random_bounds(200, edit rng))
+  answers = parallel.map(all_bounds, bounds => search_within(graph, [0, 1], bounds))
+  pairs = links.map(link => (link.from, link.to))
+  for at, answer in answers {
+    expect_same(answer, none, plain.search(200, pairs, [0, 1], all_bounds[at]))
   }
 }

@@ -37,7 +37,12 @@ pub fn search(
 ) -> Expected {
   var distances = List<u32?>.filled(node_count, none), level_sizes = List<Size>()
   var directions = List<Direction>(), ending = Ending.nothing_left, nearest_target: u32? = none
-  for start in starts { distances[start] = 0 }
+  open_links =
+    links.filter(((from, to)) => not bounds.avoided.has(from) and not bounds.avoided.has(to))
+  for start in starts {
+    if not bounds.avoided.has(start) { distances[start] = 0 }
+  }
+
   loop {
     hops = u32(level_sizes.size)
     size = distances.count(distance => distance == hops)
@@ -49,7 +54,7 @@ pub fn search(
       break
     }
 
-    if not distances.has(none) { break }
+    if distances.count(distance => distance is none) == Set.of(bounds.avoided).size { break }
     if bounds.max_hops == Int(hops) {
       ending = :at_limit
       break
@@ -57,13 +62,13 @@ pub fn search(
 
     work = size + links.count(((from, _)) => distances[from] == hops)
     directions.push(if 20 * work >= node_count + links.size { :pull } else { :push })
-    for (from, to) in links {
+    for (from, to) in open_links {
       if distances[from] == hops and distances[to] is none { distances[to] = hops + 1 }
     }
   }
 
   var parents = List<u32?>.filled(node_count, none)
-  for (from, to) in links {
+  for (from, to) in open_links {
     if distances[from] is some(hops) and distances[to] == hops + 1 {
       parents[to] = min(from, parents[to] else from)
     }
