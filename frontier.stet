@@ -7,6 +7,7 @@ import ./engine/answer as answers
 import ./engine/bounds as bounding
 import ./engine/direction
 import ./engine/graph as graphs
+import ./engine/local
 import ./engine/node as nodes
 import ./engine/rules
 import ./engine/walk
@@ -72,7 +73,8 @@ pub fn search(graph: Graph, starts: [Node], only: Direction? = none) -> Answer f
   walk.search(graph, starts, Bounds {}, only)
 }
 
-// The same search, but only as far as the bounds allow.
+// The same search, but only as far as the bounds allow. Unless it's forced to pull, a small one
+// costs about what it reaches and is given, and not the size of the graph.
 pub fn search_within(
   graph: Graph,
   starts: [Node],
@@ -83,7 +85,8 @@ pub fn search_within(
   if first_outside(graph, bounds.targets) is some(node) { fail :bad_target(node) }
   if first_outside(graph, bounds.avoided) is some(node) { fail :bad_avoided(node) }
 
-  walk.search(graph, starts, bounds, only)
+  local.search(graph, starts, bounds, only, local.usual_max_work(graph))
+    else walk.search(graph, starts, bounds, only)
 }
 
 fn first_outside(graph: Graph, list: [Node]) -> Node? {

@@ -5,12 +5,12 @@ import ./direction { Direction }
 import ./lookahead { Lookahead }
 import ./node { Node }
 import ./progress { Progress }
+import ./reach { Reach }
 import ./visits { Layout }
-import ./word { Word, Words }
+import ./word { Word }
 
 pub type Answer {
-  layout: Layout,
-  cells: Words,
+  reach: Reach,
   // How many nodes are at each distance, from 0 up to the greatest.
   pub readonly level_sizes: List<Size>,
   // The way that each step went. Item d is the step that left the nodes at distance d.
@@ -20,48 +20,26 @@ pub type Answer {
   // The lowest-numbered target in the last level, or none if no target was reached.
   pub readonly nearest_target: Node?,
 }
-  claim are_readable(@layout, @cells), lead_back(@layout, @cells)
+  claim @reach.is_readable(), @reach.leads_back()
 
-pub spec fn are_readable(layout: Layout, cells: Words) -> Bool {
-  cells.count() < 1 << 32 and every node in 0..cells.count() { layout.can_read(cells.at(node)) }
-}
-
-// Whether each parent is a node, and is one level nearer.
-pub spec fn lead_back(layout: Layout, cells: Words) -> Bool {
-  require are_readable(layout, cells)
-
-  every node in 0..cells.count() {
-    if layout.distance(cells.at(node)) is some(hops) and hops > 0 {
-      layout.parent(Node(node), cells.at(node)) is some(parent)
-        and parent < cells.count()
-        and layout.distance(cells.at(parent)) == hops - 1
-    }
-  }
-}
-
-internal fn new(
-  layout: Layout,
-  take cells: Words,
-  take progress: Progress,
-  targets: [Node],
-) -> Answer {
-  proved require are_readable(layout, cells), lead_back(layout, cells)
+internal fn new(take reach: Reach, take progress: Progress, targets: [Node]) -> Answer {
+  proved require reach.is_readable(), reach.leads_back()
 
   Progress { level_sizes, directions, ending, .. } = take progress
 
   // Only the last level can hold a target.
-  nearest_target = targets.filter(target => cells.at(target) != 0).min()
-  Answer { layout, cells, level_sizes, directions, ending, nearest_target }
+  nearest_target = targets.filter(target => reach.distance(target) is not none).min()
+  Answer { reach, level_sizes, directions, ending, nearest_target }
 }
 
-pub fn Answer.node_count(self) -> Size { @cells.count() }
+pub fn Answer.node_count(self) -> Size { @reach.node_count() }
 
 // The fewest hops from any start, or none if this node wasn't reached.
 pub fn Answer.distance(self, node: Node) -> u32? {
   require node < @node_count()
   claim never panics
 
-  @layout.distance(@cells.at(node))
+  @reach.distance(node)
 }
 
 // The node's lowest-numbered predecessor one level nearer, or none if it's a start or unreached.
@@ -69,7 +47,7 @@ pub inline fn Answer.parent(self, node: Node) -> Node? {
   require node < @node_count()
   claim never panics
 
-  @layout.parent(node, @cells.at(node))
+  @reach.parent(node)
 }
 
 // Every node's distance, in order of their numbers.
@@ -79,12 +57,17 @@ pub fn Answer.distances(self) -> List<u32?> {
   claim every node, distance in result { distance == @distance(Node(node)) }
 
   var distances = List<u32?>.filled(@node_count(), none)
-  distances.parallel_chunks(1 << 16, (first, edit own) => {
-    match @cells {
-      :narrow(cells) => read_distances(@layout, cells[first..first + own.size], edit own)
-      :wide(cells) => read_distances(@layout, cells[first..first + own.size], edit own)
+  match @reach {
+    :dense(layout, words) => distances.parallel_chunks(1 << 16, (first, edit own) => {
+      match words {
+        :narrow(cells) => read_distances(layout, cells[first..first + own.size], edit own)
+        :wide(cells) => read_distances(layout, cells[first..first + own.size], edit own)
+      }
+    })
+    :sparse(_, visits) => {
+      for node, visit in visits { distances[node] = visit.distance }
     }
-  })
+  }
 
   distances
 }
@@ -108,10 +91,7 @@ pub fn Answer.parents(self) -> List<Node?> {
 // The nodes that were reached, in order of distance and then of number. So `level_sizes` cuts the
 // list into levels.
 pub fn Answer.reached(self) -> List<Node> {
-  var nodes = List<Node>()
-  for node in 0..@node_count() {
-    if @cells.at(node) != 0 { nodes.push(Node(node)) }
-  }
+  var nodes = @reach.nodes()
 
   // This is a radix sort, so it's linear however many levels there are, and it's stable.
   parallel.sort_by_int(edit nodes, node => Int(@distance(node) else panic("it was reached")))
@@ -136,7 +116,7 @@ pub fn Answer.path_to(self, node: Node) -> List<Node>? {
     invariant 0 <= lookahead.leap_count <= hops - at
 
     parent = @parent(child) else panic("each parent is one level nearer")
-    lookahead.note_hop(child, parent, @cells)
+    if @reach is :dense(_, cells) { lookahead.note_hop(child, parent, cells) }
     path[at] = parent
     child = parent
   }

@@ -186,7 +186,7 @@ fn Walk.finish<C: Word + Plain>(
     level.cell_tells_the_truth(walk.truth(), layout, found.cells, Node(node))
   }
 
-  done = answer.new(layout, cells, take @progress, bounds.targets)
+  done = answer.new(:dense(layout, cells), take @progress, bounds.targets)
   proof walk.is_right_once_over(graph, starts, found, done, done.distances(), done.parents())
   done
 }

@@ -1,6 +1,7 @@
 import frontier { Answer, Bounds, Direction, Graph, Link, Node, search, search_within }
 import parallel
 import random
+import ../engine/local
 import ../engine/walk
 import ./plain
 
@@ -35,6 +36,12 @@ fn expect_answer(graph: Graph, starts: [Node], bounds: Bounds, expected: plain.E
     if bounds == Bounds {} { expect_same(search(graph, starts, only), only, expected) }
     expect_same(search_within(graph, starts, bounds, only), only, expected)
     expect_same(walk.search(graph, starts, bounds, only, cramped), only, expected)
+
+    // With no limit on its work, only a pull makes a local search give up.
+    match local.search(graph, starts, bounds, only, 1 << 40) {
+      some(answer) => expect_same(answer, only, expected)
+      none => expect expected.directions.any(way => (only else way) is :pull)
+    }
   }
 }
 
@@ -157,4 +164,11 @@ test "searches that share a graph in a parallel loop each keep their own bounds"
   for at, answer in answers {
     expect_same(answer, none, plain.search(200, pairs, [0, 1], all_bounds[at]))
   }
+}
+
+// Most of these nodes have no links, so that the others' search is small, or only just too large.
+test "a search in a corner of a graph gets the plain answer, however small it is" (seed: u32) {
+  var rng = random.new(seed)
+  pairs = List.filled_by(rng.below(40), _ => (u32(rng.below(16)), u32(rng.below(16))))
+  expect_plain_answers(1500, pairs, [0, 1], random_bounds(16, edit rng))
 }
