@@ -1,6 +1,7 @@
 import cli
-import frontier { Answer, Direction, Graph, Node }
+import frontier { Answer, Bounds, Direction, Graph, HopLimit, Link, Node }
 import ./audit
+import ./bounded
 import ./load
 import ./networks { Shape }
 
@@ -12,12 +13,18 @@ data Bench {
   undirected: Bool,                // follow each link both ways
   only: Direction?,                // take every step in this direction
   load: load.Reading?,             // search 16 times, and read the distances in this way
+  local: Bool,                     // make a thousand searches of 20 hops
+  max_hops: HopLimit?,             // go no farther than this
+  targets: Size = 0,               // how many targets to stop at
+  avoided: Size = 0,               // how many nodes to avoid
 }
 
 // A chain has one more node than it has links, and their count has to fit in 32 bits.
 type LinkCount = Int where 0 <= it < 0xffff_ffff
 
-Bench is cli.Cli { shape as "--shape", only as "--only", load as "--load" }
+Bench is cli.Cli {
+  shape as "--shape", only as "--only", load as "--load", max_hops as "--max-hops"
+}
 
 const start: Node = 0
 const levels_shown = 12
@@ -28,12 +35,7 @@ fn main() -> u8 {
   Console.print("{network.node_count} nodes, {network.links.size} links")
 
   began = Clock.monotonic()
-  graph = if bench.undirected {
-    Graph.undirected(network.node_count, network.links)
-  } else {
-    Graph.directed(network.node_count, network.links)
-  }
-
+  graph = bench.build(network.node_count, network.links)
   built = Clock.monotonic()
   if bench.load is some(reading) {
     Log.line("build {(built - began).ms()} ms")
@@ -41,12 +43,47 @@ fn main() -> u8 {
     return 0
   }
 
+  if bench.local {
+    bounded.ask_local_questions(graph)
+    return 0
+  }
+
+  bounds = bounded.make_bounds(graph.node_count, bench.max_hops, bench.targets, bench.avoided)
+  if bounds != Bounds {} {
+    return report(bench.search_within(graph, network.links, bounds))
+  }
+
   answer = frontier.search(graph, [start], bench.only)
   Log.line("build {(built - began).ms()} ms, search {(Clock.monotonic() - built).ms()} ms")
   print_levels(answer)
 
-  is_right =
+  report(
     audit.is_right(network.links, bench.undirected, start, answer.distances(), answer.parents())
+  )
+}
+
+fn Bench.build(self, node_count: Size, links: [Link]) -> Graph {
+  if @undirected { Graph.undirected(node_count, links) } else { Graph.directed(node_count, links) }
+}
+
+// Returns whether the answer is right.
+fn Bench.search_within(self, graph: Graph, links: [Link], bounds: Bounds) -> Bool {
+  began = Clock.monotonic()
+  answer = frontier.search_within(graph, [start], bounds, @only)
+  searched = Clock.monotonic()
+  reached = answer.reached()
+  Log.line("search {(searched - began).ms()} ms, listing {(Clock.monotonic() - searched).ms()} ms")
+  print_levels(answer)
+  Console.print("{answer.ending}, list digest {bounded.digest_of(reached)}")
+
+  var is_open = List.filled(graph.node_count, true)
+  for node in bounds.avoided { is_open[node] = false }
+
+  rest = @build(graph.node_count, links.filter(link => is_open[link.from] and is_open[link.to]))
+  bounded.is_cut_from(answer, frontier.search(rest, [start]), bounds)
+}
+
+fn report(is_right: Bool) -> u8 {
   Console.print(if is_right { "every distance and parent is right" } else { "THE ANSWER IS WRONG" })
   if is_right { 0 } else { 1 }
 }
