@@ -111,12 +111,20 @@ pub fn Answer.path_to(self, node: Node) -> List<Node>? {
 
   hops = Int(try @distance(node))
   var path = List.filled(hops + 1, node), child = node, lookahead = Lookahead {}
+  :dense(layout, cells) = @reach else {
+    for at in reverse 0..hops {
+      path[at] = @parent(path[at + 1]) else panic("each parent is one level nearer")
+    }
+
+    return path
+  }
+
   for at in reverse 0..hops {
     invariant path[at] == child, child < @node_count(), @distance(child) == u32(at)
     invariant 0 <= lookahead.leap_count <= hops - at
 
-    parent = @parent(child) else panic("each parent is one level nearer")
-    if @reach is :dense(_, cells) { lookahead.note_hop(child, parent, cells) }
+    parent = layout.parent(child, cells.at(child)) else panic("each parent is one level nearer")
+    lookahead.note_hop(child, parent, cells)
     path[at] = parent
     child = parent
   }

@@ -241,6 +241,7 @@ fn Walk.run<C: Word + Plain>(
   claim if result { @is_over(graph, found) } else { @is_under_way(graph, found) }
 
   targets = bitmap.of(bounds.targets, graph.node_count)
+  max_hops = bounds.max_hops else Int.max_value()
   while @progress.unreached_count > 0 {
     invariant @is_under_way(graph, found)
 
@@ -252,7 +253,7 @@ fn Walk.run<C: Word + Plain>(
     }
 
     has_target = not targets.is_empty() and @has_any(graph, targets, distance, edit found)
-    if not has_target and bounds.max_hops != Int(distance) and @is_sure_to_push(graph) {
+    if not has_target and distance < max_hops and @is_sure_to_push(graph) {
       @push_uncounted(graph, distance, edit found)
     } else if not @measure_and_step(graph, bounds, has_target, distance, edit found) {
       return true
