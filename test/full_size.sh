@@ -12,3 +12,14 @@ out=$("$PROGRAM" --shape road --links 100000000 --undirected)
 echo "$out" | grep -q "66667264 nodes, 99988590 links"
 echo "$out" | grep -q "with 0 pulls"
 echo "$out" | grep -q "every distance and parent is right"
+
+# A road map of 25 million junctions, with millions of targets and avoided nodes.
+out=$("$PROGRAM" --shape road --links 37500000 --undirected --targets 5000000 --avoided 2000000)
+echo "$out" | grep -q "25010176 nodes"
+echo "$out" | grep -q "^found_target"
+echo "$out" | grep -q "every distance and parent is right"
+
+# A thousand small searches of it take under two seconds.
+out=$("$PROGRAM" --shape road --links 37500000 --undirected --local 2>&1)
+echo "$out" | grep -q "1000 searches reached 669179 nodes"
+[ "$(echo "$out" | awk '/^searches/ { print $2 }')" -lt 2000 ]

@@ -25,7 +25,7 @@ release
 
 # The same goes for a program that reaches all that the package offers.
 cat > src/main.stet <<'STET'
-import graphs/frontier { Direction, Graph, Link }
+import graphs/frontier { Bounds, Direction, Graph, Link }
 
 fn main() {
   links = [Link { from: 0, to: 1 }, Link { from: 2, to: 1 }]
@@ -38,6 +38,9 @@ fn main() {
       Console.print("{distances} {parents} {answer.level_sizes} {answer.directions}")
       Console.print("{answer.distance(2) else 9} {answer.parent(2) else 9} {answer.path_to(2) else []}")
     }
+
+    near = frontier.search_within(graph, [0, 2], Bounds { max_hops: 1, targets: [1], avoided: [0] })
+    Console.print("{near.reached()} {near.ending} {near.nearest_target else 9}")
   }
 }
 STET
@@ -50,9 +53,11 @@ diff - output.txt <<'EOF'
 9 9 []
 [0, 1, 9] [9, 0, 9] [1, 1] [pull, pull]
 9 9 []
+[2, 1] found_target 1
 4 [0, 2] [0, 2]
 [0, 1, 2] [9, 0, 1] [1, 1, 1] [push, push]
 2 1 [0, 1, 2]
 [0, 1, 2] [9, 0, 1] [1, 1, 1] [pull, pull]
 2 1 [0, 1, 2]
+[2, 1] found_target 1
 EOF

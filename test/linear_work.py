@@ -18,6 +18,11 @@ made = networks.make(each(Shape.all), {links}); made.node_count + made.links.siz
     frontier.search(graph, [0], only: :push).node_count()
     answer = frontier.search(graph, [0]); answer.node_count()
       _ = answer.distances(); _ = answer.parents(); _ = answer.path_to(Node(graph.node_count - 1))
+      answer.reached().size
+    bounds = bounded.make_bounds(graph.node_count, none, {links} / 2, 0); bounds.targets.size
+      frontier.search_within(graph, [0], bounds).node_count()
+      frontier.search_within(graph, [0], Bounds {{ avoided: bounds.targets }}).node_count()
+    frontier.search_within(graph, [0], Bounds {{ max_hops: 2, avoided: [1] }}).reached().size
 """
 
 # Each stage's name, its line, the line that it continues from, and its budget. That's about half
@@ -27,7 +32,14 @@ STAGES = [
     ("only pushing", 2, 1, 115),
     ("searching", 3, 1, 115),
     ("reading", 4, 3, 30),
+    ("listing", 5, 3, 290),
+    ("seeking targets", 7, 6, 115),
+    ("avoiding nodes", 8, 6, 160),
 ]
+
+# The last line's search is small on these shapes, so its whole budget is far below their size.
+SMALL_SHAPES = ["road", "jumbled", "grid", "chain", "tangle", "island", "sparse"]
+SMALL_BUDGET = 4500
 
 
 def evaluate(lines):
@@ -52,5 +64,11 @@ for kind in ["directed", "undirected"]:
             verdict = "ok" if work <= budget else "TOO MUCH"
             print(f"{verdict}: {name}, {kind} {shape}: {work:.0f} of {budget} for each node and link")
             is_within_budget &= work <= budget
+
+    for shape in SMALL_SHAPES:
+        work = cases[-1][shape]["work"] - cases[1][shape]["work"]
+        verdict = "ok" if work <= SMALL_BUDGET else "TOO MUCH"
+        print(f"{verdict}: a small search, {kind} {shape}: {work} of {SMALL_BUDGET} in all")
+        is_within_budget &= work <= SMALL_BUDGET
 
 sys.exit(0 if is_within_budget else 1)
