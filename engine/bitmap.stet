@@ -5,9 +5,15 @@ pub fn new(size: Size) -> List<u64> { List.filled(size.ceil_div(64), 0) }
 
 // With no nodes it has no words, and so costs nothing.
 pub fn of(nodes: [Node], size: Size) -> List<u64> {
+  claim every node: Node { holds(result, node) == nodes.has(node) }
+
   if nodes.is_empty() { return [] }
   var words = new(size)
-  for node in nodes { add(edit words, node) }
+  for at, node in nodes {
+    invariant every other: Node { holds(words, other) == nodes[..at].has(other) }
+
+    add(edit words, node)
+  }
 
   words
 }
@@ -33,13 +39,29 @@ pub inline fn add(edit words: [u64], index: Size) {
 }
 
 pub fn without(words: [u64], nodes: [Node]) -> List<u64> {
+  claim every node: Node {
+    holds(result, node) == (holds(words, node) and not nodes.has(node))
+  }
+
   var kept = copy words
-  for node in nodes { remove(edit kept, node) }
+  for at, node in nodes {
+    invariant every other: Node {
+      holds(kept, other) == (holds(words, other) and not nodes[..at].has(other))
+    }
+
+    remove(edit kept, node)
+  }
 
   kept
 }
 
-inline fn remove(edit words: [u64], index: Size) { words[index >> 6] &= ~(u64(1) << (index & 63)) }
+inline fn remove(edit words: [u64], index: Size) {
+  claim every other: Int {
+    holds(words, other) == (other != index and holds(old words, other))
+  }
+
+  words[index >> 6] &= ~(u64(1) << (index & 63))
+}
 
 pub inline fn prefetch(words: [u64], index: Size) { words.prefetch(index >> 6) }
 
@@ -51,6 +73,12 @@ internal inline fn missing_word(words: [u64], first: Size, size: Size) -> u64 {
   }
 
   within(~words[first >> 6], 0, size - first)
+}
+
+pub inline fn overlap(word: u64, other: u64) -> Bool {
+  claim result == any bit in 0..64 { has_bit(word, bit) and has_bit(other, bit) }
+
+  word & other != 0
 }
 
 // Keeps just the bits from `low` up to `high`.

@@ -29,11 +29,15 @@ pub spec fn has_codes(truth: Truth, layout: Layout) -> Bool {
   }
 }
 
-// The cell that a node should end with, if a start leads to it.
+// The cell that a node should end with, if a start leads to it. An avoided node has a start's.
 pub spec fn best_cell(truth: Truth, layout: Layout, node: Int) -> Int {
   opaque
 
-  if Node.of(node) is some(own) { layout.packed(truth.depth(node), truth.last_hop(own)) } else { 0 }
+  if Node.of(node) is some(own) {
+    layout.packed(max(truth.depth(node), 0), truth.last_hop(own))
+  } else {
+    0
+  }
 }
 
 pub spec fn Level.best(self, node: Int) -> Int { best_cell(@truth, @layout, node) }
@@ -66,6 +70,13 @@ pub spec fn is_reached<C: Word + Plain>(cells: [C], first: Int, node: Int) -> Bo
   first <= node < first + cells.size and cells[node - first].bits() != 0
 }
 
+// Whether only the avoided nodes have their cells.
+pub spec fn Level.is_blocked<C: Word + Plain>(self, cells: [C]) -> Bool {
+  every node, cell in cells {
+    cell.bits() == if @truth.depth(node) < 0 { @best(node) } else { 0 }
+  }
+}
+
 // Whether `nodes` has each of this level's nodes that's been reached once, and no others.
 pub spec fn Level.is_listed<C: Word + Plain>(self, cells: [C], first: Int, nodes: [Node]) -> Bool {
   every node: Node {
@@ -75,7 +86,8 @@ pub spec fn Level.is_listed<C: Word + Plain>(self, cells: [C], first: Int, nodes
 
 // Whether a step to this level may offer this link. A short row is padded with links to its node.
 pub spec fn Level.is_offer(self, link: Link) -> Bool {
-  @truth.is_at(@depth - 1, link.from)
+  @depth > 0
+    and @truth.is_at(@depth - 1, link.from)
     and (link.to == link.from or @truth.row(link.from).has(link.to))
 }
 
@@ -88,8 +100,10 @@ pub spec fn Level.may_skip(self, reached: [u64]) -> Bool {
 
 pub proof fn Level.best_fits(self, node: Node) {
   require @is_ready(), @truth.depth(node) <= @depth
-  claim node < @truth.size(), @layout.fits(@truth.depth(node), @truth.last_hop(node))
-  claim @best(node) == @layout.packed(@truth.depth(node), @truth.last_hop(node)) > 0
+
+  spec distance = max(@truth.depth(node), 0)
+  claim node < @truth.size(), @layout.fits(distance, @truth.last_hop(node))
+  claim @best(node) == @layout.packed(distance, @truth.last_hop(node)) > 0
 }
 
 pub proof fn Level.all_are_reached(self) {
@@ -116,7 +130,7 @@ pub proof fn Level.offer_is_sound(self, link: Link) {
     @layout,
     @depth,
     link,
-    @truth.depth(link.to),
+    max(@truth.depth(link.to), 0),
     @truth.last_hop(link.to),
   )
 }
@@ -138,7 +152,7 @@ pub proof fn widening_keeps_the_best(truth: Truth, narrow: Layout, wide: Layout)
     best_cell(truth, wide, node) == best_cell(truth, narrow, node) + wide.rise_over(narrow)
   } by {
     // Widening adds the same to every cell, so the best stays the best.
-    visits.all_cells_rise_alike(narrow, wide, truth.depth(node), truth.last_hop(node))
+    visits.all_cells_rise_alike(narrow, wide, max(truth.depth(node), 0), truth.last_hop(node))
   }
 }
 

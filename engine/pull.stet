@@ -175,8 +175,19 @@ fn Puller.links_of_shard(
 
 // Whether any of the frontier's nodes is in this bitmap.
 internal fn Puller.has_any(self, graph: Graph, wanted: [u64], depth: ProofOnly<Int>) -> Bool {
+  proved require @holds(depth), @truth.size() == graph.node_count
+  claim result
+    == any node in 0..graph.node_count { @truth.is_at(depth, node) and bitmap.holds(wanted, node) }
+
   for first in 0..graph.node_count by 64 {
-    if @frontier_word(first, 0, graph.node_count, depth) & wanted[first / 64] != 0 { return true }
+    invariant first % 64 == 0
+    invariant every node in 0..min(first, graph.node_count) {
+      not (@truth.is_at(depth, node) and bitmap.holds(wanted, node))
+    }
+
+    if bitmap.overlap(@frontier_word(first, 0, graph.node_count, depth), wanted[first / 64]) {
+      return true
+    }
   }
 
   false
@@ -244,7 +255,7 @@ internal fn Puller.step<C: Word + Plain>(
   spec level = Level { truth, layout: old visits.layout, depth: distance }
   spec next = level.next()
   proved require truth.is_of(graph), next.is_ready(), level.is_full(visits.cells, 0)
-  proved require @is_sized(), marks(@reached, truth, distance + 1)
+  proved require @is_sized(), marks(@reached, truth, distance + 1), truth.avoids(avoided)
   claim @truth == truth,
     visits.layout == old visits.layout,
     visits.cells.size == old visits.cells.size
@@ -262,6 +273,7 @@ internal fn Puller.step<C: Word + Plain>(
   reached_before = @reached_before[..]
   unavoided = if avoided.is_empty() { List<u64>() } else { bitmap.without(reached_before, avoided) }
   sources = if avoided.is_empty() { reached_before } else { unavoided[..] }
+  prove may_seek(next, sources)
   edit cells = visits.cells[..graph.node_count]
   edit reached = @reached[..]
   var sizes = List.filled(shards.count, 0)
@@ -323,7 +335,9 @@ fn pull_shard<C: Word + Plain>(
 ) -> Int {
   spec truth = level.truth
   require first % 64 == 0, first + cells.size <= graph.node_count
-  proved require may_seek(level, reached_before), truth.is_of(graph)
+  proved require may_seek(level, sources),
+    marks(reached_before, truth, level.depth),
+    truth.is_of(graph)
   proved require level.layout == layout, stamp.bits() == layout.rank_part(level.depth)
   claim has_pulled(level, first, first + cells.size, old cells, cells, old reached, reached)
   claim result
@@ -399,8 +413,11 @@ spec fn has_pulled<C: Word + Plain>(
   }
 }
 
-spec fn may_seek(level: Level, reached: [u64]) -> Bool {
-  level.is_ready() and level.depth > 0 and marks(reached, level.truth, level.depth)
+// Whether the bitmap has just the nodes that are nearer than this level, and aren't avoided.
+spec fn may_seek(level: Level, sources: [u64]) -> Bool {
+  level.is_ready() and level.depth > 0 and every node in 0..level.truth.size() {
+    bitmap.holds(sources, node) == (0 <= level.truth.depth(node) < level.depth)
+  }
 }
 
 // A node that has no parent yet, and the part of the incoming links that it has still to try.
@@ -433,15 +450,15 @@ proof fn Seeker.begins(self, graph: Graph, level: Level) {
 }
 
 // The first predecessor that's been reached is the parent, and without one the node isn't due.
-proof fn Seeker.finds_the_first(self, predecessors: [Node], reached: [u64], level: Level, at: Int) {
-  require may_seek(level, reached), @is_sound(predecessors, level), @next <= at <= @end
-  require every each in @next..at { not bitmap.holds(reached, predecessors.get(each) else 0) }
+proof fn Seeker.finds_the_first(self, predecessors: [Node], sources: [u64], level: Level, at: Int) {
+  require may_seek(level, sources), @is_sound(predecessors, level), @next <= at <= @end
+  require every each in @next..at { not bitmap.holds(sources, predecessors.get(each) else 0) }
   claim 0 <= @next < @end <= predecessors.size
   claim if at == @end {
     not level.has(@node)
   } else {
     Seeker { ..self, next: at }.is_sound(predecessors, level)
-      and if bitmap.holds(reached, predecessors[at]) {
+      and if bitmap.holds(sources, predecessors[at]) {
         is_hit(level, Link { from: predecessors[at], to: @node })
       }
   }
@@ -492,7 +509,8 @@ inline fn Block.find_parents(
   size: Size,
   level: ProofOnly<Level>,
 ) {
-  proved require may_seek(level, reached),
+  proved require may_seek(level, sources),
+    marks(reached, level.truth, level.depth),
     level.truth.is_of(graph),
     first % 64 == 0,
     first + size <= graph.node_count
@@ -528,7 +546,9 @@ fn Block.gather(
   size: Size,
   level: ProofOnly<Level>,
 ) {
-  proved require may_seek(level, reached),
+  proved require level.is_ready(),
+    level.depth > 0,
+    marks(reached, level.truth, level.depth),
     level.truth.is_of(graph),
     first % 64 == 0,
     first + size <= graph.node_count

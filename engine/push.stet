@@ -262,15 +262,15 @@ internal fn Pusher.begin<C: Word + Plain>(edit self, starts: [Node], edit visits
     level.is_ready(),
     @truth.starts_at(starts),
     every start in starts { start < @truth.size() }
-  proved require visits.cells.size >= @truth.size(), every cell in visits.cells { cell.bits() == 0 }
+  proved require visits.cells.size >= @truth.size(), level.is_blocked(visits.cells)
   claim @truth == old @truth, visits.layout == old visits.layout, @holds(visits, 0)
 
   stamp = visits.layout.stamp<C>(0)
   for at, start in starts {
     invariant level.is_listed(visits.cells, 0, @nodes)
     invariant every node, cell in visits.cells {
-      cell.bits()
-        == if node < @truth.size() and starts[..at].has(Node(node)) { level.best(node) } else { 0 }
+      is_set = @truth.depth(node) < 0 or (node < @truth.size() and starts[..at].has(Node(node)))
+      cell.bits() == if is_set { level.best(node) } else { 0 }
     }
 
     proof @truth.node_is_sound(start)
@@ -402,10 +402,30 @@ fn count_links(graph: Graph, nodes: [Node], truth: ProofOnly<Truth>) -> Int {
 
 // Whether any of the frontier's nodes is in this bitmap. The mail has to have been delivered.
 internal fn Pusher.has_any(self, wanted: [u64]) -> Bool {
+  proved require @is_in_order()
+  claim result == any node in @listed() { bitmap.holds(wanted, node) }
+
+  proof lanes_have_any(@lanes, @lanes.size, wanted)
   has_any(@nodes, wanted) or @lanes.any(lane => lane.nodes.any(nodes => has_any(nodes, wanted)))
 }
 
-fn has_any(nodes: [Node], wanted: [u64]) -> Bool { nodes.any(node => bitmap.has(wanted, node)) }
+fn has_any(nodes: [Node], wanted: [u64]) -> Bool {
+  claim result == any node in nodes { bitmap.holds(wanted, node) }
+
+  nodes.any(node => bitmap.has(wanted, node))
+}
+
+proof fn lanes_have_any(lanes: [Lane], count: Int, wanted: [u64]) {
+  require 0 <= count <= lanes.size, every lane in lanes { lane.nodes.size == rounds }
+  claim (any node in nodes_of(lanes, count) { bitmap.holds(wanted, node) })
+    == any number in 0..count {
+      any nodes in lanes[number].nodes {
+        any node in nodes { bitmap.holds(wanted, node) }
+      }
+    }
+
+  if count > 0 { lanes_have_any(lanes, count - 1, wanted) }
+}
 
 pub spec fn Pusher.may_step<C: Word + Plain>(
   self,

@@ -20,7 +20,7 @@ test "a push, a push in lanes and a pull all reach the same state" (seed: u32) {
   blank = unreached(node_count, Layout.narrow(node_count, graph.max_span, 32))
   var state = copy blank
   starts = [Node(node_count - 1), 0]
-  var starter = Pusher.new(graph, 1, proof_only(truth_of(graph, starts)))
+  var starter = Pusher.new(graph, 1, proof_only(truth_of(graph, starts, [])))
   starter.begin(starts, edit state)
   var nodes = starter.sorted_nodes(), reached = List<u64>(), distance: u32 = 0
   var last_puller = Puller.new(starter.truth)

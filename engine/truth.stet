@@ -3,8 +3,9 @@ import ./graph { Graph }
 import ./node { Link, Node }
 import ./rules
 
-// A node's *depth* is its distance, or the number of nodes if no start leads to it. A start is its
-// own parent.
+// A node's *depth* is its distance, or the number of nodes if no start leads to it. An avoided
+// node's is -1, since the search treats it as reached before it begins. Starts and avoided nodes
+// are their own parents. Hop limits and targets change no depth, only where the search stops.
 pub spec data Truth { rows: List<List<Node>>, depths: List<Int>, parents: List<Node> }
 
 pub spec fn Truth.size(self) -> Int { @rows.size }
@@ -31,15 +32,17 @@ pub spec fn Truth.is_sound(self) -> Bool {
 pub spec fn Truth.is_sound_at(self, node: Node) -> Bool {
   depth = @depth(node)
   parent = @parent(node)
-  0 <= depth <= @size()
-    and (if depth == 0 { parent == node })
+  -1 <= depth <= @size()
+    and (if depth <= 0 { parent == node })
     and if 0 < depth < @size() { @row(parent).has(node) and @depth(parent) == depth - 1 }
 }
 
 pub spec fn Truth.has_no_shortcut(self, from: Node, to: Node) -> Bool {
   to < @size()
-    and @depth(to) <= @depth(from) + 1
-    and if @depth(from) + 1 == @depth(to) < @size() { @parent(to) <= from }
+    and if @depth(from) >= 0 {
+      @depth(to) <= @depth(from) + 1
+        and if @depth(from) + 1 == @depth(to) < @size() { @parent(to) <= from }
+    }
 }
 
 pub spec fn Truth.is_of(self, graph: Graph) -> Bool {
@@ -49,26 +52,35 @@ pub spec fn Truth.is_of(self, graph: Graph) -> Bool {
 }
 
 pub spec fn Truth.starts_at(self, starts: [Node]) -> Bool {
-  every node in 0..@size() { (@depth(node) == 0) == starts.has(Node(node)) }
+  every node in 0..@size() {
+    (@depth(node) == 0) == (starts.has(Node(node)) and @depth(node) >= 0)
+  }
 }
 
-pub spec fn truth_of(graph: Graph, starts: [Node]) -> Truth {
+pub spec fn Truth.avoids(self, avoided: [Node]) -> Bool {
+  every node: Node { avoided.has(node) == (@depth(node) < 0) }
+}
+
+pub spec fn truth_of(graph: Graph, starts: [Node], avoided: [Node]) -> Truth {
   opaque
 
   nodes = range_list(0, graph.node_count)
   rows = nodes.map(node => graph.successors(Node(node)))
-  depths = depths_up_to(rows, starts, graph.node_count)
+  depths = depths_up_to(rows, starts, avoided, graph.node_count)
   Truth { rows, depths, parents: nodes.map(node => lowest_parent(rows, depths, Node(node))) }
 }
 
 // Each node's distance, or `limit` if that's less.
-spec fn depths_up_to(rows: [List<Node>], starts: [Node], limit: Int) -> [Int] {
+spec fn depths_up_to(rows: [List<Node>], starts: [Node], avoided: [Node], limit: Int) -> [Int] {
   require rows.size < 1 << 32
   decreases limit
   claim result.size == rows.size
 
-  if limit <= 0 { return rows.map(_ => 0) }
-  known = depths_up_to(rows, starts, limit - 1)
+  if limit <= 0 {
+    return range_list(0, rows.size).map(node => if avoided.has(Node(node)) { -1 } else { 0 })
+  }
+
+  known = depths_up_to(rows, starts, avoided, limit - 1)
   range_list(0, rows.size).map(node => {
     is_found = if limit == 1 {
       starts.has(Node(node))
@@ -87,36 +99,40 @@ spec fn is_led_to(rows: [List<Node>], depths: [Int], depth: Int, node: Node) -> 
 spec fn lowest_parent(rows: [List<Node>], depths: [Int], node: Node) -> Node {
   require node < rows.size, rows.size == depths.size, rows.size < 1 << 32
 
+  if depths[node] <= 0 { return node }
   found = range_list(0, rows.size)
     .find_where(from => depths[from] == depths[node] - 1 and rows[from].has(node))
   Node(found else Int(node))
 }
 
-proof fn depths_are_sound(rows: [List<Node>], starts: [Node], limit: Int) {
+proof fn depths_are_sound(rows: [List<Node>], starts: [Node], avoided: [Node], limit: Int) {
   require rows.size < 1 << 32, limit >= 0
 
-  spec depths = depths_up_to(rows, starts, limit)
+  spec depths = depths_up_to(rows, starts, avoided, limit)
   claim every node, depth in depths {
-    0 <= depth <= limit
-      and (if limit > 0 { (depth == 0) == starts.has(Node(node)) })
+    -1 <= depth <= limit
+      and (depth < 0) == avoided.has(Node(node))
+      and (if limit > 0 { (depth == 0) == (starts.has(Node(node)) and depth >= 0) })
       and if 0 < depth < limit { is_led_to(rows, depths, depth - 1, Node(node)) }
   }
 
   claim every from, row in rows {
     every to in row {
-      if to < rows.size { depths[to] <= depths[from] + 1 }
+      if to < rows.size and depths[from] >= 0 { depths[to] <= depths[from] + 1 }
     }
   }
 
-  if limit > 0 { depths_are_sound(rows, starts, limit - 1) }
+  if limit > 0 { depths_are_sound(rows, starts, avoided, limit - 1) }
 }
 
 // Every search has a right answer.
-pub proof fn truth_exists(graph: Graph, starts: [Node]) {
-  claim truth_of(graph, starts).is_of(graph), truth_of(graph, starts).starts_at(starts)
+pub proof fn truth_exists(graph: Graph, starts: [Node], avoided: [Node]) {
+  require every node in avoided { node < graph.node_count }
 
-  truth = truth_of(graph, starts)
-  depths_are_sound(truth.rows, starts, graph.node_count)
+  spec truth = truth_of(graph, starts, avoided)
+  claim truth.is_of(graph), truth.starts_at(starts), truth.avoids(avoided)
+
+  depths_are_sound(truth.rows, starts, avoided, graph.node_count)
   prove every node in 0..truth.size() {
     truth.parent(node) == lowest_parent(truth.rows, truth.depths, Node(node))
   }
@@ -291,7 +307,7 @@ pub spec fn Truth.count_from(self, depth: Int, end: Int) -> Int {
 
 pub proof fn Truth.levels_use_up_the_nodes(self, depth: Int, end: Int) {
   require @is_sound(), 0 <= end <= @size()
-  claim @count_from(0, end) == end
+  claim @count_from(-1, end) == end
   claim @count_from(depth, end) == @count_from(depth + 1, end) + @total_below(:nodes, depth, end)
   decreases end
 

@@ -131,6 +131,17 @@ pub fn unreached(node_count: NodeCount, layout: Layout) -> Visits<u32> {
 // Gives each of these nodes a start's cell, which no offer beats. So a push never finds them, and
 // needs no test for them.
 pub fn block<C: Word + Plain>(edit visits: Visits<C>, nodes: [Node]) {
+  spec layout = old visits.layout
+  claim visits.layout == layout, visits.cells.size == old visits.cells.size
+  claim every at, cell in visits.cells {
+    if Node.of(at) is some(node) and nodes.has(node) {
+      link = Link { from: node, to: node }
+      if layout.has_code(link) { cell.bits() == layout.packed(0, link) }
+    } else {
+      cell.bits() == (old visits.cells)[at].bits()
+    }
+  }
+
   stamp = visits.layout.stamp<C>(0)
   for node in nodes {
     visits.cells[node] = visits.layout.cell(stamp, Link { from: node, to: node })
@@ -139,6 +150,16 @@ pub fn block<C: Word + Plain>(edit visits: Visits<C>, nodes: [Node]) {
 
 // Leaves these nodes unreached.
 pub fn clear<C: Word + Plain>(edit visits: Visits<C>, nodes: [Node]) {
+  claim visits.layout == old visits.layout, visits.cells.size == old visits.cells.size
+  claim every at, cell in visits.cells {
+    cell.bits()
+      == if Node.of(at) is some(node) and nodes.has(node) {
+        0
+      } else {
+        (old visits.cells)[at].bits()
+      }
+  }
+
   for node in nodes { visits.cells[node] = C.from_bits(0) }
 }
 

@@ -119,8 +119,9 @@ pub fn search(
   claim result.node_count() == graph.node_count
   claim is_right(result, result.distances(), result.parents(), graph, starts, only)
 
-  proof truth.truth_exists(graph, starts)
-  pusher = Pusher.new(graph, limits.min_shared_work, proof_only(truth_of(graph, starts)))
+  proof truth.truth_exists(graph, starts, bounds.avoided)
+  pusher =
+    Pusher.new(graph, limits.min_shared_work, proof_only(truth_of(graph, starts, bounds.avoided)))
   avoided = bounds.distinct_avoided()
   unreached_count = graph.node_count - avoided.size
   var walk = Walk {
