@@ -68,6 +68,10 @@ pub fn search(graph: Graph, starts: [Node], only: Direction? = none) -> Answer f
     )
   }
 
+  claim if succeeds {
+    result.ending is :nothing_left and result.nearest_target is none
+  }
+
   if first_outside(graph, starts) is some(node) { fail BadStart { node } }
 
   walk.search(graph, starts, Bounds {}, only)
@@ -81,6 +85,13 @@ pub fn search_within(
   bounds: Bounds,
   only: Direction? = none,
 ) -> Answer fails SearchError {
+  claim succeeds == are_inside(graph, starts + bounds.targets + bounds.avoided)
+  claim if fails error { is_first_fault(error, graph, starts, bounds) }
+  claim if succeeds { result.node_count() == graph.node_count }
+  claim if succeeds {
+    answers.is_right(result, result.distances(), result.parents(), graph, starts, bounds, only)
+  }
+
   if first_outside(graph, starts) is some(node) { fail :bad_start(node) }
   if first_outside(graph, bounds.targets) is some(node) { fail :bad_target(node) }
   if first_outside(graph, bounds.avoided) is some(node) { fail :bad_avoided(node) }
@@ -91,4 +102,23 @@ pub fn search_within(
 
 fn first_outside(graph: Graph, list: [Node]) -> Node? {
   list.first_where(node => node >= graph.node_count)
+}
+
+spec fn are_inside(graph: Graph, list: [Node]) -> Bool {
+  every node in list { node < graph.node_count }
+}
+
+spec fn is_first_fault(error: SearchError, graph: Graph, starts: [Node], bounds: Bounds) -> Bool {
+  match error {
+    :bad_start(node) => is_first_outside(node, graph, starts)
+    :bad_target(node) => are_inside(graph, starts) and is_first_outside(node, graph, bounds.targets)
+    :bad_avoided(node) => are_inside(graph, starts)
+      and are_inside(graph, bounds.targets)
+      and is_first_outside(node, graph, bounds.avoided)
+  }
+}
+
+spec fn is_first_outside(node: Node, graph: Graph, list: [Node]) -> Bool {
+  node >= graph.node_count
+    and any at, each in list { each == node and are_inside(graph, list[..at]) }
 }

@@ -1,11 +1,14 @@
 // What a search found, and the ways to read it.
 import parallel
-import ./bounds { Ending }
+import ./bounds { Bounds, Ending }
 import ./direction { Direction }
+import ./graph { Graph }
 import ./lookahead { Lookahead }
 import ./node { Node }
 import ./progress { Progress }
 import ./reach { Reach }
+import ./rules
+import ./truth { Truth }
 import ./visits { Layout }
 import ./word { Word }
 
@@ -24,12 +27,99 @@ pub type Answer {
 
 internal fn new(take reach: Reach, take progress: Progress, targets: [Node]) -> Answer {
   proved require reach.is_readable(), reach.leads_back()
+  proved require every target in targets { target < reach.node_count() }
+  claim result.is_made_of(reach, progress, targets)
 
   Progress { level_sizes, directions, ending, .. } = take progress
 
   // Only the last level can hold a target.
   nearest_target = targets.filter(target => reach.distance(target) is not none).min()
   Answer { reach, level_sizes, directions, ending, nearest_target }
+}
+
+// Whether all of it is right. The distances and parents are its own.
+pub spec fn is_right(
+  answer: Answer,
+  distances: [u32?],
+  parents: [Node?],
+  graph: Graph,
+  starts: [Node],
+  bounds: Bounds,
+  only: Direction?,
+) -> Bool {
+  opaque
+
+  step_count = answer.directions.size
+  rules.is_right_within(
+    rules.predecessors_in(graph),
+    starts,
+    bounds.avoided,
+    step_count,
+    distances,
+    parents,
+  )
+    and rules.are_level_sizes(answer.level_sizes, distances)
+    and rules.go_the_right_way(answer.directions, graph, only, distances)
+    and rules.has_ended(answer.ending, answer.level_sizes.size, step_count, bounds, distances)
+    and rules.is_nearest(answer.nearest_target, bounds.targets, distances)
+}
+
+// Whether `new` made it of these.
+internal spec fn Answer.is_made_of(
+  self,
+  reach: Reach,
+  progress: Progress,
+  targets: [Node],
+) -> Bool {
+  identical(@reach, reach)
+    and @level_sizes == progress.level_sizes
+    and @directions == progress.directions
+    and @ending == progress.ending
+    and (if @nearest_target is some(chosen) {
+      targets.has(chosen) and chosen < reach.node_count() and reach.distance(chosen) is not none
+    })
+    and every target in targets {
+      if target < reach.node_count() and reach.distance(target) is not none {
+        @nearest_target is some(chosen) and chosen <= target
+      }
+    }
+}
+
+internal proof fn Answer.is_right_once_over(
+  self,
+  distances: [u32?],
+  parents: [Node?],
+  graph: Graph,
+  starts: [Node],
+  bounds: Bounds,
+  only: Direction?,
+  truth: Truth,
+  reach: Reach,
+  progress: Progress,
+) {
+  spec level_count = progress.level_sizes.size
+
+  require truth.starts_at(starts), truth.avoids(bounds.avoided)
+  require progress.has_measured(truth, graph, only), progress.is_over(truth, bounds)
+  require @is_made_of(reach, progress, bounds.targets), reach.tells(truth, level_count)
+  require distances.size == graph.node_count, parents.size == graph.node_count
+  require every node in 0..graph.node_count {
+    distances[node] == reach.distance(Node(node)) and parents[node] == reach.parent(Node(node))
+  }
+
+  claim is_right(self, distances, parents, graph, starts, bounds, only)
+
+  prove truth.is_told(level_count, distances, parents)
+  truth.is_right(graph, starts, bounds.avoided, level_count, @directions.size, distances, parents)
+  prove every depth in 0..level_count {
+    truth.total(:nodes, depth) == distances.count(each => rules.is_at(each, depth))
+      and truth.total(:nodes, depth) + truth.total(:links, depth)
+        == rules.work_below(graph, distances, depth, graph.node_count)
+  } by {
+    truth.totals_are_counts(graph, level_count, distances, parents, depth, graph.node_count)
+  }
+
+  progress.has_ended(truth, graph, bounds, only, distances, parents)
 }
 
 pub fn Answer.node_count(self) -> Size { @reach.node_count() }
@@ -56,18 +146,16 @@ pub fn Answer.distances(self) -> List<u32?> {
   claim result.size == @node_count()
   claim every node, distance in result { distance == @distance(Node(node)) }
 
+  :dense(layout, words) =
+    @reach else return parallel.filled_by(@node_count(), node => @distance(Node(node)))
+
   var distances = List<u32?>.filled(@node_count(), none)
-  match @reach {
-    :dense(layout, words) => distances.parallel_chunks(1 << 16, (first, edit own) => {
-      match words {
-        :narrow(cells) => read_distances(layout, cells[first..first + own.size], edit own)
-        :wide(cells) => read_distances(layout, cells[first..first + own.size], edit own)
-      }
-    })
-    :sparse(_, visits) => {
-      for node, visit in visits { distances[node] = visit.distance }
+  distances.parallel_chunks(1 << 16, (first, edit own) => {
+    match words {
+      :narrow(cells) => read_distances(layout, cells[first..first + own.size], edit own)
+      :wide(cells) => read_distances(layout, cells[first..first + own.size], edit own)
     }
-  }
+  })
 
   distances
 }
@@ -110,15 +198,18 @@ pub fn Answer.path_to(self, node: Node) -> List<Node>? {
   }
 
   hops = Int(try @distance(node))
-  var path = List.filled(hops + 1, node), child = node, lookahead = Lookahead {}
+  var path = List.filled(hops + 1, node)
   :dense(layout, cells) = @reach else {
     for at in reverse 0..hops {
+      invariant path[at] < @node_count(), @distance(path[at]) == u32(at)
+
       path[at] = @parent(path[at + 1]) else panic("each parent is one level nearer")
     }
 
     return path
   }
 
+  var child = node, lookahead = Lookahead {}
   for at in reverse 0..hops {
     invariant path[at] == child, child < @node_count(), @distance(child) == u32(at)
     invariant 0 <= lookahead.leap_count <= hops - at

@@ -1,5 +1,5 @@
 // How far a caller lets one search go, and why it ended.
-import ./node { Node }
+import ./node { Node, rising_nodes_differ }
 
 pub type HopLimit = Int where it >= 0
 
@@ -14,8 +14,12 @@ pub data Bounds {
 }
 
 internal fn Bounds.distinct_avoided(self) -> List<Node> {
+  claim every node: Node { result.count_of(node) == Int(@avoided.has(node)) }
+
   var nodes = @avoided.sorted()
   nodes.dedup()
+  prove every node: Node { nodes.has(node) == @avoided.has(node) }
+  proof rising_nodes_differ(nodes)
   nodes
 }
 

@@ -156,48 +156,44 @@ pub proof fn widening_keeps_the_best(truth: Truth, narrow: Layout, wide: Layout)
   }
 }
 
-// Whether the cells hold the whole answer.
-pub spec fn is_finished<C: Word + Plain>(truth: Truth, layout: Layout, cells: [C]) -> Bool {
+// Whether the cells hold the first levels, and nothing else but the avoided nodes.
+pub spec fn is_finished<C: Word + Plain>(
+  truth: Truth,
+  layout: Layout,
+  level_count: Int,
+  cells: [C],
+) -> Bool {
   cells.size >= truth.size() and every node in 0..truth.size() {
-    if truth.depth(node) < truth.size() {
+    if 0 <= truth.depth(node) < level_count {
       Node.of(node) is some(own)
         and layout.fits(truth.depth(node), truth.last_hop(own))
         and cells[node].bits() == layout.packed(truth.depth(node), truth.last_hop(own))
     } else {
-      cells[node].bits() == 0
+      truth.depth(node) < 0 or cells[node].bits() == 0
     }
   }
 }
 
 pub proof fn Level.is_the_last<C: Word + Plain>(self, cells: [C]) {
   require @is_ready(), @is_full(cells, 0), cells.size >= @truth.size()
-  require every node in 0..@truth.size() {
-    @truth.depth(node) <= @depth or @truth.depth(node) == @truth.size()
-  }
-
-  claim is_finished(@truth, @layout, cells)
+  claim is_finished(@truth, @layout, @depth + 1, cells)
 }
 
+// `cell` is the node's, once the avoided nodes' have been cleared.
 pub proof fn cell_tells_the_truth<C: Word + Plain>(
   truth: Truth,
   layout: Layout,
+  level_count: Int,
   cells: [C],
   node: Node,
+  cell: u64,
 ) {
-  require is_finished(truth, layout, cells), node < truth.size() < 1 << 32
-  claim layout.can_read(cells[node].bits())
-  claim truth.is_told_at(
-    node,
-    layout.distance(cells[node].bits()),
-    layout.parent(node, cells[node].bits()),
-  )
+  require is_finished(truth, layout, level_count, cells), node < truth.size() < 1 << 32
+  require cell == if truth.depth(node) < 0 { 0 } else { cells[node].bits() }
+  claim layout.can_read(cell)
+  claim truth.is_told_at(level_count, node, layout.distance(cell), layout.parent(node, cell))
 
-  if truth.depth(node) < truth.size() {
-    visits.a_cell_reads_back(
-      layout,
-      u32(truth.depth(node)),
-      truth.last_hop(node),
-      cells[node].bits(),
-    )
+  if 0 <= truth.depth(node) < level_count {
+    visits.a_cell_reads_back(layout, u32(truth.depth(node)), truth.last_hop(node), cell)
   }
 }

@@ -7,9 +7,10 @@ import ./answer { Answer }
 import ./bounds { Bounds }
 import ./direction { Direction }
 import ./graph { Graph }
-import ./node { Node }
+import ./node { Link, Node }
 import ./progress { Progress }
-import ./reach { Visit }
+import ./reach { Reach, Visit }
+import ./truth { Truth, truth_of }
 
 // Giving up after this fraction of the node count wastes little beside a search of the whole graph.
 const small_divisor = 64
@@ -25,19 +26,43 @@ pub fn search(
   only: Direction?,
   max_work: Size,
 ) -> Answer? {
+  require every start in starts { start < graph.node_count }
+  require every target in bounds.targets { target < graph.node_count }
+  require every node in bounds.avoided { node < graph.node_count }
+  claim if result is some(done) {
+    done.node_count() == graph.node_count
+      and answer.is_right(done, done.distances(), done.parents(), graph, starts, bounds, only)
+  }
+
   var work = starts.size + bounds.targets.size + bounds.avoided.size
   if work > max_work { return none }
 
+  proof truth.truth_exists(graph, starts, bounds.avoided)
+  right: ProofOnly<Truth> = proof_only(truth_of(graph, starts, bounds.avoided))
   targets = Set.of(bounds.targets)
-  distinct_avoided = bounds.distinct_avoided()
-  var progress = Progress { unreached_count: graph.node_count - distinct_avoided.size }
-  var area = Area { avoided: Set.of(distinct_avoided) }
+  avoided = bounds.distinct_avoided()
+  var progress = Progress.new(graph, avoided, right)
+  var area = Area { avoided: Set.of(avoided), truth: right }
   var frontier = area.begin(starts)
-  while not frontier.is_empty() {
+  loop {
+    spec depth = progress.level_sizes.size
+
+    invariant area.truth == right, area.has_level(depth, frontier)
+    invariant progress.has_measured(right, graph, only), progress.goes_on(right, bounds)
+
+    proof right.list_has_the_total(:nodes, frontier, depth, 0, right.size())
+    proof right.list_has_the_total(:links, frontier, depth, 0, right.size())
+    proof right.levels_use_up_the_nodes(depth, right.size())
+    proof if frontier.is_empty() { right.ends_at_an_empty_level(depth) }
+    if frontier.is_empty() { break }
+
     progress.add_level(frontier.size)
-    if progress.ends_here(bounds, frontier.any(node => targets.has(node))) { break }
+    has_target = frontier.any(node => targets.has(node))
+    prove has_target == right.has_any_at(depth, bounds.targets)
+    if progress.ends_here(bounds, has_target) { break }
 
     link_count = frontier.sum(node => graph.successors(node).size)
+    prove link_count == right.total(:links, depth)
     way = only else direction.choose(graph.node_count, graph.link_count, frontier.size, link_count)
     work += frontier.size + link_count
     if way is :pull or work > max_work { return none }
@@ -47,15 +72,62 @@ pub fn search(
     frontier = area.push(graph, frontier, u32(progress.level_sizes.size))
   }
 
-  answer.new(:sparse(graph.node_count, take area.visits), progress, bounds.targets)
+  spec over = progress
+  prove over.has_measured(right, graph, only), over.is_over(right, bounds)
+  spec reach = Reach.sparse(graph.node_count, area.visits)
+  prove reach.tells(right, over.level_sizes.size)
+  proof reach.truth_leads_back(right, over.level_sizes.size)
+  done = answer.new(:sparse(graph.node_count, take area.visits), progress, bounds.targets)
+  proof done.is_right_once_over(
+    done.distances(),
+    done.parents(),
+    graph,
+    starts,
+    bounds,
+    only,
+    right,
+    reach,
+    over,
+  )
+  done
 }
 
-type Area { avoided: Set<Node>, visits: Map<Node, Visit> = Map() }
+type Area { avoided: Set<Node>, visits: Map<Node, Visit> = Map(), truth: ProofOnly<Truth> }
+
+// Whether it has the right visits for the nodes that are nearer than `depth`, and for `found`,
+// which are at that depth, and has no others.
+spec fn Area.is_filling(self, depth: Int, found: [Node]) -> Bool {
+  every node: Node {
+    own = @truth.depth(node)
+    @avoided.has(node) == (own < 0)
+      and found.count_of(node) == Int(own == depth and @visits.has(node))
+      and if @visits.get(node) is some(visit) {
+        0 <= own <= depth
+          and own < @truth.size()
+          and visit.distance == own
+          and visit.parent == @truth.parent(node)
+      } else {
+        own < 0 or own >= depth
+      }
+  }
+}
+
+spec fn Area.has_level(self, depth: Int, found: [Node]) -> Bool {
+  @is_filling(depth, found) and @truth.is_listed(found, depth, 0, @truth.size())
+}
 
 // Returns the first level.
 fn Area.begin(edit self, starts: [Node]) -> List<Node> {
+  proved require @truth.is_sound(), @truth.starts_at(starts), @is_filling(0, [])
+  proved require every start in starts { start < @truth.size() }
+  claim @truth == old @truth, @has_level(0, result)
+
   var found = List<Node>()
-  for start in starts {
+  for at, start in starts {
+    invariant @truth == old @truth, @is_filling(0, found)
+    invariant every each in starts[..at] { @visits.has(each) or @avoided.has(each) }
+
+    proof @truth.node_is_sound(start)
     @offer(start, Visit { distance: 0, parent: start }, edit found)
   }
 
@@ -65,15 +137,60 @@ fn Area.begin(edit self, starts: [Node]) -> List<Node> {
 // Returns the level at `distance`. The frontier is in ascending order, so a node's first offer is
 // from its parent.
 fn Area.push(edit self, graph: Graph, frontier: [Node], distance: u32) -> List<Node> {
+  spec truth = old @truth
+  proved require truth.is_of(graph), 0 < distance < truth.size()
+  proved require @has_level(distance - 1, frontier), frontier.is_sorted()
+  claim @truth == truth, @has_level(distance, result)
+
+  prove every node: Node { frontier.has(node) == truth.is_at(distance - 1, node) }
+  prove every node: Node {
+    if truth.is_at(distance, node) {
+      frontier.has(truth.parent(node)) and truth.row(truth.parent(node)).has(node)
+    }
+  } by {
+    truth.node_is_sound(node)
+  }
+
   var found = List<Node>()
-  for from in frontier {
-    for to in graph.successors(from) { @offer(to, Visit { distance, parent: from }, edit found) }
+  for index, from in frontier {
+    invariant @truth == truth, @is_filling(distance, found)
+    invariant every node: Node {
+      if truth.is_at(distance, node) and frontier[..index].has(truth.parent(node)) {
+        @visits.has(node)
+      }
+    }
+
+    row = graph.successors(from)
+    for at, to in row {
+      invariant @truth == truth, @is_filling(distance, found)
+      invariant every node: Node {
+        if truth.is_at(distance, node)
+            and (frontier[..index].has(truth.parent(node)) or row[..at].has(node)) {
+          @visits.has(node)
+        }
+      }
+
+      proof truth.link_is_sound(Link { from, to })
+      prove every later in frontier[index..] { from <= later }
+      @offer(to, Visit { distance, parent: from }, edit found)
+    }
   }
 
   found
 }
 
 inline fn Area.offer(edit self, node: Node, visit: Visit, edit found: List<Node>) {
+  proved require @is_filling(visit.distance, found)
+  proved require @visits.has(node)
+    or @avoided.has(node)
+    or (@truth.is_at(visit.distance, node)
+      and visit.distance < @truth.size()
+      and visit.parent == @truth.parent(node))
+  claim @truth == old @truth, @is_filling(visit.distance, found)
+  claim every other: Node {
+    @visits.has(other) == ((old @visits).has(other) or (other == node and not @avoided.has(node)))
+  }
+
   if @visits.has(node) or @avoided.has(node) { return }
   @visits[node] = visit
   found.push(node)

@@ -13,6 +13,19 @@ pub spec fn is_ascending(nodes: [Node]) -> Bool {
   every at in 1..nodes.size { nodes[at - 1] <= nodes[at] }
 }
 
+pub spec fn is_rising(nodes: [Node]) -> Bool {
+  every late in 0..nodes.size {
+    every early in 0..late { nodes[early] < nodes[late] }
+  }
+}
+
+pub proof fn rising_nodes_differ(nodes: [Node]) {
+  require is_rising(nodes)
+  claim every node: Node { nodes.count_of(node) == Int(nodes.has(node)) }
+
+  if nodes.size > 0 { rising_nodes_differ(nodes[..nodes.size - 1]) }
+}
+
 pub data Link { from: Node, to: Node }
 
 pub fn Link.reversed(self) -> Link { Link { from: @to, to: @from } }

@@ -1,6 +1,10 @@
 // The levels that a search has counted, and the rule for when it ends.
 import ./bounds { Bounds, Ending }
 import ./direction { Direction }
+import ./graph { Graph }
+import ./node { Node }
+import ./rules
+import ./truth { Truth }
 
 pub data Progress {
   // How many nodes are in none of the levels so far, and aren't avoided.
@@ -11,6 +15,17 @@ pub data Progress {
   ending: Ending = :nothing_left,
 }
 
+// `avoided` has no repeats.
+internal fn Progress.new(graph: Graph, avoided: [Node], truth: ProofOnly<Truth>) -> Progress {
+  proved require truth.is_of(graph), truth.is_listed(avoided, -1, 0, truth.size())
+  claim result == Progress { unreached_count: result.unreached_count }
+  claim result.unreached_count == truth.count_from(0, truth.size()) <= truth.size()
+
+  proof truth.list_has_the_total(:nodes, avoided, -1, 0, truth.size())
+  proof truth.levels_use_up_the_nodes(-1, truth.size())
+  Progress { unreached_count: graph.node_count - avoided.size }
+}
+
 pub inline fn Progress.add_level(edit self, size: Int) {
   @level_sizes.push(size)
   @unreached_count -= size
@@ -18,6 +33,14 @@ pub inline fn Progress.add_level(edit self, size: Int) {
 
 // Decides whether the search ends at the level that was just added, and if so notes why.
 pub inline fn Progress.ends_here(edit self, bounds: Bounds, has_target: Bool) -> Bool {
+  spec reason = rules.reason_to_end(
+    has_target,
+    old @unreached_count == 0,
+    bounds.max_hops == old @level_sizes.size - 1,
+  )
+  claim result == (reason is not none)
+  claim self == Progress { ..old self, ending: reason else old @ending }
+
   @ending = if has_target {
     :found_target
   } else if @unreached_count == 0 {
@@ -29,4 +52,68 @@ pub inline fn Progress.ends_here(edit self, bounds: Bounds, has_target: Bool) ->
   }
 
   true
+}
+
+// Whether its level sizes and directions are right so far.
+pub spec fn Progress.has_measured(self, truth: Truth, graph: Graph, only: Direction?) -> Bool {
+  truth.is_of(graph)
+    and @unreached_count == truth.count_from(@level_sizes.size, truth.size())
+    and @level_sizes.size + @unreached_count <= truth.size()
+    and (every depth, size in @level_sizes { size > 0 and size == truth.total(:nodes, depth) })
+    and every depth, way in @directions { way == way_at(truth, graph, only, depth) }
+}
+
+pub spec fn way_at(truth: Truth, graph: Graph, only: Direction?, depth: Int) -> Direction {
+  only else rules.way_for(graph, truth.total(:nodes, depth) + truth.total(:links, depth))
+}
+
+// Whether neither a target nor the limit ends the search at one of the first `count` levels.
+spec fn goes_past(truth: Truth, bounds: Bounds, count: Int) -> Bool {
+  count <= (bounds.max_hops else count)
+    and every target in bounds.targets { truth.depth(target) < 0 or truth.depth(target) >= count }
+}
+
+// Whether it has taken a step from each of its levels, and was right to.
+pub spec fn Progress.goes_on(self, truth: Truth, bounds: Bounds) -> Bool {
+  @directions.size == @level_sizes.size
+    and @ending is :nothing_left
+    and (@level_sizes.is_empty() or @unreached_count > 0)
+    and goes_past(truth, bounds, @level_sizes.size)
+}
+
+// Whether its last step found nothing, or it had a reason not to take one.
+pub spec fn Progress.is_over(self, truth: Truth, bounds: Bounds) -> Bool {
+  last = @level_sizes.size - 1
+  if @directions.size == last {
+    goes_past(truth, bounds, last)
+      and @ending == rules.reason_to_end(
+        truth.has_any_at(last, bounds.targets),
+        @unreached_count == 0,
+        bounds.max_hops == last,
+      )
+  } else {
+    @goes_on(truth, bounds) and truth.ends_at(@level_sizes.size)
+  }
+}
+
+pub proof fn Progress.has_ended(
+  self,
+  truth: Truth,
+  graph: Graph,
+  bounds: Bounds,
+  only: Direction?,
+  distances: [u32?],
+  parents: [Node?],
+) {
+  require @has_measured(truth, graph, only), @is_over(truth, bounds), truth.avoids(bounds.avoided)
+  require truth.is_told(@level_sizes.size, distances, parents)
+  claim rules.has_ended(@ending, @level_sizes.size, @directions.size, bounds, distances)
+
+  prove (@unreached_count == 0) == every node, distance in distances {
+    distance is not none or bounds.avoided.any(each => each == node)
+  }
+
+  prove (any target in bounds.targets { rules.is_reached(distances, target) })
+    == (@directions.size < @level_sizes.size
+      and truth.has_any_at(@level_sizes.size - 1, bounds.targets))
 }

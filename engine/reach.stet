@@ -1,5 +1,6 @@
 // Each node's distance and parent, in either of the forms that a search leaves them in.
 import ./node { Node, NodeCount }
+import ./truth { Truth }
 import ./visits { Layout }
 import ./word { Words }
 
@@ -69,4 +70,18 @@ pub spec fn Reach.leads_back(self) -> Bool {
         and @distance(parent) == hops - 1
     }
   }
+}
+
+// Whether it has the right answer's first levels, and no other nodes.
+pub spec fn Reach.tells(self, truth: Truth, level_count: Int) -> Bool {
+  @is_readable() and @node_count() == truth.size() and every node in 0..truth.size() {
+    truth.is_told_at(level_count, node, @distance(Node(node)), @parent(Node(node)))
+  }
+}
+
+pub proof fn Reach.truth_leads_back(self, truth: Truth, level_count: Int) {
+  require truth.is_sound(), level_count <= truth.size(), @tells(truth, level_count)
+  claim @leads_back()
+
+  prove every node in 0..truth.size() { truth.is_sound_at(Node(node)) }
 }

@@ -1,5 +1,6 @@
 // What makes an answer right, as a condition on each node and its predecessors. The search is
 // proved to meet it, and proved.stet shows that it means what the spec says.
+import ./bounds { Bounds, Ending }
 import ./direction { Direction }
 import ./graph { Graph }
 import ./node { Node }
@@ -77,7 +78,17 @@ pub spec fn are_directions(
   distances: [u32?],
 ) -> Bool {
   is_all_reached = level_count > 0 and every distance in distances { distance is not none }
-  directions.size == level_count - Int(is_all_reached) and every hops, way in directions {
+  directions.size == level_count - Int(is_all_reached)
+    and go_the_right_way(directions, graph, only, distances)
+}
+
+pub spec fn go_the_right_way(
+  directions: [Direction],
+  graph: Graph,
+  only: Direction?,
+  distances: [u32?],
+) -> Bool {
+  every hops, way in directions {
     way == (only else way_for(graph, work_below(graph, distances, hops, graph.node_count)))
   }
 }
@@ -96,4 +107,76 @@ pub spec fn work_below(graph: Graph, distances: [u32?], hops: Int, end: Int) -> 
       0
     }
   })
+}
+
+// Like `is_right`, but for a search that avoids some nodes, and only follows the links that leave
+// its first `step_count` levels.
+pub spec fn is_right_within(
+  into: [List<Node>],
+  starts: [Node],
+  avoided: [Node],
+  step_count: Int,
+  distances: [u32?],
+  parents: [Node?],
+) -> Bool {
+  distances.size == into.size and parents.size == into.size and every node in 0..into.size {
+    (every from in into[node] { from < into.size })
+      and has_lowest_parent(into[node], distances, distances[node], parents[node])
+      and if avoided.any(each => each == node) {
+        distances[node] is none
+      } else {
+        (distances[node] == 0) == starts.any(start => start == node) and every from in into[node] {
+          if distances[from] is some(near) and near < step_count {
+            distances[node] is some(far) and far <= near + 1
+          }
+        }
+      }
+  }
+}
+
+// Whether the search went on just as long as it should have, and says why it ended.
+pub spec fn has_ended(
+  ending: Ending,
+  level_count: Int,
+  step_count: Int,
+  bounds: Bounds,
+  distances: [u32?],
+) -> Bool {
+  last = level_count - 1
+  has_target = any target in bounds.targets { is_reached(distances, target) }
+  is_all_reached = every node, distance in distances {
+    distance is not none or bounds.avoided.any(each => each == node)
+  }
+
+  reason = if level_count > 0 {
+    reason_to_end(has_target, is_all_reached, bounds.max_hops == last)
+  } else {
+    none
+  }
+
+  last <= (bounds.max_hops else last)
+    and (every target in bounds.targets {
+      if is_reached(distances, target) { is_at(distances[target], last) }
+    })
+    and ending == (reason else :nothing_left)
+    and step_count == level_count - Int(reason is not none)
+}
+
+// Why a search ends at a level, or none if it takes a step from there.
+pub spec fn reason_to_end(has_target: Bool, is_all_reached: Bool, is_at_limit: Bool) -> Ending? {
+  if has_target { return :found_target }
+  if is_all_reached { return :nothing_left }
+  if is_at_limit { :at_limit } else { none }
+}
+
+pub spec fn is_reached(distances: [u32?], node: Int) -> Bool {
+  0 <= node < distances.size and distances[node] is not none
+}
+
+// Whether it's the lowest target that was reached. `has_ended` says that they're all in one level.
+pub spec fn is_nearest(nearest: Node?, targets: [Node], distances: [u32?]) -> Bool {
+  (if nearest is some(chosen) { targets.has(chosen) and is_reached(distances, chosen) })
+    and every target in targets {
+      if is_reached(distances, target) { nearest is some(chosen) and chosen <= target }
+    }
 }

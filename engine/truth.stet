@@ -315,7 +315,7 @@ pub proof fn Truth.levels_use_up_the_nodes(self, depth: Int, end: Int) {
 }
 
 // No start leads past an empty level.
-pub proof fn Truth.nothing_lies_beyond(self, depth: Int, node: Node) {
+proof fn Truth.nothing_lies_beyond(self, depth: Int, node: Node) {
   require @is_sound(), depth >= 0, @total(:nodes, depth) == 0
   claim @depth(node) < depth or @depth(node) == @size()
   decreases @depth(node)
@@ -323,17 +323,30 @@ pub proof fn Truth.nothing_lies_beyond(self, depth: Int, node: Node) {
   if depth < @depth(node) < @size() { @nothing_lies_beyond(depth, @parent(node)) }
 }
 
-// Whether these are its distances and parents, as a caller sees them.
-pub spec fn Truth.is_told(self, distances: [u32?], parents: [Node?]) -> Bool {
-  distances.size == @size()
+// Whether these are the distances and parents of its first levels, as a caller sees them.
+pub spec fn Truth.is_told(self, level_count: Int, distances: [u32?], parents: [Node?]) -> Bool {
+  0 <= level_count <= @size()
+    and distances.size == @size()
     and parents.size == @size()
-    and every node in 0..@size() { @is_told_at(node, distances[node], parents[node]) }
+    and every node in 0..@size() {
+      @is_told_at(level_count, node, distances[node], parents[node])
+    }
 }
 
-pub spec fn Truth.is_told_at(self, node: Int, distance: u32?, parent: Node?) -> Bool {
+pub spec fn Truth.is_told_at(
+  self,
+  level_count: Int,
+  node: Int,
+  distance: u32?,
+  parent: Node?,
+) -> Bool {
   depth = @depth(node)
-  (if depth < @size() { rules.is_at(distance, depth) } else { distance is none })
-    and if 0 < depth < @size() { parent == @parent(node) } else { parent is none }
+  (if 0 <= depth < level_count { rules.is_at(distance, depth) } else { distance is none })
+    and if 0 < depth < level_count { parent == @parent(node) } else { parent is none }
+}
+
+pub spec fn Truth.has_any_at(self, level: Int, nodes: [Node]) -> Bool {
+  any node in nodes { @is_at(level, node) }
 }
 
 // Whether it has just this many levels.
@@ -343,19 +356,38 @@ pub spec fn Truth.ends_at(self, level_count: Int) -> Bool {
   }
 }
 
+pub proof fn Truth.ends_at_an_empty_level(self, depth: Int) {
+  require @is_sound(),
+    0 <= depth <= @size(),
+    @count_from(depth, @size()) == 0 or (depth < @size() and @total(:nodes, depth) == 0)
+  claim @ends_at(depth)
+
+  if @total(:nodes, depth) == 0 {
+    prove every node in 0..@size() { @depth(node) < depth or @depth(node) == @size() } by {
+      @nothing_lies_beyond(depth, Node(node))
+    }
+  }
+}
+
 pub proof fn Truth.is_right(
   self,
   graph: Graph,
   starts: [Node],
+  avoided: [Node],
   level_count: Int,
+  step_count: Int,
   distances: [u32?],
   parents: [Node?],
 ) {
   spec into = rules.predecessors_in(graph)
 
-  require @is_of(graph), @starts_at(starts), @ends_at(level_count), @is_told(distances, parents)
+  require @is_of(graph),
+    @starts_at(starts),
+    @avoids(avoided),
+    @is_told(level_count, distances, parents)
+  require (0 <= step_count < level_count) or @ends_at(level_count)
 
-  claim rules.is_right(into, starts, distances, parents)
+  claim rules.is_right_within(into, starts, avoided, step_count, distances, parents)
 
   prove every node in 0..@size() {
     every from in into[node] { from < @size() and @has_no_shortcut(from, Node(node)) }
@@ -373,18 +405,22 @@ pub proof fn Truth.is_right(
 pub proof fn Truth.totals_are_counts(
   self,
   graph: Graph,
+  level_count: Int,
   distances: [u32?],
   parents: [Node?],
   depth: Int,
   end: Int,
 ) {
-  require @is_of(graph), @is_told(distances, parents), 0 <= depth < @size(), 0 <= end <= @size()
+  require @is_of(graph),
+    @is_told(level_count, distances, parents),
+    0 <= depth < level_count,
+    0 <= end <= @size()
   claim @total_below(:nodes, depth, end) == distances[..end].count(each => rules.is_at(each, depth))
   claim @total_below(:nodes, depth, end) + @total_below(:links, depth, end)
     == rules.work_below(graph, distances, depth, end)
   decreases end
 
   if end > 0 {
-    @totals_are_counts(graph, distances, parents, depth, end - 1)
+    @totals_are_counts(graph, level_count, distances, parents, depth, end - 1)
   }
 }

@@ -9,6 +9,7 @@ import ./node { Link, Node }
 import ./progress { Progress }
 import ./pull { Puller }
 import ./push { Pusher }
+import ./reach { Reach }
 import ./rules
 import ./truth { Truth, truth_of }
 import ./visits { CellBits, Layout, Visits }
@@ -34,22 +35,19 @@ type Walk {
 
 spec fn Walk.truth(self) -> Truth { @pusher.truth }
 
-// Whether its level sizes and directions are right so far.
+spec fn Walk.has_kept(self, before: Walk) -> Bool {
+  @truth() == before.truth() and @only == before.only and @avoided == before.avoided
+}
+
 spec fn Walk.has_measured(self, graph: Graph) -> Bool {
-  truth = @truth()
-  truth.is_of(graph)
-    and @puller.truth == truth
+  @progress.has_measured(@truth(), graph, @only)
+    and @truth().avoids(@avoided)
+    and @puller.truth == @truth()
     and @puller.is_sized()
-    and @progress.unreached_count == truth.count_from(@progress.level_sizes.size, truth.size())
-    and @progress.level_sizes.size + @progress.unreached_count <= truth.size()
-    and (every depth, size in @progress.level_sizes {
-      size > 0 and size == truth.total(:nodes, depth)
-    })
-    and every depth, way in @progress.directions { way == @way_at(graph, depth) }
 }
 
 spec fn Walk.way_at(self, graph: Graph, depth: Int) -> Direction {
-  @only else rules.way_for(graph, @truth().total(:nodes, depth) + @truth().total(:links, depth))
+  progress.way_at(@truth(), graph, @only, depth)
 }
 
 // Whether the pusher or the puller has this level as its frontier.
@@ -73,38 +71,31 @@ spec fn Walk.has_not_begun<C: Word + Plain>(self, found: Visits<C>) -> Bool {
 }
 
 // What holds between two steps.
-spec fn Walk.is_under_way<C: Word + Plain>(self, graph: Graph, found: Visits<C>) -> Bool {
+spec fn Walk.is_under_way<C: Word + Plain>(
+  self,
+  graph: Graph,
+  bounds: Bounds,
+  found: Visits<C>,
+) -> Bool {
   @has_measured(graph)
     and has_codes(@truth(), found.layout)
-    and @progress.directions.size == @progress.level_sizes.size
+    and @progress.goes_on(@truth(), bounds)
     and if @progress.level_sizes.is_empty() {
       @has_not_begun(found)
     } else {
-      @progress.unreached_count > 0 and @has_frontier(found, @progress.level_sizes.size)
+      @has_frontier(found, @progress.level_sizes.size)
     }
 }
 
-spec fn Walk.is_over<C: Word + Plain>(self, graph: Graph, found: Visits<C>) -> Bool {
-  @has_measured(graph)
-    and @truth().ends_at(@progress.level_sizes.size)
-    and is_finished(@truth(), found.layout, found.cells)
-    and @progress.directions.size
-      == @progress.level_sizes.size
-        - Int(@progress.unreached_count == 0 and @progress.level_sizes.size > 0)
-}
-
-// Whether these are the right distances, parents, level sizes and directions.
-spec fn is_right(
-  answer: Answer,
-  distances: [u32?],
-  parents: [Node?],
+spec fn Walk.is_over<C: Word + Plain>(
+  self,
   graph: Graph,
-  starts: [Node],
-  only: Direction?,
+  bounds: Bounds,
+  found: Visits<C>,
 ) -> Bool {
-  rules.is_right(rules.predecessors_in(graph), starts, distances, parents)
-    and rules.are_level_sizes(answer.level_sizes, distances)
-    and rules.are_directions(answer.directions, answer.level_sizes.size, graph, only, distances)
+  @has_measured(graph)
+    and @progress.is_over(@truth(), bounds)
+    and is_finished(@truth(), found.layout, @progress.level_sizes.size, found.cells)
 }
 
 pub fn search(
@@ -116,31 +107,31 @@ pub fn search(
 ) -> Answer {
   // On a `pub` function, a `proved require` has every importer's release prove the whole engine.
   require every start in starts { start < graph.node_count }
+  require every target in bounds.targets { target < graph.node_count }
+  require every node in bounds.avoided { node < graph.node_count }
   claim result.node_count() == graph.node_count
-  claim is_right(result, result.distances(), result.parents(), graph, starts, only)
+  claim answer.is_right(result, result.distances(), result.parents(), graph, starts, bounds, only)
 
   proof truth.truth_exists(graph, starts, bounds.avoided)
   pusher =
     Pusher.new(graph, limits.min_shared_work, proof_only(truth_of(graph, starts, bounds.avoided)))
   avoided = bounds.distinct_avoided()
-  unreached_count = graph.node_count - avoided.size
   var walk = Walk {
     only,
+    progress: Progress.new(graph, avoided, pusher.truth),
     avoided,
     pusher,
     puller: Puller.new(pusher.truth),
-    progress: Progress { unreached_count },
   }
 
   layout = Layout.narrow(graph.node_count, graph.max_span, limits.cell_bits)
 
   // No link spans more than `max_span`, so a cell has a code for any parent.
   prove has_codes(walk.truth(), layout)
-  proof walk.truth().levels_use_up_the_nodes(0, graph.node_count)
   var narrow = visits.unreached(graph.node_count, layout)
   if walk.run(graph, starts, bounds, edit narrow) {
-    visits.clear(edit narrow, walk.avoided)
     spec found = narrow
+    visits.clear(edit narrow, walk.avoided)
     narrow.cells.truncate(graph.node_count)
     return walk.finish<u32>(
       graph,
@@ -154,10 +145,10 @@ pub fn search(
 
   spec before = narrow
   var wide = visits.widen(narrow)
-  proof walk.goes_on_once_widened(graph, before, wide)
+  proof walk.goes_on_once_widened(graph, bounds, before, wide)
   if not walk.run(graph, starts, bounds, edit wide) { panic("wide cells hold any distance") }
-  visits.clear(edit wide, walk.avoided)
   spec found = wide
+  visits.clear(edit wide, walk.avoided)
   wide.cells.truncate(graph.node_count)
   walk.finish<u64>(graph, starts, bounds, wide.layout, :wide(take wide.cells), proof_only(found))
 }
@@ -171,60 +162,65 @@ fn Walk.finish<C: Word + Plain>(
   take cells: Words,
   found: ProofOnly<Visits<C>>,
 ) -> Answer {
-  proved require @is_over(graph, found), @truth().starts_at(starts), layout == found.layout
+  proved require @is_over(graph, bounds, found), @truth().starts_at(starts), layout == found.layout
+  proved require @truth().avoids(bounds.avoided),
+    every target in bounds.targets { target < graph.node_count }
   proved require cells.count() == graph.node_count,
-    every node in 0..graph.node_count { cells.at(node) == found.cells[node].bits() }
+    every node in 0..graph.node_count {
+      cells.at(node) == if @truth().depth(node) < 0 { 0 } else { found.cells[node].bits() }
+    }
+
   claim result.node_count() == graph.node_count
-  claim is_right(result, result.distances(), result.parents(), graph, starts, @only)
+  claim answer.is_right(result, result.distances(), result.parents(), graph, starts, bounds, @only)
 
   spec walk = self
+  spec level_count = @progress.level_sizes.size
   prove every node in 0..graph.node_count {
     cell = cells.at(node)
     layout.can_read(cell)
-      and walk.truth().is_told_at(node, layout.distance(cell), layout.parent(Node(node), cell))
-      and walk.truth().is_sound_at(Node(node))
+      and walk.truth()
+        .is_told_at(level_count, node, layout.distance(cell), layout.parent(Node(node), cell))
   } by {
-    level.cell_tells_the_truth(walk.truth(), layout, found.cells, Node(node))
+    level.cell_tells_the_truth(
+      walk.truth(),
+      layout,
+      level_count,
+      found.cells,
+      Node(node),
+      cells.at(node),
+    )
   }
 
+  spec reach = Reach.dense(layout, cells)
+  proof reach.truth_leads_back(walk.truth(), level_count)
   done = answer.new(:dense(layout, cells), take @progress, bounds.targets)
-  proof walk.is_right_once_over(graph, starts, found, done, done.distances(), done.parents())
+  proof done.is_right_once_over(
+    done.distances(),
+    done.parents(),
+    graph,
+    starts,
+    bounds,
+    walk.only,
+    walk.truth(),
+    reach,
+    walk.progress,
+  )
   done
 }
 
-proof fn Walk.goes_on_once_widened(self, graph: Graph, narrow: Visits<u32>, wide: Visits<u64>) {
-  require @is_under_way(graph, narrow), visits.is_widened(wide, narrow)
-  claim @is_under_way(graph, wide)
+proof fn Walk.goes_on_once_widened(
+  self,
+  graph: Graph,
+  bounds: Bounds,
+  narrow: Visits<u32>,
+  wide: Visits<u64>,
+) {
+  require @is_under_way(graph, bounds, narrow), visits.is_widened(wide, narrow)
+  claim @is_under_way(graph, bounds, wide)
 
   level.widening_keeps_the_best(@truth(), narrow.layout, wide.layout)
   if @progress.level_sizes.size > 0 and @last_way is :push {
     @pusher.holds_once_widened(narrow, wide, @progress.level_sizes.size)
-  }
-}
-
-proof fn Walk.is_right_once_over<C: Word + Plain>(
-  self,
-  graph: Graph,
-  starts: [Node],
-  found: Visits<C>,
-  answer: Answer,
-  distances: [u32?],
-  parents: [Node?],
-) {
-  spec truth = @truth()
-
-  require @is_over(graph, found), truth.starts_at(starts), truth.is_told(distances, parents)
-  require answer.level_sizes == @progress.level_sizes, answer.directions == @progress.directions
-
-  claim is_right(answer, distances, parents, graph, starts, @only)
-
-  truth.is_right(graph, starts, @progress.level_sizes.size, distances, parents)
-  prove every depth in 0..@progress.level_sizes.size {
-    truth.total(:nodes, depth) == distances.count(each => rules.is_at(each, depth))
-      and truth.total(:nodes, depth) + truth.total(:links, depth)
-        == rules.work_below(graph, distances, depth, graph.node_count)
-  } by {
-    truth.totals_are_counts(graph, distances, parents, depth, graph.node_count)
   }
 }
 
@@ -236,43 +232,64 @@ fn Walk.run<C: Word + Plain>(
   bounds: Bounds,
   edit found: Visits<C>,
 ) -> Bool {
-  proved require @is_under_way(graph, found), @truth().starts_at(starts)
+  proved require @is_under_way(graph, bounds, found), @truth().starts_at(starts)
   proved require every start in starts { start < graph.node_count }
-  claim @truth() == (old self).truth(), @only == old @only, found.layout == old found.layout
-  claim if result { @is_over(graph, found) } else { @is_under_way(graph, found) }
+  claim @has_kept(old self), found.layout == old found.layout
+  claim if result { @is_over(graph, bounds, found) } else { @is_under_way(graph, bounds, found) }
 
   targets = bitmap.of(bounds.targets, graph.node_count)
   max_hops = bounds.max_hops else Int.max_value()
   while @progress.unreached_count > 0 {
-    invariant @is_under_way(graph, found)
+    invariant @is_under_way(graph, bounds, found), @has_kept(old self)
 
     distance = u32(@progress.level_sizes.size)
     if not found.layout.holds(min(Int(distance) + 1, graph.node_count - 1)) { return false }
-    if distance == 0 {
-      visits.block(edit found, @avoided)
-      @pusher.begin(starts, edit found)
-    }
+    if distance == 0 { @begin(starts, edit found) }
 
     has_target = not targets.is_empty() and @has_any(graph, targets, distance, edit found)
+    prove has_target == @truth().has_any_at(distance, bounds.targets)
     if not has_target and distance < max_hops and @is_sure_to_push(graph) {
-      @push_uncounted(graph, distance, edit found)
+      @push_uncounted(graph, proof_only(bounds), distance, edit found)
     } else if not @measure_and_step(graph, bounds, has_target, distance, edit found) {
       return true
     }
   }
 
+  proof @truth().ends_at_an_empty_level(0)
   true
+}
+
+fn Walk.begin<C: Word + Plain>(edit self, starts: [Node], edit found: Visits<C>) {
+  spec level = (old self).pusher.level(old found.layout, 0)
+  proved require @has_not_begun(found),
+    level.is_ready(),
+    @truth().starts_at(starts),
+    @truth().avoids(@avoided)
+  proved require every start in starts { start < @truth().size() }
+  claim self == Walk { ..old self, pusher: @pusher }, @truth() == (old self).truth()
+  claim found.layout == old found.layout, @has_frontier(found, 0)
+
+  visits.block(edit found, @avoided)
+  prove every node: Node {
+    if @avoided.has(node) { found.cells[node].bits() == level.best(node) }
+  } by {
+    @truth().node_is_sound(node)
+    level.best_fits(node)
+  }
+
+  @pusher.begin(starts, edit found)
 }
 
 spec fn Walk.may_step<C: Word + Plain>(
   self,
   graph: Graph,
+  bounds: Bounds,
   distance: Int,
   found: Visits<C>,
 ) -> Bool {
   @has_measured(graph)
+    and @progress.goes_on(@truth(), bounds)
     and distance == @progress.level_sizes.size
-    and distance == @progress.directions.size
     and @progress.unreached_count > 0
     and @has_frontier(found, distance)
     and min(distance + 1, graph.node_count - 1) < found.layout.top_rank
@@ -286,8 +303,17 @@ fn Walk.has_any<C: Word + Plain>(
   distance: u32,
   edit found: Visits<C>,
 ) -> Bool {
+  proved require @has_measured(graph), @has_frontier(found, distance)
+  claim self == Walk { ..old self, pusher: @pusher }, @truth() == (old self).truth()
+  claim found.layout == old found.layout, @has_frontier(found, distance)
+  claim result == any node: Node {
+    @truth().is_at(distance, node) and bitmap.holds(wanted, node)
+  }
+
   if @last_way is :pull { return @puller.has_any(graph, wanted, proof_only(distance)) }
   @pusher.deliver(graph, distance, edit found)
+  proof @pusher.has_it_all(found, distance)
+  prove every node: Node { @pusher.listed().has(node) == @truth().is_at(distance, node) }
   @pusher.has_any(wanted)
 }
 
@@ -315,12 +341,14 @@ spec fn Walk.is_sure(self, graph: Graph) -> Bool {
 inline fn Walk.push_uncounted<C: Word + Plain>(
   edit self,
   graph: Graph,
+  bounds: ProofOnly<Bounds>,
   distance: u32,
   edit found: Visits<C>,
 ) {
-  proved require @may_step(graph, distance, found), @is_sure(graph)
-  claim @truth() == (old self).truth(), @only == old @only, found.layout == old found.layout
-  claim @is_under_way(graph, found)
+  proved require @may_step(graph, bounds, distance, found), @is_sure(graph)
+  proved require bounds.max_hops != Int(distance), not @truth().has_any_at(distance, bounds.targets)
+  claim @has_kept(old self), found.layout == old found.layout
+  claim @is_under_way(graph, bounds, found)
 
   proof @pusher.sizes_bound_the_level(found, distance)
   proof @truth().links_are_bounded(graph, distance, graph.node_count)
@@ -342,9 +370,10 @@ fn Walk.measure_and_step<C: Word + Plain>(
   distance: u32,
   edit found: Visits<C>,
 ) -> Bool {
-  proved require @may_step(graph, distance, found)
-  claim @truth() == (old self).truth(), @only == old @only, found.layout == old found.layout
-  claim if result { @is_under_way(graph, found) } else { @is_over(graph, found) }
+  proved require @may_step(graph, bounds, distance, found)
+  proved require has_target == @truth().has_any_at(distance, bounds.targets)
+  claim @has_kept(old self), found.layout == old found.layout
+  claim if result { @is_under_way(graph, bounds, found) } else { @is_over(graph, bounds, found) }
 
   spec truth = @truth()
   spec level = @pusher.level(found.layout, distance)
@@ -356,16 +385,9 @@ fn Walk.measure_and_step<C: Word + Plain>(
     level.is_full(found.cells, 0),
     found.cells.size >= graph.node_count
   proof truth.levels_use_up_the_nodes(distance, graph.node_count)
-  if size == 0 {
-    prove every node in 0..graph.node_count {
-      truth.depth(node) < distance or truth.depth(node) == truth.size()
-    } by {
-      truth.nothing_lies_beyond(distance, Node(node))
-    }
-
-    proof level.is_the_last(found.cells)
-    return false
-  }
+  proof level.is_the_last(found.cells)
+  proof if size == 0 { truth.ends_at_an_empty_level(distance) }
+  if size == 0 { return false }
 
   @progress.add_level(size)
   if @progress.ends_here(bounds, has_target) { return false }
@@ -396,6 +418,7 @@ spec fn Walk.may_move<C: Word + Plain>(
 ) -> Bool {
   level = @pusher.level(found.layout, distance)
   @truth().is_of(graph)
+    and @truth().avoids(@avoided)
     and @puller.truth == @truth()
     and @puller.is_sized()
     and @has_frontier(found, distance)
