@@ -4,7 +4,7 @@ import ./bounds { Bounds, Ending }
 import ./direction { Direction }
 import ./graph { Graph }
 import ./lookahead { Lookahead }
-import ./node { Node }
+import ./node { Node, rising_nodes_differ }
 import ./progress { Progress }
 import ./reach { Reach }
 import ./rules
@@ -179,11 +179,27 @@ pub fn Answer.parents(self) -> List<Node?> {
 // The nodes that were reached, in order of distance and then of number. So `level_sizes` cuts the
 // list into levels.
 pub fn Answer.reached(self) -> List<Node> {
+  claim every node: Node {
+    result.count_of(node) == Int(node < @node_count() and @distance(node) is not none)
+  }
+
+  claim every at in 1..result.size { @comes_before(result[at - 1], result[at]) }
+
   var nodes = @reach.nodes()
+  spec rising = nodes
+  proof rising_nodes_differ(rising)
 
   // This is a radix sort, so it's linear however many levels there are, and it's stable.
-  parallel.sort_by_int(edit nodes, node => Int(@distance(node) else panic("it was reached")))
+  nodes.sort_by_int(node => Int(@distance(node) else panic("it was reached")))
   nodes
+}
+
+spec fn Answer.comes_before(self, a: Node, b: Node) -> Bool {
+  a < @node_count()
+    and b < @node_count()
+    and @distance(a) is some(near)
+    and @distance(b) is some(far)
+    and (near < far or (near == far and a < b))
 }
 
 // A shortest path from a start to this node, with both ends, or none if it wasn't reached.

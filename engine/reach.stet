@@ -1,5 +1,5 @@
 // Each node's distance and parent, in either of the forms that a search leaves them in.
-import ./node { Node, NodeCount }
+import ./node { Node, NodeCount, is_rising }
 import ./truth { Truth }
 import ./visits { Layout }
 import ./word { Words }
@@ -37,11 +37,20 @@ pub inline fn Reach.parent(self, node: Node) -> Node? {
 }
 
 // The nodes that were reached, in ascending order.
-pub fn Reach.nodes(self) -> List<Node> {
+internal fn Reach.nodes(self) -> List<Node> {
+  proved require @is_readable()
+  claim is_rising(result)
+  claim every node: Node {
+    result.has(node) == (node < @node_count() and @distance(node) is not none)
+  }
+
   match self {
     :dense(_, cells) => {
       var nodes = List<Node>()
       for node in 0..cells.count() {
+        invariant is_rising(nodes), every each in nodes { each < node }
+        invariant every each: Node { nodes.has(each) == (each < node and cells.at(each) != 0) }
+
         if cells.at(node) != 0 { nodes.push(Node(node)) }
       }
 

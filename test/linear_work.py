@@ -32,7 +32,7 @@ STAGES = [
     ("only pushing", 2, 1, 115),
     ("searching", 3, 1, 115),
     ("reading", 4, 3, 30),
-    ("listing", 5, 3, 290),
+    ("listing", 5, 3, 140),
     ("seeking targets", 7, 6, 115),
     ("avoiding nodes", 8, 6, 160),
 ]
