@@ -1,9 +1,10 @@
 // What a caller can rely on, from its own links to the path that comes back. This follows from the
 // condition in engine/rules.stet, and shows that the condition means what the spec says.
+import ./engine/answer as answers
 import ./engine/graph { links_from, rows_add_up }
 import ./engine/node { Link, Node }
-import ./engine/rules { is_at, is_path, is_right }
-import ./frontier { Answer, Direction, Graph }
+import ./engine/rules { is_at, is_path, is_right, is_right_within }
+import ./frontier { Answer, Bounds, Direction, Graph }
 
 // What a caller has before it builds a graph.
 pub data Network { node_count: Int, links: [Link], is_directed: Bool }
@@ -147,6 +148,20 @@ pub fn few_steps_pull(graph: Graph, starts: [Node]) -> Answer {
   answer
 }
 
+pub fn few_bounded_steps_pull(graph: Graph, starts: [Node], bounds: Bounds) -> Answer {
+  claim if succeeds { result.directions.count_of(:pull) <= 20 }
+
+  answer = frontier.search_within(graph, starts, bounds)
+  spec ways = answer.directions
+  spec distances = answer.distances()
+  prove rules.go_the_right_way(ways, graph, none, distances),
+    if ways.size > 0 { graph.node_count > 0 }
+  proof pulls_are_paid_for(graph, distances, ways)
+  proof levels_share_the_work(graph, distances, ways.size, graph.node_count)
+  proof rows_add_up(graph)
+  answer
+}
+
 // Counts the nodes below `end` that are nearer than `hops`, and the links that leave them.
 spec fn work_within(graph: Graph, distances: [u32?], hops: Int, end: Int) -> Int {
   require end <= graph.node_count, distances.size == graph.node_count
@@ -184,5 +199,158 @@ proof fn pulls_are_paid_for(graph: Graph, distances: [u32?], ways: [Direction]) 
   if ways.size > 0 {
     pulls_are_paid_for(graph, distances, ways[..ways.size - 1])
     levels_share_the_work(graph, distances, ways.size - 1, graph.node_count)
+  }
+}
+
+// Whether `path` is within the hop limit, and has no avoided node.
+spec fn keeps_within(bounds: Bounds, path: [Node]) -> Bool {
+  path.size - 1 <= (bounds.max_hops else path.size)
+    and every node in path { not bounds.avoided.has(node) }
+}
+
+fn Network.graph(self) -> Graph {
+  claim if succeeds { result.node_count == @node_count }
+  claim if succeeds {
+    every link: Link {
+      @has(link) == (link.to < result.node_count and result.predecessors(link.to).has(link.from))
+    }
+  }
+
+  if @is_directed {
+    Graph.directed(@node_count, @links)
+  } else {
+    Graph.undirected(@node_count, @links)
+  }
+}
+
+// A path that comes back is real, and keeps within the bounds.
+pub fn a_bounded_path_is_allowed(
+  network: Network,
+  starts: [Node],
+  bounds: Bounds,
+  only: Direction?,
+  end: Node,
+) -> List<Node>? {
+  require end < network.node_count
+  claim if succeeds and result is some(path) {
+    network.has_route(starts, path, end) and keeps_within(bounds, path)
+  }
+
+  graph = network.graph()
+  answer = frontier.search_within(graph, starts, bounds, only)
+  found = answer.path_to(end)
+  spec into = rules.predecessors_in(graph)
+  spec distances = answer.distances()
+  spec parents = answer.parents()
+  prove answers.is_right(answer, distances, parents, graph, starts, bounds, only)
+  proof unfold answers.is_right(answer, distances, parents, graph, starts, bounds, only)
+  proof if found is some(path) {
+    parents_make_an_open_path(
+      into, starts, bounds.avoided, answer.directions.size, distances, parents, path,
+    )
+  }
+
+  found
+}
+
+// The target that's named is one of the caller's. If any path within the bounds leads to a target,
+// one is named, and it's nearer than that, or else as near and no higher.
+pub fn no_target_is_nearer_or_missed(
+  network: Network,
+  starts: [Node],
+  bounds: Bounds,
+  only: Direction?,
+  target: Node,
+  other: ProofOnly<List<Node>>,
+) -> Answer {
+  claim if succeeds {
+    (result.ending is :found_target) == (result.nearest_target is not none)
+  }
+
+  claim if succeeds and result.nearest_target is some(named) {
+    bounds.targets.has(named) and is_at(result.distance(named), result.level_sizes.size - 1)
+  }
+
+  claim if succeeds
+      and bounds.targets.has(target)
+      and network.has_route(starts, other, target)
+      and keeps_within(bounds, other) {
+    result.nearest_target is some(named)
+      and (result.level_sizes.size < other.size
+        or (result.level_sizes.size == other.size and named <= target))
+  }
+
+  graph = network.graph()
+  answer = frontier.search_within(graph, starts, bounds, only)
+  spec into = rules.predecessors_in(graph)
+  spec distances = answer.distances()
+  spec parents = answer.parents()
+  prove answers.is_right(answer, distances, parents, graph, starts, bounds, only)
+  proof unfold answers.is_right(answer, distances, parents, graph, starts, bounds, only)
+  proof if network.has_route(starts, other, target) and keeps_within(bounds, other) {
+    prove is_path(into, starts, other)
+    no_open_path_is_shorter(
+      into, starts, bounds.avoided, answer.directions.size, distances, parents, other,
+    )
+  }
+
+  answer
+}
+
+// A path that has no avoided node bounds its end's distance, unless it runs into the last level.
+proof fn no_open_path_is_shorter(
+  into: [List<Node>],
+  starts: [Node],
+  avoided: [Node],
+  step_count: Int,
+  distances: [u32?],
+  parents: [Node?],
+  path: [Node],
+) {
+  require is_right_within(into, starts, avoided, step_count, distances, parents),
+    is_path(into, starts, path)
+  require every node in path { not avoided.has(node) }
+  claim is_within(distances[path[path.size - 1]], path.size - 1)
+    or (step_count < path.size - 1
+      and any distance in distances { distance is some(hops) and hops >= step_count })
+
+  if path.size > 1 {
+    no_open_path_is_shorter(
+      into,
+      starts,
+      avoided,
+      step_count,
+      distances,
+      parents,
+      path[..path.size - 1],
+    )
+  }
+}
+
+proof fn parents_make_an_open_path(
+  into: [List<Node>],
+  starts: [Node],
+  avoided: [Node],
+  step_count: Int,
+  distances: [u32?],
+  parents: [Node?],
+  path: [Node],
+) {
+  require is_right_within(into, starts, avoided, step_count, distances, parents)
+  require path.size > 0, path[path.size - 1] < into.size
+  require is_at(distances[path[path.size - 1]], path.size - 1)
+  require every at in 1..path.size { path[at] < into.size and parents[path[at]] == path[at - 1] }
+  claim is_path(into, starts, path), every node in path { not avoided.has(node) }
+
+  if path.size > 1 {
+    parents_make_an_open_path(
+      into,
+      starts,
+      avoided,
+      step_count,
+      distances,
+      parents,
+      path[..path.size - 1],
+    )
   }
 }
