@@ -354,3 +354,183 @@ proof fn parents_make_an_open_path(
     )
   }
 }
+
+fn Network.graph_without(self, avoided: [Node]) -> Graph {
+  claim if succeeds { result.node_count == @node_count }
+  claim if succeeds {
+    every link: Link {
+      (link.to < result.node_count and result.predecessors(link.to).has(link.from))
+        == (@has(link) and not avoided.has(link.from) and not avoided.has(link.to))
+    }
+  }
+
+  links = @links.filter(link => not avoided.has(link.from) and not avoided.has(link.to))
+  Network { ..self, links }.graph()
+}
+
+// A bounded search is a full search of the network without its avoided nodes, cut off after the
+// last level. Nothing is cut off if it ends with nothing left.
+pub fn a_bounded_search_is_a_full_one_cut_off(
+  network: Network,
+  starts: [Node],
+  bounds: Bounds,
+  only: Direction?,
+  node: Node,
+) -> (Answer, Answer) {
+  require node < network.node_count
+  claim if succeeds {
+    (near, full) = result
+    if is_within(full.distance(node), near.level_sizes.size - 1) {
+      near.distance(node) == full.distance(node)
+        and near.parent(node) == full.parent(node)
+        and near.path_to(node) == full.path_to(node)
+    } else {
+      near.distance(node) is none
+        and near.parent(node) is none
+        and near.path_to(node) is none
+        and if near.ending is :nothing_left { full.distance(node) is none }
+    }
+  }
+
+  claim if succeeds { result.0.level_sizes.is_prefix_of(result.1.level_sizes) }
+
+  graph = network.graph()
+  rest = network.graph_without(bounds.avoided)
+  open_starts = starts.filter(start => not bounds.avoided.has(start))
+  near = frontier.search_within(graph, starts, bounds, only)
+  full = frontier.search(rest, open_starts)
+  spec both = Comparison {
+    into: rules.predecessors_in(graph),
+    starts,
+    avoided: bounds.avoided,
+    step_count: near.directions.size,
+    distances: near.distances(),
+    parents: near.parents(),
+    open_into: rules.predecessors_in(rest),
+    open_starts,
+    full_distances: full.distances(),
+    full_parents: full.parents(),
+  }
+
+  prove answers.is_right(near, both.distances, both.parents, graph, starts, bounds, only)
+  proof unfold answers.is_right(near, both.distances, both.parents, graph, starts, bounds, only)
+  prove every to in 0..graph.node_count {
+    every from: Node {
+      both.into[to].has(from) == network.has(Link { from, to: Node(to) })
+    }
+  }
+
+  prove both.is_right()
+  proof both.agrees_up_to(both.step_count)
+  proof if near.ending is :nothing_left { both.agrees_up_to(1 << 32) }
+  proof both.sizes_agree(near.level_sizes, full.level_sizes)
+  proof if near.path_to(node) is some(path) and full.path_to(node) is some(full_path) {
+    both.paths_agree(path, full_path)
+  }
+
+  (near, full)
+}
+
+// A bounded answer, and a full one for the network without the avoided nodes.
+spec data Comparison {
+  into: List<List<Node>>,
+  starts: List<Node>,
+  avoided: List<Node>,
+  step_count: Int,
+  distances: List<u32?>,
+  parents: List<Node?>,
+  open_into: List<List<Node>>,
+  open_starts: List<Node>,
+  full_distances: List<u32?>,
+  full_parents: List<Node?>,
+}
+
+spec fn Comparison.is_right(self) -> Bool {
+  is_right_within(@into, @starts, @avoided, @step_count, @distances, @parents)
+    and is_right(@open_into, @open_starts, @full_distances, @full_parents)
+    and @open_into.size == @into.size < 1 << 32
+    and @step_count >= 0
+    and (every node: Node {
+      @open_starts.has(node) == (@starts.has(node) and not @avoided.has(node))
+    })
+    and every to in 0..@into.size {
+      every from: Node {
+        @open_into[to].has(from)
+          == (@into[to].has(from) and not @avoided.has(from) and not @avoided.has(Node(to)))
+      }
+    }
+}
+
+// Whether no link was left unfollowed that could have led anywhere new.
+spec fn Comparison.has_nothing_left(self) -> Bool {
+  (every distance in @distances { distance is none or is_within(distance, @step_count - 1) })
+    or every node, distance in @distances {
+      is_within(distance, @step_count) or @avoided.any(each => each == node)
+    }
+}
+
+spec fn Comparison.has_same_distances(self, limit: Int) -> Bool {
+  require @distances.size == @full_distances.size
+
+  every node in 0..@distances.size {
+    if is_within(@distances[node], limit) or is_within(@full_distances[node], limit) {
+      @distances[node] == @full_distances[node]
+    }
+  }
+}
+
+proof fn Comparison.agrees_up_to(self, limit: Int) {
+  require @is_right(), limit <= @step_count or @has_nothing_left()
+  claim @has_same_distances(limit)
+  claim every node in 0..@into.size {
+    if is_within(@distances[node], limit) { @parents[node] == @full_parents[node] }
+  }
+
+  decreases limit
+
+  if limit > 0 { @agrees_up_to(limit - 1) }
+}
+
+proof fn Comparison.sizes_agree(self, sizes: [Size], full_sizes: [Size]) {
+  require @distances.size == @full_distances.size, @has_same_distances(sizes.size - 1)
+  require rules.are_level_sizes(sizes, @distances),
+    rules.are_level_sizes(full_sizes, @full_distances)
+  claim sizes.is_prefix_of(full_sizes)
+
+  prove every hops in 0..sizes.size {
+    @distances.count(each => is_at(each, hops)) == @full_distances.count(each => is_at(each, hops))
+  } by {
+    counts_agree(@distances, @full_distances, hops)
+  }
+
+  prove if sizes.size > 0 {
+    any distance in @full_distances { is_at(distance, sizes.size - 1) }
+  }
+}
+
+// Going back from one node through the same parents gives the same path.
+proof fn Comparison.paths_agree(self, path: [Node], full_path: [Node]) {
+  require @parents.size == @full_parents.size
+  require every node, parent in @parents { parent is none or parent == @full_parents[node] }
+  require path.size == full_path.size, path.last() == full_path.last()
+  require every at in 1..path.size {
+    path[at] < @parents.size and @parents[path[at]] == path[at - 1]
+  }
+
+  require every at in 1..path.size {
+    full_path[at] < @parents.size and @full_parents[full_path[at]] == full_path[at - 1]
+  }
+
+  claim path == full_path
+
+  if path.size > 1 {
+    @paths_agree(path[..path.size - 1], full_path[..path.size - 1])
+  }
+}
+
+proof fn counts_agree(a: [u32?], b: [u32?], hops: Int) {
+  require a.size == b.size, every node in 0..a.size { is_at(a[node], hops) == is_at(b[node], hops) }
+  claim a.count(each => is_at(each, hops)) == b.count(each => is_at(each, hops))
+
+  if a.size > 0 { counts_agree(a[..a.size - 1], b[..b.size - 1], hops) }
+}
