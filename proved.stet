@@ -243,7 +243,6 @@ pub fn a_bounded_path_is_allowed(
   spec distances = answer.distances()
   spec parents = answer.parents()
   prove answers.is_right(answer, distances, parents, graph, starts, bounds, only)
-  proof unfold answers.is_right(answer, distances, parents, graph, starts, bounds, only)
   proof if found is some(path) {
     parents_make_an_open_path(
       into, starts, bounds.avoided, answer.directions.size, distances, parents, path,
@@ -286,9 +285,7 @@ pub fn no_target_is_nearer_or_missed(
   spec distances = answer.distances()
   spec parents = answer.parents()
   prove answers.is_right(answer, distances, parents, graph, starts, bounds, only)
-  proof unfold answers.is_right(answer, distances, parents, graph, starts, bounds, only)
   proof if network.has_route(starts, other, target) and keeps_within(bounds, other) {
-    prove is_path(into, starts, other)
     no_open_path_is_shorter(
       into, starts, bounds.avoided, answer.directions.size, distances, parents, other,
     )
@@ -413,14 +410,12 @@ pub fn a_bounded_search_is_a_full_one_cut_off(
   }
 
   prove answers.is_right(near, both.distances, both.parents, graph, starts, bounds, only)
-  proof unfold answers.is_right(near, both.distances, both.parents, graph, starts, bounds, only)
   prove every to in 0..graph.node_count {
     every from: Node {
       both.into[to].has(from) == network.has(Link { from, to: Node(to) })
     }
   }
 
-  prove both.is_right()
   proof both.agrees_up_to(both.step_count)
   proof if near.ending is :nothing_left { both.agrees_up_to(1 << 32) }
   proof both.sizes_agree(near.level_sizes, full.level_sizes)
@@ -496,16 +491,6 @@ proof fn Comparison.sizes_agree(self, sizes: [Size], full_sizes: [Size]) {
   require rules.are_level_sizes(sizes, @distances),
     rules.are_level_sizes(full_sizes, @full_distances)
   claim sizes.is_prefix_of(full_sizes)
-
-  prove every hops in 0..sizes.size {
-    @distances.count(each => is_at(each, hops)) == @full_distances.count(each => is_at(each, hops))
-  } by {
-    counts_agree(@distances, @full_distances, hops)
-  }
-
-  prove if sizes.size > 0 {
-    any distance in @full_distances { is_at(distance, sizes.size - 1) }
-  }
 }
 
 // Going back from one node through the same parents gives the same path.
@@ -526,11 +511,4 @@ proof fn Comparison.paths_agree(self, path: [Node], full_path: [Node]) {
   if path.size > 1 {
     @paths_agree(path[..path.size - 1], full_path[..path.size - 1])
   }
-}
-
-proof fn counts_agree(a: [u32?], b: [u32?], hops: Int) {
-  require a.size == b.size, every node in 0..a.size { is_at(a[node], hops) == is_at(b[node], hops) }
-  claim a.count(each => is_at(each, hops)) == b.count(each => is_at(each, hops))
-
-  if a.size > 0 { counts_agree(a[..a.size - 1], b[..b.size - 1], hops) }
 }

@@ -109,7 +109,6 @@ internal proof fn Answer.is_right_once_over(
 
   claim is_right(self, distances, parents, graph, starts, bounds, only)
 
-  prove truth.is_told(level_count, distances, parents)
   truth.is_right(graph, starts, bounds.avoided, level_count, @directions.size, distances, parents)
   prove every depth in 0..level_count {
     truth.total(:nodes, depth) == distances.count(each => rules.is_at(each, depth))

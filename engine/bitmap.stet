@@ -9,11 +9,7 @@ pub fn of(nodes: [Node], size: Size) -> List<u64> {
 
   if nodes.is_empty() { return [] }
   var words = new(size)
-  for at, node in nodes {
-    invariant every other: Node { holds(words, other) == nodes[..at].has(other) }
-
-    add(edit words, node)
-  }
+  for node in nodes { add(edit words, node) }
 
   words
 }
@@ -44,13 +40,7 @@ pub fn without(words: [u64], nodes: [Node]) -> List<u64> {
   }
 
   var kept = copy words
-  for at, node in nodes {
-    invariant every other: Node {
-      holds(kept, other) == (holds(words, other) and not nodes[..at].has(other))
-    }
-
-    remove(edit kept, node)
-  }
+  for node in nodes { remove(edit kept, node) }
 
   kept
 }

@@ -123,11 +123,7 @@ fn Area.begin(edit self, starts: [Node]) -> List<Node> {
   claim @truth == old @truth, @has_level(0, result)
 
   var found = List<Node>()
-  for at, start in starts {
-    invariant @truth == old @truth, @is_filling(0, found)
-    invariant every each in starts[..at] { @visits.has(each) or @avoided.has(each) }
-
-    proof @truth.node_is_sound(start)
+  for start in starts {
     @offer(start, Visit { distance: 0, parent: start }, edit found)
   }
 
@@ -147,8 +143,6 @@ fn Area.push(edit self, graph: Graph, frontier: [Node], distance: u32) -> List<N
     if truth.is_at(distance, node) {
       frontier.has(truth.parent(node)) and truth.row(truth.parent(node)).has(node)
     }
-  } by {
-    truth.node_is_sound(node)
   }
 
   var found = List<Node>()
@@ -162,6 +156,7 @@ fn Area.push(edit self, graph: Graph, frontier: [Node], distance: u32) -> List<N
 
     row = graph.successors(from)
     for at, to in row {
+      // Every visit so far is right, and the children of the links so far all have one.
       invariant @truth == truth, @is_filling(distance, found)
       invariant every node: Node {
         if truth.is_at(distance, node)

@@ -108,12 +108,4 @@ pub proof fn Progress.has_ended(
   require @has_measured(truth, graph, only), @is_over(truth, bounds), truth.avoids(bounds.avoided)
   require truth.is_told(@level_sizes.size, distances, parents)
   claim rules.has_ended(@ending, @level_sizes.size, @directions.size, bounds, distances)
-
-  prove (@unreached_count == 0) == every node, distance in distances {
-    distance is not none or bounds.avoided.any(each => each == node)
-  }
-
-  prove (any target in bounds.targets { rules.is_reached(distances, target) })
-    == (@directions.size < @level_sizes.size
-      and truth.has_any_at(@level_sizes.size - 1, bounds.targets))
 }

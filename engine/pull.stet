@@ -180,11 +180,6 @@ internal fn Puller.has_any(self, graph: Graph, wanted: [u64], depth: ProofOnly<I
     == any node in 0..graph.node_count { @truth.is_at(depth, node) and bitmap.holds(wanted, node) }
 
   for first in 0..graph.node_count by 64 {
-    invariant first % 64 == 0
-    invariant every node in 0..min(first, graph.node_count) {
-      not (@truth.is_at(depth, node) and bitmap.holds(wanted, node))
-    }
-
     if bitmap.overlap(@frontier_word(first, 0, graph.node_count, depth), wanted[first / 64]) {
       return true
     }

@@ -49,7 +49,6 @@ internal fn Reach.nodes(self) -> List<Node> {
       var nodes = List<Node>()
       for node in 0..cells.count() {
         invariant is_rising(nodes), every each in nodes { each < node }
-        invariant every each: Node { nodes.has(each) == (each < node and cells.at(each) != 0) }
 
         if cells.at(node) != 0 { nodes.push(Node(node)) }
       }
@@ -91,6 +90,4 @@ pub spec fn Reach.tells(self, truth: Truth, level_count: Int) -> Bool {
 pub proof fn Reach.truth_leads_back(self, truth: Truth, level_count: Int) {
   require truth.is_sound(), level_count <= truth.size(), @tells(truth, level_count)
   claim @leads_back()
-
-  prove every node in 0..truth.size() { truth.is_sound_at(Node(node)) }
 }

@@ -247,7 +247,6 @@ fn Walk.run<C: Word + Plain>(
     if distance == 0 { @begin(starts, edit found) }
 
     has_target = not targets.is_empty() and @has_any(graph, targets, distance, edit found)
-    prove has_target == @truth().has_any_at(distance, bounds.targets)
     if not has_target and distance < max_hops and @is_sure_to_push(graph) {
       @push_uncounted(graph, proof_only(bounds), distance, edit found)
     } else if not @measure_and_step(graph, bounds, has_target, distance, edit found) {
@@ -255,7 +254,6 @@ fn Walk.run<C: Word + Plain>(
     }
   }
 
-  proof @truth().ends_at_an_empty_level(0)
   true
 }
 
@@ -270,12 +268,6 @@ fn Walk.begin<C: Word + Plain>(edit self, starts: [Node], edit found: Visits<C>)
   claim found.layout == old found.layout, @has_frontier(found, 0)
 
   visits.block(edit found, @avoided)
-  prove every node: Node {
-    if @avoided.has(node) { found.cells[node].bits() == level.best(node) }
-  } by {
-    @truth().node_is_sound(node)
-    level.best_fits(node)
-  }
 
   @pusher.begin(starts, edit found)
 }
