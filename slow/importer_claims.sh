@@ -12,7 +12,7 @@ stet new . tool empty > /dev/null
 stet add "$package" graphs/frontier > /dev/null
 
 cat > src/main.stet <<'STET'
-import graphs/frontier { Answer, Direction, Graph, Link, Node }
+import graphs/frontier { Answer, Bounds, Direction, Graph, Link, Node }
 
 pub fn build(node_count: Int, links: [Link], is_directed: Bool) -> Graph {
   require 0 <= node_count < 1 << 32
@@ -36,6 +36,22 @@ pub fn search(graph: Graph, start: Node, only: Direction?) -> Answer {
   frontier.search(graph, [start], only)
 }
 
+pub fn search_near(graph: Graph, start: Node, bounds: Bounds) -> Answer {
+  claim if succeeds { result.level_sizes.size - 1 <= (bounds.max_hops else result.level_sizes.size) }
+  claim if succeeds and result.nearest_target is some(target) { bounds.targets.has(target) }
+  claim if succeeds {
+    every node in bounds.avoided { result.distances()[node] is none }
+  }
+
+  frontier.search_within(graph, [start], bounds)
+}
+
+pub fn list(answer: Answer) -> List<Node> {
+  claim every node in result { answer.distance(node) is not none }
+
+  answer.reached()
+}
+
 pub fn hops_to(answer: Answer, node: Node) -> Int? {
   require node < answer.node_count()
   claim never panics
@@ -48,6 +64,7 @@ fn main() {
   for is_directed in [true, false] {
     graph = build(3, [Link { from: 0, to: 1 }, Link { from: 2, to: 1 }], is_directed)
     Console.print("{hops_to(search(graph, 0, none), 2) else -1}")
+    Console.print("{list(search_near(graph, 2, Bounds { max_hops: 2, avoided: [0] }))}")
   }
 }
 STET
@@ -55,4 +72,6 @@ STET
 # A user has none of this machine's cached proofs.
 stet release --fresh
 [ "$(out/main)" = "-1
-2" ]
+[2, 1]
+2
+[2, 1]" ]
