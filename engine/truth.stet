@@ -315,7 +315,7 @@ pub proof fn Truth.levels_use_up_the_nodes(self, depth: Int, end: Int) {
 }
 
 // No start leads past an empty level.
-proof fn Truth.nothing_lies_beyond(self, depth: Int, node: Node) {
+pub proof fn Truth.nothing_lies_beyond(self, depth: Int, node: Node) {
   require @is_sound(), depth >= 0, @total(:nodes, depth) == 0
   claim @depth(node) < depth or @depth(node) == @size()
   decreases @depth(node)

@@ -21,7 +21,8 @@ awk '/^```stet/ { is_code = 1; next } /^```/ { is_code = 0 } is_code' "$package/
   > src/main.stet
 release
 [ "$(out/main)" = "[0, 1, 3]
-[1, 2, 1]" ]
+[1, 2, 1]
+found_target [0, 2, 3]" ]
 
 # The same goes for a program that reaches all that the package offers.
 cat > src/main.stet <<'STET'
