@@ -1,10 +1,10 @@
 # Notes
 
 ## Open questions about the spec
-None.
+- **Should a plain `search` be cheap when it's small, too?** A small search should cost what it reaches, but older programs have to keep their speed. So only `search_within` is cheap, with or without bounds, and `search` still sets up for the whole graph. The alternative is for `search` to try the small form first, which would slow a caller that then asks about every node.
 
 ## Rules that must always hold
-1. Every distance is the true fewest hops from the nearest start. Without bounds, a node has no distance only if no start leads to it.
+1. Every distance is the true fewest hops from the nearest start, through no avoided node. Without bounds, a node has no distance only if no start leads to it.
 2. Each node's parent is its lowest-numbered predecessor one level nearer.
 3. The whole answer is the same on any number of threads.
 4. The choice of direction depends only on the graph and the frontier, and never changes the answer.
