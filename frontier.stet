@@ -21,6 +21,7 @@ pub type Direction = direction.Direction
 pub type Answer = answers.Answer
 pub type Bounds = bounding.Bounds
 pub type HopLimit = bounding.HopLimit
+pub type NodeCap = bounding.NodeCap
 pub type Ending = bounding.Ending
 
 pub data BadStart { node: Node }
@@ -74,16 +75,20 @@ pub fn search(graph: Graph, starts: [Node], only: Direction? = none) -> Answer f
 
   if first_outside(graph, starts) is some(node) { fail BadStart { node } }
 
-  walk.search(graph, starts, Bounds {}, only)
+  walk.search(graph, starts, Bounds {}, only, none)
 }
 
 // The same search, but only as far as the bounds allow. Unless it's forced to pull, a small one
 // costs about what it reaches and is given, and not the size of the graph.
+//
+// It reaches at most `max_nodes` nodes, counting the starts. A level that doesn't fit is left out
+// whole. This isn't a field of Bounds, since a caller's pattern that lists them all wouldn't build.
 pub fn search_within(
   graph: Graph,
   starts: [Node],
   bounds: Bounds,
   only: Direction? = none,
+  max_nodes: NodeCap? = none,
 ) -> Answer fails SearchError {
   claim succeeds == are_inside(graph, starts + bounds.targets + bounds.avoided)
   claim if fails error { is_first_fault(error, graph, starts, bounds) }
@@ -96,8 +101,8 @@ pub fn search_within(
   if first_outside(graph, bounds.targets) is some(node) { fail :bad_target(node) }
   if first_outside(graph, bounds.avoided) is some(node) { fail :bad_avoided(node) }
 
-  local.search(graph, starts, bounds, only, local.usual_max_work(graph))
-    else walk.search(graph, starts, bounds, only)
+  local.search(graph, starts, bounds, only, max_nodes, local.usual_max_work(graph))
+    else walk.search(graph, starts, bounds, only, max_nodes)
 }
 
 fn first_outside(graph: Graph, list: [Node]) -> Node? {

@@ -16,7 +16,8 @@ pub type Answer {
   reach: Reach,
   // How many nodes are at each distance, from 0 up to the greatest.
   pub readonly level_sizes: List<Size>,
-  // The way that each step went. Item d is the step that left the nodes at distance d.
+  // The way that each step went. Item d is the step that left the nodes at distance d. The last
+  // may have found nothing, or more than there was room for.
   pub readonly directions: List<Direction>,
   // Why the search ended.
   pub readonly ending: Ending,

@@ -4,7 +4,7 @@
 // time in proportion to the graph. So a bounded search is tried here first, on one thread, and only
 // begins again in walk.stet once it has proved to be large.
 import ./answer { Answer }
-import ./bounds { Bounds }
+import ./bounds { Bounds, NodeCap }
 import ./direction { Direction }
 import ./graph { Graph }
 import ./node { Link, Node }
@@ -24,6 +24,7 @@ pub fn search(
   starts: [Node],
   bounds: Bounds,
   only: Direction?,
+  max_nodes: NodeCap?,
   max_work: Size,
 ) -> Answer? {
   require every start in starts { start < graph.node_count }
@@ -41,7 +42,7 @@ pub fn search(
   right: ProofOnly<Truth> = proof_only(truth_of(graph, starts, bounds.avoided))
   targets = Set.of(bounds.targets)
   avoided = bounds.distinct_avoided()
-  var progress = Progress.new(graph, avoided, right)
+  var progress = Progress.new(graph, avoided, max_nodes, right)
   var area = Area { avoided: Set.of(avoided), truth: right }
   var frontier = area.begin(starts)
   loop {
@@ -55,6 +56,10 @@ pub fn search(
     proof right.levels_use_up_the_nodes(depth, right.size())
     proof if frontier.is_empty() { right.ends_at_an_empty_level(depth) }
     if frontier.is_empty() { break }
+    if progress.ends_before(frontier.size) {
+      area.forget(frontier)
+      break
+    }
 
     progress.add_level(frontier.size)
     has_target = frontier.any(node => targets.has(node))
@@ -172,6 +177,10 @@ fn Area.push(edit self, graph: Graph, frontier: [Node], distance: u32) -> List<N
   }
 
   found
+}
+
+fn Area.forget(edit self, nodes: [Node]) {
+  for node in nodes { _ = @visits.swap_remove(node) }
 }
 
 inline fn Area.offer(edit self, node: Node, visit: Visit, edit found: List<Node>) {

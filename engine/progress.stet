@@ -1,5 +1,5 @@
 // The levels that a search has counted, and the rule for when it ends.
-import ./bounds { Bounds, Ending }
+import ./bounds { Bounds, Ending, NodeCap }
 import ./direction { Direction }
 import ./graph { Graph }
 import ./node { Node }
@@ -9,6 +9,8 @@ import ./truth { Truth }
 pub data Progress {
   // How many nodes are in none of the levels so far, and aren't avoided.
   unreached_count: Int,
+  // How many more nodes the cap allows. With no cap, it's more than any graph has.
+  room: Int,
   level_sizes: List<Size> = [],
   directions: List<Direction> = [],
   // A search whose last step finds nothing leaves this as it is.
@@ -16,19 +18,35 @@ pub data Progress {
 }
 
 // `avoided` has no repeats.
-internal fn Progress.new(graph: Graph, avoided: [Node], truth: ProofOnly<Truth>) -> Progress {
+internal fn Progress.new(
+  graph: Graph,
+  avoided: [Node],
+  max_nodes: NodeCap?,
+  truth: ProofOnly<Truth>,
+) -> Progress {
   proved require truth.is_of(graph), truth.is_listed(avoided, -1, 0, truth.size())
-  claim result == Progress { unreached_count: result.unreached_count }
+  claim result == Progress { unreached_count: result.unreached_count, room: result.room }
   claim result.unreached_count == truth.count_from(0, truth.size()) <= truth.size()
 
   proof truth.list_has_the_total(:nodes, avoided, -1, 0, truth.size())
   proof truth.levels_use_up_the_nodes(-1, truth.size())
-  Progress { unreached_count: graph.node_count - avoided.size }
+  Progress {
+    unreached_count: graph.node_count - avoided.size,
+    room: max_nodes else Int.max_value(),
+  }
+}
+
+// Decides whether the next level is too large for the cap, and if so ends the search without it.
+pub inline fn Progress.ends_before(edit self, size: Int) -> Bool {
+  if size <= @room { return false }
+  @ending = :at_limit
+  true
 }
 
 pub inline fn Progress.add_level(edit self, size: Int) {
   @level_sizes.push(size)
   @unreached_count -= size
+  @room -= size
 }
 
 // Decides whether the search ends at the level that was just added, and if so notes why.
@@ -36,7 +54,7 @@ pub inline fn Progress.ends_here(edit self, bounds: Bounds, has_target: Bool) ->
   spec reason = rules.reason_to_end(
     has_target,
     old @unreached_count == 0,
-    bounds.max_hops == old @level_sizes.size - 1,
+    bounds.max_hops == old @level_sizes.size - 1 or old @room == 0,
   )
   claim result == (reason is not none)
   claim self == Progress { ..old self, ending: reason else old @ending }
@@ -45,7 +63,7 @@ pub inline fn Progress.ends_here(edit self, bounds: Bounds, has_target: Bool) ->
     :found_target
   } else if @unreached_count == 0 {
     :nothing_left
-  } else if bounds.max_hops == @level_sizes.size - 1 {
+  } else if bounds.max_hops == @level_sizes.size - 1 or @room == 0 {
     :at_limit
   } else {
     return false

@@ -163,6 +163,16 @@ pub fn clear<C: Word + Plain>(edit visits: Visits<C>, nodes: [Node]) {
   for node in nodes { visits.cells[node] = C.from_bits(0) }
 }
 
+// Leaves the nodes at this distance unreached.
+pub fn clear_level<C: Word + Plain>(edit visits: Visits<C>, distance: u32) {
+  layout = visits.layout
+  visits.cells.parallel_chunks(1 << 16, (_, edit cells) => {
+    for edit cell in cells {
+      if layout.distance(cell.bits()) == distance { cell = C.from_bits(0) }
+    }
+  })
+}
+
 pub spec fn Layout.is_widened(self, narrow: Layout) -> Bool {
   self == Layout { ..narrow, top_rank: 0xffff_ffff }
 }

@@ -1,7 +1,7 @@
 // The search itself, which takes one step for each level.
 import ./answer { Answer }
 import ./bitmap
-import ./bounds { Bounds }
+import ./bounds { Bounds, NodeCap }
 import ./direction { Direction }
 import ./graph { Graph }
 import ./level { Level, has_codes, is_finished }
@@ -103,6 +103,7 @@ pub fn search(
   starts: [Node],
   bounds: Bounds,
   only: Direction?,
+  max_nodes: NodeCap?,
   limits: Limits = Limits {},
 ) -> Answer {
   // On a `pub` function, a `proved require` has every importer's release prove the whole engine.
@@ -118,7 +119,7 @@ pub fn search(
   avoided = bounds.distinct_avoided()
   var walk = Walk {
     only,
-    progress: Progress.new(graph, avoided, pusher.truth),
+    progress: Progress.new(graph, avoided, max_nodes, pusher.truth),
     avoided,
     pusher,
     puller: Puller.new(pusher.truth),
@@ -318,6 +319,7 @@ inline fn Walk.is_sure_to_push(self, graph: Graph) -> Bool {
   @last_way is :push
     and @pusher.min_size > 0
     and most < @progress.unreached_count
+    and most < @progress.room
     and graph.usual_link_count(most) <= graph.node_count
     and @way_for(graph, most, graph.max_link_count(most)) is :push
 }
@@ -327,6 +329,7 @@ spec fn Walk.is_sure(self, graph: Graph) -> Bool {
   @last_way is :push
     and @pusher.min_size > 0
     and most < @progress.unreached_count
+    and most < @progress.room
     and (@only else rules.way_for(graph, most + graph.link_bound(most, graph.node_count))) is :push
 }
 
@@ -380,6 +383,10 @@ fn Walk.measure_and_step<C: Word + Plain>(
   proof level.is_the_last(found.cells)
   proof if size == 0 { truth.ends_at_an_empty_level(distance) }
   if size == 0 { return false }
+  if @progress.ends_before(size) {
+    visits.clear_level(edit found, distance)
+    return false
+  }
 
   @progress.add_level(size)
   if @progress.ends_here(bounds, has_target) { return false }

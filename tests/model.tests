@@ -1,4 +1,4 @@
-import frontier { Answer, Bounds, Direction, Graph, Link, Node, search, search_within }
+import frontier { Answer, Bounds, Direction, Graph, Link, Node, NodeCap, search, search_within }
 import parallel
 import random
 import ../engine/local
@@ -11,6 +11,7 @@ fn expect_plain_answers(
   pairs: [(u32, u32)],
   starts: [Node],
   bounds: Bounds = Bounds {},
+  max_nodes: NodeCap? = none,
 ) {
   links = pairs.map(((from, to)) => Link { from, to })
   both_ways = pairs.list() + pairs.map(((from, to)) => (to, from))
@@ -18,27 +19,38 @@ fn expect_plain_answers(
     Graph.directed(node_count, links),
     starts,
     bounds,
-    plain.search(node_count, pairs, starts, bounds),
+    max_nodes,
+    plain.search(node_count, pairs, starts, bounds, max_nodes),
   )
   expect_answer(
     Graph.undirected(node_count, links),
     starts,
     bounds,
-    plain.search(node_count, both_ways, starts, bounds),
+    max_nodes,
+    plain.search(node_count, both_ways, starts, bounds, max_nodes),
   )
 }
 
-fn expect_answer(graph: Graph, starts: [Node], bounds: Bounds, expected: plain.Expected) {
+fn expect_answer(
+  graph: Graph,
+  starts: [Node],
+  bounds: Bounds,
+  max_nodes: NodeCap?,
+  expected: plain.Expected,
+) {
   // With these limits, a small graph meets what otherwise takes a very large one.
   cramped = walk.Limits { cell_bits: 8, min_shared_work: 1 }
   ways: [Direction?; 3] = [none, :push, :pull]
   for only in ways {
-    if bounds == Bounds {} { expect_same(search(graph, starts, only), only, expected) }
-    expect_same(search_within(graph, starts, bounds, only), only, expected)
-    expect_same(walk.search(graph, starts, bounds, only, cramped), only, expected)
+    if max_nodes is none and bounds == Bounds {} {
+      expect_same(search(graph, starts, only), only, expected)
+    }
+
+    expect_same(search_within(graph, starts, bounds, only, max_nodes), only, expected)
+    expect_same(walk.search(graph, starts, bounds, only, max_nodes, cramped), only, expected)
 
     // With no limit on its work, only a pull makes a local search give up.
-    match local.search(graph, starts, bounds, only, 1 << 40) {
+    match local.search(graph, starts, bounds, only, max_nodes, 1 << 40) {
       some(answer) => expect_same(answer, only, expected)
       none => expect expected.directions.any(way => (only else way) is :pull)
     }
@@ -77,6 +89,18 @@ test "small graphs get the plain answer within bounds" (
   }
 
   expect_plain_answers(12, pairs.map(((from, to)) => (u32(from), u32(to))), widened(starts), bounds)
+}
+
+test "small graphs get the plain answer under a cap" (
+  pairs: List<(SmallNode, SmallNode)>,
+  starts: List<SmallNode>,
+  seed: u32,
+) {
+  var rng = random.new(seed)
+  links = pairs.map(((from, to)) => (u32(from), u32(to)))
+  for bounds in [Bounds {}, random_bounds(12, edit rng)] {
+    expect_plain_answers(12, links, widened(starts), bounds, 1 + rng.below(13))
+  }
 }
 
 fn widened(nodes: [SmallNode]) -> List<Node> { nodes.map(node => Node(node)) }
@@ -119,6 +143,29 @@ test "graphs whose links are all short get the plain answer" (seed: u32) {
   starts = List.filled_by(1 + rng.below(20), _ => Node(rng.below(node_count)))
   expect_plain_answers(node_count, pairs, starts)
   expect_plain_answers(node_count, pairs, starts, random_bounds(node_count, edit rng))
+}
+
+// Half of these caps are within one of where a level ends.
+test "larger graphs get the plain answer under a cap" (seed: u32) {
+  var rng = random.new(seed)
+  for node_count in [1, 65, 300] {
+    pairs = List.filled_by(rng.below(6 * node_count), _ => {
+      (u32(rng.below(node_count)), u32(rng.below(node_count)))
+    })
+
+    starts = List.filled_by(1 + rng.below(3), _ => Node(rng.below(node_count)))
+    bounds = if rng.below(2) == 0 { Bounds {} } else { random_bounds(node_count, edit rng) }
+    sizes = plain.search(node_count, pairs, starts, bounds).level_sizes
+    edge = sizes.first_items(rng.below(sizes.size + 1)).sum(size => Int(size))
+    for cap in [max(edge - 1 + rng.below(3), 1), 1 + rng.below(node_count)] {
+      expect_plain_answers(node_count, pairs, starts, bounds, cap)
+    }
+  }
+}
+
+test "a chain is cut at its cap, before or after its cells are widened" {
+  pairs = List.filled_by(79, at => (u32(at), u32(at + 1)))
+  expect_plain_answers(80, pairs, [0, 40], max_nodes: each(1..=81))
 }
 
 fn random_links(seed: u32) -> List<Link> {
@@ -171,4 +218,5 @@ test "a search in a corner of a graph gets the plain answer, however small it is
   var rng = random.new(seed)
   pairs = List.filled_by(rng.below(40), _ => (u32(rng.below(16)), u32(rng.below(16))))
   expect_plain_answers(1500, pairs, [0, 1], random_bounds(16, edit rng))
+  expect_plain_answers(1500, pairs, [0, 1], random_bounds(16, edit rng), 1 + rng.below(16))
 }

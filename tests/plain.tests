@@ -34,6 +34,7 @@ pub fn search(
   links: [(u32, u32)],
   starts: [u32],
   bounds: Bounds = Bounds {},
+  max_nodes: Int? = none,
 ) -> Expected {
   var distances = List<u32?>.filled(node_count, none), level_sizes = List<Size>()
   var directions = List<Direction>(), ending = Ending.nothing_left, nearest_target: u32? = none
@@ -47,6 +48,13 @@ pub fn search(
     hops = u32(level_sizes.size)
     size = distances.count(distance => distance == hops)
     if size == 0 { break }
+    reached_count = distances.count(distance => distance is not none)
+    if max_nodes is some(cap) and reached_count > cap {
+      distances = distances.map(distance => if distance == hops { none } else { distance })
+      ending = :at_limit
+      break
+    }
+
     level_sizes.push(size)
     nearest_target = bounds.targets.filter(target => distances[target] == hops).min()
     if nearest_target is not none {
@@ -55,7 +63,7 @@ pub fn search(
     }
 
     if distances.count(distance => distance is none) == Set.of(bounds.avoided).size { break }
-    if bounds.max_hops == Int(hops) {
+    if bounds.max_hops == Int(hops) or max_nodes == reached_count {
       ending = :at_limit
       break
     }
