@@ -18,7 +18,8 @@ const small_divisor = 64
 // The most nodes and links that a small search is given and follows.
 pub fn usual_max_work(graph: Graph) -> Size { graph.node_count / small_divisor }
 
-// Returns none if the search has to pull, or comes to more than `max_work`.
+// Returns none if the search has to pull, or comes to more than `max_work`. A last step that finds
+// too much for the cap never has to pull, and only counts the links that it takes to see that.
 pub fn search(
   graph: Graph,
   starts: [Node],
@@ -69,10 +70,16 @@ pub fn search(
     link_count = frontier.sum(node => graph.successors(node).size)
     prove link_count == right.total(:links, depth)
     way = only else direction.choose(graph.node_count, graph.link_count, frontier.size, link_count)
+    progress.directions.push(way)
+    if link_count > progress.room
+        and area.leads_to_more(graph, frontier, progress.room, max_work - work) {
+      progress.ending = :at_limit
+      break
+    }
+
     work += frontier.size + link_count
     if way is :pull or work > max_work { return none }
 
-    progress.directions.push(way)
     frontier.sort()
     frontier = area.push(graph, frontier, u32(progress.level_sizes.size))
   }
@@ -177,6 +184,25 @@ fn Area.push(edit self, graph: Graph, frontier: [Node], distance: u32) -> List<N
   }
 
   found
+}
+
+// Whether the frontier's first `max_links` links lead to more than `room` new nodes. It stops as
+// soon as they do, so a small cap doesn't pay for all of a hub's links.
+fn Area.leads_to_more(self, graph: Graph, frontier: [Node], room: Int, max_links: Int) -> Bool {
+  if max_links <= room { return false }
+
+  var found = Set<Node>(), followed = 0
+  for from in frontier {
+    for to in graph.successors(from) {
+      if followed == max_links { return false }
+      followed += 1
+      if @visits.has(to) or @avoided.has(to) { continue }
+      found.add(to)
+      if found.size > room { return true }
+    }
+  }
+
+  false
 }
 
 fn Area.forget(edit self, nodes: [Node]) {
