@@ -23,3 +23,13 @@ echo "$out" | grep -q "every distance and parent is right"
 out=$("$PROGRAM" --shape road --links 37500000 --undirected --local 2>&1)
 echo "$out" | grep -q "1000 searches reached 669179 nodes"
 [ "$(echo "$out" | awk '/^searches/ { print $2 }')" -lt 2000 ]
+
+# So do a thousand with a cap of a thousand nodes, on a social network whose hubs have far more.
+out=$("$PROGRAM" --shape social --links 100000000 --undirected --local --max-nodes 1000 2>&1)
+echo "$out" | grep -q "1000 searches reached 37384 nodes"
+[ "$(echo "$out" | awk '/^searches/ { print $2 }')" -lt 2000 ]
+
+# A cap that falls inside a level of millions.
+out=$("$PROGRAM" --shape social --links 100000000 --undirected --max-nodes 1000000)
+echo "$out" | grep -q "^at_limit"
+echo "$out" | grep -q "every distance and parent is right"

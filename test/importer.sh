@@ -42,7 +42,12 @@ fn main() {
 
     near = frontier.search_within(graph, [0, 2], Bounds { max_hops: 1, targets: [1], avoided: [0] })
     Console.print("{near.reached()} {near.ending} {near.nearest_target else 9}")
+    capped = frontier.search_within(graph, [0, 2], Bounds {}, max_nodes: 2)
+    Console.print("{capped.reached()} {capped.ending}")
   }
+
+  // A program may name every field, and then a new one would stop it from building.
+  Bounds { max_hops: _, targets: _, avoided: _ } = Bounds {}
 }
 STET
 
@@ -55,10 +60,12 @@ diff - output.txt <<'EOF'
 [0, 1, 9] [9, 0, 9] [1, 1] [pull, pull]
 9 9 []
 [2, 1] found_target 1
+[0, 2] at_limit
 4 [0, 2] [0, 2]
 [0, 1, 2] [9, 0, 1] [1, 1, 1] [push, push]
 2 1 [0, 1, 2]
 [0, 1, 2] [9, 0, 1] [1, 1, 1] [pull, pull]
 2 1 [0, 1, 2]
 [2, 1] found_target 1
+[0, 2] at_limit
 EOF

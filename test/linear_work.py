@@ -22,6 +22,8 @@ made = networks.make(each(Shape.all), {links}); made.node_count + made.links.siz
     bounds = bounded.make_bounds(graph.node_count, none, {links} / 2, 0); bounds.targets.size
       frontier.search_within(graph, [0], bounds).node_count()
       frontier.search_within(graph, [0], Bounds {{ avoided: bounds.targets }}).node_count()
+    frontier.search_within(graph, [0], Bounds {{}}, none, graph.node_count / 2).node_count()
+    frontier.search_within(graph, [0], Bounds {{}}, none, 10).reached().size
     frontier.search_within(graph, [0], Bounds {{ max_hops: 2, avoided: [1] }}).reached().size
 """
 
@@ -35,11 +37,16 @@ STAGES = [
     ("listing", 5, 3, 140),
     ("seeking targets", 7, 6, 115),
     ("avoiding nodes", 8, 6, 160),
+    ("a large cap", 9, 1, 115),
 ]
 
 # The last line's search is small on these shapes, so its whole budget is far below their size.
 SMALL_SHAPES = ["road", "jumbled", "grid", "chain", "tangle", "island", "sparse"]
 SMALL_BUDGET = 4500
+
+# The line before it has a small cap, and so a fixed budget on every shape, even those with hubs.
+# The costliest is `social`, whose start has 592 links to itself to read before any other.
+CAPPED_BUDGET = 9000
 
 
 def evaluate(lines):
@@ -64,6 +71,12 @@ for kind in ["directed", "undirected"]:
             verdict = "ok" if work <= budget else "TOO MUCH"
             print(f"{verdict}: {name}, {kind} {shape}: {work:.0f} of {budget} for each node and link")
             is_within_budget &= work <= budget
+
+    for shape in cases[0]:
+        work = cases[-2][shape]["work"] - cases[1][shape]["work"]
+        verdict = "ok" if work <= CAPPED_BUDGET else "TOO MUCH"
+        print(f"{verdict}: a small cap, {kind} {shape}: {work} of {CAPPED_BUDGET} in all")
+        is_within_budget &= work <= CAPPED_BUDGET
 
     for shape in SMALL_SHAPES:
         work = cases[-1][shape]["work"] - cases[1][shape]["work"]

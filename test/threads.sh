@@ -25,7 +25,8 @@ done
 # A bounded search's output also has its ending, and a digest of the nodes that it lists.
 for network in "social 1000000" "sparse 1000000" "road 5000000" "layers 2000000" "pulses 300000"; do
   set -- $network
-  for bounds in "--avoided 1000" "--avoided 1000 --targets 3" "--avoided 10 --max-hops 5"; do
+  for bounds in "--avoided 1000" "--avoided 1000 --targets 3" "--avoided 10 --max-hops 5" \
+    "--avoided 10 --max-nodes 20000" "--max-nodes 300000"; do
     STET_CORES=1 "$PROGRAM" --shape "$1" --links "$2" --undirected $bounds > one.txt
     for threads in 2 3 8; do
       STET_CORES=$threads "$PROGRAM" --shape "$1" --links "$2" --undirected $bounds > many.txt
@@ -40,5 +41,7 @@ for shape in social random sparse star; do
     grep -q "every distance and parent is right" forced.txt
     STET_CORES=4 "$PROGRAM" --shape $shape --links 1000000 --only $direction --avoided 1000 \
       --targets 3 > forced.txt
+    STET_CORES=4 "$PROGRAM" --shape $shape --links 1000000 --only $direction --max-nodes 20000 \
+      > forced.txt
   done
 done

@@ -1,13 +1,15 @@
 // The benchmark's bounded searches.
-import frontier { Answer, Bounds, Graph, HopLimit, Node }
+import frontier { Answer, Bounds, Graph, HopLimit, Node, NodeCap }
 import random
 
 const local_searches = 1000
 const local_hops = 20
 const local_avoided_count = 10
 
-// Makes a thousand small searches, each of which avoids ten nodes and lists what it reached.
-pub fn ask_local_questions(graph: Graph) {
+// Makes a thousand small searches, each of which avoids ten nodes and lists what it reached. A cap
+// takes the place of their hop limit.
+pub fn ask_local_questions(graph: Graph, max_nodes: NodeCap?) {
+  max_hops: HopLimit? = if max_nodes is none { local_hops } else { none }
   var rng = random.new(3), reached_count = 0, digest: u32 = 0
   began = Clock.monotonic()
   for _ in 0..local_searches {
@@ -18,8 +20,8 @@ pub fn ask_local_questions(graph: Graph) {
       if at % 2 == 0 { wander(graph, start, edit rng) } else { Node(rng.below(graph.node_count)) }
     })
 
-    bounds = Bounds { max_hops: local_hops, avoided: avoided.filter(node => node != start) }
-    reached = frontier.search_within(graph, [start], bounds).reached()
+    bounds = Bounds { max_hops, avoided: avoided.filter(node => node != start) }
+    reached = frontier.search_within(graph, [start], bounds, none, max_nodes).reached()
     reached_count += reached.size
     digest = digest *% 31 +% digest_of(reached)
   }
@@ -58,8 +60,18 @@ pub fn make_bounds(
 
 // Whether `answer` is `full` cut off where the bounds say. `full` is the answer for the network
 // without the avoided nodes.
-pub fn is_cut_from(answer: Answer, full: Answer, bounds: Bounds) -> Bool {
-  limit = bounds.max_hops else full.level_sizes.size
+pub fn is_cut_from(
+  answer: Answer,
+  full: Answer,
+  bounds: Bounds,
+  max_nodes: NodeCap? = none,
+) -> Bool {
+  var limit = bounds.max_hops else full.level_sizes.size, total = 0
+  for hops, size in full.level_sizes {
+    total += size
+    if max_nodes is some(cap) and total > cap { limit = min(limit, hops - 1) }
+  }
+
   nearest = bounds.targets
     .filter_map(target => full.distance(target).map(hops => (Int(hops), target)))
     .filter(((hops, _)) => hops <= limit)

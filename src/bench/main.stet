@@ -1,5 +1,5 @@
 import cli
-import frontier { Answer, Bounds, Direction, Graph, HopLimit, Link, Node }
+import frontier { Answer, Bounds, Direction, Graph, HopLimit, Link, Node, NodeCap }
 import ./audit
 import ./bounded
 import ./load
@@ -13,8 +13,9 @@ data Bench {
   undirected: Bool,                // follow each link both ways
   only: Direction?,                // take every step in this direction
   load: load.Reading?,             // search 16 times, and read the distances in this way
-  local: Bool,                     // make a thousand searches of 20 hops
+  local: Bool,                     // make a thousand searches of 20 hops, or up to the cap
   max_hops: HopLimit?,             // go no farther than this
+  max_nodes: NodeCap?,             // reach no more nodes than this
   targets: Size = 0,               // how many targets to stop at
   avoided: Size = 0,               // how many nodes to avoid
 }
@@ -23,7 +24,11 @@ data Bench {
 type LinkCount = Int where 0 <= it < 0xffff_ffff
 
 Bench is cli.Cli {
-  shape as "--shape", only as "--only", load as "--load", max_hops as "--max-hops"
+  shape as "--shape",
+  only as "--only",
+  load as "--load",
+  max_hops as "--max-hops",
+  max_nodes as "--max-nodes"
 }
 
 const start: Node = 0
@@ -44,12 +49,12 @@ fn main() -> u8 {
   }
 
   if bench.local {
-    bounded.ask_local_questions(graph)
+    bounded.ask_local_questions(graph, bench.max_nodes)
     return 0
   }
 
   bounds = bounded.make_bounds(graph.node_count, bench.max_hops, bench.targets, bench.avoided)
-  if bounds != Bounds {} {
+  if bench.max_nodes is not none or bounds != Bounds {} {
     return report(bench.search_within(graph, network.links, bounds))
   }
 
@@ -69,7 +74,7 @@ fn Bench.build(self, node_count: Size, links: [Link]) -> Graph {
 // Returns whether the answer is right.
 fn Bench.search_within(self, graph: Graph, links: [Link], bounds: Bounds) -> Bool {
   began = Clock.monotonic()
-  answer = frontier.search_within(graph, [start], bounds, @only)
+  answer = frontier.search_within(graph, [start], bounds, @only, @max_nodes)
   searched = Clock.monotonic()
   reached = answer.reached()
   Log.line("search {(searched - began).ms()} ms, listing {(Clock.monotonic() - searched).ms()} ms")
@@ -80,7 +85,7 @@ fn Bench.search_within(self, graph: Graph, links: [Link], bounds: Bounds) -> Boo
   for node in bounds.avoided { is_open[node] = false }
 
   rest = @build(graph.node_count, links.filter(link => is_open[link.from] and is_open[link.to]))
-  bounded.is_cut_from(answer, frontier.search(rest, [start]), bounds)
+  bounded.is_cut_from(answer, frontier.search(rest, [start]), bounds, @max_nodes)
 }
 
 fn report(is_right: Bool) -> u8 {
