@@ -94,7 +94,16 @@ pub fn search_within(
   claim if fails error { is_first_fault(error, graph, starts, bounds) }
   claim if succeeds { result.node_count() == graph.node_count }
   claim if succeeds {
-    answers.is_right(result, result.distances(), result.parents(), graph, starts, bounds, only)
+    answers.is_right(
+      result,
+      result.distances(),
+      result.parents(),
+      graph,
+      starts,
+      bounds,
+      only,
+      max_nodes,
+    )
   }
 
   if first_outside(graph, starts) is some(node) { fail :bad_start(node) }

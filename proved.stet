@@ -242,7 +242,7 @@ pub fn a_bounded_path_is_allowed(
   spec into = rules.predecessors_in(graph)
   spec distances = answer.distances()
   spec parents = answer.parents()
-  prove answers.is_right(answer, distances, parents, graph, starts, bounds, only)
+  prove answers.is_right(answer, distances, parents, graph, starts, bounds, only, none)
   proof if found is some(path) {
     parents_make_an_open_path(
       into, starts, bounds.avoided, answer.directions.size, distances, parents, path,
@@ -284,7 +284,7 @@ pub fn no_target_is_nearer_or_missed(
   spec into = rules.predecessors_in(graph)
   spec distances = answer.distances()
   spec parents = answer.parents()
-  prove answers.is_right(answer, distances, parents, graph, starts, bounds, only)
+  prove answers.is_right(answer, distances, parents, graph, starts, bounds, only, none)
   proof if network.has_route(starts, other, target) and keeps_within(bounds, other) {
     no_open_path_is_shorter(
       into, starts, bounds.avoided, answer.directions.size, distances, parents, other,
@@ -308,6 +308,7 @@ proof fn no_open_path_is_shorter(
     is_path(into, starts, path)
   require every node in path { not avoided.has(node) }
   claim is_within(distances[path[path.size - 1]], path.size - 1)
+    or step_count < 0
     or (step_count < path.size - 1
       and any distance in distances { distance is some(hops) and hops >= step_count })
 
@@ -409,7 +410,7 @@ pub fn a_bounded_search_is_a_full_one_cut_off(
     full_parents: full.parents(),
   }
 
-  prove answers.is_right(near, both.distances, both.parents, graph, starts, bounds, only)
+  prove answers.is_right(near, both.distances, both.parents, graph, starts, bounds, only, none)
   prove every to in 0..graph.node_count {
     every from: Node {
       both.into[to].has(from) == network.has(Link { from, to: Node(to) })

@@ -1,6 +1,6 @@
 // What a search found, and the ways to read it.
 import parallel
-import ./bounds { Bounds, Ending }
+import ./bounds { Bounds, Ending, NodeCap }
 import ./direction { Direction }
 import ./graph { Graph }
 import ./lookahead { Lookahead }
@@ -47,22 +47,26 @@ pub spec fn is_right(
   starts: [Node],
   bounds: Bounds,
   only: Direction?,
+  max_nodes: NodeCap?,
 ) -> Bool {
   opaque
 
-  step_count = answer.directions.size
-  rules.is_right_within(
-    rules.predecessors_in(graph),
-    starts,
-    bounds.avoided,
-    step_count,
-    distances,
-    parents,
-  )
-    and rules.are_level_sizes(answer.level_sizes, distances)
+  into = rules.predecessors_in(graph)
+  sizes = answer.level_sizes
+  next_size =
+    rules.count_next(into, starts, bounds.avoided, sizes.size, distances, graph.node_count)
+  rules.is_right_within(into, starts, bounds.avoided, kept_steps(answer), distances, parents)
+    and rules.are_level_sizes(sizes, distances)
     and rules.go_the_right_way(answer.directions, graph, only, distances)
-    and rules.has_ended(answer.ending, answer.level_sizes.size, step_count, bounds, distances)
+    and rules.has_ended(
+      answer.ending, sizes, next_size, answer.directions.size, bounds, max_nodes, distances,
+    )
     and rules.is_nearest(answer.nearest_target, bounds.targets, distances)
+}
+
+// How many steps it has all the nodes from. That leaves out one that found too much for the cap.
+pub spec fn kept_steps(answer: Answer) -> Int {
+  if answer.ending is :at_limit { answer.level_sizes.size - 1 } else { answer.directions.size }
 }
 
 // Whether `new` made it of these.
@@ -108,9 +112,9 @@ internal proof fn Answer.is_right_once_over(
     distances[node] == reach.distance(Node(node)) and parents[node] == reach.parent(Node(node))
   }
 
-  claim is_right(self, distances, parents, graph, starts, bounds, only)
+  claim is_right(self, distances, parents, graph, starts, bounds, only, progress.max_nodes)
 
-  truth.is_right(graph, starts, bounds.avoided, level_count, @directions.size, distances, parents)
+  truth.is_right(graph, starts, bounds.avoided, level_count, kept_steps(self), distances, parents)
   prove every depth in 0..level_count {
     truth.total(:nodes, depth) == distances.count(each => rules.is_at(each, depth))
       and truth.total(:nodes, depth) + truth.total(:links, depth)
@@ -119,7 +123,7 @@ internal proof fn Answer.is_right_once_over(
     truth.totals_are_counts(graph, level_count, distances, parents, depth, graph.node_count)
   }
 
-  progress.has_ended(truth, graph, bounds, only, distances, parents)
+  progress.has_ended(truth, graph, starts, bounds, only, distances, parents)
 }
 
 pub fn Answer.node_count(self) -> Size { @reach.node_count() }

@@ -179,6 +179,27 @@ pub proof fn Level.is_the_last<C: Word + Plain>(self, cells: [C]) {
   claim is_finished(@truth, @layout, @depth + 1, cells)
 }
 
+// The cells still hold the earlier levels once this one's are cleared.
+pub proof fn Level.is_left_out<C: Word + Plain>(self, cells: [C], cleared: [C]) {
+  require @is_ready(), @is_full(cells, 0), cleared.size == cells.size >= @truth.size()
+  require every at, cell in cells {
+    cleared[at].bits() == if @layout.distance(cell.bits()) == u32(@depth) { 0 } else { cell.bits() }
+  }
+
+  claim is_finished(@truth, @layout, @depth, cleared)
+
+  @is_the_last(cells)
+  prove every node in 0..@truth.size() {
+    if 0 <= @truth.depth(node) <= @depth {
+      @layout.distance(cells[node].bits()) == u32(@truth.depth(node))
+    }
+  } by {
+    if 0 <= @truth.depth(node) <= @depth {
+      cell_tells_the_truth(@truth, @layout, @depth + 1, cells, Node(node), cells[node].bits())
+    }
+  }
+}
+
 // `cell` is the node's, once the avoided nodes' have been cleared.
 pub proof fn cell_tells_the_truth<C: Word + Plain>(
   truth: Truth,

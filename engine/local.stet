@@ -33,7 +33,16 @@ pub fn search(
   require every node in bounds.avoided { node < graph.node_count }
   claim if result is some(done) {
     done.node_count() == graph.node_count
-      and answer.is_right(done, done.distances(), done.parents(), graph, starts, bounds, only)
+      and answer.is_right(
+        done,
+        done.distances(),
+        done.parents(),
+        graph,
+        starts,
+        bounds,
+        only,
+        max_nodes,
+      )
   }
 
   var work = starts.size + bounds.targets.size + bounds.avoided.size
@@ -51,6 +60,7 @@ pub fn search(
 
     invariant area.truth == right, area.has_level(depth, frontier)
     invariant progress.has_measured(right, graph, only), progress.goes_on(right, bounds)
+    invariant progress.max_nodes == max_nodes
 
     proof right.list_has_the_total(:nodes, frontier, depth, 0, right.size())
     proof right.list_has_the_total(:links, frontier, depth, 0, right.size())
@@ -72,7 +82,7 @@ pub fn search(
     way = only else direction.choose(graph.node_count, graph.link_count, frontier.size, link_count)
     progress.directions.push(way)
     if link_count > progress.room
-        and area.leads_to_more(graph, frontier, progress.room, max_work - work) {
+        and area.leads_to_more(graph, frontier, progress.room, max_work - work, proof_only(depth)) {
       progress.ending = :at_limit
       break
     }
@@ -188,16 +198,35 @@ fn Area.push(edit self, graph: Graph, frontier: [Node], distance: u32) -> List<N
 
 // Whether the frontier's first `max_links` links lead to more than `room` new nodes. It stops as
 // soon as they do, so a small cap doesn't pay for all of a hub's links.
-fn Area.leads_to_more(self, graph: Graph, frontier: [Node], room: Int, max_links: Int) -> Bool {
+fn Area.leads_to_more(
+  self,
+  graph: Graph,
+  frontier: [Node],
+  room: Int,
+  max_links: Int,
+  depth: ProofOnly<Int>,
+) -> Bool {
+  proved require @truth.is_of(graph),
+    0 <= depth,
+    depth + 1 < @truth.size(),
+    @has_level(depth, frontier)
+  claim if result { @truth.total(:nodes, depth + 1) > room }
+
   if max_links <= room { return false }
 
   var found = Set<Node>(), followed = 0
   for from in frontier {
+    invariant every node in found { @truth.is_at(depth + 1, node) }
+
     for to in graph.successors(from) {
+      invariant every node in found { @truth.is_at(depth + 1, node) }
+
+      proof @truth.link_is_sound(Link { from, to })
       if followed == max_links { return false }
       followed += 1
       if @visits.has(to) or @avoided.has(to) { continue }
       found.add(to)
+      proof @truth.total_bounds_the_list(found.keys(), depth + 1, 1 << 32)
       if found.size > room { return true }
     }
   }
@@ -206,6 +235,11 @@ fn Area.leads_to_more(self, graph: Graph, frontier: [Node], room: Int, max_links
 }
 
 fn Area.forget(edit self, nodes: [Node]) {
+  claim @truth == old @truth
+  claim every node: Node {
+    @visits.get(node) == if nodes.has(node) { none } else { (old @visits).get(node) }
+  }
+
   for node in nodes { _ = @visits.swap_remove(node) }
 }
 

@@ -11,6 +11,7 @@ pub data Progress {
   unreached_count: Int,
   // How many more nodes the cap allows. With no cap, it's more than any graph has.
   room: Int,
+  max_nodes: ProofOnly<NodeCap?>,
   level_sizes: List<Size> = [],
   directions: List<Direction> = [],
   // A search whose last step finds nothing leaves this as it is.
@@ -25,7 +26,13 @@ internal fn Progress.new(
   truth: ProofOnly<Truth>,
 ) -> Progress {
   proved require truth.is_of(graph), truth.is_listed(avoided, -1, 0, truth.size())
-  claim result == Progress { unreached_count: result.unreached_count, room: result.room }
+  claim result == Progress {
+    unreached_count: result.unreached_count,
+    room: max_nodes else Int.max_value(),
+    max_nodes: result.max_nodes,
+  }
+
+  claim result.max_nodes == max_nodes
   claim result.unreached_count == truth.count_from(0, truth.size()) <= truth.size()
 
   proof truth.list_has_the_total(:nodes, avoided, -1, 0, truth.size())
@@ -33,6 +40,7 @@ internal fn Progress.new(
   Progress {
     unreached_count: graph.node_count - avoided.size,
     room: max_nodes else Int.max_value(),
+    max_nodes: proof_only(max_nodes),
   }
 }
 
@@ -77,6 +85,8 @@ pub spec fn Progress.has_measured(self, truth: Truth, graph: Graph, only: Direct
   truth.is_of(graph)
     and @unreached_count == truth.count_from(@level_sizes.size, truth.size())
     and @level_sizes.size + @unreached_count <= truth.size()
+    and @level_sizes.sum() + @unreached_count <= truth.size() < 1 << 32
+    and 0 <= @room == (@max_nodes else Int.max_value()) - @level_sizes.sum()
     and (every depth, size in @level_sizes { size > 0 and size == truth.total(:nodes, depth) })
     and every depth, way in @directions { way == way_at(truth, graph, only, depth) }
 }
@@ -93,13 +103,17 @@ spec fn goes_past(truth: Truth, bounds: Bounds, count: Int) -> Bool {
 
 // Whether it has taken a step from each of its levels, and was right to.
 pub spec fn Progress.goes_on(self, truth: Truth, bounds: Bounds) -> Bool {
+  @ending is :nothing_left and @has_stepped(truth, bounds)
+}
+
+spec fn Progress.has_stepped(self, truth: Truth, bounds: Bounds) -> Bool {
   @directions.size == @level_sizes.size
-    and @ending is :nothing_left
+    and @room > 0
     and (@level_sizes.is_empty() or @unreached_count > 0)
     and goes_past(truth, bounds, @level_sizes.size)
 }
 
-// Whether its last step found nothing, or it had a reason not to take one.
+// Whether its last step found nothing or too much, or it had a reason not to take one.
 pub spec fn Progress.is_over(self, truth: Truth, bounds: Bounds) -> Bool {
   last = @level_sizes.size - 1
   if @directions.size == last {
@@ -107,8 +121,12 @@ pub spec fn Progress.is_over(self, truth: Truth, bounds: Bounds) -> Bool {
       and @ending == rules.reason_to_end(
         truth.has_any_at(last, bounds.targets),
         @unreached_count == 0,
-        bounds.max_hops == last,
+        bounds.max_hops == last or @room == 0,
       )
+  } else if @ending is :at_limit {
+    @has_stepped(truth, bounds)
+      and last + 1 < truth.size()
+      and truth.total(:nodes, last + 1) > @room
   } else {
     @goes_on(truth, bounds) and truth.ends_at(@level_sizes.size)
   }
@@ -118,12 +136,33 @@ pub proof fn Progress.has_ended(
   self,
   truth: Truth,
   graph: Graph,
+  starts: [Node],
   bounds: Bounds,
   only: Direction?,
   distances: [u32?],
   parents: [Node?],
 ) {
   require @has_measured(truth, graph, only), @is_over(truth, bounds), truth.avoids(bounds.avoided)
-  require truth.is_told(@level_sizes.size, distances, parents)
-  claim rules.has_ended(@ending, @level_sizes.size, @directions.size, bounds, distances)
+  require truth.starts_at(starts), truth.is_told(@level_sizes.size, distances, parents)
+
+  spec level_count = @level_sizes.size
+  spec into = rules.predecessors_in(graph)
+  spec next_size =
+    rules.count_next(into, starts, bounds.avoided, level_count, distances, graph.node_count)
+  claim rules.has_ended(
+    @ending, @level_sizes, next_size, @directions.size, bounds, @max_nodes, distances,
+  )
+
+  if @directions.size == level_count and level_count < truth.size() {
+    truth.next_is_counted(
+      graph,
+      starts,
+      bounds.avoided,
+      level_count,
+      distances,
+      parents,
+      truth.size(),
+    )
+    if @ending is :nothing_left { truth.total_skips(:nodes, level_count, 0, truth.size()) }
+  }
 }

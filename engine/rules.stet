@@ -1,6 +1,6 @@
 // What makes an answer right, as a condition on each node and its predecessors. The search is
 // proved to meet it, and proved.stet shows that it means what the spec says.
-import ./bounds { Bounds, Ending }
+import ./bounds { Bounds, Ending, NodeCap }
 import ./direction { Direction }
 import ./graph { Graph }
 import ./node { Node }
@@ -110,7 +110,7 @@ pub spec fn work_below(graph: Graph, distances: [u32?], hops: Int, end: Int) -> 
 }
 
 // Like `is_right`, but for a search that avoids some nodes, and only follows the links that leave
-// its first `step_count` levels.
+// its first `step_count` levels. That's -1 if it had no room even for the starts.
 pub spec fn is_right_within(
   into: [List<Node>],
   starts: [Node],
@@ -125,23 +125,29 @@ pub spec fn is_right_within(
       and if avoided.any(each => each == node) {
         distances[node] is none
       } else {
-        (distances[node] == 0) == starts.any(start => start == node) and every from in into[node] {
-          if distances[from] is some(near) and near < step_count {
-            distances[node] is some(far) and far <= near + 1
+        (distances[node] == 0) == (step_count >= 0 and starts.any(start => start == node))
+          and every from in into[node] {
+            if distances[from] is some(near) and near < step_count {
+              distances[node] is some(far) and far <= near + 1
+            }
           }
-        }
       }
   }
 }
 
-// Whether the search went on just as long as it should have, and says why it ended.
+// Whether the search went on just as long as it should have, and says why it ended. The level
+// after its last would have had `next_size` nodes.
 pub spec fn has_ended(
   ending: Ending,
-  level_count: Int,
+  level_sizes: [Size],
+  next_size: Int,
   step_count: Int,
   bounds: Bounds,
+  max_nodes: NodeCap?,
   distances: [u32?],
 ) -> Bool {
+  level_count = level_sizes.size
+  total = level_sizes.sum()
   last = level_count - 1
   has_target = any target in bounds.targets { is_reached(distances, target) }
   is_all_reached = every node, distance in distances {
@@ -149,17 +155,56 @@ pub spec fn has_ended(
   }
 
   reason = if level_count > 0 {
-    reason_to_end(has_target, is_all_reached, bounds.max_hops == last)
+    reason_to_end(has_target, is_all_reached, bounds.max_hops == last or max_nodes == total)
   } else {
     none
   }
 
+  is_next_too_large = max_nodes is some(cap) and total + next_size > cap
   last <= (bounds.max_hops else last)
+    and total <= (max_nodes else total)
     and (every target in bounds.targets {
       if is_reached(distances, target) { is_at(distances[target], last) }
     })
-    and ending == (reason else :nothing_left)
+    and ending == (reason else if is_next_too_large { :at_limit } else { :nothing_left })
     and step_count == level_count - Int(reason is not none)
+}
+
+// Counts the nodes below `end` that would be in the level after the first `level_count`.
+pub spec fn count_next(
+  into: [List<Node>],
+  starts: [Node],
+  avoided: [Node],
+  level_count: Int,
+  distances: [u32?],
+  end: Int,
+) -> Int {
+  decreases end
+  claim result >= 0
+
+  if end <= 0 { return 0 }
+  count_next(into, starts, avoided, level_count, distances, end - 1)
+    + Int(is_next(into, starts, avoided, level_count, distances, end - 1))
+}
+
+pub spec fn is_next(
+  into: [List<Node>],
+  starts: [Node],
+  avoided: [Node],
+  level_count: Int,
+  distances: [u32?],
+  node: Int,
+) -> Bool {
+  0 <= node < into.size
+    and not is_reached(distances, node)
+    and not avoided.any(each => each == node)
+    and if level_count == 0 {
+      starts.any(start => start == node)
+    } else {
+      any from in into[node] {
+        from < distances.size and is_at(distances[from], level_count - 1)
+      }
+    }
 }
 
 // Why a search ends at a level, or none if it takes a step from there.

@@ -5,7 +5,7 @@ import ./rules
 
 // A node's *depth* is its distance, or the number of nodes if no start leads to it. An avoided
 // node's is -1, since the search treats it as reached before it begins. Starts and avoided nodes
-// are their own parents. Hop limits and targets change no depth, only where the search stops.
+// are their own parents. Hop limits, caps and targets change no depth, only where the search stops.
 pub spec data Truth { rows: List<List<Node>>, depths: List<Int>, parents: List<Node> }
 
 pub spec fn Truth.size(self) -> Int { @rows.size }
@@ -287,6 +287,19 @@ pub proof fn Truth.list_bounds_the_total(self, nodes: [Node], level: Int, end: I
   }
 }
 
+// A list of some of a level's nodes, with no repeats, is no longer than the level.
+pub proof fn Truth.total_bounds_the_list(self, nodes: [Node], level: Int, end: Int) {
+  require 0 <= end <= 1 << 32
+  require every node: Node { nodes.count_of(node) <= Int(@is_at(level, node)) }
+  claim @weight_below(:nodes, nodes, end) <= @total_below(:nodes, level, min(end, @size()))
+  decreases end
+
+  if end > 0 {
+    @total_bounds_the_list(nodes, level, end - 1)
+    @weight_adds_a_node(:nodes, nodes, Node(end - 1))
+  }
+}
+
 // The bound that lets a step skip counting its links.
 pub proof fn Truth.links_are_bounded(self, graph: Graph, level: Int, end: Int) {
   require @is_of(graph), 0 <= end <= graph.node_count
@@ -385,7 +398,7 @@ pub proof fn Truth.is_right(
     @starts_at(starts),
     @avoids(avoided),
     @is_told(level_count, distances, parents)
-  require (0 <= step_count < level_count) or @ends_at(level_count)
+  require step_count == level_count - 1 or (step_count >= 0 and @ends_at(level_count))
 
   claim rules.is_right_within(into, starts, avoided, step_count, distances, parents)
 
@@ -399,6 +412,40 @@ pub proof fn Truth.is_right(
     if 0 < @depth(node) < @size() { into[node].has(@parent(node)) }
   } by {
     graph.link_is_listed(@last_hop(Node(node)))
+  }
+}
+
+pub proof fn Truth.next_is_counted(
+  self,
+  graph: Graph,
+  starts: [Node],
+  avoided: [Node],
+  level_count: Int,
+  distances: [u32?],
+  parents: [Node?],
+  end: Int,
+) {
+  spec into = rules.predecessors_in(graph)
+
+  require @is_of(graph), @starts_at(starts), @avoids(avoided)
+  require @is_told(level_count, distances, parents), level_count < @size(), 0 <= end <= @size()
+
+  claim rules.count_next(into, starts, avoided, level_count, distances, end)
+    == @total_below(:nodes, level_count, end)
+
+  decreases end
+
+  if end > 0 {
+    @next_is_counted(graph, starts, avoided, level_count, distances, parents, end - 1)
+    node = Node(end - 1)
+    @node_is_sound(node)
+    graph.link_is_listed(@last_hop(node))
+    prove every from in into[node] { from < @size() and @has_no_shortcut(from, node) } by {
+      graph.link_is_listed(Link { from, to: node })
+    }
+
+    prove rules.is_next(into, starts, avoided, level_count, distances, node)
+      == @is_at(level_count, node)
   }
 }
 

@@ -165,6 +165,12 @@ pub fn clear<C: Word + Plain>(edit visits: Visits<C>, nodes: [Node]) {
 
 // Leaves the nodes at this distance unreached.
 pub fn clear_level<C: Word + Plain>(edit visits: Visits<C>, distance: u32) {
+  claim visits.layout == old visits.layout, visits.cells.size == old visits.cells.size
+  claim every at, cell in old visits.cells {
+    visits.cells[at].bits()
+      == if visits.layout.distance(cell.bits()) == distance { 0 } else { cell.bits() }
+  }
+
   layout = visits.layout
   visits.cells.parallel_chunks(1 << 16, (_, edit cells) => {
     for edit cell in cells {

@@ -36,7 +36,10 @@ type Walk {
 spec fn Walk.truth(self) -> Truth { @pusher.truth }
 
 spec fn Walk.has_kept(self, before: Walk) -> Bool {
-  @truth() == before.truth() and @only == before.only and @avoided == before.avoided
+  @truth() == before.truth()
+    and @only == before.only
+    and @avoided == before.avoided
+    and @progress.max_nodes == before.progress.max_nodes
 }
 
 spec fn Walk.has_measured(self, graph: Graph) -> Bool {
@@ -111,7 +114,16 @@ pub fn search(
   require every target in bounds.targets { target < graph.node_count }
   require every node in bounds.avoided { node < graph.node_count }
   claim result.node_count() == graph.node_count
-  claim answer.is_right(result, result.distances(), result.parents(), graph, starts, bounds, only)
+  claim answer.is_right(
+    result,
+    result.distances(),
+    result.parents(),
+    graph,
+    starts,
+    bounds,
+    only,
+    max_nodes,
+  )
 
   proof truth.truth_exists(graph, starts, bounds.avoided)
   pusher =
@@ -172,7 +184,16 @@ fn Walk.finish<C: Word + Plain>(
     }
 
   claim result.node_count() == graph.node_count
-  claim answer.is_right(result, result.distances(), result.parents(), graph, starts, bounds, @only)
+  claim answer.is_right(
+    result,
+    result.distances(),
+    result.parents(),
+    graph,
+    starts,
+    bounds,
+    @only,
+    @progress.max_nodes,
+  )
 
   spec walk = self
   spec level_count = @progress.level_sizes.size
@@ -384,7 +405,9 @@ fn Walk.measure_and_step<C: Word + Plain>(
   proof if size == 0 { truth.ends_at_an_empty_level(distance) }
   if size == 0 { return false }
   if @progress.ends_before(size) {
+    spec full = found.cells
     visits.clear_level(edit found, distance)
+    proof level.is_left_out(full, found.cells)
     return false
   }
 
