@@ -4,7 +4,7 @@ import ./engine/answer as answers
 import ./engine/graph { links_from, rows_add_up }
 import ./engine/node { Link, Node }
 import ./engine/rules { is_at, is_path, is_right, is_right_within }
-import ./frontier { Answer, Bounds, Direction, Graph }
+import ./frontier { Answer, Bounds, Direction, Graph, NodeCap }
 
 // What a caller has before it builds a graph.
 pub data Network { node_count: Int, links: [Link], is_directed: Bool }
@@ -148,10 +148,15 @@ pub fn few_steps_pull(graph: Graph, starts: [Node]) -> Answer {
   answer
 }
 
-pub fn few_bounded_steps_pull(graph: Graph, starts: [Node], bounds: Bounds) -> Answer {
+pub fn few_bounded_steps_pull(
+  graph: Graph,
+  starts: [Node],
+  bounds: Bounds,
+  max_nodes: NodeCap?,
+) -> Answer {
   claim if succeeds { result.directions.count_of(:pull) <= 20 }
 
-  answer = frontier.search_within(graph, starts, bounds)
+  answer = frontier.search_within(graph, starts, bounds, none, max_nodes)
   spec ways = answer.directions
   spec distances = answer.distances()
   prove rules.go_the_right_way(ways, graph, none, distances),
@@ -229,6 +234,7 @@ pub fn a_bounded_path_is_allowed(
   starts: [Node],
   bounds: Bounds,
   only: Direction?,
+  max_nodes: NodeCap?,
   end: Node,
 ) -> List<Node>? {
   require end < network.node_count
@@ -237,15 +243,21 @@ pub fn a_bounded_path_is_allowed(
   }
 
   graph = network.graph()
-  answer = frontier.search_within(graph, starts, bounds, only)
+  answer = frontier.search_within(graph, starts, bounds, only, max_nodes)
   found = answer.path_to(end)
   spec into = rules.predecessors_in(graph)
   spec distances = answer.distances()
   spec parents = answer.parents()
-  prove answers.is_right(answer, distances, parents, graph, starts, bounds, only, none)
+  prove answers.is_right(answer, distances, parents, graph, starts, bounds, only, max_nodes)
   proof if found is some(path) {
     parents_make_an_open_path(
-      into, starts, bounds.avoided, answer.directions.size, distances, parents, path,
+      into,
+      starts,
+      bounds.avoided,
+      answers.kept_steps(answer),
+      distances,
+      parents,
+      path,
     )
   }
 
@@ -253,12 +265,14 @@ pub fn a_bounded_path_is_allowed(
 }
 
 // The target that's named is one of the caller's. If any path within the bounds leads to a target,
-// one is named, and it's nearer than that, or else as near and no higher.
+// one is named, and it's nearer than that, or else as near and no higher. A cap only hides a target
+// by ending the search at the limit, in fewer hops than that path has.
 pub fn no_target_is_nearer_or_missed(
   network: Network,
   starts: [Node],
   bounds: Bounds,
   only: Direction?,
+  max_nodes: NodeCap?,
   target: Node,
   other: ProofOnly<List<Node>>,
 ) -> Answer {
@@ -274,20 +288,29 @@ pub fn no_target_is_nearer_or_missed(
       and bounds.targets.has(target)
       and network.has_route(starts, other, target)
       and keeps_within(bounds, other) {
-    result.nearest_target is some(named)
-      and (result.level_sizes.size < other.size
-        or (result.level_sizes.size == other.size and named <= target))
+    if result.nearest_target is some(named) {
+      result.level_sizes.size < other.size
+        or (result.level_sizes.size == other.size and named <= target)
+    } else {
+      max_nodes is not none and result.ending is :at_limit and result.level_sizes.size < other.size
+    }
   }
 
   graph = network.graph()
-  answer = frontier.search_within(graph, starts, bounds, only)
+  answer = frontier.search_within(graph, starts, bounds, only, max_nodes)
   spec into = rules.predecessors_in(graph)
   spec distances = answer.distances()
   spec parents = answer.parents()
-  prove answers.is_right(answer, distances, parents, graph, starts, bounds, only, none)
+  prove answers.is_right(answer, distances, parents, graph, starts, bounds, only, max_nodes)
   proof if network.has_route(starts, other, target) and keeps_within(bounds, other) {
     no_open_path_is_shorter(
-      into, starts, bounds.avoided, answer.directions.size, distances, parents, other,
+      into,
+      starts,
+      bounds.avoided,
+      answers.kept_steps(answer),
+      distances,
+      parents,
+      other,
     )
   }
 
@@ -373,6 +396,7 @@ pub fn a_bounded_search_is_a_full_one_cut_off(
   starts: [Node],
   bounds: Bounds,
   only: Direction?,
+  max_nodes: NodeCap?,
   node: Node,
 ) -> (Answer, Answer) {
   require node < network.node_count
@@ -395,13 +419,13 @@ pub fn a_bounded_search_is_a_full_one_cut_off(
   graph = network.graph()
   rest = network.graph_without(bounds.avoided)
   open_starts = starts.filter(start => not bounds.avoided.has(start))
-  near = frontier.search_within(graph, starts, bounds, only)
+  near = frontier.search_within(graph, starts, bounds, only, max_nodes)
   full = frontier.search(rest, open_starts)
   spec both = Comparison {
     into: rules.predecessors_in(graph),
     starts,
     avoided: bounds.avoided,
-    step_count: near.directions.size,
+    step_count: answers.kept_steps(near),
     distances: near.distances(),
     parents: near.parents(),
     open_into: rules.predecessors_in(rest),
@@ -410,7 +434,7 @@ pub fn a_bounded_search_is_a_full_one_cut_off(
     full_parents: full.parents(),
   }
 
-  prove answers.is_right(near, both.distances, both.parents, graph, starts, bounds, only, none)
+  prove answers.is_right(near, both.distances, both.parents, graph, starts, bounds, only, max_nodes)
   prove every to in 0..graph.node_count {
     every from: Node {
       both.into[to].has(from) == network.has(Link { from, to: Node(to) })
@@ -445,7 +469,7 @@ spec fn Comparison.is_right(self) -> Bool {
   is_right_within(@into, @starts, @avoided, @step_count, @distances, @parents)
     and is_right(@open_into, @open_starts, @full_distances, @full_parents)
     and @open_into.size == @into.size < 1 << 32
-    and @step_count >= 0
+    and @step_count >= -1
     and (every node: Node {
       @open_starts.has(node) == (@starts.has(node) and not @avoided.has(node))
     })
@@ -476,7 +500,7 @@ spec fn Comparison.has_same_distances(self, limit: Int) -> Bool {
 }
 
 proof fn Comparison.agrees_up_to(self, limit: Int) {
-  require @is_right(), limit <= @step_count or @has_nothing_left()
+  require @is_right(), limit <= @step_count or (@step_count >= 0 and @has_nothing_left())
   claim @has_same_distances(limit)
   claim every node in 0..@into.size {
     if is_within(@distances[node], limit) { @parents[node] == @full_parents[node] }
