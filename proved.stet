@@ -4,7 +4,7 @@ import ./engine/answer as answers
 import ./engine/graph { links_from, rows_add_up }
 import ./engine/node { Link, Node }
 import ./engine/rules { is_at, is_path, is_right, is_right_within }
-import ./frontier { Answer, Bounds, Direction, Graph, NodeCap }
+import ./frontier { Answer, Bounds, Direction, Ending, Graph, NodeCap }
 
 // What a caller has before it builds a graph.
 pub data Network { node_count: Int, links: [Link], is_directed: Bool }
@@ -535,5 +535,278 @@ proof fn Comparison.paths_agree(self, path: [Node], full_path: [Node]) {
 
   if path.size > 1 {
     @paths_agree(path[..path.size - 1], full_path[..path.size - 1])
+  }
+}
+
+// An answer never has more nodes than its cap.
+pub fn an_answer_fits_its_cap(
+  graph: Graph,
+  starts: [Node],
+  bounds: Bounds,
+  only: Direction?,
+  cap: NodeCap,
+) -> List<Node> {
+  claim if succeeds { result.size <= cap }
+
+  answer = frontier.search_within(graph, starts, bounds, only, cap)
+  nodes = answer.reached()
+  spec distances = answer.distances()
+  prove answers.is_right(answer, distances, answer.parents(), graph, starts, bounds, only, cap)
+  proof sizes_add_up_to_the_list(answer.level_sizes, distances, nodes)
+  nodes
+}
+
+proof fn sizes_add_up_to_the_list(sizes: [Size], distances: [u32?], nodes: [Node]) {
+  require rules.are_level_sizes(sizes, distances), distances.size < 1 << 32
+  require every node: Node {
+    nodes.count_of(node) == Int(rules.is_reached(distances, node))
+  }
+
+  claim sizes.sum() == nodes.size
+
+  sizes_add_up(sizes, distances, sizes.size)
+  count_same(distances, each => is_within(each, sizes.size - 1), each => each is not none)
+  list_counts_the_reached(distances, nodes, distances.size)
+  prove every node in nodes { node < distances.size }
+}
+
+proof fn sizes_add_up(sizes: [Size], distances: [u32?], count: Int) {
+  require rules.are_level_sizes(sizes, distances), 0 <= count <= sizes.size
+  claim sizes[..count].sum() == distances.count(each => is_within(each, count - 1))
+  decreases count
+
+  if count > 0 {
+    sizes_add_up(sizes, distances, count - 1)
+    a_level_adds_its_nodes(distances, count - 1)
+  }
+}
+
+proof fn a_level_adds_its_nodes(distances: [u32?], hops: Int) {
+  claim distances.count(each => is_within(each, hops))
+    == distances.count(each => is_within(each, hops - 1))
+      + distances.count(each => is_at(each, hops))
+
+  if distances.size > 0 {
+    a_level_adds_its_nodes(distances[..distances.size - 1], hops)
+  }
+}
+
+proof fn list_counts_the_reached(distances: [u32?], nodes: [Node], end: Int) {
+  require 0 <= end <= distances.size < 1 << 32
+  require every node: Node {
+    nodes.count_of(node) == Int(rules.is_reached(distances, node))
+  }
+
+  claim nodes.count(node => node < end) == distances[..end].count(each => each is not none)
+  decreases end
+
+  if end > 0 {
+    list_counts_the_reached(distances, nodes, end - 1)
+    a_node_adds_its_repeats(nodes, end)
+  }
+}
+
+proof fn a_node_adds_its_repeats(nodes: [Node], end: Int) {
+  require 0 < end < 1 << 32
+  claim nodes.count(node => node < end)
+    == nodes.count(node => node < end - 1) + nodes.count_of(Node(end - 1))
+
+  if nodes.size > 0 { a_node_adds_its_repeats(nodes[..nodes.size - 1], end) }
+}
+
+// A cap leaves out only the levels that don't fit. If it's greater than the number of nodes that
+// are reached without it, it changes nothing.
+pub fn a_cap_leaves_out_only_what_does_not_fit(
+  graph: Graph,
+  starts: [Node],
+  bounds: Bounds,
+  only: Direction?,
+  cap: NodeCap,
+) -> (Answer, Answer) {
+  claim if succeeds {
+    (capped, free) = result
+    count = capped.level_sizes.size
+    capped.level_sizes.is_prefix_of(free.level_sizes)
+      and if count < free.level_sizes.size {
+        capped.ending is :at_limit and capped.level_sizes.sum() + free.level_sizes[count] > cap
+      }
+  }
+
+  claim if succeeds and cap > result.1.level_sizes.sum() {
+    (capped, free) = result
+    capped.distances() == free.distances()
+      and capped.parents() == free.parents()
+      and capped.level_sizes == free.level_sizes
+      and capped.directions == free.directions
+      and capped.ending == free.ending
+      and capped.nearest_target == free.nearest_target
+  }
+
+  capped = frontier.search_within(graph, starts, bounds, only, cap)
+  free = frontier.search_within(graph, starts, bounds, only)
+  spec query = Query { into: rules.predecessors_in(graph), starts, bounds }
+  spec near = outcome_of(capped, capped.distances(), capped.parents(), cap)
+  spec far = outcome_of(free, free.distances(), free.parents(), none)
+  prove answers.is_right(capped, near.distances, near.parents, graph, starts, bounds, only, cap)
+  prove answers.is_right(free, far.distances, far.parents, graph, starts, bounds, only, none)
+  proof query.cap_only_cuts(near, far, cap)
+  prove rules.go_the_right_way(capped.directions, graph, only, near.distances)
+  prove rules.go_the_right_way(free.directions, graph, only, far.distances)
+  prove if cap > far.sizes.sum() {
+    near.distances == far.distances and capped.directions == free.directions
+  }
+
+  prove if cap > far.sizes.sum() { capped.nearest_target == free.nearest_target }
+  (capped, free)
+}
+
+// What a search is asked, apart from its cap.
+spec data Query { into: List<List<Node>>, starts: List<Node>, bounds: Bounds }
+
+// What it answers under one cap, or none.
+spec data Outcome {
+  max_nodes: NodeCap?,
+  ending: Ending,
+  sizes: List<Size>,
+  step_count: Int,
+  distances: List<u32?>,
+  parents: List<Node?>,
+}
+
+spec fn outcome_of(
+  answer: Answer,
+  distances: [u32?],
+  parents: [Node?],
+  max_nodes: NodeCap?,
+) -> Outcome {
+  Outcome {
+    max_nodes,
+    ending: answer.ending,
+    sizes: answer.level_sizes,
+    step_count: answer.directions.size,
+    distances,
+    parents,
+  }
+}
+
+spec fn Outcome.kept_steps(self) -> Int {
+  if @ending is :at_limit { @sizes.size - 1 } else { @step_count }
+}
+
+spec fn Query.next_size(self, outcome: Outcome, end: Int) -> Int {
+  rules.count_next(@into, @starts, @bounds.avoided, outcome.sizes.size, outcome.distances, end)
+}
+
+spec fn Query.has_levels(self, outcome: Outcome) -> Bool {
+  is_right_within(
+    @into,
+    @starts,
+    @bounds.avoided,
+    outcome.kept_steps(),
+    outcome.distances,
+    outcome.parents,
+  )
+}
+
+spec fn Query.is_answered(self, outcome: Outcome) -> Bool {
+  @has_levels(outcome)
+    and rules.are_level_sizes(outcome.sizes, outcome.distances)
+    and rules.has_ended(
+      outcome.ending,
+      outcome.sizes,
+      @next_size(outcome, @into.size),
+      outcome.step_count,
+      @bounds,
+      outcome.max_nodes,
+      outcome.distances,
+    )
+}
+
+spec fn Outcome.is_same_within(self, other: Outcome, limit: Int) -> Bool {
+  @distances.size == other.distances.size and every node in 0..@distances.size {
+    if is_within(@distances[node], limit) or is_within(other.distances[node], limit) {
+      @distances[node] == other.distances[node]
+    }
+  }
+}
+
+proof fn Query.cap_only_cuts(self, near: Outcome, far: Outcome, cap: NodeCap) {
+  require @is_answered(near), @is_answered(far), near.max_nodes == cap, far.max_nodes is none
+  claim near.sizes.is_prefix_of(far.sizes)
+  claim if near.sizes.size < far.sizes.size {
+    near.ending is :at_limit and near.sizes.sum() + far.sizes[near.sizes.size] > cap
+  }
+
+  claim if cap > far.sizes.sum() { near == Outcome { ..far, max_nodes: cap } }
+
+  if far.sizes.size < near.sizes.size { @only_a_cap_stops_sooner(far, near) }
+  @agree_up_to(near, far, near.sizes.size - 1)
+  near.sizes_agree(far, near.sizes.size - 1)
+  prove near.sizes == far.sizes[..near.sizes.size]
+  if near.sizes.size < far.sizes.size {
+    @only_a_cap_stops_sooner(near, far)
+    prove far.sizes[..near.sizes.size + 1].sum() <= far.sizes.sum()
+  } else {
+    prove near.distances == far.distances and near.parents == far.parents
+    if far.kept_steps() == far.sizes.size {
+      @next_is_a_level(near, far, @into.size)
+      prove @next_size(near, @into.size) == 0
+    }
+  }
+}
+
+proof fn Query.only_a_cap_stops_sooner(self, near: Outcome, far: Outcome) {
+  require @is_answered(near), @is_answered(far), near.sizes.size < far.sizes.size
+  claim near.ending is :at_limit
+    and near.max_nodes is some(cap)
+    and near.sizes.sum() + far.sizes[near.sizes.size] > cap
+
+  count = near.sizes.size
+  @agree_up_to(near, far, count - 1)
+  @next_is_a_level(near, far, @into.size)
+  prove @next_size(near, @into.size) == far.sizes[count] > 0
+
+  // So `near` lacks a node, and it has no target, or `far` would have ended there too.
+  node = far.distances.find_where(each => is_at(each, count)) else 0
+  prove node < @into.size and is_at(far.distances[node], count)
+  prove near.distances[node] is none and not @bounds.avoided.any(each => each == node)
+  prove every target in @bounds.targets { not rules.is_reached(near.distances, target) }
+  if near.kept_steps() == count { @agree_up_to(near, far, count) }
+}
+
+proof fn Query.agree_up_to(self, near: Outcome, far: Outcome, limit: Int) {
+  require @has_levels(near), @has_levels(far), limit <= near.kept_steps(), limit <= far.kept_steps()
+  claim near.is_same_within(far, limit)
+  claim every node in 0..@into.size {
+    if is_within(near.distances[node], limit) { near.parents[node] == far.parents[node] }
+  }
+
+  decreases limit
+
+  if limit > 0 { @agree_up_to(near, far, limit - 1) }
+}
+
+proof fn Outcome.sizes_agree(self, other: Outcome, last: Int) {
+  require @is_same_within(other, last), last < @sizes.size, last < other.sizes.size
+  require rules.are_level_sizes(@sizes, @distances),
+    rules.are_level_sizes(other.sizes, other.distances)
+  claim every hops in 0..last + 1 { @sizes[hops] == other.sizes[hops] }
+}
+
+// The nodes that would have come after `near`'s levels are the next level of `far`.
+proof fn Query.next_is_a_level(self, near: Outcome, far: Outcome, end: Int) {
+  spec count = near.sizes.size
+
+  require @has_levels(far), count <= far.kept_steps(), 0 <= end <= @into.size
+  require near.is_same_within(far, count - 1), rules.are_level_sizes(near.sizes, near.distances)
+
+  claim @next_size(near, end) == far.distances[..end].count(each => is_at(each, count))
+
+  decreases end
+
+  if end > 0 {
+    @next_is_a_level(near, far, end - 1)
+    prove rules.is_next(@into, @starts, @bounds.avoided, count, near.distances, end - 1)
+      == is_at(far.distances[end - 1], count)
   }
 }
