@@ -12,7 +12,7 @@ stet new . tool empty > /dev/null
 stet add "$package" graphs/frontier > /dev/null
 
 cat > src/main.stet <<'STET'
-import graphs/frontier { Answer, Bounds, Direction, Graph, Link, Node }
+import graphs/frontier { Answer, Bounds, Direction, Graph, Link, Node, NodeCap }
 
 pub fn build(node_count: Int, links: [Link], is_directed: Bool) -> Graph {
   require 0 <= node_count < 1 << 32
@@ -46,6 +46,12 @@ pub fn search_near(graph: Graph, start: Node, bounds: Bounds) -> Answer {
   frontier.search_within(graph, [start], bounds)
 }
 
+pub fn search_few(graph: Graph, start: Node, cap: NodeCap) -> Answer {
+  claim if succeeds { result.level_sizes.sum() <= cap }
+
+  frontier.search_within(graph, [start], Bounds {}, max_nodes: cap)
+}
+
 pub fn list(answer: Answer) -> List<Node> {
   claim every node in result { answer.distance(node) is not none }
 
@@ -65,6 +71,7 @@ fn main() {
     graph = build(3, [Link { from: 0, to: 1 }, Link { from: 2, to: 1 }], is_directed)
     Console.print("{hops_to(search(graph, 0, none), 2) else -1}")
     Console.print("{list(search_near(graph, 2, Bounds { max_hops: 2, avoided: [0] }))}")
+    Console.print("{list(search_few(graph, 1, 2))}")
   }
 }
 STET
@@ -73,5 +80,7 @@ STET
 stet release --fresh
 [ "$(out/main)" = "-1
 [2, 1]
+[1]
 2
-[2, 1]" ]
+[2, 1]
+[1]" ]
