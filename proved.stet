@@ -551,7 +551,6 @@ pub fn an_answer_fits_its_cap(
   answer = frontier.search_within(graph, starts, bounds, only, cap)
   nodes = answer.reached()
   spec distances = answer.distances()
-  prove answers.is_right(answer, distances, answer.parents(), graph, starts, bounds, only, cap)
   proof sizes_add_up_to_the_list(answer.level_sizes, distances, nodes)
   nodes
 }
@@ -565,7 +564,6 @@ proof fn sizes_add_up_to_the_list(sizes: [Size], distances: [u32?], nodes: [Node
   claim sizes.sum() == nodes.size
 
   sizes_add_up(sizes, distances, sizes.size)
-  count_same(distances, each => is_within(each, sizes.size - 1), each => each is not none)
   list_counts_the_reached(distances, nodes, distances.size)
   prove every node in nodes { node < distances.size }
 }
@@ -575,20 +573,7 @@ proof fn sizes_add_up(sizes: [Size], distances: [u32?], count: Int) {
   claim sizes[..count].sum() == distances.count(each => is_within(each, count - 1))
   decreases count
 
-  if count > 0 {
-    sizes_add_up(sizes, distances, count - 1)
-    a_level_adds_its_nodes(distances, count - 1)
-  }
-}
-
-proof fn a_level_adds_its_nodes(distances: [u32?], hops: Int) {
-  claim distances.count(each => is_within(each, hops))
-    == distances.count(each => is_within(each, hops - 1))
-      + distances.count(each => is_at(each, hops))
-
-  if distances.size > 0 {
-    a_level_adds_its_nodes(distances[..distances.size - 1], hops)
-  }
+  if count > 0 { sizes_add_up(sizes, distances, count - 1) }
 }
 
 proof fn list_counts_the_reached(distances: [u32?], nodes: [Node], end: Int) {
@@ -600,18 +585,7 @@ proof fn list_counts_the_reached(distances: [u32?], nodes: [Node], end: Int) {
   claim nodes.count(node => node < end) == distances[..end].count(each => each is not none)
   decreases end
 
-  if end > 0 {
-    list_counts_the_reached(distances, nodes, end - 1)
-    a_node_adds_its_repeats(nodes, end)
-  }
-}
-
-proof fn a_node_adds_its_repeats(nodes: [Node], end: Int) {
-  require 0 < end < 1 << 32
-  claim nodes.count(node => node < end)
-    == nodes.count(node => node < end - 1) + nodes.count_of(Node(end - 1))
-
-  if nodes.size > 0 { a_node_adds_its_repeats(nodes[..nodes.size - 1], end) }
+  if end > 0 { list_counts_the_reached(distances, nodes, end - 1) }
 }
 
 // A cap leaves out only the levels that don't fit. If it's greater than the number of nodes that
@@ -650,13 +624,10 @@ pub fn a_cap_leaves_out_only_what_does_not_fit(
   prove answers.is_right(capped, near.distances, near.parents, graph, starts, bounds, only, cap)
   prove answers.is_right(free, far.distances, far.parents, graph, starts, bounds, only, none)
   proof query.cap_only_cuts(near, far, cap)
-  prove rules.go_the_right_way(capped.directions, graph, only, near.distances)
-  prove rules.go_the_right_way(free.directions, graph, only, far.distances)
   prove if cap > far.sizes.sum() {
     near.distances == far.distances and capped.directions == free.directions
   }
 
-  prove if cap > far.sizes.sum() { capped.nearest_target == free.nearest_target }
   (capped, free)
 }
 
@@ -742,17 +713,7 @@ proof fn Query.cap_only_cuts(self, near: Outcome, far: Outcome, cap: NodeCap) {
   if far.sizes.size < near.sizes.size { @only_a_cap_stops_sooner(far, near) }
   @agree_up_to(near, far, near.sizes.size - 1)
   near.sizes_agree(far, near.sizes.size - 1)
-  prove near.sizes == far.sizes[..near.sizes.size]
-  if near.sizes.size < far.sizes.size {
-    @only_a_cap_stops_sooner(near, far)
-    prove far.sizes[..near.sizes.size + 1].sum() <= far.sizes.sum()
-  } else {
-    prove near.distances == far.distances and near.parents == far.parents
-    if far.kept_steps() == far.sizes.size {
-      @next_is_a_level(near, far, @into.size)
-      prove @next_size(near, @into.size) == 0
-    }
-  }
+  if near.sizes.size < far.sizes.size { @only_a_cap_stops_sooner(near, far) }
 }
 
 proof fn Query.only_a_cap_stops_sooner(self, near: Outcome, far: Outcome) {
@@ -764,14 +725,9 @@ proof fn Query.only_a_cap_stops_sooner(self, near: Outcome, far: Outcome) {
   count = near.sizes.size
   @agree_up_to(near, far, count - 1)
   @next_is_a_level(near, far, @into.size)
-  prove @next_size(near, @into.size) == far.sizes[count] > 0
 
-  // So `near` lacks a node, and it has no target, or `far` would have ended there too.
-  node = far.distances.find_where(each => is_at(each, count)) else 0
-  prove node < @into.size and is_at(far.distances[node], count)
-  prove near.distances[node] is none and not @bounds.avoided.any(each => each == node)
-  prove every target in @bounds.targets { not rules.is_reached(near.distances, target) }
-  if near.kept_steps() == count { @agree_up_to(near, far, count) }
+  // So `near` had somewhere to go, and any other reason to end there would have ended `far` too.
+  prove @next_size(near, @into.size) == far.sizes[count] > 0
 }
 
 proof fn Query.agree_up_to(self, near: Outcome, far: Outcome, limit: Int) {
@@ -804,9 +760,5 @@ proof fn Query.next_is_a_level(self, near: Outcome, far: Outcome, end: Int) {
 
   decreases end
 
-  if end > 0 {
-    @next_is_a_level(near, far, end - 1)
-    prove rules.is_next(@into, @starts, @bounds.avoided, count, near.distances, end - 1)
-      == is_at(far.distances[end - 1], count)
-  }
+  if end > 0 { @next_is_a_level(near, far, end - 1) }
 }

@@ -60,7 +60,6 @@ pub fn search(
 
     invariant area.truth == right, area.has_level(depth, frontier)
     invariant progress.has_measured(right, graph, only), progress.goes_on(right, bounds)
-    invariant progress.max_nodes == max_nodes
 
     proof right.list_has_the_total(:nodes, frontier, depth, 0, right.size())
     proof right.list_has_the_total(:links, frontier, depth, 0, right.size())

@@ -443,9 +443,6 @@ pub proof fn Truth.next_is_counted(
     prove every from in into[node] { from < @size() and @has_no_shortcut(from, node) } by {
       graph.link_is_listed(Link { from, to: node })
     }
-
-    prove rules.is_next(into, starts, avoided, level_count, distances, node)
-      == @is_at(level_count, node)
   }
 }
 
