@@ -1,6 +1,6 @@
 # frontier
 
-A parallel breadth-first search, as a Stet package. Given links and starting nodes, it finds each node's distance, its parent and a shortest path, and the size of each level. A node's parent is its lowest-numbered predecessor one level nearer, so the answer is the same on any number of threads. A search can stop at a hop limit or at the nearest target, and can avoid nodes.
+A parallel breadth-first search, as a Stet package. Given links and starting nodes, it finds each node's distance, its parent and a shortest path, and the size of each level. A node's parent is its lowest-numbered predecessor one level nearer, so the answer is the same on any number of threads. A search can stop at a hop limit, at a cap on the nodes that it reaches or at the nearest target, and can avoid nodes.
 
 ## Using it
 Add it to your project with `stet add DIR graphs/frontier`, where DIR is this folder. It needs no grants.
@@ -23,6 +23,9 @@ fn main() {
 
   detour = frontier.search_within(graph, [0], Bounds { targets: [3], avoided: [1] })
   Console.print("{detour.ending} {detour.reached()}")  // found_target [0, 2, 3]
+
+  few = frontier.search_within(graph, [0], Bounds {}, max_nodes: 3)
+  Console.print("{few.ending} {few.reached()}")  // at_limit [0, 1, 2]
 }
 ```
 
@@ -30,7 +33,7 @@ fn main() {
 |-|-|
 | `Graph.directed(node_count, links)`, `Graph.undirected(…)` | A graph of up to 2^32 - 1 nodes, which any number of searches can share. A bad count or link fails with a `GraphError`. |
 | `frontier.search(graph, starts)` | An `Answer`, or the failure `BadStart`. To force every step one way, add `only: :push` or `only: :pull`. |
-| `frontier.search_within(graph, starts, bounds)` | The same within `Bounds`, and it takes `only` too. It fails with a `SearchError`, which is `bad_start`, `bad_target` or `bad_avoided` and the node. |
+| `frontier.search_within(graph, starts, bounds)` | The same within `Bounds`, and it takes `only` and `max_nodes` too. It fails with a `SearchError`, which is `bad_start`, `bad_target` or `bad_avoided` and the node. |
 | `answer.distance(node)`, `distances()` | The fewest hops from any start, or none if the node wasn't reached. |
 | `answer.parent(node)`, `parents()` | The parent, or none for a start or a node that wasn't reached. |
 | `answer.path_to(node)` | The nodes from a start to this one, or none. |
@@ -38,12 +41,13 @@ fn main() {
 | `answer.level_sizes`, `answer.directions` | How many nodes are at each distance, and which way each step went. |
 | `answer.ending`, `answer.nearest_target` | Why the search ended, which is `found_target`, `nothing_left` or `at_limit`, and the target that it found, or none. |
 
-`Bounds` has three fields, which can be given in any mix. They belong to one search, and never change the graph. The lists may have any order and repeats, and an empty one bounds nothing.
+There are four bounds, which can be given in any mix. The first three are the fields of `Bounds`, and the last is an argument of `search_within`. They belong to one search, and never change the graph. The lists may have any order and repeats, and an empty one bounds nothing.
 - `max_hops`: no node farther than this is reached. It's a `HopLimit`, which can't be negative, so test a number from outside with `HopLimit.of`.
 - `targets`: the search ends at the first level that holds one. That level is whole, and its lowest-numbered target is the nearest.
 - `avoided`: these are never reached, even as starts or targets, and no path goes through them.
+- `max_nodes`: no more nodes than this are reached. The starts count, each once, and avoided nodes don't. It's a `NodeCap`, which is 1 or more, so test a number from outside with `NodeCap.of`. **A level that doesn't fit is left out whole,** with any target in it. So an answer may be far smaller than its cap, and it's empty if the starts don't fit.
 
-A level that holds a target ends the search with `found_target`. Failing that, it's `nothing_left` if every node that isn't avoided has been reached, and then `at_limit` if the level is at the limit, whether or not anything lies beyond. A step that finds nothing also ends with `nothing_left`.
+A level that holds a target ends the search with `found_target`. Failing that, it's `nothing_left` if every node that isn't avoided has been reached, and then `at_limit` if the level is at the hop limit or uses up the cap, whether or not anything lies beyond. A step that finds nothing also ends with `nothing_left`, and a level that doesn't fit ends it with `at_limit`. Either way the last step is listed in `directions`.
 
 It uses every core, or as many as `STET_CORES` says. Inside a server's request, Stet keeps it to one. demo/main.stet is a longer example.
 
@@ -57,6 +61,7 @@ While the frontier is small, a step *pushes* along its links (engine/push.stet).
 - If most nodes have up to four links, to numbers within 32,767 of their own, the graph keeps those rows in a shorter form too (engine/nearby.stet). So number a map's nodes by where they are.
 - An avoided node is marked as reached before the search begins, so nothing finds it, and it's cleared at the end.
 - `search_within` first tries a search on one thread that keeps only what it reaches, in a hash table (engine/local.stet). If the nodes that it's given, and the nodes and links that it follows, come to over a 64th of the graph's node count, it begins again in the usual way.
+- Under a cap, that search first looks at just enough links to see whether the next level is too large, so it needn't read all of a hub's. If it is, the step is listed with the direction that was chosen for it, even if that's a pull.
 
 ## Speed
 The benchmark makes a network of a hundred million links, searches it, and checks every distance and parent. It needs up to 4 GB, and `--links` makes it smaller. With `--load list` it searches 16 times instead, and after each it reads every distance and a thousand paths.
@@ -96,27 +101,30 @@ On a road map of 25 million junctions, **a thousand searches of 20 hops take 0.1
 
 Listing the 90 million levels of a chain takes 0.8 s.
 
+With `--max-nodes 1000` in place of the hop limit, the thousand searches take 0.24 s on that map, 0.09 s on the social network, and 0.12 s on the star, whose hub has a hundred million links.
+
 A small search still pays for the whole graph in these cases:
 - **It's forced to pull.** Each step then reads the whole graph, so one search of 20 hops on that map takes 2.3 s.
 - **It's made by `search`,** which always sets up a cell for every node, and whose `reached()` reads them all. If you expect to reach little, call `search_within` with `Bounds {}`.
 - **You call `distances()` or `parents()`,** which have an item for every node. Use `reached()`, and ask about those nodes.
-- **It passes that 64th of the node count,** and then costs what `search` does for the same levels. On that map, that's at about 100,000 nodes.
+- **It passes that 64th of the node count,** and then costs what `search` does for the same levels. On that map, that's at about 100,000 nodes. Repeated links count toward it. If a level then doesn't fit the cap, it's found in full and cleared again, which reads every cell, in about 0.02 s on that map.
 
 ### Memory
 A graph keeps 8 bytes for each link, and 4 for each node (8 if it's directed, and twice that once `link_count` reaches 2^32). The shorter rows add 1 or 8 for each node. Building it briefly takes 2 more for each link (4 if it's undirected), and up to twice as much again if a few nodes with nearby numbers have most of the links. An answer keeps 9 bytes for each level and 4 for each node, or 8 if a distance and a parent don't fit in 32 bits together. That counts nodes that have no links, so number yours without large gaps. A small bounded search's answer instead keeps a hash table's entry for each node that it reached.
 
 ## What's proved
-These hold for every graph that a caller can build and any starts and bounds, whether the search chooses its directions or is forced.
+These hold for every graph that a caller can build and any starts, bounds and cap, whether the search chooses its directions or is forced.
 - **Refusals.** Building a graph fails exactly when the node count is out of range or a link names a node outside it. A search fails exactly when a start, a target or an avoided node is outside the graph. The failure names that count, the first such link, or for `search` one such start. For `search_within` it names the first such node and its list, taking the starts, the targets and the avoided nodes in that order.
 - **Links.** A graph's successors and predecessors are just the links that it was given, each as many times, and the predecessors are in ascending order.
 - **Distances and parents.** Without bounds, every distance is the true fewest hops, a node has none only if no start leads to it, and each parent is the lowest-numbered predecessor one level nearer. Only one answer fits that, so no choice of direction changes it.
 - **Paths.** Without bounds, a path from `path_to` leads from a start to its node along the caller's own links, and no other is shorter. It's none only if there's no path.
 - **Level sizes** count the nodes at each distance.
 - **Bounds.** A bounded search has exactly the distances, parents, paths and level sizes of a full search of the network without its avoided nodes, cut off after the last level. Its paths follow the caller's links, and never pass the limit or go through an avoided node.
-- **Targets.** The one that's named is one of the caller's, and is in the last level. If any path within the bounds leads to a target, one is named, and no such target is nearer, or as near with a lower number.
+- **Targets.** The one that's named is one of the caller's, and is in the last level. If any path within the bounds leads to a target, one is named, and no such target is nearer, or as near with a lower number. The one exception is a search that its cap ends at the limit, in fewer hops than that path has.
+- **The cap.** An answer never has more nodes than its cap. Its levels are the first ones of the same search without the cap, and it only stops short of that where the next level wouldn't fit. A cap that's greater than that search's level sizes add up to changes no distance, parent, level size, direction, ending or nearest target.
 - **Endings.** A search ends at just the level that the rule above gives, and for that reason. If it ends with nothing left, nothing was cut off.
 - **The list** from `reached` has each node that has a distance once, and no others, by distance and then by number.
-- **Directions.** Unless it's forced, a step pulls exactly when its frontier's nodes and links come to at least a 20th of the graph's, even where it skips counting them. So a search pulls at most 20 times.
+- **Directions.** Unless it's forced, a step is listed as a pull exactly when its frontier's nodes and links come to at least a 20th of the graph's, even where it skips counting them. So a search pulls at most 20 times.
 - **Reading** a graph's links or an answer's distances, parents and paths never panics, for a node in the graph.
 
 To check what's claimed, read `search` and `search_within` in frontier.stet, their terms in engine/answer.stet (`is_right`) and engine/rules.stet, the constructors in engine/graph.stet, and proved.stet. The other claims are steps toward those. They cover the packed cells and their widening, the shorter rows, the mail and the bitmaps, and compare each level with the right answer in engine/truth.stet.
@@ -127,7 +135,7 @@ To check what's claimed, read `search` and `search_within` in frontier.stet, the
 - They say nothing of time or memory, apart from the number of pulls.
 
 ## What's only tested
-- **That the work is linear.** test/linear_work.py counts the work of building, searching, reading and listing 13 shapes of four million links, and of searching them with two million targets or avoided nodes, and holds each to a budget for each node and link. On seven of them, it holds a small search to a fixed budget. It can't speak for other shapes, and would miss a growth as slow as a logarithm's. The times under Speed are measured by hand.
-- **Real threads and real sizes.** Every shape gets the same answer on 1, 2, 3 and 8 threads, and so do five of them with bounds. The social and road ones are checked at a hundred million links, and the thousand small searches have to take under two seconds (test/). No test comes near 2^32 nodes or links.
-- **That nothing panics or hangs.** On generated graphs, the search is compared with a plain version (tests/), with and without bounds, when it pushes, pulls or chooses. That's repeated with limits so low that a small graph is shared among threads' stripes and outgrows its 32 bits, and again in the hash table with no limit on its work. Each form of the rows and each kind of step has tests of its own.
+- **That the work is linear.** test/linear_work.py counts the work of building, searching, reading and listing 13 shapes of four million links, and of searching them with two million targets or avoided nodes or a cap of half their nodes, and holds each to a budget for each node and link. On seven of them, it holds a small search to a fixed budget, and on all of them, a search with a cap of ten. It can't speak for other shapes, and would miss a growth as slow as a logarithm's. The times under Speed are measured by hand.
+- **Real threads and real sizes.** Every shape gets the same answer on 1, 2, 3 and 8 threads, and so do five of them with bounds and caps. The social and road ones are checked at a hundred million links, and the thousand small searches have to take under two seconds, by hop limit on the road map and by cap on the social network (test/). No test comes near 2^32 nodes or links.
+- **That nothing panics or hangs.** On generated graphs, the search is compared with a plain version (tests/), with and without bounds and caps, when it pushes, pulls or chooses. That's repeated with limits so low that a small graph is shared among threads' stripes and outgrows its 32 bits, and again in the hash table with no limit on its work. Each form of the rows and each kind of step has tests of its own.
 - **That a program that imports the package can be released** (test/importer.sh). If it has claims of its own, its release proves ours again and may assume less, so a proof can pass here and fail there. slow/importer_claims.sh tries one such program. The gate doesn't run that, so run it after changing a proof.

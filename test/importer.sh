@@ -22,7 +22,8 @@ awk '/^```stet/ { is_code = 1; next } /^```/ { is_code = 0 } is_code' "$package/
 release
 [ "$(out/main)" = "[0, 1, 3]
 [1, 2, 1]
-found_target [0, 2, 3]" ]
+found_target [0, 2, 3]
+at_limit [0, 1, 2]" ]
 
 # The same goes for a program that reaches all that the package offers.
 cat > src/main.stet <<'STET'
