@@ -135,7 +135,7 @@ To check what's claimed, read `search` and `search_within` in frontier.stet, the
 - They say nothing of time or memory, apart from the number of pulls.
 
 ## What's only tested
-- **That the work is linear.** test/linear_work.py counts the work of building, searching, reading and listing 13 shapes of four million links, and of searching them with two million targets or avoided nodes or a cap of half their nodes, and holds each to a budget for each node and link. On seven of them, it holds a small search to a fixed budget, and on all of them, a search with a cap of ten. It can't speak for other shapes, and would miss a growth as slow as a logarithm's. The times under Speed are measured by hand.
+- **That the work is linear.** test/linear_work.py, with its twin for undirected graphs, counts the work of building, searching, reading and listing 13 shapes of four million links, and of searching them with two million targets or avoided nodes or a cap of half their nodes, and holds each to a budget for each node and link. On seven of them, it holds a small search to a fixed budget, and on all of them, a search with a cap of ten. It can't speak for other shapes, and would miss a growth as slow as a logarithm's. The times under Speed are measured by hand.
 - **Real threads and real sizes.** Every shape gets the same answer on 1, 2, 3 and 8 threads, and so do five of them with bounds and caps. The social and road ones are checked at a hundred million links, and the thousand small searches have to take under two seconds, by hop limit on the road map and by cap on the social network (test/). No test comes near 2^32 nodes or links.
 - **That nothing panics or hangs.** On generated graphs, the search is compared with a plain version (tests/), with and without bounds and caps, when it pushes, pulls or chooses. That's repeated with limits so low that a small graph is shared among threads' stripes and outgrows its 32 bits, and again in the hash table with no limit on its work. Each form of the rows and each kind of step has tests of its own.
 - **That a program that imports the package can be released** (test/importer.sh). If it has claims of its own, its release proves ours again and may assume less, so a proof can pass here and fail there. slow/importer_claims.sh tries one such program. The gate doesn't run that, so run it after changing a proof.

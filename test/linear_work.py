@@ -4,6 +4,8 @@
 #
 # Comparing two sizes wouldn't do, since a search's work can double where it begins to share its
 # levels among threads, and then stay there.
+#
+# It checks directed graphs, or the kinds that its arguments name.
 import json
 import subprocess
 import sys
@@ -62,7 +64,7 @@ def evaluate(lines):
 
 
 is_within_budget = True
-for kind in ["directed", "undirected"]:
+for kind in sys.argv[1:] or ["directed"]:
     cases = evaluate(LINES.format(kind=kind, links=LINKS))
     for shape, made in cases[0].items():
         size = int(made["results"][-1])
