@@ -47,6 +47,8 @@ There are four bounds, which can be given in any mix. The first three are the fi
 - `avoided`: these are never reached, even as starts or targets, and no path goes through them.
 - `max_nodes`: no more nodes than this are reached. The starts count, each once, and avoided nodes don't. It's a `NodeCap`, which is 1 or more, so test a number from outside with `NodeCap.of`. **A level that doesn't fit is left out whole,** with any target in it. So an answer may be far smaller than its cap, and it's empty if the starts don't fit.
 
+`HopLimit.of` and `NodeCap.of` give none for a number that's too low, and a search takes none to mean no bound. So handle that case yourself: `max_nodes: NodeCap.of(room)` has no cap at all when `room` is 0.
+
 A level that holds a target ends the search with `found_target`. Failing that, it's `nothing_left` if every node that isn't avoided has been reached, and then `at_limit` if the level is at the hop limit or uses up the cap, whether or not anything lies beyond. A step that finds nothing also ends with `nothing_left`, and a level that doesn't fit ends it with `at_limit`. Either way the last step is listed in `directions`.
 
 It uses every core, or as many as `STET_CORES` says. Inside a server's request, Stet keeps it to one. demo/main.stet is a longer example.
@@ -114,17 +116,17 @@ A graph keeps 8 bytes for each link, and 4 for each node (8 if it's directed, an
 
 ## What's proved
 These hold for every graph that a caller can build and any starts, bounds and cap, whether the search chooses its directions or is forced.
-- **Refusals.** Building a graph fails exactly when the node count is out of range or a link names a node outside it. A search fails exactly when a start, a target or an avoided node is outside the graph. The failure names that count, the first such link, or for `search` one such start. For `search_within` it names the first such node and its list, taking the starts, the targets and the avoided nodes in that order.
+- **Refusals.** Building a graph fails exactly when the node count is out of range or a link names a node outside it, and the failure names that count or the first such link. A search fails exactly when a start, a target or an avoided node is outside the graph, and the failure names such a node. `search_within` names the first, checking starts, then targets, then avoided nodes.
 - **Links.** A graph's successors and predecessors are just the links that it was given, each as many times, and the predecessors are in ascending order.
 - **Distances and parents.** Without bounds, every distance is the true fewest hops, a node has none only if no start leads to it, and each parent is the lowest-numbered predecessor one level nearer. Only one answer fits that, so no choice of direction changes it.
 - **Paths.** Without bounds, a path from `path_to` leads from a start to its node along the caller's own links, and no other is shorter. It's none only if there's no path.
 - **Level sizes** count the nodes at each distance.
 - **Bounds.** A bounded search has exactly the distances, parents, paths and level sizes of a full search of the network without its avoided nodes, cut off after the last level. Its paths follow the caller's links, and never pass the limit or go through an avoided node.
-- **Targets.** The one that's named is one of the caller's, and is in the last level. If any path within the bounds leads to a target, one is named, and no such target is nearer, or as near with a lower number. The one exception is a search that its cap ends at the limit, in fewer hops than that path has.
-- **The cap.** An answer never has more nodes than its cap. Its levels are the first ones of the same search without the cap, and it only stops short of that where the next level wouldn't fit. A cap that's greater than that search's level sizes add up to changes no distance, parent, level size, direction, ending or nearest target.
-- **Endings.** A search ends at just the level that the rule above gives, and for that reason. If it ends with nothing left, nothing was cut off.
+- **Targets.** The target that's named is one of the caller's, and is in the last level. No target within the bounds is nearer, or as near with a lower number. If any path within the bounds leads to a target, one is named, unless the cap ends the search first. A cap can hide even a target that's a start, or one hop from a start.
+- **The cap.** An answer never has more nodes than its cap. It has the same levels as the search without the cap, up to the first that doesn't fit. If the search without the cap reaches fewer nodes than the cap allows, the two answers are the same.
+- **Endings.** A search ends at the level, and for the reason, given under "Using it". If it ends with `nothing_left`, nothing was cut off.
 - **The list** from `reached` has each node that has a distance once, and no others, by distance and then by number.
-- **Directions.** Unless it's forced, a step is listed as a pull exactly when its frontier's nodes and links come to at least a 20th of the graph's, even where it skips counting them. So a search pulls at most 20 times.
+- **Directions.** Unless the direction is forced, `directions` lists a step as a pull exactly when its frontier's nodes and links come to at least a 20th of the graph's, and so lists at most 20 pulls. That a step really goes the way that's listed isn't proved. Going the other way would change only its time.
 - **Reading** a graph's links or an answer's distances, parents and paths never panics, for a node in the graph.
 
 To check what's claimed, read `search` and `search_within` in frontier.stet, their terms in engine/answer.stet (`is_right`) and engine/rules.stet, the constructors in engine/graph.stet, and proved.stet. The other claims are steps toward those. They cover the packed cells and their widening, the shorter rows, the mail and the bitmaps, and compare each level with the right answer in engine/truth.stet.
@@ -132,7 +134,7 @@ To check what's claimed, read `search` and `search_within` in frontier.stet, the
 ### Where the proofs stop
 - They're about calls that return. That building, searching and `reached` always end, and never panic, is only tested. Indexes and arithmetic that aren't proved safe are checked at run time, so a slip there would panic, and wouldn't give a wrong answer.
 - They follow each parallel loop as if its passes ran in order, and rely on Stet to give that same result on any number of threads. They also take the claims of Stet's own libraries as given, such as its sort's.
-- They say nothing of time or memory, apart from the number of pulls.
+- They say nothing of time or memory, so it isn't proved that a small hop limit or cap makes a search cheap.
 
 ## What's only tested
 - **That the work is linear.** test/linear_work.py, with its twin for undirected graphs, counts the work of building, searching, reading and listing 13 shapes of four million links, and of searching them with two million targets or avoided nodes or a cap of half their nodes, and holds each to a budget for each node and link. On seven of them, it holds a small search to a fixed budget, and on all of them, a search with a cap of ten. It can't speak for other shapes, and would miss a growth as slow as a logarithm's. The times under Speed are measured by hand.
