@@ -228,3 +228,13 @@ test "if the starts don't fit, nothing is reached" {
   expect answer.directions.is_empty() and answer.distance(0) is none
   expect answer.ending == :at_limit and answer.nearest_target is none
 }
+
+test "searches that share a budget reach nothing once it's used up" {
+  var room = 3
+  first = search_within(town(), [0], Bounds {}, max_nodes: NodeCap.of(room))
+  expect first.reached() == [0, 1, 2] and first.directions == [:push] and first.ending == :at_limit
+
+  room -= first.reached().size
+  second = search_within(town(), [4], Bounds {}, max_nodes: NodeCap.of(room))
+  expect second.reached() == [] and second.ending == :at_limit
+}
