@@ -538,17 +538,17 @@ proof fn Comparison.paths_agree(self, path: [Node], full_path: [Node]) {
   }
 }
 
-// An answer never has more nodes than its cap.
+// An answer never has more nodes than its cap, which is any count that a caller has room for.
 pub fn an_answer_fits_its_cap(
   graph: Graph,
   starts: [Node],
   bounds: Bounds,
   only: Direction?,
-  cap: NodeCap,
+  room: Int,
 ) -> List<Node> {
-  claim if succeeds { result.size <= cap }
+  claim if succeeds and room >= 0 { result.size <= room }
 
-  answer = frontier.search_within(graph, starts, bounds, only, cap)
+  answer = frontier.search_within(graph, starts, bounds, only, NodeCap.of(room))
   nodes = answer.reached()
   spec distances = answer.distances()
   proof sizes_add_up_to_the_list(answer.level_sizes, distances, nodes)

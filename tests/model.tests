@@ -5,14 +5,16 @@ import ../engine/local
 import ../engine/walk
 import ./plain
 
-// Searches the links as a directed graph and as an undirected one.
+// Searches the links as a directed graph and as an undirected one. The cap is a plain number, which
+// is tested as a caller would.
 fn expect_plain_answers(
   node_count: Size,
   pairs: [(u32, u32)],
   starts: [Node],
   bounds: Bounds = Bounds {},
-  max_nodes: NodeCap? = none,
+  room: Int? = none,
 ) {
+  max_nodes = if room is some(count) { NodeCap.of(count) } else { none }
   links = pairs.map(((from, to)) => Link { from, to })
   both_ways = pairs.list() + pairs.map(((from, to)) => (to, from))
   expect_answer(
@@ -20,14 +22,14 @@ fn expect_plain_answers(
     starts,
     bounds,
     max_nodes,
-    plain.search(node_count, pairs, starts, bounds, max_nodes),
+    plain.search(node_count, pairs, starts, bounds, room),
   )
   expect_answer(
     Graph.undirected(node_count, links),
     starts,
     bounds,
     max_nodes,
-    plain.search(node_count, both_ways, starts, bounds, max_nodes),
+    plain.search(node_count, both_ways, starts, bounds, room),
   )
 }
 
@@ -99,7 +101,7 @@ test "small graphs get the plain answer under a cap" (
   var rng = random.new(seed)
   links = pairs.map(((from, to)) => (u32(from), u32(to)))
   for bounds in [Bounds {}, random_bounds(12, edit rng)] {
-    expect_plain_answers(12, links, widened(starts), bounds, 1 + rng.below(13))
+    expect_plain_answers(12, links, widened(starts), bounds, rng.below(14))
   }
 }
 
@@ -157,7 +159,7 @@ test "larger graphs get the plain answer under a cap" (seed: u32) {
     bounds = if rng.below(2) == 0 { Bounds {} } else { random_bounds(node_count, edit rng) }
     sizes = plain.search(node_count, pairs, starts, bounds).level_sizes
     edge = sizes.first_items(rng.below(sizes.size + 1)).sum(size => Int(size))
-    for cap in [max(edge - 1 + rng.below(3), 1), 1 + rng.below(node_count)] {
+    for cap in [max(edge - 1 + rng.below(3), 0), rng.below(node_count + 1)] {
       expect_plain_answers(node_count, pairs, starts, bounds, cap)
     }
   }
@@ -165,7 +167,7 @@ test "larger graphs get the plain answer under a cap" (seed: u32) {
 
 test "a chain is cut at its cap, before or after its cells are widened" {
   pairs = List.filled_by(79, at => (u32(at), u32(at + 1)))
-  expect_plain_answers(80, pairs, [0, 40], max_nodes: each(1..=81))
+  expect_plain_answers(80, pairs, [0, 40], room: each(0..=81))
 }
 
 fn random_links(seed: u32) -> List<Link> {
@@ -218,5 +220,5 @@ test "a search in a corner of a graph gets the plain answer, however small it is
   var rng = random.new(seed)
   pairs = List.filled_by(rng.below(40), _ => (u32(rng.below(16)), u32(rng.below(16))))
   expect_plain_answers(1500, pairs, [0, 1], random_bounds(16, edit rng))
-  expect_plain_answers(1500, pairs, [0, 1], random_bounds(16, edit rng), 1 + rng.below(16))
+  expect_plain_answers(1500, pairs, [0, 1], random_bounds(16, edit rng), rng.below(17))
 }
