@@ -1,7 +1,7 @@
 # Notes
 
 ## Open questions about the spec
-- **What if the cap falls inside a level?** The ticket doesn't say, and in each of its cases the cap is used up exactly or never met. Rule 9 keeps levels whole, so a level that doesn't fit is left out, with any target in it, and the search ends *at the limit*. So an answer may be far smaller than its cap, and it's empty if the starts alone don't fit. The alternative is to fill the cap with that level's lowest-numbered nodes. That would change rules 9 and 10, and a small cap would have to read all of a hub's links.
+None.
 
 ## Rules that must always hold
 1. Every distance is the true fewest hops from the nearest start, through no avoided node. Without bounds, a node has no distance only if no start leads to it.
@@ -9,20 +9,20 @@
 3. The whole answer is the same on any number of threads.
 4. The choice of direction depends only on the graph and the frontier, and never changes the answer.
 5. A path follows real links from a start, in the fewest hops, and the level sizes count the nodes at each distance.
-6. A link, start, target or avoided node that names a node outside the graph is refused, and nothing else is. A negative hop limit can't be given, and nor can a cap below 1.
+6. A link, start, target or avoided node that names a node outside the graph is refused, and nothing else is. A negative hop limit or cap can't be given.
 7. A hundred million links take seconds, and no shape of network makes the work grow faster than its size. Nor do millions of targets or avoided nodes, or listing millions of levels.
 8. A program that imports the package can be released, and proves the package's claims only if its own proofs rely on them.
 9. A bounded search gives exactly the distances, parents, paths and level sizes of a full search of the network without its avoided nodes, cut off after the last level. It never changes the graph.
 10. No target that can be reached within the bounds is nearer than the one named, and none is missed.
 11. A small bounded search costs about what it reaches and is given, and not the size of the graph. One with a small cap costs about its cap, even beside a hub. README.md lists the exceptions.
-12. An answer never has more nodes than its cap.
+12. An answer never has more nodes than its cap, even a cap of 0.
 13. A cap that's greater than the number of nodes that the search would reach without it changes nothing in the answer.
 
 ## Other rules
 - A start that's given twice counts once. With no starts, nothing is reached and there are no levels.
 - Repeated links and links from a node to itself are accepted. They change no distance or parent, but they count toward the choice of direction.
 - The starts count toward a cap, each once, and avoided nodes don't.
-- At each level, the first of these that applies decides. If the level doesn't fit in what's left of the cap, it's left out and the search is *at the limit*, and the step that found it is still listed in `directions`. If the level holds a target, the search has *found a target*. If every node that isn't avoided has been reached, there's *nothing left*. If the level is at the hop limit or uses up the cap, it's *at the limit*, whether or not anything lies beyond. Otherwise it takes a step, and if that finds nothing there's *nothing left*, and the step is still listed in `directions`. With no starts, there's *nothing left*.
+- At each level, the first of these that applies decides. If the level doesn't fit in what's left of the cap, it's left out whole, with any target in it, and the search is *at the limit*, and the step that found it is still listed in `directions`. If the level holds a target, the search has *found a target*. If every node that isn't avoided has been reached, there's *nothing left*. If the level is at the hop limit or uses up the cap, it's *at the limit*, whether or not anything lies beyond. Otherwise it takes a step, and if that finds nothing there's *nothing left*, and the step is still listed in `directions`. With no start that isn't avoided, there's *nothing left*, even under a cap of 0.
 - The choice of direction knows nothing of earlier levels or of bounds. It counts the whole graph, and all the links that leave the frontier, even those to avoided nodes.
 - An avoided start isn't a start, and an avoided target is never found. Both lists may have any order and repeats, and an empty one bounds nothing.
 - Starts are checked first, then targets, then avoided nodes, and the first bad one is named.

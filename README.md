@@ -45,11 +45,11 @@ There are four bounds, which can be given in any mix. The first three are the fi
 - `max_hops`: no node farther than this is reached. It's a `HopLimit`, which can't be negative, so test a number from outside with `HopLimit.of`.
 - `targets`: the search ends at the first level that holds one. That level is whole, and its lowest-numbered target is the nearest.
 - `avoided`: these are never reached, even as starts or targets, and no path goes through them.
-- `max_nodes`: no more nodes than this are reached. The starts count, each once, and avoided nodes don't. It's a `NodeCap`, which is 1 or more, so test a number from outside with `NodeCap.of`. **A level that doesn't fit is left out whole,** with any target in it. So an answer may be far smaller than its cap, and it's empty if the starts don't fit.
+- `max_nodes`: no more nodes than this are reached. The starts count, each once, and avoided nodes don't. It's a `NodeCap`, which can't be negative, so test a number from outside with `NodeCap.of`. **A level that doesn't fit is left out whole,** with any target in it. So an answer may be far smaller than its cap, and it's empty if the starts don't fit, as with a cap of 0.
 
-`HopLimit.of` and `NodeCap.of` give none for a number that's too low, and a search takes none to mean no bound. So handle that case yourself: `max_nodes: NodeCap.of(room)` has no cap at all when `room` is 0.
+`HopLimit.of` and `NodeCap.of` give none for a negative number, and a search takes none to mean no bound. So handle that case yourself: `max_nodes: NodeCap.of(room)` has no cap at all when `room` is -1.
 
-A level that holds a target ends the search with `found_target`. Failing that, it's `nothing_left` if every node that isn't avoided has been reached, and then `at_limit` if the level is at the hop limit or uses up the cap, whether or not anything lies beyond. A step that finds nothing also ends with `nothing_left`, and a level that doesn't fit ends it with `at_limit`. Either way the last step is listed in `directions`.
+A level that holds a target ends the search with `found_target`. Failing that, it's `nothing_left` if every node that isn't avoided has been reached, and then `at_limit` if the level is at the hop limit or uses up the cap, whether or not anything lies beyond. A step that finds nothing also ends with `nothing_left`, and a level that doesn't fit ends it with `at_limit`. Either way the last step is listed in `directions`. If there's no start that isn't avoided, it's `nothing_left`, even with a cap of 0.
 
 It uses every core, or as many as `STET_CORES` says. Inside a server's request, Stet keeps it to one. demo/main.stet is a longer example.
 
@@ -123,7 +123,7 @@ These hold for every graph that a caller can build and any starts, bounds and ca
 - **Level sizes** count the nodes at each distance.
 - **Bounds.** A bounded search has exactly the distances, parents, paths and level sizes of a full search of the network without its avoided nodes, cut off after the last level. Its paths follow the caller's links, and never pass the limit or go through an avoided node.
 - **Targets.** The target that's named is one of the caller's, and is in the last level. No target within the bounds is nearer, or as near with a lower number. If any path within the bounds leads to a target, one is named, unless the cap ends the search first. A cap can hide even a target that's a start, or one hop from a start.
-- **The cap.** An answer never has more nodes than its cap. It has the same levels as the search without the cap, up to the first that doesn't fit. If the search without the cap reaches fewer nodes than the cap allows, the two answers are the same.
+- **The cap.** An answer never has more nodes than its cap, even a cap of 0. It has the same levels as the search without the cap, up to the first that doesn't fit. If the search without the cap reaches fewer nodes than the cap allows, the two answers are the same.
 - **Endings.** A search ends at the level, and for the reason, given under "Using it". If it ends with `nothing_left`, nothing was cut off.
 - **The list** from `reached` has each node that has a distance once, and no others, by distance and then by number.
 - **Directions.** Unless the direction is forced, `directions` lists a step as a pull exactly when its frontier's nodes and links come to at least a 20th of the graph's, and so lists at most 20 pulls. That a step really goes the way that's listed isn't proved. Going the other way would change only its time.

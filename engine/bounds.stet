@@ -2,7 +2,7 @@
 import ./node { Node, rising_nodes_differ }
 
 pub type HopLimit = Int where it >= 0
-pub type NodeCap = Int where it >= 1
+pub type NodeCap = Int where it >= 0
 
 // The lists may come in any order, and with repeats. An empty one bounds nothing.
 pub data Bounds {

@@ -96,6 +96,12 @@ pub fn search(
   spec over = progress
   prove over.has_measured(right, graph, only), over.is_over(right, bounds)
   spec reach = Reach.sparse(graph.node_count, area.visits)
+
+  // Without this step, the next takes most of a minute to prove.
+  prove every node: Node {
+    if area.visits.has(node) { node < graph.node_count }
+  }
+
   prove reach.tells(right, over.level_sizes.size)
   proof reach.truth_leads_back(right, over.level_sizes.size)
   done = answer.new(:sparse(graph.node_count, take area.visits), progress, bounds.targets)

@@ -108,8 +108,7 @@ pub spec fn Progress.goes_on(self, truth: Truth, bounds: Bounds) -> Bool {
 
 spec fn Progress.has_stepped(self, truth: Truth, bounds: Bounds) -> Bool {
   @directions.size == @level_sizes.size
-    and @room > 0
-    and (@level_sizes.is_empty() or @unreached_count > 0)
+    and (@level_sizes.is_empty() or (@unreached_count > 0 and @room > 0))
     and goes_past(truth, bounds, @level_sizes.size)
 }
 

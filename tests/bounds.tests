@@ -1,10 +1,11 @@
 // Bounded searches, as a program that imports the package sees them.
 import frontier {
-  Bounds, Direction, Graph, HopLimit, Link, Node, NodeCap, SearchError, search, search_within,
+  Answer, Bounds, Direction, Graph, HopLimit, Link, Node, NodeCap, SearchError, search,
+  search_within,
 }
 
-// A step pulls when its frontier's nodes and links come to 5 or more.
-fn town() -> Graph {
+// With 80 nodes, a step pulls when its frontier's nodes and links come to 5 or more.
+fn town(node_count: Int = 80) -> Graph {
   pairs: List<(Node, Node)> = [
     (0, 1),
     (0, 2),
@@ -16,7 +17,7 @@ fn town() -> Graph {
     (4, 6),
     (5, 7),
   ]
-  Graph.directed(80, pairs.map(((from, to)) => Link { from, to }))
+  Graph.directed(node_count, pairs.map(((from, to)) => Link { from, to }))
 }
 
 test "with no bounds, or a limit that it never meets, a search ends with nothing left" {
@@ -143,10 +144,9 @@ test "a search takes no step once its cap is used up" {
   expect answer.distance(5) is none and answer.parent(5) is none and answer.path_to(5) is none
 }
 
-test "a cap of 1 reaches just the start, and there's no lower one" {
+test "a cap of 1 reaches just the start" {
   answer = search_within(town(), [0], Bounds {}, max_nodes: 1)
   expect answer.reached() == [0] and answer.directions.is_empty() and answer.ending == :at_limit
-  expect NodeCap.of(0) is none and NodeCap.of(-1) is none
 }
 
 test "a cap with room to spare changes nothing" {
@@ -222,6 +222,12 @@ test "a level that doesn't fit is left out with its targets, but its step is lis
   expect answer.distance(5) is none and answer.parent(5) is none and answer.path_to(5) is none
 }
 
+test "a target isn't found in a level that only partly fits" {
+  answer = search_within(town(), [0], Bounds { targets: [3] }, max_nodes: 4)
+  expect answer.reached() == [0, 1, 2] and answer.directions == [:push, :pull]
+  expect answer.ending == :at_limit and answer.nearest_target is none
+}
+
 test "if the starts don't fit, nothing is reached" {
   answer = search_within(town(), [4, 0], Bounds { targets: [0] }, max_nodes: 1)
   expect answer.reached().is_empty() and answer.level_sizes.is_empty()
@@ -237,4 +243,40 @@ test "searches that share a budget reach nothing once it's used up" {
   room -= first.reached().size
   second = search_within(town(), [4], Bounds {}, max_nodes: NodeCap.of(room))
   expect second.reached() == [] and second.ending == :at_limit
+}
+
+fn expect_no_room(answer: Answer) {
+  expect answer.reached() == [] and answer.level_sizes == [] and answer.directions == []
+  expect answer.distance(0) is none and answer.parent(0) is none and answer.path_to(0) is none
+  expect answer.ending == :at_limit and answer.nearest_target is none
+}
+
+test "0 is a cap, and there's no lower one" {
+  expect NodeCap.of(0) == 0 and NodeCap.of(-1) is none
+  expect_no_room(search_within(town(), [0], Bounds {}, max_nodes: NodeCap.of(0)))
+  expect_no_room(search_within(town(), [0], Bounds {}, max_nodes: 0))
+}
+
+// Only the largest of these is searched in the hash table.
+test "a cap of 0 has no room for a start, whatever the graph and the other bounds" {
+  for graph in [town(), town(20_000), Graph.directed(1, [])] {
+    expect_no_room(search_within(graph, [0], Bounds {}, max_nodes: 0))
+    expect_no_room(search_within(graph, [0], Bounds { targets: [0] }, max_nodes: 0))
+    expect_no_room(search_within(graph, [0], Bounds { max_hops: 0 }, only: :pull, max_nodes: 0))
+  }
+}
+
+test "with a cap of 0, there's nothing left if there's no start that isn't avoided" {
+  graph = town(each(80, 20_000))
+  empty = search_within(graph, [], Bounds {}, max_nodes: 0)
+  expect empty.reached() == [] and empty.ending == :nothing_left
+
+  avoided = search_within(graph, [0], Bounds { avoided: [0] }, max_nodes: 0)
+  expect avoided.reached() == [] and avoided.ending == :nothing_left
+}
+
+test "with a cap of 0, a bad node is still refused" {
+  expect search_within(town(), [80], Bounds {}, max_nodes: 0) fails :bad_start(80)
+  expect search_within(town(), [0], Bounds { targets: [81] }, max_nodes: 0) fails :bad_target(81)
+  expect search_within(town(), [0], Bounds { avoided: [82] }, max_nodes: 0) fails :bad_avoided(82)
 }

@@ -15,7 +15,7 @@ test "it accepts only the answer that's cut off in the right place" {
 
 test "it accepts only the answer that has all the levels that fit its cap" {
   chain = Graph.directed(5, List.filled_by(4, at => Link { from: Node(at), to: Node(at + 1) }))
-  (asked, checked) = (each(1..=5), each(1..=5))
+  (asked, checked) = (each(0..=5), each(0..=5))
   answer = search_within(chain, [0], Bounds {}, max_nodes: asked)
   expect is_cut_from(answer, search(chain, [0]), Bounds {}, checked) == (asked == checked)
 }
