@@ -1,7 +1,7 @@
 # Notes
 
 ## Open questions about the spec
-None.
+- **Is it acceptable that an importer's unrelated claim has its release prove ours (rule 8)?** The ticket asks for it to prove just its own. But once a program has any proof, Stet proves each type's claim and `proved require` in the package code that it reaches. Graph's and Answer's claims are what make a search right for any graph that a caller holds, so they stay. The alternatives are to drop those claims, or to have callers trust the package, and the ticket rules out both.
 
 ## Rules that must always hold
 1. Every distance is the true fewest hops from the nearest start, through no avoided node. Without bounds, a node has no distance only if no start leads to it.
@@ -11,7 +11,7 @@ None.
 5. A path follows real links from a start, in the fewest hops, and the level sizes count the nodes at each distance.
 6. A link, start, target or avoided node that names a node outside the graph is refused, and nothing else is. A negative hop limit or cap can't be given.
 7. A hundred million links take seconds, and no shape of network makes the work grow faster than its size. Nor do millions of targets or avoided nodes, or listing millions of levels.
-8. A program that imports the package can be released, and proves the package's claims only if its own proofs rely on them.
+8. A program that does as README.md says can be released, and its release proves just what README.md says it does. That's none of the package's claims, unless the code that main imports has a proof of its own, related or not, or another of its files has one and imports the package. With no cached proofs, such a release takes up to 5 minutes and not 15 seconds. The caller can keep its cache, move the claim to a file that main doesn't import, or use a `where`.
 9. A bounded search gives exactly the distances, parents, paths and level sizes of a full search of the network without its avoided nodes, cut off after the last level. It never changes the graph.
 10. No target that can be reached within the bounds is nearer than the one named, and none is missed.
 11. A small bounded search costs about what it reaches and is given, and not the size of the graph. One with a small cap costs about its cap, even beside a hub. README.md lists the exceptions.

@@ -53,7 +53,15 @@ A level that holds a target ends the search with `found_target`. Failing that, i
 
 It uses every core, or as many as `STET_CORES` says. Inside a server's request, Stet keeps it to one. demo/main.stet is a longer example.
 
-Your release proves the package's claims only if your own proofs rely on them, which takes about 5 minutes the first time. Under `must only panic explicitly`, test a node against the graph's or the answer's node count before you ask about it.
+### Releasing your program
+Under `must only panic explicitly`, test a node against the graph's or the answer's node count before you ask about it.
+
+A program that has no proofs of its own proves none of the package's claims, and releases in 10 to 15 seconds on four cores. **One that has any proof also proves most of the package's claims, even if it has nothing to do with them.** With no cached proofs, that's about 110 claims and 3 to 4 minutes for a program that builds a graph and searches it. If your proofs do rely on the package's, it's about 5 minutes.
+
+You're affected if main's file, or a module of yours that it leads to, has a `claim` to prove, a `proved require`, an `invariant` or a `prove` step, or a guard that `stet check -v` says is left to the prover of claims. Stet then proves every `proved require` and every type's claim in the code that the program can reach, and ours rest on most of the engine. To avoid the wait, do one of these:
+- **Keep Stet's cache,** which is ~/.cache/stet or the folder that `STET_CACHE` names, between your CI's runs. Only the first release is then slow, until the package or Stet changes, and the rest take seconds. Committing proofs/found/ isn't enough.
+- **Put the claim in a file that main doesn't import,** such as src/laws.stet, and the function in a module that doesn't import the package. Write it as `claim every n: Int { limits.clamp6(n) <= 6 }`. Your release still proves it, and proves none of ours.
+- **Say it in a type,** such as `Int where it <= 6`, which costs nothing if `stet check` can prove it. Nor does a `tested claim`, though that isn't proved.
 
 ## How it works
 While the frontier is small, a step *pushes* along its links (engine/push.stet). Once its nodes and links come to a 20th of the graph's, a step *pulls*: each unreached node tries its predecessors in ascending order against a bitmap, and stops at the first hit (engine/pull.stet). Either way a thread writes only to its own ranges of nodes, so there are no locks or atomics.
@@ -140,4 +148,4 @@ To check what's claimed, read `search` and `search_within` in frontier.stet, the
 - **That the work is linear.** test/linear_work.py, with its twin for undirected graphs, counts the work of building, searching, reading and listing 13 shapes of four million links, and of searching them with two million targets or avoided nodes or a cap of half their nodes, and holds each to a budget for each node and link. On seven of them, it holds a small search to a fixed budget, and on all of them, a search with a cap of ten. It can't speak for other shapes, and would miss a growth as slow as a logarithm's. The times under Speed are measured by hand.
 - **Real threads and real sizes.** Every shape gets the same answer on 1, 2, 3 and 8 threads, and so do five of them with bounds and caps. The social and road ones are checked at a hundred million links, and the thousand small searches have to take under two seconds, by hop limit on the road map and by cap on the social network (test/). No test comes near 2^32 nodes or links.
 - **That nothing panics or hangs.** On generated graphs, the search is compared with a plain version (tests/), with and without bounds and caps, when it pushes, pulls or chooses. That's repeated with limits so low that a small graph is shared among threads' stripes and outgrows its 32 bits, and again in the hash table with no limit on its work. Each form of the rows and each kind of step has tests of its own.
-- **That a program that imports the package can be released** (test/importer.sh). If it has claims of its own, its release proves ours again and may assume less, so a proof can pass here and fail there. slow/importer_claims.sh tries one such program. The gate doesn't run that, so run it after changing a proof.
+- **That a program that imports the package can be released** and what that proves. test/importer.sh tries programs that should prove none of our claims. A release that does prove them may assume less, so a proof can pass here and fail there. slow/importer_cost.sh tries each kind of unrelated proof, and the cache, and slow/importer_claims.sh tries a program that relies on our claims. The gate doesn't run those two, so run them after changing a proof.

@@ -14,7 +14,7 @@ stet add "$package" graphs/frontier > /dev/null
 # cache that wouldn't show in the time.
 release() {
   stet release > report.txt 2>&1 || { cat report.txt; exit 1; }
-  if grep '^Proved' report.txt; then exit 1; fi
+  if grep -E '^Proved +[0-9]+ claim' report.txt; then exit 1; fi
 }
 
 awk '/^```stet/ { is_code = 1; next } /^```/ { is_code = 0 } is_code' "$package/README.md" \
@@ -70,3 +70,46 @@ diff - output.txt <<'EOF'
 [2, 1] found_target 1
 [0, 2] at_limit
 EOF
+
+# A claim that main doesn't import is proved by the release, and none of the package's are.
+cat > src/main.stet <<'STET'
+import graphs/frontier { Graph, Link }
+import ./limits { clamp6 }
+
+fn main() {
+  graph = Graph.undirected(4, [Link { from: 0, to: 1 }])
+  Console.print("{clamp6(frontier.search(graph, [0]).level_sizes.size)}")
+}
+STET
+
+echo 'pub fn clamp6(n: Int) -> Int { min(n, 6) }' > src/limits.stet
+cat > src/laws.stet <<'STET'
+import ./limits
+
+claim every n: Int { limits.clamp6(n) <= 6 }
+STET
+
+stet release > report.txt 2>&1 || { cat report.txt; exit 1; }
+grep '^Proved  *1 claim ' report.txt
+[ "$(out/main)" = 2 ]
+
+echo 'pub fn clamp6(n: Int) -> Int { min(n, 7) }' > src/limits.stet
+if stet release > report.txt 2>&1; then exit 1; fi
+grep 'the claim at src/laws.stet:3 is false' report.txt
+rm src/laws.stet
+
+# A `where` that the compiler proves costs nothing either, and nor does a claim that's only tested.
+cat > src/limits.stet <<'STET'
+must only panic explicitly
+
+pub type AtMostSix = Int where it <= 6
+
+pub fn clamp6(n: Int) -> AtMostSix {
+  tested claim result <= n
+
+  min(n, 6)
+}
+STET
+
+release
+[ "$(out/main)" = 2 ]
