@@ -29,6 +29,7 @@ pub type Answer {
 internal fn new(take reach: Reach, take progress: Progress, targets: [Node]) -> Answer {
   proved require reach.is_readable(), reach.leads_back()
   proved require every target in targets { target < reach.node_count() }
+  claim result.node_count() == reach.node_count()
   claim result.is_made_of(reach, progress, targets)
 
   Progress { level_sizes, directions, ending, .. } = take progress

@@ -31,18 +31,11 @@ pub fn search(
   require every start in starts { start < graph.node_count }
   require every target in bounds.targets { target < graph.node_count }
   require every node in bounds.avoided { node < graph.node_count }
+
+  // This stands alone so that it's quick to prove, and a caller's guards can rely on it.
+  claim if result is some(done) { done.node_count() == graph.node_count }
   claim if result is some(done) {
-    done.node_count() == graph.node_count
-      and answer.is_right(
-        done,
-        done.distances(),
-        done.parents(),
-        graph,
-        starts,
-        bounds,
-        only,
-        max_nodes,
-      )
+    answer.is_right(done, done.distances(), done.parents(), graph, starts, bounds, only, max_nodes)
   }
 
   var work = starts.size + bounds.targets.size + bounds.avoided.size

@@ -195,6 +195,10 @@ fn Walk.finish<C: Word + Plain>(
     @progress.max_nodes,
   )
 
+  // This can't happen, but it takes the whole engine's proof to show that. Testing it makes the
+  // claim about the node count quick to prove, so that a caller's guards can rely on it.
+  if cells.count() != graph.node_count { panic("there's a cell for each node") }
+
   spec walk = self
   spec level_count = @progress.level_sizes.size
   prove every node in 0..graph.node_count {
