@@ -51,7 +51,7 @@ There are four bounds, which can be given in any mix. The first three are the fi
 
 A level that holds a target ends the search with `found_target`. Failing that, it's `nothing_left` if every node that isn't avoided has been reached, and then `at_limit` if the level is at the hop limit or uses up the cap, whether or not anything lies beyond. A step that finds nothing also ends with `nothing_left`, and a level that doesn't fit ends it with `at_limit`. Either way the last step is listed in `directions`. If there's no start that isn't avoided, it's `nothing_left`, even with a cap of 0.
 
-It uses every core, or as many as `STET_CORES` says. Inside a server's request, Stet keeps it to one. demo/main.stet is a longer example.
+It uses every core. `STET_CORES` is an upper limit, so it can lower the number of threads, but can't raise it past the number of cores. Inside a server's request, Stet keeps it to one. demo/main.stet is a longer example.
 
 ### Releasing your program
 Under `must only panic explicitly`, test a node against the graph's or the answer's node count before you ask about it. Both are as quick to release. The graph's count covers an answer in the function that made the search. For one that's passed in, or returned by a function of yours, use `answer.node_count()`.
@@ -146,6 +146,6 @@ To check what's claimed, read `search` and `search_within` in frontier.stet, the
 
 ## What's only tested
 - **That the work is linear.** test/linear_work.py, with its twin for undirected graphs, counts the work of building, searching, reading and listing 13 shapes of four million links, and of searching them with two million targets or avoided nodes or a cap of half their nodes, and holds each to a budget for each node and link. On seven of them, it holds a small search to a fixed budget, and on all of them, a search with a cap of ten. It can't speak for other shapes, and would miss a growth as slow as a logarithm's. The times under Speed are measured by hand.
-- **Real threads and real sizes.** Every shape gets the same answer on 1, 2, 3 and 8 threads, and so do five of them with bounds and caps. The social and road ones are checked at a hundred million links, and the thousand small searches have to take under two seconds, by hop limit on the road map and by cap on the social network (test/). No test comes near 2^32 nodes or links.
+- **Real threads and real sizes.** Every shape gets the same answer with `STET_CORES` at 1, 2, 3 and 8, and so do five of them with bounds and caps. That's only 8 threads on a machine with 8 cores or more. On a smaller one, a setting above its core count gives a thread for each core, so four cores cover 1, 2, 3 and 4 threads, and one core compares nothing. We've only run it on four. The social and road ones are checked at a hundred million links, and the thousand small searches have to take under two seconds, by hop limit on the road map and by cap on the social network (test/). No test comes near 2^32 nodes or links.
 - **That nothing panics or hangs.** On generated graphs, the search is compared with a plain version (tests/), with and without bounds and caps, when it pushes, pulls or chooses. That's repeated with limits so low that a small graph is shared among threads' stripes and outgrows its 32 bits, and again in the hash table with no limit on its work. Each form of the rows and each kind of step has tests of its own.
 - **That a program that imports the package can be released** and what that proves. test/importer.sh tries programs that should prove none of our claims. A release that does prove them may assume less, so a proof can pass here and fail there. slow/importer_cost.sh tries each kind of unrelated proof, and the cache, and slow/importer_claims.sh tries a program that relies on our claims. The gate doesn't run those two, so run them after changing a proof.

@@ -2,6 +2,7 @@
 set -e
 # The other tests run parallel loops on one thread, so this one tries real threads. The benchmark
 # fails unless every distance and parent is right, and its output has the levels and directions.
+# STET_CORES is only an upper limit, so this never tries more threads than the machine has cores.
 
 work=$(mktemp -d)
 trap 'rm -r "$work"' EXIT
