@@ -54,7 +54,7 @@ A level that holds a target ends the search with `found_target`. Failing that, i
 It uses every core. `STET_CORES` is an upper limit, so it can lower the number of threads, but can't raise it past the number of cores. Inside a server's request, Stet keeps it to one. demo/main.stet is a longer example.
 
 ### Releasing your program
-Under `must only panic explicitly`, test a node against the graph's or the answer's node count before you ask about it. Both are as quick to release. The graph's count covers an answer in the function that made the search. For one that's passed in, or returned by a function of yours, use `answer.node_count()`.
+Under `must only panic explicitly`, test a node against the graph's or the answer's node count before you ask about it. Both are as quick to release. The graph's count covers an answer in the function that made the search. For one that's passed in, or returned by a function of yours, use `answer.node_count()`. Code under `must not panic` can't build a graph or search one, since those aren't proved never to panic.
 
 A program that has no proofs of its own proves none of the package's claims, and releases in 10 to 15 seconds on four cores. **One that has any proof also proves most of the package's claims, even if it has nothing to do with them.** With no cached proofs, that's about 110 claims and 3 to 4 minutes for a program that builds a graph and searches it. If your proofs do rely on the package's, it's about 5 minutes.
 
