@@ -11,7 +11,7 @@
 5. A path follows real links from a start, in the fewest hops, and the level sizes count the nodes at each distance.
 6. A link, start, target or avoided node that names a node outside the graph is refused, and nothing else is. A negative hop limit or cap can't be given.
 7. A hundred million links take seconds, and no shape of network makes the work grow faster than its size. Nor do millions of targets or avoided nodes, or listing millions of levels.
-8. A program that does as README.md says can be released, and its release proves just what README.md says it does. That's none of the package's claims, unless the code that main imports has a proof of its own, related or not, or another of its files has one and imports the package. With no cached proofs, such a release takes up to 5 minutes and not 15 seconds. The caller can keep its cache, move the claim to a file that main doesn't import, or use a `where`.
+8. A program that does as README.md says can be released, and its release proves just what README.md says it does. It proves the package's claims only if one of its files leads both to the package and to a proof of the program's own, related or not. With no cached proofs, such a release takes up to 5 minutes, in place of 15 seconds. The caller can keep its cache, move the claim to a file that main doesn't import and that doesn't lead to the package, or use a `where`.
 9. A bounded search gives exactly the distances, parents, paths and level sizes of a full search of the network without its avoided nodes, cut off after the last level. It never changes the graph.
 10. No target that can be reached within the bounds is nearer than the one named, and none is missed.
 11. A small bounded search costs about what it reaches and is given, and not the size of the graph. One with a small cap costs about its cap, even beside a hub. README.md lists the exceptions.

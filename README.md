@@ -56,11 +56,11 @@ It uses every core. `STET_CORES` is an upper limit, so it can lower the number o
 ### Releasing your program
 Under `must only panic explicitly`, test a node against the graph's or the answer's node count before you ask about it. Both are as quick to release. The graph's count covers an answer in the function that made the search. For one that's passed in, or returned by a function of yours, use `answer.node_count()`. Code under `must not panic` can't build a graph or search one, since those aren't proved never to panic.
 
-A program that has no proofs of its own proves none of the package's claims, and releases in 10 to 15 seconds on four cores. **One that has any proof also proves most of the package's claims, even if it has nothing to do with them.** With no cached proofs, that's about 110 claims and 3 to 4 minutes for a program that builds a graph and searches it. If your proofs do rely on the package's, it's about 5 minutes.
+A program that has no proofs of its own proves none of the package's claims, and releases in 10 to 15 seconds on four cores. **Any proof in the code that you ship has your release prove the package's claims too, even if it has nothing to do with them.** With no cached proofs, that's about 110 of them and 3 to 4 minutes for a program that builds a graph and searches it. If your proofs do rely on the package's, it's about 5 minutes.
 
 You're affected if main's file, or a module of yours that it leads to, has a `claim` to prove, a `proved require`, an `invariant` or a `prove` step, or a guard that `stet check -v` says is left to the prover of claims. Stet then proves every `proved require` and every type's claim in the code that the program can reach, and ours rest on most of the engine. To avoid the wait, do one of these:
 - **Keep Stet's cache,** which is ~/.cache/stet or the folder that `STET_CACHE` names, between your CI's runs. Only the first release is then slow, until the package or Stet changes, and the rest take seconds. Committing proofs/found/ isn't enough.
-- **Put the claim in a file that main doesn't import,** such as src/laws.stet, and the function in a module that doesn't import the package. Write it as `claim every n: Int { limits.clamp6(n) <= 6 }`. Your release still proves it, and proves none of ours.
+- **Put the claim in a file that main doesn't import,** such as src/laws.stet, and the function in a module that doesn't import the package. Write it as `claim every n: Int { limits.clamp6(n) <= 6 }`. Your release still proves it, and proves none of ours, as long as that file doesn't lead to the package either.
 - **Say it in a type,** such as `Int where it <= 6`, which costs nothing if `stet check` can prove it. Nor does a `tested claim`, though that isn't proved.
 
 ## How it works
