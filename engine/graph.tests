@@ -1,4 +1,4 @@
-fn links_of(pairs: [(Node, Node)]) -> List<Link> { pairs.map(((from, to)) => Link { from, to }) }
+import /tests/helpers { links_of }
 
 test "a directed link leads one way" {
   graph = Graph.directed(4, links_of([(3, 1), (0, 1), (2, 1), (0, 1)]))

@@ -3,22 +3,7 @@ import frontier {
   Answer, Bounds, Direction, Graph, HopLimit, Link, Node, NodeCap, SearchError, search,
   search_within,
 }
-
-// With 80 nodes, a step pulls when its frontier's nodes and links come to 5 or more.
-fn town(node_count: Int = 80) -> Graph {
-  pairs: List<(Node, Node)> = [
-    (0, 1),
-    (0, 2),
-    (1, 3),
-    (2, 3),
-    (2, 4),
-    (3, 5),
-    (4, 5),
-    (4, 6),
-    (5, 7),
-  ]
-  Graph.directed(node_count, pairs.map(((from, to)) => Link { from, to }))
-}
+import ./helpers { chain, town }
 
 test "with no bounds, or a limit that it never meets, a search ends with nothing left" {
   answer = match each(0..4) {
@@ -126,12 +111,12 @@ test "the first bad node is refused, of the starts, then the targets, then the a
 }
 
 test "there's nothing left once all but the avoided nodes are reached, or a step finds nothing" {
-  chain = Graph.undirected(4, List.filled_by(3, at => Link { from: Node(at), to: Node(at + 1) }))
-  whole = search_within(chain, [0], Bounds { max_hops: 2, avoided: [3, 3] })
+  graph = Graph.undirected(4, chain(4))
+  whole = search_within(graph, [0], Bounds { max_hops: 2, avoided: [3, 3] })
   expect whole.level_sizes == [1, 1, 1] and whole.directions == [:pull, :pull]
   expect whole.ending == :nothing_left
 
-  cut = search_within(chain, [0], Bounds { avoided: [2] })
+  cut = search_within(graph, [0], Bounds { avoided: [2] })
   expect cut.level_sizes == [1, 1] and cut.directions == [:pull, :pull]
   expect cut.ending == :nothing_left
 }
@@ -204,12 +189,12 @@ test "whichever of the hop limit and the cap is met first ends the search" {
 }
 
 test "there's nothing left if the level that uses up the cap has the last node" {
-  chain = Graph.undirected(4, List.filled_by(3, at => Link { from: Node(at), to: Node(at + 1) }))
-  whole = search_within(chain, [0], Bounds {}, max_nodes: 4)
+  graph = Graph.undirected(4, chain(4))
+  whole = search_within(graph, [0], Bounds {}, max_nodes: 4)
   expect whole.level_sizes == [1, 1, 1, 1] and whole.directions == [:pull, :pull, :pull]
   expect whole.ending == :nothing_left
 
-  cut = search_within(chain, [0], Bounds {}, max_nodes: 3)
+  cut = search_within(graph, [0], Bounds {}, max_nodes: 3)
   expect cut.level_sizes == [1, 1, 1] and cut.directions == [:pull, :pull]
   expect cut.ending == :at_limit
 }

@@ -3,6 +3,7 @@ import parallel
 import random
 import ../engine/local
 import ../engine/walk
+import ./helpers { chain, links_of, pairs_of }
 import ./plain
 
 // Searches the links as a directed graph and as an undirected one. The cap is a plain number, which
@@ -15,7 +16,7 @@ fn expect_plain_answers(
   room: Int? = none,
 ) {
   max_nodes = if room is some(count) { NodeCap.of(count) } else { none }
-  links = pairs.map(((from, to)) => Link { from, to })
+  links = links_of(pairs)
   both_ways = pairs.list() + pairs.map(((from, to)) => (to, from))
   expect_answer(
     Graph.directed(node_count, links),
@@ -74,7 +75,7 @@ fn expect_same(answer: Answer, only: Direction?, expected: plain.Expected) {
 type SmallNode = u32 where it < 12
 
 test "small graphs get the plain answer" (pairs: List<(SmallNode, SmallNode)>, start: SmallNode) {
-  expect_plain_answers(12, pairs.map(((from, to)) => (u32(from), u32(to))), [start])
+  expect_plain_answers(12, widened_pairs(pairs), [start])
 }
 
 test "small graphs get the plain answer within bounds" (
@@ -90,7 +91,7 @@ test "small graphs get the plain answer within bounds" (
     avoided: widened(avoided),
   }
 
-  expect_plain_answers(12, pairs.map(((from, to)) => (u32(from), u32(to))), widened(starts), bounds)
+  expect_plain_answers(12, widened_pairs(pairs), widened(starts), bounds)
 }
 
 test "small graphs get the plain answer under a cap" (
@@ -99,22 +100,30 @@ test "small graphs get the plain answer under a cap" (
   seed: u32,
 ) {
   var rng = random.new(seed)
-  links = pairs.map(((from, to)) => (u32(from), u32(to)))
   for bounds in [Bounds {}, random_bounds(12, edit rng)] {
-    expect_plain_answers(12, links, widened(starts), bounds, rng.below(14))
+    expect_plain_answers(12, widened_pairs(pairs), widened(starts), bounds, rng.below(14))
   }
 }
 
 fn widened(nodes: [SmallNode]) -> List<Node> { nodes.map(node => Node(node)) }
 
+fn widened_pairs(pairs: [(SmallNode, SmallNode)]) -> List<(Node, Node)> {
+  pairs.map(((from, to)) => (Node(from), Node(to)))
+}
+
+fn random_pairs(count: Size, node_count: Size, edit rng: random.Rng) -> List<(Node, Node)> {
+  List.filled_by(count, _ => (Node(rng.below(node_count)), Node(rng.below(node_count))))
+}
+
+fn random_nodes(count: Size, node_count: Size, edit rng: random.Rng) -> List<Node> {
+  List.filled_by(count, _ => Node(rng.below(node_count)))
+}
+
 fn random_bounds(node_count: Size, edit rng: random.Rng) -> Bounds {
   Bounds {
     max_hops: if rng.below(2) == 0 { rng.below(12) } else { none },
-    targets: List.filled_by(rng.below(4), _ => Node(rng.below(node_count))),
-    avoided: List.filled_by(
-      rng.below(1 + rng.below(node_count + 1)),
-      _ => Node(rng.below(node_count)),
-    ),
+    targets: random_nodes(rng.below(4), node_count, edit rng),
+    avoided: random_nodes(rng.below(1 + rng.below(node_count + 1)), node_count, edit rng),
   }
 }
 
@@ -122,11 +131,8 @@ fn random_bounds(node_count: Size, edit rng: random.Rng) -> Bounds {
 test "larger graphs get the plain answer" (seed: u32) {
   var rng = random.new(seed)
   for node_count in [1, 63, 64, 65, 128, 300] {
-    pairs = List.filled_by(rng.below(6 * node_count), _ => {
-      (u32(rng.below(node_count)), u32(rng.below(node_count)))
-    })
-
-    starts = List.filled_by(rng.below(4), _ => Node(rng.below(node_count)))
+    pairs = random_pairs(rng.below(6 * node_count), node_count, edit rng)
+    starts = random_nodes(rng.below(4), node_count, edit rng)
     expect_plain_answers(node_count, pairs, starts)
     expect_plain_answers(node_count, pairs, starts, random_bounds(node_count, edit rng))
   }
@@ -142,7 +148,7 @@ test "graphs whose links are all short get the plain answer" (seed: u32) {
     if rng.below(3) == 0 { (high, low) } else { (low, high) }
   })
 
-  starts = List.filled_by(1 + rng.below(20), _ => Node(rng.below(node_count)))
+  starts = random_nodes(1 + rng.below(20), node_count, edit rng)
   expect_plain_answers(node_count, pairs, starts)
   expect_plain_answers(node_count, pairs, starts, random_bounds(node_count, edit rng))
 }
@@ -151,11 +157,8 @@ test "graphs whose links are all short get the plain answer" (seed: u32) {
 test "larger graphs get the plain answer under a cap" (seed: u32) {
   var rng = random.new(seed)
   for node_count in [1, 65, 300] {
-    pairs = List.filled_by(rng.below(6 * node_count), _ => {
-      (u32(rng.below(node_count)), u32(rng.below(node_count)))
-    })
-
-    starts = List.filled_by(1 + rng.below(3), _ => Node(rng.below(node_count)))
+    pairs = random_pairs(rng.below(6 * node_count), node_count, edit rng)
+    starts = random_nodes(1 + rng.below(3), node_count, edit rng)
     bounds = if rng.below(2) == 0 { Bounds {} } else { random_bounds(node_count, edit rng) }
     sizes = plain.search(node_count, pairs, starts, bounds).level_sizes
     edge = sizes.first_items(rng.below(sizes.size + 1)).sum(size => Int(size))
@@ -166,13 +169,12 @@ test "larger graphs get the plain answer under a cap" (seed: u32) {
 }
 
 test "a chain is cut at its cap, before or after its cells are widened" {
-  pairs = List.filled_by(79, at => (u32(at), u32(at + 1)))
-  expect_plain_answers(80, pairs, [0, 40], room: each(0..=81))
+  expect_plain_answers(80, pairs_of(chain(80)), [0, 40], room: each(0..=81))
 }
 
 fn random_links(seed: u32) -> List<Link> {
   var rng = random.new(seed)
-  List.filled_by(400, _ => Link { from: Node(rng.below(200)), to: Node(rng.below(200)) })
+  links_of(random_pairs(400, 200, edit rng))
 }
 
 test "the order of the links and starts changes nothing, not even a direction" (seed: u32) {
@@ -197,7 +199,7 @@ test "searches can share a graph in a parallel loop" (seed: u32) {
   links = random_links(seed)
   graph = Graph.directed(200, links)
   answers = parallel.filled_by(4, start => search(graph, [Node(start)]))
-  pairs = links.map(link => (link.from, link.to))
+  pairs = pairs_of(links)
   for start, answer in answers {
     expect answer.parents() == plain.search(200, pairs, [u32(start)]).parents
   }
@@ -209,7 +211,7 @@ test "searches that share a graph in a parallel loop each keep their own bounds"
   graph = Graph.directed(200, links)
   all_bounds = List.filled_by(4, _ => random_bounds(200, edit rng))
   answers = parallel.map(all_bounds, bounds => search_within(graph, [0, 1], bounds))
-  pairs = links.map(link => (link.from, link.to))
+  pairs = pairs_of(links)
   for at, answer in answers {
     expect_same(answer, none, plain.search(200, pairs, [0, 1], all_bounds[at]))
   }
@@ -218,7 +220,7 @@ test "searches that share a graph in a parallel loop each keep their own bounds"
 // Most of these nodes have no links, so that the others' search is small, or only just too large.
 test "a search in a corner of a graph gets the plain answer, however small it is" (seed: u32) {
   var rng = random.new(seed)
-  pairs = List.filled_by(rng.below(40), _ => (u32(rng.below(16)), u32(rng.below(16))))
+  pairs = random_pairs(rng.below(40), 16, edit rng)
   expect_plain_answers(1500, pairs, [0, 1], random_bounds(16, edit rng))
   expect_plain_answers(1500, pairs, [0, 1], random_bounds(16, edit rng), rng.below(17))
 }

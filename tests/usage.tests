@@ -1,8 +1,9 @@
 // These see only what a program that imports the package does.
 import frontier { BadStart, Direction, Graph, Link, Node, search }
+import ./helpers { links_of }
 
 fn directed(node_count: Int, pairs: [(Node, Node)]) -> Graph {
-  Graph.directed(node_count, pairs.map(((from, to)) => Link { from, to }))
+  Graph.directed(node_count, links_of(pairs))
 }
 
 test "it returns distances, paths and level sizes" {

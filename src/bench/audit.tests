@@ -1,6 +1,8 @@
+import /tests/helpers { links_of }
+
 fn accepts(distances: [u32?], parents: [Node?], is_undirected: Bool = false) -> Bool {
-  pairs: List<(Node, Node)> = [(0, 1), (0, 2), (1, 2), (1, 3), (2, 3), (4, 0)]
-  is_right(pairs.map(((from, to)) => Link { from, to }), is_undirected, 0, distances, parents)
+  links = links_of([(0, 1), (0, 2), (1, 2), (1, 3), (2, 3), (4, 0)])
+  is_right(links, is_undirected, 0, distances, parents)
 }
 
 test "it accepts the right answer" {
