@@ -1,6 +1,6 @@
 // Searches that avoid nodes, as a program that imports the package sees them.
 import frontier { Bounds, Direction, Graph, search, search_within }
-import ./helpers { chain, town }
+import ./helpers { chain, links_of, town, town_links }
 
 test "a path goes round an avoided node, and the graph is left as it was" {
   graph = town()
@@ -36,4 +36,11 @@ test "there's nothing left once all but the avoided nodes are reached, or a step
   cut = search_within(graph, [0], Bounds { avoided: [2] })
   expect cut.level_sizes == [1, 1] and cut.directions == [:pull, :pull]
   expect cut.ending == :nothing_left
+}
+
+test "a repeated link to an avoided node still counts toward the direction" {
+  graph = Graph.directed(80, town_links() + links_of([(0, 0), (0, 1)]))
+  answer = search_within(graph, [0], Bounds { avoided: [1] })
+  expect answer.reached() == [0, 2, 3, 4, 5, 6, 7] and answer.parent(3) == 2
+  expect answer.directions == [:pull, :push, :pull, :push, :push]
 }

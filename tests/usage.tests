@@ -1,6 +1,6 @@
 // These see only what a program that imports the package does.
 import frontier { BadStart, Direction, Graph, Link, Node, search }
-import ./helpers { links_of }
+import ./helpers { links_of, town, town_links }
 
 fn directed(node_count: Int, pairs: [(Node, Node)]) -> Graph {
   Graph.directed(node_count, links_of(pairs))
@@ -44,6 +44,7 @@ test "with no starts, nothing is reached" {
 }
 
 test "a start outside the graph is refused" {
+  expect search(town(), [0, 81, 80]) fails BadStart { node: 81 }
   expect search(directed(2, [(0, 1)]), [1, 2]) fails BadStart { node: 2 }
   expect "{BadStart { node: 2 }}" == "the start 2 isn't in the graph"
 }
@@ -62,4 +63,12 @@ test "the parent is found however many lower predecessors are unreached" {
   start = Node(each(0..19))
   graph = directed(21, List.filled_by(20, from => (Node(from), Node(20))))
   expect search(graph, [19, start], only: each(Direction.all)).parent(20) == start
+}
+
+test "a repeated link, or one from a node to itself, changes only the directions" {
+  plain = search(town(), [0])
+  answer = search(Graph.directed(80, town_links() + links_of([(0, 0), (0, 1)])), [0])
+  expect answer.reached() == plain.reached()
+  expect answer.distances() == plain.distances() and answer.parents() == plain.parents()
+  expect answer.directions == [:pull, :pull, :pull, :push, :push]
 }
