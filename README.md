@@ -66,7 +66,7 @@ You're affected if main's file, or a module of yours that it leads to, has a `cl
 ## How it works
 While the frontier is small, a step *pushes* along its links (engine/push.stet). Once its nodes and links come to a 20th of the graph's, a step *pulls*: each unreached node tries its predecessors in ascending order against a bitmap, and stops at the first hit (engine/pull.stet). Either way a thread writes only to its own ranges of nodes, so there are no locks or atomics.
 
-- A node's distance and parent are packed into one number, of which the greater is the better, so the order of the writes doesn't matter (engine/visits.stet).
+- A node's distance and parent are packed into one number, of which the greater is the better, so the order of the writes doesn't matter (engine/sheet.stet).
 - In a push, each thread keeps the same stripes of nodes from level to level, and mails the links that leave them (engine/stripes.stet). It uses up to 16 threads.
 - If most nodes have up to four links, to numbers within 32,767 of their own, the graph keeps those rows in a shorter form too (engine/nearby.stet). So number a map's nodes by where they are.
 - An avoided node is marked as reached before the search begins, so nothing finds it, and it's cleared at the end.

@@ -35,7 +35,7 @@ spec fn are_rows(offsets: Words, size: Int) -> Bool {
 }
 
 // Whose row a link goes in. Rows that hold predecessors are in ascending order.
-pub type Rows = successors | predecessors | both
+pub type RowKind = successors | predecessors | both
 
 // These change no row. Tests lower them.
 pub data Limits {
@@ -47,8 +47,8 @@ pub data Limits {
 }
 
 // How many times `entry.to` belongs in the row of `entry.from`.
-pub spec fn times_in_row(links: [Link], rows: Rows, entry: Link) -> Int {
-  match rows {
+pub spec fn times_in_row(links: [Link], kind: RowKind, entry: Link) -> Int {
+  match kind {
     :successors => links.count_of(entry)
     :predecessors => links.count_of(entry.reversed())
     :both => links.count_of(entry) + links.count_of(entry.reversed())
@@ -56,37 +56,37 @@ pub spec fn times_in_row(links: [Link], rows: Rows, entry: Link) -> Int {
 }
 
 // How many neighbors the rows have in all.
-pub spec fn entry_count(link_count: Int, rows: Rows) -> Int {
-  if rows is :both { 2 * link_count } else { link_count }
+pub spec fn entry_count(link_count: Int, kind: RowKind) -> Int {
+  if kind is :both { 2 * link_count } else { link_count }
 }
 
 internal inline fn Adjacency.new(
   node_count: NodeCount,
   links: [Link],
-  rows: Rows,
+  kind: RowKind,
   limits: Limits = Limits {},
 ) -> Adjacency {
   proved require every link in links { link.is_inside(node_count) }
   claim result.node_count() == node_count
-  claim result.neighbors.size == entry_count(links.size, rows)
+  claim result.neighbors.size == entry_count(links.size, kind)
   claim every node in 0..node_count {
     every end: Node {
       result.row(node).count_of(end)
-        == times_in_row(links, rows, Link { from: Node(node), to: end })
+        == times_in_row(links, kind, Link { from: Node(node), to: end })
     }
   }
 
-  claim rows is :successors or every node in 0..node_count { result.row(node).is_sorted() }
+  claim kind is :successors or every node in 0..node_count { result.row(node).is_sorted() }
 
   buckets = Shards.new(node_count, max(usual_buckets, node_count.ceil_div(1 << 16)))
   batches = links.chunks(limits.links_per_bucket * max(buckets.count, 16)).list()
-  bounds = parallel.map(batches, batch => bucket_bounds(batch, rows, buckets))
-  spec all = entries_of(links, rows)
-  spec batched = batches.map(batch => entries_of(batch, rows))
+  bounds = parallel.map(batches, batch => bucket_bounds(batch, kind, buckets))
+  spec all = entries_of(links, kind)
+  spec batched = batches.map(batch => entries_of(batch, kind))
   var piles = Piles.new(buckets, bounds, proof_only(batched))
-  proof batches_join(batches, rows, batches.size)
+  proof batches_join(batches, kind, batches.size)
   prove piles.entries() == all
-  proof entries_are_inside(links, rows, node_count)
+  proof entries_are_inside(links, kind, node_count)
   var neighbors = List.filled(piles.keys.size, Node(0))
   var sorted = List.filled(min(limits.batches_at_once * piles.batch_size, neighbors.size), Node(0))
   var filled = List.filled(buckets.count, 0)
@@ -96,15 +96,15 @@ internal inline fn Adjacency.new(
     invariant piles.has_filled(neighbors, filled, min(first, batches.size))
 
     count = min(limits.batches_at_once, batches.size - first)
-    piles.sort_batches(batches, rows, first, count, edit sorted)
+    piles.sort_batches(batches, kind, first, count, edit sorted)
     piles.move_ends(first, count, sorted, edit filled, edit neighbors)
   }
 
   proof grouping.all_are_sorted(all, buckets.bits, buckets.count, node_count)
   offsets: Words = if neighbors.size <= limits.max_narrow_offset {
-    :narrow(piles.sort_rows<u32>(node_count, rows, edit neighbors))
+    :narrow(piles.sort_rows<u32>(node_count, kind, edit neighbors))
   } else {
-    :wide(piles.sort_rows<u64>(node_count, rows, edit neighbors))
+    :wide(piles.sort_rows<u64>(node_count, kind, edit neighbors))
   }
 
   prove every node in 0..=node_count { offsets.at(node) == start_of(all, 0, node) }
@@ -113,19 +113,19 @@ internal inline fn Adjacency.new(
   }
 
   prove neighbors.size == all.size
-  proof entries_by_index(links, rows)
+  proof entries_by_index(links, kind)
   adjacency = Adjacency { offsets, neighbors }
-  prove every node in 0..node_count { is_row(adjacency.row(node), row_of(all, node), rows) } by {
+  prove every node in 0..node_count { is_row(adjacency.row(node), row_of(all, node), kind) } by {
     grouping.groups_are_adjacent(all, 0, node)
   }
 
   prove every node in 0..node_count {
     every end: Node {
       adjacency.row(node).count_of(end)
-        == times_in_row(links, rows, Link { from: Node(node), to: end })
+        == times_in_row(links, kind, Link { from: Node(node), to: end })
     }
   } by {
-    row_has_its_links(adjacency.row(node), links, rows, Link { from: Node(node), to: end })
+    row_has_its_links(adjacency.row(node), links, kind, Link { from: Node(node), to: end })
   }
 
   adjacency
@@ -182,64 +182,64 @@ pub spec fn Adjacency.excess(self, length: Int, end: Int) -> Int {
 }
 
 // The links as they go in rows, so that `from` is the row's node.
-pub spec fn entries_of(links: [Link], rows: Rows) -> [Link] {
+pub spec fn entries_of(links: [Link], kind: RowKind) -> [Link] {
   link = links.last() else return []
-  entries_of(links[..links.size - 1], rows) + match rows {
+  entries_of(links[..links.size - 1], kind) + match kind {
     :successors => [link]
     :predecessors => [link.reversed()]
     :both => [link, link.reversed()]
   }
 }
 
-proof fn entries_are_inside(links: [Link], rows: Rows, node_count: Int) {
+proof fn entries_are_inside(links: [Link], kind: RowKind, node_count: Int) {
   require every link in links { link.from < node_count and link.to < node_count }
-  claim every entry in entries_of(links, rows) { entry.from < node_count }
+  claim every entry in entries_of(links, kind) { entry.from < node_count }
 
   if links.size > 0 {
-    entries_are_inside(links[..links.size - 1], rows, node_count)
+    entries_are_inside(links[..links.size - 1], kind, node_count)
   }
 }
 
-proof fn entries_count_links(links: [Link], rows: Rows, entry: Link) {
-  claim entries_of(links, rows).count_of(entry) == times_in_row(links, rows, entry)
+proof fn entries_count_links(links: [Link], kind: RowKind, entry: Link) {
+  claim entries_of(links, kind).count_of(entry) == times_in_row(links, kind, entry)
 
-  if links.size > 0 { entries_count_links(links[..links.size - 1], rows, entry) }
+  if links.size > 0 { entries_count_links(links[..links.size - 1], kind, entry) }
 }
 
-proof fn row_has_its_links(row: [Node], links: [Link], rows: Rows, entry: Link) {
-  require is_row(row, row_of(entries_of(links, rows), entry.from), rows)
-  claim row.count_of(entry.to) == times_in_row(links, rows, entry)
+proof fn row_has_its_links(row: [Node], links: [Link], kind: RowKind, entry: Link) {
+  require is_row(row, row_of(entries_of(links, kind), entry.from), kind)
+  claim row.count_of(entry.to) == times_in_row(links, kind, entry)
 
-  grouping.row_counts_its_entries(entries_of(links, rows), entry)
-  entries_count_links(links, rows, entry)
+  grouping.row_counts_its_entries(entries_of(links, kind), entry)
+  entries_count_links(links, kind, entry)
 }
 
-proof fn entries_join(a: [Link], b: [Link], rows: Rows) {
-  claim entries_of(a + b, rows) == entries_of(a, rows) + entries_of(b, rows)
+proof fn entries_join(a: [Link], b: [Link], kind: RowKind) {
+  claim entries_of(a + b, kind) == entries_of(a, kind) + entries_of(b, kind)
 
-  if b.size > 0 { entries_join(a, b[..b.size - 1], rows) }
+  if b.size > 0 { entries_join(a, b[..b.size - 1], kind) }
 }
 
-proof fn batches_join(batches: [List<Link>], rows: Rows, count: Int) {
+proof fn batches_join(batches: [List<Link>], kind: RowKind, count: Int) {
   require 0 <= count <= batches.size
-  claim joined(batches.map(batch => entries_of(batch, rows)), count)
-    == entries_of(batches[..count].flat_map(batch => batch), rows)
+  claim joined(batches.map(batch => entries_of(batch, kind)), count)
+    == entries_of(batches[..count].flat_map(batch => batch), kind)
 
   if count > 0 {
-    batches_join(batches, rows, count - 1)
-    entries_join(batches[..count - 1].flat_map(batch => batch), batches[count - 1], rows)
+    batches_join(batches, kind, count - 1)
+    entries_join(batches[..count - 1].flat_map(batch => batch), batches[count - 1], kind)
   }
 }
 
-proof fn entries_by_index(links: [Link], rows: Rows) {
-  spec entries = entries_of(links, rows)
-  claim entries.size == entry_count(links.size, rows)
+proof fn entries_by_index(links: [Link], kind: RowKind) {
+  spec entries = entries_of(links, kind)
+  claim entries.size == entry_count(links.size, kind)
   claim every at, link in links {
-    (rows is :predecessors or entries[entry_count(at, rows)] == link)
-      and (rows is :successors or entries[entry_count(at + 1, rows) - 1] == link.reversed())
+    (kind is :predecessors or entries[entry_count(at, kind)] == link)
+      and (kind is :successors or entries[entry_count(at + 1, kind) - 1] == link.reversed())
   }
 
-  if links.size > 0 { entries_by_index(links[..links.size - 1], rows) }
+  if links.size > 0 { entries_by_index(links[..links.size - 1], kind) }
 }
 
 spec fn are_bounds(bounds: [u32], entries: [Link], buckets: Shards) -> Bool {
@@ -248,22 +248,22 @@ spec fn are_bounds(bounds: [u32], entries: [Link], buckets: Shards) -> Bool {
 }
 
 // Once the batch is sorted, bucket b will have its entries from bounds[b] up to bounds[b + 1].
-inline fn bucket_bounds(batch: [Link], rows: Rows, buckets: Shards) -> List<u32> {
-  spec entries = entries_of(batch, rows)
+inline fn bucket_bounds(batch: [Link], kind: RowKind, buckets: Shards) -> List<u32> {
+  spec entries = entries_of(batch, kind)
   claim are_bounds(result, entries, buckets)
 
-  proof entries_by_index(batch, rows)
+  proof entries_by_index(batch, kind)
   var bounds = List.filled(buckets.count + 1, u32(0))
   edit counts = bounds[1..]
   for at, link in batch {
     invariant every bucket in 0..counts.size {
-      counts[bucket] == tally(entries, buckets.bits, bucket, entry_count(at, rows))
+      counts[bucket] == tally(entries, buckets.bits, bucket, entry_count(at, kind))
     }
 
     batch.prefetch(at + link_prefetch_distance)
-    if rows is not :predecessors { counts[buckets.of(link.from)] += 1 }
+    if kind is not :predecessors { counts[buckets.of(link.from)] += 1 }
 
-    if rows is not :successors { counts[buckets.of(link.to)] += 1 }
+    if kind is not :successors { counts[buckets.of(link.to)] += 1 }
   }
 
   for bucket in 0..buckets.count {
@@ -293,42 +293,42 @@ spec fn has_sorted_ends(ends: [Node], start: Int, room: Int, entries: [Link], bi
 
 inline fn sort_batch(
   batch: [Link],
-  rows: Rows,
+  kind: RowKind,
   buckets: Shards,
   bounds: [u32],
   edit keys: [u16],
   edit ends: [Node],
 ) {
-  spec all = entries_of(batch, rows)
+  spec all = entries_of(batch, kind)
   require buckets.width() <= 1 << 16
   proved require are_bounds(bounds, all, buckets)
   claim has_sorted_keys(keys, 0, keys.size, all, buckets.bits)
   claim has_sorted_ends(ends, 0, keys.size, all, buckets.bits)
 
   // Scattering to one list, and then splitting it, writes to half as many cache lines at once.
-  proof entries_by_index(batch, rows)
+  proof entries_by_index(batch, kind)
   var cursors = copy bounds, entries = List.filled(keys.size, Link { from: 0, to: 0 })
   for at, link in batch {
     batch.prefetch(at + link_prefetch_distance)
-    if rows is not :predecessors {
+    if kind is not :predecessors {
       put(
         link,
         buckets,
         edit cursors,
         edit entries,
         proof_only(all),
-        proof_only(entry_count(at, rows)),
+        proof_only(entry_count(at, kind)),
       )
     }
 
-    if rows is not :successors {
+    if kind is not :successors {
       put(
         link.reversed(),
         buckets,
         edit cursors,
         edit entries,
         proof_only(all),
-        proof_only(entry_count(at + 1, rows) - 1),
+        proof_only(entry_count(at + 1, kind) - 1),
       )
     }
   }
@@ -460,12 +460,12 @@ fn Piles.new(
 inline fn Piles.sort_batches(
   edit self,
   batches: [[Link]],
-  rows: Rows,
+  kind: RowKind,
   first: Size,
   count: Size,
   edit ends: [Node],
 ) {
-  proved require @batches == batches.map(batch => entries_of(batch, rows))
+  proved require @batches == batches.map(batch => entries_of(batch, kind))
   proved require @has_keys(first), first + count <= batches.size
   claim @has_keys(first + count), @has_ends(ends, first, count)
   claim self == Piles { ..old self, keys: @keys }
@@ -482,7 +482,7 @@ inline fn Piles.sort_batches(
 
     edit own_keys = keys.chunk_up_to(k, size)
     edit own_ends = ends.chunk_up_to(k, size)
-    sort_batch(batches[first + k], rows, buckets, all_bounds[k], edit own_keys, edit own_ends)
+    sort_batch(batches[first + k], kind, buckets, all_bounds[k], edit own_keys, edit own_ends)
   })
 }
 
@@ -612,23 +612,23 @@ inline fn Piles.move_bucket(
 }
 
 // Whether the items from `start` are a node's row, in order unless they're successors.
-spec fn has_row(neighbors: [Node], start: Int, row: [Node], rows: Rows) -> Bool {
+spec fn has_row(neighbors: [Node], start: Int, row: [Node], kind: RowKind) -> Bool {
   0 <= start
     and start + row.size <= neighbors.size
-    and is_row(neighbors[start..start + row.size], row, rows)
+    and is_row(neighbors[start..start + row.size], row, kind)
 }
 
-spec fn is_row(items: [Node], row: [Node], rows: Rows) -> Bool {
+spec fn is_row(items: [Node], row: [Node], kind: RowKind) -> Bool {
   opaque
 
-  is_permutation(items, row) and (rows is :successors or is_ascending(items))
+  is_permutation(items, row) and (kind is :successors or is_ascending(items))
 }
 
 // Sorts each bucket's part of the neighbors into rows, and returns their offsets.
 fn Piles.sort_rows<W: Word + Plain>(
   self,
   node_count: NodeCount,
-  rows: Rows,
+  kind: RowKind,
   edit neighbors: [Node],
 ) -> List<W> {
   spec all = @entries()
@@ -640,7 +640,7 @@ fn Piles.sort_rows<W: Word + Plain>(
   claim result.size == node_count + 1
   claim every node, offset in result { offset.bits() == start_of(all, 0, node) }
   claim every node in 0..node_count {
-    has_row(neighbors, start_of(all, 0, node), row_of(all, node), rows)
+    has_row(neighbors, start_of(all, 0, node), row_of(all, node), kind)
   }
 
   width = @buckets.width()
@@ -661,7 +661,7 @@ fn Piles.sort_rows<W: Word + Plain>(
     }
 
     invariant every node in 0..min(bucket * width, node_count) {
-      has_row(neighbors, start_of(all, 0, node), row_of(all, node), rows)
+      has_row(neighbors, start_of(all, 0, node), row_of(all, node), kind)
     }
 
     proof grouping.bucket_begins(all, @buckets.bits, bucket)
@@ -671,7 +671,7 @@ fn Piles.sort_rows<W: Word + Plain>(
       grouping.starts_rise(all, 0, node + 1, bucket * width)
     }
 
-    @sort_bucket(bucket, offsets, rows, edit own)
+    @sort_bucket(bucket, offsets, kind, edit own)
   })
 
   offsets
@@ -681,7 +681,7 @@ fn Piles.sort_bucket<W: Word + Plain>(
   self,
   bucket: Size,
   offsets: [W],
-  rows: Rows,
+  kind: RowKind,
   edit own: [Node],
 ) {
   spec all = @entries()
@@ -693,7 +693,7 @@ fn Piles.sort_bucket<W: Word + Plain>(
       own,
       start_of(all, 0, node) - start_of(all, @buckets.bits, bucket),
       row_of(all, node),
-      rows,
+      kind,
     )
   }
 
@@ -707,7 +707,7 @@ fn Piles.sort_bucket<W: Word + Plain>(
   }
 
   by_node = @scatter(bucket, own_offsets, own)
-  if rows is :successors {
+  if kind is :successors {
     own.copy_from(by_node)
   } else {
     sort_each_row(own_offsets, by_node, edit own, proof_only(entries), proof_only(first))
@@ -718,7 +718,7 @@ fn Piles.sort_bucket<W: Word + Plain>(
       own,
       start_of(all, 0, node) - start_of(all, @buckets.bits, bucket),
       row_of(all, node),
-      rows,
+      kind,
     )
   } by {
     grouping.rows_of_bucket(all, @buckets.bits, bucket, node)

@@ -2,7 +2,7 @@ import /tests/helpers { links_of }
 
 test "a row has exactly its node's links, however they're batched" (pairs: List<(u8, u8)>) {
   links = links_of(pairs.map(((from, to)) => (Node(from), Node(to))))
-  kind = each(Rows.all)
+  kind = each(RowKind.all)
   limits = each(Limits {}, Limits { links_per_bucket: 1, batches_at_once: 2, max_narrow_offset: 9 })
   rows = Adjacency.new(256, links, kind, limits)
   for node in 0..256 {

@@ -9,7 +9,7 @@ import ./progress { Progress }
 import ./reach { Reach }
 import ./rules
 import ./truth { Truth }
-import ./visits { Layout }
+import ./sheet { Layout }
 import ./word { Word }
 
 pub type Answer {

@@ -1,6 +1,6 @@
 // A network that can be followed both ways: outward along its links, and backward against them.
 import parallel
-import ./adjacency { Adjacency, Rows, times_in_row }
+import ./adjacency { Adjacency, RowKind, times_in_row }
 import ./nearby { Nearby }
 import ./node { Link, Node, NodeCount, max_node_count }
 
@@ -101,13 +101,13 @@ pub spec fn Graph.has_times(self, link: Link, times: Int) -> Bool {
 fn build(node_count: Int, links: [Link], is_directed: Bool) -> Graph fails GraphError {
   claim succeeds == is_network(node_count, links)
   claim if fails error { is_first_fault(error, node_count, links) }
-  spec way = if is_directed { Rows.successors } else { Rows.both }
+  spec kind = if is_directed { RowKind.successors } else { RowKind.both }
   claim if succeeds {
-    result.node_count == node_count and result.link_count == adjacency.entry_count(links.size, way)
+    result.node_count == node_count and result.link_count == adjacency.entry_count(links.size, kind)
   }
 
   claim if succeeds {
-    every link: Link { result.has_times(link, times_in_row(links, way, link)) }
+    every link: Link { result.has_times(link, times_in_row(links, kind, link)) }
   }
 
   (count, max_span) = survey(node_count, links)
@@ -119,17 +119,17 @@ fn build(node_count: Int, links: [Link], is_directed: Bool) -> Graph fails Graph
 
   outgoing: Adjacency? = if is_directed { Adjacency.new(count, links, :successors) } else { none }
   prove every link: Link {
-    if times_in_row(links, way, link) > 0 { link.is_inside(count) and link.span() <= max_span }
+    if times_in_row(links, kind, link) > 0 { link.is_inside(count) and link.span() <= max_span }
   }
 
   prove every link: Link {
     (if link.from < count { (outgoing else incoming).row(link.from).count_of(link.to) } else { 0 })
-      == times_in_row(links, way, link)
+      == times_in_row(links, kind, link)
   }
 
   prove every link: Link {
     (if link.to < count { incoming.row(link.to).count_of(link.from) } else { 0 })
-      == times_in_row(links, way, link)
+      == times_in_row(links, kind, link)
   }
 
   prove are_mirrored(incoming, outgoing else incoming, max_span)

@@ -5,7 +5,7 @@ import ./level { Level, is_reached }
 import ./nearby { Entry, Patterns, Steps, stands_for }
 import ./node { Link, Node, NodeCount, max_node_count }
 import ./stripes { Stripes }
-import ./visits { Layout, offer }
+import ./sheet { Layout, offer }
 import ./word { Word }
 
 // How many items ahead a loop starts to fetch what it will need.
@@ -190,14 +190,14 @@ internal fn Hop.follow<C: Word + Plain>(
   patterns = graph.nearby.patterns
   misfits = match graph.nearby.entries {
     :own(entries) if nodes.size >= min_block_size => @follow_steps(
-      Rows { entries: entries[@first..@first + cells.size], patterns },
+      ShortRows { entries: entries[@first..@first + cells.size], patterns },
       nodes,
       edit cells,
       edit found,
       edit outbox,
     )
     :shared(entries) if nodes.size >= min_block_size => @follow_steps(
-      Rows { entries: entries[@first..@first + cells.size], patterns },
+      ShortRows { entries: entries[@first..@first + cells.size], patterns },
       nodes,
       edit cells,
       edit found,
@@ -213,17 +213,19 @@ internal fn Hop.follow<C: Word + Plain>(
 }
 
 // One stripe's short rows.
-type Rows<E> { entries: [E], patterns: read Patterns }
+type ShortRows<E> { entries: [E], patterns: read Patterns }
 
-inline fn Rows.steps<E: Entry + Plain>(self, at: Int) -> Steps { @entries[at].steps_in(@patterns) }
+inline fn ShortRows.steps<E: Entry + Plain>(self, at: Int) -> Steps {
+  @entries[at].steps_in(@patterns)
+}
 
-spec fn Rows.are_true<E: Entry + Plain, C: Word + Plain>(self, hop: Hop<C>) -> Bool {
+spec fn ShortRows.are_true<E: Entry + Plain, C: Word + Plain>(self, hop: Hop<C>) -> Bool {
   every at in 0..@entries.size {
     stands_for(@steps(at), hop.level.truth.row(hop.first + at), hop.first + at)
   }
 }
 
-inline fn Rows.prefetch_cells<E: Entry + Plain, C: Any>(self, at: Int, cells: [C]) {
+inline fn ShortRows.prefetch_cells<E: Entry + Plain, C: Any>(self, at: Int, cells: [C]) {
   steps = @steps(at)
   for k in 0..nearby.width { cells.prefetch(at + steps[k]) }
 }
@@ -231,7 +233,7 @@ inline fn Rows.prefetch_cells<E: Entry + Plain, C: Any>(self, at: Int, cells: [C
 // Returns the nodes that it passed over, because their rows don't fit.
 fn Hop.follow_steps<C: Word + Plain, E: Entry + Plain>(
   self,
-  rows: Rows<E>,
+  rows: ShortRows<E>,
   nodes: [Node],
   edit cells: [C],
   edit found: List<Node>,
@@ -293,7 +295,7 @@ spec fn Block.has_followed<C: Word + Plain>(
 fn Block.follow<C: Word + Plain, E: Entry + Plain>(
   edit self,
   hop: Hop<C>,
-  rows: Rows<E>,
+  rows: ShortRows<E>,
   nodes: [Node],
   edit cells: [C],
 ) {
@@ -311,7 +313,7 @@ fn Block.follow<C: Word + Plain, E: Entry + Plain>(
     is_due: hop.is_due,
   }
 
-  own = Rows { entries: rows.entries, patterns: rows.patterns }
+  own = ShortRows { entries: rows.entries, patterns: rows.patterns }
   no_step = own_hop.cell_for(Link { from: 0, to: 0 })
   if own_hop.layout.is_relative() {
     @follow_each(own_hop, no_step, true, own, nodes, edit cells)
@@ -325,7 +327,7 @@ inline fn Block.follow_each<C: Word + Plain, E: Entry + Plain>(
   hop: Hop<C>,
   no_step: C,
   is_relative: Bool,
-  rows: Rows<E>,
+  rows: ShortRows<E>,
   nodes: [Node],
   edit cells: [C],
 ) {
@@ -399,7 +401,7 @@ inline fn Hop.cell_for_step<C: Word + Plain>(
     @level.offer_is_sound(link)
 
     // This is why both shortcuts below give the link's own cell.
-    visits.a_cell_follows_its_link(@layout, @level.depth, link)
+    sheet.a_cell_follows_its_link(@layout, @level.depth, link)
   }
 
   if is_relative {
@@ -418,7 +420,7 @@ inline fn Block.follow_one<C: Word + Plain, E: Entry + Plain>(
   hop: Hop<C>,
   no_step: C,
   is_relative: Bool,
-  rows: Rows<E>,
+  rows: ShortRows<E>,
   from: Node,
   kept: Int,
   edit cells: [C],

@@ -2,7 +2,7 @@
 import ./bitmap
 import ./node { Link, Node }
 import ./truth { Truth }
-import ./visits { Layout }
+import ./sheet { Layout }
 import ./word { Word }
 
 pub spec data Level { truth: Truth, layout: Layout, depth: Int }
@@ -126,7 +126,7 @@ pub proof fn Level.offer_is_sound(self, link: Link) {
   @best_fits(link.to)
 
   // The best cell is no further than the offer, and on a tie its parent is no higher.
-  visits.the_better_cell_is_greater(
+  sheet.the_better_cell_is_greater(
     @layout,
     @depth,
     link,
@@ -152,7 +152,7 @@ pub proof fn widening_keeps_the_best(truth: Truth, narrow: Layout, wide: Layout)
     best_cell(truth, wide, node) == best_cell(truth, narrow, node) + wide.rise_over(narrow)
   } by {
     // Widening adds the same to every cell, so the best stays the best.
-    visits.all_cells_rise_alike(narrow, wide, max(truth.depth(node), 0), truth.last_hop(node))
+    sheet.all_cells_rise_alike(narrow, wide, max(truth.depth(node), 0), truth.last_hop(node))
   }
 }
 
@@ -215,6 +215,6 @@ pub proof fn cell_tells_the_truth<C: Word + Plain>(
   claim truth.is_told_at(level_count, node, layout.distance(cell), layout.parent(node, cell))
 
   if 0 <= truth.depth(node) < level_count {
-    visits.a_cell_reads_back(layout, u32(truth.depth(node)), truth.last_hop(node), cell)
+    sheet.a_cell_reads_back(layout, u32(truth.depth(node)), truth.last_hop(node), cell)
   }
 }

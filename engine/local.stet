@@ -1,6 +1,6 @@
 // A search that keeps just the nodes that it reaches, and so costs nothing for the rest.
 //
-// The cells in visits.stet are far quicker for each node, but merely making and reading them takes
+// The cells in sheet.stet are far quicker for each node, but merely making and reading them takes
 // time in proportion to the graph. So a bounded search is tried here first, on one thread, and only
 // begins again in walk.stet once it has proved to be large.
 import ./answer { Answer }

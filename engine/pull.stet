@@ -14,7 +14,7 @@ import ./graph { Graph }
 import ./level { Level }
 import ./node { Link, Node, Shards, is_ascending }
 import ./truth { Truth }
-import ./visits { Layout, Visits }
+import ./sheet { Layout, Sheet }
 import ./word { Word }
 
 // Many more than there are cores, so that threads stay busy when some shards are slower.
@@ -244,19 +244,17 @@ internal fn Puller.step<C: Word + Plain>(
   graph: Graph,
   avoided: [Node],
   distance: u32,
-  edit visits: Visits<C>,
+  edit sheet: Sheet<C>,
 ) {
   spec truth = old @truth
-  spec level = Level { truth, layout: old visits.layout, depth: distance }
+  spec level = Level { truth, layout: old sheet.layout, depth: distance }
   spec next = level.next()
-  proved require truth.is_of(graph), next.is_ready(), level.is_full(visits.cells, 0)
+  proved require truth.is_of(graph), next.is_ready(), level.is_full(sheet.cells, 0)
   proved require @is_sized(), marks(@reached, truth, distance + 1), truth.avoids(avoided)
-  claim @truth == truth,
-    visits.layout == old visits.layout,
-    visits.cells.size == old visits.cells.size
-  claim @is_sized(), @holds(distance + 1), next.is_full(visits.cells, 0)
+  claim @truth == truth, sheet.layout == old sheet.layout, sheet.cells.size == old sheet.cells.size
+  claim @is_sized(), @holds(distance + 1), next.is_full(sheet.cells, 0)
 
-  layout = visits.layout
+  layout = sheet.layout
   stamp = layout.stamp<C>(distance + 1)
   shards = Shards.new(graph.node_count, max_shards)
   width = shards.width()
@@ -269,7 +267,7 @@ internal fn Puller.step<C: Word + Plain>(
   unavoided = if avoided.is_empty() { List<u64>() } else { bitmap.without(reached_before, avoided) }
   sources = if avoided.is_empty() { reached_before } else { unavoided[..] }
   prove may_seek(next, sources)
-  edit cells = visits.cells[..graph.node_count]
+  edit cells = sheet.cells[..graph.node_count]
   edit reached = @reached[..]
   var sizes = List.filled(shards.count, 0)
   goal: ProofOnly<Level> = proof_only(next)
@@ -279,7 +277,7 @@ internal fn Puller.step<C: Word + Plain>(
         == if node < shard * width and next.has(node) {
           next.best(node)
         } else {
-          Int((old visits.cells)[node].bits())
+          Int((old sheet.cells)[node].bits())
         }
     }
 
@@ -340,7 +338,7 @@ fn pull_shard<C: Word + Plain>(
       - truth.total_below(:nodes, level.depth, first)
 
   incoming = graph.incoming_rows()
-  var size = 0, block = Block {}
+  var size = 0, block = SeekerBlock {}
   for start in 0..cells.size by block_size {
     spec low = first + min(start, cells.size)
 
@@ -472,14 +470,14 @@ spec fn ends_of(hits: [Link]) -> [Node] { hits.map(link => link.to) }
 // A run of nodes that look for their parents side by side. Most rows end or succeed within a few
 // links, so a loop for each node would spend its time on wrong branch guesses, each of which waits
 // for a cache miss. Here an item is always stored, and its count decides whether it's kept.
-type Block {
+type SeekerBlock {
   seekers: [Seeker; block_size] = [Seeker {}; block_size],
   seeker_count: Int = 0,
   hits: [Link; block_size] = [Link { from: 0, to: 0 }; block_size],
   hit_count: Int = 0,
 }
 
-spec fn Block.is_sound(self, predecessors: [Node], level: Level) -> Bool {
+spec fn SeekerBlock.is_sound(self, predecessors: [Node], level: Level) -> Bool {
   0 <= @seeker_count <= block_size
     and 0 <= @hit_count <= block_size
     and (every at in 0..@seeker_count { @seekers[at].is_sound(predecessors, level) })
@@ -487,7 +485,7 @@ spec fn Block.is_sound(self, predecessors: [Node], level: Level) -> Bool {
 }
 
 // How many times a node is among the first `seeker_count` seekers and the first `hit_count` hits.
-spec fn Block.times(self, node: Node, seeker_count: Int, hit_count: Int) -> Int {
+spec fn SeekerBlock.times(self, node: Node, seeker_count: Int, hit_count: Int) -> Int {
   require 0 <= seeker_count <= block_size, 0 <= hit_count <= block_size
 
   @seekers[..seeker_count].count(seeker => seeker.node == node)
@@ -495,7 +493,7 @@ spec fn Block.times(self, node: Node, seeker_count: Int, hit_count: Int) -> Int 
 }
 
 // Leaves a hit for each of the `size` nodes from `first` that's on the next level.
-inline fn Block.find_parents(
+inline fn SeekerBlock.find_parents(
   edit self,
   graph: Graph,
   reached: [u64],
@@ -533,7 +531,7 @@ inline fn Block.find_parents(
 
 // Starts over with those of the `size` nodes from `first` that are unreached and have a
 // predecessor.
-fn Block.gather(
+fn SeekerBlock.gather(
   edit self,
   graph: Graph,
   reached: [u64],
@@ -600,7 +598,12 @@ fn Block.gather(
 }
 
 // Has each seeker try one more predecessor.
-fn Block.probe_once(edit self, predecessors: [Node], sources: [u64], level: ProofOnly<Level>) {
+fn SeekerBlock.probe_once(
+  edit self,
+  predecessors: [Node],
+  sources: [u64],
+  level: ProofOnly<Level>,
+) {
   proved require may_seek(level, sources), @is_sound(predecessors, level)
   claim @is_sound(predecessors, level)
   claim every node: Node {
@@ -639,7 +642,12 @@ fn Block.probe_once(edit self, predecessors: [Node], sources: [u64], level: Proo
 }
 
 // Finishes the long rows, for which a plain loop is faster.
-fn Block.probe_to_end(edit self, predecessors: [Node], sources: [u64], level: ProofOnly<Level>) {
+fn SeekerBlock.probe_to_end(
+  edit self,
+  predecessors: [Node],
+  sources: [u64],
+  level: ProofOnly<Level>,
+) {
   proved require may_seek(level, sources), @is_sound(predecessors, level)
   claim @is_sound(predecessors, level)
   claim every node: Node {

@@ -12,7 +12,7 @@ import ./node { Link, Node }
 import ./pull { Puller }
 import ./stripes { LaneCount, Stripes, max_lanes, rounds, turn }
 import ./truth { Truth }
-import ./visits { Layout, Visits, offer }
+import ./sheet { Layout, Sheet, offer }
 import ./word { Word }
 
 // How many nodes and links a step needs before it's worth sharing among threads.
@@ -56,17 +56,17 @@ pub spec fn Pusher.level(self, layout: Layout, depth: Int) -> Level {
 }
 
 // Whether its frontier is the level at this depth, and the cells have been filled as far as that.
-pub spec fn Pusher.holds<C: Word + Plain>(self, visits: Visits<C>, depth: Int) -> Bool {
-  level = @level(visits.layout, depth)
+pub spec fn Pusher.holds<C: Word + Plain>(self, sheet: Sheet<C>, depth: Int) -> Bool {
+  level = @level(sheet.layout, depth)
   @is_in_order()
     and level.is_ready()
-    and visits.cells.size >= @truth.size()
-    and is_on_its_way(level, @mail, visits.cells, 0)
+    and sheet.cells.size >= @truth.size()
+    and is_on_its_way(level, @mail, sheet.cells, 0)
     and if @lanes.is_empty() {
-      level.is_listed(visits.cells, 0, @nodes)
+      level.is_listed(sheet.cells, 0, @nodes)
     } else {
       are_offers(@mail, @stripes, level)
-        and are_listed(level, @stripes, visits.cells, @lanes, turn(@lanes.size, 0))
+        and are_listed(level, @stripes, sheet.cells, @lanes, turn(@lanes.size, 0))
     }
 }
 
@@ -169,36 +169,36 @@ proof fn only_its_turn_lists(lanes: [Lane], count: Int, node: Node, own_turn: In
   }
 }
 
-proof fn Pusher.lists_what_was_reached<C: Word + Plain>(self, visits: Visits<C>, depth: Int) {
-  spec level = @level(visits.layout, depth)
+proof fn Pusher.lists_what_was_reached<C: Word + Plain>(self, sheet: Sheet<C>, depth: Int) {
+  spec level = @level(sheet.layout, depth)
 
-  require @holds(visits, depth)
+  require @holds(sheet, depth)
 
-  claim level.is_listed(visits.cells, 0, @listed())
+  claim level.is_listed(sheet.cells, 0, @listed())
 
   @stripes.all_have_turns()
   if not @lanes.is_empty() {
     prove every node: Node {
-      @listed().count_of(node) == Int(level.has(node) and is_reached(visits.cells, 0, node))
+      @listed().count_of(node) == Int(level.has(node) and is_reached(sheet.cells, 0, node))
     } by {
       only_its_turn_lists(
         @lanes,
         @lanes.size,
         node,
         @stripes.turn_of(node),
-        level.has(node) and is_reached(visits.cells, 0, node),
+        level.has(node) and is_reached(sheet.cells, 0, node),
       )
     }
   }
 }
 
-pub proof fn Pusher.sizes_bound_the_level<C: Word + Plain>(self, visits: Visits<C>, depth: Int) {
-  require @holds(visits, depth)
+pub proof fn Pusher.sizes_bound_the_level<C: Word + Plain>(self, sheet: Sheet<C>, depth: Int) {
+  require @holds(sheet, depth)
   claim @truth.total(:nodes, depth) <= @max_size
   claim if @min_size > 0 { @truth.total(:nodes, depth) > 0 }
 
-  @lists_what_was_reached(visits, depth)
-  @level(visits.layout, depth).all_are_reached()
+  @lists_what_was_reached(sheet, depth)
+  @level(sheet.layout, depth).all_are_reached()
   mail_adds_up(@mail, @mail.size)
   ends = posted_in(@mail, @mail.size).map(link => link.to)
   prove every node: Node {
@@ -213,35 +213,35 @@ pub proof fn Pusher.sizes_bound_the_level<C: Word + Plain>(self, visits: Visits<
 }
 
 // With no mail, the level is whole.
-pub proof fn Pusher.has_it_all<C: Word + Plain>(self, visits: Visits<C>, depth: Int) {
-  require @holds(visits, depth), @min_size == @max_size
-  claim @level(visits.layout, depth).is_full(visits.cells, 0)
+pub proof fn Pusher.has_it_all<C: Word + Plain>(self, sheet: Sheet<C>, depth: Int) {
+  require @holds(sheet, depth), @min_size == @max_size
+  claim @level(sheet.layout, depth).is_full(sheet.cells, 0)
   claim @truth.is_listed(@listed(), depth, 0, @truth.size())
   claim @min_size == @truth.total(:nodes, depth)
   claim @truth.weight_of(:links, @listed()) == @truth.total(:links, depth)
 
-  @lists_what_was_reached(visits, depth)
-  @level(visits.layout, depth).all_are_reached()
+  @lists_what_was_reached(sheet, depth)
+  @level(sheet.layout, depth).all_are_reached()
   mail_adds_up(@mail, @mail.size)
   @truth.list_has_the_total(:nodes, @listed(), depth, 0, @truth.size())
   @truth.list_has_the_total(:links, @listed(), depth, 0, @truth.size())
 }
 
-pub proof fn Pusher.holds_what_it_dealt<C: Word + Plain>(self, visits: Visits<C>, depth: Int) {
-  spec level = @level(visits.layout, depth)
+pub proof fn Pusher.holds_what_it_dealt<C: Word + Plain>(self, sheet: Sheet<C>, depth: Int) {
+  spec level = @level(sheet.layout, depth)
 
   require @has_dealt(depth),
     level.is_ready(),
-    level.is_full(visits.cells, 0),
-    visits.cells.size >= @truth.size()
+    level.is_full(sheet.cells, 0),
+    sheet.cells.size >= @truth.size()
 
-  claim @holds(visits, depth)
+  claim @holds(sheet, depth)
 
   mail_adds_up(@mail, @mail.size)
 }
 
-pub proof fn Pusher.holds_once_widened(self, narrow: Visits<u32>, wide: Visits<u64>, depth: Int) {
-  require @holds(narrow, depth), visits.is_widened(wide, narrow)
+pub proof fn Pusher.holds_once_widened(self, narrow: Sheet<u32>, wide: Sheet<u64>, depth: Int) {
+  require @holds(narrow, depth), sheet.is_widened(wide, narrow)
   claim @holds(wide, depth)
 
   level.widening_keeps_the_best(@truth, narrow.layout, wide.layout)
@@ -256,27 +256,27 @@ pub fn Pusher.new(graph: Graph, min_shared_work: Size, truth: ProofOnly<Truth>) 
   Pusher { min_shared_work, stripes: one_lane, no_mail: Outbox.new(one_lane), truth }
 }
 
-internal fn Pusher.begin<C: Word + Plain>(edit self, starts: [Node], edit visits: Visits<C>) {
-  spec level = (old self).level(old visits.layout, 0)
+internal fn Pusher.begin<C: Word + Plain>(edit self, starts: [Node], edit sheet: Sheet<C>) {
+  spec level = (old self).level(old sheet.layout, 0)
   proved require @is_new(),
     level.is_ready(),
     @truth.starts_at(starts),
     every start in starts { start < @truth.size() }
-  proved require visits.cells.size >= @truth.size(), level.is_blocked(visits.cells)
-  claim @truth == old @truth, visits.layout == old visits.layout, @holds(visits, 0)
+  proved require sheet.cells.size >= @truth.size(), level.is_blocked(sheet.cells)
+  claim @truth == old @truth, sheet.layout == old sheet.layout, @holds(sheet, 0)
 
-  stamp = visits.layout.stamp<C>(0)
+  stamp = sheet.layout.stamp<C>(0)
   for at, start in starts {
-    invariant level.is_listed(visits.cells, 0, @nodes)
-    invariant every node, cell in visits.cells {
+    invariant level.is_listed(sheet.cells, 0, @nodes)
+    invariant every node, cell in sheet.cells {
       is_set = @truth.depth(node) < 0 or (node < @truth.size() and starts[..at].has(Node(node)))
       cell.bits() == if is_set { level.best(node) } else { 0 }
     }
 
     proof @truth.node_is_sound(start)
     proof level.best_fits(start)
-    cell = visits.layout.cell(stamp, Link { from: start, to: start })
-    if offer(edit visits.cells[start], cell) { @nodes.push(start) }
+    cell = sheet.layout.cell(stamp, Link { from: start, to: start })
+    if offer(edit sheet.cells[start], cell) { @nodes.push(start) }
   }
 
   @min_size = @nodes.size
@@ -344,23 +344,23 @@ internal fn Pusher.deliver<C: Word + Plain>(
   edit self,
   graph: Graph,
   distance: u32,
-  edit visits: Visits<C>,
+  edit sheet: Sheet<C>,
 ) {
-  proved require @holds(visits, distance)
-  claim @truth == old @truth, visits.layout == old visits.layout
-  claim @holds(visits, distance), @min_size == @max_size
+  proved require @holds(sheet, distance)
+  claim @truth == old @truth, sheet.layout == old sheet.layout
+  claim @holds(sheet, distance), @min_size == @max_size
 
   if @min_size == @max_size { return }
   pass = Pass {
     graph,
     stripes: @stripes,
     mail: @mail,
-    layout: visits.layout,
+    layout: sheet.layout,
     distance,
     truth: @truth,
   }
 
-  pass.deliver(edit visits.cells, edit @lanes)
+  pass.deliver(edit sheet.cells, edit @lanes)
   @collect_mail()
   proof mail_adds_up(@mail, @mail.size)
 }
@@ -432,10 +432,10 @@ pub spec fn Pusher.may_step<C: Word + Plain>(
   graph: Graph,
   distance: Int,
   reached: [u64],
-  visits: Visits<C>,
+  sheet: Sheet<C>,
 ) -> Bool {
-  next = @level(visits.layout, distance + 1)
-  @holds(visits, distance) and @truth.is_of(graph) and next.is_ready() and next.may_skip(reached)
+  next = @level(sheet.layout, distance + 1)
+  @holds(sheet, distance) and @truth.is_of(graph) and next.is_ready() and next.may_skip(reached)
 }
 
 // Moves on from the frontier at `distance`, and returns what its size was. About `link_count` links
@@ -446,19 +446,19 @@ internal inline fn Pusher.step<C: Word + Plain>(
   distance: u32,
   link_count: Int,
   reached: [u64],
-  edit visits: Visits<C>,
+  edit sheet: Sheet<C>,
 ) -> Int {
-  proved require @may_step(graph, distance, reached, visits)
-  claim @truth == old @truth, visits.layout == old visits.layout
-  claim @holds(visits, distance + 1), result == @truth.total(:nodes, distance)
+  proved require @may_step(graph, distance, reached, sheet)
+  claim @truth == old @truth, sheet.layout == old sheet.layout
+  claim @holds(sheet, distance + 1), result == @truth.total(:nodes, distance)
 
   work = @max_size + link_count
   if work >= @min_shared_work or not @lanes.is_empty() {
-    @fit_lanes(graph, distance, work, edit visits)
-    if not @lanes.is_empty() { return @step_in_lanes(graph, distance, reached, edit visits) }
+    @fit_lanes(graph, distance, work, edit sheet)
+    if not @lanes.is_empty() { return @step_in_lanes(graph, distance, reached, edit sheet) }
   }
 
-  @step_alone(graph, distance, reached, edit visits)
+  @step_alone(graph, distance, reached, edit sheet)
 }
 
 inline fn Pusher.step_alone<C: Word + Plain>(
@@ -466,16 +466,16 @@ inline fn Pusher.step_alone<C: Word + Plain>(
   graph: Graph,
   distance: u32,
   reached: [u64],
-  edit visits: Visits<C>,
+  edit sheet: Sheet<C>,
 ) -> Int {
-  proved require @may_step(graph, distance, reached, visits), @lanes.is_empty()
-  claim @truth == old @truth, visits.layout == old visits.layout
-  claim @holds(visits, distance + 1), result == @truth.total(:nodes, distance)
+  proved require @may_step(graph, distance, reached, sheet), @lanes.is_empty()
+  claim @truth == old @truth, sheet.layout == old sheet.layout
+  claim @holds(sheet, distance + 1), result == @truth.total(:nodes, distance)
 
-  spec next = @level(visits.layout, distance + 1)
-  proof @has_it_all(visits, distance)
+  spec next = @level(sheet.layout, distance + 1)
+  proof @has_it_all(sheet, distance)
   proof next.parents_offer()
-  prove @listed() == @nodes, next.is_filling(visits.cells, 0), next.is_listed(visits.cells, 0, [])
+  prove @listed() == @nodes, next.is_filling(sheet.cells, 0), next.is_listed(sheet.cells, 0, [])
   prove every node: Node {
     if next.has(node) { @nodes.has(@truth.parent(node)) }
   }
@@ -483,27 +483,27 @@ inline fn Pusher.step_alone<C: Word + Plain>(
   size = @nodes.size
   @spare.clear()
   whole = Hop {
-    layout: visits.layout,
-    stamp: visits.layout.stamp<C>(distance + 1),
+    layout: sheet.layout,
+    stamp: sheet.layout.stamp<C>(distance + 1),
     first: 0,
     level: proof_only(next),
     is_due: proof_only(true),
   }
 
-  spec before = visits.cells
-  edit cells = visits.cells[..graph.node_count]
+  spec before = sheet.cells
+  edit cells = sheet.cells[..graph.node_count]
   if size < min_block_size {
     whole.follow_rows(graph, reached, @nodes, edit cells, edit @spare, edit @no_mail)
   } else {
     whole.follow(graph, reached, @nodes, edit cells, edit @spare, edit @no_mail)
   }
 
-  prove every node in 0..graph.node_count { next.admits(node, visits.cells[node].bits()) }
+  prove every node in 0..graph.node_count { next.admits(node, sheet.cells[node].bits()) }
   prove every node: Node {
-    if next.has(node) { visits.cells[node].bits() == next.best(node) }
+    if next.has(node) { sheet.cells[node].bits() == next.best(node) }
   }
 
-  prove next.is_listed(visits.cells, 0, @spare)
+  prove next.is_listed(sheet.cells, 0, @spare)
   swap(edit @nodes, edit @spare)
   @min_size = @nodes.size
   @max_size = @min_size
@@ -515,23 +515,23 @@ fn Pusher.step_in_lanes<C: Word + Plain>(
   graph: Graph,
   distance: u32,
   reached: [u64],
-  edit visits: Visits<C>,
+  edit sheet: Sheet<C>,
 ) -> Int {
-  proved require @may_step(graph, distance, reached, visits), not @lanes.is_empty()
-  claim @truth == old @truth, visits.layout == old visits.layout
-  claim @holds(visits, distance + 1), result == @truth.total(:nodes, distance)
+  proved require @may_step(graph, distance, reached, sheet), not @lanes.is_empty()
+  claim @truth == old @truth, sheet.layout == old sheet.layout
+  claim @holds(sheet, distance + 1), result == @truth.total(:nodes, distance)
 
-  spec next = @level(visits.layout, distance + 1)
+  spec next = @level(sheet.layout, distance + 1)
   pass = Pass {
     graph,
     stripes: @stripes,
     mail: @mail,
-    layout: visits.layout,
+    layout: sheet.layout,
     distance,
     truth: @truth,
   }
 
-  pass.step(reached, edit visits.cells, edit @lanes)
+  pass.step(reached, edit sheet.cells, edit @lanes)
   proof pass.shares_add_up(@lanes, @lanes.size)
   proof @truth.total_skips(:nodes, distance, @truth.size(), @stripes.start(0, rounds))
   size = @lanes.sum(lane => lane.left_count)
@@ -540,7 +540,7 @@ fn Pusher.step_in_lanes<C: Word + Plain>(
   @collect_mail()
   prove every node: Node {
     if next.has(node) {
-      visits.cells[node].bits() == next.best(node)
+      sheet.cells[node].bits() == next.best(node)
         or @mail[@stripes.turn_of(@truth.parent(node)) / rounds].posted.has(@truth.last_hop(node))
     }
   }
@@ -569,20 +569,20 @@ fn Pusher.fit_lanes<C: Word + Plain>(
   graph: Graph,
   distance: u32,
   work: Int,
-  edit visits: Visits<C>,
+  edit sheet: Sheet<C>,
 ) {
-  proved require @holds(visits, distance), @truth.size() == graph.node_count
-  claim @truth == old @truth, visits.layout == old visits.layout, @holds(visits, distance)
+  proved require @holds(sheet, distance), @truth.size() == graph.node_count
+  claim @truth == old @truth, sheet.layout == old sheet.layout, @holds(sheet, distance)
 
   wanted = @lanes_for(work)
   if wanted <= @lanes.size <= @lanes_for(2 * work) { return }
 
-  @deliver(graph, distance, edit visits)
-  proof @has_it_all(visits, distance)
+  @deliver(graph, distance, edit sheet)
+  proof @has_it_all(sheet, distance)
   @close_lanes()
   if LaneCount.of(wanted) is some(lane_count) {
     @deal_nodes(graph, lane_count, proof_only(distance))
-    proof @holds_what_it_dealt(visits, distance)
+    proof @holds_what_it_dealt(sheet, distance)
   }
 }
 

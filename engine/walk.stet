@@ -12,7 +12,7 @@ import ./push { Pusher }
 import ./reach { Reach }
 import ./rules
 import ./truth { Truth, truth_of }
-import ./visits { CellBits, Layout, Visits }
+import ./sheet { CellBits, Layout, Sheet }
 import ./word { Word, Words }
 
 // These change no answer. Tests lower them.
@@ -54,7 +54,7 @@ spec fn Walk.way_at(self, graph: Graph, depth: Int) -> Direction {
 }
 
 // Whether the pusher or the puller has this level as its frontier.
-spec fn Walk.has_frontier<C: Word + Plain>(self, found: Visits<C>, depth: Int) -> Bool {
+spec fn Walk.has_frontier<C: Word + Plain>(self, found: Sheet<C>, depth: Int) -> Bool {
   level = @pusher.level(found.layout, depth)
   level.is_ready()
     and level.next().may_skip(@puller.reached)
@@ -65,7 +65,7 @@ spec fn Walk.has_frontier<C: Word + Plain>(self, found: Visits<C>, depth: Int) -
     }
 }
 
-spec fn Walk.has_not_begun<C: Word + Plain>(self, found: Visits<C>) -> Bool {
+spec fn Walk.has_not_begun<C: Word + Plain>(self, found: Sheet<C>) -> Bool {
   @pusher.is_new()
     and @puller.reached.is_empty()
     and @last_way is :push
@@ -78,7 +78,7 @@ spec fn Walk.is_under_way<C: Word + Plain>(
   self,
   graph: Graph,
   bounds: Bounds,
-  found: Visits<C>,
+  found: Sheet<C>,
 ) -> Bool {
   @has_measured(graph)
     and has_codes(@truth(), found.layout)
@@ -90,12 +90,7 @@ spec fn Walk.is_under_way<C: Word + Plain>(
     }
 }
 
-spec fn Walk.is_over<C: Word + Plain>(
-  self,
-  graph: Graph,
-  bounds: Bounds,
-  found: Visits<C>,
-) -> Bool {
+spec fn Walk.is_over<C: Word + Plain>(self, graph: Graph, bounds: Bounds, found: Sheet<C>) -> Bool {
   @has_measured(graph)
     and @progress.is_over(@truth(), bounds)
     and is_finished(@truth(), found.layout, @progress.level_sizes.size, found.cells)
@@ -141,10 +136,10 @@ pub fn search(
 
   // No link spans more than `max_span`, so a cell has a code for any parent.
   prove has_codes(walk.truth(), layout)
-  var narrow = visits.unreached(graph.node_count, layout)
+  var narrow = sheet.unreached(graph.node_count, layout)
   if walk.run(graph, starts, bounds, edit narrow) {
     spec found = narrow
-    visits.clear(edit narrow, walk.avoided)
+    sheet.clear(edit narrow, walk.avoided)
     narrow.cells.truncate(graph.node_count)
     return walk.finish<u32>(
       graph,
@@ -157,11 +152,11 @@ pub fn search(
   }
 
   spec before = narrow
-  var wide = visits.widen(narrow)
+  var wide = sheet.widen(narrow)
   proof walk.goes_on_once_widened(graph, bounds, before, wide)
   if not walk.run(graph, starts, bounds, edit wide) { panic("wide cells hold any distance") }
   spec found = wide
-  visits.clear(edit wide, walk.avoided)
+  sheet.clear(edit wide, walk.avoided)
   wide.cells.truncate(graph.node_count)
   walk.finish<u64>(graph, starts, bounds, wide.layout, :wide(take wide.cells), proof_only(found))
 }
@@ -173,7 +168,7 @@ fn Walk.finish<C: Word + Plain>(
   bounds: Bounds,
   layout: Layout,
   take cells: Words,
-  found: ProofOnly<Visits<C>>,
+  found: ProofOnly<Sheet<C>>,
 ) -> Answer {
   proved require @is_over(graph, bounds, found), @truth().starts_at(starts), layout == found.layout
   proved require @truth().avoids(bounds.avoided),
@@ -238,10 +233,10 @@ proof fn Walk.goes_on_once_widened(
   self,
   graph: Graph,
   bounds: Bounds,
-  narrow: Visits<u32>,
-  wide: Visits<u64>,
+  narrow: Sheet<u32>,
+  wide: Sheet<u64>,
 ) {
-  require @is_under_way(graph, bounds, narrow), visits.is_widened(wide, narrow)
+  require @is_under_way(graph, bounds, narrow), sheet.is_widened(wide, narrow)
   claim @is_under_way(graph, bounds, wide)
 
   level.widening_keeps_the_best(@truth(), narrow.layout, wide.layout)
@@ -256,7 +251,7 @@ fn Walk.run<C: Word + Plain>(
   graph: Graph,
   starts: [Node],
   bounds: Bounds,
-  edit found: Visits<C>,
+  edit found: Sheet<C>,
 ) -> Bool {
   proved require @is_under_way(graph, bounds, found), @truth().starts_at(starts)
   proved require every start in starts { start < graph.node_count }
@@ -283,7 +278,7 @@ fn Walk.run<C: Word + Plain>(
   true
 }
 
-fn Walk.begin<C: Word + Plain>(edit self, starts: [Node], edit found: Visits<C>) {
+fn Walk.begin<C: Word + Plain>(edit self, starts: [Node], edit found: Sheet<C>) {
   spec level = (old self).pusher.level(old found.layout, 0)
   proved require @has_not_begun(found),
     level.is_ready(),
@@ -293,7 +288,7 @@ fn Walk.begin<C: Word + Plain>(edit self, starts: [Node], edit found: Visits<C>)
   claim self == Walk { ..old self, pusher: @pusher }, @truth() == (old self).truth()
   claim found.layout == old found.layout, @has_frontier(found, 0)
 
-  visits.block(edit found, @avoided)
+  sheet.block(edit found, @avoided)
 
   @pusher.begin(starts, edit found)
 }
@@ -303,7 +298,7 @@ spec fn Walk.may_step<C: Word + Plain>(
   graph: Graph,
   bounds: Bounds,
   distance: Int,
-  found: Visits<C>,
+  found: Sheet<C>,
 ) -> Bool {
   @has_measured(graph)
     and @progress.goes_on(@truth(), bounds)
@@ -319,7 +314,7 @@ fn Walk.has_any<C: Word + Plain>(
   graph: Graph,
   wanted: [u64],
   distance: u32,
-  edit found: Visits<C>,
+  edit found: Sheet<C>,
 ) -> Bool {
   proved require @has_measured(graph), @has_frontier(found, distance)
   claim self == Walk { ..old self, pusher: @pusher }, @truth() == (old self).truth()
@@ -363,7 +358,7 @@ inline fn Walk.push_uncounted<C: Word + Plain>(
   graph: Graph,
   bounds: ProofOnly<Bounds>,
   distance: u32,
-  edit found: Visits<C>,
+  edit found: Sheet<C>,
 ) {
   proved require @may_step(graph, bounds, distance, found), @is_sure(graph)
   proved require bounds.max_hops != Int(distance), not @truth().has_any_at(distance, bounds.targets)
@@ -388,7 +383,7 @@ fn Walk.measure_and_step<C: Word + Plain>(
   bounds: Bounds,
   has_target: Bool,
   distance: u32,
-  edit found: Visits<C>,
+  edit found: Sheet<C>,
 ) -> Bool {
   proved require @may_step(graph, bounds, distance, found)
   proved require has_target == @truth().has_any_at(distance, bounds.targets)
@@ -410,7 +405,7 @@ fn Walk.measure_and_step<C: Word + Plain>(
   if size == 0 { return false }
   if @progress.ends_before(size) {
     spec full = found.cells
-    visits.clear_level(edit found, distance)
+    sheet.clear_level(edit found, distance)
     proof level.is_left_out(full, found.cells)
     return false
   }
@@ -436,12 +431,7 @@ fn Walk.measure_and_step<C: Word + Plain>(
 }
 
 // Whether the frontier is whole, and there's room for the next.
-spec fn Walk.may_move<C: Word + Plain>(
-  self,
-  graph: Graph,
-  distance: Int,
-  found: Visits<C>,
-) -> Bool {
+spec fn Walk.may_move<C: Word + Plain>(self, graph: Graph, distance: Int, found: Sheet<C>) -> Bool {
   level = @pusher.level(found.layout, distance)
   @truth().is_of(graph)
     and @truth().avoids(@avoided)
@@ -456,7 +446,7 @@ spec fn Walk.has_moved<C: Word + Plain>(
   self,
   before: Walk,
   distance: Int,
-  found: Visits<C>,
+  found: Sheet<C>,
 ) -> Bool {
   self == Walk { ..before, pusher: @pusher, puller: @puller, last_way: @last_way }
     and @truth() == before.truth()
@@ -470,7 +460,7 @@ inline fn Walk.push<C: Word + Plain>(
   graph: Graph,
   distance: u32,
   link_count: Int,
-  edit found: Visits<C>,
+  edit found: Sheet<C>,
 ) {
   proved require @may_move(graph, distance, found)
   claim found.layout == old found.layout, @has_moved(old self, distance, found)
@@ -487,12 +477,7 @@ inline fn Walk.push<C: Word + Plain>(
   @last_way = :push
 }
 
-inline fn Walk.pull<C: Word + Plain>(
-  edit self,
-  graph: Graph,
-  distance: u32,
-  edit found: Visits<C>,
-) {
+inline fn Walk.pull<C: Word + Plain>(edit self, graph: Graph, distance: u32, edit found: Sheet<C>) {
   proved require @may_move(graph, distance, found)
   claim found.layout == old found.layout, @has_moved(old self, distance, found)
 

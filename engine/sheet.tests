@@ -53,7 +53,7 @@ test "widening keeps what was found" {
 
   expect not narrow.layout.holds(3)
 
-  Visits { layout, cells } = widen(narrow)
+  Sheet { layout, cells } = widen(narrow)
   expect cells[..3].map(cell => layout.distance(cell)) == [none, 2, none]
   expect layout.parent(1, cells[1]) == 2
 }

@@ -121,58 +121,59 @@ pub inline fn offer<C: Word + Plain>(edit cell: C, offered: C) -> Bool {
   before.bits() == 0
 }
 
-// There are a few more cells than nodes, so that they can be cut into equal stripes.
-pub data Visits<C> { layout: Layout, cells: List<C> }
+// The cells of one search. There are a few more cells than nodes, so that they can be cut into
+// equal stripes.
+pub data Sheet<C> { layout: Layout, cells: List<C> }
 
-pub fn unreached(node_count: NodeCount, layout: Layout) -> Visits<u32> {
-  Visits { layout, cells: List.filled(stripes.padded_size(node_count), u32(0)) }
+pub fn unreached(node_count: NodeCount, layout: Layout) -> Sheet<u32> {
+  Sheet { layout, cells: List.filled(stripes.padded_size(node_count), u32(0)) }
 }
 
 // Gives each of these nodes a start's cell, which no offer beats. So a push never finds them, and
 // needs no test for them.
-pub fn block<C: Word + Plain>(edit visits: Visits<C>, nodes: [Node]) {
-  spec layout = old visits.layout
-  claim visits.layout == layout, visits.cells.size == old visits.cells.size
-  claim every at, cell in visits.cells {
+pub fn block<C: Word + Plain>(edit sheet: Sheet<C>, nodes: [Node]) {
+  spec layout = old sheet.layout
+  claim sheet.layout == layout, sheet.cells.size == old sheet.cells.size
+  claim every at, cell in sheet.cells {
     if Node.of(at) is some(node) and nodes.has(node) {
       link = Link { from: node, to: node }
       if layout.has_code(link) { cell.bits() == layout.packed(0, link) }
     } else {
-      cell.bits() == (old visits.cells)[at].bits()
+      cell.bits() == (old sheet.cells)[at].bits()
     }
   }
 
-  stamp = visits.layout.stamp<C>(0)
+  stamp = sheet.layout.stamp<C>(0)
   for node in nodes {
-    visits.cells[node] = visits.layout.cell(stamp, Link { from: node, to: node })
+    sheet.cells[node] = sheet.layout.cell(stamp, Link { from: node, to: node })
   }
 }
 
 // Leaves these nodes unreached.
-pub fn clear<C: Word + Plain>(edit visits: Visits<C>, nodes: [Node]) {
-  claim visits.layout == old visits.layout, visits.cells.size == old visits.cells.size
-  claim every at, cell in visits.cells {
+pub fn clear<C: Word + Plain>(edit sheet: Sheet<C>, nodes: [Node]) {
+  claim sheet.layout == old sheet.layout, sheet.cells.size == old sheet.cells.size
+  claim every at, cell in sheet.cells {
     cell.bits()
       == if Node.of(at) is some(node) and nodes.has(node) {
         0
       } else {
-        (old visits.cells)[at].bits()
+        (old sheet.cells)[at].bits()
       }
   }
 
-  for node in nodes { visits.cells[node] = C.from_bits(0) }
+  for node in nodes { sheet.cells[node] = C.from_bits(0) }
 }
 
 // Leaves the nodes at this distance unreached.
-pub fn clear_level<C: Word + Plain>(edit visits: Visits<C>, distance: u32) {
-  claim visits.layout == old visits.layout, visits.cells.size == old visits.cells.size
-  claim every at, cell in old visits.cells {
-    visits.cells[at].bits()
-      == if visits.layout.distance(cell.bits()) == distance { 0 } else { cell.bits() }
+pub fn clear_level<C: Word + Plain>(edit sheet: Sheet<C>, distance: u32) {
+  claim sheet.layout == old sheet.layout, sheet.cells.size == old sheet.cells.size
+  claim every at, cell in old sheet.cells {
+    sheet.cells[at].bits()
+      == if sheet.layout.distance(cell.bits()) == distance { 0 } else { cell.bits() }
   }
 
-  layout = visits.layout
-  visits.cells.parallel_chunks(1 << 16, (_, edit cells) => {
+  layout = sheet.layout
+  sheet.cells.parallel_chunks(1 << 16, (_, edit cells) => {
     for edit cell in cells {
       if layout.distance(cell.bits()) == distance { cell = C.from_bits(0) }
     }
@@ -192,7 +193,7 @@ pub proof fn all_cells_rise_alike(narrow: Layout, wide: Layout, distance: Int, l
   claim wide.packed(distance, link) == narrow.packed(distance, link) + wide.rise_over(narrow)
 }
 
-pub spec fn is_widened(wide: Visits<u64>, narrow: Visits<u32>) -> Bool {
+pub spec fn is_widened(wide: Sheet<u64>, narrow: Sheet<u32>) -> Bool {
   rise = wide.layout.rise_over(narrow.layout)
   wide.layout.is_widened(narrow.layout)
     and rise >= 0
@@ -202,8 +203,8 @@ pub spec fn is_widened(wide: Visits<u64>, narrow: Visits<u32>) -> Bool {
     }
 }
 
-// The same visits, with room for any distance.
-pub fn widen(take narrow: Visits<u32>) -> Visits<u64> {
+// The same sheet, with room for any distance.
+pub fn widen(take narrow: Sheet<u32>) -> Sheet<u64> {
   // Each cell is unreached if it was, and otherwise holds the distance and parent that it did.
   claim is_widened(result, narrow)
   claim every at, cell in narrow.cells {
@@ -220,7 +221,7 @@ pub fn widen(take narrow: Visits<u32>) -> Visits<u64> {
   layout = Layout { ..narrow.layout, top_rank: 0xffff_ffff }
   rise = layout.stamp<u64>(0) - narrow.layout.stamp<u64>(0)
   cells = parallel.map(narrow.cells, cell => if cell == 0 { u64(0) } else { u64(cell) + rise })
-  Visits { layout, cells }
+  Sheet { layout, cells }
 }
 
 pub proof fn a_cell_reads_back(layout: Layout, distance: u32, link: Link, cell: u64) {
