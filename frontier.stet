@@ -52,7 +52,7 @@ pub fn search(graph: Graph, starts: [Node], only: Direction? = none) -> Answer f
   claim if fails error { starts.has(error.node) and error.node >= graph.node_count }
   claim if succeeds { result.node_count() == graph.node_count }
   claim if succeeds {
-    rules.is_right(rules.predecessors_in(graph), starts, result.distances(), result.parents())
+    rules.are_shortest(rules.predecessors_in(graph), starts, result.distances(), result.parents())
   }
 
   claim if succeeds {
@@ -94,7 +94,7 @@ pub fn search_within(
   claim if fails error { is_first_fault(error, graph, starts, bounds) }
   claim if succeeds { result.node_count() == graph.node_count }
   claim if succeeds {
-    answers.is_right(
+    rules.is_right_answer(
       result,
       result.distances(),
       result.parents(),

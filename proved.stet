@@ -1,9 +1,8 @@
 // What a caller can rely on, from its own links to the path that comes back. This follows from the
 // condition in engine/rules.stet, and shows that the condition means what the spec says.
-import ./engine/answer as answers
 import ./engine/graph { links_from, rows_add_up }
 import ./engine/node { Link, Node }
-import ./engine/rules { is_at, is_path, is_right, is_right_within }
+import ./engine/rules { is_at, is_path, are_shortest, are_shortest_within }
 import ./frontier { Answer, Bounds, Direction, Ending, Graph, NodeCap }
 
 // What a caller has before it builds a graph.
@@ -67,7 +66,7 @@ pub proof fn no_path_is_shorter(
   parents: [Node?],
   path: [Node],
 ) {
-  require is_right(into, starts, distances, parents), is_path(into, starts, path)
+  require are_shortest(into, starts, distances, parents), is_path(into, starts, path)
   claim distances[path[path.size - 1]] is some(hops) and hops <= path.size - 1
 
   if path.size > 1 {
@@ -83,7 +82,7 @@ pub proof fn parents_make_a_path(
   parents: [Node?],
   path: [Node],
 ) {
-  require is_right(into, starts, distances, parents)
+  require are_shortest(into, starts, distances, parents)
   require path.size > 0, path[path.size - 1] < into.size
   require is_at(distances[path[path.size - 1]], path.size - 1)
   require every at in 1..path.size { path[at] < into.size and parents[path[at]] == path[at - 1] }
@@ -103,8 +102,8 @@ pub proof fn only_one_answer_is_right(
   other_distances: [u32?],
   other_parents: [Node?],
 ) {
-  require is_right(into, starts, distances, parents)
-  require is_right(into, starts, other_distances, other_parents)
+  require are_shortest(into, starts, distances, parents)
+  require are_shortest(into, starts, other_distances, other_parents)
   claim distances == other_distances and parents == other_parents
 
   levels_agree(into, starts, distances, parents, other_distances, other_parents, 1 << 32)
@@ -119,8 +118,8 @@ proof fn levels_agree(
   other_parents: [Node?],
   limit: Int,
 ) {
-  require is_right(into, starts, distances, parents)
-  require is_right(into, starts, other_distances, other_parents)
+  require are_shortest(into, starts, distances, parents)
+  require are_shortest(into, starts, other_distances, other_parents)
   claim every node in 0..into.size {
     if is_within(distances[node], limit) or is_within(other_distances[node], limit) {
       distances[node] == other_distances[node]
@@ -248,13 +247,13 @@ pub fn a_bounded_path_is_allowed(
   spec into = rules.predecessors_in(graph)
   spec distances = answer.distances()
   spec parents = answer.parents()
-  prove answers.is_right(answer, distances, parents, graph, starts, bounds, only, max_nodes)
+  prove rules.is_right_answer(answer, distances, parents, graph, starts, bounds, only, max_nodes)
   proof if found is some(path) {
     parents_make_an_open_path(
       into,
       starts,
       bounds.avoided,
-      answers.kept_steps(answer),
+      rules.kept_step_count(answer),
       distances,
       parents,
       path,
@@ -301,13 +300,13 @@ pub fn no_target_is_nearer_or_missed(
   spec into = rules.predecessors_in(graph)
   spec distances = answer.distances()
   spec parents = answer.parents()
-  prove answers.is_right(answer, distances, parents, graph, starts, bounds, only, max_nodes)
+  prove rules.is_right_answer(answer, distances, parents, graph, starts, bounds, only, max_nodes)
   proof if network.has_route(starts, other, target) and keeps_within(bounds, other) {
     no_open_path_is_shorter(
       into,
       starts,
       bounds.avoided,
-      answers.kept_steps(answer),
+      rules.kept_step_count(answer),
       distances,
       parents,
       other,
@@ -327,7 +326,7 @@ proof fn no_open_path_is_shorter(
   parents: [Node?],
   path: [Node],
 ) {
-  require is_right_within(into, starts, avoided, step_count, distances, parents),
+  require are_shortest_within(into, starts, avoided, step_count, distances, parents),
     is_path(into, starts, path)
   require every node in path { not avoided.has(node) }
   claim is_within(distances[path[path.size - 1]], path.size - 1)
@@ -357,7 +356,7 @@ proof fn parents_make_an_open_path(
   parents: [Node?],
   path: [Node],
 ) {
-  require is_right_within(into, starts, avoided, step_count, distances, parents)
+  require are_shortest_within(into, starts, avoided, step_count, distances, parents)
   require path.size > 0, path[path.size - 1] < into.size
   require is_at(distances[path[path.size - 1]], path.size - 1)
   require every at in 1..path.size { path[at] < into.size and parents[path[at]] == path[at - 1] }
@@ -425,7 +424,7 @@ pub fn a_bounded_search_is_a_full_one_cut_off(
     into: rules.predecessors_in(graph),
     starts,
     avoided: bounds.avoided,
-    step_count: answers.kept_steps(near),
+    step_count: rules.kept_step_count(near),
     distances: near.distances(),
     parents: near.parents(),
     open_into: rules.predecessors_in(rest),
@@ -434,7 +433,9 @@ pub fn a_bounded_search_is_a_full_one_cut_off(
     full_parents: full.parents(),
   }
 
-  prove answers.is_right(near, both.distances, both.parents, graph, starts, bounds, only, max_nodes)
+  prove rules.is_right_answer(
+    near, both.distances, both.parents, graph, starts, bounds, only, max_nodes,
+  )
   prove every to in 0..graph.node_count {
     every from: Node {
       both.into[to].has(from) == network.has(Link { from, to: Node(to) })
@@ -466,8 +467,8 @@ spec data Comparison {
 }
 
 spec fn Comparison.is_right(self) -> Bool {
-  is_right_within(@into, @starts, @avoided, @step_count, @distances, @parents)
-    and is_right(@open_into, @open_starts, @full_distances, @full_parents)
+  are_shortest_within(@into, @starts, @avoided, @step_count, @distances, @parents)
+    and are_shortest(@open_into, @open_starts, @full_distances, @full_parents)
     and @open_into.size == @into.size < 1 << 32
     and @step_count >= -1
     and (every node: Node {
@@ -621,8 +622,10 @@ pub fn a_cap_leaves_out_only_what_does_not_fit(
   spec query = Query { into: rules.predecessors_in(graph), starts, bounds }
   spec near = outcome_of(capped, capped.distances(), capped.parents(), cap)
   spec far = outcome_of(free, free.distances(), free.parents(), none)
-  prove answers.is_right(capped, near.distances, near.parents, graph, starts, bounds, only, cap)
-  prove answers.is_right(free, far.distances, far.parents, graph, starts, bounds, only, none)
+  prove rules.is_right_answer(
+    capped, near.distances, near.parents, graph, starts, bounds, only, cap,
+  )
+  prove rules.is_right_answer(free, far.distances, far.parents, graph, starts, bounds, only, none)
   proof query.cap_only_cuts(near, far, cap)
   prove if cap > far.sizes.sum() {
     near.distances == far.distances and capped.directions == free.directions
@@ -669,7 +672,7 @@ spec fn Query.next_size(self, outcome: Outcome, end: Int) -> Int {
 }
 
 spec fn Query.has_levels(self, outcome: Outcome) -> Bool {
-  is_right_within(
+  are_shortest_within(
     @into,
     @starts,
     @bounds.avoided,

@@ -39,37 +39,6 @@ internal fn new(take reach: Reach, take progress: Progress, targets: [Node]) -> 
   Answer { reach, level_sizes, directions, ending, nearest_target }
 }
 
-// Whether all of it is right. The distances and parents are its own.
-pub spec fn is_right(
-  answer: Answer,
-  distances: [u32?],
-  parents: [Node?],
-  graph: Graph,
-  starts: [Node],
-  bounds: Bounds,
-  only: Direction?,
-  max_nodes: NodeCap?,
-) -> Bool {
-  opaque
-
-  into = rules.predecessors_in(graph)
-  sizes = answer.level_sizes
-  next_size =
-    rules.count_next(into, starts, bounds.avoided, sizes.size, distances, graph.node_count)
-  rules.is_right_within(into, starts, bounds.avoided, kept_steps(answer), distances, parents)
-    and rules.are_level_sizes(sizes, distances)
-    and rules.go_the_right_way(answer.directions, graph, only, distances)
-    and rules.has_ended(
-      answer.ending, sizes, next_size, answer.directions.size, bounds, max_nodes, distances,
-    )
-    and rules.is_nearest(answer.nearest_target, bounds.targets, distances)
-}
-
-// How many steps it has all the nodes from. That leaves out one that found too much for the cap.
-pub spec fn kept_steps(answer: Answer) -> Int {
-  if answer.ending is :at_limit { answer.level_sizes.size - 1 } else { answer.directions.size }
-}
-
 // Whether `new` made it of these.
 internal spec fn Answer.is_made_of(
   self,
@@ -113,9 +82,19 @@ internal proof fn Answer.is_right_once_over(
     distances[node] == reach.distance(Node(node)) and parents[node] == reach.parent(Node(node))
   }
 
-  claim is_right(self, distances, parents, graph, starts, bounds, only, progress.max_nodes)
+  claim rules.is_right_answer(
+    self, distances, parents, graph, starts, bounds, only, progress.max_nodes,
+  )
 
-  truth.is_right(graph, starts, bounds.avoided, level_count, kept_steps(self), distances, parents)
+  truth.levels_are_shortest(
+    graph,
+    starts,
+    bounds.avoided,
+    level_count,
+    rules.kept_step_count(self),
+    distances,
+    parents,
+  )
   prove every depth in 0..level_count {
     truth.total(:nodes, depth) == distances.count(each => rules.is_at(each, depth))
       and truth.total(:nodes, depth) + truth.total(:links, depth)
@@ -124,7 +103,7 @@ internal proof fn Answer.is_right_once_over(
     truth.totals_are_counts(graph, level_count, distances, parents, depth, graph.node_count)
   }
 
-  progress.has_ended(truth, graph, starts, bounds, only, distances, parents)
+  progress.ending_follows_the_rule(truth, graph, starts, bounds, only, distances, parents)
 }
 
 pub fn Answer.node_count(self) -> Size { @reach.node_count() }

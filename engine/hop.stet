@@ -1,7 +1,7 @@
 // The inner loops of a push, which follow links into one stripe's cells.
 import ./bitmap
 import ./graph { Graph }
-import ./level { Level, is_reached }
+import ./level { Level, has_cell }
 import ./nearby { Entry, Patterns, Steps, stands_for }
 import ./node { Link, Node, NodeCount, max_node_count }
 import ./stripes { Stripes }
@@ -123,7 +123,7 @@ pub spec fn Hop.has_found<C: Word + Plain>(
   if @is_due {
     every node: Node {
       found.count_of(node) - known.count_of(node)
-        == Int(is_reached(cells, @first, node)) - Int(is_reached(before, @first, node))
+        == Int(has_cell(cells, @first, node)) - Int(has_cell(before, @first, node))
     }
   }
 }

@@ -66,7 +66,7 @@ pub spec fn Level.is_full<C: Word + Plain>(self, cells: [C], first: Int) -> Bool
   every node in first..first + cells.size { @is_final(node, cells[node - first].bits()) }
 }
 
-pub spec fn is_reached<C: Word + Plain>(cells: [C], first: Int, node: Int) -> Bool {
+pub spec fn has_cell<C: Word + Plain>(cells: [C], first: Int, node: Int) -> Bool {
   first <= node < first + cells.size and cells[node - first].bits() != 0
 }
 
@@ -80,7 +80,7 @@ pub spec fn Level.is_blocked<C: Word + Plain>(self, cells: [C]) -> Bool {
 // Whether `nodes` has each of this level's nodes that's been reached once, and no others.
 pub spec fn Level.is_listed<C: Word + Plain>(self, cells: [C], first: Int, nodes: [Node]) -> Bool {
   every node: Node {
-    nodes.count_of(node) == Int(@has(node) and is_reached(cells, first, node))
+    nodes.count_of(node) == Int(@has(node) and has_cell(cells, first, node))
   }
 }
 

@@ -10,6 +10,7 @@ import ./graph { Graph }
 import ./node { Link, Node }
 import ./progress { Progress }
 import ./reach { Reach, Visit }
+import ./rules
 import ./truth { Truth, truth_of }
 
 // Giving up after this fraction of the node count wastes little beside a search of the whole graph.
@@ -35,7 +36,16 @@ pub fn search(
   // This stands alone so that it's quick to prove, and a caller's guards can rely on it.
   claim if result is some(done) { done.node_count() == graph.node_count }
   claim if result is some(done) {
-    answer.is_right(done, done.distances(), done.parents(), graph, starts, bounds, only, max_nodes)
+    rules.is_right_answer(
+      done,
+      done.distances(),
+      done.parents(),
+      graph,
+      starts,
+      bounds,
+      only,
+      max_nodes,
+    )
   }
 
   var work = starts.size + bounds.targets.size + bounds.avoided.size

@@ -131,7 +131,7 @@ pub spec fn Progress.is_over(self, truth: Truth, bounds: Bounds) -> Bool {
   }
 }
 
-pub proof fn Progress.has_ended(
+pub proof fn Progress.ending_follows_the_rule(
   self,
   truth: Truth,
   graph: Graph,

@@ -7,7 +7,7 @@ import parallel
 import ./bitmap
 import ./graph { Graph }
 import ./hop { Hop, Outbox, min_block_size }
-import ./level { Level, is_reached }
+import ./level { Level, has_cell }
 import ./node { Link, Node }
 import ./pull { Puller }
 import ./stripes { LaneCount, Stripes, max_lanes, rounds, turn }
@@ -179,14 +179,14 @@ proof fn Pusher.lists_what_was_reached<C: Word + Plain>(self, sheet: Sheet<C>, d
   @stripes.all_have_turns()
   if not @lanes.is_empty() {
     prove every node: Node {
-      @listed().count_of(node) == Int(level.has(node) and is_reached(sheet.cells, 0, node))
+      @listed().count_of(node) == Int(level.has(node) and has_cell(sheet.cells, 0, node))
     } by {
       only_its_turn_lists(
         @lanes,
         @lanes.size,
         node,
         @stripes.turn_of(node),
-        level.has(node) and is_reached(sheet.cells, 0, node),
+        level.has(node) and has_cell(sheet.cells, 0, node),
       )
     }
   }
@@ -755,7 +755,7 @@ spec fn are_listed<C: Word + Plain>(
           nodes.count_of(node) == Int(
             stripes.turn_of(node) == turn(number, round)
               and level.has(node)
-              and is_reached(cells, 0, node)
+              and has_cell(cells, 0, node)
           )
         }
       }

@@ -1,17 +1,53 @@
-// What makes an answer right, as a condition on each node and its predecessors. The search is
-// proved to meet it, and proved.stet shows that it means what the spec says.
+// All that makes an answer right: its distances and parents, its level sizes, its directions, its
+// ending and its nearest target, in that order below. Nothing here is built.
+//
+// `search_within` is proved to meet `is_right_answer`, and `search` to meet `are_shortest`,
+// `are_level_sizes` and `are_directions`. proved.stet shows that those mean what the spec says.
+// These rules are kept apart from the code that they judge, however alike the two may look.
+import ./answer { Answer }
 import ./bounds { Bounds, Ending, NodeCap }
 import ./direction { Direction }
 import ./graph { Graph }
 import ./node { Node }
+
+// Whether all of a bounded search's answer is right. The distances and parents are its own.
+pub spec fn is_right_answer(
+  answer: Answer,
+  distances: [u32?],
+  parents: [Node?],
+  graph: Graph,
+  starts: [Node],
+  bounds: Bounds,
+  only: Direction?,
+  max_nodes: NodeCap?,
+) -> Bool {
+  opaque
+
+  into = predecessors_in(graph)
+  sizes = answer.level_sizes
+  listed_steps = answer.directions.size
+  next_size = count_next(into, starts, bounds.avoided, sizes.size, distances, graph.node_count)
+  are_shortest_within(into, starts, bounds.avoided, kept_step_count(answer), distances, parents)
+    and are_level_sizes(sizes, distances)
+    and go_the_right_way(answer.directions, graph, only, distances)
+    and has_ended(answer.ending, sizes, next_size, listed_steps, bounds, max_nodes, distances)
+    and is_nearest(answer.nearest_target, bounds.targets, distances)
+}
+
+// A step is *listed* if it's in `directions`, and *kept* if the answer has all the nodes that it
+// found. Only a last step that found too much for the cap is listed and isn't kept.
+pub spec fn kept_step_count(answer: Answer) -> Int {
+  if answer.ending is :at_limit { answer.level_sizes.size - 1 } else { answer.directions.size }
+}
 
 // Every node's predecessors, which the terms below call `into`.
 pub spec fn predecessors_in(graph: Graph) -> [List<Node>] {
   range_list(0, graph.node_count).map(node => graph.predecessors(Node(node)))
 }
 
+// Whether each node has the fewest hops from a start, and its lowest predecessor one level nearer.
 // Item n of `into` lists the nodes that link to node n, in any order.
-pub spec fn is_right(
+pub spec fn are_shortest(
   into: [List<Node>],
   starts: [Node],
   distances: [u32?],
@@ -22,6 +58,32 @@ pub spec fn is_right(
       and (distances[node] == 0) == starts.any(start => start == node)
       and has_no_shortcut(into[node], distances, distances[node])
       and has_lowest_parent(into[node], distances, distances[node], parents[node])
+  }
+}
+
+// Like `are_shortest`, but for a search that avoids some nodes, and only follows the links that
+// leave its first `kept_steps` levels. That's -1 if it had no room even for the starts.
+pub spec fn are_shortest_within(
+  into: [List<Node>],
+  starts: [Node],
+  avoided: [Node],
+  kept_steps: Int,
+  distances: [u32?],
+  parents: [Node?],
+) -> Bool {
+  distances.size == into.size and parents.size == into.size and every node in 0..into.size {
+    (every from in into[node] { from < into.size })
+      and has_lowest_parent(into[node], distances, distances[node], parents[node])
+      and if avoided.any(each => each == node) {
+        distances[node] is none
+      } else {
+        (distances[node] == 0) == (kept_steps >= 0 and starts.any(start => start == node))
+          and every from in into[node] {
+            if distances[from] is some(near) and near < kept_steps {
+              distances[node] is some(far) and far <= near + 1
+            }
+          }
+      }
   }
 }
 
@@ -50,6 +112,10 @@ spec fn has_lowest_parent(
 }
 
 pub spec fn is_at(distance: u32?, hops: Int) -> Bool { distance is some(found) and found == hops }
+
+pub spec fn is_reached(distances: [u32?], node: Int) -> Bool {
+  0 <= node < distances.size and distances[node] is not none
+}
 
 // Whether `path` begins at a start, and follows a link at every hop.
 pub spec fn is_path(into: [List<Node>], starts: [Node], path: [Node]) -> Bool {
@@ -109,39 +175,13 @@ pub spec fn work_below(graph: Graph, distances: [u32?], hops: Int, end: Int) -> 
   })
 }
 
-// Like `is_right`, but for a search that avoids some nodes, and only follows the links that leave
-// its first `step_count` levels. That's -1 if it had no room even for the starts.
-pub spec fn is_right_within(
-  into: [List<Node>],
-  starts: [Node],
-  avoided: [Node],
-  step_count: Int,
-  distances: [u32?],
-  parents: [Node?],
-) -> Bool {
-  distances.size == into.size and parents.size == into.size and every node in 0..into.size {
-    (every from in into[node] { from < into.size })
-      and has_lowest_parent(into[node], distances, distances[node], parents[node])
-      and if avoided.any(each => each == node) {
-        distances[node] is none
-      } else {
-        (distances[node] == 0) == (step_count >= 0 and starts.any(start => start == node))
-          and every from in into[node] {
-            if distances[from] is some(near) and near < step_count {
-              distances[node] is some(far) and far <= near + 1
-            }
-          }
-      }
-  }
-}
-
 // Whether the search went on just as long as it should have, and says why it ended. The level
 // after its last would have had `next_size` nodes.
 pub spec fn has_ended(
   ending: Ending,
   level_sizes: [Size],
   next_size: Int,
-  step_count: Int,
+  listed_steps: Int,
   bounds: Bounds,
   max_nodes: NodeCap?,
   distances: [u32?],
@@ -167,7 +207,14 @@ pub spec fn has_ended(
       if is_reached(distances, target) { is_at(distances[target], last) }
     })
     and ending == (reason else if is_next_too_large { :at_limit } else { :nothing_left })
-    and step_count == level_count - Int(reason is not none)
+    and listed_steps == level_count - Int(reason is not none)
+}
+
+// Why a search ends at a level, or none if it takes a step from there.
+pub spec fn reason_to_end(has_target: Bool, is_all_reached: Bool, is_at_limit: Bool) -> Ending? {
+  if has_target { return :found_target }
+  if is_all_reached { return :nothing_left }
+  if is_at_limit { :at_limit } else { none }
 }
 
 // Counts the nodes below `end` that would be in the level after the first `level_count`.
@@ -205,17 +252,6 @@ pub spec fn is_next(
         from < distances.size and is_at(distances[from], level_count - 1)
       }
     }
-}
-
-// Why a search ends at a level, or none if it takes a step from there.
-pub spec fn reason_to_end(has_target: Bool, is_all_reached: Bool, is_at_limit: Bool) -> Ending? {
-  if has_target { return :found_target }
-  if is_all_reached { return :nothing_left }
-  if is_at_limit { :at_limit } else { none }
-}
-
-pub spec fn is_reached(distances: [u32?], node: Int) -> Bool {
-  0 <= node < distances.size and distances[node] is not none
 }
 
 // Whether it's the lowest target that was reached. `has_ended` says that they're all in one level.

@@ -382,13 +382,13 @@ pub proof fn Truth.ends_at_an_empty_level(self, depth: Int) {
   }
 }
 
-pub proof fn Truth.is_right(
+pub proof fn Truth.levels_are_shortest(
   self,
   graph: Graph,
   starts: [Node],
   avoided: [Node],
   level_count: Int,
-  step_count: Int,
+  kept_steps: Int,
   distances: [u32?],
   parents: [Node?],
 ) {
@@ -398,9 +398,9 @@ pub proof fn Truth.is_right(
     @starts_at(starts),
     @avoids(avoided),
     @is_told(level_count, distances, parents)
-  require step_count == level_count - 1 or (step_count >= 0 and @ends_at(level_count))
+  require kept_steps == level_count - 1 or (kept_steps >= 0 and @ends_at(level_count))
 
-  claim rules.is_right_within(into, starts, avoided, step_count, distances, parents)
+  claim rules.are_shortest_within(into, starts, avoided, kept_steps, distances, parents)
 
   prove every node in 0..@size() {
     every from in into[node] { from < @size() and @has_no_shortcut(from, Node(node)) }

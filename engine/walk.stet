@@ -109,7 +109,7 @@ pub fn search(
   require every target in bounds.targets { target < graph.node_count }
   require every node in bounds.avoided { node < graph.node_count }
   claim result.node_count() == graph.node_count
-  claim answer.is_right(
+  claim rules.is_right_answer(
     result,
     result.distances(),
     result.parents(),
@@ -179,7 +179,7 @@ fn Walk.finish<C: Word + Plain>(
     }
 
   claim result.node_count() == graph.node_count
-  claim answer.is_right(
+  claim rules.is_right_answer(
     result,
     result.distances(),
     result.parents(),
