@@ -113,6 +113,10 @@ spec fn has_lowest_parent(
 
 pub spec fn is_at(distance: u32?, hops: Int) -> Bool { distance is some(found) and found == hops }
 
+pub spec fn is_within(distance: u32?, limit: Int) -> Bool {
+  distance is some(hops) and hops <= limit
+}
+
 pub spec fn is_reached(distances: [u32?], node: Int) -> Bool {
   0 <= node < distances.size and distances[node] is not none
 }
