@@ -26,41 +26,54 @@ pub type Answer {
 }
   claim @reach.is_readable(), @reach.leads_back()
 
-internal fn new(take reach: Reach, take progress: Progress, targets: [Node]) -> Answer {
-  proved require reach.is_readable(), reach.leads_back()
-  proved require every target in targets { target < reach.node_count() }
+// Both searches end here. If a search has told the truth so far and was right to stop, then all of
+// its answer is right.
+internal fn new(
+  take reach: Reach,
+  take progress: Progress,
+  graph: ProofOnly<Graph>,
+  starts: ProofOnly<List<Node>>,
+  bounds: Bounds,
+  only: ProofOnly<Direction?>,
+  truth: ProofOnly<Truth>,
+) -> Answer {
+  proved require truth.starts_at(starts), truth.avoids(bounds.avoided)
+  proved require progress.has_measured(truth, graph, only), progress.is_over(truth, bounds)
+  proved require reach.tells(truth, progress.level_sizes.size)
+  proved require every target in bounds.targets { target < reach.node_count() }
   claim result.node_count() == reach.node_count()
-  claim result.is_made_of(reach, progress, targets)
+  claim rules.is_right_answer(
+    result,
+    result.distances(),
+    result.parents(),
+    graph,
+    starts,
+    bounds,
+    only,
+    progress.max_nodes,
+  )
 
+  spec over = progress
+  proof reach.truth_leads_back(truth, over.level_sizes.size)
   Progress { level_sizes, directions, ending, .. } = take progress
 
   // Only the last level can hold a target.
-  nearest_target = targets.filter(target => reach.distance(target) is not none).min()
-  Answer { reach, level_sizes, directions, ending, nearest_target }
+  nearest_target = bounds.targets.filter(target => reach.distance(target) is not none).min()
+  done = Answer { reach, level_sizes, directions, ending, nearest_target }
+  proof done.is_right_once_over(
+    done.distances(),
+    done.parents(),
+    graph,
+    starts,
+    bounds,
+    only,
+    truth,
+    over,
+  )
+  done
 }
 
-// Whether `new` made it of these.
-internal spec fn Answer.is_made_of(
-  self,
-  reach: Reach,
-  progress: Progress,
-  targets: [Node],
-) -> Bool {
-  identical(@reach, reach)
-    and @level_sizes == progress.level_sizes
-    and @directions == progress.directions
-    and @ending == progress.ending
-    and (if @nearest_target is some(chosen) {
-      targets.has(chosen) and chosen < reach.node_count() and reach.distance(chosen) is not none
-    })
-    and every target in targets {
-      if target < reach.node_count() and reach.distance(target) is not none {
-        @nearest_target is some(chosen) and chosen <= target
-      }
-    }
-}
-
-internal proof fn Answer.is_right_once_over(
+proof fn Answer.is_right_once_over(
   self,
   distances: [u32?],
   parents: [Node?],
@@ -69,18 +82,15 @@ internal proof fn Answer.is_right_once_over(
   bounds: Bounds,
   only: Direction?,
   truth: Truth,
-  reach: Reach,
   progress: Progress,
 ) {
   spec level_count = progress.level_sizes.size
 
   require truth.starts_at(starts), truth.avoids(bounds.avoided)
   require progress.has_measured(truth, graph, only), progress.is_over(truth, bounds)
-  require @is_made_of(reach, progress, bounds.targets), reach.tells(truth, level_count)
-  require distances.size == graph.node_count, parents.size == graph.node_count
-  require every node in 0..graph.node_count {
-    distances[node] == reach.distance(Node(node)) and parents[node] == reach.parent(Node(node))
-  }
+  require @level_sizes == progress.level_sizes, @directions == progress.directions
+  require @ending == progress.ending, truth.is_told(level_count, distances, parents)
+  require rules.is_nearest(@nearest_target, bounds.targets, distances)
 
   claim rules.is_right_answer(
     self, distances, parents, graph, starts, bounds, only, progress.max_nodes,

@@ -96,30 +96,21 @@ pub fn search(
     frontier = area.push(graph, frontier, u32(progress.level_sizes.size))
   }
 
-  spec over = progress
-  prove over.has_measured(right, graph, only), over.is_over(right, bounds)
-  spec reach = Reach.sparse(graph.node_count, area.visits)
-
   // Without this step, the next takes most of a minute to prove.
   prove every node: Node {
     if area.visits.has(node) { node < graph.node_count }
   }
 
-  prove reach.tells(right, over.level_sizes.size)
-  proof reach.truth_leads_back(right, over.level_sizes.size)
-  done = answer.new(:sparse(graph.node_count, take area.visits), progress, bounds.targets)
-  proof done.is_right_once_over(
-    done.distances(),
-    done.parents(),
-    graph,
-    starts,
+  prove Reach.sparse(graph.node_count, area.visits).tells(right, progress.level_sizes.size)
+  answer.new(
+    :sparse(graph.node_count, take area.visits),
+    progress,
+    proof_only(graph),
+    proof_only(starts),
     bounds,
-    only,
+    proof_only(only),
     right,
-    reach,
-    over,
   )
-  done
 }
 
 type Area { avoided: Set<Node>, visits: Map<Node, Visit> = Map(), truth: ProofOnly<Truth> }

@@ -138,46 +138,27 @@ pub fn search(
   prove has_codes(walk.truth(), layout)
   var narrow = sheet.unreached(graph.node_count, layout)
   if walk.run(graph, starts, bounds, edit narrow) {
-    spec found = narrow
-    sheet.clear(edit narrow, walk.avoided)
-    narrow.cells.truncate(graph.node_count)
-    return walk.finish<u32>(
-      graph,
-      starts,
-      bounds,
-      layout,
-      :narrow(take narrow.cells),
-      proof_only(found),
-    )
+    return walk.finish(graph, starts, bounds, narrow)
   }
 
   spec before = narrow
   var wide = sheet.widen(narrow)
   proof walk.goes_on_once_widened(graph, bounds, before, wide)
   if not walk.run(graph, starts, bounds, edit wide) { panic("wide cells hold any distance") }
-  spec found = wide
-  sheet.clear(edit wide, walk.avoided)
-  wide.cells.truncate(graph.node_count)
-  walk.finish<u64>(graph, starts, bounds, wide.layout, :wide(take wide.cells), proof_only(found))
+  walk.finish(graph, starts, bounds, wide)
 }
 
+// Clears the avoided nodes' cells, drops the padding, and gives the rest to the answer.
 fn Walk.finish<C: Word + Plain>(
   take self,
   graph: Graph,
   starts: [Node],
   bounds: Bounds,
-  layout: Layout,
-  take cells: Words,
-  found: ProofOnly<Sheet<C>>,
+  take found: Sheet<C>,
 ) -> Answer {
-  proved require @is_over(graph, bounds, found), @truth().starts_at(starts), layout == found.layout
+  proved require @is_over(graph, bounds, found), @truth().starts_at(starts)
   proved require @truth().avoids(bounds.avoided),
     every target in bounds.targets { target < graph.node_count }
-  proved require cells.count() == graph.node_count,
-    every node in 0..graph.node_count {
-      cells.at(node) == if @truth().depth(node) < 0 { 0 } else { found.cells[node].bits() }
-    }
-
   claim result.node_count() == graph.node_count
   claim rules.is_right_answer(
     result,
@@ -190,43 +171,40 @@ fn Walk.finish<C: Word + Plain>(
     @progress.max_nodes,
   )
 
+  spec truth = @truth()
+  spec level_count = @progress.level_sizes.size
+  spec full = found.cells
+  sheet.clear(edit found, @avoided)
+  found.cells.truncate(graph.node_count)
+  layout = found.layout
+  cells = C.words_of(take found.cells)
+
   // This can't happen, but it takes the whole engine's proof to show that. Testing it makes the
   // claim about the node count quick to prove, so that a caller's guards can rely on it.
   if cells.count() != graph.node_count { panic("there's a cell for each node") }
 
-  spec walk = self
-  spec level_count = @progress.level_sizes.size
   prove every node in 0..graph.node_count {
     cell = cells.at(node)
     layout.can_read(cell)
-      and walk.truth()
-        .is_told_at(level_count, node, layout.distance(cell), layout.parent(Node(node), cell))
+      and truth.is_told_at(
+        level_count,
+        node,
+        layout.distance(cell),
+        layout.parent(Node(node), cell),
+      )
   } by {
-    level.cell_tells_the_truth(
-      walk.truth(),
-      layout,
-      level_count,
-      found.cells,
-      Node(node),
-      cells.at(node),
-    )
+    level.cell_tells_the_truth(truth, layout, level_count, full, Node(node), cells.at(node))
   }
 
-  spec reach = Reach.dense(layout, cells)
-  proof reach.truth_leads_back(walk.truth(), level_count)
-  done = answer.new(:dense(layout, cells), take @progress, bounds.targets)
-  proof done.is_right_once_over(
-    done.distances(),
-    done.parents(),
-    graph,
-    starts,
+  answer.new(
+    :dense(layout, cells),
+    take @progress,
+    proof_only(graph),
+    proof_only(starts),
     bounds,
-    walk.only,
-    walk.truth(),
-    reach,
-    walk.progress,
+    proof_only(@only),
+    proof_only(truth),
   )
-  done
 }
 
 proof fn Walk.goes_on_once_widened(

@@ -16,6 +16,10 @@ pub trait Word {
   // A negative step is added as its two's complement.
   plus(self, step: i16) -> Self
     claim if 0 <= @bits() % (1 << 32) + step < 1 << 32 { result.bits() == @bits() + step }
+
+  // Wraps the list without copying it.
+  words_of(take items: List<Self>) -> Words
+    claim result.count() == items.size, every at, item in items { result.at(at) == item.bits() }
 }
 
 pub u32 is Word {
@@ -24,6 +28,7 @@ pub u32 is Word {
   inline fn with_bits(self, bits: u32) -> u32 { self | bits }
   inline fn plus(self, step: i16) -> u32 { self +% u32.wrap(step) }
   inline fn greater(self, other: u32) -> u32 { max(self, other) }
+  inline fn words_of(take items: List<u32>) -> Words { :narrow(items) }
 }
 
 pub u64 is Word {
@@ -32,6 +37,7 @@ pub u64 is Word {
   inline fn with_bits(self, bits: u32) -> u64 { self | u64(bits) }
   inline fn plus(self, step: i16) -> u64 { self +% u64.wrap(step) }
   inline fn greater(self, other: u64) -> u64 { max(self, other) }
+  inline fn words_of(take items: List<u64>) -> Words { :wide(items) }
 }
 
 pub type Words = narrow(List<u32>) | wide(List<u64>)
