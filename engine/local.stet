@@ -48,60 +48,16 @@ pub fn search(
     )
   }
 
-  var work = starts.size + bounds.targets.size + bounds.avoided.size
-  if work > max_work { return none }
+  given = starts.size + bounds.targets.size + bounds.avoided.size
+  if given > max_work { return none }
 
   proof truth.truth_exists(graph, starts, bounds.avoided)
   right: ProofOnly<Truth> = proof_only(truth_of(graph, starts, bounds.avoided))
-  targets = Set.of(bounds.targets)
   avoided = bounds.distinct_avoided()
   var progress = Progress.new(graph, avoided, max_nodes, right)
   var area = Area { avoided: Set.of(avoided), truth: right }
-  var frontier = area.begin(starts)
-  loop {
-    spec depth = progress.level_sizes.size
+  if not area.explore(graph, starts, bounds, only, max_work - given, edit progress) { return none }
 
-    invariant area.truth == right, area.has_level(depth, frontier)
-    invariant progress.has_measured(right, graph, only), progress.goes_on(right, bounds)
-
-    proof right.list_has_the_total(:nodes, frontier, depth, 0, right.size())
-    proof right.list_has_the_total(:links, frontier, depth, 0, right.size())
-    proof right.levels_use_up_the_nodes(depth, right.size())
-    proof if frontier.is_empty() { right.ends_at_an_empty_level(depth) }
-    if frontier.is_empty() { break }
-    if progress.ends_before(frontier.size) {
-      area.forget(frontier)
-      break
-    }
-
-    progress.add_level(frontier.size)
-    has_target = frontier.any(node => targets.has(node))
-    prove has_target == right.has_any_at(depth, bounds.targets)
-    if progress.ends_here(bounds, has_target) { break }
-
-    link_count = frontier.sum(node => graph.successors(node).size)
-    prove link_count == right.total(:links, depth)
-    way = only else direction.choose(graph.node_count, graph.link_count, frontier.size, link_count)
-    progress.directions.push(way)
-    if link_count > progress.room
-        and area.leads_to_more(graph, frontier, progress.room, max_work - work, proof_only(depth)) {
-      progress.ending = :at_limit
-      break
-    }
-
-    work += frontier.size + link_count
-    if way is :pull or work > max_work { return none }
-
-    frontier.sort()
-    frontier = area.push(graph, frontier, u32(progress.level_sizes.size))
-  }
-
-  // Without this step, the next takes most of a minute to prove.
-  prove every node: Node {
-    if area.visits.has(node) { node < graph.node_count }
-  }
-
-  prove Reach.sparse(graph.node_count, area.visits).tells(right, progress.level_sizes.size)
   answer.new(
     :sparse(graph.node_count, take area.visits),
     progress,
@@ -135,6 +91,73 @@ spec fn Area.is_filling(self, depth: Int, found: [Node]) -> Bool {
 
 spec fn Area.has_level(self, depth: Int, found: [Node]) -> Bool {
   @is_filling(depth, found) and @truth.is_listed(found, depth, 0, @truth.size())
+}
+
+// Adds one level after another until the search is over. Returns false if it gave up instead.
+fn Area.explore(
+  edit self,
+  graph: Graph,
+  starts: [Node],
+  bounds: Bounds,
+  only: Direction?,
+  max_work: Int,
+  edit progress: Progress,
+) -> Bool {
+  spec truth = old @truth
+  proved require @is_filling(0, []), truth.starts_at(starts), progress.level_sizes.is_empty()
+  proved require progress.has_measured(truth, graph, only), progress.goes_on(truth, bounds)
+  proved require every start in starts { start < graph.node_count }
+  claim progress.max_nodes == old progress.max_nodes
+  claim if result {
+    progress.has_measured(truth, graph, only)
+      and progress.is_over(truth, bounds)
+      and Reach.sparse(graph.node_count, @visits).tells(truth, progress.level_sizes.size)
+  }
+
+  targets = Set.of(bounds.targets)
+  var frontier = @begin(starts), work_left = max_work
+  loop {
+    spec depth = progress.level_sizes.size
+
+    invariant @truth == truth, @has_level(depth, frontier)
+    invariant progress.has_measured(truth, graph, only), progress.goes_on(truth, bounds)
+
+    proof truth.list_has_the_total(:nodes, frontier, depth, 0, truth.size())
+    proof truth.list_has_the_total(:links, frontier, depth, 0, truth.size())
+    proof truth.levels_use_up_the_nodes(depth, truth.size())
+    proof if frontier.is_empty() { truth.ends_at_an_empty_level(depth) }
+    if frontier.is_empty() { break }
+    if progress.ends_before(frontier.size) {
+      @forget(frontier)
+      break
+    }
+
+    progress.add_level(frontier.size)
+    has_target = frontier.any(node => targets.has(node))
+    prove has_target == truth.has_any_at(depth, bounds.targets)
+    if progress.ends_here(bounds, has_target) { break }
+
+    link_count = frontier.sum(node => graph.successors(node).size)
+    prove link_count == truth.total(:links, depth)
+    way = only else direction.choose(graph.node_count, graph.link_count, frontier.size, link_count)
+    progress.directions.push(way)
+    max_links = min(link_count, work_left)
+    seen = @count_ahead(graph, frontier, progress.room, max_links, proof_only(depth))
+    if progress.ends_before(seen) { break }
+
+    work_left -= frontier.size + link_count
+    if way is :pull or work_left < 0 { return false }
+
+    frontier.sort()
+    frontier = @push(graph, frontier, u32(progress.level_sizes.size))
+  }
+
+  // Without this step, the claim takes most of a minute to prove.
+  prove every node: Node {
+    if @visits.has(node) { node < graph.node_count }
+  }
+
+  true
 }
 
 // Returns the first level.
@@ -195,42 +218,44 @@ fn Area.push(edit self, graph: Graph, frontier: [Node], distance: u32) -> List<N
   found
 }
 
-// Whether the frontier's first `max_links` links lead to more than `room` new nodes. It stops as
-// soon as they do, so a small cap doesn't pay for all of a hub's links.
-fn Area.leads_to_more(
+// Counts some of the next level's nodes, to see whether there are more than `room`. It stops as
+// soon as there are, or after `max_links` links, so a small cap doesn't pay for all of a hub's.
+fn Area.count_ahead(
   self,
   graph: Graph,
   frontier: [Node],
   room: Int,
   max_links: Int,
   depth: ProofOnly<Int>,
-) -> Bool {
+) -> Int {
   proved require @truth.is_of(graph),
     0 <= depth,
     depth + 1 < @truth.size(),
     @has_level(depth, frontier)
-  claim if result { @truth.total(:nodes, depth + 1) > room }
+  claim result <= @truth.total(:nodes, depth + 1)
 
-  if max_links <= room { return false }
+  if max_links <= room { return 0 }
 
   var found = Set<Node>(), followed = 0
   for from in frontier {
+    invariant found.size <= @truth.total(:nodes, depth + 1)
     invariant every node in found { @truth.is_at(depth + 1, node) }
 
     for to in graph.successors(from) {
+      invariant found.size <= @truth.total(:nodes, depth + 1)
       invariant every node in found { @truth.is_at(depth + 1, node) }
 
       proof @truth.link_is_sound(Link { from, to })
-      if followed == max_links { return false }
+      if followed == max_links { return found.size }
       followed += 1
       if @visits.has(to) or @avoided.has(to) { continue }
       found.add(to)
       proof @truth.total_bounds_the_list(found.keys(), depth + 1, 1 << 32)
-      if found.size > room { return true }
+      if found.size > room { return found.size }
     }
   }
 
-  false
+  found.size
 }
 
 fn Area.forget(edit self, nodes: [Node]) {

@@ -6,16 +6,16 @@ import ./node { Node }
 import ./rules
 import ./truth { Truth }
 
-pub data Progress {
+pub type Progress {
   // How many nodes are in none of the levels so far, and aren't avoided.
-  unreached_count: Int,
+  pub readonly unreached_count: Int,
   // How many more nodes the cap allows. With no cap, it's more than any graph has.
-  room: Int,
-  max_nodes: ProofOnly<NodeCap?>,
-  level_sizes: List<Size> = [],
-  directions: List<Direction> = [],
+  pub readonly room: Int,
+  pub readonly max_nodes: ProofOnly<NodeCap?>,
+  pub level_sizes: List<Size> = [],
+  pub directions: List<Direction> = [],
   // A search whose last step finds nothing leaves this as it is.
-  ending: Ending = :nothing_left,
+  pub readonly ending: Ending = :nothing_left,
 }
 
 // `avoided` has no repeats.
@@ -45,6 +45,7 @@ internal fn Progress.new(
 }
 
 // Decides whether the next level is too large for the cap, and if so ends the search without it.
+// A search that has counted only some of the level may ask early, and again once it has them all.
 pub inline fn Progress.ends_before(edit self, size: Int) -> Bool {
   if size <= @room { return false }
   @ending = :at_limit
