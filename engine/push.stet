@@ -160,15 +160,7 @@ fn Pusher.step_in_lanes<C: Word + Plain>(
   claim @holds(sheet, distance + 1), result == @truth.total(:nodes, distance)
 
   spec next = @level(sheet.layout, distance + 1)
-  pass = Pass {
-    graph,
-    stripes: @stripes,
-    mail: @mail,
-    layout: sheet.layout,
-    distance,
-    truth: @truth,
-  }
-
+  pass = @pass(graph, @mail, sheet.layout, distance)
   pass.step(reached, edit sheet.cells, edit @lanes)
   proof pass.shares_add_up(@lanes, @lanes.size)
   proof @truth.total_skips(:nodes, distance, @truth.size(), @stripes.start(0, rounds))
@@ -198,18 +190,17 @@ internal fn Pusher.deliver<C: Word + Plain>(
   claim @holds(sheet, distance), @min_size == @max_size
 
   if @min_size == @max_size { return }
-  pass = Pass {
-    graph,
-    stripes: @stripes,
-    mail: @mail,
-    layout: sheet.layout,
-    distance,
-    truth: @truth,
-  }
-
+  pass = @pass(graph, @mail, sheet.layout, distance)
   pass.deliver(edit sheet.cells, edit @lanes)
   @collect_mail()
   proof mail_adds_up(@mail, @mail.size)
+}
+
+// `mail` is its own. A pass that borrowed it through `self` couldn't then edit the lanes.
+inline fn Pusher.pass(self, graph: Graph, mail: [Outbox], layout: Layout, distance: u32) -> Pass {
+  from graph, mail
+
+  Pass { graph, stripes: @stripes, mail, layout, distance, truth: @truth }
 }
 
 // Each lane gets back the mail that it sent before, whose lists it can use again.
