@@ -16,7 +16,7 @@ import ./hop { Hop, Outbox, min_block_size }
 import ./level { Level, has_cell }
 import ./node { Link, Node }
 import ./pull { Puller }
-import ./stripes { LaneCount, Stripes, max_lanes, rounds, turn }
+import ./stripes { LaneCount, Stripes, max_lanes, rounds, shares_equally, turn }
 import ./truth { Truth }
 import ./sheet { Layout, Sheet, offer }
 import ./word { Word }

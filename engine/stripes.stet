@@ -6,7 +6,8 @@
 import parallel
 import ./node { Node, NodeCount }
 
-// How many stripes a lane has.
+// How many stripes a lane has. This isn't a setting: `deal_rounds` has to name each round, and some
+// sums in push/ spell them out too, for the prover. Each of those has `require rounds == 4`.
 pub const rounds = 4
 
 pub const max_lanes = 16
@@ -20,9 +21,13 @@ pub fn padded_size(node_count: NodeCount) -> Size {
   max(node_count, 1).round_up(rounds * max_lanes)
 }
 
+// Whether this many lanes can share a list of the padded size equally. If they can't, their stripes
+// may stop short of the last node.
+pub spec fn shares_equally(lane_count: LaneCount) -> Bool { max_lanes % lane_count == 0 }
+
 pub fn Stripes.new(node_count: NodeCount, lane_count: LaneCount) -> Stripes {
   claim result.lane_count == lane_count
-  claim if lane_count is 8 | 16 { result.start(0, rounds) >= node_count }
+  claim if shares_equally(lane_count) { result.start(0, rounds) >= node_count }
 
   Stripes { lane_count, width: u32(padded_size(node_count) / (rounds * lane_count)) }
 }
@@ -106,6 +111,8 @@ inline fn deal_rounds<T: Plain, S: Owned>(
   edit states: [S],
   visit: pure fn(Int, Int, edit [T], edit S),
 ) {
+  require rounds == 4
+
   parallel.each_index(states.size, lane => {
     edit state = states[lane]
     visit(lane, 0, edit round0.chunk(lane, width), edit state)

@@ -39,7 +39,7 @@ fn Pusher.fit_lanes<C: Word + Plain>(
 }
 
 fn Pusher.open_lanes(edit self, graph: Graph, lane_count: LaneCount) {
-  proved require lane_count is 8 | 16, @truth.size() == graph.node_count
+  proved require shares_equally(lane_count), @truth.size() == graph.node_count
   claim self == Pusher { ..old self, stripes: @stripes, lanes: @lanes, mail: @mail }
   claim @has_lanes(), @stripes.lane_count == lane_count, every outbox in @mail { outbox.count == 0 }
   claim every lane in @lanes {
@@ -55,6 +55,7 @@ fn Pusher.open_lanes(edit self, graph: Graph, lane_count: LaneCount) {
 }
 
 inline fn Pusher.close_lanes(edit self) {
+  require rounds == 4
   proved require @is_in_order()
   claim self == Pusher { ..old self, lanes: [], nodes: @nodes }, @nodes == (old self).listed()
 
@@ -75,7 +76,7 @@ inline fn Pusher.close_lanes(edit self) {
 }
 
 inline fn Pusher.deal_nodes(edit self, graph: Graph, lane_count: LaneCount, depth: ProofOnly<Int>) {
-  proved require lane_count is 8 | 16, @truth.size() == graph.node_count
+  proved require shares_equally(lane_count), @truth.size() == graph.node_count
   proved require @truth.is_listed(@nodes, depth, 0, graph.node_count)
   proved require @min_size == @nodes.size, @max_size == @min_size
   claim @truth == old @truth, @has_dealt(depth)

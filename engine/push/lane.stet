@@ -19,6 +19,7 @@ spec fn are_lanes(lanes: [Lane], stripes: Stripes) -> Bool {
 }
 
 spec fn Lane.listed(self) -> [Node] {
+  require rounds == 4
   claim result.size == size_of(@nodes, rounds)
 
   if @nodes.size == rounds { @nodes[0] + @nodes[1] + @nodes[2] + @nodes[3] } else { [] }
@@ -26,6 +27,8 @@ spec fn Lane.listed(self) -> [Node] {
 
 // How many nodes the lists of the first `done` rounds have.
 spec fn size_of(lists: [List<Node>], done: Int) -> Int {
+  require rounds == 4
+
   if lists.size != rounds { return 0 }
   (if done > 0 { lists[0].size } else { 0 })
     + (if done > 1 { lists[1].size } else { 0 })
@@ -34,6 +37,7 @@ spec fn size_of(lists: [List<Node>], done: Int) -> Int {
 }
 
 fn Lane.link_count(self, graph: Graph, truth: ProofOnly<Truth>) -> Int {
+  require rounds == 4
   proved require truth.is_of(graph), @nodes.size == rounds
   claim result == truth.weight_of(:links, @listed())
 

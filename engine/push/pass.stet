@@ -189,6 +189,7 @@ proof fn Pass.stripe_is_waiting<C: Word + Plain>(
 }
 
 proof fn Pass.shares_add_up(self, lanes: [Lane], count: Int) {
+  require rounds == 4
   require 0 <= count <= lanes.size,
     every number, lane in lanes { lane.left_count == @share(number, rounds) }
   claim lanes[..count].sum(lane => lane.left_count)
