@@ -3,14 +3,9 @@ set -e
 # Releases a program whose own claims rest on each thing that README.md calls proved. Its release
 # has to prove the package's claims again, and may assume less than the package's own proof does.
 # Run this from the project's top after changing a proof. It takes about 5 minutes.
+. test/lib/importer.sh
 
-package=$PWD
-work=$(mktemp -d)
-trap 'rm -r "$work"' EXIT
-cd "$work"
-stet new . tool empty > /dev/null
-stet add "$package" graphs/frontier > /dev/null
-
+new_project
 cat > src/main.stet <<'STET'
 import graphs/frontier { Answer, Bounds, Direction, Graph, Link, Node, NodeCap }
 
@@ -77,10 +72,10 @@ fn main() {
 STET
 
 # A user has none of this machine's cached proofs.
-stet release --fresh
-[ "$(out/main)" = "-1
+release --fresh
+expect_output "-1
 [2, 1]
 [1]
 2
 [2, 1]
-[1]" ]
+[1]"

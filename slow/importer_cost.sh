@@ -4,36 +4,19 @@ set -e
 # first release proves the package's claims all the same, and a cache makes the later ones quick.
 # Run this from the project's top. It takes about 5 minutes. If a newer Stet proves just the
 # program's own claim, this fails, and README.md and NOTES.md can promise more.
-
-package=$PWD
-work=$(mktemp -d)
-trap 'rm -r "$work"' EXIT
+. test/lib/importer.sh
 export STET_CACHE="$work/cache"
 
-# Releases a new project, whose `clamp6` comes from standard input.
-release() {
-  cd "$(mktemp -d "$work/project.XXXXXX")"
-  stet new . tool empty > /dev/null
-  stet add "$package" graphs/frontier > /dev/null
-  cat > src/limits.stet
-  cat > src/main.stet <<'STET'
-import graphs/frontier { Graph, Link }
-import ./limits { clamp6 }
-
-fn main() {
-  graph = Graph.undirected(4, [Link { from: 0, to: 1 }])
-  Console.print("{clamp6(frontier.search(graph, [0]).level_sizes.size)}")
-}
-STET
-
-  began=$(date +%s)
-  stet release "$@" > report.txt 2>&1 || { cat report.txt; exit 1; }
-  echo "released in $(($(date +%s) - began)) s"
+# Releases a new project with these flags. Its `clamp6` comes from standard input.
+expect_our_claims() {
+  new_project
+  write_program_with_clamp6
+  release "$@"
   grep -E '^Proved +1[0-9][0-9] claims' report.txt
-  [ "$(out/main)" = 2 ]
+  expect_output 2
 }
 
-release <<'STET'
+expect_our_claims <<'STET'
 pub fn clamp6(n: Int) -> Int {
   claim result <= 6
   min(n, 6)
@@ -41,14 +24,14 @@ pub fn clamp6(n: Int) -> Int {
 STET
 
 # The other kinds of proof lead to the same claims, which are now in the cache.
-release --time-limit 30 <<'STET'
+expect_our_claims --time-limit 30 <<'STET'
 type Small { n: Int }
   claim @n <= 6
 
 pub fn clamp6(n: Int) -> Int { Small { n: min(n, 6) }.n }
 STET
 
-release --time-limit 30 <<'STET'
+expect_our_claims --time-limit 30 <<'STET'
 fn small(n: Int) -> Int {
   proved require n <= 6
   n
@@ -57,14 +40,14 @@ fn small(n: Int) -> Int {
 pub fn clamp6(n: Int) -> Int { small(min(n, 6)) }
 STET
 
-release --time-limit 30 <<'STET'
+expect_our_claims --time-limit 30 <<'STET'
 pub fn clamp6(n: Int) -> Int {
   prove min(n, 6) <= 6
   min(n, 6)
 }
 STET
 
-release --time-limit 30 <<'STET'
+expect_our_claims --time-limit 30 <<'STET'
 pub fn clamp6(n: Int) -> Int {
   var count = 0
   for _ in 0..n {
@@ -77,7 +60,7 @@ pub fn clamp6(n: Int) -> Int {
 STET
 
 # `stet check -v` says that this index is left to the prover of claims.
-release --time-limit 30 <<'STET'
+expect_our_claims --time-limit 30 <<'STET'
 must only panic explicitly
 
 fn count_to(last: u8) -> List<Int> {
