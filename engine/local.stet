@@ -94,7 +94,7 @@ spec fn Area.has_level(self, depth: Int, found: [Node]) -> Bool {
 }
 
 // Adds one level after another until the search is over. Returns false if it gave up instead.
-fn Area.explore(
+inline fn Area.explore(
   edit self,
   graph: Graph,
   starts: [Node],
@@ -141,9 +141,10 @@ fn Area.explore(
     prove link_count == truth.total(:links, depth)
     way = only else direction.choose(graph.node_count, graph.link_count, frontier.size, link_count)
     progress.directions.push(way)
-    max_links = min(link_count, work_left)
-    seen = @count_ahead(graph, frontier, progress.room, max_links, proof_only(depth))
-    if progress.ends_before(seen) { break }
+    if link_count > progress.room {
+      seen = @count_ahead(graph, frontier, progress.room, work_left, proof_only(depth))
+      if progress.ends_before(seen) { break }
+    }
 
     work_left -= frontier.size + link_count
     if way is :pull or work_left < 0 { return false }
