@@ -50,6 +50,8 @@ pub SearchError is Shown {
 pub fn search(graph: Graph, starts: [Node], only: Direction? = none) -> Answer fails BadStart {
   claim succeeds == every start in starts { start < graph.node_count }
   claim if fails error { starts.has(error.node) and error.node >= graph.node_count }
+
+  // For importers: their guards can rely on the node count only while it's quick to prove alone.
   claim if succeeds { result.node_count() == graph.node_count }
   claim if succeeds {
     rules.are_shortest(rules.predecessors_in(graph), starts, result.distances(), result.parents())
@@ -82,16 +84,19 @@ pub fn search(graph: Graph, starts: [Node], only: Direction? = none) -> Answer f
 // costs about what it reaches and is given, and not the size of the graph.
 //
 // It reaches at most `max_nodes` nodes, counting the starts. A level that doesn't fit is left out
-// whole. This isn't a field of Bounds, since a caller's pattern that lists them all wouldn't build.
+// whole.
 pub fn search_within(
   graph: Graph,
   starts: [Node],
   bounds: Bounds,
   only: Direction? = none,
+  // For importers: as a field of Bounds, this would break a pattern that lists all the fields.
   max_nodes: NodeCap? = none,
 ) -> Answer fails SearchError {
   claim succeeds == are_inside(graph, starts + bounds.targets + bounds.avoided)
   claim if fails error { is_first_fault(error, graph, starts, bounds) }
+
+  // For importers: their guards can rely on the node count only while it's quick to prove alone.
   claim if succeeds { result.node_count() == graph.node_count }
   claim if succeeds {
     rules.is_right_answer(

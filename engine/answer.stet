@@ -8,8 +8,8 @@ import ./node { Node, rising_nodes_differ }
 import ./progress { Progress }
 import ./reach { Reach }
 import ./rules
-import ./truth { Truth }
 import ./sheet { Layout }
+import ./truth { Truth }
 import ./word { Word }
 
 pub type Answer {
@@ -41,6 +41,8 @@ internal fn new(
   proved require progress.has_measured(truth, graph, only), progress.is_over(truth, bounds)
   proved require reach.tells(truth, progress.level_sizes.size)
   proved require every target in bounds.targets { target < reach.node_count() }
+
+  // For importers: their guards can rely on the node count only while it's quick to prove alone.
   claim result.node_count() == reach.node_count()
   claim rules.is_right_answer(
     result,

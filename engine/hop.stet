@@ -4,8 +4,8 @@ import ./graph { Graph }
 import ./level { Level, has_cell }
 import ./nearby { Entry, Patterns, Steps, stands_for }
 import ./node { Link, Node, NodeCount, max_node_count }
-import ./stripes { Stripes }
 import ./sheet { Layout, offer }
+import ./stripes { Stripes }
 import ./word { Word }
 
 // How many items ahead a loop starts to fetch what it will need.

@@ -1,8 +1,8 @@
 // What the cells hold while a step fills in one level. Nothing here is built.
 import ./bitmap
 import ./node { Link, Node }
-import ./truth { Truth }
 import ./sheet { Layout }
+import ./truth { Truth }
 import ./word { Word }
 
 pub spec data Level { truth: Truth, layout: Layout, depth: Int }

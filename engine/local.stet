@@ -29,11 +29,12 @@ pub fn search(
   max_nodes: NodeCap?,
   max_work: Size,
 ) -> Answer? {
+  // For importers: on a `pub` function, a `proved require` has them prove the whole engine.
   require every start in starts { start < graph.node_count }
   require every target in bounds.targets { target < graph.node_count }
   require every node in bounds.avoided { node < graph.node_count }
 
-  // This stands alone so that it's quick to prove, and a caller's guards can rely on it.
+  // For importers: their guards can rely on the node count only while it's quick to prove alone.
   claim if result is some(done) { done.node_count() == graph.node_count }
   claim if result is some(done) {
     rules.is_right_answer(

@@ -7,8 +7,8 @@ pub const max_node_count = 0xffff_ffff
 
 pub type NodeCount = Int where 0 <= it <= max_node_count
 
-// Lemmas use this in place of `is_sorted`. Their lists have no size limit, so an importer's proof
-// refuses to pass them to ordinary code.
+// For importers: lemmas use this in place of `is_sorted`. Their lists have no size limit, so an
+// importer's proof refuses to pass them to ordinary code.
 pub spec fn is_ascending(nodes: [Node]) -> Bool {
   every at in 1..nodes.size { nodes[at - 1] <= nodes[at] }
 }

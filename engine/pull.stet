@@ -13,8 +13,8 @@ import ./bitmap { has_bit }
 import ./graph { Graph }
 import ./level { Level }
 import ./node { Link, Node, Shards, is_ascending }
-import ./truth { Truth }
 import ./sheet { Layout, Sheet }
+import ./truth { Truth }
 import ./word { Word }
 
 // Many more than there are cores, so that threads stay busy when some shards are slower.

@@ -16,9 +16,9 @@ import ./hop { Hop, Outbox, min_block_size }
 import ./level { Level, has_cell }
 import ./node { Link, Node }
 import ./pull { Puller }
+import ./sheet { Layout, Sheet, offer }
 import ./stripes { LaneCount, Stripes, max_lanes, rounds, shares_equally, turn }
 import ./truth { Truth }
-import ./sheet { Layout, Sheet, offer }
 import ./word { Word }
 
 // How many nodes and links a step needs before it's worth sharing among threads.
@@ -230,7 +230,7 @@ internal fn Pusher.link_count(self, graph: Graph) -> Int {
 
   if @lanes.is_empty() { return count_links(graph, @nodes, @truth) }
 
-  // An importer's proof fails on the claims of `parallel.map` for this closure.
+  // For importers: their proof fails on the claims of `parallel.map` for this closure.
   counts = parallel.filled_by(@lanes.size, number => @lanes[number].link_count(graph, @truth))
   prove every done in 0..=@lanes.size {
     counts[..done].sum() == @truth.weight_of(:links, nodes_of(@lanes, done))

@@ -1,6 +1,6 @@
 import random
-import ./truth { truth_of }
 import ./sheet { unreached }
+import ./truth { truth_of }
 
 fn Pusher.sorted_nodes(self) -> List<Node> {
   (@nodes + @lanes.flat_map(lane => lane.nodes.flatten())).sorted()

@@ -1,7 +1,7 @@
 // Each node's distance and parent, in either of the forms that a search leaves them in.
 import ./node { Node, NodeCount, is_rising }
-import ./truth { Truth }
 import ./sheet { Layout }
+import ./truth { Truth }
 import ./word { Words }
 
 // A start is its own parent.

@@ -11,8 +11,8 @@ import ./pull { Puller }
 import ./push { Pusher }
 import ./reach { Reach }
 import ./rules
-import ./truth { Truth, truth_of }
 import ./sheet { CellBits, Layout, Sheet }
+import ./truth { Truth, truth_of }
 import ./word { Word, Words }
 
 // These change no answer. Tests lower them.
@@ -104,10 +104,12 @@ pub fn search(
   max_nodes: NodeCap?,
   limits: Limits = Limits {},
 ) -> Answer {
-  // On a `pub` function, a `proved require` has every importer's release prove the whole engine.
+  // For importers: on a `pub` function, a `proved require` has them prove the whole engine.
   require every start in starts { start < graph.node_count }
   require every target in bounds.targets { target < graph.node_count }
   require every node in bounds.avoided { node < graph.node_count }
+
+  // For importers: their guards can rely on the node count only while it's quick to prove alone.
   claim result.node_count() == graph.node_count
   claim rules.is_right_answer(
     result,
@@ -159,6 +161,8 @@ fn Walk.finish<C: Word + Plain>(
   proved require @is_over(graph, bounds, found), @truth().starts_at(starts)
   proved require @truth().avoids(bounds.avoided),
     every target in bounds.targets { target < graph.node_count }
+
+  // For importers: their guards can rely on the node count only while it's quick to prove alone.
   claim result.node_count() == graph.node_count
   claim rules.is_right_answer(
     result,
@@ -179,8 +183,8 @@ fn Walk.finish<C: Word + Plain>(
   layout = found.layout
   cells = C.words_of(take found.cells)
 
-  // This can't happen, but it takes the whole engine's proof to show that. Testing it makes the
-  // claim about the node count quick to prove, so that a caller's guards can rely on it.
+  // For importers: this can't happen, but it takes the whole engine's proof to show that. Testing
+  // it makes the claim about the node count quick to prove.
   if cells.count() != graph.node_count { panic("there's a cell for each node") }
 
   prove every node in 0..graph.node_count {
