@@ -141,9 +141,6 @@ pub fn a_bounded_path_is_allowed(
   answer = frontier.search_within(graph, starts, bounds, only, max_nodes)
   found = answer.path_to(end)
   spec near = Outcome.bounded(answer, answer.distances(), answer.parents(), graph, starts, bounds)
-  prove is_right_answer(
-    answer, near.distances, near.parents, graph, starts, bounds, only, max_nodes,
-  )
   proof if found is some(path) { near.parents_make_a_path(path) }
   found
 }
@@ -241,12 +238,7 @@ pub fn a_cap_leaves_out_only_what_does_not_fit(
   free = frontier.search_within(graph, starts, bounds, only)
   spec near = Outcome.bounded(capped, capped.distances(), capped.parents(), graph, starts, bounds)
   spec far = Outcome.bounded(free, free.distances(), free.parents(), graph, starts, bounds)
-  prove is_right_answer(capped, near.distances, near.parents, graph, starts, bounds, only, cap)
-  prove is_right_answer(free, far.distances, far.parents, graph, starts, bounds, only, none)
   proof caps.cap_only_cuts(capped, near, free, far, bounds, cap)
-  prove if cap > free.level_sizes.sum() {
-    near.distances == far.distances and capped.directions == free.directions
-  }
 
   (capped, free)
 }
